@@ -1,0 +1,20 @@
+# Notes
+
+## Open questions about the spec
+SPEC.md is a short brief. Each of these changes what a customer is paid, so the owner should confirm the answer that the program takes.
+
+1. **From when does a company that changes hands count?** The group is taken as it stands on the agreement's last day, and is used for the whole of both years. So a company that was bought in July brings all of its year and all of last year, and one that was sold takes both away.
+2. **May one purchase earn under two agreements?** Yes, since the spec forbids counting twice only within one. If a customer buys another, and both agreements are still in the books, both count the bought company's purchases.
+3. **Does a customer that is bought gain its buyer's volume?** No. A group is the customers that the agreement names and all that they own. To pool two merged customers, name both.
+4. **How far back does a reclassification reach?** To its own date, which may be in the past. Last year's purchases are classed as on the same day of this year, so that moving a product can't look like growth.
+5. **Can a group that bought nothing last year meet a growth target?** No, as there's nothing to measure growth against.
+6. **Is volume money or units?** Money, in one currency with two decimal places.
+7. **Are advances worked out from a forecast?** No. Each agreement lists what was really paid, since that's what has to be settled.
+
+## Rules that must always hold
+1. The advances plus the settlement equal the earned rebate, to the cent.
+2. No purchase counts twice within one agreement, and none that qualifies is left out.
+3. A return reduces the period of the original purchase, whenever the goods came back, and never by more than was bought.
+4. Growth is measured on the same companies in both years. A merger or a reclassification alone never looks like growth.
+5. A threshold is met exactly when it was really reached, with no help from rounding, and the margin shown is right to the cent.
+6. Books that contradict themselves are refused, with the record at fault. They're never settled on a guess.
