@@ -1,0 +1,48 @@
+// The one way that the library fails: it names a record of the books, and what's wrong with it.
+import json
+
+pub data Refusal { kind: Kind, id: Text, reason: Reason }
+
+pub table Kind | noun: Str {
+  purchase     | "purchase"
+  goods_return | "return"
+}
+
+pub type Reason =
+  | listed_twice
+  | unknown(kind: Kind, id: Text)
+  | before_purchase
+  | exceeds_purchase
+  | too_large
+
+pub fn Refusal.new(kind: Kind, id: Str, take reason: Reason) -> Refusal {
+  Refusal { kind, id, reason }
+}
+
+Refusal is Shown {
+  fn text(self) -> Text { "{@kind.noun} {json.quote(@id)} {explain(@reason)}" }
+}
+
+fn explain(reason: Reason) -> Text {
+  match reason {
+    :listed_twice => "is listed twice"
+    :unknown(kind, id) => "refers to {kind.noun} {json.quote(id)}, which isn't in the books"
+    :before_purchase => "is dated before its purchase"
+    :exceeds_purchase => "takes back more than is left of its purchase"
+    :too_large => "leads to a figure that's too large to work with"
+  }
+}
+
+// Returns the ids of some records of one kind, or fails if two are the same.
+pub fn unique_ids<T>(kind: Kind, records: [T], id_of: fn(T) -> Text) -> Set<Text> {
+  var ids = Set<Text>()
+  for record in records {
+    id = id_of(record)
+    if not ids.add(id) { fail Refusal(kind, id, :listed_twice) }
+  }
+
+  ids
+}
+
+expect "{Refusal(:goods_return, "R1", :unknown(:purchase, "P 9"))}"
+  == `return "R1" refers to purchase "P 9", which isn't in the books`
