@@ -1,16 +1,21 @@
 // The one way that the library fails: it names a record of the books, and what's wrong with it.
 import json
+import time { Date }
 
 pub data Refusal { kind: Kind, id: Text, reason: Reason }
 
-pub table Kind | noun: Str {
-  purchase     | "purchase"
-  goods_return | "return"
+pub table Kind     | noun: Str {
+  category         | "category"
+  product          | "product"
+  reclassification | "reclassification of"
+  purchase         | "purchase"
+  goods_return     | "return"
 }
 
 pub type Reason =
   | listed_twice
   | unknown(kind: Kind, id: Text)
+  | same_day(Date)
   | before_purchase
   | exceeds_purchase
   | too_large
@@ -27,6 +32,7 @@ fn explain(reason: Reason) -> Text {
   match reason {
     :listed_twice => "is listed twice"
     :unknown(kind, id) => "refers to {kind.noun} {json.quote(id)}, which isn't in the books"
+    :same_day(date) => "is given twice for {date}"
     :before_purchase => "is dated before its purchase"
     :exceeds_purchase => "takes back more than is left of its purchase"
     :too_large => "leads to a figure that's too large to work with"

@@ -1,6 +1,7 @@
 // Short ways for the tests to write records.
 import time { Date }
-import ./ids { CompanyId, ProductId }
+import ./catalog { Reclassification }
+import ./ids { Category, CompanyId, ProductId }
 import ./money { Amount }
 import ./sales { Purchase, Return }
 
@@ -18,4 +19,8 @@ pub fn bought(
 
 pub fn returned(id: Str, purchase: Str, date: Str, amount: Amount) -> Return {
   Return { id, purchase, date: day(date), amount }
+}
+
+pub fn moved(product: ProductId, category: Category, date: Str) -> Reclassification {
+  Reclassification { product, category, date: day(date) }
 }
