@@ -5,9 +5,11 @@ import time { Date }
 pub data Refusal { kind: Kind, id: Text, reason: Reason }
 
 pub table Kind     | noun: Str {
+  company          | "company"
+  ownership_change | "the change of ownership of"
   category         | "category"
   product          | "product"
-  reclassification | "reclassification of"
+  reclassification | "the reclassification of"
   purchase         | "purchase"
   goods_return     | "return"
 }
@@ -16,6 +18,7 @@ pub type Reason =
   | listed_twice
   | unknown(kind: Kind, id: Text)
   | same_day(Date)
+  | owns_itself
   | before_purchase
   | exceeds_purchase
   | too_large
@@ -33,6 +36,7 @@ fn explain(reason: Reason) -> Text {
     :listed_twice => "is listed twice"
     :unknown(kind, id) => "refers to {kind.noun} {json.quote(id)}, which isn't in the books"
     :same_day(date) => "is given twice for {date}"
+    :owns_itself => "would own itself, directly or through others"
     :before_purchase => "is dated before its purchase"
     :exceeds_purchase => "takes back more than is left of its purchase"
     :too_large => "leads to a figure that's too large to work with"

@@ -3,6 +3,7 @@ import time { Date }
 import ./catalog { Reclassification }
 import ./ids { Category, CompanyId, ProductId }
 import ./money { Amount }
+import ./ownership { OwnershipChange }
 import ./sales { Purchase, Return }
 
 pub fn day(text: Str) -> Date { Date.parse(text) else panic("a test's dates are valid") }
@@ -23,4 +24,8 @@ pub fn returned(id: Str, purchase: Str, date: Str, amount: Amount) -> Return {
 
 pub fn moved(product: ProductId, category: Category, date: Str) -> Reclassification {
   Reclassification { product, category, date: day(date) }
+}
+
+pub fn sold(company: CompanyId, owner: CompanyId?, date: Str) -> OwnershipChange {
+  OwnershipChange { company, owner, date: day(date) }
 }

@@ -1,0 +1,81 @@
+import ./samples { day, sold }
+
+// Bolt owns Cog from the start.
+fn market(changes: [OwnershipChange]) -> Ownership {
+  Ownership(
+    [Company { id: "cog", owner: "bolt" }, Company { id: "acme" }, Company { id: "bolt" }],
+    changes,
+  )
+}
+
+fn Ownership.names(self, customers: [CompanyId], date: Str) -> Text {
+  @group_on(customers, day(date)).map(company => Text(company)).sorted().join(" ")
+}
+
+test "a company joins with all that it owns, from the day of the merger" {
+  ownership = market([sold("bolt", "acme", "2026-07-01")])
+  expect ownership.names(["acme"], "2026-06-30") == "acme"
+  expect ownership.names(["acme"], "2026-07-01") == "acme bolt cog"
+  expect ownership.names(["bolt"], "2026-07-01") == "bolt cog"
+}
+
+test "a company that's sold leaves the group" {
+  ownership = market([sold("cog", none, "2026-09-01"), sold("cog", "acme", "2026-03-01")])
+  expect ownership.names(["bolt"], "2026-03-01") == "bolt"
+  expect ownership.names(["acme"], "2026-08-31") == "acme cog"
+  expect ownership.names(["acme", "bolt"], "2026-09-01") == "acme bolt"
+}
+
+test "a company that's both named and owned is in the group once" {
+  expect market([]).names(["cog", "bolt", "cog"], "2026-12-31") == "bolt cog"
+}
+
+test "a company may take over its owner, if it leaves that owner on the same day" {
+  ownership = market([sold("bolt", "cog", "2026-07-01"), sold("cog", none, "2026-07-01")])
+  expect ownership.names(["cog"], "2026-07-01") == "bolt cog"
+}
+
+test "no company may own itself, even for a day" {
+  expect market([
+    sold("bolt", "cog", "2026-07-01"),
+    sold("cog", none, "2026-07-02"),
+  ]) fails Refusal { id: "bolt", reason: :owns_itself, .. }
+  expect market([
+    sold("acme", "cog", "2026-08-01"),
+    sold("bolt", "cog", "2026-07-01"),
+  ]) fails Refusal { id: "bolt", reason: :owns_itself, .. }
+  expect Ownership([Company { id: "acme", owner: "acme" }], []) fails Refusal {
+    id: "acme",
+    reason: :owns_itself,
+    ..,
+  }
+}
+
+test "unknown and repeated records are refused" {
+  expect market([sold("dyn", "acme", "2026-07-01")]) fails Refusal {
+    reason: :unknown(:company, "dyn"),
+    ..,
+  }
+
+  expect market([sold("acme", "dyn", "2026-07-01")]) fails Refusal {
+    id: "acme",
+    reason: :unknown(:company, "dyn"),
+    ..,
+  }
+
+  expect Ownership([Company { id: "acme", owner: "dyn" }], []) fails Refusal {
+    id: "acme",
+    reason: :unknown(:company, "dyn"),
+    ..,
+  }
+
+  expect market([
+    sold("cog", "acme", "2026-07-01"),
+    sold("cog", none, "2026-07-01"),
+  ]) fails Refusal { id: "cog", reason: :same_day(_), .. }
+  expect Ownership([Company { id: "acme" }, Company { id: "acme" }], []) fails Refusal {
+    id: "acme",
+    reason: :listed_twice,
+    ..,
+  }
+}
