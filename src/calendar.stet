@@ -1,0 +1,47 @@
+// An agreement's year, its quarters, and the year before it.
+import time { Date, YearMonth }
+
+// Any month will do, so long as the calendar has room for the years on both sides of it.
+pub type FirstMonth = YearMonth where 1 <= it.year <= 9998, "must be in the years 1 to 9998"
+
+pub type Year = this_year | last_year
+pub type Quarter = Int where 1 <= it <= 4, "must be from 1 to 4"
+pub data Period { year: Year, quarter: Quarter }
+
+pub spec fn months_from(first: YearMonth, date: Date) -> Int {
+  date.year * 12 + date.month - (first.year * 12 + first.month)
+}
+
+pub spec fn is_in(year: Year, first: YearMonth, date: Date) -> Bool {
+  match year {
+    :this_year => 0 <= months_from(first, date) <= 11
+    :last_year => -12 <= months_from(first, date) <= -1
+  }
+}
+
+// Returns none for a date that's in neither year.
+pub fn period_of(first: FirstMonth, date: Date) -> Period? {
+  claim every year: Year { is_in(year, first, date) == (result?.year == year) }
+  claim if result is some(period) {
+    (period.quarter - 1) * 3 <= months_from(first, date).floor_mod(12) < period.quarter * 3
+  }
+
+  match first.months_until(date.year_month()) {
+    months if 0 <= months < 12 => Period { year: :this_year, quarter: months / 3 + 1 }
+    months if -12 <= months < 0 => Period { year: :last_year, quarter: (months + 12) / 3 + 1 }
+    else => none
+  }
+}
+
+pub fn last_day(first: FirstMonth) -> Date {
+  last_month = first.plus_months(11) else panic("a FirstMonth leaves room for its year")
+  last_month.last_day()
+}
+
+// The day of the agreement's year that `date` stands for. 29 February stands for the 28th.
+pub fn matching_day(year: Year, date: Date) -> Date? {
+  match year {
+    :this_year => date
+    :last_year => date.plus_months(12)
+  }
+}
