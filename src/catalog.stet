@@ -50,8 +50,8 @@ pub fn Catalog.has_category(self, category: Category) -> Bool { @categories.has(
 
 pub fn Catalog.has_product(self, product: ProductId) -> Bool { @products.has(product) }
 
-pub fn Catalog.category_on(self, product: ProductId, date: Date) -> read Category {
-  require @has_product(product)
-
-  @products[product].on(date)
+// Returns none for a product that isn't in the catalog.
+pub fn Catalog.category_on(self, product: ProductId, date: Date) -> read Category? {
+  history = try @products.get(product)
+  history.on(date)
 }
