@@ -12,6 +12,7 @@ pub table Kind     | noun: Str {
   reclassification | "the reclassification of"
   purchase         | "purchase"
   goods_return     | "return"
+  agreement        | "agreement"
 }
 
 pub type Reason =
@@ -21,6 +22,7 @@ pub type Reason =
   | owns_itself
   | before_purchase
   | exceeds_purchase
+  | negative_advances
   | too_large
 
 pub fn Refusal.new(kind: Kind, id: Str, take reason: Reason) -> Refusal {
@@ -39,6 +41,7 @@ fn explain(reason: Reason) -> Text {
     :owns_itself => "would own itself, directly or through others"
     :before_purchase => "is dated before its purchase"
     :exceeds_purchase => "takes back more than is left of its purchase"
+    :negative_advances => "has advances that add up to less than zero"
     :too_large => "leads to a figure that's too large to work with"
   }
 }

@@ -1,0 +1,55 @@
+// The terms of a rebate agreement, and what has been paid under it so far.
+import ./calendar { FirstMonth, Quarter }
+import ./ids { Category, CompanyId }
+import ./ledger { Ledger }
+import ./money { Amount, Money }
+import ./refusal { Refusal }
+import ./tiers { TierBasis, Tiers }
+
+pub data Agreement {
+  id: Text,
+  customers: Customers,
+  first_month: FirstMonth,         // It runs for twelve months from here.
+  categories: Categories? = none,  // With none, every category qualifies.
+  tiers: Tiers = [],
+  tier_basis: TierBasis = :whole_volume,
+
+  // This has no default, since leaving it out by mistake would pay the rebate twice.
+  advances: List<Advance>,
+}
+
+pub type Customers = List<CompanyId> where not it.is_empty(), "can't be empty"
+pub type Categories = List<Category> where not it.is_empty(), "can't be empty"
+
+// A payment that was really made. It's negative if money was taken back.
+pub data Advance { quarter: Quarter, amount: Money }
+
+// A misspelled name would match no purchases, and the whole rebate would be clawed back.
+pub fn Agreement.check_names(self, ledger: Ledger) {
+  for customer in @customers {
+    if not ledger.ownership.has(customer) {
+      fail Refusal(:agreement, @id, :unknown(:company, Text(customer)))
+    }
+  }
+
+  for category in @categories else [] {
+    if not ledger.catalog.has_category(category) {
+      fail Refusal(:agreement, @id, :unknown(:category, Text(category)))
+    }
+  }
+}
+
+pub fn Agreement.advanced(self) -> Amount {
+  claim if succeeds {
+    result.units == @advances.sum(advance => advance.amount.units)
+  }
+
+  Amount.of(@total_of(@advances)) else fail Refusal(:agreement, @id, :negative_advances)
+}
+
+fn Agreement.total_of(self, advances: [Advance]) -> Money {
+  cents = advances.sum(advance => i128(advance.amount.units))
+  Money.units(Int.of(cents) else fail @too_large())
+}
+
+pub fn Agreement.too_large(self) -> Refusal { Refusal(:agreement, @id, :too_large) }

@@ -1,0 +1,96 @@
+// The library's entry point: `settle` takes the books, and returns a statement for each agreement.
+import time { Date }
+import ./agreement { Agreement }
+import ./calendar { last_day }
+import ./catalog { Catalog, Product, Reclassification }
+import ./ids { Category }
+import ./ledger { Ledger }
+import ./money { Amount, Money }
+import ./ownership { Company, Ownership, OwnershipChange }
+import ./rebate { Rebate, assess }
+import ./refusal { unique_ids }
+import ./sales { Purchase, Return, net_of_returns }
+import ./volume { Scope, qualifying_cents, qualifying_entries, volume_in }
+
+// All that the finance team supplies. The records of each list may be in any order.
+pub data Books {
+  categories: List<Category>,
+  products: List<Product>,
+  reclassifications: List<Reclassification> = [],
+  companies: List<Company>,
+  ownership_changes: List<OwnershipChange> = [],
+  purchases: List<Purchase>,
+  returns: List<Return> = [],
+  agreements: List<Agreement>,
+}
+
+pub data Statement {
+  agreement: Text,
+  first_day: Date,
+  last_day: Date,
+  volume: Amount,
+  last_year_volume: Amount,
+  rebate: Rebate,
+  advanced: Amount,
+  settlement: Money,  // A top-up is positive, and a clawback is negative.
+}
+
+// Returns the statements in the order of the agreements, or fails with a `Refusal`.
+pub fn settle(books: Books) -> List<Statement> {
+  claim if succeeds {
+    result.size == books.agreements.size
+      and every at, statement in result { is_squared(statement, books.agreements[at]) }
+  }
+
+  _ = unique_ids(:agreement, books.agreements, each => each.id)
+  ledger = Ledger(
+    Ownership(books.companies, books.ownership_changes),
+    Catalog(books.categories, books.products, books.reclassifications),
+    net_of_returns(books.purchases, books.returns),
+  )
+  books.agreements.map(each => statement_for(each, ledger))
+}
+
+// The advances plus the settlement equal the earned rebate. So nobody is asked for more than they
+// were given, or is topped up by more than they earned.
+spec fn is_squared(statement: Statement, agreement: Agreement) -> Bool {
+  paid = agreement.advances.sum(advance => advance.amount.units)
+  statement.agreement == agreement.id
+    and statement.advanced.units == paid
+    and paid + statement.settlement.units == statement.rebate.earned.units
+    and -paid <= statement.settlement.units <= statement.rebate.earned.units
+}
+
+fn statement_for(agreement: Agreement, ledger: Ledger) -> Statement {
+  claim if succeeds { is_squared(result, agreement) }
+  claim if succeeds {
+    scope = scope_of(agreement, ledger)
+    result.volume.units == qualifying_cents(ledger.sales, ledger.catalog, scope, :this_year)
+      and result.last_year_volume.units
+        == qualifying_cents(ledger.sales, ledger.catalog, scope, :last_year)
+  }
+
+  agreement.check_names(ledger)
+  entries = qualifying_entries(ledger, scope_of(agreement, ledger))
+  rebate = assess(agreement, entries)
+  advanced = agreement.advanced()
+  Statement {
+    agreement: agreement.id,
+    first_day: agreement.first_month.first_day(),
+    last_day: last_day(agreement.first_month),
+    volume: volume_in(entries, :this_year),
+    last_year_volume: volume_in(entries, :last_year),
+    rebate,
+    advanced,
+    settlement: rebate.earned - advanced,
+  }
+}
+
+// The group is taken as it stands on the agreement's last day.
+fn scope_of(agreement: Agreement, ledger: Ledger) -> Scope {
+  Scope {
+    companies: ledger.ownership.group_on(agreement.customers, last_day(agreement.first_month)),
+    first_month: agreement.first_month,
+    categories: agreement.categories,
+  }
+}

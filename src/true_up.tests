@@ -1,0 +1,110 @@
+import time { YearMonth }
+import ./agreement { Advance }
+import ./refusal { Refusal }
+import ./samples { bought, returned, sold }
+import ./tiers { Tier }
+
+// Acme was advanced 2% of a forecast 10,000, and bought just that much.
+fn on_target() -> Books {
+  Books {
+    categories: ["tools", "garden"],
+    products: [
+      Product { id: "saw", category: "tools" },
+      Product { id: "hose", category: "garden" },
+    ],
+    companies: [Company { id: "acme" }, Company { id: "bolt" }],
+    purchases: [
+      bought("A0", "2025-03-01", 9000),
+      bought("A1", "2026-03-01", 10_000),
+      bought("B0", "2025-03-01", 11_000, "bolt"),
+      bought("B1", "2026-03-01", 10_000, "bolt"),
+    ],
+    agreements: [
+      Agreement {
+        id: "acme-2026",
+        customers: ["acme"],
+        first_month: YearMonth { year: 2026, month: 1 },
+        tiers: [
+          Tier { from: 5000, rate: 1 },
+          Tier { from: 10_000, rate: 2 },
+          Tier { from: 20_000, rate: 3 },
+        ],
+        advances: List.filled_by(4, at => Advance { quarter: at + 1, amount: 50 }),
+      },
+    ],
+  }
+}
+
+test "a forecast that came true leaves nothing to settle" {
+  statement = settle(on_target())[0]
+  expect (statement.rebate.earned, statement.advanced, statement.settlement) == (200, 200, 0)
+  expect statement.rebate.tiers.map(tier => tier.threshold.margin()) == [5000, 0, -10_000]
+}
+
+test "a return of one cent after the year's end loses a tier" {
+  statement =
+    settle(Books { ..on_target(), returns: [returned("R1", "A1", "2027-01-04", 0.01)] })[0]
+  expect statement.settlement == -100
+  expect statement.rebate.tiers[1].threshold.margin() == -0.01
+}
+
+test "a merger by the last day brings the company into both years" {
+  var books = on_target()
+  books.ownership_changes = [sold("bolt", "acme", "2026-12-31")]
+  merged = settle(books)[0]
+  expect (merged.volume, merged.last_year_volume, merged.settlement) == (20_000, 20_000, 400)
+
+  books.ownership_changes = [sold("bolt", "acme", "2027-01-01")]
+  expect settle(books) == settle(on_target())
+}
+
+test "naming a company or a category again counts nothing twice" {
+  var books = Books { ..on_target(), ownership_changes: [sold("bolt", "acme", "2026-07-01")] }
+  before = settle(books)
+  books.agreements[0].customers = ["acme", "bolt", "acme"]
+  books.agreements[0].categories = ["tools", "tools"]
+  expect settle(books) == before
+}
+
+test "once a settlement is booked as an advance, nothing is left to settle" {
+  var books = Books { ..on_target(), returns: [returned("R1", "A1", "2027-01-04", 6000)] }
+  clawback = settle(books)[0].settlement
+  expect clawback == -200
+  books.agreements[0].advances.push(Advance { quarter: 4, amount: clawback })
+  expect settle(books)[0].settlement == 0
+}
+
+fn settle_with(change: fn(edit Agreement)) -> Statement {
+  var books = on_target()
+  change(edit books.agreements[0])
+  settle(books)[0]
+}
+
+test "an agreement that can't be right is refused" {
+  expect settle_with(terms => terms.customers = ["Acme"]) fails Refusal {
+    id: "acme-2026",
+    reason: :unknown(:company, "Acme"),
+    ..,
+  }
+
+  expect settle_with(terms => terms.categories = ["tool"]) fails Refusal {
+    reason: :unknown(:category, "tool"),
+    ..,
+  }
+
+  expect settle_with(terms => terms.advances[0].amount = -150.01) fails Refusal {
+    reason: :negative_advances,
+    ..,
+  }
+
+  expect settle_with(
+    terms => terms.advances[0].amount = Money.units(Int.max_value())
+  ) fails Refusal { reason: :too_large, .. }
+
+  books = on_target()
+  expect settle(Books { ..books, agreements: books.agreements + books.agreements }) fails Refusal {
+    kind: :agreement,
+    reason: :listed_twice,
+    ..,
+  }
+}
