@@ -14,7 +14,7 @@ pub fn assess(agreement: Agreement, entries: [Entry]) -> Rebate {
   for_volume = tiers.rebate(agreement.tiers, agreement.tier_basis, actual)
   Rebate {
     tiers: agreement.tiers.map(tier => {
-      TierResult { rate: tier.rate, threshold: Threshold { actual, needed: tier.from } }
+      TierResult { rate: tier.rate, threshold: Threshold(actual, needed: tier.from) }
     }),
     for_volume,
     earned: for_volume,

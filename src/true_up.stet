@@ -1,4 +1,5 @@
 // The library's entry point: `settle` takes the books, and returns a statement for each agreement.
+import json { Json }
 import time { Date }
 import ./agreement { Agreement }
 import ./calendar { last_day }
@@ -34,6 +35,9 @@ pub data Statement {
   advanced: Amount,
   settlement: Money,  // A top-up is positive, and a clawback is negative.
 }
+
+pub Books is Json
+pub Statement is Json
 
 // Returns the statements in the order of the agreements, or fails with a `Refusal`.
 pub fn settle(books: Books) -> List<Statement> {

@@ -38,14 +38,14 @@ fn on_target() -> Books {
 test "a forecast that came true leaves nothing to settle" {
   statement = settle(on_target())[0]
   expect (statement.rebate.earned, statement.advanced, statement.settlement) == (200, 200, 0)
-  expect statement.rebate.tiers.map(tier => tier.threshold.margin()) == [5000, 0, -10_000]
+  expect statement.rebate.tiers.map(tier => tier.threshold.margin) == [5000, 0, -10_000]
 }
 
 test "a return of one cent after the year's end loses a tier" {
   statement =
     settle(Books { ..on_target(), returns: [returned("R1", "A1", "2027-01-04", 0.01)] })[0]
   expect statement.settlement == -100
-  expect statement.rebate.tiers[1].threshold.margin() == -0.01
+  expect statement.rebate.tiers[1].threshold.margin == -0.01
 }
 
 test "a merger by the last day brings the company into both years" {
