@@ -1,5 +1,6 @@
 // The terms of a rebate agreement, and what has been paid under it so far.
 import ./calendar { FirstMonth, Quarter }
+import ./growth { GrowthBasis, GrowthTargets }
 import ./ids { Category, CompanyId }
 import ./ledger { Ledger }
 import ./money { Amount, Money }
@@ -13,6 +14,8 @@ pub data Agreement {
   categories: Categories? = none,  // With none, every category qualifies.
   tiers: Tiers = [],
   tier_basis: TierBasis = :whole_volume,
+  growth_targets: GrowthTargets = [],
+  growth_basis: GrowthBasis = :increase,
 
   // This has no default, since leaving it out by mistake would pay the rebate twice.
   advances: List<Advance>,

@@ -1,5 +1,6 @@
 import time { YearMonth }
 import ./agreement { Advance }
+import ./growth { GrowthTarget }
 import ./refusal { Refusal }
 import ./samples { bought, returned, sold }
 import ./tiers { Tier }
@@ -58,6 +59,27 @@ test "a merger by the last day brings the company into both years" {
   expect settle(books) == settle(on_target())
 }
 
+test "growth can't be bought by a merger, or lost by a sale" {
+  var books = on_target()
+  books.agreements[0].growth_targets = [GrowthTarget { growth: 10, rate: 5 }]
+  expect settle(books)[0].rebate.for_growth == 50
+
+  // Acme's purchases double, but the two companies together bought the same in both years.
+  books.ownership_changes = [sold("bolt", "acme", "2026-01-01")]
+  expect settle(books)[0].rebate.for_growth == 0
+
+  books.ownership_changes = [sold("bolt", "acme", "2020-01-01"), sold("bolt", none, "2026-02-01")]
+  expect settle(books)[0].rebate.for_growth == 50
+}
+
+test "a late return from last year lowers the bar for growth" {
+  var books = on_target()
+  books.agreements[0].growth_targets = [GrowthTarget { growth: 25, rate: 5 }]
+  expect settle(books)[0].rebate.growth_targets[0].threshold?.margin == -1250
+  books.returns = [returned("R1", "A0", "2026-02-01", 1000)]
+  expect settle(books)[0].settlement == 100
+}
+
 test "naming a company or a category again counts nothing twice" {
   var books = Books { ..on_target(), ownership_changes: [sold("bolt", "acme", "2026-07-01")] }
   before = settle(books)
@@ -100,6 +122,12 @@ test "an agreement that can't be right is refused" {
   expect settle_with(
     terms => terms.advances[0].amount = Money.units(Int.max_value())
   ) fails Refusal { reason: :too_large, .. }
+
+  impossible = GrowthTarget { growth: 922_337_203_685_477, rate: 1 }
+  expect settle_with(terms => {
+    terms.customers = ["acme", "bolt"]
+    terms.growth_targets = [impossible]
+  }) fails Refusal { reason: :too_large, .. }
 
   books = on_target()
   expect settle(Books { ..books, agreements: books.agreements + books.agreements }) fails Refusal {

@@ -1,0 +1,64 @@
+// The rebate for growth over last year.
+import ./money { Amount, Percent, Rate, percent_of, whole }
+import ./threshold { Threshold }
+
+// A negative target is one that allows some decline.
+pub type Growth = Percent where it >= -100, "can't be below -100"
+
+// `rate` is paid once the volume is `growth` percent above last year's.
+pub data GrowthTarget { growth: Growth, rate: Rate }
+
+pub type GrowthTargets = List<GrowthTarget>
+  where every at in 1..it.size { it[at - 1].growth < it[at].growth }, "must go from low to high"
+
+// What the rate of the highest target that was met is paid on.
+pub type GrowthBasis = increase | whole_volume
+
+// There's no threshold if the group bought nothing last year, and the target then isn't met.
+pub data GrowthResult { growth: Growth, rate: Rate, threshold: Threshold? }
+
+pub fn GrowthResult.is_met(self) -> Bool { @threshold is some(threshold) and threshold.is_met }
+
+pub spec fn has_grown(cents: Int, last_year_cents: Int, growth: Percent) -> Bool {
+  last_year_cents > 0 and (cents - last_year_cents) * 1_000_000 >= last_year_cents * growth.units
+}
+
+// Returns none if the volume that's needed doesn't fit in a Money.
+pub fn judge(target: GrowthTarget, volume: Amount, last_year: Amount) -> GrowthResult? {
+  claim if result is some(judged) {
+    judged.is_met() == has_grown(volume.units, last_year.units, target.growth)
+      and judged.rate == target.rate
+  }
+
+  // What's shown as needed would have met the target, and a cent less wouldn't.
+  claim if result is some(judged) and judged.threshold is some(threshold) {
+    threshold.actual == volume
+      and has_grown(threshold.needed.units, last_year.units, target.growth)
+      and not has_grown(threshold.needed.units - 1, last_year.units, target.growth)
+  }
+
+  var threshold: Threshold? = none
+  if last_year > 0 {
+    increase = try last_year.mul_div(target.growth.units, whole, :ceiling)
+    threshold = Threshold(volume, needed: try last_year.checked_add(increase))
+  }
+
+  GrowthResult { growth: target.growth, rate: target.rate, threshold }
+}
+
+pub fn rebate(
+  results: [GrowthResult],
+  basis: GrowthBasis,
+  volume: Amount,
+  last_year: Amount,
+) -> Amount {
+  claim if not results.any(each => each.is_met()) { result == 0 }
+  claim if basis is :increase and volume <= last_year { result == 0 }
+  claim result <= volume
+
+  highest = results.last_where(each => each.is_met()) else return 0
+  match basis {
+    :increase => if volume > last_year { percent_of(volume - last_year, highest.rate) } else { 0 }
+    :whole_volume => percent_of(volume, highest.rate)
+  }
+}

@@ -1,0 +1,39 @@
+import ./money { Money }
+
+fn margin(growth: Growth, volume: Amount, last_year: Amount) -> Money? {
+  judged = try judge(GrowthTarget { growth, rate: 1 }, volume, last_year)
+  judged.threshold?.margin
+}
+
+test "growth that only rounds to the target misses it" {
+  expect margin(5, 1050, last_year: 1000) == 0
+  expect margin(5, 1050.01, last_year: 1000.01) == -0.01
+  expect margin(5, 1050.02, last_year: 1000.01) == 0
+}
+
+test "a target may allow a decline, or ask for more than double" {
+  expect margin(-10, 900, last_year: 1000.01) == -0.01
+  expect margin(-100, 0, last_year: 1000) == 0
+  expect margin(150, 2600, last_year: 1000) == 100
+}
+
+test "a group with no last year hasn't grown" {
+  expect judge(GrowthTarget { growth: 0, rate: 1 }, 1000, last_year: 0)
+    == GrowthResult { growth: 0, rate: 1, threshold: none }
+}
+
+fn paid(basis: GrowthBasis, volume: Amount) -> Amount {
+  targets = [
+    GrowthTarget { growth: -5, rate: 1 },
+    GrowthTarget { growth: 5, rate: 2 },
+    GrowthTarget { growth: 10, rate: 4 },
+  ]
+  results = targets.map(target => judge(target, volume, 1000) else panic("it's small"))
+  rebate(results, basis, volume, 1000)
+}
+
+test "only the highest target that was met pays" {
+  volumes: List<Amount> = [949.99, 950, 1050, 1200]
+  expect volumes.map(volume => paid(:whole_volume, volume)) == [0, 9.50, 21, 48]
+  expect volumes.map(volume => paid(:increase, volume)) == [0, 0, 1, 8]
+}
