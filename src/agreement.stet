@@ -1,8 +1,9 @@
 // The terms of a rebate agreement, and what has been paid under it so far.
 import ./calendar { FirstMonth, Quarter }
 import ./growth { GrowthBasis, GrowthTargets }
-import ./ids { Category, CompanyId }
+import ./ids { Categories, Category, CompanyId }
 import ./ledger { Ledger }
+import ./mix { MixCondition }
 import ./money { Amount, Money }
 import ./refusal { Refusal }
 import ./tiers { TierBasis, Tiers }
@@ -16,13 +17,13 @@ pub data Agreement {
   tier_basis: TierBasis = :whole_volume,
   growth_targets: GrowthTargets = [],
   growth_basis: GrowthBasis = :increase,
+  mix: List<MixCondition> = [],
 
   // This has no default, since leaving it out by mistake would pay the rebate twice.
   advances: List<Advance>,
 }
 
 pub type Customers = List<CompanyId> where not it.is_empty(), "can't be empty"
-pub type Categories = List<Category> where not it.is_empty(), "can't be empty"
 
 // A payment that was really made. It's negative if money was taken back.
 pub data Advance { quarter: Quarter, amount: Money }
@@ -35,10 +36,20 @@ pub fn Agreement.check_names(self, ledger: Ledger) {
     }
   }
 
-  for category in @categories else [] {
-    if not ledger.catalog.has_category(category) {
-      fail Refusal(:agreement, @id, :unknown(:category, Text(category)))
-    }
+  for category in @categories else [] { @check_category(category, ledger) }
+  for condition in @mix {
+    for category in condition.categories { @check_category(category, ledger) }
+  }
+}
+
+fn Agreement.check_category(self, category: Category, ledger: Ledger) {
+  if not ledger.catalog.has_category(category) {
+    fail Refusal(:agreement, @id, :unknown(:category, Text(category)))
+  }
+
+  // A mix is a share of the qualifying volume, so no other category could ever count toward it.
+  if @categories is some(listed) and not listed.has(category) {
+    fail Refusal(:agreement, @id, :mix_not_covered(Text(category)))
   }
 }
 

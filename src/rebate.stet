@@ -1,6 +1,7 @@
 // Holds a year's volume against each term of an agreement, and adds up what was earned.
 import ./agreement { Agreement }
 import ./growth { GrowthResult }
+import ./mix { MixResult }
 import ./money { Amount, Rate }
 import ./threshold { Threshold }
 import ./tiers
@@ -9,15 +10,28 @@ import ./volume { Entry, volume_in }
 pub data Rebate {
   tiers: List<TierResult>,
   growth_targets: List<GrowthResult>,
+  mix: List<MixResult>,
   for_volume: Amount,
   for_growth: Amount,
+  for_mix: Amount,
+  forfeited: Amount,  // All three of those, if a required mix was missed.
   earned: Amount,
 }
 
 pub data TierResult { rate: Rate, threshold: Threshold }
 
 pub fn assess(agreement: Agreement, entries: [Entry]) -> Rebate {
-  claim if succeeds { result.earned == result.for_volume + result.for_growth }
+  claim if succeeds {
+    result.earned == result.for_volume + result.for_growth + result.for_mix - result.forfeited
+  }
+
+  claim if succeeds {
+    if result.mix.any(each => each.forfeits_rebate()) {
+      result.earned == 0
+    } else {
+      result.forfeited == 0
+    }
+  }
 
   this_year = volume_in(entries, :this_year)
   last_year = volume_in(entries, :last_year)
@@ -25,12 +39,28 @@ pub fn assess(agreement: Agreement, entries: [Entry]) -> Rebate {
     TierResult { rate: tier.rate, threshold: Threshold(this_year, needed: tier.from) }
   })
 
-  growth_targets = agreement.growth_targets.map(target => {
+  growth_results = agreement.growth_targets.map(target => {
     growth.judge(target, this_year, last_year) else fail agreement.too_large()
   })
 
+  mix_results = agreement.mix.map(condition => {
+    in_mix = entries.filter(entry => condition.categories.has(entry.category))
+    mix.judge(condition, volume_in(in_mix, :this_year), this_year)
+  })
+
   for_volume = tiers.rebate(agreement.tiers, agreement.tier_basis, this_year)
-  for_growth = growth.rebate(growth_targets, agreement.growth_basis, this_year, last_year)
-  earned = for_volume.checked_add(for_growth) else fail agreement.too_large()
-  Rebate { tiers: tier_results, growth_targets, for_volume, for_growth, earned }
+  for_growth = growth.rebate(growth_results, agreement.growth_basis, this_year, last_year)
+  for_mix = mix.rebate(mix_results, this_year) else fail agreement.too_large()
+  total = for_volume.checked_add(for_growth)?.checked_add(for_mix) else fail agreement.too_large()
+  forfeited: Amount = if mix_results.any(each => each.forfeits_rebate()) { total } else { 0 }
+  Rebate {
+    tiers: tier_results,
+    growth_targets: growth_results,
+    mix: mix_results,
+    for_volume,
+    for_growth,
+    for_mix,
+    forfeited,
+    earned: total - forfeited,
+  }
 }

@@ -22,6 +22,7 @@ pub type Reason =
   | owns_itself
   | before_purchase
   | exceeds_purchase
+  | mix_not_covered(category: Text)
   | negative_advances
   | too_large
 
@@ -41,6 +42,7 @@ fn explain(reason: Reason) -> Text {
     :owns_itself => "would own itself, directly or through others"
     :before_purchase => "is dated before its purchase"
     :exceeds_purchase => "takes back more than is left of its purchase"
+    :mix_not_covered(category) => "asks for a share of {json.quote(category)}, but doesn't cover it"
     :negative_advances => "has advances that add up to less than zero"
     :too_large => "leads to a figure that's too large to work with"
   }

@@ -1,8 +1,9 @@
 import time { YearMonth }
 import ./agreement { Advance }
 import ./growth { GrowthTarget }
+import ./mix { MixCondition }
 import ./refusal { Refusal }
-import ./samples { bought, returned, sold }
+import ./samples { bought, moved, returned, sold }
 import ./tiers { Tier }
 
 // Acme was advanced 2% of a forecast 10,000, and bought just that much.
@@ -78,6 +79,43 @@ test "a late return from last year lowers the bar for growth" {
   expect settle(books)[0].rebate.growth_targets[0].threshold?.margin == -1250
   books.returns = [returned("R1", "A0", "2026-02-01", 1000)]
   expect settle(books)[0].settlement == 100
+}
+
+test "a reclassification can lose a bonus, or the whole rebate" {
+  var books = on_target()
+  books.purchases.push(bought("A2", "2026-05-01", 2500, product: "hose"))
+  books.agreements[0].mix = [MixCondition { categories: ["garden"], share: 20, bonus: 0.4 }]
+  expect settle(books)[0].rebate.earned == 300
+
+  books.reclassifications = [moved("hose", "tools", "2026-05-01")]
+  expect settle(books)[0].rebate.earned == 250
+
+  books.agreements[0].mix[0].bonus = none
+  lost = settle(books)[0]
+  expect (lost.rebate.forfeited, lost.rebate.earned, lost.settlement) == (250, 0, -200)
+  expect lost.rebate.mix[0].threshold.margin == -2500
+}
+
+test "a mix has to be of categories that the agreement covers" {
+  garden = MixCondition { categories: ["garden"], share: 20 }
+  expect settle_with(terms => terms.mix = [
+    MixCondition { ..garden, categories: ["gardn"] },
+  ]) fails Refusal { reason: :unknown(:category, "gardn"), .. }
+  expect settle_with(terms => terms = Agreement {
+    ..terms,
+    categories: ["tools"],
+    mix: [garden],
+  }) fails Refusal { reason: :mix_not_covered("garden"), .. }
+}
+
+test "a rebate that doesn't fit is refused" {
+  var books = on_target()
+  books.purchases = [bought("A1", "2026-03-01", Money.units(Int.max_value()))]
+  expect settle(books)[0].rebate.earned == 2_767_011_611_056_432.74
+
+  everything = MixCondition { categories: ["tools"], share: 100, bonus: 100 }
+  books.agreements[0].mix = List.filled(each(1, 2), everything)
+  expect settle(books) fails Refusal { kind: :agreement, reason: :too_large, .. }
 }
 
 test "naming a company or a category again counts nothing twice" {
