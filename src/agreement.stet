@@ -61,6 +61,10 @@ pub fn Agreement.advanced(self) -> Amount {
   Amount.of(@total_of(@advances)) else fail Refusal(:agreement, @id, :negative_advances)
 }
 
+pub fn Agreement.advanced_in(self, quarter: Quarter) -> Money {
+  @total_of(@advances.filter(advance => advance.quarter == quarter))
+}
+
 fn Agreement.total_of(self, advances: [Advance]) -> Money {
   cents = advances.sum(advance => i128(advance.amount.units))
   Money.units(Int.of(cents) else fail @too_large())

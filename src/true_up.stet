@@ -2,6 +2,7 @@
 import json { Json }
 import time { Date }
 import ./agreement { Agreement }
+import ./breakdown { CompanyVolume, QuarterVolume, by_company, in_quarter }
 import ./calendar { last_day }
 import ./catalog { Catalog, Product, Reclassification }
 import ./ids { Category }
@@ -31,6 +32,8 @@ pub data Statement {
   last_day: Date,
   volume: Amount,
   last_year_volume: Amount,
+  companies: List<CompanyVolume>,
+  quarters: List<QuarterVolume>,
   rebate: Rebate,
   advanced: Amount,
   settlement: Money,  // A top-up is positive, and a clawback is negative.
@@ -75,7 +78,8 @@ fn statement_for(agreement: Agreement, ledger: Ledger) -> Statement {
   }
 
   agreement.check_names(ledger)
-  entries = qualifying_entries(ledger, scope_of(agreement, ledger))
+  scope = scope_of(agreement, ledger)
+  entries = qualifying_entries(ledger, scope)
   rebate = assess(agreement, entries)
   advanced = agreement.advanced()
   Statement {
@@ -84,6 +88,10 @@ fn statement_for(agreement: Agreement, ledger: Ledger) -> Statement {
     last_day: last_day(agreement.first_month),
     volume: volume_in(entries, :this_year),
     last_year_volume: volume_in(entries, :last_year),
+    companies: by_company(scope.companies, entries),
+    quarters: [1, 2, 3, 4].map(
+      quarter => in_quarter(quarter, entries, agreement.advanced_in(quarter))
+    ),
     rebate,
     advanced,
     settlement: rebate.earned - advanced,

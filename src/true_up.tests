@@ -118,6 +118,30 @@ test "a rebate that doesn't fit is refused" {
   expect settle(books) fails Refusal { kind: :agreement, reason: :too_large, .. }
 }
 
+test "a return is shown in the quarter of its purchase" {
+  statement = settle(Books { ..on_target(), returns: [returned("R1", "A1", "2026-08-01", 400)] })[0]
+  expect statement.quarters.map(each => each.returned) == [400, 0, 0, 0]
+  expect statement.quarters[0] == QuarterVolume {
+    quarter: 1,
+    bought: 10_000,
+    returned: 400,
+    volume: 9600,
+    last_year_volume: 9000,
+    advanced: 50,
+  }
+}
+
+test "each company of the group is shown with both of its years" {
+  var books = on_target()
+  books.companies.push(Company { id: "attic", owner: "bolt" })
+  books.ownership_changes = [sold("bolt", "acme", "2026-07-01")]
+  expect settle(books)[0].companies == [
+    CompanyVolume { company: "acme", volume: 10_000, last_year_volume: 9000 },
+    CompanyVolume { company: "attic", volume: 0, last_year_volume: 0 },
+    CompanyVolume { company: "bolt", volume: 10_000, last_year_volume: 11_000 },
+  ]
+}
+
 test "naming a company or a category again counts nothing twice" {
   var books = Books { ..on_target(), ownership_changes: [sold("bolt", "acme", "2026-07-01")] }
   before = settle(books)
