@@ -23,6 +23,19 @@ pub spec fn has_grown(cents: Int, last_year_cents: Int, growth: Percent) -> Bool
   last_year_cents > 0 and (cents - last_year_cents) * 1_000_000 >= last_year_cents * growth.units
 }
 
+// The growth to show. It's rounded down, so that it never seems to reach a target that was missed.
+// Returns none if it doesn't fit in a Percent.
+pub fn achieved(volume: Amount, last_year: Amount) -> Percent? {
+  require last_year > 0
+  claim if result is some(shown) {
+    every target: Percent {
+      (shown >= target) == has_grown(volume.units, last_year.units, target)
+    }
+  }
+
+  Percent.units(try (volume - last_year).units.mul_div(whole, last_year.units, :floor))
+}
+
 // Returns none if the volume that's needed doesn't fit in a Money.
 pub fn judge(target: GrowthTarget, volume: Amount, last_year: Amount) -> GrowthResult? {
   claim if result is some(judged) {

@@ -11,6 +11,11 @@ test "growth that only rounds to the target misses it" {
   expect margin(5, 1050.02, last_year: 1000.01) == 0
 }
 
+test "the growth that's shown is rounded down" {
+  expect achieved(1_049_999.99, last_year: 1_000_000) == 4.9999
+  expect achieved(999_999.99, last_year: 1_000_000) == -0.0001
+}
+
 test "a target may allow a decline, or ask for more than double" {
   expect margin(-10, 900, last_year: 1000.01) == -0.01
   expect margin(-100, 0, last_year: 1000) == 0

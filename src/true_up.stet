@@ -5,9 +5,10 @@ import ./agreement { Agreement }
 import ./breakdown { CompanyVolume, QuarterVolume, by_company, in_quarter }
 import ./calendar { last_day }
 import ./catalog { Catalog, Product, Reclassification }
+import ./growth
 import ./ids { Category }
 import ./ledger { Ledger }
-import ./money { Amount, Money }
+import ./money { Amount, Money, Percent }
 import ./ownership { Company, Ownership, OwnershipChange }
 import ./rebate { Rebate, assess }
 import ./refusal { unique_ids }
@@ -32,6 +33,7 @@ pub data Statement {
   last_day: Date,
   volume: Amount,
   last_year_volume: Amount,
+  growth: Percent?,  // There's none if the group bought nothing last year.
   companies: List<CompanyVolume>,
   quarters: List<QuarterVolume>,
   rebate: Rebate,
@@ -80,14 +82,21 @@ fn statement_for(agreement: Agreement, ledger: Ledger) -> Statement {
   agreement.check_names(ledger)
   scope = scope_of(agreement, ledger)
   entries = qualifying_entries(ledger, scope)
+  this_year = volume_in(entries, :this_year)
+  last_year = volume_in(entries, :last_year)
   rebate = assess(agreement, entries)
   advanced = agreement.advanced()
   Statement {
     agreement: agreement.id,
     first_day: agreement.first_month.first_day(),
     last_day: last_day(agreement.first_month),
-    volume: volume_in(entries, :this_year),
-    last_year_volume: volume_in(entries, :last_year),
+    volume: this_year,
+    last_year_volume: last_year,
+    growth: if last_year == 0 {
+      none
+    } else {
+      growth.achieved(this_year, last_year) else fail agreement.too_large()
+    },
     companies: by_company(scope.companies, entries),
     quarters: [1, 2, 3, 4].map(
       quarter => in_quarter(quarter, entries, agreement.advanced_in(quarter))

@@ -68,6 +68,7 @@ test "growth can't be bought by a merger, or lost by a sale" {
   // Acme's purchases double, but the two companies together bought the same in both years.
   books.ownership_changes = [sold("bolt", "acme", "2026-01-01")]
   expect settle(books)[0].rebate.for_growth == 0
+  expect settle(books)[0].growth == 0
 
   books.ownership_changes = [sold("bolt", "acme", "2020-01-01"), sold("bolt", none, "2026-02-01")]
   expect settle(books)[0].rebate.for_growth == 50
