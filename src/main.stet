@@ -4,11 +4,13 @@ import io
 import json
 import system
 import ./refusal { Refusal }
-import ./true_up { Books }
+import ./report
+import ./true_up { Books, Statement }
 
 // Settles volume rebate agreements against their advances.
 data Options {
   books: cli.File?,  // the books, as JSON. Without it, standard input is read
+  json: Bool,        // print the statements as JSON
 }
 
 Options is cli.Cli { books as "BOOKS" }
@@ -16,6 +18,12 @@ Options is cli.Cli { books as "BOOKS" }
 // A misspelled field is refused, since skipping one such as "returns" would change the money.
 fn read_books(file: cli.File?) -> Books {
   json.decode_strict<Books>(io.reader_or_stdin(file?.path()).read_all())
+}
+
+fn as_json(statements: List<Statement>) -> Text { json.pretty(json.encode(statements)) + "\n" }
+
+fn as_text(statements: [Statement]) -> Text {
+  statements.map(statement => report.render(statement)).join("\n\n")
 }
 
 fn report_error(exit_code: u8, message: Str) -> u8 {
@@ -32,7 +40,7 @@ fn main() -> u8 {
     }
   }
 
-  output = json.pretty(json.encode(statements)) + "\n"
+  output = if options.json { as_json(statements) } else { as_text(statements) }
   io.with_stdout(add => add(output)) catch e {
     return report_error(3, "the output is incomplete: {e}")
   }

@@ -3,7 +3,7 @@ import server/scenarios { CommandResult, run_command, start_command }
 
 const small_books = """
   \{
-    "categories": ["tools"],
+    "categories": ["tools", "garden"],
     "products": [\{"id": "saw", "category": "tools"}],
     "companies": [\{"id": "acme"}],
     "purchases": [
@@ -18,19 +18,58 @@ const small_books = """
   }
   """
 
+const demo_books: [u8] = embed "../demo/books.json"
+const demo_statements: [u8] = embed "../demo/statements.txt"
+
 fn with_tool(scene: fn()) {
   scenarios.run(main, autostart: false, files: [("books.json", small_books)], scene)
 }
 
+test "the demo prints its statements" with scenarios {
+  with_tool(() => {
+    expect run_command("", input: demo_books.utf8_lossy())
+      == CommandResult { stdout: demo_statements.utf8_lossy() }
+  })
+}
+
+// Runs the command on the small books with one change, and returns the words of each line.
+fn lines_with(from: Str, to: Str) -> List<Text> {
+  run = run_command("", input: small_books.replace(from, to))
+  run.stdout.lines().map(line => line.words().list().join(" "))
+}
+
+test "a report says when there's nothing to spare, or to settle" with scenarios {
+  with_tool(() => {
+    lines = lines_with("0.50", "0")
+    expect lines.has("Tier 2 2.5% 1,000.00 1,000.00 met exactly")
+    expect lines.last() == "Nothing to settle 0.00"
+  })
+}
+
+test "a report shows what a missed mix forfeits" with scenarios {
+  with_tool(() => {
+    lines = lines_with(`"tiers"`, `"mix": [{"categories": ["garden"], "share": 1}], "tiers"`)
+    expect lines.has("1% in garden required 10.00 0.00 missed by 10.00")
+    expect lines.last_items(4)
+      == ["Forfeited on mix -10.00", "Earned 0.00", "Advanced 25.00", "Clawback 25.00"]
+  })
+}
+
+test "an id can't send control characters to the terminal" with scenarios {
+  with_tool(
+    () => expect lines_with("A1", `A\u001b\n`)[0].starts_with("Agreement A\u{fffd}\u{fffd},")
+  )
+}
+
 test "the statements are printed as JSON" with scenarios {
   with_tool(() => {
-    run = run_command("books.json")
+    run = run_command("books.json --json")
     statement = json.parse(run.stdout).root().item(0).tree()
     expect run.exit_code == 0 and run.stderr == ""
     expect statement.at("settlement").json() == "-15.00"
     expect statement.at("rebate").at("tiers").item(1).at("threshold").json()
       == `{"actual":999.50,"needed":1000.00,"is_met":false,"margin":-0.50}`
-    expect run_command("", input: small_books) == run
+    expect run_command("--json", input: small_books) == run
   })
 }
 
@@ -68,7 +107,8 @@ test "damaged books are settled or refused" (position: u16, new_byte: u8?) {
   var input = copy small_books.bytes
   index = Int(position) % input.size
   if new_byte is some(byte) { input[index] = byte } else { input.truncate(index) }
-  _ = true_up.settle(json.decode_strict<Books>(input)) catch _ { return }
+  statements = true_up.settle(json.decode_strict<Books>(input)) catch _ { return }
+  expect as_text(statements).starts_with("Agreement ")
 }
 
 test "a file that can't be read ends the tool with 2" with scenarios {

@@ -19,7 +19,7 @@ expect_text() {
 }
 
 echo '{"categories": [], "products": [], "companies": [], "purchases": [], "agreements": []}' > empty
-expect_exit 0 "$PROGRAM" empty
+expect_exit 0 "$PROGRAM" --json empty
 expect_text out '[]'
 
 echo '{' > cut
