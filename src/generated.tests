@@ -1,0 +1,204 @@
+// Tries the library on small, crowded books that are drawn from a seed.
+import random { Rng }
+import time { Date, YearMonth }
+import ./agreement { Advance, Agreement }
+import ./catalog { Product, Reclassification }
+import ./growth { GrowthTarget }
+import ./ids { Category, CompanyId, ProductId }
+import ./mix { MixCondition }
+import ./model { Expected, chain_of, expected }
+import ./money { Money, Percent }
+import ./ownership { Company, OwnershipChange }
+import ./refusal { Refusal }
+import ./sales { Purchase, Return }
+import ./tiers { Tier }
+import ./true_up { Books, Statement, settle }
+
+const company_count = 5
+
+fn company(number: Int) -> CompanyId { CompanyId("c{number}") }
+fn any_company(edit rng: Rng) -> CompanyId { company(rng.below(company_count)) }
+fn any_product(edit rng: Rng) -> ProductId { ProductId("p{rng.below(3)}") }
+fn any_category(edit rng: Rng) -> Category { Category("k{rng.below(3)}") }
+fn any_rate(edit rng: Rng) -> Percent { Percent.units(rng.below(500_000)) }
+fn is_heads(edit rng: Rng) -> Bool { rng.below(2) == 0 }
+
+// The first or last day of a month from 2026 to 2029, since that's where periods meet.
+fn any_day(edit rng: Rng) -> Date {
+  month = YearMonth { year: 2026 + rng.below(4), month: 1 + rng.below(12) }
+  if is_heads(edit rng) { month.first_day() } else { month.last_day() }
+}
+
+fn any_agreement(edit rng: Rng, id: Str) -> Agreement {
+  covered = List.filled_by(3, _ => any_category(edit rng))
+  Agreement {
+    id,
+    customers: List.filled_by(1 + rng.below(3), _ => any_company(edit rng)),
+    first_month: YearMonth { year: 2027 + rng.below(2), month: 1 + rng.below(12) },
+    categories: if is_heads(edit rng) { covered } else { none },
+    tiers: List.filled_by(rng.below(4), at => {
+      Tier { from: Money.units(at * 50 + rng.below(50)), rate: any_rate(edit rng) }
+    }),
+    tier_basis: if is_heads(edit rng) { :whole_volume } else { :each_band },
+    growth_targets: List.filled_by(rng.below(4), at => {
+      GrowthTarget {
+        growth: Percent.units((at - 1) * 500_000) + any_rate(edit rng),
+        rate: any_rate(edit rng),
+      }
+    }),
+    growth_basis: if is_heads(edit rng) { :whole_volume } else { :increase },
+    mix: List.filled_by(rng.below(3), at => MixCondition {
+      categories: copy covered[at..at + 1 + rng.below(2)],
+      share: any_rate(edit rng),
+      bonus: if rng.below(4) > 0 { any_rate(edit rng) } else { none },
+    }),
+    advances: List.filled_by(rng.below(5), _ => {
+      Advance { quarter: 1 + rng.below(4), amount: Money.units(rng.below(20)) }
+    }),
+  }
+}
+
+// The only thing that may be wrong with these books is a circle of owners.
+fn any_books(seed: u64) -> Books {
+  var rng = random.new(seed)
+  var books = Books {
+    categories: ["k0", "k1", "k2"],
+    products: List.filled_by(3, at => Product {
+      id: ProductId("p{at}"),
+      category: any_category(edit rng),
+    }),
+    companies: List.filled_by(company_count, at => Company {
+      id: company(at),
+      owner: if at > 0 and is_heads(edit rng) { company(rng.below(at)) } else { none },
+    }),
+    purchases: [],
+    agreements: List.filled_by(3, at => any_agreement(edit rng, "A{at}")),
+  }
+
+  var days = List.filled_by(10, _ => any_day(edit rng)).sorted()
+  days.dedup()
+  rng.shuffle(edit days)
+  for at, date in days {
+    books.reclassifications.push(Reclassification {
+      product: any_product(edit rng),
+      category: any_category(edit rng),
+      date,
+    })
+
+    number = rng.below(company_count)
+    owner = (number + 1 + rng.below(company_count - 1)) % company_count
+    if at < 4 {
+      books.ownership_changes.push(OwnershipChange {
+        company: company(number),
+        owner: if rng.below(4) > 0 { company(owner) } else { none },
+        date,
+      })
+    }
+  }
+
+  for at in 0..rng.below(60) { add_purchase(edit books, edit rng, "P{at}") }
+  books
+}
+
+fn add_purchase(edit books: Books, edit rng: Rng, id: Str) {
+  var left = rng.below(80)
+  date = any_day(edit rng)
+  books.purchases.push(Purchase {
+    id,
+    company: any_company(edit rng),
+    product: any_product(edit rng),
+    date,
+    amount: Money.units(left),
+  })
+
+  for at in 0..rng.below(3) {
+    cents = rng.below(left + 1)
+    left -= cents
+    later = Date.from_day_number(date.day_number() + rng.below(500))
+    books.returns.push(Return {
+      id: "{id}-{at}",
+      purchase: id,
+      date: later,
+      amount: Money.units(cents),
+    })
+  }
+}
+
+fn has_circle(books: Books) -> Bool {
+  books.ownership_changes.any(change => {
+    books.companies.any(each => chain_of(books, each.id, "{change.date}").size > company_count)
+  })
+}
+
+fn figures(statement: Statement) -> Expected {
+  rebate = statement.rebate
+  var margins = List<Int?>()
+  for each in rebate.tiers { margins.push(each.threshold.margin.units) }
+  for each in rebate.growth_targets { margins.push(each.threshold?.margin.units) }
+  for each in rebate.mix { margins.push(each.threshold.margin.units) }
+  Expected {
+    companies: statement.companies.map(
+      each => (each.company, each.volume.units, each.last_year_volume.units)
+    ),
+    quarters: statement.quarters.map(each => (each.volume.units, each.last_year_volume.units)),
+    margins,
+    earned: rebate.earned.units,
+    settlement: statement.settlement.units,
+  }
+}
+
+test "the statements match the model" (seed: u64) {
+  books = any_books(seed)
+  if has_circle(books) {
+    expect settle(books) fails Refusal { reason: :owns_itself, .. }
+    return
+  }
+
+  for at, statement in settle(books) {
+    expect figures(statement) == expected(books, books.agreements[at])
+    expect statement.companies.sum(each => each.volume) == statement.volume
+    expect statement.quarters.sum(each => each.bought - each.returned) == statement.volume
+    expect statement.quarters.sum(each => each.advanced) == statement.advanced
+  }
+}
+
+test "if everyone buys what they did last year, no merger or reclassification is growth" (
+  seed: u64,
+) {
+  var books = Books { ..any_books(seed), returns: [] }
+  if has_circle(books) { return }
+  books.purchases = books.purchases.flat_map(purchase => {
+    List.filled_by(4, at => Purchase {
+      ..purchase,
+      id: "{purchase.id}-{at}",
+      date: Date { year: 2026 + at, month: purchase.date.month, day: min(purchase.date.day, 28) },
+    })
+  })
+
+  for statement in settle(books) { expect statement.volume == statement.last_year_volume }
+}
+
+test "neither the order of the records nor the dates of returns matter" (seed: u64) {
+  books = any_books(seed)
+  if has_circle(books) { return }
+
+  var other = copy books
+  other.companies.reverse()
+  other.ownership_changes.reverse()
+  other.reclassifications.reverse()
+  other.purchases.reverse()
+  other.returns.reverse()
+  for edit each in other.returns { each.date = Date { year: 9999, month: 12, day: 31 } }
+  expect settle(other) == settle(books)
+}
+
+// The tests above would pass on books in which nothing happens.
+test "the books that are drawn have circles, top-ups, clawbacks and forfeits" {
+  drawn = List.filled_by(100, seed => any_books(u64(seed)))
+  statements = drawn.filter(books => not has_circle(books)).flat_map(books => settle(books))
+  expect 120 <= statements.size < 300
+  expect statements.count(each => each.settlement > 0) >= 20
+  expect statements.count(each => each.settlement < 0) >= 20
+  expect statements.count(each => each.rebate.for_growth > 0) >= 20
+  expect statements.count(each => each.rebate.forfeited > 0) >= 5
+}

@@ -1,0 +1,134 @@
+// A slow and obvious version of the rules, which calls nothing of the library's. It works in whole
+// cents, and compares dates as text.
+import time { Date }
+import ./agreement { Agreement }
+import ./ids { Category, CompanyId }
+import ./sales { Purchase }
+import ./true_up { Books }
+
+pub data Expected {
+  companies: List<(CompanyId, Int, Int)>,  // Each with this year's volume and last year's.
+  quarters: List<(Int, Int)>,
+  margins: List<Int?>,  // The tiers, the growth targets and then the mix.
+  earned: Int,
+  settlement: Int,
+}
+
+const hundred_percent = 1_000_000
+
+fn owner_on(books: Books, company: CompanyId, day: Str) -> CompanyId? {
+  var owner = (try books.companies.first_where(each => each.id == company)).owner
+  for change in books.ownership_changes.sorted_by(each => each.date) {
+    if change.company == company and "{change.date}" <= day { owner = change.owner }
+  }
+
+  owner
+}
+
+// Returns the company, its owner, that one's owner and so on. A circle is cut off.
+pub fn chain_of(books: Books, company: CompanyId, day: Str) -> List<CompanyId> {
+  var chain: List<CompanyId> = [company]
+  for step in 0..books.companies.size { chain.push(owner_on(books, chain[step], day) else break) }
+  chain
+}
+
+// Months since the agreement began. Last year's are from -12 to -1.
+fn month_of(agreement: Agreement, date: Date) -> Int {
+  12 * (date.year - agreement.first_month.year) + date.month - agreement.first_month.month
+}
+
+fn category_of(books: Books, agreement: Agreement, purchase: Purchase) -> Category {
+  date = purchase.date
+  year = if month_of(agreement, date) < 0 { date.year + 1 } else { date.year }
+  day = "{year.zero_pad(4)}-{date.month.zero_pad(2)}-{date.day.zero_pad(2)}"
+  var category = books.products.filter(each => each.id == purchase.product)[0].category
+  for change in books.reclassifications.sorted_by(each => each.date) {
+    if change.product == purchase.product and "{change.date}" <= day { category = change.category }
+  }
+
+  category
+}
+
+// The volume of some purchases, in `months` months from month `from` of the agreement.
+fn cents(books: Books, agreement: Agreement, purchases: [Purchase], from: Int, months: Int) -> Int {
+  var total = 0
+  for purchase in purchases {
+    if not from <= month_of(agreement, purchase.date) < from + months { continue }
+    total += purchase.amount.units
+    for each in books.returns {
+      if each.purchase == purchase.id { total -= each.amount.units }
+    }
+  }
+
+  total
+}
+
+fn rounded(millionths: Int) -> Int { (millionths + hundred_percent / 2) / hundred_percent }
+
+fn for_volume(agreement: Agreement, volume: Int) -> Int {
+  var exact = 0
+  for at, tier in agreement.tiers {
+    if volume < tier.from.units { break }
+    top = min(volume, agreement.tiers.get(at + 1)?.from.units else volume)
+    exact = match agreement.tier_basis {
+      :whole_volume => volume * tier.rate.units
+      :each_band => exact + (top - tier.from.units) * tier.rate.units
+    }
+  }
+
+  rounded(exact)
+}
+
+pub fn expected(books: Books, agreement: Agreement) -> Expected {
+  first = agreement.first_month
+  next_start = Date { year: first.year + 1, month: first.month, day: 1 }
+  end = "{Date.from_day_number(next_start.day_number() - 1)}"
+  group = books.companies.map(each => each.id).sorted().filter(company => {
+    chain_of(books, company, end).any(above => agreement.customers.has(above))
+  })
+
+  covered = agreement.categories else books.categories
+  purchases = books.purchases.filter(each => {
+    group.has(each.company) and covered.has(category_of(books, agreement, each))
+  })
+
+  volume = cents(books, agreement, purchases, 0, 12)
+  before = cents(books, agreement, purchases, -12, 12)
+
+  var margins = List<Int?>()
+  for tier in agreement.tiers { margins.push(volume - tier.from.units) }
+
+  var for_growth = 0
+  for target in agreement.growth_targets {
+    spare = volume * hundred_percent - before * (hundred_percent + target.growth.units)
+    margins.push(if before > 0 { spare.floor_div(hundred_percent) } else { none })
+    base = if agreement.growth_basis is :increase { max(volume - before, 0) } else { volume }
+    if before > 0 and spare >= 0 { for_growth = rounded(base * target.rate.units) }
+  }
+
+  var earned = for_volume(agreement, volume) + for_growth, is_forfeited = false
+  for condition in agreement.mix {
+    part = purchases.filter(each => condition.categories.has(category_of(books, agreement, each)))
+    spare = cents(books, agreement, part, 0, 12) * hundred_percent - volume * condition.share.units
+    margins.push(spare.floor_div(hundred_percent))
+    if spare >= 0 and condition.bonus is some(rate) { earned += rounded(volume * rate.units) }
+    if spare < 0 and condition.bonus is none { is_forfeited = true }
+  }
+
+  if is_forfeited { earned = 0 }
+  Expected {
+    companies: group.map(company => {
+      own = purchases.filter(each => each.company == company)
+      (company, cents(books, agreement, own, 0, 12), cents(books, agreement, own, -12, 12))
+    }),
+    quarters: [0, 3, 6, 9].map(from => {
+      (
+        cents(books, agreement, purchases, from, 3),
+        cents(books, agreement, purchases, from - 12, 3),
+      )
+    }),
+    margins,
+    earned,
+    settlement: earned - agreement.advances.sum(each => each.amount.units),
+  }
+}
