@@ -36,18 +36,27 @@ pub fn achieved(volume: Amount, last_year: Amount) -> Percent? {
   Percent.units(try (volume - last_year).units.mul_div(whole, last_year.units, :floor))
 }
 
+// The target is met just when the volume has grown enough. What's shown as needed would have met
+// it, and a cent less wouldn't.
+pub spec fn is_exact(
+  judged: GrowthResult,
+  growth: Percent,
+  cents: Int,
+  last_year_cents: Int,
+) -> Bool {
+  threshold = judged.threshold else return last_year_cents == 0
+  threshold.is_met == has_grown(cents, last_year_cents, growth)
+    and threshold.actual.units == cents
+    and has_grown(threshold.needed.units, last_year_cents, growth)
+    and not has_grown(threshold.needed.units - 1, last_year_cents, growth)
+}
+
 // Returns none if the volume that's needed doesn't fit in a Money.
 pub fn judge(target: GrowthTarget, volume: Amount, last_year: Amount) -> GrowthResult? {
   claim if result is some(judged) {
-    judged.is_met() == has_grown(volume.units, last_year.units, target.growth)
+    is_exact(judged, target.growth, volume.units, last_year.units)
+      and judged.is_met() == has_grown(volume.units, last_year.units, target.growth)
       and judged.rate == target.rate
-  }
-
-  // What's shown as needed would have met the target, and a cent less wouldn't.
-  claim if result is some(judged) and judged.threshold is some(threshold) {
-    threshold.actual == volume
-      and has_grown(threshold.needed.units, last_year.units, target.growth)
-      and not has_grown(threshold.needed.units - 1, last_year.units, target.growth)
   }
 
   var threshold: Threshold? = none

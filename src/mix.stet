@@ -15,14 +15,18 @@ pub spec fn has_share(part_cents: Int, cents: Int, share: Rate) -> Bool {
   part_cents * 1_000_000 >= cents * share.units
 }
 
+// The condition is met just when the share is large enough. What's shown as needed would have met
+// it, and a cent less wouldn't.
+pub spec fn is_exact(threshold: Threshold, share: Rate, cents: Int) -> Bool {
+  threshold.is_met == has_share(threshold.actual.units, cents, share)
+    and has_share(threshold.needed.units, cents, share)
+    and not has_share(threshold.needed.units - 1, cents, share)
+}
+
 // `part` is how much of `volume` is in the condition's categories.
 pub fn judge(condition: MixCondition, part: Amount, volume: Amount) -> MixResult {
-  claim result.threshold.is_met == has_share(part.units, volume.units, condition.share)
+  claim is_exact(result.threshold, condition.share, volume.units)
   claim result.bonus == condition.bonus and result.threshold.actual == part
-
-  // What's shown as needed would have met the condition, and a cent less wouldn't.
-  claim has_share(result.threshold.needed.units, volume.units, condition.share)
-  claim not has_share(result.threshold.needed.units - 1, volume.units, condition.share)
 
   needed = volume.mul_div(condition.share.units, whole, :ceiling) else never
   MixResult {

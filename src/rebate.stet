@@ -5,7 +5,7 @@ import ./mix { MixResult }
 import ./money { Amount, Rate }
 import ./threshold { Threshold }
 import ./tiers
-import ./volume { Entry, volume_in }
+import ./volume { Entry, cents_in, volume_in }
 
 pub data Rebate {
   tiers: List<TierResult>,
@@ -20,7 +20,37 @@ pub data Rebate {
 
 pub data TierResult { rate: Rate, threshold: Threshold }
 
+// Every threshold of the agreement is reported, and is met just when the volumes really reach it.
+pub spec fn is_judged_exactly(
+  rebate: Rebate,
+  agreement: Agreement,
+  cents: Int,
+  last_year_cents: Int,
+) -> Bool {
+  rebate.tiers.size == agreement.tiers.size
+    and rebate.growth_targets.size == agreement.growth_targets.size
+    and rebate.mix.size == agreement.mix.size
+    and (every at, tier in rebate.tiers {
+      tier.threshold.margin.units == cents - agreement.tiers[at].from.units
+    })
+    and (every at, target in rebate.growth_targets {
+      growth.is_exact(target, agreement.growth_targets[at].growth, cents, last_year_cents)
+    })
+    and (every at, condition in rebate.mix {
+      mix.is_exact(condition.threshold, agreement.mix[at].share, cents)
+    })
+}
+
 pub fn assess(agreement: Agreement, entries: [Entry]) -> Rebate {
+  claim if succeeds {
+    is_judged_exactly(
+      result,
+      agreement,
+      cents_in(entries, :this_year),
+      cents_in(entries, :last_year),
+    )
+  }
+
   claim if succeeds {
     result.earned == result.for_volume + result.for_growth + result.for_mix - result.forfeited
   }

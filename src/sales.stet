@@ -20,13 +20,16 @@ pub spec fn cents_returned(sent_back: [Return], purchase: Text) -> Int {
   sent_back.sum(each => if each.purchase == purchase { each.amount.units } else { 0 })
 }
 
-pub fn net_of_returns(purchases: [Purchase], sent_back: [Return]) -> List<Sale> {
-  claim if succeeds {
-    result.size == purchases.size and every at, sale in result {
-      sale.purchase == purchases[at]
-        and sale.returned.units == cents_returned(sent_back, purchases[at].id)
-    }
+// There's one sale for each purchase, which carries just the returns that name it.
+pub spec fn are_net_of_returns(sales: [Sale], purchases: [Purchase], sent_back: [Return]) -> Bool {
+  sales.size == purchases.size and every at, sale in sales {
+    sale.purchase == purchases[at]
+      and sale.returned.units == cents_returned(sent_back, purchases[at].id)
   }
+}
+
+pub fn net_of_returns(purchases: [Purchase], sent_back: [Return]) -> List<Sale> {
+  claim if succeeds { are_net_of_returns(result, purchases, sent_back) }
 
   // No return is lost for want of a purchase, or set against two.
   claim if succeeds {

@@ -10,9 +10,9 @@ import ./ids { Category }
 import ./ledger { Ledger }
 import ./money { Amount, Money, Percent }
 import ./ownership { Company, Ownership, OwnershipChange }
-import ./rebate { Rebate, assess }
+import ./rebate { Rebate, assess, is_judged_exactly }
 import ./refusal { unique_ids }
-import ./sales { Purchase, Return, net_of_returns }
+import ./sales { Purchase, Return, are_net_of_returns, net_of_returns }
 import ./volume { Scope, qualifying_cents, qualifying_entries, volume_in }
 
 // All that the finance team supplies. The records of each list may be in any order.
@@ -47,17 +47,34 @@ pub Statement is Json
 // Returns the statements in the order of the agreements, or fails with a `Refusal`.
 pub fn settle(books: Books) -> List<Statement> {
   claim if succeeds {
-    result.size == books.agreements.size
-      and every at, statement in result { is_squared(statement, books.agreements[at]) }
+    result.size == books.agreements.size and every at, statement in result {
+      is_squared(statement, books.agreements[at])
+        and has_exact_thresholds(statement, books.agreements[at])
+    }
+  }
+
+  claim if succeeds {
+    ledger = ledger_of(books)
+    every at, statement in result {
+      has_volumes(statement, ledger, scope_of(books.agreements[at], ledger))
+    }
   }
 
   _ = unique_ids(:agreement, books.agreements, each => each.id)
-  ledger = Ledger(
+  ledger = ledger_of(books)
+  books.agreements.map(each => statement_for(each, ledger))
+}
+
+fn ledger_of(books: Books) -> Ledger {
+  claim if succeeds {
+    are_net_of_returns(result.sales, books.purchases, books.returns)
+  }
+
+  Ledger(
     Ownership(books.companies, books.ownership_changes),
     Catalog(books.categories, books.products, books.reclassifications),
     net_of_returns(books.purchases, books.returns),
   )
-  books.agreements.map(each => statement_for(each, ledger))
 }
 
 // The advances plus the settlement equal the earned rebate. So nobody is asked for more than they
@@ -70,14 +87,25 @@ spec fn is_squared(statement: Statement, agreement: Agreement) -> Bool {
     and -paid <= statement.settlement.units <= statement.rebate.earned.units
 }
 
+spec fn has_exact_thresholds(statement: Statement, agreement: Agreement) -> Bool {
+  is_judged_exactly(
+    statement.rebate, agreement, statement.volume.units, statement.last_year_volume.units,
+  )
+}
+
+// Both years are measured over one scope, and so over the same companies.
+spec fn has_volumes(statement: Statement, ledger: Ledger, scope: Scope) -> Bool {
+  statement.volume.units == qualifying_cents(ledger.sales, ledger.catalog, scope, :this_year)
+    and statement.last_year_volume.units
+      == qualifying_cents(ledger.sales, ledger.catalog, scope, :last_year)
+}
+
 fn statement_for(agreement: Agreement, ledger: Ledger) -> Statement {
-  claim if succeeds { is_squared(result, agreement) }
   claim if succeeds {
-    scope = scope_of(agreement, ledger)
-    result.volume.units == qualifying_cents(ledger.sales, ledger.catalog, scope, :this_year)
-      and result.last_year_volume.units
-        == qualifying_cents(ledger.sales, ledger.catalog, scope, :last_year)
+    is_squared(result, agreement) and has_exact_thresholds(result, agreement)
   }
+
+  claim if succeeds { has_volumes(result, ledger, scope_of(agreement, ledger)) }
 
   agreement.check_names(ledger)
   scope = scope_of(agreement, ledger)
