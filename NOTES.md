@@ -18,3 +18,18 @@ SPEC.md is a short brief. Each of these changes what a customer is paid, so the 
 4. Growth is measured on the same companies in both years. A merger or a reclassification alone never looks like growth.
 5. A threshold is met exactly when it was really reached, with no help from rounding, and the margin shown is right to the cent.
 6. Books that contradict themselves are refused, with the record at fault. They're never settled on a guess.
+
+## Other rules
+- The rebate for volume, the rebate for growth and each mix bonus are rounded once each, to the nearest cent. Half a cent goes to the customer.
+- The growth that's shown is rounded down, so it never seems to reach a target that was missed.
+- A mix's margin is how much of the same volume could move out of its categories, or would have to move in. With no volume, every mix is met and nothing is earned.
+- A return takes the category of its purchase, even if the product has moved since.
+- A company that an agreement names stays in its group, whoever buys it.
+- The program doesn't know today's date. It settles on the records that it's given, even if the year isn't over.
+- Ids are compared exactly, so `Acme` isn't `acme`. Within an agreement, naming a customer or a category twice changes nothing.
+- One fault refuses all of the books, and only the first that's found is reported. The faults are:
+  - an unknown field, a value that's out of range, a repeated id, or a name that isn't in the books
+  - a return that's dated before its purchase, or returns that add up to more than it
+  - two changes to one product or one company on the same day, or a company that owns itself on any day
+  - a mix of a category that its agreement doesn't cover, or advances that add up to less than zero
+  - a figure that doesn't fit, which for money is about 92 quadrillion
