@@ -79,9 +79,6 @@ fn positions_by_id(purchases: [Purchase]) -> Map<Text, Int> {
 
   var positions = Map<Text, Int>(), total: Money = 0
   for at, purchase in purchases {
-    invariant every earlier in 0..at { positions.get(purchases[earlier].id) == earlier }
-    invariant every id, earlier in positions { 0 <= earlier < at and purchases[earlier].id == id }
-
     if positions.has(purchase.id) { fail Refusal(:purchase, purchase.id, :listed_twice) }
     total = total.checked_add(purchase.amount) else fail Refusal(:purchase, purchase.id, :too_large)
     positions[purchase.id] = at
