@@ -40,6 +40,14 @@ pub fn last_day(first: FirstMonth) -> Date {
 
 // The day of the agreement's year that `date` stands for. 29 February stands for the 28th.
 pub fn matching_day(year: Year, date: Date) -> Date? {
+  claim if year is :this_year { result == date }
+  claim if year is :last_year and date.year < 9999 {
+    result is some(day)
+      and day.year == date.year + 1
+      and day.month == date.month
+      and (day.day == date.day or (date.month, date.day, day.day) == (2, 29, 28))
+  }
+
   match year {
     :this_year => date
     :last_year => date.plus_months(12)

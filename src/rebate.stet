@@ -31,7 +31,7 @@ pub spec fn is_judged_exactly(
     and rebate.growth_targets.size == agreement.growth_targets.size
     and rebate.mix.size == agreement.mix.size
     and (every at, tier in rebate.tiers {
-      tier.threshold.margin.units == cents - agreement.tiers[at].from.units
+      tier.threshold.actual.units == cents and tier.threshold.needed == agreement.tiers[at].from
     })
     and (every at, target in rebate.growth_targets {
       growth.is_exact(target, agreement.growth_targets[at].growth, cents, last_year_cents)
