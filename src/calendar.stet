@@ -19,6 +19,13 @@ pub spec fn is_in(year: Year, first: YearMonth, date: Date) -> Bool {
   }
 }
 
+// The days from `first_day` to `last_day` are just those whose purchases count in the year.
+pub spec fn spans_year(first: YearMonth, first_day: Date, last_day: Date) -> Bool {
+  every date: Date {
+    is_in(:this_year, first, date) == (first_day <= date <= last_day)
+  }
+}
+
 // Returns none for a date that's in neither year.
 pub fn period_of(first: FirstMonth, date: Date) -> Period? {
   claim every year: Year { is_in(year, first, date) == (result?.year == year) }
@@ -34,6 +41,8 @@ pub fn period_of(first: FirstMonth, date: Date) -> Period? {
 }
 
 pub fn last_day(first: FirstMonth) -> Date {
+  claim spans_year(first, first.first_day(), result)
+
   last_month = first.plus_months(11) else panic("a FirstMonth leaves room for its year")
   last_month.last_day()
 }

@@ -137,6 +137,8 @@ fn figures(statement: Statement) -> Expected {
   for each in rebate.growth_targets { margins.push(each.threshold?.margin.units) }
   for each in rebate.mix { margins.push(each.threshold.margin.units) }
   Expected {
+    days: ("{statement.first_day}", "{statement.last_day}"),
+    growth: statement.growth?.units,
     companies: statement.companies.map(
       each => (each.company, each.volume.units, each.last_year_volume.units)
     ),

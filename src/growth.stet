@@ -23,15 +23,17 @@ pub spec fn has_grown(cents: Int, last_year_cents: Int, growth: Percent) -> Bool
   last_year_cents > 0 and (cents - last_year_cents) * 1_000_000 >= last_year_cents * growth.units
 }
 
-// The growth to show. It's rounded down, so that it never seems to reach a target that was missed.
-// Returns none if it doesn't fit in a Percent.
+// The growth that's shown reaches just the targets that the volume does, so it's rounded down.
+pub spec fn is_shown_exactly(shown: Percent, cents: Int, last_year_cents: Int) -> Bool {
+  every target: Percent {
+    (shown >= target) == has_grown(cents, last_year_cents, target)
+  }
+}
+
+// The growth to show. Returns none if it doesn't fit in a Percent.
 pub fn achieved(volume: Amount, last_year: Amount) -> Percent? {
   require last_year > 0
-  claim if result is some(shown) {
-    every target: Percent {
-      (shown >= target) == has_grown(volume.units, last_year.units, target)
-    }
-  }
+  claim if result is some(shown) { is_shown_exactly(shown, volume.units, last_year.units) }
 
   Percent.units(try (volume - last_year).units.mul_div(whole, last_year.units, :floor))
 }

@@ -7,6 +7,8 @@ import ./sales { Purchase }
 import ./true_up { Books }
 
 pub data Expected {
+  days: (Text, Text),  // The first and the last.
+  growth: Int?,
   companies: List<(CompanyId, Int, Int)>,  // Each with this year's volume and last year's.
   quarters: List<(Int, Int)>,
   margins: List<Int?>,  // The tiers, the growth targets and then the mix.
@@ -117,6 +119,8 @@ pub fn expected(books: Books, agreement: Agreement) -> Expected {
 
   if is_forfeited { earned = 0 }
   Expected {
+    days: ("{first}-01", end),
+    growth: if before > 0 { ((volume - before) * hundred_percent).floor_div(before) } else { none },
     companies: group.map(company => {
       own = purchases.filter(each => each.company == company)
       (company, cents(books, agreement, own, 0, 12), cents(books, agreement, own, -12, 12))

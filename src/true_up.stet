@@ -3,7 +3,7 @@ import json { Json }
 import time { Date }
 import ./agreement { Agreement }
 import ./breakdown { CompanyVolume, QuarterVolume, by_company, in_quarter }
-import ./calendar { last_day }
+import ./calendar { last_day, spans_year }
 import ./catalog { Catalog, Product, Reclassification }
 import ./growth
 import ./ids { Category }
@@ -50,6 +50,8 @@ pub fn settle(books: Books) -> List<Statement> {
     result.size == books.agreements.size and every at, statement in result {
       is_squared(statement, books.agreements[at])
         and has_exact_thresholds(statement, books.agreements[at])
+        and spans_year(books.agreements[at].first_month, statement.first_day, statement.last_day)
+        and shows_growth(statement)
     }
   }
 
@@ -93,6 +95,12 @@ spec fn has_exact_thresholds(statement: Statement, agreement: Agreement) -> Bool
   )
 }
 
+spec fn shows_growth(statement: Statement) -> Bool {
+  shown = statement.growth else return statement.last_year_volume == 0
+  statement.last_year_volume > 0
+    and growth.is_shown_exactly(shown, statement.volume.units, statement.last_year_volume.units)
+}
+
 // Both years are measured over one scope, and so over the same companies.
 spec fn has_volumes(statement: Statement, ledger: Ledger, scope: Scope) -> Bool {
   statement.volume.units == qualifying_cents(ledger.sales, ledger.catalog, scope, :this_year)
@@ -105,6 +113,11 @@ fn statement_for(agreement: Agreement, ledger: Ledger) -> Statement {
     is_squared(result, agreement) and has_exact_thresholds(result, agreement)
   }
 
+  claim if succeeds {
+    spans_year(agreement.first_month, result.first_day, result.last_day)
+  }
+
+  claim if succeeds { shows_growth(result) }
   claim if succeeds { has_volumes(result, ledger, scope_of(agreement, ledger)) }
 
   agreement.check_names(ledger)

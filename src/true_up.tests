@@ -3,7 +3,7 @@ import ./agreement { Advance }
 import ./growth { GrowthTarget }
 import ./mix { MixCondition }
 import ./refusal { Refusal }
-import ./samples { bought, moved, returned, sold }
+import ./samples { bought, day, moved, returned, sold }
 import ./tiers { Tier }
 
 // Acme was advanced 2% of a forecast 10,000, and bought just that much.
@@ -72,6 +72,23 @@ test "growth can't be bought by a merger, or lost by a sale" {
 
   books.ownership_changes = [sold("bolt", "acme", "2020-01-01"), sold("bolt", none, "2026-02-01")]
   expect settle(books)[0].rebate.for_growth == 50
+}
+
+test "a decline is shown as one, and no growth is shown without a last year" {
+  var books = Books { ..on_target(), returns: [returned("R1", "A1", "2026-04-01", 4000)] }
+  expect settle(books)[0].growth == -33.3334
+  books.returns = [returned("R1", "A1", "2026-04-01", 10_000)]
+  expect settle(books)[0].growth == -100
+  books.returns = [returned("R1", "A0", "2026-04-01", 9000)]
+  expect settle(books)[0].growth is none
+}
+
+test "a year that starts in April is shown, and its group is taken, up to the end of March" {
+  var books = Books { ..on_target(), ownership_changes: [sold("bolt", "acme", "2026-03-31")] }
+  books.agreements[0].first_month = YearMonth { year: 2025, month: 4 }
+  statement = settle(books)[0]
+  expect (statement.first_day, statement.last_day) == (day("2025-04-01"), day("2026-03-31"))
+  expect (statement.volume, statement.last_year_volume) == (20_000, 20_000)
 }
 
 test "a late return from last year lowers the bar for growth" {
