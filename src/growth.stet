@@ -1,5 +1,5 @@
 // The rebate for growth over last year.
-import ./money { Amount, Percent, Rate, percent_of, whole }
+import ./money { Amount, Percent, Rate, is_nearest_cent, percent_of, whole }
 import ./threshold { Threshold }
 
 // A negative target is one that allows some decline.
@@ -58,6 +58,7 @@ pub fn judge(target: GrowthTarget, volume: Amount, last_year: Amount) -> GrowthR
   claim if result is some(judged) {
     is_exact(judged, target.growth, volume.units, last_year.units)
       and judged.is_met() == has_grown(volume.units, last_year.units, target.growth)
+      and judged.growth == target.growth
       and judged.rate == target.rate
   }
 
@@ -70,12 +71,30 @@ pub fn judge(target: GrowthTarget, volume: Amount, last_year: Amount) -> GrowthR
   GrowthResult { growth: target.growth, rate: target.rate, threshold }
 }
 
+// The highest target that was met pays its rate, and no other target pays.
+pub spec fn is_due(
+  paid: Amount,
+  results: [GrowthResult],
+  basis: GrowthBasis,
+  cents: Int,
+  last_year_cents: Int,
+) -> Bool {
+  base = if basis is :increase { max(cents - last_year_cents, 0) } else { cents }
+  if every each in results { not each.is_met() } { return paid == 0 }
+  any at, highest in results {
+    highest.is_met()
+      and (every later in at + 1..results.size { not results[later].is_met() })
+      and is_nearest_cent(paid.units, base * highest.rate.units)
+  }
+}
+
 pub fn rebate(
   results: [GrowthResult],
   basis: GrowthBasis,
   volume: Amount,
   last_year: Amount,
 ) -> Amount {
+  claim is_due(result, results, basis, volume.units, last_year.units)
   claim if not results.any(each => each.is_met()) { result == 0 }
   claim if basis is :increase and volume <= last_year { result == 0 }
   claim result <= volume

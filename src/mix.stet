@@ -1,6 +1,6 @@
 // Conditions on the product mix.
 import ./ids { Categories, Category }
-import ./money { Amount, Rate, percent_of, whole }
+import ./money { Amount, Rate, nearest_cent, percent_of, whole }
 import ./threshold { Threshold }
 
 // At least `share` percent of the year's qualifying volume has to be in `categories`. If there's a
@@ -27,6 +27,7 @@ pub spec fn is_exact(threshold: Threshold, share: Rate, cents: Int) -> Bool {
 pub fn judge(condition: MixCondition, part: Amount, volume: Amount) -> MixResult {
   claim is_exact(result.threshold, condition.share, volume.units)
   claim result.bonus == condition.bonus and result.threshold.actual == part
+  claim result.categories == condition.categories and result.share == condition.share
 
   needed = volume.mul_div(condition.share.units, whole, :ceiling) else never
   MixResult {
@@ -37,10 +38,25 @@ pub fn judge(condition: MixCondition, part: Amount, volume: Amount) -> MixResult
   }
 }
 
-// Each bonus is rounded by itself. Returns none if their total doesn't fit in a Money.
+// Each condition that was met pays its bonus on the whole volume, rounded by itself.
+pub spec fn cents_due(results: [MixResult], cents: Int) -> Int {
+  results.sum(each => {
+    if each.threshold.is_met and each.bonus is some(rate) {
+      nearest_cent(cents * rate.units)
+    } else {
+      0
+    }
+  })
+}
+
+// Returns none if their total doesn't fit in a Money.
 pub fn rebate(results: [MixResult], volume: Amount) -> Amount? {
+  claim if result is some(paid) { paid.units == cents_due(results, volume.units) }
+
   var total: Amount = 0
-  for each in results {
+  for done, each in results {
+    invariant total.units == cents_due(results[..done], volume.units)
+
     if each.threshold.is_met and each.bonus is some(rate) {
       total = try total.checked_add(percent_of(volume, rate))
     }

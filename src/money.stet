@@ -23,6 +23,12 @@ pub spec fn is_nearest_cent(cents: Int, exact: Int) -> Bool {
   -500_000 < cents * 1_000_000 - exact <= 500_000
 }
 
+pub spec fn nearest_cent(exact: Int) -> Int {
+  claim is_nearest_cent(result, exact)
+
+  (exact + 500_000).floor_div(1_000_000)
+}
+
 test "a rebate is rounded to the nearest cent, and half a cent goes up" {
   expect percent_of(1000, 2.5) == 25
   expect percent_of(0.49, 1) == 0

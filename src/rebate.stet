@@ -2,7 +2,7 @@
 import ./agreement { Agreement }
 import ./growth { GrowthResult }
 import ./mix { MixResult }
-import ./money { Amount, Rate }
+import ./money { Amount, Rate, is_nearest_cent }
 import ./threshold { Threshold }
 import ./tiers
 import ./volume { Entry, cents_in, volume_in }
@@ -20,7 +20,8 @@ pub data Rebate {
 
 pub data TierResult { rate: Rate, threshold: Threshold }
 
-// Every threshold of the agreement is reported, and is met just when the volumes really reach it.
+// Every threshold of the agreement is reported with its own terms, and is met just when the
+// volumes really reach it.
 pub spec fn is_judged_exactly(
   rebate: Rebate,
   agreement: Agreement,
@@ -31,19 +32,55 @@ pub spec fn is_judged_exactly(
     and rebate.growth_targets.size == agreement.growth_targets.size
     and rebate.mix.size == agreement.mix.size
     and (every at, tier in rebate.tiers {
-      tier.threshold.actual.units == cents and tier.threshold.needed == agreement.tiers[at].from
+      tier.threshold.actual.units == cents
+        and tier.threshold.needed == agreement.tiers[at].from
+        and tier.rate == agreement.tiers[at].rate
     })
     and (every at, target in rebate.growth_targets {
       growth.is_exact(target, agreement.growth_targets[at].growth, cents, last_year_cents)
+        and target.growth == agreement.growth_targets[at].growth
+        and target.rate == agreement.growth_targets[at].rate
     })
     and (every at, condition in rebate.mix {
       mix.is_exact(condition.threshold, agreement.mix[at].share, cents)
+        and condition.categories == agreement.mix[at].categories
+        and condition.share == agreement.mix[at].share
+        and condition.bonus == agreement.mix[at].bonus
     })
+}
+
+// Each part of the rebate is what its terms pay, and all three are earned unless a mix that has no
+// bonus was missed.
+pub spec fn is_earned_exactly(
+  rebate: Rebate,
+  agreement: Agreement,
+  cents: Int,
+  last_year_cents: Int,
+) -> Bool {
+  for_volume = tiers.exact_due(agreement.tiers, agreement.tier_basis, cents)
+  total = rebate.for_volume.units + rebate.for_growth.units + rebate.for_mix.units
+  is_forfeited = any each in rebate.mix { each.bonus is none and not each.threshold.is_met }
+  is_nearest_cent(rebate.for_volume.units, for_volume)
+    and growth.is_due(
+      rebate.for_growth, rebate.growth_targets, agreement.growth_basis, cents, last_year_cents,
+    )
+    and rebate.for_mix.units == mix.cents_due(rebate.mix, cents)
+    and rebate.forfeited.units == (if is_forfeited { total } else { 0 })
+    and rebate.earned.units == total - rebate.forfeited.units
 }
 
 pub fn assess(agreement: Agreement, entries: [Entry]) -> Rebate {
   claim if succeeds {
     is_judged_exactly(
+      result,
+      agreement,
+      cents_in(entries, :this_year),
+      cents_in(entries, :last_year),
+    )
+  }
+
+  claim if succeeds {
+    is_earned_exactly(
       result,
       agreement,
       cents_in(entries, :this_year),

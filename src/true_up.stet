@@ -10,7 +10,7 @@ import ./ids { Category }
 import ./ledger { Ledger }
 import ./money { Amount, Money, Percent }
 import ./ownership { Company, Ownership, OwnershipChange }
-import ./rebate { Rebate, assess, is_judged_exactly }
+import ./rebate { Rebate, assess, is_earned_exactly, is_judged_exactly }
 import ./refusal { unique_ids }
 import ./sales { Purchase, Return, are_net_of_returns, net_of_returns }
 import ./volume { Scope, qualifying_cents, qualifying_entries, volume_in }
@@ -50,6 +50,7 @@ pub fn settle(books: Books) -> List<Statement> {
     result.size == books.agreements.size and every at, statement in result {
       is_squared(statement, books.agreements[at])
         and has_exact_thresholds(statement, books.agreements[at])
+        and has_exact_rebate(statement, books.agreements[at])
         and spans_year(books.agreements[at].first_month, statement.first_day, statement.last_day)
         and shows_growth(statement)
     }
@@ -95,6 +96,12 @@ spec fn has_exact_thresholds(statement: Statement, agreement: Agreement) -> Bool
   )
 }
 
+spec fn has_exact_rebate(statement: Statement, agreement: Agreement) -> Bool {
+  is_earned_exactly(
+    statement.rebate, agreement, statement.volume.units, statement.last_year_volume.units,
+  )
+}
+
 spec fn shows_growth(statement: Statement) -> Bool {
   shown = statement.growth else return statement.last_year_volume == 0
   statement.last_year_volume > 0
@@ -117,6 +124,7 @@ fn statement_for(agreement: Agreement, ledger: Ledger) -> Statement {
     spans_year(agreement.first_month, result.first_day, result.last_day)
   }
 
+  claim if succeeds { has_exact_rebate(result, agreement) }
   claim if succeeds { shows_growth(result) }
   claim if succeeds { has_volumes(result, ledger, scope_of(agreement, ledger)) }
 
