@@ -5,11 +5,16 @@ pub data Change<T> { date: Date, value: T }
 
 // The changes are in the order they were recorded, which needn't be that of their dates.
 pub type History<T> { pub readonly opening: T, pub readonly changes: List<Change<T>> = [] }
+  claim every i, a in @changes {
+    every j, b in @changes { i == j or a.date != b.date }
+  }
 
 pub fn History.new<T>(take opening: T) -> History<T> { History { opening } }
 
 // Returns false if that day already has a change, since nothing would say which of the two holds.
 pub fn History.record<T>(edit self, date: Date, take value: T) -> Bool {
+  claim result == every change in old @changes { change.date != date }
+
   if @changes.any(change => change.date == date) { return false }
   @changes.push(Change { date, value })
   true

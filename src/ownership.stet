@@ -1,8 +1,9 @@
 // Who owns whom, day by day, and the customer groups that follow from it.
 import time { Date }
-import ./history { History }
+import ./history { Change, History }
 import ./ids { CompanyId }
 import ./refusal { Refusal }
+import ./register { Register, Steps, joins_group, reaches_down }
 
 // `owner` is the one that the company had before any change of ownership.
 pub data Company { id: CompanyId, owner: CompanyId? = none }
@@ -12,22 +13,45 @@ pub data Company { id: CompanyId, owner: CompanyId? = none }
 pub data OwnershipChange { company: CompanyId, owner: CompanyId?, date: Date }
 
 pub type Ownership {
+  pub readonly register: ProofOnly<Register> = proof_only(Register { companies: [], changes: [] }),
   owners: Map<CompanyId, History<CompanyId?>> = Map(),
 
   // What each company has owned at any time, so that a group is found without a search of them all.
   ever_owned: Map<CompanyId, Set<CompanyId>> = Map(),
 }
+  claim every company: CompanyId { @owners.has(company) == @register.has(company) }
+  claim every each in @register.companies {
+    @owners.get(each.id) is some(history) and history.opening == each.owner
+  }
+  claim every change in @register.changes {
+    @owners.get(change.company) is some(history)
+      and history.changes.has(Change { date: change.date, value: change.owner })
+  }
+  claim every company, history in @owners {
+    every change in history.changes {
+      @register.changes.has(OwnershipChange { company, owner: change.value, date: change.date })
+    }
+  }
+  claim every each in @register.companies { is_indexed(@ever_owned, each.id, each.owner) }
+  claim every change in @register.changes { is_indexed(@ever_owned, change.company, change.owner) }
+
+spec fn is_indexed(
+  ever_owned: Map<CompanyId, Set<CompanyId>>,
+  company: CompanyId,
+  owner: CompanyId?,
+) -> Bool {
+  known = owner else return true
+  ever_owned.get(known) is some(owned) and owned.has(company)
+}
 
 const earliest = Date { year: 0, month: 1, day: 1 }
 
 pub fn Ownership.new(companies: [Company], changes: [OwnershipChange]) -> Ownership {
-  var ownership = Ownership {}
-  for company in companies {
-    if ownership.has(company.id) { fail Refusal(:company, Str(company.id), :listed_twice) }
-    ownership.owners[company.id] = History.new(company.owner)
-  }
+  claim if succeeds { result.register == Register { companies, changes } }
 
-  for company in companies { ownership.link(company.id, company.owner) }
+  var ownership = Ownership {}
+  for company in companies { ownership.add(company) }
+  for company in companies { ownership.check_owner(company.id, company.owner) }
   for company in companies { ownership.refuse_circle(company.id, earliest) }
 
   // Circles are looked for last, as a reverse takeover is two changes that only work together.
@@ -41,14 +65,76 @@ pub fn Ownership.has(self, company: CompanyId) -> Bool { @owners.has(company) }
 
 // Returns `customers`, and every company that they own on `date`, directly or through others.
 pub fn Ownership.group_on(self, customers: [CompanyId], date: Date) -> Set<CompanyId> {
+  claim every company: CompanyId {
+    result.has(company) == @register.is_in_group(company, customers, date)
+  }
+
   var group = Set.of(customers), unvisited = group.keys()
+  prove every customer in customers { @register.is_in_group(customer, customers, date) } by {
+    joins_group(@register, customer, customers, date)
+  }
+
   while unvisited.pop() is some(owner) {
-    for company in @ever_owned.get(owner) else continue {
-      if @owners[company].on(date) == owner and group.add(company) { unvisited.push(company) }
+    invariant every customer in customers { group.has(customer) }
+    invariant every each in unvisited { group.has(each) }
+    invariant every member in group { @register.is_in_group(member, customers, date) }
+    invariant every company: CompanyId {
+      if @register.owner_on(company, date) is some(above) and group.has(above) {
+        group.has(company) or unvisited.has(above)
+      }
+    }
+
+    prove every company: CompanyId {
+      if @register.owner_on(company, date) == owner { is_indexed(@ever_owned, company, owner) }
+    }
+
+    owned = @ever_owned.get(owner) else continue
+    for company in owned {
+      invariant every customer in customers { group.has(customer) }
+      invariant group.has(owner) and every each in unvisited { group.has(each) }
+      invariant every member in group { @register.is_in_group(member, customers, date) }
+      invariant every other: CompanyId {
+        if @register.owner_on(other, date) is some(above) and group.has(above) {
+          group.has(other) or unvisited.has(above) or (above == owner and _rest.has(other))
+        }
+      }
+
+      proof joins_group(@register, company, customers, date)
+      if @owner_on(company, date) == owner and group.add(company) { unvisited.push(company) }
     }
   }
 
+  prove every company: CompanyId {
+    every steps: Steps {
+      if @register.above(company, date, steps.count) is some(top) and group.has(top) {
+        group.has(company)
+      }
+    }
+  } by {
+    reaches_down(@register, group, company, date, steps.count)
+  }
+
   group
+}
+
+fn Ownership.owner_on(self, company: CompanyId, date: Date) -> read CompanyId? {
+  claim result == @register.owner_on(company, date)
+
+  // Of two changes that could both be the latest, the claim and the code might each find another.
+  prove every a in @register.changes {
+    every b in @register.changes {
+      a.company != b.company or a.date != b.date or a.owner == b.owner
+    }
+  }
+
+  @owners[company].on(date)
+}
+
+fn Ownership.add(edit self, company: Company) {
+  if @has(company.id) { fail Refusal(:company, Str(company.id), :listed_twice) }
+  @owners[company.id] = History.new(company.owner)
+  if company.owner is some(owner) { @ever_owned.get_or_insert(owner, Set()).add(company.id) }
+  @register = proof_only(Register { ..@register, companies: @register.companies + [company] })
 }
 
 fn Ownership.record(edit self, change: OwnershipChange) {
@@ -59,16 +145,16 @@ fn Ownership.record(edit self, change: OwnershipChange) {
     fail Refusal(:ownership_change, id, :same_day(change.date))
   }
 
-  @link(change.company, change.owner)
+  if change.owner is some(owner) { @ever_owned.get_or_insert(owner, Set()).add(change.company) }
+  @register = proof_only(Register { ..@register, changes: @register.changes + [change] })
+  @check_owner(change.company, change.owner)
 }
 
-fn Ownership.link(edit self, company: CompanyId, owner: CompanyId?) {
+fn Ownership.check_owner(self, company: CompanyId, owner: CompanyId?) {
   known = owner else return
   if not @has(known) {
     fail Refusal(:company, Str(company), :unknown(:company, Text(known)))
   }
-
-  @ever_owned.get_or_insert(known, Set()).add(company)
 }
 
 // Fails if `company` is among its own owners. A circle further up is found from one of its members,
@@ -76,7 +162,7 @@ fn Ownership.link(edit self, company: CompanyId, owner: CompanyId?) {
 fn Ownership.refuse_circle(self, company: CompanyId, date: Date) {
   var above = company
   for _ in 0..@owners.size {
-    above = @owners[above].on(date) else return
+    above = @owner_on(above, date) else return
     if above == company { fail Refusal(:company, Str(company), :owns_itself) }
   }
 }

@@ -30,6 +30,19 @@ test "a company that's both named and owned is in the group once" {
   expect market([]).names(["cog", "bolt", "cog"], "2026-12-31") == "bolt cog"
 }
 
+// Company 0 owns the next `width`, each of which owns `width` more, and so on.
+test "a large group keeps every company, whether it's deep or wide" {
+  width = each(1, 3, 300)
+  ids = List.filled_by(301, at => CompanyId("c{at}"))
+  companies = List.filled_by(301, at => Company {
+    id: ids[at],
+    owner: if at > 0 { ids[(at - 1) / width] } else { none },
+  })
+
+  ownership = Ownership(companies + [Company { id: "rival" }], [])
+  expect ownership.group_on(["c0"], day("2026-12-31")) == Set.of(ids)
+}
+
 test "a company may take over its owner, if it leaves that owner on the same day" {
   ownership = market([sold("bolt", "cog", "2026-07-01"), sold("cog", none, "2026-07-01")])
   expect ownership.names(["cog"], "2026-07-01") == "bolt cog"

@@ -1,0 +1,105 @@
+// What the records say about who owns whom, read with no index. Only claims use this.
+import time { Date }
+import ./ids { CompanyId }
+import ./ownership { Company, OwnershipChange }
+
+pub spec data Register { companies: List<Company>, changes: List<OwnershipChange> }
+
+pub spec fn Register.has(self, company: CompanyId) -> Bool {
+  any each in @companies { each.id == company }
+}
+
+// The latest change up to `date` decides, and without one the company has its first owner.
+pub spec fn Register.owner_on(self, company: CompanyId, date: Date) -> CompanyId? {
+  if @changes.find_where(change => change.company == company and @holds_on(change, date))
+      is some(at) {
+    return @changes[at].owner
+  }
+
+  @companies[try @companies.find_where(each => each.id == company)].owner
+}
+
+spec fn Register.holds_on(self, change: OwnershipChange, date: Date) -> Bool {
+  change.date <= date and every other in @changes {
+    other.company != change.company or other.date <= change.date or other.date > date
+  }
+}
+
+// The company that's `steps` owners above `company`, or none if the chain of owners is shorter.
+pub spec fn Register.above(self, company: CompanyId, date: Date, steps: Int) -> CompanyId? {
+  if steps <= 0 { return company }
+  @above(try @owner_on(company, date), date, steps - 1)
+}
+
+pub spec data Steps { count: Int }
+
+// A company is in the group if it's a customer, or if one is above it, however far.
+pub spec fn Register.is_in_group(
+  self,
+  company: CompanyId,
+  customers: [CompanyId],
+  date: Date,
+) -> Bool {
+  any steps: Steps {
+    @above(company, date, steps.count) is some(top) and customers.has(top)
+  }
+}
+
+pub proof fn joins_group(
+  register: Register,
+  company: CompanyId,
+  customers: [CompanyId],
+  date: Date,
+) {
+  claim if customers.has(company) { register.is_in_group(company, customers, date) } by {
+    is_member_at(register, company, customers, date, Steps { count: 0 })
+  }
+
+  claim if register.owner_on(company, date) is some(owner)
+      and register.is_in_group(owner, customers, date) {
+    register.is_in_group(company, customers, date)
+  }
+
+  prove every steps: Steps {
+    if register.owner_on(company, date) is some(owner)
+        and register.above(owner, date, steps.count) is some(top)
+        and customers.has(top) {
+      register.is_in_group(company, customers, date)
+    }
+  } by {
+    is_member_at(register, company, customers, date, Steps { count: max(steps.count, 0) + 1 })
+  }
+}
+
+proof fn is_member_at(
+  register: Register,
+  company: CompanyId,
+  customers: [CompanyId],
+  date: Date,
+  steps: Steps,
+) {
+  claim if register.above(company, date, steps.count) is some(top) and customers.has(top) {
+    register.is_in_group(company, customers, date)
+  }
+}
+
+// A set that has all that its members own directly has all that they own through others.
+pub proof fn reaches_down(
+  register: Register,
+  group: Set<CompanyId>,
+  company: CompanyId,
+  date: Date,
+  steps: Int,
+) {
+  require every each: CompanyId {
+    if register.owner_on(each, date) is some(owner) and group.has(owner) { group.has(each) }
+  }
+
+  claim if register.above(company, date, steps) is some(top) and group.has(top) {
+    group.has(company)
+  }
+
+  if steps > 0 and register.owner_on(company, date) is some(owner) {
+    reaches_down(register, group, owner, date, steps - 1)
+  }
+}
