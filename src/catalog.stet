@@ -1,6 +1,6 @@
 // Which category each product is in, day by day.
 import time { Date }
-import ./history { History }
+import ./history { Change, History }
 import ./ids { Category, ProductId }
 import ./refusal { Refusal, unique_ids }
 
@@ -10,14 +10,64 @@ pub data Product { id: ProductId, category: Category }
 // `date` is the first day in the new category. It's in the past if this corrects a mistake.
 pub data Reclassification { product: ProductId, category: Category, date: Date }
 
-pub type Catalog { categories: Set<Text>, products: Map<ProductId, History<Category>> = Map() }
+// What the records say about categories, read with no index. Only claims use this.
+pub spec data Listing {
+  categories: List<Category>,
+  products: List<Product>,
+  changes: List<Reclassification>,
+}
+
+pub spec fn Listing.has_product(self, product: ProductId) -> Bool {
+  any each in @products { each.id == product }
+}
+
+// The latest change up to `date` decides, and without one the product has its first category.
+pub spec fn Listing.category_on(self, product: ProductId, date: Date) -> Category? {
+  latest = @changes.find_where(change => change.product == product and @holds_on(change, date))
+  if latest is some(at) { return @changes[at].category }
+  @products[try @products.find_where(each => each.id == product)].category
+}
+
+spec fn Listing.holds_on(self, change: Reclassification, date: Date) -> Bool {
+  change.date <= date and every other in @changes {
+    other.product != change.product or other.date <= change.date or other.date > date
+  }
+}
+
+pub type Catalog {
+  pub readonly listing: ProofOnly<Listing>,
+  categories: Set<Text>,
+  products: Map<ProductId, History<Category>> = Map(),
+}
+  claim every name: Category { @categories.has(Str(name)) == @listing.categories.has(name) }
+  claim every product: ProductId { @products.has(product) == @listing.has_product(product) }
+  claim every each in @listing.products {
+    @products.get(each.id) is some(history) and history.opening == each.category
+  }
+  claim every change in @listing.changes {
+    @products.get(change.product) is some(history)
+      and history.changes.has(Change { date: change.date, value: change.category })
+  }
+  claim every product, history in @products {
+    every change in history.changes {
+      @listing.changes.has(Reclassification { product, category: change.value, date: change.date })
+    }
+  }
 
 pub fn Catalog.new(
   categories: [Category],
   products: [Product],
   reclassifications: [Reclassification],
 ) -> Catalog {
-  var catalog = Catalog { categories: unique_ids(:category, categories, each => Text(each)) }
+  claim if succeeds {
+    result.listing == Listing { categories, products, changes: reclassifications }
+  }
+
+  var catalog = Catalog {
+    listing: proof_only(Listing { categories, products: [], changes: [] }),
+    categories: unique_ids(:category, categories, each => Text(each)),
+  }
+
   for product in products { catalog.add(product) }
   for change in reclassifications { catalog.reclassify(change) }
   catalog
@@ -31,6 +81,7 @@ fn Catalog.add(edit self, product: Product) {
   }
 
   @products[product.id] = History.new(product.category)
+  @listing = proof_only(Listing { ..@listing, products: @listing.products + [product] })
 }
 
 fn Catalog.reclassify(edit self, change: Reclassification) {
@@ -44,6 +95,8 @@ fn Catalog.reclassify(edit self, change: Reclassification) {
   if not history.record(change.date, change.category) {
     fail Refusal(:reclassification, id, :same_day(change.date))
   }
+
+  @listing = proof_only(Listing { ..@listing, changes: @listing.changes + [change] })
 }
 
 pub fn Catalog.has_category(self, category: Category) -> Bool { @categories.has(Str(category)) }
@@ -52,6 +105,15 @@ pub fn Catalog.has_product(self, product: ProductId) -> Bool { @products.has(pro
 
 // Returns none for a product that isn't in the catalog.
 pub fn Catalog.category_on(self, product: ProductId, date: Date) -> read Category? {
+  claim result == @listing.category_on(product, date)
+
+  // Of two changes that could both be the latest, the claim and the code might each find another.
+  prove every a in @listing.changes {
+    every b in @listing.changes {
+      a.product != b.product or a.date != b.date or a.category == b.category
+    }
+  }
+
   history = try @products.get(product)
   history.on(date)
 }

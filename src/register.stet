@@ -11,11 +11,8 @@ pub spec fn Register.has(self, company: CompanyId) -> Bool {
 
 // The latest change up to `date` decides, and without one the company has its first owner.
 pub spec fn Register.owner_on(self, company: CompanyId, date: Date) -> CompanyId? {
-  if @changes.find_where(change => change.company == company and @holds_on(change, date))
-      is some(at) {
-    return @changes[at].owner
-  }
-
+  latest = @changes.find_where(change => change.company == company and @holds_on(change, date))
+  if latest is some(at) { return @changes[at].owner }
   @companies[try @companies.find_where(each => each.id == company)].owner
 }
 
