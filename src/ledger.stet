@@ -18,6 +18,10 @@ pub type Ledger {
 
 pub fn Ledger.new(take ownership: Ownership, take catalog: Catalog, sales: [Sale]) -> Ledger {
   claim if succeeds { result.sales == sales }
+  claim if succeeds {
+    result.ownership.register == old ownership.register
+      and result.catalog.listing == old catalog.listing
+  }
 
   for sale in sales {
     purchase = sale.purchase

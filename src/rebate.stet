@@ -1,11 +1,12 @@
 // Holds a year's volume against each term of an agreement, and adds up what was earned.
 import ./agreement { Agreement }
+import ./figures { Figure }
 import ./growth { GrowthResult }
 import ./mix { MixResult }
 import ./money { Amount, Rate, is_nearest_cent }
 import ./threshold { Threshold }
 import ./tiers
-import ./volume { Entry, cents_in, volume_in }
+import ./volume { Entry, cents_in, figure_in, volume_in }
 
 pub data Rebate {
   tiers: List<TierResult>,
@@ -86,6 +87,13 @@ pub fn assess(agreement: Agreement, entries: [Entry]) -> Rebate {
       cents_in(entries, :this_year),
       cents_in(entries, :last_year),
     )
+  }
+
+  claim if succeeds {
+    every each in result.mix {
+      each.threshold.actual.units
+        == figure_in(entries, Figure { year: :this_year, part: :categories(each.categories) })
+    }
   }
 
   claim if succeeds {

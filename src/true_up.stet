@@ -5,6 +5,7 @@ import ./agreement { Agreement }
 import ./breakdown { CompanyVolume, QuarterVolume, by_company, in_quarter }
 import ./calendar { last_day, spans_year }
 import ./catalog { Catalog, Product, Reclassification }
+import ./figures { Figure, is_ledger_of, is_scope_of, sales_add_up_as_purchases }
 import ./growth
 import ./ids { Category }
 import ./ledger { Ledger }
@@ -12,8 +13,8 @@ import ./money { Amount, Money, Percent }
 import ./ownership { Company, Ownership, OwnershipChange }
 import ./rebate { Rebate, assess, is_earned_exactly, is_judged_exactly }
 import ./refusal { unique_ids }
-import ./sales { Purchase, Return, are_net_of_returns, net_of_returns }
-import ./volume { Scope, qualifying_cents, qualifying_entries, volume_in }
+import ./sales { Purchase, Return, net_of_returns }
+import ./volume { Scope, figure_in, qualifying_entries, volume_in }
 
 // All that the finance team supplies. The records of each list may be in any order.
 pub data Books {
@@ -57,21 +58,17 @@ pub fn settle(books: Books) -> List<Statement> {
   }
 
   claim if succeeds {
-    ledger = ledger_of(books)
-    every at, statement in result {
-      has_volumes(statement, ledger, scope_of(books.agreements[at], ledger))
-    }
+    every at, statement in result { has_volumes(statement, books, books.agreements[at]) }
   }
 
   _ = unique_ids(:agreement, books.agreements, each => each.id)
   ledger = ledger_of(books)
-  books.agreements.map(each => statement_for(each, ledger))
+  source: ProofOnly<Books> = proof_only(books)
+  books.agreements.map(each => statement_for(each, ledger, source))
 }
 
 fn ledger_of(books: Books) -> Ledger {
-  claim if succeeds {
-    are_net_of_returns(result.sales, books.purchases, books.returns)
-  }
+  claim if succeeds { is_ledger_of(result, books) }
 
   Ledger(
     Ownership(books.companies, books.ownership_changes),
@@ -108,14 +105,20 @@ spec fn shows_growth(statement: Statement) -> Bool {
     and growth.is_shown_exactly(shown, statement.volume.units, statement.last_year_volume.units)
 }
 
-// Both years are measured over one scope, and so over the same companies.
-spec fn has_volumes(statement: Statement, ledger: Ledger, scope: Scope) -> Bool {
-  statement.volume.units == qualifying_cents(ledger.sales, ledger.catalog, scope, :this_year)
+// Each year's volume, and each mix's part of this year's, is what the books add up to.
+spec fn has_volumes(statement: Statement, books: Books, agreement: Agreement) -> Bool {
+  day = statement.last_day
+  statement.volume.units == Figure { year: :this_year }.in_books(books, agreement, day)
     and statement.last_year_volume.units
-      == qualifying_cents(ledger.sales, ledger.catalog, scope, :last_year)
+      == Figure { year: :last_year }.in_books(books, agreement, day)
+    and every each in statement.rebate.mix {
+      part = Figure { year: :this_year, part: :categories(each.categories) }
+      each.threshold.actual.units == part.in_books(books, agreement, day)
+    }
 }
 
-fn statement_for(agreement: Agreement, ledger: Ledger) -> Statement {
+fn statement_for(agreement: Agreement, ledger: Ledger, books: ProofOnly<Books>) -> Statement {
+  proved require is_ledger_of(ledger, books)
   claim if succeeds {
     is_squared(result, agreement) and has_exact_thresholds(result, agreement)
   }
@@ -126,11 +129,19 @@ fn statement_for(agreement: Agreement, ledger: Ledger) -> Statement {
 
   claim if succeeds { has_exact_rebate(result, agreement) }
   claim if succeeds { shows_growth(result) }
-  claim if succeeds { has_volumes(result, ledger, scope_of(agreement, ledger)) }
+  claim if succeeds { has_volumes(result, books, agreement) }
 
   agreement.check_names(ledger)
   scope = scope_of(agreement, ledger)
   entries = qualifying_entries(ledger, scope)
+  spec day = last_day(agreement.first_month)
+  prove is_scope_of(scope, books, agreement, day)
+  prove every figure: Figure {
+    figure_in(entries, figure) == figure.in_books(books, agreement, day)
+  } by {
+    sales_add_up_as_purchases(figure, ledger.sales, scope, books, agreement, day, ledger.sales.size)
+  }
+
   this_year = volume_in(entries, :this_year)
   last_year = volume_in(entries, :last_year)
   rebate = assess(agreement, entries)

@@ -1,6 +1,7 @@
 // Rebuilds the qualifying volume of a customer group, for its year and the one before.
-import ./calendar { FirstMonth, Period, Year, is_in, matching_day, period_of }
-import ./catalog { Catalog }
+import ./calendar { FirstMonth, Period, Year, matching_day, period_of }
+import ./catalog { Listing }
+import ./figures { Figure }
 import ./ids { Category, CompanyId }
 import ./ledger { Ledger }
 import ./money { Amount }
@@ -16,36 +17,42 @@ pub data Scope {
 // A sale that qualifies.
 pub data Entry { sale: Sale, period: Period, category: Category }
 
-// Whether a sale belongs in a year's volume. Only the date of the purchase matters.
-pub spec fn counts(sale: Sale, catalog: Catalog, scope: Scope, year: Year) -> Bool {
-  scope.companies.has(sale.purchase.company)
-    and is_in(year, scope.first_month, sale.purchase.date)
-    and matching_day(year, sale.purchase.date) is some(day)
-    and catalog.category_on(sale.purchase.product, day) is some(category)
-    and (if scope.categories is some(listed) { listed.has(category) } else { true })
+pub spec fn qualifying_cents(sales: [Sale], listing: Listing, scope: Scope, figure: Figure) -> Int {
+  sales.sum(sale => {
+    if scope.companies.has(sale.purchase.company) {
+      figure.of_purchase(
+        sale.purchase, sale.returned.units, listing, scope.first_month, scope.categories,
+      )
+    } else {
+      0
+    }
+  })
 }
 
-// One pass over all the sales in the books, so none can count twice or be left out.
-pub spec fn qualifying_cents(sales: [Sale], catalog: Catalog, scope: Scope, year: Year) -> Int {
-  sales.sum(sale => if counts(sale, catalog, scope, year) { net_cents(sale) } else { 0 })
+pub spec fn figure_in(entries: [Entry], figure: Figure) -> Int {
+  entries.sum(entry => {
+    if entry.period.year == figure.year {
+      figure.of_qualifying(entry.sale.purchase, entry.sale.returned.units, entry.category)
+    } else {
+      0
+    }
+  })
 }
 
-spec fn net_cents(sale: Sale) -> Int { sale.purchase.amount.units - sale.returned.units }
-
-pub spec fn cents_in(entries: [Entry], year: Year) -> Int {
-  entries.sum(entry => if entry.period.year == year { net_cents(entry.sale) } else { 0 })
-}
+pub spec fn cents_in(entries: [Entry], year: Year) -> Int { figure_in(entries, Figure { year }) }
 
 pub fn qualifying_entries(ledger: Ledger, scope: Scope) -> List<Entry> {
-  claim every year: Year {
-    cents_in(result, year) == qualifying_cents(ledger.sales, ledger.catalog, scope, year)
+  claim every figure: Figure {
+    figure_in(result, figure)
+      == qualifying_cents(ledger.sales, ledger.catalog.listing, scope, figure)
   }
 
   sales = ledger.sales_to(scope.companies)
   var entries = List<Entry>()
   for done, sale in sales {
-    invariant every year: Year {
-      cents_in(entries, year) == qualifying_cents(sales[..done], ledger.catalog, scope, year)
+    invariant every figure: Figure {
+      figure_in(entries, figure)
+        == qualifying_cents(sales[..done], ledger.catalog.listing, scope, figure)
     }
 
     period = period_of(scope.first_month, sale.purchase.date) else continue

@@ -1,5 +1,5 @@
 import time { YearMonth }
-import ./catalog { Product, Reclassification }
+import ./catalog { Catalog, Product, Reclassification }
 import ./ownership { Company, Ownership }
 import ./sales { Purchase, Return, net_of_returns }
 import ./samples { bought, moved, returned }

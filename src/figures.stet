@@ -1,0 +1,115 @@
+// What each figure of a statement has to be, as one sum over the purchases in the books. Only
+// claims use this.
+import time { Date }
+import ./agreement { Agreement }
+import ./calendar { FirstMonth, Year, is_in, matching_day }
+import ./catalog { Listing }
+import ./ids { Category, CompanyId }
+import ./ledger { Ledger }
+import ./register { Register }
+import ./sales { Purchase, Sale, are_net_of_returns, cents_returned }
+import ./true_up { Books }
+import ./volume { Scope, qualifying_cents }
+
+pub spec data Figure { year: Year, part: Part = :whole }
+pub spec type Part = whole | categories(List<Category>)
+
+// One pass over all the purchases, so none can count twice or be left out. The group doesn't depend
+// on the figure, so both years have the same companies.
+pub spec fn Figure.in_books(self, books: Books, agreement: Agreement, last_day: Date) -> Int {
+  books.purchases.sum(purchase => @of_record(purchase, books, agreement, last_day))
+}
+
+spec fn Figure.of_record(
+  self,
+  purchase: Purchase,
+  books: Books,
+  agreement: Agreement,
+  last_day: Date,
+) -> Int {
+  if not register_of(books).is_in_group(purchase.company, agreement.customers, last_day) {
+    return 0
+  }
+
+  returned = cents_returned(books.returns, purchase.id)
+  @of_purchase(purchase, returned, listing_of(books), agreement.first_month, agreement.categories)
+}
+
+// What a purchase by the group adds. Only its own date matters, and not those of its returns.
+pub spec fn Figure.of_purchase(
+  self,
+  purchase: Purchase,
+  returned: Int,
+  listing: Listing,
+  first_month: FirstMonth,
+  covered: List<Category>?,
+) -> Int {
+  if not is_in(@year, first_month, purchase.date) { return 0 }
+  day = matching_day(@year, purchase.date) else return 0
+  category = listing.category_on(purchase.product, day) else return 0
+  if covered is some(listed) and not listed.has(category) { return 0 }
+  @of_qualifying(purchase, returned, category)
+}
+
+// What a purchase adds if it qualifies in the figure's year.
+pub spec fn Figure.of_qualifying(
+  self,
+  purchase: Purchase,
+  returned: Int,
+  category: Category,
+) -> Int {
+  is_in_part = match @part {
+    :whole => true
+    :categories(listed) => listed.has(category)
+  }
+
+  if is_in_part { purchase.amount.units - returned } else { 0 }
+}
+
+pub spec fn register_of(books: Books) -> Register {
+  Register { companies: books.companies, changes: books.ownership_changes }
+}
+
+pub spec fn listing_of(books: Books) -> Listing {
+  Listing {
+    categories: books.categories,
+    products: books.products,
+    changes: books.reclassifications,
+  }
+}
+
+pub spec fn is_ledger_of(ledger: Ledger, books: Books) -> Bool {
+  ledger.ownership.register == register_of(books)
+    and ledger.catalog.listing == listing_of(books)
+    and are_net_of_returns(ledger.sales, books.purchases, books.returns)
+}
+
+pub spec fn is_scope_of(scope: Scope, books: Books, agreement: Agreement, last_day: Date) -> Bool {
+  scope.first_month == agreement.first_month
+    and scope.categories == agreement.categories
+    and every company: CompanyId {
+      scope.companies.has(company)
+        == register_of(books).is_in_group(company, agreement.customers, last_day)
+    }
+}
+
+pub proof fn sales_add_up_as_purchases(
+  figure: Figure,
+  sales: [Sale],
+  scope: Scope,
+  books: Books,
+  agreement: Agreement,
+  last_day: Date,
+  count: Int,
+) {
+  require are_net_of_returns(sales, books.purchases, books.returns)
+  require is_scope_of(scope, books, agreement, last_day), 0 <= count <= sales.size
+  claim qualifying_cents(sales[..count], listing_of(books), scope, figure)
+    == books.purchases[..count].sum(
+      purchase => figure.of_record(purchase, books, agreement, last_day)
+    )
+
+  if count > 0 {
+    sales_add_up_as_purchases(figure, sales, scope, books, agreement, last_day, count - 1)
+  }
+}
