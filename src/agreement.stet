@@ -61,7 +61,13 @@ pub fn Agreement.advanced(self) -> Amount {
   Amount.of(@total_of(@advances)) else fail Refusal(:agreement, @id, :negative_advances)
 }
 
+pub spec fn Agreement.cents_advanced_in(self, quarter: Int) -> Int {
+  @advances.sum(advance => if advance.quarter == quarter { advance.amount.units } else { 0 })
+}
+
 pub fn Agreement.advanced_in(self, quarter: Quarter) -> Money {
+  claim if succeeds { result.units == @cents_advanced_in(quarter) }
+
   @total_of(@advances.filter(advance => advance.quarter == quarter))
 }
 

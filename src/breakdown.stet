@@ -1,8 +1,10 @@
 // Splits a group's volume by company and by quarter, so that a statement can be audited.
-import ./calendar { Quarter }
+import ./agreement { Agreement }
+import ./calendar { Quarter, Year }
+import ./figures { Figure, Part }
 import ./ids { CompanyId }
 import ./money { Amount, Money }
-import ./volume { Entry, volume_in }
+import ./volume { Entry, cents_in, figure_in, volume_in }
 
 pub data CompanyVolume { company: CompanyId, volume: Amount, last_year_volume: Amount }
 
@@ -15,11 +17,38 @@ pub data QuarterVolume {
   advanced: Money,
 }
 
+// `cents` says what each figure should be.
+pub spec fn CompanyVolume.agrees_with(self, cents: fn(Figure) -> Int) -> Bool {
+  part = Part.company(@company)
+  @volume.units == cents(Figure { year: :this_year, part })
+    and @last_year_volume.units == cents(Figure { year: :last_year, part })
+}
+
+pub spec fn QuarterVolume.agrees_with(self, cents: fn(Figure) -> Int) -> Bool {
+  part = Part.quarter(@quarter)
+  @bought.units == cents(Figure { year: :this_year, part, measure: :bought })
+    and @returned.units == cents(Figure { year: :this_year, part, measure: :returned })
+    and @volume.units == cents(Figure { year: :this_year, part })
+    and @last_year_volume.units == cents(Figure { year: :last_year, part })
+}
+
 // Every company of the group is listed, in order of id, even if it bought nothing.
 pub fn by_company(companies: Set<CompanyId>, entries: [Entry]) -> List<CompanyVolume> {
+  claim every company: CompanyId {
+    companies.has(company) == any each in result { each.company == company }
+  }
+
+  claim every at in 1..result.size { result[at - 1].company < result[at].company }
+  claim every each in result { each.agrees_with(figure => figure_in(entries, figure)) }
+
   accounts = entries.group_by(entry => entry.sale.purchase.company)
   companies.keys().sorted().map(company => {
     own = accounts.get(company) else []
+    prove own == entries.filter(entry => entry.sale.purchase.company == company)
+    prove every year: Year {
+      cents_in(own, year) == figure_in(entries, Figure { year, part: :company(company) })
+    }
+
     CompanyVolume {
       company,
       volume: volume_in(own, :this_year),
@@ -28,7 +57,22 @@ pub fn by_company(companies: Set<CompanyId>, entries: [Entry]) -> List<CompanyVo
   })
 }
 
-pub fn in_quarter(quarter: Quarter, entries: [Entry], advanced: Money) -> QuarterVolume {
+pub fn by_quarter(agreement: Agreement, entries: [Entry]) -> List<QuarterVolume> {
+  claim if succeeds {
+    result.size == 4 and every at, each in result {
+      each.quarter == at + 1
+        and each.advanced.units == agreement.cents_advanced_in(at + 1)
+        and each.agrees_with(figure => figure_in(entries, figure))
+    }
+  }
+
+  [1, 2, 3, 4].map(quarter => in_quarter(quarter, entries, agreement.advanced_in(quarter)))
+}
+
+fn in_quarter(quarter: Quarter, entries: [Entry], advanced: Money) -> QuarterVolume {
+  claim result.quarter == quarter and result.advanced == advanced
+  claim result.agrees_with(figure => figure_in(entries, figure))
+
   both_years = entries.filter(entry => entry.period.quarter == quarter)
   this_year = both_years.filter(entry => entry.period.year is :this_year)
   QuarterVolume {

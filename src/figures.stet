@@ -2,7 +2,7 @@
 // claims use this.
 import time { Date }
 import ./agreement { Agreement }
-import ./calendar { FirstMonth, Year, is_in, matching_day }
+import ./calendar { FirstMonth, Year, is_in, matching_day, months_from }
 import ./catalog { Listing }
 import ./ids { Category, CompanyId }
 import ./ledger { Ledger }
@@ -11,8 +11,9 @@ import ./sales { Purchase, Sale, are_net_of_returns, cents_returned }
 import ./true_up { Books }
 import ./volume { Scope, qualifying_cents }
 
-pub spec data Figure { year: Year, part: Part = :whole }
-pub spec type Part = whole | categories(List<Category>)
+pub spec data Figure { year: Year, part: Part = :whole, measure: Measure = :kept }
+pub spec type Part = whole | categories(List<Category>) | company(CompanyId) | quarter(Int)
+pub spec type Measure = bought | returned | kept
 
 // One pass over all the purchases, so none can count twice or be left out. The group doesn't depend
 // on the figure, so both years have the same companies.
@@ -48,7 +49,8 @@ pub spec fn Figure.of_purchase(
   day = matching_day(@year, purchase.date) else return 0
   category = listing.category_on(purchase.product, day) else return 0
   if covered is some(listed) and not listed.has(category) { return 0 }
-  @of_qualifying(purchase, returned, category)
+  quarter = months_from(first_month, purchase.date).floor_mod(12) / 3 + 1
+  @of_qualifying(purchase, returned, category, quarter)
 }
 
 // What a purchase adds if it qualifies in the figure's year.
@@ -57,13 +59,21 @@ pub spec fn Figure.of_qualifying(
   purchase: Purchase,
   returned: Int,
   category: Category,
+  quarter: Int,
 ) -> Int {
   is_in_part = match @part {
     :whole => true
     :categories(listed) => listed.has(category)
+    :company(id) => purchase.company == id
+    :quarter(number) => quarter == number
   }
 
-  if is_in_part { purchase.amount.units - returned } else { 0 }
+  if not is_in_part { return 0 }
+  match @measure {
+    :bought => purchase.amount.units
+    :returned => returned
+    :kept => purchase.amount.units - returned
+  }
 }
 
 pub spec fn register_of(books: Books) -> Register {

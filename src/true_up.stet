@@ -2,12 +2,12 @@
 import json { Json }
 import time { Date }
 import ./agreement { Agreement }
-import ./breakdown { CompanyVolume, QuarterVolume, by_company, in_quarter }
+import ./breakdown { CompanyVolume, QuarterVolume, by_company, by_quarter }
 import ./calendar { last_day, spans_year }
 import ./catalog { Catalog, Product, Reclassification }
-import ./figures { Figure, is_ledger_of, is_scope_of, sales_add_up_as_purchases }
+import ./figures { Figure, is_ledger_of, is_scope_of, register_of, sales_add_up_as_purchases }
 import ./growth
-import ./ids { Category }
+import ./ids { Category, CompanyId }
 import ./ledger { Ledger }
 import ./money { Amount, Money, Percent }
 import ./ownership { Company, Ownership, OwnershipChange }
@@ -58,7 +58,11 @@ pub fn settle(books: Books) -> List<Statement> {
   }
 
   claim if succeeds {
-    every at, statement in result { has_volumes(statement, books, books.agreements[at]) }
+    every at, statement in result {
+      has_volumes(statement, books, books.agreements[at])
+        and lists_group(statement, books, books.agreements[at])
+        and lists_quarters(statement, books, books.agreements[at])
+    }
   }
 
   _ = unique_ids(:agreement, books.agreements, each => each.id)
@@ -117,6 +121,28 @@ spec fn has_volumes(statement: Statement, books: Books, agreement: Agreement) ->
     }
 }
 
+// Just the companies of the group are listed, once each and in order, with their own volumes.
+spec fn lists_group(statement: Statement, books: Books, agreement: Agreement) -> Bool {
+  day = statement.last_day
+  listed = statement.companies
+  (every company: CompanyId {
+    register_of(books).is_in_group(company, agreement.customers, day)
+      == any each in listed { each.company == company }
+  })
+    and (every at in 1..listed.size { listed[at - 1].company < listed[at].company })
+    and every each in listed {
+      each.agrees_with(figure => figure.in_books(books, agreement, day))
+    }
+}
+
+spec fn lists_quarters(statement: Statement, books: Books, agreement: Agreement) -> Bool {
+  statement.quarters.size == 4 and every at, each in statement.quarters {
+    each.quarter == at + 1
+      and each.advanced.units == agreement.cents_advanced_in(at + 1)
+      and each.agrees_with(figure => figure.in_books(books, agreement, statement.last_day))
+  }
+}
+
 fn statement_for(agreement: Agreement, ledger: Ledger, books: ProofOnly<Books>) -> Statement {
   proved require is_ledger_of(ledger, books)
   claim if succeeds {
@@ -130,6 +156,8 @@ fn statement_for(agreement: Agreement, ledger: Ledger, books: ProofOnly<Books>) 
   claim if succeeds { has_exact_rebate(result, agreement) }
   claim if succeeds { shows_growth(result) }
   claim if succeeds { has_volumes(result, books, agreement) }
+  claim if succeeds { lists_group(result, books, agreement) }
+  claim if succeeds { lists_quarters(result, books, agreement) }
 
   agreement.check_names(ledger)
   scope = scope_of(agreement, ledger)
@@ -158,9 +186,7 @@ fn statement_for(agreement: Agreement, ledger: Ledger, books: ProofOnly<Books>) 
       growth.achieved(this_year, last_year) else fail agreement.too_large()
     },
     companies: by_company(scope.companies, entries),
-    quarters: [1, 2, 3, 4].map(
-      quarter => in_quarter(quarter, entries, agreement.advanced_in(quarter))
-    ),
+    quarters: by_quarter(agreement, entries),
     rebate,
     advanced,
     settlement: rebate.earned - advanced,

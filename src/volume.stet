@@ -32,7 +32,9 @@ pub spec fn qualifying_cents(sales: [Sale], listing: Listing, scope: Scope, figu
 pub spec fn figure_in(entries: [Entry], figure: Figure) -> Int {
   entries.sum(entry => {
     if entry.period.year == figure.year {
-      figure.of_qualifying(entry.sale.purchase, entry.sale.returned.units, entry.category)
+      figure.of_qualifying(
+        entry.sale.purchase, entry.sale.returned.units, entry.category, entry.period.quarter,
+      )
     } else {
       0
     }
