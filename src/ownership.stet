@@ -2,7 +2,7 @@
 import time { Date }
 import ./history { Change, History }
 import ./ids { CompanyId }
-import ./refusal { Refusal }
+import ./refusal { Kind, Refusal }
 import ./register { Register, Steps, joins_group, reaches_down }
 
 // `owner` is the one that the company had before any change of ownership.
@@ -51,7 +51,7 @@ pub fn Ownership.new(companies: [Company], changes: [OwnershipChange]) -> Owners
 
   var ownership = Ownership {}
   for company in companies { ownership.add(company) }
-  for company in companies { ownership.check_owner(company.id, company.owner) }
+  for company in companies { ownership.check_owner(:company, company.id, company.owner) }
   for company in companies { ownership.refuse_circle(company.id, earliest) }
 
   // Circles are looked for last, as a reverse takeover is two changes that only work together.
@@ -147,13 +147,13 @@ fn Ownership.record(edit self, change: OwnershipChange) {
 
   if change.owner is some(owner) { @ever_owned.get_or_insert(owner, Set()).add(change.company) }
   @register = proof_only(Register { ..@register, changes: @register.changes + [change] })
-  @check_owner(change.company, change.owner)
+  @check_owner(:ownership_change, change.company, change.owner)
 }
 
-fn Ownership.check_owner(self, company: CompanyId, owner: CompanyId?) {
+fn Ownership.check_owner(self, kind: Kind, company: CompanyId, owner: CompanyId?) {
   known = owner else return
   if not @has(known) {
-    fail Refusal(:company, Str(company), :unknown(:company, Text(known)))
+    fail Refusal(kind, Str(company), :unknown(:company, Text(known)))
   }
 }
 

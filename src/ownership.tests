@@ -71,15 +71,15 @@ test "unknown and repeated records are refused" {
   }
 
   expect market([sold("acme", "dyn", "2026-07-01")]) fails Refusal {
+    kind: :ownership_change,
     id: "acme",
     reason: :unknown(:company, "dyn"),
-    ..,
   }
 
   expect Ownership([Company { id: "acme", owner: "dyn" }], []) fails Refusal {
+    kind: :company,
     id: "acme",
     reason: :unknown(:company, "dyn"),
-    ..,
   }
 
   expect market([
