@@ -1,11 +1,13 @@
 // The terms of a rebate agreement, and what has been paid under it so far.
 import ./calendar { FirstMonth, Quarter }
+import ./catalog { Listing }
 import ./growth { GrowthBasis, GrowthTargets }
 import ./ids { Categories, Category, CompanyId }
 import ./ledger { Ledger }
 import ./mix { MixCondition }
 import ./money { Amount, Money }
 import ./refusal { Refusal }
+import ./register { Register }
 import ./tiers { TierBasis, Tiers }
 
 pub data Agreement {
@@ -28,8 +30,41 @@ pub type Customers = List<CompanyId> where not it.is_empty(), "can't be empty"
 // A payment that was really made. It's negative if money was taken back.
 pub data Advance { quarter: Quarter, amount: Money }
 
+// Whether `refusal` is true of one of the agreement's names.
+pub spec fn Agreement.has_wrong_name(
+  self,
+  register: Register,
+  listing: Listing,
+  refusal: Refusal,
+) -> Bool {
+  refusal.kind is :agreement and refusal.id == @id and match refusal.reason {
+    :unknown(:company, name) =>
+      @customers.has(CompanyId(name)) and not register.has(CompanyId(name))
+    :unknown(:category, name) => (@lists(Category(name)) or @mixes(Category(name)))
+      and not listing.categories.has(Category(name))
+    :mix_not_covered(name) =>
+      @mixes(Category(name)) and @categories is not none and not @lists(Category(name))
+    else => false
+  }
+}
+
+spec fn Agreement.lists(self, category: Category) -> Bool {
+  @categories is some(listed) and listed.has(category)
+}
+
+spec fn Agreement.mixes(self, category: Category) -> Bool {
+  any condition in @mix { condition.categories.has(category) }
+}
+
 // A misspelled name would match no purchases, and the whole rebate would be clawed back.
 pub fn Agreement.check_names(self, ledger: Ledger) {
+  spec register = ledger.ownership.register
+  spec listing = ledger.catalog.listing
+  claim if fails Refusal(refusal) { @has_wrong_name(register, listing, refusal) }
+  claim if succeeds {
+    every refusal: Refusal { not @has_wrong_name(register, listing, refusal) }
+  }
+
   for customer in @customers {
     if not ledger.ownership.has(customer) {
       fail Refusal(:agreement, @id, :unknown(:company, Text(customer)))

@@ -126,6 +126,23 @@ test "a mix has to be of categories that the agreement covers" {
   }) fails Refusal { reason: :mix_not_covered("garden"), .. }
 }
 
+test "a misspelled name is refused wherever it stands in its list" {
+  at = each(0..3)
+  expect settle_with(terms => {
+    terms.customers = ["acme", "bolt"]
+    terms.customers.insert(at, "Bolt")
+  }) fails Refusal { kind: :agreement, id: "acme-2026", reason: :unknown(:company, "Bolt") }
+
+  var names: ids.Categories = ["tools", "garden"]
+  names.insert(at, "gardn")
+  misspelled = Refusal(:agreement, "acme-2026", :unknown(:category, "gardn"))
+  expect settle_with(terms => terms.categories = names) fails misspelled
+
+  var mix = List.filled(2, MixCondition { categories: ["tools"], share: 20 })
+  mix.insert(each(0..3), MixCondition { categories: names, share: 20 })
+  expect settle_with(terms => terms.mix = mix) fails misspelled
+}
+
 test "a rebate that doesn't fit is refused" {
   var books = on_target()
   books.purchases = [bought("A1", "2026-03-01", Money.units(Int.max_value()))]
