@@ -2,7 +2,7 @@
 import time { Date }
 import ./history { Change, History }
 import ./ids { Category, ProductId }
-import ./refusal { Refusal, unique_ids }
+import ./refusal { Refusal, has_two, unique_ids }
 
 // `category` is the one that the product had before any reclassification.
 pub data Product { id: ProductId, category: Category }
@@ -34,6 +34,25 @@ spec fn Listing.holds_on(self, change: Reclassification, date: Date) -> Bool {
   }
 }
 
+// Whether `refusal` is true of a category, a product or a reclassification.
+pub spec fn Listing.has_fault(self, refusal: Refusal) -> Bool {
+  id = ProductId(refusal.id)
+  match (refusal.kind, refusal.reason) {
+    (:category, :listed_twice) => has_two(@categories, each => each == Category(refusal.id))
+    (:product, :listed_twice) => has_two(@products, each => each.id == id)
+    (:product, :unknown(:category, name)) => not @categories.has(Category(name))
+      and any each in @products { each.id == id and each.category == Category(name) }
+    (:reclassification, :unknown(:category, name)) => not @categories.has(Category(name))
+      and any each in @changes { each.product == id and each.category == Category(name) }
+    (:reclassification, :unknown(:product, name)) => name == refusal.id
+      and not @has_product(id)
+      and any each in @changes { each.product == id }
+    (:reclassification, :same_day(date)) =>
+      has_two(@changes, each => each.product == id and each.date == date)
+    else => false
+  }
+}
+
 pub type Catalog {
   pub readonly listing: ProofOnly<Listing>,
   categories: Set<Text>,
@@ -41,6 +60,10 @@ pub type Catalog {
 }
   claim every name: Category { @categories.has(Str(name)) == @listing.categories.has(name) }
   claim every product: ProductId { @products.has(product) == @listing.has_product(product) }
+  claim @listing.products.all_distinct(each => each.id)
+  claim @listing.changes.all_distinct(each => (each.product, each.date))
+  claim every each in @listing.products { @listing.categories.has(each.category) }
+  claim every each in @listing.changes { @listing.categories.has(each.category) }
   claim every each in @listing.products {
     @products.get(each.id) is some(history) and history.opening == each.category
   }
@@ -59,8 +82,11 @@ pub fn Catalog.new(
   products: [Product],
   reclassifications: [Reclassification],
 ) -> Catalog {
+  spec listing = Listing { categories, products, changes: reclassifications }
+  claim if succeeds { result.listing == listing }
+  claim if fails Refusal(refusal) { listing.has_fault(refusal) }
   claim if succeeds {
-    result.listing == Listing { categories, products, changes: reclassifications }
+    every refusal: Refusal { not listing.has_fault(refusal) }
   }
 
   var catalog = Catalog {

@@ -1,9 +1,10 @@
 // The trading records, checked against each other and indexed by company.
-import ./catalog { Catalog }
+import ./catalog { Catalog, Listing }
 import ./ids { CompanyId }
 import ./ownership { Ownership }
 import ./refusal { Refusal }
-import ./sales { Sale }
+import ./register { Register }
+import ./sales { Purchase, Sale }
 
 pub type Ledger {
   pub readonly ownership: Ownership,
@@ -16,11 +17,38 @@ pub type Ledger {
     account == @sales.filter(sale => sale.purchase.company == company)
   }
 
+// Whether `refusal` is true of the company or the product that a purchase names.
+pub spec fn has_wrong_name(
+  purchase: Purchase,
+  register: Register,
+  listing: Listing,
+  refusal: Refusal,
+) -> Bool {
+  refusal.kind is :purchase and refusal.id == purchase.id and match refusal.reason {
+    :unknown(:company, name) =>
+      name == Text(purchase.company) and not register.has(purchase.company)
+    :unknown(:product, name) =>
+      name == Text(purchase.product) and not listing.has_product(purchase.product)
+    else => false
+  }
+}
+
 pub fn Ledger.new(take ownership: Ownership, take catalog: Catalog, sales: [Sale]) -> Ledger {
+  spec register = old ownership.register
+  spec listing = old catalog.listing
   claim if succeeds { result.sales == sales }
   claim if succeeds {
-    result.ownership.register == old ownership.register
-      and result.catalog.listing == old catalog.listing
+    result.ownership.register == register and result.catalog.listing == listing
+  }
+
+  claim if fails Refusal(refusal) {
+    any sale in sales { has_wrong_name(sale.purchase, register, listing, refusal) }
+  }
+
+  claim if succeeds {
+    every sale in sales {
+      register.has(sale.purchase.company) and listing.has_product(sale.purchase.product)
+    }
   }
 
   for sale in sales {

@@ -48,8 +48,28 @@ fn explain(reason: Reason) -> Text {
   }
 }
 
+// Whether two of the records both pass `matches`.
+pub spec fn has_two<T: Exact>(records: [T], matches: fn(T) -> Bool) -> Bool {
+  any i, a in records {
+    matches(a) and any j, b in records { i < j and matches(b) }
+  }
+}
+
 // Returns the ids of some records of one kind, or fails if two are the same.
-pub fn unique_ids<T>(kind: Kind, records: [T], id_of: fn(T) -> Text) -> Set<Text> {
+pub fn unique_ids<T>(kind: Kind, records: [T], id_of: pure fn(T) -> Text) -> Set<Text> {
+  claim if fails Refusal(refusal) {
+    refusal.kind == kind
+      and refusal.reason is :listed_twice
+      and has_two(records, each => id_of(each) == refusal.id)
+  }
+
+  claim if succeeds { records.all_distinct(id_of) }
+  claim if succeeds {
+    every id: Text {
+      result.has(id) == any each in records { id_of(each) == id }
+    }
+  }
+
   var ids = Set<Text>()
   for record in records {
     id = id_of(record)

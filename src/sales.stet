@@ -2,7 +2,7 @@
 import time { Date }
 import ./ids { CompanyId, ProductId }
 import ./money { Amount, Money }
-import ./refusal { Refusal, unique_ids }
+import ./refusal { Reason, Refusal, has_two, unique_ids }
 
 // One line of an invoice.
 pub data Purchase { id: Text, company: CompanyId, product: ProductId, date: Date, amount: Amount }
@@ -28,7 +28,46 @@ pub spec fn are_net_of_returns(sales: [Sale], purchases: [Purchase], sent_back: 
   }
 }
 
+// Whether `refusal` is true of a return, or of a purchase's id or amount.
+pub spec fn has_fault(purchases: [Purchase], sent_back: [Return], refusal: Refusal) -> Bool {
+  id = refusal.id
+  match (refusal.kind, refusal.reason) {
+    (:purchase, :listed_twice) => has_two(purchases, each => each.id == id)
+    (:purchase, :too_large) => any at, each in purchases {
+      each.id == id and cents_bought(purchases[..at + 1]) > Int.max_value()
+    }
+    (:goods_return, :listed_twice) => has_two(sent_back, each => each.id == id)
+    (:goods_return, reason) => any at, each in sent_back {
+      each.id == id
+        and is_wrong_return(each, cents_returned(sent_back[..at], each.purchase), purchases, reason)
+    }
+    else => false
+  }
+}
+
+// `earlier` is what the returns that are listed before this one took back from its purchase.
+spec fn is_wrong_return(each: Return, earlier: Int, purchases: [Purchase], reason: Reason) -> Bool {
+  match reason {
+    :unknown(:purchase, name) => name == each.purchase
+      and every purchase in purchases { purchase.id != name }
+    :before_purchase => any purchase in purchases {
+      purchase.id == each.purchase and each.date < purchase.date
+    }
+    :exceeds_purchase => any purchase in purchases {
+      purchase.id == each.purchase and earlier + each.amount.units > purchase.amount.units
+    }
+    else => false
+  }
+}
+
+spec fn cents_bought(purchases: [Purchase]) -> Int { purchases.sum(each => each.amount.units) }
+
 pub fn net_of_returns(purchases: [Purchase], sent_back: [Return]) -> List<Sale> {
+  claim if fails Refusal(refusal) { has_fault(purchases, sent_back, refusal) }
+  claim if succeeds {
+    every refusal: Refusal { not has_fault(purchases, sent_back, refusal) }
+  }
+
   claim if succeeds { are_net_of_returns(result, purchases, sent_back) }
 
   // No return is lost for want of a purchase, or set against two.
@@ -50,6 +89,17 @@ pub fn net_of_returns(purchases: [Purchase], sent_back: [Return]) -> List<Sale> 
         and sale.returned.units == cents_returned(sent_back[..done], purchases[at].id)
     }
 
+    invariant every at, other in sent_back[..done] {
+      every reason: Reason {
+        not is_wrong_return(
+          other,
+          cents_returned(sent_back[..at], other.purchase),
+          purchases,
+          reason,
+        )
+      }
+    }
+
     at = positions.get(each.purchase)
       else fail Refusal(:goods_return, each.id, :unknown(:purchase, each.purchase))
     edit sale = sales[at]
@@ -69,6 +119,14 @@ pub spec fn has_unique_ids(purchases: [Purchase]) -> Bool {
 
 // It also checks that the purchases' total fits in a Money, so that no later sum of them overflows.
 fn positions_by_id(purchases: [Purchase]) -> Map<Text, Int> {
+  claim if fails Refusal(refusal) {
+    refusal.kind is :purchase and has_fault(purchases, [], refusal)
+  }
+
+  claim if succeeds {
+    every at in 0..purchases.size { cents_bought(purchases[..at + 1]) <= Int.max_value() }
+  }
+
   claim if succeeds {
     every at, purchase in purchases { result.get(purchase.id) == at }
   }
@@ -79,6 +137,13 @@ fn positions_by_id(purchases: [Purchase]) -> Map<Text, Int> {
 
   var positions = Map<Text, Int>(), total: Money = 0
   for at, purchase in purchases {
+    invariant total.units == cents_bought(purchases[..at])
+    invariant every id, found in positions { 0 <= found < at and purchases[found].id == id }
+
+    prove if positions.get(purchase.id) is some(found) {
+      purchases[found].id == purchase.id and has_two(purchases, each => each.id == purchase.id)
+    }
+
     if positions.has(purchase.id) { fail Refusal(:purchase, purchase.id, :listed_twice) }
     total = total.checked_add(purchase.amount) else fail Refusal(:purchase, purchase.id, :too_large)
     positions[purchase.id] = at
