@@ -1,5 +1,6 @@
 // Who owns whom, day by day, and the customer groups that follow from it.
 import time { Date }
+import ./circles { circles_are_short, circles_have_a_start, is_circle_of, steps_add_up }
 import ./history { Change, History }
 import ./ids { CompanyId }
 import ./refusal { Kind, Refusal }
@@ -20,6 +21,8 @@ pub type Ownership {
   ever_owned: Map<CompanyId, Set<CompanyId>> = Map(),
 }
   claim every company: CompanyId { @owners.has(company) == @register.has(company) }
+  claim @register.companies.all_distinct(each => each.id)
+  claim @register.changes.all_distinct(each => (each.company, each.date))
   claim every each in @register.companies {
     @owners.get(each.id) is some(history) and history.opening == each.owner
   }
@@ -44,19 +47,52 @@ spec fn is_indexed(
   ever_owned.get(known) is some(owned) and owned.has(company)
 }
 
-const earliest = Date { year: 0, month: 1, day: 1 }
+pub const earliest = Date { year: 0, month: 1, day: 1 }
 
 pub fn Ownership.new(companies: [Company], changes: [OwnershipChange]) -> Ownership {
-  claim if succeeds { result.register == Register { companies, changes } }
+  spec register = Register { companies, changes }
+  claim if succeeds { result.register == register }
+  claim if fails Refusal(refusal) { register.has_fault(refusal) }
+  claim if succeeds {
+    every refusal: Refusal { not register.has_fault(refusal) }
+  }
 
   var ownership = Ownership {}
   for company in companies { ownership.add(company) }
   for company in companies { ownership.check_owner(:company, company.id, company.owner) }
+  prove ownership.register == register.opening()
+  prove every each in companies { register.knows(each.owner) }
   for company in companies { ownership.refuse_circle(company.id, earliest) }
+  prove every company: CompanyId { not register.opening().owns_itself(company, earliest) }
 
   // Circles are looked for last, as a reverse takeover is two changes that only work together.
-  for change in changes { ownership.record(change) }
+  for done, change in changes {
+    invariant ownership.register == Register { companies, changes: changes[..done] }
+    invariant every each in changes[..done] { register.knows(each.owner) }
+
+    ownership.record(change)
+  }
+
+  prove ownership.register == register
   for change in changes { ownership.refuse_circle(change.company, change.date) }
+
+  prove every company: CompanyId {
+    every date: Date {
+      every steps: Steps {
+        if steps.count > 0 { register.above(company, date, steps.count) != company }
+      }
+    }
+  } by {
+    circles_have_a_start(register, earliest, company, date, steps.count)
+  }
+
+  prove every company: CompanyId {
+    every date: Date { not register.owns_itself(company, date) }
+  }
+
+  prove every change in changes { register.has(change.company) }
+  prove companies.all_distinct(each => each.id)
+    and changes.all_distinct(each => (each.company, each.date))
 
   ownership
 }
@@ -160,9 +196,31 @@ fn Ownership.check_owner(self, kind: Kind, company: CompanyId, owner: CompanyId?
 // Fails if `company` is among its own owners. A circle further up is found from one of its members,
 // so the walk only has to be long enough to pass every company.
 fn Ownership.refuse_circle(self, company: CompanyId, date: Date) {
+  claim fails == @register.owns_itself(company, date)
+  claim if fails Refusal(refusal) { refusal == Refusal(:company, Str(company), :owns_itself) }
+
   var above = company
-  for _ in 0..@owners.size {
+  for done in 0..@owners.size {
+    invariant @register.above(company, date, done) == above
+    invariant every steps in 1..=done { @register.above(company, date, steps) != company }
+
+    proof steps_add_up(@register, company, date, done, 1)
+    prove every steps: Steps {
+      if steps.count > done and @register.owner_on(above, date) is none {
+        @register.above(company, date, steps.count) is none
+      }
+    } by {
+      steps_add_up(@register, company, date, done, steps.count - done)
+    }
+
     above = @owner_on(above, date) else return
+    proof is_circle_of(@register, company, date, Steps { count: done + 1 })
     if above == company { fail Refusal(:company, Str(company), :owns_itself) }
+  }
+
+  prove every steps: Steps {
+    if steps.count > 0 { @register.above(company, date, steps.count) != company }
+  } by {
+    circles_are_short(@register, @owners.keys(), company, date, steps.count)
   }
 }

@@ -1,12 +1,18 @@
 // What the records say about who owns whom, read with no index. Only claims use this.
 import time { Date }
 import ./ids { CompanyId }
-import ./ownership { Company, OwnershipChange }
+import ./ownership { Company, OwnershipChange, earliest }
+import ./refusal { Refusal, has_two }
 
 pub spec data Register { companies: List<Company>, changes: List<OwnershipChange> }
 
 pub spec fn Register.has(self, company: CompanyId) -> Bool {
   any each in @companies { each.id == company }
+}
+
+pub spec fn Register.knows(self, owner: CompanyId?) -> Bool {
+  known = owner else return true
+  @has(known)
 }
 
 // The latest change up to `date` decides, and without one the company has its first owner.
@@ -39,6 +45,34 @@ pub spec fn Register.is_in_group(
 ) -> Bool {
   any steps: Steps {
     @above(company, date, steps.count) is some(top) and customers.has(top)
+  }
+}
+
+pub spec fn Register.owns_itself(self, company: CompanyId, date: Date) -> Bool {
+  any steps: Steps {
+    steps.count > 0 and @above(company, date, steps.count) == company
+  }
+}
+
+// How things stood before any change of ownership, on whatever date it's asked about.
+pub spec fn Register.opening(self) -> Register { Register { ..self, changes: [] } }
+
+// Whether `refusal` is true of a company or a change of ownership.
+pub spec fn Register.has_fault(self, refusal: Refusal) -> Bool {
+  id = CompanyId(refusal.id)
+  match (refusal.kind, refusal.reason) {
+    (:company, :listed_twice) => has_two(@companies, each => each.id == id)
+    (:company, :unknown(:company, name)) => not @has(CompanyId(name))
+      and any each in @companies { each.id == id and each.owner == CompanyId(name) }
+    (:company, :owns_itself) => @opening().owns_itself(id, earliest)
+      or any date: Date { @owns_itself(id, date) }
+    (:ownership_change, :unknown(:company, name)) => not @has(CompanyId(name))
+      and any each in @changes {
+        each.company == id and (name == refusal.id or each.owner == CompanyId(name))
+      }
+    (:ownership_change, :same_day(date)) =>
+      has_two(@changes, each => each.company == id and each.date == date)
+    else => false
   }
 }
 
