@@ -30,8 +30,19 @@ pub type Customers = List<CompanyId> where not it.is_empty(), "can't be empty"
 // A payment that was really made. It's negative if money was taken back.
 pub data Advance { quarter: Quarter, amount: Money }
 
-// Whether `refusal` is true of one of the agreement's names.
-pub spec fn Agreement.has_wrong_name(
+// Whether `refusal` is true of the agreement's names or its advances.
+pub spec fn Agreement.has_fault(
+  self,
+  register: Register,
+  listing: Listing,
+  refusal: Refusal,
+) -> Bool {
+  @has_wrong_name(register, listing, refusal)
+    or (refusal == Refusal(:agreement, @id, :negative_advances)
+      and @advances.sum(advance => advance.amount.units) < 0)
+}
+
+spec fn Agreement.has_wrong_name(
   self,
   register: Register,
   listing: Listing,

@@ -5,14 +5,16 @@ import ./agreement { Agreement }
 import ./breakdown { CompanyVolume, QuarterVolume, by_company, by_quarter }
 import ./calendar { last_day, spans_year }
 import ./catalog { Catalog, Product, Reclassification }
-import ./figures { Figure, is_ledger_of, is_scope_of, register_of, sales_add_up_as_purchases }
+import ./figures {
+  Figure, is_ledger_of, is_scope_of, listing_of, register_of, sales_add_up_as_purchases,
+}
 import ./growth
 import ./ids { Category, CompanyId }
-import ./ledger { Ledger }
+import ./ledger { Ledger, has_wrong_name }
 import ./money { Amount, Money, Percent }
 import ./ownership { Company, Ownership, OwnershipChange }
 import ./rebate { Rebate, assess, is_earned_exactly, is_judged_exactly }
-import ./refusal { unique_ids }
+import ./refusal { Refusal, has_two, unique_ids }
 import ./sales { Purchase, Return, net_of_returns }
 import ./volume { Scope, figure_in, qualifying_entries, volume_in }
 
@@ -65,6 +67,16 @@ pub fn settle(books: Books) -> List<Statement> {
     }
   }
 
+  // Books with any fault are refused, and a refusal is true of the record that it names. What makes
+  // an agreement's figures too large is left to the tests.
+  claim if succeeds {
+    every refusal: Refusal { not has_fault(books, refusal) }
+  }
+
+  claim if fails Refusal(refusal) {
+    has_fault(books, refusal) or any each in books.agreements { refusal == each.too_large() }
+  }
+
   _ = unique_ids(:agreement, books.agreements, each => each.id)
   ledger = ledger_of(books)
   source: ProofOnly<Books> = proof_only(books)
@@ -73,12 +85,36 @@ pub fn settle(books: Books) -> List<Statement> {
 
 fn ledger_of(books: Books) -> Ledger {
   claim if succeeds { is_ledger_of(result, books) }
+  claim if succeeds {
+    every refusal: Refusal { not has_trading_fault(books, refusal) }
+  }
+
+  claim if fails Refusal(refusal) { has_trading_fault(books, refusal) }
 
   Ledger(
     Ownership(books.companies, books.ownership_changes),
     Catalog(books.categories, books.products, books.reclassifications),
     net_of_returns(books.purchases, books.returns),
   )
+}
+
+spec fn has_fault(books: Books, refusal: Refusal) -> Bool {
+  has_trading_fault(books, refusal)
+    or (refusal.kind is :agreement
+      and refusal.reason is :listed_twice
+      and has_two(books.agreements, each => each.id == refusal.id))
+    or any each in books.agreements {
+      each.has_fault(register_of(books), listing_of(books), refusal)
+    }
+}
+
+spec fn has_trading_fault(books: Books, refusal: Refusal) -> Bool {
+  register_of(books).has_fault(refusal)
+    or listing_of(books).has_fault(refusal)
+    or sales.has_fault(books.purchases, books.returns, refusal)
+    or any each in books.purchases {
+      has_wrong_name(each, register_of(books), listing_of(books), refusal)
+    }
 }
 
 // The advances plus the settlement equal the earned rebate. So nobody is asked for more than they
@@ -158,6 +194,16 @@ fn statement_for(agreement: Agreement, ledger: Ledger, books: ProofOnly<Books>) 
   claim if succeeds { has_volumes(result, books, agreement) }
   claim if succeeds { lists_group(result, books, agreement) }
   claim if succeeds { lists_quarters(result, books, agreement) }
+  claim if succeeds {
+    every refusal: Refusal {
+      not agreement.has_fault(register_of(books), listing_of(books), refusal)
+    }
+  }
+
+  claim if fails Refusal(refusal) {
+    agreement.has_fault(register_of(books), listing_of(books), refusal)
+      or refusal == agreement.too_large()
+  }
 
   agreement.check_names(ledger)
   scope = scope_of(agreement, ledger)
