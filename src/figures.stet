@@ -76,6 +76,26 @@ pub spec fn Figure.of_qualifying(
   }
 }
 
+// A merger or a reclassification can't look like growth: whatever the books hold of either, the
+// same purchase a year later adds just as much to this year as the first did to last year.
+pub proof fn a_repeat_is_no_growth(
+  books: Books,
+  agreement: Agreement,
+  last_day: Date,
+  first: Purchase,
+  repeat: Purchase,
+) {
+  require repeat.company == first.company,
+    repeat.product == first.product,
+    repeat.amount == first.amount
+  require cents_returned(books.returns, repeat.id) == cents_returned(books.returns, first.id)
+  require repeat.date.year == first.date.year + 1,
+    repeat.date.month == first.date.month,
+    repeat.date.day == first.date.day
+  claim Figure { year: :this_year }.of_record(repeat, books, agreement, last_day)
+    == Figure { year: :last_year }.of_record(first, books, agreement, last_day)
+}
+
 pub spec fn register_of(books: Books) -> Register {
   Register { companies: books.companies, changes: books.ownership_changes }
 }

@@ -53,6 +53,8 @@ pub spec fn cents_due(results: [MixResult], cents: Int) -> Int {
 pub fn rebate(results: [MixResult], volume: Amount) -> Amount? {
   claim if result is some(paid) { paid.units == cents_due(results, volume.units) }
 
+  claim if volume == 0 { result == 0 }
+
   var total: Amount = 0
   for done, each in results {
     invariant total.units == cents_due(results[..done], volume.units)

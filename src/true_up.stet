@@ -67,6 +67,11 @@ pub fn settle(books: Books) -> List<Statement> {
     }
   }
 
+  // Whatever the terms, nobody earns a rebate without buying and keeping something.
+  claim if succeeds {
+    every each in result { each.volume > 0 or each.rebate.earned == 0 }
+  }
+
   // Books with any fault are refused, and a refusal is true of the record that it names. What makes
   // an agreement's figures too large is left to the tests.
   claim if succeeds {
@@ -190,6 +195,7 @@ fn statement_for(agreement: Agreement, ledger: Ledger, books: ProofOnly<Books>) 
   }
 
   claim if succeeds { has_exact_rebate(result, agreement) }
+  claim if succeeds { result.volume > 0 or result.rebate.earned == 0 }
   claim if succeeds { shows_growth(result) }
   claim if succeeds { has_volumes(result, books, agreement) }
   claim if succeeds { lists_group(result, books, agreement) }
