@@ -14,10 +14,12 @@ import ./sales { Purchase, Return }
 import ./tiers { Tier }
 import ./true_up { Books, Statement, settle }
 
-const company_count = 5
+// How many companies the books have. A few are crowded, and many make large groups.
+const few = 5
+pub const many = 30
 
 fn company(number: Int) -> CompanyId { CompanyId("c{number}") }
-fn any_company(edit rng: Rng) -> CompanyId { company(rng.below(company_count)) }
+fn any_company(edit rng: Rng, count: Int) -> CompanyId { company(rng.below(count)) }
 fn any_product(edit rng: Rng) -> ProductId { ProductId("p{rng.below(3)}") }
 fn any_category(edit rng: Rng) -> Category { Category("k{rng.below(3)}") }
 fn any_rate(edit rng: Rng) -> Percent { Percent.units(rng.below(500_000)) }
@@ -29,11 +31,11 @@ fn any_day(edit rng: Rng) -> Date {
   if is_heads(edit rng) { month.first_day() } else { month.last_day() }
 }
 
-fn any_agreement(edit rng: Rng, id: Str) -> Agreement {
+fn any_agreement(edit rng: Rng, id: Str, company_count: Int) -> Agreement {
   covered = List.filled_by(3, _ => any_category(edit rng))
   Agreement {
     id,
-    customers: List.filled_by(1 + rng.below(3), _ => any_company(edit rng)),
+    customers: List.filled_by(1 + rng.below(3), _ => any_company(edit rng, company_count)),
     first_month: YearMonth { year: 2027 + rng.below(2), month: 1 + rng.below(12) },
     categories: if is_heads(edit rng) { covered } else { none },
     tiers: List.filled_by(rng.below(4), at => {
@@ -59,7 +61,7 @@ fn any_agreement(edit rng: Rng, id: Str) -> Agreement {
 }
 
 // The only thing that may be wrong with these books is a circle of owners.
-fn any_books(seed: u64) -> Books {
+pub fn any_books(seed: u64, company_count: Int = few) -> Books {
   var rng = random.new(seed)
   var books = Books {
     categories: ["k0", "k1", "k2"],
@@ -69,10 +71,14 @@ fn any_books(seed: u64) -> Books {
     }),
     companies: List.filled_by(company_count, at => Company {
       id: company(at),
-      owner: if at > 0 and is_heads(edit rng) { company(rng.below(at)) } else { none },
+      owner: if at > 0 and rng.below(company_count / 2) < company_count / 2 - 1 {
+        company(rng.below(at))
+      } else {
+        none
+      },
     }),
     purchases: [],
-    agreements: List.filled_by(3, at => any_agreement(edit rng, "A{at}")),
+    agreements: List.filled_by(3, at => any_agreement(edit rng, "A{at}", company_count)),
   }
 
   var days = List.filled_by(10, _ => any_day(edit rng)).sorted()
@@ -105,7 +111,7 @@ fn add_purchase(edit books: Books, edit rng: Rng, id: Str) {
   date = any_day(edit rng)
   books.purchases.push(Purchase {
     id,
-    company: any_company(edit rng),
+    company: any_company(edit rng, books.companies.size),
     product: any_product(edit rng),
     date,
     amount: Money.units(left),
@@ -124,9 +130,11 @@ fn add_purchase(edit books: Books, edit rng: Rng, id: Str) {
   }
 }
 
-fn has_circle(books: Books) -> Bool {
+pub fn has_circle(books: Books) -> Bool {
   books.ownership_changes.any(change => {
-    books.companies.any(each => chain_of(books, each.id, "{change.date}").size > company_count)
+    books.companies.any(
+      each => chain_of(books, each.id, "{change.date}").size > books.companies.size
+    )
   })
 }
 
@@ -150,7 +158,7 @@ fn figures(statement: Statement) -> Expected {
 }
 
 test "the statements match the model" (seed: u64) {
-  books = any_books(seed)
+  books = any_books(seed, each(few, many))
   if has_circle(books) {
     expect settle(books) fails Refusal { reason: :owns_itself, .. }
     return
@@ -203,4 +211,12 @@ test "the books that are drawn have circles, top-ups, clawbacks and forfeits" {
   expect statements.count(each => each.settlement < 0) >= 20
   expect statements.count(each => each.rebate.for_growth > 0) >= 20
   expect statements.count(each => each.rebate.forfeited > 0) >= 5
+}
+
+test "the books that are drawn have large groups, declines, and years that don't start in January" {
+  drawn = List.filled_by(100, seed => any_books(u64(seed), many))
+  statements = drawn.filter(books => not has_circle(books)).flat_map(books => settle(books))
+  expect statements.count(each => each.companies.size >= 20) >= 10
+  expect statements.count(each => (each.growth else 0) < 0) >= 20
+  expect statements.count(each => each.first_day.month != 1) >= 20
 }
