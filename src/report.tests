@@ -1,0 +1,103 @@
+// The claims stop at the Statement, so these tests hold what's printed against it.
+import ./generated { any_books, has_circle, many }
+import ./true_up { settle }
+
+// These two share no formatting with the report. The generated amounts need no commas.
+fn in_cents(amount: Money) -> Text {
+  cents = amount.units.abs()
+  "{if amount < 0 { "-" } else { "" }}{cents / 100}.{(cents % 100).zero_pad(2)}"
+}
+
+fn in_percent(value: Percent) -> Text {
+  units = value.units.abs()
+  var digits: Text = "{units / 10_000}.{(units % 10_000).zero_pad(4)}"
+  while digits.ends_with("0") { _ = digits.pop() }
+  "{if value < 0 { "-" } else { "" }}{digits.trim_suffix(".")}%"
+}
+
+fn judged(threshold: Threshold) -> Text {
+  spare = threshold.actual - threshold.needed
+  verdict = match spare.units.sign() {
+    1 => "met by {in_cents(spare)}"
+    0 => "met exactly"
+    else => "missed by {in_cents(-spare)}"
+  }
+
+  "{in_cents(threshold.needed)} {in_cents(threshold.actual)} {verdict}"
+}
+
+fn volume_lines(statement: Statement) -> List<Text> {
+  var lines: List<Text> = ["Company Volume Last year"]
+  for each in statement.companies {
+    lines.push("{Text(each.company)} {in_cents(each.volume)} {in_cents(each.last_year_volume)}")
+  }
+
+  lines.push("Whole group {in_cents(statement.volume)} {in_cents(statement.last_year_volume)}")
+  if statement.growth is some(growth) { lines.push("Growth {in_percent(growth)}") }
+  lines.push("Quarter Bought Returned Volume Last year Advanced")
+  for each in statement.quarters {
+    amounts: List<Money> = [
+      each.bought,
+      each.returned,
+      each.volume,
+      each.last_year_volume,
+      each.advanced,
+    ]
+    lines.push("Q{each.quarter} {amounts.map(amount => in_cents(amount)).join(" ")}")
+  }
+
+  lines
+}
+
+fn threshold_lines(rebate: Rebate) -> List<Text> {
+  var lines: List<Text> = ["Threshold Rate Needed Actual Outcome"]
+  for at, each in rebate.tiers {
+    lines.push("Tier {at + 1} {in_percent(each.rate)} {judged(each.threshold)}")
+  }
+
+  for each in rebate.growth_targets {
+    verdict = each.threshold.map(threshold => judged(threshold)) else "missed: no volume last year"
+    lines.push("Growth of {in_percent(each.growth)} {in_percent(each.rate)} {verdict}")
+  }
+
+  for each in rebate.mix {
+    names = each.categories.map(category => Text(category)).join(", ")
+    rate = each.bonus.map(bonus => in_percent(bonus)) else "required"
+    lines.push("{in_percent(each.share)} in {names} {rate} {judged(each.threshold)}")
+  }
+
+  lines
+}
+
+fn settlement_lines(statement: Statement) -> List<Text> {
+  rebate = statement.rebate
+  owed = rebate.earned - statement.advanced
+  var lines: List<Text> = [
+    "For volume {in_cents(rebate.for_volume)}",
+    "For growth {in_cents(rebate.for_growth)}",
+    "For mix {in_cents(rebate.for_mix)}",
+  ]
+  if rebate.forfeited != 0 { lines.push("Forfeited on mix -{in_cents(rebate.forfeited)}") }
+  lines.push("Earned {in_cents(rebate.earned)}")
+  lines.push("Advanced {in_cents(statement.advanced)}")
+  lines.push(match owed.units.sign() {
+    1 => "Top-up {in_cents(owed)}"
+    0 => "Nothing to settle 0.00"
+    else => "Clawback {in_cents(-owed)}"
+  })
+
+  lines
+}
+
+test "a report has every figure of its statement, with the right sign and label" (seed: u64) {
+  books = any_books(seed, many)
+  if has_circle(books) { return }
+
+  for statement in settle(books) {
+    printed = render(statement).lines().map(line => line.words().list().join(" "))
+    title = "Agreement {statement.agreement}, {statement.first_day} to {statement.last_day}"
+    expect printed[0] == title
+    expect printed[1..].filter(line => not line.is_empty())
+      == volume_lines(statement) + threshold_lines(statement.rebate) + settlement_lines(statement)
+  }
+}
