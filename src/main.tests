@@ -61,6 +61,16 @@ test "an id can't send control characters to the terminal" with scenarios {
   )
 }
 
+test "nor can the name of a company or a category" with scenarios {
+  with_tool(() => {
+    with_mix =
+      small_books.replace(`"tiers"`, `"mix": [{"categories": ["tools"], "share": 1}], "tiers"`)
+    name = each("acme", "tools")
+    run = run_command("", input: with_mix.replace(name, name + `\u001b`))
+    expect run.exit_code == 0 and run.stdout.contains(name) and not run.stdout.contains("\u{1b}")
+  })
+}
+
 test "the statements are printed as JSON" with scenarios {
   with_tool(() => {
     run = run_command("books.json --json")
@@ -70,6 +80,14 @@ test "the statements are printed as JSON" with scenarios {
     expect statement.at("rebate").at("tiers").item(1).at("threshold").json()
       == `{"actual":999.50,"needed":1000.00,"is_met":false,"margin":-0.50}`
     expect run_command("--json", input: small_books) == run
+  })
+}
+
+test "the JSON holds the whole of every statement" with scenarios {
+  with_tool(() => {
+    run = run_command("--json", input: demo_books.utf8_lossy())
+    expect json.decode_strict<List<Statement>>(run.stdout)
+      == true_up.settle(json.decode_strict<Books>(demo_books))
   })
 }
 
@@ -99,6 +117,41 @@ test "wrong books are refused, with the place and the reason" with scenarios {
     expect refusal_of(`"quarter": 4`, `"quarter": 5`)
       == `"agreements[0].advances[0].quarter": must be from 1 to 4`
     expect refusal_of(`["acme"]`, "[]") == `"agreements[0].customers": can't be empty`
+  })
+}
+
+test "books that contradict themselves are refused in words" with scenarios {
+  with_tool(() => {
+    expect refusal_of(`"garden"`, `"tools"`) == `category "tools" is listed twice`
+    expect refusal_of("2027-01-04", "2026-11-30") == `return "R1" is dated before its purchase`
+    expect refusal_of(`{"id": "acme"}`, `{"id": "acme", "owner": "acme"}`)
+      == `company "acme" would own itself, directly or through others`
+    expect refusal_of(`"amount": 25`, `"amount": -0.01`)
+      == `agreement "A1" has advances that add up to less than zero`
+
+    change = `{"company": "acme", "date": "2026-07-01"}`
+    expect refusal_of(`"returns"`, `"ownership_changes": [` + "{change}, {change}" + `], "returns"`)
+      == `the change of ownership of "acme" is given twice for 2026-07-01`
+
+    mix = `"categories": ["tools"], "mix": [{"categories": ["garden"], "share": 1}], "tiers"`
+    expect refusal_of(`"tiers"`, mix)
+      == `agreement "A1" asks for a share of "garden", but doesn't cover it`
+  })
+}
+
+// Leaving out the advances would pay the rebate twice, and a negative purchase would be a return
+// that's counted on its own date.
+test "a term or an amount that would mislead is refused" with scenarios {
+  with_tool(() => {
+    expect refusal_of(`"advances": [{"quarter": 4, "amount": 25}]`, `"mix": []`)
+      == `"agreements[0].advances": is needed`
+    expect refusal_of(`"amount": 1000`, `"amount": -1000`)
+      == `"purchases[0].amount": can't be negative`
+    expect refusal_of(`"tiers"`, `"categories": [], "tiers"`)
+      == `"agreements[0].categories": can't be empty`
+    targets = `"growth_targets": [{"growth": 5, "rate": 1}, {"growth": 5, "rate": 2}], "tiers"`
+    expect refusal_of(`"tiers"`, targets)
+      == `"agreements[0].growth_targets": must go from low to high`
   })
 }
 

@@ -28,5 +28,13 @@ expect_exit 1 "$PROGRAM" cut
 expect_exit 2 "$PROGRAM" missing
 expect_text err 'no such file or folder'
 
+expect_exit 2 "$PROGRAM" --jsno empty
+expect_text err 'unknown option'
+
+if [ -w /dev/full ]; then
+  expect_exit 3 sh -c '"$PROGRAM" --json empty > /dev/full'
+  expect_text err 'the output is incomplete'
+fi
+
 expect_exit 0 "$PROGRAM" --help
 expect_text out usage
