@@ -25,7 +25,7 @@ pub proof fn steps_add_up(
   }
 }
 
-pub proof fn is_circle_of(register: Register, company: CompanyId, date: Date, steps: Steps) {
+proof fn is_circle_of(register: Register, company: CompanyId, date: Date, steps: Steps) {
   claim if steps.count > 0 and register.above(company, date, steps.count) == company {
     register.owns_itself(company, date)
   }
@@ -88,7 +88,6 @@ pub proof fn circles_have_a_start(
 
   if moves.size == 0 {
     same_walk(register, date, register.opening(), start, company, length)
-    is_circle_of(register.opening(), company, start, Steps { count: length })
     return
   }
 

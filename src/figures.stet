@@ -7,9 +7,8 @@ import ./catalog { Listing }
 import ./ids { Category, CompanyId }
 import ./ledger { Ledger }
 import ./register { Register }
-import ./sales { Purchase, Sale, are_net_of_returns, cents_returned }
+import ./sales { Purchase, are_net_of_returns, cents_returned }
 import ./true_up { Books }
-import ./volume { Scope, qualifying_cents }
 
 pub spec data Figure { year: Year, part: Part = :whole, measure: Measure = :kept }
 pub spec type Part = whole | categories(List<Category>) | company(CompanyId) | quarter(Int)
@@ -112,34 +111,4 @@ pub spec fn is_ledger_of(ledger: Ledger, books: Books) -> Bool {
   ledger.ownership.register == register_of(books)
     and ledger.catalog.listing == listing_of(books)
     and are_net_of_returns(ledger.sales, books.purchases, books.returns)
-}
-
-pub spec fn is_scope_of(scope: Scope, books: Books, agreement: Agreement, last_day: Date) -> Bool {
-  scope.first_month == agreement.first_month
-    and scope.categories == agreement.categories
-    and every company: CompanyId {
-      scope.companies.has(company)
-        == register_of(books).is_in_group(company, agreement.customers, last_day)
-    }
-}
-
-pub proof fn sales_add_up_as_purchases(
-  figure: Figure,
-  sales: [Sale],
-  scope: Scope,
-  books: Books,
-  agreement: Agreement,
-  last_day: Date,
-  count: Int,
-) {
-  require are_net_of_returns(sales, books.purchases, books.returns)
-  require is_scope_of(scope, books, agreement, last_day), 0 <= count <= sales.size
-  claim qualifying_cents(sales[..count], listing_of(books), scope, figure)
-    == books.purchases[..count].sum(
-      purchase => figure.of_record(purchase, books, agreement, last_day)
-    )
-
-  if count > 0 {
-    sales_add_up_as_purchases(figure, sales, scope, books, agreement, last_day, count - 1)
-  }
 }

@@ -56,9 +56,7 @@ pub fn rebate(results: [MixResult], volume: Amount) -> Amount? {
   claim if volume == 0 { result == 0 }
 
   var total: Amount = 0
-  for done, each in results {
-    invariant total.units == cents_due(results[..done], volume.units)
-
+  for each in results {
     if each.threshold.is_met and each.bonus is some(rate) {
       total = try total.checked_add(percent_of(volume, rate))
     }

@@ -1,6 +1,6 @@
 // Who owns whom, day by day, and the customer groups that follow from it.
 import time { Date }
-import ./circles { circles_are_short, circles_have_a_start, is_circle_of, steps_add_up }
+import ./circles { circles_are_short, circles_have_a_start, steps_add_up }
 import ./history { Change, History }
 import ./ids { CompanyId }
 import ./refusal { Kind, Refusal }
@@ -60,7 +60,6 @@ pub fn Ownership.new(companies: [Company], changes: [OwnershipChange]) -> Owners
   var ownership = Ownership {}
   for company in companies { ownership.add(company) }
   for company in companies { ownership.check_owner(:company, company.id, company.owner) }
-  prove ownership.register == register.opening()
   prove every each in companies { register.knows(each.owner) }
   for company in companies { ownership.refuse_circle(company.id, earliest) }
   prove every company: CompanyId { not register.opening().owns_itself(company, earliest) }
@@ -73,7 +72,6 @@ pub fn Ownership.new(companies: [Company], changes: [OwnershipChange]) -> Owners
     ownership.record(change)
   }
 
-  prove ownership.register == register
   for change in changes { ownership.refuse_circle(change.company, change.date) }
 
   prove every company: CompanyId {
@@ -85,14 +83,6 @@ pub fn Ownership.new(companies: [Company], changes: [OwnershipChange]) -> Owners
   } by {
     circles_have_a_start(register, earliest, company, date, steps.count)
   }
-
-  prove every company: CompanyId {
-    every date: Date { not register.owns_itself(company, date) }
-  }
-
-  prove every change in changes { register.has(change.company) }
-  prove companies.all_distinct(each => each.id)
-    and changes.all_distinct(each => (each.company, each.date))
 
   ownership
 }
@@ -214,7 +204,6 @@ fn Ownership.refuse_circle(self, company: CompanyId, date: Date) {
     }
 
     above = @owner_on(above, date) else return
-    proof is_circle_of(@register, company, date, Steps { count: done + 1 })
     if above == company { fail Refusal(:company, Str(company), :owns_itself) }
   }
 

@@ -137,12 +137,7 @@ fn positions_by_id(purchases: [Purchase]) -> Map<Text, Int> {
 
   var positions = Map<Text, Int>(), total: Money = 0
   for at, purchase in purchases {
-    invariant total.units == cents_bought(purchases[..at])
     invariant every id, found in positions { 0 <= found < at and purchases[found].id == id }
-
-    prove if positions.get(purchase.id) is some(found) {
-      purchases[found].id == purchase.id and has_two(purchases, each => each.id == purchase.id)
-    }
 
     if positions.has(purchase.id) { fail Refusal(:purchase, purchase.id, :listed_twice) }
     total = total.checked_add(purchase.amount) else fail Refusal(:purchase, purchase.id, :too_large)

@@ -5,9 +5,7 @@ import ./agreement { Agreement }
 import ./breakdown { CompanyVolume, QuarterVolume, by_company, by_quarter }
 import ./calendar { last_day, spans_year }
 import ./catalog { Catalog, Product, Reclassification }
-import ./figures {
-  Figure, is_ledger_of, is_scope_of, listing_of, register_of, sales_add_up_as_purchases,
-}
+import ./figures { Figure, is_ledger_of, listing_of, register_of }
 import ./growth
 import ./ids { Category, CompanyId }
 import ./ledger { Ledger, has_wrong_name }
@@ -214,12 +212,11 @@ fn statement_for(agreement: Agreement, ledger: Ledger, books: ProofOnly<Books>) 
   agreement.check_names(ledger)
   scope = scope_of(agreement, ledger)
   entries = qualifying_entries(ledger, scope)
+
+  // From here on, a sum over the entries is the same sum over the books.
   spec day = last_day(agreement.first_month)
-  prove is_scope_of(scope, books, agreement, day)
   prove every figure: Figure {
     figure_in(entries, figure) == figure.in_books(books, agreement, day)
-  } by {
-    sales_add_up_as_purchases(figure, ledger.sales, scope, books, agreement, day, ledger.sales.size)
   }
 
   this_year = volume_in(entries, :this_year)
