@@ -30,6 +30,6 @@ SPEC.md is a short brief. Each of these changes what a customer is paid, so the 
 - One fault refuses all of the books, and only the first that's found is reported. The faults are:
   - an unknown field, a value that's out of range, a repeated id, or a name that isn't in the books
   - a return that's dated before its purchase, or returns that add up to more than it
-  - two changes to one product or one company on the same day, or a company that owns itself on any day
+  - two changes to one product or one company on the same day, or a company that owns itself at the start or on any day
   - a mix of a category that its agreement doesn't cover, or advances that add up to less than zero
   - a figure that doesn't fit, which for money is about 92 quadrillion
