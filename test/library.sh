@@ -1,0 +1,45 @@
+#!/bin/sh
+# Adds the library to another project, as README.md says to, and calls it from there.
+set -eu
+
+project=$(cd "$(dirname "$0")/.." && pwd)
+stet new caller tool empty > /dev/null
+cd caller
+stet add "$project/src" finance/true_up
+cp "$project/demo/books.json" .
+
+cat > src/main.stet << 'END'
+import json
+import time { YearMonth }
+import finance/true_up { Advance, Agreement, Books, Company, Refusal, Tier }
+
+const demo_books: [u8] = embed "../books.json"
+
+fn print_settlements(books: Books) {
+  statements = true_up.settle(books) catch Refusal(refusal) { return Console.print("{refusal}") }
+  for statement in statements { Console.print("{statement.agreement}: {statement.settlement}") }
+}
+
+fn main() {
+  var books = json.decode_strict<Books>(demo_books)
+  books.agreements.push(Agreement {
+    id: "in-code",
+    customers: ["cedar"],
+    first_month: YearMonth { year: 2026, month: 1 },
+    tiers: [Tier { from: 0, rate: 2 }],
+    advances: [Advance { quarter: 1, amount: 1000 }],
+  })
+
+  print_settlements(books)
+  books.companies.push(Company { id: "acme" })
+  print_settlements(books)
+}
+END
+
+stet run > printed
+diff - printed << 'END'
+acme-2026: -3611.25
+cedar-2026: 462.51
+in-code: 450.01
+company "acme" is listed twice
+END
