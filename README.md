@@ -30,11 +30,15 @@ With no file, it reads standard input. It exits with 1 if the books are refused,
 
 ## The library
 
-`true_up.settle` takes `Books`, and returns a `Statement` for each agreement, or fails with a `Refusal` that names the record at fault. It uses no files and no clock. Build the books in code, or read them as the command does:
+`true_up.settle` takes `Books`, and returns a `Statement` for each agreement, or fails with a `Refusal` that names the record at fault. It uses no files and no clock. Add it to your project, giving the path of this repository's src folder:
+
+    stet add ../volume-rebate/src finance/true_up
+
+Then build the books in code, or read them as the command does:
 
 ```stet
 import json
-import /src/true_up { Books }
+import finance/true_up { Books }
 
 pub fn print_settlements(books_json: Str) {
   for statement in true_up.settle(json.decode_strict<Books>(books_json)) {

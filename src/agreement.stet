@@ -31,7 +31,7 @@ pub type Customers = List<CompanyId> where not it.is_empty(), "can't be empty"
 pub data Advance { quarter: Quarter, amount: Money }
 
 // Whether `refusal` is true of the agreement's names or its advances.
-pub spec fn Agreement.has_fault(
+internal spec fn Agreement.has_fault(
   self,
   register: Register,
   listing: Listing,
@@ -68,7 +68,7 @@ spec fn Agreement.mixes(self, category: Category) -> Bool {
 }
 
 // A misspelled name would match no purchases, and the whole rebate would be clawed back.
-pub fn Agreement.check_names(self, ledger: Ledger) {
+internal fn Agreement.check_names(self, ledger: Ledger) {
   spec register = ledger.ownership.register
   spec listing = ledger.catalog.listing
   claim if fails Refusal(refusal) { @has_wrong_name(register, listing, refusal) }
@@ -99,7 +99,7 @@ fn Agreement.check_category(self, category: Category, ledger: Ledger) {
   }
 }
 
-pub fn Agreement.advanced(self) -> Amount {
+internal fn Agreement.advanced(self) -> Amount {
   claim if succeeds {
     result.units == @advances.sum(advance => advance.amount.units)
   }
@@ -107,11 +107,11 @@ pub fn Agreement.advanced(self) -> Amount {
   Amount.of(@total_of(@advances)) else fail Refusal(:agreement, @id, :negative_advances)
 }
 
-pub spec fn Agreement.cents_advanced_in(self, quarter: Int) -> Int {
+internal spec fn Agreement.cents_advanced_in(self, quarter: Int) -> Int {
   @advances.sum(advance => if advance.quarter == quarter { advance.amount.units } else { 0 })
 }
 
-pub fn Agreement.advanced_in(self, quarter: Quarter) -> Money {
+internal fn Agreement.advanced_in(self, quarter: Quarter) -> Money {
   claim if succeeds { result.units == @cents_advanced_in(quarter) }
 
   @total_of(@advances.filter(advance => advance.quarter == quarter))
@@ -122,4 +122,4 @@ fn Agreement.total_of(self, advances: [Advance]) -> Money {
   Money.units(Int.of(cents) else fail @too_large())
 }
 
-pub fn Agreement.too_large(self) -> Refusal { Refusal(:agreement, @id, :too_large) }
+internal fn Agreement.too_large(self) -> Refusal { Refusal(:agreement, @id, :too_large) }

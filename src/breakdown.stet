@@ -18,13 +18,13 @@ pub data QuarterVolume {
 }
 
 // `cents` says what each figure should be.
-pub spec fn CompanyVolume.agrees_with(self, cents: fn(Figure) -> Int) -> Bool {
+internal spec fn CompanyVolume.agrees_with(self, cents: fn(Figure) -> Int) -> Bool {
   part = Part.company(@company)
   @volume.units == cents(Figure { year: :this_year, part })
     and @last_year_volume.units == cents(Figure { year: :last_year, part })
 }
 
-pub spec fn QuarterVolume.agrees_with(self, cents: fn(Figure) -> Int) -> Bool {
+internal spec fn QuarterVolume.agrees_with(self, cents: fn(Figure) -> Int) -> Bool {
   part = Part.quarter(@quarter)
   @bought.units == cents(Figure { year: :this_year, part, measure: :bought })
     and @returned.units == cents(Figure { year: :this_year, part, measure: :returned })

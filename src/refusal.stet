@@ -26,7 +26,7 @@ pub type Reason =
   | negative_advances
   | too_large
 
-pub fn Refusal.new(kind: Kind, id: Str, take reason: Reason) -> Refusal {
+internal fn Refusal.new(kind: Kind, id: Str, take reason: Reason) -> Refusal {
   Refusal { kind, id, reason }
 }
 

@@ -1,20 +1,71 @@
 // The library's entry point: `settle` takes the books, and returns a statement for each agreement.
+
+pub module
+
 import json { Json }
 import time { Date }
-import ./agreement { Agreement }
-import ./breakdown { CompanyVolume, QuarterVolume, by_company, by_quarter }
+import ./agreement as agreements
+import ./breakdown { by_company, by_quarter }
 import ./calendar { last_day, spans_year }
-import ./catalog { Catalog, Product, Reclassification }
+import ./catalog { Catalog }
 import ./figures { Figure, is_ledger_of, listing_of, register_of }
 import ./growth
-import ./ids { Category, CompanyId }
+import ./ids
 import ./ledger { Ledger, has_wrong_name }
-import ./money { Amount, Money, Percent }
-import ./ownership { Company, Ownership, OwnershipChange }
-import ./rebate { Rebate, assess, is_earned_exactly, is_judged_exactly }
-import ./refusal { Refusal, has_two, unique_ids }
-import ./sales { Purchase, Return, net_of_returns }
+import ./mix
+import ./money
+import ./ownership { Ownership }
+import ./rebate as rebates { assess, is_earned_exactly, is_judged_exactly }
+import ./refusal as refusals { has_two, unique_ids }
+import ./sales { net_of_returns }
+import ./threshold
+import ./tiers
 import ./volume { Scope, figure_in, qualifying_entries, volume_in }
+
+// The records and values that the books are made of.
+pub type Category = ids.Category
+pub type Categories = ids.Categories
+pub type CompanyId = ids.CompanyId
+pub type ProductId = ids.ProductId
+pub type Money = money.Money
+pub type Amount = money.Amount
+pub type Percent = money.Percent
+pub type Rate = money.Rate
+pub type Product = catalog.Product
+pub type Reclassification = catalog.Reclassification
+pub type Company = ownership.Company
+pub type OwnershipChange = ownership.OwnershipChange
+pub type Purchase = sales.Purchase
+pub type Return = sales.Return
+
+// The terms of an agreement.
+pub type Agreement = agreements.Agreement
+pub type Customers = agreements.Customers
+pub type Advance = agreements.Advance
+pub type FirstMonth = calendar.FirstMonth
+pub type Quarter = calendar.Quarter
+pub type Tier = tiers.Tier
+pub type Tiers = tiers.Tiers
+pub type TierBasis = tiers.TierBasis
+pub type Growth = growth.Growth
+pub type GrowthTarget = growth.GrowthTarget
+pub type GrowthTargets = growth.GrowthTargets
+pub type GrowthBasis = growth.GrowthBasis
+pub type MixCondition = mix.MixCondition
+
+// The parts of a statement.
+pub type CompanyVolume = breakdown.CompanyVolume
+pub type QuarterVolume = breakdown.QuarterVolume
+pub type Rebate = rebates.Rebate
+pub type TierResult = rebates.TierResult
+pub type GrowthResult = growth.GrowthResult
+pub type MixResult = mix.MixResult
+pub type Threshold = threshold.Threshold
+
+// Why the books were refused.
+pub type Refusal = refusals.Refusal
+pub type Kind = refusals.Kind
+pub type Reason = refusals.Reason
 
 // All that the finance team supplies. The records of each list may be in any order.
 pub data Books {
@@ -46,7 +97,7 @@ pub Books is Json
 pub Statement is Json
 
 // Returns the statements in the order of the agreements, or fails with a `Refusal`.
-pub fn settle(books: Books) -> List<Statement> {
+pub fn settle(books: Books) -> List<Statement> fails Refusal {
   claim if succeeds {
     result.size == books.agreements.size and every at, statement in result {
       is_squared(statement, books.agreements[at])
