@@ -4,8 +4,10 @@ shape. Each run is held against one on plain books, so the machine's speed doesn
 import json
 import math
 import os
+import random
 import resource
 import subprocess
+from collections import Counter
 
 PURCHASES = 200_000
 
@@ -38,19 +40,41 @@ def agreement(id, customers, categories):
             "advances": []}
 
 
-def check_an_agreement_for_each_category():
-    names = [f"k{n}" for n in range(1000)]
+def check_sharing_out(customers, members, categories):
+    """Each customer is a group of `members`, and has an agreement for each category. So however the
+    purchases are shared out, each counts just once, as it would under one agreement for them all."""
+    draw = random.Random(1).randrange
+    # Product n starts in category n, and moves to the next in July.
+    moved = [(n + 1) % categories for n in range(categories)]
+    purchases, volumes = [], Counter()
+    for n in range(PURCHASES):
+        customer, product = draw(customers), draw(categories)
+        year, month = 2025 + draw(2), 1 + draw(12)
+        purchases.append({"id": f"P{n}", "company": f"c{customer}-{draw(members)}",
+                          "product": f"p{product}", "date": f"{year}-{month:02}-15", "amount": 1})
+        volumes[f"A{customer}-{product if month < 7 else moved[product]}", year] += 1
+
     books = {
-        "categories": names,
-        "products": [{"id": name, "category": name} for name in names],
-        "companies": [{"id": "acme"}],
-        "purchases": [{"id": f"P{n}", "company": "acme", "product": names[n % 1000],
-                       "date": "2026-03-01", "amount": 1} for n in range(PURCHASES)],
-        "agreements": [agreement(name, ["acme"], [name]) for name in names],
+        "categories": [f"k{n}" for n in range(categories)],
+        "products": [{"id": f"p{n}", "category": f"k{n}"} for n in range(categories)],
+        "reclassifications": [{"product": f"p{n}", "category": f"k{moved[n]}", "date": "2026-07-01"}
+                              for n in range(categories)],
+        "companies": [{"id": f"c{n}-{member}", "owner": f"c{n}-0" if member > 0 else None}
+                      for n in range(customers) for member in range(members)],
+        "purchases": purchases,
+        "agreements": [agreement(f"A{n}-{category}", [f"c{n}-0"], [f"k{category}"])
+                       for n in range(customers) for category in range(categories)],
     }
-    plain_books = books | {"agreements": [agreement("all", ["acme"], None)]}
-    ended = run_as_fast_as(plain_books, books, "an agreement for each category")
-    assert [each["volume"] for each in json.loads(ended.stdout)] == [PURCHASES // 1000] * 1000
+    heads = [f"c{n}-0" for n in range(customers)]
+    plain_books = books | {"agreements": [agreement("all", heads, None)]}
+    shape = f"{customers} customers of {members} companies, in {categories} categories"
+    statements = json.loads(run_as_fast_as(plain_books, books, shape).stdout)
+    assert len(statements) == customers * categories
+    for each in statements:
+        assert each["volume"] == volumes[each["agreement"], 2026], each
+        assert each["last_year_volume"] == volumes[each["agreement"], 2025], each
 
 
-check_an_agreement_for_each_category()
+for customers, categories in [(1000, 1), (100, 10), (30, 30), (10, 100), (1, 1000)]:
+    for members in [1, 50]:
+        check_sharing_out(customers, members, categories)
