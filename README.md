@@ -26,7 +26,7 @@ In the demo, Acme takes over Bolt in July, and a return in January costs the gro
     Advanced    12,000.00
     Clawback     3,611.25
 
-With no file, it reads standard input. It exits with 1 if the books are refused, with 2 for a wrong option or a file that can't be read, and with 3 if output was lost. A million purchases under 2,000 agreements take about 1.5 seconds and 550 MB.
+With no file, it reads standard input. It exits with 1 if the books are refused, with 2 for a wrong option or a file that can't be read, and with 3 if output was lost. A million purchases under 2,000 agreements take about 1.5 seconds and 400 MB.
 
 ## The library
 

@@ -1,6 +1,8 @@
-// The trading records, checked against each other and indexed by company.
+// The trading records, checked against each other and indexed by company and by category.
+import ./calendar { Year, matching_day }
 import ./catalog { Catalog, Listing }
-import ./ids { CompanyId }
+import ./ids { Category, CompanyId }
+import ./index { Index }
 import ./ownership { Ownership }
 import ./refusal { Refusal }
 import ./register { Register }
@@ -9,13 +11,26 @@ import ./sales { Purchase, Sale }
 pub type Ledger {
   pub readonly ownership: Ownership,
   pub readonly catalog: Catalog,
-  pub readonly sales: ProofOnly<List<Sale>>,
-  accounts: Map<CompanyId, List<Sale>>,
+  pub readonly sales: List<Sale>,
+  by_company: Index<CompanyId>,
+  by_category: Index<Category>,
 }
-  claim every sale in @sales { @accounts.has(sale.purchase.company) }
-  claim every company, account in @accounts {
-    account == @sales.filter(sale => sale.purchase.company == company)
+  claim every at, sale in @sales { @by_company.has(sale.purchase.company, at) }
+  claim is_filed_by_category(@by_category, @sales, @catalog.listing)
+
+// A sale is in this year for one agreement and in last year for another, so it has two categories.
+spec fn is_filed_by_category(index: Index<Category>, sales: [Sale], listing: Listing) -> Bool {
+  every at, sale in sales {
+    every year: Year {
+      if category_in(year, sale.purchase, listing) is some(category) { index.has(category, at) }
+    }
   }
+}
+
+// The category that a purchase has under an agreement for which it's in `year`.
+spec fn category_in(year: Year, purchase: Purchase, listing: Listing) -> Category? {
+  listing.category_on(purchase.product, try matching_day(year, purchase.date))
+}
 
 // Whether `refusal` is true of the company or the product that a purchase names.
 pub spec fn has_wrong_name(
@@ -33,20 +48,24 @@ pub spec fn has_wrong_name(
   }
 }
 
-pub fn Ledger.new(take ownership: Ownership, take catalog: Catalog, sales: [Sale]) -> Ledger {
+pub fn Ledger.new(
+  take ownership: Ownership,
+  take catalog: Catalog,
+  take sales: List<Sale>,
+) -> Ledger {
   spec register = old ownership.register
   spec listing = old catalog.listing
-  claim if succeeds { result.sales == sales }
+  claim if succeeds { result.sales == old sales }
   claim if succeeds {
     result.ownership.register == register and result.catalog.listing == listing
   }
 
   claim if fails Refusal(refusal) {
-    any sale in sales { has_wrong_name(sale.purchase, register, listing, refusal) }
+    any sale in old sales { has_wrong_name(sale.purchase, register, listing, refusal) }
   }
 
   claim if succeeds {
-    every sale in sales {
+    every sale in result.sales {
       register.has(sale.purchase.company) and listing.has_product(sale.purchase.product)
     }
   }
@@ -62,27 +81,48 @@ pub fn Ledger.new(take ownership: Ownership, take catalog: Catalog, sales: [Sale
     }
   }
 
-  accounts = sales.group_by(sale => sale.purchase.company)
-  Ledger { ownership, catalog, sales: proof_only(sales), accounts }
+  var by_company = Index<CompanyId>.new()
+  for at, sale in sales { by_company.add(sale.purchase.company, at) }
+  by_category = file_by_category(sales, catalog)
+  Ledger { ownership, catalog, sales, by_company, by_category }
 }
 
-// Returns each sale to a company of the group, once.
-pub fn Ledger.sales_to(self, group: Set<CompanyId>) -> List<Sale> {
-  claim is_permutation(result, @sales.filter(sale => group.has(sale.purchase.company)))
+fn file_by_category(sales: [Sale], catalog: Catalog) -> Index<Category> {
+  claim is_filed_by_category(result, sales, catalog.listing)
 
-  var found = List<Sale>()
-  for company in group {
-    invariant every sale: Sale {
-      found.count_of(sale)
-        == if group.has(sale.purchase.company) and not _rest.has(sale.purchase.company) {
-          @sales.count_of(sale)
-        } else {
-          0
-        }
+  var index = Index<Category>.new()
+  for at, sale in sales {
+    invariant is_filed_by_category(index, sales[..at], catalog.listing)
+
+    for year in Year.all {
+      day = matching_day(year, sale.purchase.date) else continue
+      category = catalog.category_on(sale.purchase.product, day)
+        else panic("a Ledger only has sales of known products")
+      index.add(category, at)
     }
-
-    found.extend(@accounts.get(company) else continue)
   }
 
-  found
+  index
+}
+
+// Returns the positions of the sales that an agreement has to look at, once each. Those are the
+// group's or the categories', whichever are fewer, so not all of them need qualify.
+pub fn Ledger.candidates(self, group: Set<CompanyId>, categories: List<Category>?) -> List<Int> {
+  claim result.all_distinct(at => at)
+  claim every at, sale in @sales {
+    every year: Year {
+      if group.has(sale.purchase.company)
+          and category_in(year, sale.purchase, @catalog.listing) is some(category)
+          and (categories is none or (categories is some(listed) and listed.has(category))) {
+        result.has(at)
+      }
+    }
+  }
+
+  companies = group.keys()
+  if categories is some(listed) and @by_category.count(listed) < @by_company.count(companies) {
+    return @by_category.find(listed)
+  }
+
+  @by_company.find(companies)
 }

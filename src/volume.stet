@@ -3,6 +3,7 @@ import ./calendar { FirstMonth, Period, Year, matching_day, period_of }
 import ./catalog { Listing }
 import ./figures { Figure }
 import ./ids { Category, CompanyId }
+import ./index { sum_at }
 import ./ledger { Ledger }
 import ./money { Amount }
 import ./sales { Sale }
@@ -18,15 +19,14 @@ pub data Scope {
 pub data Entry { sale: Sale, period: Period, category: Category }
 
 pub spec fn qualifying_cents(sales: [Sale], listing: Listing, scope: Scope, figure: Figure) -> Int {
-  sales.sum(sale => {
-    if scope.companies.has(sale.purchase.company) {
-      figure.of_purchase(
-        sale.purchase, sale.returned.units, listing, scope.first_month, scope.categories,
-      )
-    } else {
-      0
-    }
-  })
+  sales.sum(sale => cents_of(sale, listing, scope, figure))
+}
+
+spec fn cents_of(sale: Sale, listing: Listing, scope: Scope, figure: Figure) -> Int {
+  if not scope.companies.has(sale.purchase.company) { return 0 }
+  figure.of_purchase(
+    sale.purchase, sale.returned.units, listing, scope.first_month, scope.categories,
+  )
 }
 
 pub spec fn figure_in(entries: [Entry], figure: Figure) -> Int {
@@ -49,14 +49,18 @@ pub fn qualifying_entries(ledger: Ledger, scope: Scope) -> List<Entry> {
       == qualifying_cents(ledger.sales, ledger.catalog.listing, scope, figure)
   }
 
-  sales = ledger.sales_to(scope.companies)
+  spec listing = ledger.catalog.listing
+  candidates = ledger.candidates(scope.companies, scope.categories)
   var entries = List<Entry>()
-  for done, sale in sales {
+  for done, position in candidates {
     invariant every figure: Figure {
-      figure_in(entries, figure)
-        == qualifying_cents(sales[..done], ledger.catalog.listing, scope, figure)
+      figure_in(entries, figure) == candidates[..done].sum(at => {
+        if ledger.sales.get(at) is some(sale) { cents_of(sale, listing, scope, figure) } else { 0 }
+      })
     }
 
+    sale = ledger.sales[position]
+    if not scope.companies.has(sale.purchase.company) { continue }
     period = period_of(scope.first_month, sale.purchase.date) else continue
     day = matching_day(period.year, sale.purchase.date)
       else panic("a day of last year has a match in this one")
@@ -64,6 +68,12 @@ pub fn qualifying_entries(ledger: Ledger, scope: Scope) -> List<Entry> {
       else panic("a Ledger only has sales of known products")
     if scope.categories is some(listed) and not listed.has(category) { continue }
     entries.push(Entry { sale, period, category })
+  }
+
+  prove every figure: Figure {
+    figure_in(entries, figure) == qualifying_cents(ledger.sales, listing, scope, figure)
+  } by {
+    sum_at(ledger.sales, candidates, sale => cents_of(sale, listing, scope, figure))
   }
 
   entries
