@@ -9,7 +9,7 @@ import resource
 import subprocess
 from collections import Counter
 
-PURCHASES = 200_000
+PURCHASES, STORES = 200_000, 50_000
 
 
 def run(books, seconds=60):
@@ -75,6 +75,16 @@ def check_sharing_out(customers, members, categories):
         assert each["last_year_volume"] == volumes[each["agreement"], 2025], each
 
 
+def check_circle():
+    stores = [{"id": f"store{n}", "owner": "office"} for n in range(STORES)]
+    books = {"categories": [], "products": [], "purchases": [], "agreements": []}
+    ended = run_as_fast_as(books | {"companies": stores + [{"id": "office"}]},
+                           books | {"companies": stores + [{"id": "office", "owner": "office"}]},
+                           "a head office that owns itself")
+    assert ended.returncode == 1 and 'company "office" would own itself' in ended.stderr, ended
+
+
+check_circle()
 for customers, categories in [(1000, 1), (100, 10), (30, 30), (10, 100), (1, 1000)]:
     for members in [1, 50]:
         check_sharing_out(customers, members, categories)
