@@ -75,16 +75,36 @@ def check_sharing_out(customers, members, categories):
         assert each["last_year_volume"] == volumes[each["agreement"], 2025], each
 
 
-def check_circle():
-    stores = [{"id": f"store{n}", "owner": "office"} for n in range(STORES)]
-    books = {"categories": [], "products": [], "purchases": [], "agreements": []}
-    ended = run_as_fast_as(books | {"companies": stores + [{"id": "office"}]},
-                           books | {"companies": stores + [{"id": "office", "owner": "office"}]},
-                           "a head office that owns itself")
-    assert ended.returncode == 1 and 'company "office" would own itself' in ended.stderr, ended
+def ownership_books(owners, by_change):
+    """`owners` holds from the start, except for the companies that get theirs `by_change`."""
+    return {
+        "categories": [], "products": [], "purchases": [], "agreements": [],
+        "companies": [{"id": id, "owner": None if id in by_change else owner}
+                      for id, owner in owners.items()],
+        "ownership_changes": [{"company": id, "owner": owner, "date": "2026-07-01"}
+                              for id, owner in owners.items() if id in by_change],
+    }
 
 
-check_circle()
+def check_circle(length, distance, comes_by_change):
+    """The stores are `distance` holding companies below a circle of `length`, and are listed before
+    it, so that each is looked at before the fault is found."""
+    owners = {f"store{n}": "holding0" for n in range(STORES)}
+    top = distance + length - 1
+    owners |= {f"holding{n}": f"holding{n + 1}" for n in range(top)}
+    by_change = {*owners, f"holding{top}"} if comes_by_change else set()
+    ended = run_as_fast_as(
+        ownership_books(owners | {f"holding{top}": None}, by_change),
+        ownership_books(owners | {f"holding{top}": f"holding{distance}"}, by_change),
+        f"a circle of {length} at distance {distance}, by change: {comes_by_change}")
+    assert ended.returncode == 1, ended
+    assert f'company "holding{distance}" would own itself' in ended.stderr, ended
+
+
+for length, distance in [(1, 0), (1, 5), (2, 1), (7, 0), (7, 9)]:
+    for comes_by_change in [False, True]:
+        check_circle(length, distance, comes_by_change)
+
 for customers, categories in [(1000, 1), (100, 10), (30, 30), (10, 100), (1, 1000)]:
     for members in [1, 50]:
         check_sharing_out(customers, members, categories)
