@@ -67,6 +67,27 @@ pub proof fn circles_are_short(
   pigeonhole(range_list(0, length), at => register.above(company, date, at) else company, ids)
 }
 
+// A walk that passes one company twice, at steps `early` and `late`, meets no new ones after that.
+pub proof fn rounds_repeat(
+  register: Register,
+  company: CompanyId,
+  date: Date,
+  early: Int,
+  late: Int,
+  length: Int,
+) {
+  require 0 < early < late
+  require register.above(company, date, early) == register.above(company, date, late)
+  require every steps in 1..=late { register.above(company, date, steps) != company }
+  decreases length
+  claim if length > 0 { register.above(company, date, length) != company }
+
+  if length <= late { return }
+  steps_add_up(register, company, date, late, length - late)
+  steps_add_up(register, company, date, early, length - late)
+  rounds_repeat(register, company, date, early, late, early + length - late)
+}
+
 // A circle was either there from the start, or was closed by the latest change to a member.
 pub proof fn circles_have_a_start(
   register: Register,

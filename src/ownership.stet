@@ -1,6 +1,6 @@
 // Who owns whom, day by day, and the customer groups that follow from it.
 import time { Date }
-import ./circles { circles_are_short, circles_have_a_start, steps_add_up }
+import ./circles { circles_are_short, circles_have_a_start, rounds_repeat, steps_add_up }
 import ./history { Change, History }
 import ./ids { CompanyId }
 import ./refusal { Kind, Refusal }
@@ -184,14 +184,16 @@ fn Ownership.check_owner(self, kind: Kind, company: CompanyId, owner: CompanyId?
 }
 
 // Fails if `company` is among its own owners. A circle further up is found from one of its members,
-// so the walk only has to be long enough to pass every company.
+// so the walk stops once it's going round one. It knows that by meeting `marker` again, which is
+// moved up each time the walk has doubled in length.
 fn Ownership.refuse_circle(self, company: CompanyId, date: Date) {
   claim fails == @register.owns_itself(company, date)
   claim if fails Refusal(refusal) { refusal == Refusal(:company, Str(company), :owns_itself) }
 
-  var above = company
+  var above = company, marker = company, marked_at = 0
   for done in 0..@owners.size {
     invariant @register.above(company, date, done) == above
+    invariant 0 <= marked_at <= done and @register.above(company, date, marked_at) == marker
     invariant every steps in 1..=done { @register.above(company, date, steps) != company }
 
     proof steps_add_up(@register, company, date, done, 1)
@@ -205,6 +207,20 @@ fn Ownership.refuse_circle(self, company: CompanyId, date: Date) {
 
     above = @owner_on(above, date) else return
     if above == company { fail Refusal(:company, Str(company), :owns_itself) }
+    if above == marker {
+      prove every steps: Steps {
+        if steps.count > 0 { @register.above(company, date, steps.count) != company }
+      } by {
+        rounds_repeat(@register, company, date, marked_at, done + 1, steps.count)
+      }
+
+      return
+    }
+
+    if done >= 2 * marked_at {
+      marker = above
+      marked_at = done + 1
+    }
   }
 
   prove every steps: Steps {
