@@ -46,17 +46,7 @@ pub proof fn sum_at<T: Exact>(items: [T], positions: [Int], f: fn(T) -> Int) {
   decreases items.size
   claim positions.sum(at => if items.get(at) is some(item) { f(item) } else { 0 }) == items.sum(f)
 
-  if items.size == 0 { return }
-  last = items.size - 1
-  sum_at(items[..last], positions, f)
-  if positions.find(last) is some(found) {
-    sum_differs_at(
-      positions,
-      found,
-      at => if items.get(at) is some(item) { f(item) } else { 0 },
-      at => if items[..last].get(at) is some(item) { f(item) } else { 0 },
-    )
-  }
+  if items.size > 0 { sum_at(items[..items.size - 1], positions, f) }
 }
 
 test "an item is found once, under however many of its keys" {

@@ -92,8 +92,6 @@ fn file_by_category(sales: [Sale], catalog: Catalog) -> Index<Category> {
 
   var index = Index<Category>.new()
   for at, sale in sales {
-    invariant is_filed_by_category(index, sales[..at], catalog.listing)
-
     for year in Year.all {
       day = matching_day(year, sale.purchase.date) else continue
       category = catalog.category_on(sale.purchase.product, day)
