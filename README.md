@@ -85,9 +85,9 @@ These are proved for every statement that `settle` returns, in terms of the reco
 - The advances plus the settlement equal the earned rebate. A clawback is never more than was advanced, and a top-up never more than was earned.
 - The statement's first and last days are those of the agreement's twelve months.
 - The group is the customers and just what they own on the last day, however large or deep it is. Both years are measured on that one group.
-- A year's volume counts each qualifying purchase once, less the returns that name it. The purchase's date alone decides the year, and no more comes back than was bought. Its category comes from the latest reclassification up to that date, or for last year up to the same day of this year.
+- Within an agreement, a year's volume counts each qualifying purchase once, less the returns that name it. The purchase's date alone decides the year, and no more comes back than was bought. Its category comes from the latest reclassification up to that date, or for last year up to the same day of this year.
 - The same goes for the figures by company and by quarter, and for the part of the volume that's in a mix's categories.
-- A purchase that's repeated on the same day a year later, with as much returned, adds the same to both years. So a merger or a reclassification alone isn't growth.
+- A purchase that's repeated on the same day a year later, with as much returned, adds the same to both years, whatever the mergers and reclassifications. One that's repeated on another day may fall on the other side of a reclassification, and then shows as growth or decline.
 - Each threshold is met just when the exact figures reach it, and what it shows as needed is right to the cent. The growth that's shown is the real growth or decline, rounded down.
 - The rebates for volume, growth and mix are what the agreement's rates pay for the thresholds that were met, to the nearest cent. Their total is earned, unless a required mix was missed, and then nothing is. Nothing is earned on no volume.
 
@@ -95,9 +95,9 @@ It's also proved that `settle` refuses books with any of these faults, wherever 
 
 The proofs stop at these places:
 
-- **An agreement may be refused because a figure is too large.** Sums that could overflow are checked at run time. That this only refuses figures which really don't fit is tested, by examples near the limit and on generated books.
+- **They don't show that sound books are always settled,** since they'd let any agreement be refused as too large. That it only happens when a figure really doesn't fit is tested, by examples near the limit and on generated books.
 - **They cover the calls that finish.** That `settle` never panics or hangs is only tested. A guard that failed would stop the program, and not give a wrong statement.
-- **They start at `Books` and end at `Statement`.** Ranges, such as a rate from 0 to 100 or tiers that rise, are checked at run time, as the books are read or built. Reading and writing JSON, the wording of refusals and the exit codes are tested by examples. The report is also held against its statement on generated books.
+- **They start at `Books` and end at `Statement`.** Ranges, such as a rate from 0 to 100 or tiers that rise, are checked at run time: a value that's out of range is refused as JSON is read, but panics if it's built in code. Reading and writing JSON, the wording of refusals and the exit codes are tested by examples. The report is also held against its statement on generated books.
 - **They show that the code follows NOTES.md,** and not that its answers to the open questions are the ones that the owner wants.
 
-Apart from the proofs, statements are compared with a plain model on generated books of up to 30 companies, and a script settles a million purchases with the built program. That the order of the records doesn't matter is tested on generated books too.
+Apart from the proofs, statements are compared with a plain model on generated books of up to 30 companies, and that the order of the records doesn't matter is tested on them too. Scripts settle a million purchases with the built program, time it on books of many shapes, and call the library from another project.
