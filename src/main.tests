@@ -1,5 +1,9 @@
 // These tests run the real main on a simulated machine.
+import time { YearMonth }
 import server/scenarios { CommandResult, run_command, start_command }
+import ./growth { GrowthTarget }
+import ./samples { bought, moved, returned, sold }
+import ./true_up { Advance, Agreement, Company, Product, Tier }
 
 const small_books = """
   \{
@@ -20,6 +24,7 @@ const small_books = """
 
 const demo_books: [u8] = embed "../demo/books.json"
 const demo_statements: [u8] = embed "../demo/statements.txt"
+const product_leaves: [u8] = embed "golden/product_leaves.json"
 
 fn with_tool(scene: fn()) {
   scenarios.run(main, autostart: false, files: [("books.json", small_books)], scene)
@@ -88,6 +93,99 @@ test "the JSON holds the whole of every statement" with scenarios {
     run = run_command("--json", input: demo_books.utf8_lossy())
     expect json.decode_strict<List<Statement>>(run.stdout)
       == true_up.settle(json.decode_strict<Books>(demo_books))
+  })
+}
+
+// Acme's agreement covers tools. It pays 1% on the volume, and 5% on a rise of 5% or more.
+fn tool_books() -> Books {
+  Books {
+    categories: ["tools", "garden", "clearance"],
+    products: [
+      Product { id: "saw", category: "tools" },
+      Product { id: "drill", category: "tools" },
+      Product { id: "hose", category: "garden" },
+    ],
+    companies: [Company { id: "acme" }, Company { id: "bolt" }],
+    purchases: [],
+    agreements: [
+      Agreement {
+        id: "acme-2026",
+        customers: ["acme"],
+        first_month: YearMonth { year: 2026, month: 1 },
+        categories: ["tools"],
+        tiers: [Tier { from: 0, rate: 1 }],
+        growth_targets: [GrowthTarget { growth: 5, rate: 5 }],
+        advances: [],
+      },
+    ],
+  }
+}
+
+fn expect_report(books: Books, printed: Str) {
+  with_tool(() => {
+    expect run_command("", input: json.encode(books)) == CommandResult { stdout: printed }
+  })
+}
+
+test "flat buying isn't growth when a product joins between two orders" with scenarios {
+  var books = tool_books()
+  books.reclassifications = [moved("hose", "tools", "2026-07-01")]
+  books.purchases = [
+    bought("P1", "2025-03-01", 100_000),
+    bought("P2", "2025-06-30", 50_000, product: "hose"),
+    bought("P3", "2026-03-01", 100_000),
+    bought("P4", "2026-07-01", 50_000, product: "hose"),
+  ]
+  expect_report(books, """
+      Agreement acme-2026, 2026-01-01 to 2026-12-31
+
+      Company            Volume   Last year
+      acme           150,000.00  100,000.00
+      Whole group    150,000.00  100,000.00
+      Like for like  100,000.00  100,000.00
+      Growth                 0%
+
+      Quarter      Bought  Returned      Volume   Last year  Advanced
+      Q1       100,000.00      0.00  100,000.00  100,000.00      0.00
+      Q2             0.00      0.00        0.00        0.00      0.00
+      Q3        50,000.00      0.00   50,000.00        0.00      0.00
+      Q4             0.00      0.00        0.00        0.00      0.00
+
+      Threshold     Rate      Needed      Actual  Outcome
+      Tier 1          1%        0.00  150,000.00  met by 150,000.00
+      Growth of 5%    5%  105,000.00  100,000.00  missed by 5,000.00
+
+      For volume  1,500.00
+      For growth      0.00
+      For mix         0.00
+      Earned      1,500.00
+      Advanced        0.00
+      Top-up      1,500.00
+
+      """)
+}
+
+test "real growth isn't a decline when a product leaves between two orders" with scenarios {
+  var books = tool_books()
+  books.reclassifications = [moved("drill", "clearance", "2026-10-01")]
+  books.ownership_changes = [sold("bolt", "acme", "2026-07-01")]
+  books.purchases = [
+    bought("P1", "2025-02-10", 60_000),
+    bought("P2", "2025-08-14", 41_000, "bolt"),
+    bought("P3", "2025-09-20", 30_000, product: "drill"),
+    bought("P4", "2026-02-09", 70_000),
+    bought("P5", "2026-12-15", 44_000, "bolt"),
+    bought("P6", "2026-10-05", 30_000, product: "drill"),
+  ]
+  books.returns = [
+    returned("R1", "P2", "2026-01-10", 1000),
+    returned("R2", "P5", "2027-01-04", 4000),
+  ]
+  books.agreements[0].growth_targets.push(GrowthTarget { growth: 10.5, rate: 8 })
+  books.agreements[0].advances = [Advance { quarter: 2, amount: 900 }]
+  with_tool(() => {
+    expect run_command("--json", input: json.encode(books))
+      == CommandResult { stdout: product_leaves.utf8_lossy() }
   })
 }
 
