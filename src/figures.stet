@@ -4,7 +4,7 @@ import time { Date }
 import ./agreement { Agreement }
 import ./calendar { FirstMonth, Year, is_in, matching_day, months_from }
 import ./catalog { Listing }
-import ./ids { Category, CompanyId }
+import ./ids { Category, CompanyId, ProductId }
 import ./ledger { Ledger }
 import ./register { Register }
 import ./sales { Purchase, are_net_of_returns, cents_returned }
@@ -93,6 +93,43 @@ pub proof fn a_repeat_is_no_growth(
     repeat.date.day == first.date.day
   claim Figure { year: :this_year }.of_record(repeat, books, agreement, last_day)
     == Figure { year: :last_year }.of_record(first, books, agreement, last_day)
+}
+
+// What the group bought in `year` and kept, of the products that are picked, in whatever category.
+pub spec fn cents_kept(
+  books: Books,
+  agreement: Agreement,
+  last_day: Date,
+  year: Year,
+  picks: fn(ProductId) -> Bool,
+) -> Int {
+  books.purchases.sum(purchase => {
+    if picks(purchase.product) { kept_of(purchase, books, agreement, last_day, year) } else { 0 }
+  })
+}
+
+spec fn kept_of(
+  purchase: Purchase,
+  books: Books,
+  agreement: Agreement,
+  last_day: Date,
+  year: Year,
+) -> Int {
+  if register_of(books).is_in_group(purchase.company, agreement.customers, last_day)
+      and is_in(year, agreement.first_month, purchase.date) {
+    purchase.amount.units - cents_returned(books.returns, purchase.id)
+  } else {
+    0
+  }
+}
+
+// The group bought and kept as much of each product as last year, on any days and through any of
+// its companies.
+pub spec fn is_flat(books: Books, agreement: Agreement, last_day: Date) -> Bool {
+  every product: ProductId {
+    cents_kept(books, agreement, last_day, :this_year, each => each == product)
+      == cents_kept(books, agreement, last_day, :last_year, each => each == product)
+  }
 }
 
 pub spec fn register_of(books: Books) -> Register {

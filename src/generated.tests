@@ -188,6 +188,47 @@ test "if everyone buys what they did last year, no merger or reclassification is
   for statement in settle(books) { expect statement.volume == statement.last_year_volume }
 }
 
+// Each purchase is made once in each of the agreement's two years, on any day and by any company of
+// the group. Each time, some more is bought and sent back.
+fn with_flat_buying(books: Books, agreement: Agreement, edit rng: Rng) -> Books {
+  group = expected(books, agreement).companies.map(each => each.0)
+  var flat = Books { ..books, purchases: [], returns: [], agreements: [agreement] }
+  for purchase in books.purchases {
+    for start in [-12, 0] {
+      month = agreement.first_month.plus_months(start + rng.below(12)) else panic("it's near")
+      date = if is_heads(edit rng) { month.first_day() } else { month.last_day() }
+      id = "{purchase.id}/{start}"
+      extra = Money.units(rng.below(20))
+      flat.returns.push(Return { id, purchase: id, date, amount: extra })
+      flat.purchases.push(Purchase {
+        id,
+        company: group[rng.below(group.size)],
+        product: purchase.product,
+        date,
+        amount: purchase.amount + extra,
+      })
+    }
+  }
+
+  flat
+}
+
+test "keeping as much of each product as last year is neither growth nor decline" (seed: u64) {
+  books = any_books(seed)
+  if has_circle(books) { return }
+
+  var rng = random.new(seed)
+  for agreement in books.agreements {
+    statement = settle(with_flat_buying(books, agreement, edit rng))[0]
+    expect (statement.growth else 0) == 0
+    for target in statement.rebate.growth_targets {
+      expect target.is_met() == (statement.growth is not none and target.growth <= 0)
+    }
+
+    if agreement.growth_basis is :increase { expect statement.rebate.for_growth == 0 }
+  }
+}
+
 test "neither the order of the records nor the dates of returns matter" (seed: u64) {
   books = any_books(seed)
   if has_circle(books) { return }

@@ -8,7 +8,7 @@ import ./agreement as agreements
 import ./breakdown { by_company, by_quarter }
 import ./calendar { last_day, spans_year }
 import ./catalog { Catalog }
-import ./figures { Figure, is_ledger_of, listing_of, register_of }
+import ./figures { Figure, is_flat, is_ledger_of, listing_of, register_of }
 import ./growth
 import ./ids
 import ./ledger { Ledger, has_wrong_name }
@@ -121,6 +121,15 @@ pub fn settle(books: Books) -> List<Statement> fails Refusal {
     every each in result { each.volume > 0 or each.rebate.earned == 0 }
   }
 
+  // Flat buying is neither growth nor decline, whatever the mergers and reclassifications.
+  claim if succeeds {
+    every at, statement in result {
+      if is_flat(books, books.agreements[at], statement.last_day) {
+        shows_no_change(statement, books.agreements[at])
+      }
+    }
+  }
+
   // Books with any fault are refused, and a refusal is true of the record that it names. What makes
   // an agreement's figures too large is left to the tests.
   claim if succeeds {
@@ -197,6 +206,15 @@ spec fn shows_growth(statement: Statement) -> Bool {
   shown = statement.growth else return statement.last_year_volume == 0
   statement.last_year_volume > 0
     and growth.is_shown_exactly(shown, statement.volume.units, statement.last_year_volume.units)
+}
+
+// No growth or decline is shown, no target that asks for growth is met, and no rise is paid on.
+spec fn shows_no_change(statement: Statement, agreement: Agreement) -> Bool {
+  (statement.growth is none or statement.growth == 0)
+    and (every target in statement.rebate.growth_targets {
+      target.growth <= 0 or not target.is_met()
+    })
+    and (agreement.growth_basis is :whole_volume or statement.rebate.for_growth == 0)
 }
 
 // Each year's volume, and each mix's part of this year's, is what the books add up to.
