@@ -6,17 +6,16 @@ SPEC.md is a short brief. Each of these changes what a customer is paid, so the 
 1. **From when does a company that changes hands count?** The group is taken as it stands on the agreement's last day, and is used for the whole of both years. So a company that was bought in July brings all of its year and all of last year, and one that was sold takes both away.
 2. **May one purchase earn under two agreements?** Yes, since the spec forbids counting twice only within one. If a customer buys another, and both agreements are still in the books, both count the bought company's purchases.
 3. **Does a customer that is bought gain its buyer's volume?** No. A group is the customers that the agreement names and all that they own. To pool two merged customers, name both.
-4. **How far back does a reclassification reach?** To its own date, which may be in the past. Last year's purchases are classed as on the same day of this year, so a purchase that's repeated on its day isn't growth. But if a product starts to qualify on 1 July, an order that was in June last year and in July this year is all growth. Should growth use the categories of the last day for both whole years instead?
-5. **Can a group that bought nothing last year meet a growth target?** No, as there's nothing to measure growth against. But a cent last year is enough, and all the purchases of a bought company that had none last year are growth.
-6. **Is volume money or units?** Money, in one currency with two decimal places.
-7. **Are advances worked out from a forecast?** No. Each agreement lists what was really paid, since that's what has to be settled.
-8. **Is an advance or a mix that's listed twice a mistake?** No, both count, since they have no ids to tell a repeat by.
+4. **Can a group that bought nothing last year meet a growth target?** No, as there's nothing to measure growth against. But a cent last year is enough, and all the purchases of a bought company that had none last year are growth.
+5. **Is volume money or units?** Money, in one currency with two decimal places.
+6. **Are advances worked out from a forecast?** No. Each agreement lists what was really paid, since that's what has to be settled.
+7. **Is an advance or a mix that's listed twice a mistake?** No, both count, since they have no ids to tell a repeat by.
 
 ## Rules that must always hold
 1. The advances plus the settlement equal the earned rebate, to the cent.
 2. No purchase counts twice within one agreement, and none that qualifies is left out.
 3. A return reduces the period of the original purchase, whenever the goods came back, and never by more than was bought.
-4. Growth is measured on the same companies in both years. No merger or reclassification looks like growth for a group that buys the same things on the same days as last year.
+4. Growth is measured on the same companies and the same products in both years. A group that buys and keeps as much of each product as last year shows neither growth nor decline, whatever the days of its purchases, its mergers and the reclassifications.
 5. A threshold is met exactly when it was really reached, with no help from rounding, and the margin shown is right to the cent.
 6. Books that contradict themselves are refused, with the record at fault. They're never settled on a guess.
 
@@ -24,6 +23,7 @@ SPEC.md is a short brief. Each of these changes what a customer is paid, so the 
 - The rebate for volume, the rebate for growth and each mix bonus are rounded once each, to the nearest cent. Half a cent goes to the customer.
 - The growth that's shown is rounded down, so it never seems to reach a target that was missed.
 - A mix's margin is how much of the same volume could move out of its categories, or would have to move in. With no volume, every mix is met and nothing is earned.
+- A reclassification reaches back to its own date, which may be in the past. In last year's figures for the whole group, its companies and its quarters, a purchase is classed as on the same day of this year.
 - A return takes the category of its purchase, even if the product has moved since.
 - A company that an agreement names stays in its group, whoever buys it.
 - The program doesn't know today's date. It settles on the records that it's given, even if the year isn't over.

@@ -72,11 +72,17 @@ pub fn print_settlements(books_json: Str) {
 | [`tiers`] | Each has the volume that it starts `from` and a `rate`, from low to high |
 | [`tier_basis`] | `"whole_volume"`, the default, pays the highest tier reached on everything. `"each_band"` pays each tier on its own band |
 | [`growth_targets`] | Each has a `growth` and a `rate`, from low to high. The highest that's met pays |
-| [`growth_basis`] | `"increase"`, the default, pays that rate on the rise over last year, and `"whole_volume"` on everything |
+| [`growth_basis`] | `"increase"`, the default, pays that rate on the like-for-like rise over last year, and `"whole_volume"` on everything |
 | [`mix`] | Each asks for a `share` of the qualifying volume in some `categories`. With a [`bonus`], meeting it pays that rate on everything. Without one, missing it forfeits the whole rebate |
 | `advances` | What was paid, each with a `quarter` from 1 to 4 and an `amount` |
 
 If a return comes in after an agreement was settled, add that settlement to its advances (negative for a clawback), and run it again to get the difference.
+
+## Growth
+
+Growth is measured like for like. A product is compared if it's in one of the agreement's categories on every day of the twelve months, the first and last included. Moving between two of those categories doesn't matter, and nor does its category last year. If the agreement lists no categories, every product is compared. **So real growth in a product that joins or leaves during the year isn't measured.**
+
+A statement's `like_for_like` has the group's purchases of the compared products in each year, less their returns. The growth that's shown, the growth targets and the rise that `"increase"` pays on all come from those two volumes. If last year's is zero, no growth is shown and every target is missed. Everything else uses all the qualifying volume. The report has a row "Like for like" when either figure differs from the whole group's.
 
 ## What's proved and what's tested
 
@@ -87,7 +93,9 @@ These are proved for every statement that `settle` returns, in terms of the reco
 - The group is the customers and just what they own on the last day, however large or deep it is. Both years are measured on that one group.
 - Within an agreement, a year's volume counts each qualifying purchase once, less the returns that name it. The purchase's date alone decides the year, and no more comes back than was bought. Its category comes from the latest reclassification up to that date, or for last year up to the same day of this year.
 - The same goes for the figures by company and by quarter, and for the part of the volume that's in a mix's categories.
-- A purchase that's repeated on the same day a year later, with as much returned, adds the same to both years, whatever the mergers and reclassifications. One that's repeated on another day may fall on the other side of a reclassification, and then shows as growth or decline.
+- A purchase that's repeated on the same day a year later, with as much returned, adds the same to both years' volumes, whatever the mergers and reclassifications.
+- The like-for-like volumes are what the group bought and kept in each year, of just the products that are covered on every day of the twelve months. The growth that's shown and the growth targets are judged on them.
+- A group that buys and keeps as much of each product as last year shows neither growth nor decline, whatever the days of its purchases, its mergers and the reclassifications. It meets no growth target above zero, and `"increase"` pays it nothing.
 - Each threshold is met just when the exact figures reach it, and what it shows as needed is right to the cent. The growth that's shown is the real growth or decline, rounded down.
 - The rebates for volume, growth and mix are what the agreement's rates pay for the thresholds that were met, to the nearest cent. Their total is earned, unless a required mix was missed, and then nothing is. Nothing is earned on no volume.
 

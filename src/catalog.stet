@@ -34,6 +34,18 @@ spec fn Listing.holds_on(self, change: Reclassification, date: Date) -> Bool {
   }
 }
 
+// Whether the product is in one of `covered` on that day. With none, any category will do.
+pub spec fn Listing.is_covered_on(
+  self,
+  product: ProductId,
+  covered: List<Category>?,
+  date: Date,
+) -> Bool {
+  category = @category_on(product, date) else return false
+  listed = covered else return true
+  listed.has(category)
+}
+
 // Whether `refusal` is true of a category, a product or a reclassification.
 pub spec fn Listing.has_fault(self, refusal: Refusal) -> Bool {
   id = ProductId(refusal.id)
@@ -142,4 +154,35 @@ pub fn Catalog.category_on(self, product: ProductId, date: Date) -> read Categor
 
   history = try @products.get(product)
   history.on(date)
+}
+
+// Whether the product is in one of `covered` on every day from `first` to `last`.
+pub fn Catalog.is_covered_throughout(
+  self,
+  product: ProductId,
+  covered: Set<Category>?,
+  first: Date,
+  last: Date,
+) -> Bool {
+  require first <= last
+  claim result == every date: Date {
+    if first <= date <= last { @listing.is_covered_on(product, covered?.keys(), date) }
+  }
+
+  prove every date: Date {
+    @listing.category_on(product, date) == @category_on(product, date)
+  }
+
+  history = @products.get(product) else return false
+  prove every date: Date { @listing.category_on(product, date) == history.on(date) }
+  listed = covered else return true
+  prove @listing.is_covered_on(product, covered?.keys(), first) == listed.has(history.on(first))
+  prove every change in history.changes {
+    @listing.is_covered_on(product, covered?.keys(), change.date) == listed.has(change.value)
+  }
+
+  listed.has(history.on(first))
+    and not history.changes.any(
+      change => first < change.date <= last and not listed.has(change.value)
+    )
 }

@@ -11,7 +11,14 @@ import ./sales { Purchase, are_net_of_returns, cents_returned }
 import ./true_up { Books }
 
 pub spec data Figure { year: Year, part: Part = :whole, measure: Measure = :kept }
-pub spec type Part = whole | categories(List<Category>) | company(CompanyId) | quarter(Int)
+
+pub spec type Part =
+  | whole
+  | compared
+  | categories(List<Category>)
+  | company(CompanyId)
+  | quarter(Int)
+
 pub spec type Measure = bought | returned | kept
 
 // One pass over all the purchases, so none can count twice or be left out. The group doesn't depend
@@ -49,7 +56,20 @@ pub spec fn Figure.of_purchase(
   category = listing.category_on(purchase.product, day) else return 0
   if covered is some(listed) and not listed.has(category) { return 0 }
   quarter = months_from(first_month, purchase.date).floor_mod(12) / 3 + 1
-  @of_qualifying(purchase, returned, category, quarter)
+  compared = is_compared(purchase.product, listing, first_month, covered)
+  @of_qualifying(purchase, returned, category, quarter, compared)
+}
+
+// Growth is measured on the products that the agreement covers on every day of its year.
+pub spec fn is_compared(
+  product: ProductId,
+  listing: Listing,
+  first_month: FirstMonth,
+  covered: List<Category>?,
+) -> Bool {
+  every date: Date {
+    if is_in(:this_year, first_month, date) { listing.is_covered_on(product, covered, date) }
+  }
 }
 
 // What a purchase adds if it qualifies in the figure's year.
@@ -59,9 +79,11 @@ pub spec fn Figure.of_qualifying(
   returned: Int,
   category: Category,
   quarter: Int,
+  compared: Bool,
 ) -> Int {
   is_in_part = match @part {
     :whole => true
+    :compared => compared
     :categories(listed) => listed.has(category)
     :company(id) => purchase.company == id
     :quarter(number) => quarter == number
@@ -75,8 +97,8 @@ pub spec fn Figure.of_qualifying(
   }
 }
 
-// A merger or a reclassification can't look like growth: whatever the books hold of either, the
-// same purchase a year later adds just as much to this year as the first did to last year.
+// Whatever the mergers and reclassifications, the same purchase a year later adds just as much to
+// this year's volume as the first did to last year's.
 pub proof fn a_repeat_is_no_growth(
   books: Books,
   agreement: Agreement,
@@ -123,12 +145,79 @@ spec fn kept_of(
   }
 }
 
+// What the group bought in `year` and kept, of the products that are compared.
+pub spec fn like_for_like_cents(
+  books: Books,
+  agreement: Agreement,
+  last_day: Date,
+  year: Year,
+) -> Int {
+  cents_kept(books, agreement, last_day, year, product => {
+    is_compared(product, listing_of(books), agreement.first_month, agreement.categories)
+  })
+}
+
+// Every purchase of a product that's compared also qualifies, in either year.
+pub proof fn compared_purchases_qualify(
+  books: Books,
+  agreement: Agreement,
+  last_day: Date,
+  year: Year,
+) {
+  claim Figure { year, part: :compared }.in_books(books, agreement, last_day)
+    == like_for_like_cents(books, agreement, last_day, year)
+}
+
 // The group bought and kept as much of each product as last year, on any days and through any of
 // its companies.
 pub spec fn is_flat(books: Books, agreement: Agreement, last_day: Date) -> Bool {
   every product: ProductId {
     cents_kept(books, agreement, last_day, :this_year, each => each == product)
       == cents_kept(books, agreement, last_day, :last_year, each => each == product)
+  }
+}
+
+// Flat buying is flat for any choice of products, so long as it's the same in both years.
+pub proof fn flat_for_any_products(
+  books: Books,
+  agreement: Agreement,
+  last_day: Date,
+  picks: fn(ProductId) -> Bool,
+) {
+  require is_flat(books, agreement, last_day)
+  claim cents_kept(books, agreement, last_day, :this_year, picks)
+    == cents_kept(books, agreement, last_day, :last_year, picks)
+
+  picked = books.purchases.map(purchase => purchase.product).filter(picks)
+  prove every purchase in books.purchases {
+    picked.has(purchase.product) == picks(purchase.product)
+  }
+
+  flat_for_listed_products(books, agreement, last_day, picked)
+}
+
+proof fn flat_for_listed_products(
+  books: Books,
+  agreement: Agreement,
+  last_day: Date,
+  products: [ProductId],
+) {
+  require is_flat(books, agreement, last_day)
+  decreases products.size
+  claim cents_kept(books, agreement, last_day, :this_year, each => products.has(each))
+    == cents_kept(books, agreement, last_day, :last_year, each => products.has(each))
+
+  last = products.last() else return
+  others = products[..products.size - 1]
+  flat_for_listed_products(books, agreement, last_day, others)
+  prove every year: Year {
+    cents_kept(books, agreement, last_day, year, each => products.has(each))
+      == cents_kept(books, agreement, last_day, year, each => others.has(each))
+        + if others.has(last) {
+          0
+        } else {
+          cents_kept(books, agreement, last_day, year, each => each == last)
+        }
   }
 }
 

@@ -146,6 +146,10 @@ fn figures(statement: Statement) -> Expected {
   for each in rebate.mix { margins.push(each.threshold.margin.units) }
   Expected {
     days: ("{statement.first_day}", "{statement.last_day}"),
+    like_for_like: (
+      statement.like_for_like.volume.units,
+      statement.like_for_like.last_year_volume.units,
+    ),
     growth: statement.growth?.units,
     companies: statement.companies.map(
       each => (each.company, each.volume.units, each.last_year_volume.units)
@@ -167,6 +171,7 @@ test "the statements match the model" (seed: u64) {
   for at, statement in settle(books) {
     expect figures(statement) == expected(books, books.agreements[at])
     expect statement.companies.sum(each => each.volume) == statement.volume
+    expect statement.companies.sum(each => each.last_year_volume) == statement.last_year_volume
     expect statement.quarters.sum(each => each.bought - each.returned) == statement.volume
     expect statement.quarters.sum(each => each.advanced) == statement.advanced
   }
@@ -244,7 +249,7 @@ test "neither the order of the records nor the dates of returns matter" (seed: u
 }
 
 // The tests above would pass on books in which nothing happens.
-test "the books that are drawn have circles, top-ups, clawbacks and forfeits" {
+test "the books that are drawn have circles, top-ups, clawbacks, forfeits and moves" {
   drawn = List.filled_by(100, seed => any_books(u64(seed)))
   statements = drawn.filter(books => not has_circle(books)).flat_map(books => settle(books))
   expect 120 <= statements.size < 300
@@ -252,6 +257,7 @@ test "the books that are drawn have circles, top-ups, clawbacks and forfeits" {
   expect statements.count(each => each.settlement < 0) >= 20
   expect statements.count(each => each.rebate.for_growth > 0) >= 20
   expect statements.count(each => each.rebate.forfeited > 0) >= 5
+  expect statements.count(each => 0 < each.like_for_like.volume < each.volume) >= 5
 }
 
 test "the books that are drawn have large groups, declines, and years that don't start in January" {

@@ -5,16 +5,21 @@ import ./threshold { Threshold }
 // A negative target is one that allows some decline.
 pub type Growth = Percent where it >= -100, "can't be below -100"
 
-// `rate` is paid once the volume is `growth` percent above last year's.
+// The two volumes that growth is measured on. They only have the products that the agreement covers
+// on every day of its year, so that both have the same ones.
+pub data LikeForLike { volume: Amount, last_year_volume: Amount }
+
+// `rate` is paid once the like-for-like volume is `growth` percent above last year's.
 pub data GrowthTarget { growth: Growth, rate: Rate }
 
 pub type GrowthTargets = List<GrowthTarget>
   where every at in 1..it.size { it[at - 1].growth < it[at].growth }, "must go from low to high"
 
-// What the rate of the highest target that was met is paid on.
+// What the rate of the highest target that was met is paid on: the like-for-like rise, or all the
+// qualifying volume.
 pub type GrowthBasis = increase | whole_volume
 
-// There's no threshold if the group bought nothing last year, and the target then isn't met.
+// There's no threshold if last year's volume is zero, and the target then isn't met.
 pub data GrowthResult { growth: Growth, rate: Rate, threshold: Threshold? }
 
 pub fn GrowthResult.is_met(self) -> Bool { @threshold is some(threshold) and threshold.is_met }
@@ -77,9 +82,10 @@ pub spec fn is_due(
   results: [GrowthResult],
   basis: GrowthBasis,
   cents: Int,
-  last_year_cents: Int,
+  compared: LikeForLike,
 ) -> Bool {
-  base = if basis is :increase { max(cents - last_year_cents, 0) } else { cents }
+  rise = max(compared.volume.units - compared.last_year_volume.units, 0)
+  base = if basis is :increase { rise } else { cents }
   if every each in results { not each.is_met() } { return paid == 0 }
   any at, highest in results {
     highest.is_met()
@@ -88,20 +94,23 @@ pub spec fn is_due(
   }
 }
 
+// `volume` is all that qualifies this year, and `compared` is a part of it.
 pub fn rebate(
   results: [GrowthResult],
   basis: GrowthBasis,
   volume: Amount,
-  last_year: Amount,
+  compared: LikeForLike,
 ) -> Amount {
-  claim is_due(result, results, basis, volume.units, last_year.units)
+  require compared.volume <= volume
+  claim is_due(result, results, basis, volume.units, compared)
   claim if not results.any(each => each.is_met()) { result == 0 }
-  claim if basis is :increase and volume <= last_year { result == 0 }
+  claim if basis is :increase and compared.volume <= compared.last_year_volume { result == 0 }
   claim result <= volume
 
   highest = results.last_where(each => each.is_met()) else return 0
+  rise = compared.volume - compared.last_year_volume
   match basis {
-    :increase => if volume > last_year { percent_of(volume - last_year, highest.rate) } else { 0 }
+    :increase => if rise > 0 { percent_of(rise, highest.rate) } else { 0 }
     :whole_volume => percent_of(volume, highest.rate)
   }
 }

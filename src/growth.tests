@@ -34,7 +34,7 @@ fn paid(basis: GrowthBasis, volume: Amount) -> Amount {
     GrowthTarget { growth: 10, rate: 4 },
   ]
   results = targets.map(target => judge(target, volume, 1000) else panic("it's small"))
-  rebate(results, basis, volume, 1000)
+  rebate(results, basis, volume, LikeForLike { volume, last_year_volume: 1000 })
 }
 
 test "only the highest target that was met pays" {

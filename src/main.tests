@@ -3,7 +3,7 @@ import time { YearMonth }
 import server/scenarios { CommandResult, run_command, start_command }
 import ./growth { GrowthTarget }
 import ./samples { bought, moved, returned, sold }
-import ./true_up { Advance, Agreement, Company, Product, Tier }
+import ./true_up { Advance, Agreement, Company, Money, Product, Tier }
 
 const small_books = """
   \{
@@ -187,6 +187,136 @@ test "real growth isn't a decline when a product leaves between two orders" with
     expect run_command("--json", input: json.encode(books))
       == CommandResult { stdout: product_leaves.utf8_lossy() }
   })
+}
+
+test "a product is compared just if it's covered from the first day to the last" with scenarios {
+  var books = tool_books()
+  books.products = [
+    Product { id: "across", category: "tools" },
+    Product { id: "in-first-day", category: "clearance" },
+    Product { id: "out-day-after", category: "tools" },
+    Product { id: "in-second-day", category: "clearance" },
+    Product { id: "out-last-day", category: "tools" },
+    Product { id: "out-and-back", category: "tools" },
+  ]
+  books.reclassifications = [
+    moved("across", "garden", "2026-09-01"),
+    moved("in-first-day", "tools", "2026-04-01"),
+    moved("out-day-after", "clearance", "2027-04-01"),
+    moved("in-second-day", "tools", "2026-04-02"),
+    moved("out-last-day", "clearance", "2027-03-31"),
+    moved("out-and-back", "clearance", "2026-08-01"),
+    moved("out-and-back", "tools", "2026-08-02"),
+  ]
+
+  // Each product has twice the volume of the one before, so a total says which are in it.
+  for at, product in books.products {
+    books.purchases.push(
+      bought("L{at}", "2025-05-12", Money.units(100_000 << at), product: product.id)
+    )
+    books.purchases.push(
+      bought("T{at}", "2026-05-11", Money.units(110_000 << at), product: product.id)
+    )
+  }
+
+  books.agreements[0] = Agreement {
+    ..books.agreements[0],
+    first_month: YearMonth { year: 2026, month: 4 },
+    categories: ["tools", "garden"],
+    growth_targets: [GrowthTarget { growth: 10, rate: 2 }],
+    growth_basis: :whole_volume,
+  }
+
+  expect_report(books, """
+    Agreement acme-2026, 2026-04-01 to 2027-03-31
+
+    Company           Volume  Last year
+    acme           69,300.00  63,000.00
+    Whole group    69,300.00  63,000.00
+    Like for like   7,700.00   7,000.00
+    Growth               10%
+
+    Quarter     Bought  Returned     Volume  Last year  Advanced
+    Q1       69,300.00      0.00  69,300.00  63,000.00      0.00
+    Q2            0.00      0.00       0.00       0.00      0.00
+    Q3            0.00      0.00       0.00       0.00      0.00
+    Q4            0.00      0.00       0.00       0.00      0.00
+
+    Threshold      Rate    Needed     Actual  Outcome
+    Tier 1           1%      0.00  69,300.00  met by 69,300.00
+    Growth of 10%    2%  7,700.00   7,700.00  met exactly
+
+    For volume    693.00
+    For growth  1,386.00
+    For mix         0.00
+    Earned      2,079.00
+    Advanced        0.00
+    Top-up      2,079.00
+
+    """)
+}
+
+test "with nothing to compare last year there's no growth, and with no categories all is compared"
+    with scenarios {
+  var books = tool_books()
+  books.reclassifications = [moved("drill", "clearance", "2026-10-01")]
+  books.purchases = [
+    bought("P1", "2025-05-01", 20_000, product: "drill"),
+    bought("P2", "2026-05-01", 30_000, product: "drill"),
+    bought("P3", "2026-06-01", 5000),
+  ]
+  books.agreements.push(Agreement { ..books.agreements[0], id: "acme-all", categories: none })
+  expect_report(books, """
+    Agreement acme-2026, 2026-01-01 to 2026-12-31
+
+    Company           Volume  Last year
+    acme           35,000.00  20,000.00
+    Whole group    35,000.00  20,000.00
+    Like for like   5,000.00       0.00
+
+    Quarter     Bought  Returned     Volume  Last year  Advanced
+    Q1            0.00      0.00       0.00       0.00      0.00
+    Q2       35,000.00      0.00  35,000.00  20,000.00      0.00
+    Q3            0.00      0.00       0.00       0.00      0.00
+    Q4            0.00      0.00       0.00       0.00      0.00
+
+    Threshold     Rate  Needed     Actual  Outcome
+    Tier 1          1%    0.00  35,000.00  met by 35,000.00
+    Growth of 5%    5%                     missed: no volume last year
+
+    For volume  350.00
+    For growth    0.00
+    For mix       0.00
+    Earned      350.00
+    Advanced      0.00
+    Top-up      350.00
+
+
+    Agreement acme-all, 2026-01-01 to 2026-12-31
+
+    Company         Volume  Last year
+    acme         35,000.00  20,000.00
+    Whole group  35,000.00  20,000.00
+    Growth             75%
+
+    Quarter     Bought  Returned     Volume  Last year  Advanced
+    Q1            0.00      0.00       0.00       0.00      0.00
+    Q2       35,000.00      0.00  35,000.00  20,000.00      0.00
+    Q3            0.00      0.00       0.00       0.00      0.00
+    Q4            0.00      0.00       0.00       0.00      0.00
+
+    Threshold     Rate     Needed     Actual  Outcome
+    Tier 1          1%       0.00  35,000.00  met by 35,000.00
+    Growth of 5%    5%  21,000.00  35,000.00  met by 14,000.00
+
+    For volume    350.00
+    For growth    750.00
+    For mix         0.00
+    Earned      1,100.00
+    Advanced        0.00
+    Top-up      1,100.00
+
+    """)
 }
 
 // Runs the command on the small books with one change, and returns why it refused them.

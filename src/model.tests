@@ -2,12 +2,13 @@
 // cents, and compares dates as text.
 import time { Date }
 import ./agreement { Agreement }
-import ./ids { Category, CompanyId }
+import ./ids { Category, CompanyId, ProductId }
 import ./sales { Purchase }
 import ./true_up { Books }
 
 pub data Expected {
   days: (Text, Text),  // The first and the last.
+  like_for_like: (Int, Int),
   growth: Int?,
   companies: List<(CompanyId, Int, Int)>,  // Each with this year's volume and last year's.
   quarters: List<(Int, Int)>,
@@ -43,9 +44,13 @@ fn category_of(books: Books, agreement: Agreement, purchase: Purchase) -> Catego
   date = purchase.date
   year = if month_of(agreement, date) < 0 { date.year + 1 } else { date.year }
   day = "{year.zero_pad(4)}-{date.month.zero_pad(2)}-{date.day.zero_pad(2)}"
-  var category = books.products.filter(each => each.id == purchase.product)[0].category
+  category_on(books, purchase.product, day)
+}
+
+fn category_on(books: Books, product: ProductId, day: Str) -> Category {
+  var category = books.products.filter(each => each.id == product)[0].category
   for change in books.reclassifications.sorted_by(each => each.date) {
-    if change.product == purchase.product and "{change.date}" <= day { category = change.category }
+    if change.product == product and "{change.date}" <= day { category = change.category }
   }
 
   category
@@ -95,16 +100,26 @@ pub fn expected(books: Books, agreement: Agreement) -> Expected {
   })
 
   volume = cents(books, agreement, purchases, 0, 12)
-  before = cents(books, agreement, purchases, -12, 12)
+
+  // A product is compared if it's covered on every day of the year. Only these days can differ.
+  start = "{first}-01"
+  days =
+    [start] + books.reclassifications.map(each => "{each.date}").filter(day => start <= day <= end)
+  compared = books.purchases.filter(each => {
+    group.has(each.company) and days.all(day => covered.has(category_on(books, each.product, day)))
+  })
+
+  now = cents(books, agreement, compared, 0, 12)
+  before = cents(books, agreement, compared, -12, 12)
 
   var margins = List<Int?>()
   for tier in agreement.tiers { margins.push(volume - tier.from.units) }
 
   var for_growth = 0
   for target in agreement.growth_targets {
-    spare = volume * hundred_percent - before * (hundred_percent + target.growth.units)
+    spare = now * hundred_percent - before * (hundred_percent + target.growth.units)
     margins.push(if before > 0 { spare.floor_div(hundred_percent) } else { none })
-    base = if agreement.growth_basis is :increase { max(volume - before, 0) } else { volume }
+    base = if agreement.growth_basis is :increase { max(now - before, 0) } else { volume }
     if before > 0 and spare >= 0 { for_growth = rounded(base * target.rate.units) }
   }
 
@@ -119,8 +134,9 @@ pub fn expected(books: Books, agreement: Agreement) -> Expected {
 
   if is_forfeited { earned = 0 }
   Expected {
-    days: ("{first}-01", end),
-    growth: if before > 0 { ((volume - before) * hundred_percent).floor_div(before) } else { none },
+    days: (start, end),
+    like_for_like: (now, before),
+    growth: if before > 0 { ((now - before) * hundred_percent).floor_div(before) } else { none },
     companies: group.map(company => {
       own = purchases.filter(each => each.company == company)
       (company, cents(books, agreement, own, 0, 12), cents(books, agreement, own, -12, 12))

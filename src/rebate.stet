@@ -1,7 +1,7 @@
 // Holds a year's volume against each term of an agreement, and adds up what was earned.
 import ./agreement { Agreement }
 import ./figures { Figure }
-import ./growth { GrowthResult }
+import ./growth { GrowthResult, LikeForLike }
 import ./mix { MixResult }
 import ./money { Amount, Rate, is_nearest_cent }
 import ./threshold { Threshold }
@@ -27,7 +27,7 @@ pub spec fn is_judged_exactly(
   rebate: Rebate,
   agreement: Agreement,
   cents: Int,
-  last_year_cents: Int,
+  compared: LikeForLike,
 ) -> Bool {
   rebate.tiers.size == agreement.tiers.size
     and rebate.growth_targets.size == agreement.growth_targets.size
@@ -38,7 +38,12 @@ pub spec fn is_judged_exactly(
         and tier.rate == agreement.tiers[at].rate
     })
     and (every at, target in rebate.growth_targets {
-      growth.is_exact(target, agreement.growth_targets[at].growth, cents, last_year_cents)
+      growth.is_exact(
+        target,
+        agreement.growth_targets[at].growth,
+        compared.volume.units,
+        compared.last_year_volume.units,
+      )
         and target.growth == agreement.growth_targets[at].growth
         and target.rate == agreement.growth_targets[at].rate
     })
@@ -56,37 +61,28 @@ pub spec fn is_earned_exactly(
   rebate: Rebate,
   agreement: Agreement,
   cents: Int,
-  last_year_cents: Int,
+  compared: LikeForLike,
 ) -> Bool {
   for_volume = tiers.exact_due(agreement.tiers, agreement.tier_basis, cents)
   total = rebate.for_volume.units + rebate.for_growth.units + rebate.for_mix.units
   is_forfeited = any each in rebate.mix { each.bonus is none and not each.threshold.is_met }
   is_nearest_cent(rebate.for_volume.units, for_volume)
     and growth.is_due(
-      rebate.for_growth, rebate.growth_targets, agreement.growth_basis, cents, last_year_cents,
+      rebate.for_growth, rebate.growth_targets, agreement.growth_basis, cents, compared,
     )
     and rebate.for_mix.units == mix.cents_due(rebate.mix, cents)
     and rebate.forfeited.units == (if is_forfeited { total } else { 0 })
     and rebate.earned.units == total - rebate.forfeited.units
 }
 
-pub fn assess(agreement: Agreement, entries: [Entry]) -> Rebate {
+pub fn assess(agreement: Agreement, entries: [Entry], compared: LikeForLike) -> Rebate {
+  proved require compared.volume.units <= cents_in(entries, :this_year)
   claim if succeeds {
-    is_judged_exactly(
-      result,
-      agreement,
-      cents_in(entries, :this_year),
-      cents_in(entries, :last_year),
-    )
+    is_judged_exactly(result, agreement, cents_in(entries, :this_year), compared)
   }
 
   claim if succeeds {
-    is_earned_exactly(
-      result,
-      agreement,
-      cents_in(entries, :this_year),
-      cents_in(entries, :last_year),
-    )
+    is_earned_exactly(result, agreement, cents_in(entries, :this_year), compared)
   }
 
   claim if succeeds {
@@ -109,13 +105,12 @@ pub fn assess(agreement: Agreement, entries: [Entry]) -> Rebate {
   }
 
   this_year = volume_in(entries, :this_year)
-  last_year = volume_in(entries, :last_year)
   tier_results = agreement.tiers.map(tier => {
     TierResult { rate: tier.rate, threshold: Threshold(this_year, needed: tier.from) }
   })
 
   growth_results = agreement.growth_targets.map(target => {
-    growth.judge(target, this_year, last_year) else fail agreement.too_large()
+    growth.judge(target, compared.volume, compared.last_year_volume) else fail agreement.too_large()
   })
 
   mix_results = agreement.mix.map(condition => {
@@ -124,7 +119,7 @@ pub fn assess(agreement: Agreement, entries: [Entry]) -> Rebate {
   })
 
   for_volume = tiers.rebate(agreement.tiers, agreement.tier_basis, this_year)
-  for_growth = growth.rebate(growth_results, agreement.growth_basis, this_year, last_year)
+  for_growth = growth.rebate(growth_results, agreement.growth_basis, this_year, compared)
   for_mix = mix.rebate(mix_results, this_year) else fail agreement.too_large()
   total = for_volume.checked_add(for_growth)?.checked_add(for_mix) else fail agreement.too_large()
   forfeited: Amount = if mix_results.any(each => each.forfeits_rebate()) { total } else { 0 }

@@ -32,6 +32,12 @@ fn company_rows(statement: Statement) -> List<Row> {
   }
 
   rows.push(["Whole group", figure(statement.volume), figure(statement.last_year_volume)])
+  compared = statement.like_for_like
+  if compared.volume != statement.volume
+      or compared.last_year_volume != statement.last_year_volume {
+    rows.push(["Like for like", figure(compared.volume), figure(compared.last_year_volume)])
+  }
+
   if statement.growth is some(growth) { rows.push(["Growth", percent(growth)]) }
   rows
 }

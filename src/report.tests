@@ -32,7 +32,11 @@ fn volume_lines(statement: Statement) -> List<Text> {
     lines.push("{Text(each.company)} {in_cents(each.volume)} {in_cents(each.last_year_volume)}")
   }
 
-  lines.push("Whole group {in_cents(statement.volume)} {in_cents(statement.last_year_volume)}")
+  whole = "{in_cents(statement.volume)} {in_cents(statement.last_year_volume)}"
+  like = statement.like_for_like
+  compared = "{in_cents(like.volume)} {in_cents(like.last_year_volume)}"
+  lines.push("Whole group {whole}")
+  if compared != whole { lines.push("Like for like {compared}") }
   if statement.growth is some(growth) { lines.push("Growth {in_percent(growth)}") }
   lines.push("Quarter Bought Returned Volume Last year Advanced")
   for each in statement.quarters {

@@ -8,7 +8,7 @@ import ./agreement as agreements
 import ./breakdown { by_company, by_quarter }
 import ./calendar { last_day, spans_year }
 import ./catalog { Catalog }
-import ./figures { Figure, is_flat, is_ledger_of, listing_of, register_of }
+import ./figures { Figure, is_flat, is_ledger_of, like_for_like_cents, listing_of, register_of }
 import ./growth
 import ./ids
 import ./ledger { Ledger, has_wrong_name }
@@ -20,7 +20,7 @@ import ./refusal as refusals { has_two, unique_ids }
 import ./sales { net_of_returns }
 import ./threshold
 import ./tiers
-import ./volume { Scope, figure_in, qualifying_entries, volume_in }
+import ./volume { Scope, figure_in, like_for_like_in, qualifying_entries, volume_in }
 
 // The records and values that the books are made of.
 pub type Category = ids.Category
@@ -54,6 +54,7 @@ pub type GrowthBasis = growth.GrowthBasis
 pub type MixCondition = mix.MixCondition
 
 // The parts of a statement.
+pub type LikeForLike = growth.LikeForLike
 pub type CompanyVolume = breakdown.CompanyVolume
 pub type QuarterVolume = breakdown.QuarterVolume
 pub type Rebate = rebates.Rebate
@@ -85,7 +86,8 @@ pub data Statement {
   last_day: Date,
   volume: Amount,
   last_year_volume: Amount,
-  growth: Percent?,  // There's none if the group bought nothing last year.
+  like_for_like: LikeForLike,
+  growth: Percent?,  // It's like for like, and there's none if that volume was zero last year.
   companies: List<CompanyVolume>,
   quarters: List<QuarterVolume>,
   rebate: Rebate,
@@ -111,6 +113,7 @@ pub fn settle(books: Books) -> List<Statement> fails Refusal {
   claim if succeeds {
     every at, statement in result {
       has_volumes(statement, books, books.agreements[at])
+        and has_like_for_like(statement, books, books.agreements[at])
         and lists_group(statement, books, books.agreements[at])
         and lists_quarters(statement, books, books.agreements[at])
     }
@@ -191,21 +194,18 @@ spec fn is_squared(statement: Statement, agreement: Agreement) -> Bool {
 }
 
 spec fn has_exact_thresholds(statement: Statement, agreement: Agreement) -> Bool {
-  is_judged_exactly(
-    statement.rebate, agreement, statement.volume.units, statement.last_year_volume.units,
-  )
+  is_judged_exactly(statement.rebate, agreement, statement.volume.units, statement.like_for_like)
 }
 
 spec fn has_exact_rebate(statement: Statement, agreement: Agreement) -> Bool {
-  is_earned_exactly(
-    statement.rebate, agreement, statement.volume.units, statement.last_year_volume.units,
-  )
+  is_earned_exactly(statement.rebate, agreement, statement.volume.units, statement.like_for_like)
 }
 
 spec fn shows_growth(statement: Statement) -> Bool {
-  shown = statement.growth else return statement.last_year_volume == 0
-  statement.last_year_volume > 0
-    and growth.is_shown_exactly(shown, statement.volume.units, statement.last_year_volume.units)
+  compared = statement.like_for_like
+  shown = statement.growth else return compared.last_year_volume == 0
+  compared.last_year_volume > 0
+    and growth.is_shown_exactly(shown, compared.volume.units, compared.last_year_volume.units)
 }
 
 // No growth or decline is shown, no target that asks for growth is met, and no rise is paid on.
@@ -227,6 +227,13 @@ spec fn has_volumes(statement: Statement, books: Books, agreement: Agreement) ->
       part = Figure { year: :this_year, part: :categories(each.categories) }
       each.threshold.actual.units == part.in_books(books, agreement, day)
     }
+}
+
+spec fn has_like_for_like(statement: Statement, books: Books, agreement: Agreement) -> Bool {
+  compared = statement.like_for_like
+  day = statement.last_day
+  compared.volume.units == like_for_like_cents(books, agreement, day, :this_year)
+    and compared.last_year_volume.units == like_for_like_cents(books, agreement, day, :last_year)
 }
 
 // Just the companies of the group are listed, once each and in order, with their own volumes.
@@ -265,6 +272,11 @@ fn statement_for(agreement: Agreement, ledger: Ledger, books: ProofOnly<Books>) 
   claim if succeeds { result.volume > 0 or result.rebate.earned == 0 }
   claim if succeeds { shows_growth(result) }
   claim if succeeds { has_volumes(result, books, agreement) }
+  claim if succeeds { has_like_for_like(result, books, agreement) }
+  claim if succeeds and is_flat(books, agreement, result.last_day) {
+    shows_no_change(result, agreement)
+  }
+
   claim if succeeds { lists_group(result, books, agreement) }
   claim if succeeds { lists_quarters(result, books, agreement) }
   claim if succeeds {
@@ -288,20 +300,28 @@ fn statement_for(agreement: Agreement, ledger: Ledger, books: ProofOnly<Books>) 
     figure_in(entries, figure) == figure.in_books(books, agreement, day)
   }
 
-  this_year = volume_in(entries, :this_year)
-  last_year = volume_in(entries, :last_year)
-  rebate = assess(agreement, entries)
+  compared = like_for_like_in(entries)
+  proof figures.compared_purchases_qualify(books, agreement, day, :this_year)
+  proof figures.compared_purchases_qualify(books, agreement, day, :last_year)
+  prove if is_flat(books, agreement, day) { compared.volume == compared.last_year_volume } by {
+    figures.flat_for_any_products(books, agreement, day, product => {
+      figures.is_compared(product, listing_of(books), agreement.first_month, agreement.categories)
+    })
+  }
+
+  rebate = assess(agreement, entries, compared)
   advanced = agreement.advanced()
   Statement {
     agreement: agreement.id,
     first_day: agreement.first_month.first_day(),
     last_day: last_day(agreement.first_month),
-    volume: this_year,
-    last_year_volume: last_year,
-    growth: if last_year == 0 {
+    volume: volume_in(entries, :this_year),
+    last_year_volume: volume_in(entries, :last_year),
+    like_for_like: compared,
+    growth: if compared.last_year_volume == 0 {
       none
     } else {
-      growth.achieved(this_year, last_year) else fail agreement.too_large()
+      growth.achieved(compared.volume, compared.last_year_volume) else fail agreement.too_large()
     },
     companies: by_company(scope.companies, entries),
     quarters: by_quarter(agreement, entries),

@@ -12,6 +12,7 @@ COMPANIES, PRODUCTS, PURCHASES, GROUP_SIZE = 20_000, 5_000, 1_000_000, 10
 GROUPS = COMPANIES // GROUP_SIZE
 
 volumes = {2025: [0] * GROUPS, 2026: [0] * GROUPS}
+compared = {2025: [0] * GROUPS, 2026: [0] * GROUPS}
 purchases, returns = [], []
 for n in range(PURCHASES):
     company, product = n % COMPANIES, n * 7 % PRODUCTS
@@ -24,6 +25,8 @@ for n in range(PURCHASES):
         returns.append({"id": f"R{n}", "purchase": f"P{n}", "date": "2027-01-04", "amount": returned})
     if product % 3 != 0 or month < 7:
         volumes[year][company // GROUP_SIZE] += amount - returned
+    if product % 3 != 0:
+        compared[year][company // GROUP_SIZE] += amount - returned
 
 books = {
     "categories": ["tools", "clearance"],
@@ -48,4 +51,6 @@ assert len(statements) == GROUPS
 for n, statement in enumerate(statements):
     assert statement["volume"] == volumes[2026][n], statement
     assert statement["last_year_volume"] == volumes[2025][n], statement
+    assert statement["like_for_like"] == {"volume": compared[2026][n],
+                                          "last_year_volume": compared[2025][n]}, statement
     assert statement["settlement"] == volumes[2026][n] * Decimal("0.02") - 2500, statement
