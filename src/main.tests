@@ -3,7 +3,7 @@ import time { YearMonth }
 import server/scenarios { CommandResult, run_command, start_command }
 import ./growth { GrowthTarget }
 import ./samples { bought, moved, returned, sold }
-import ./true_up { Advance, Agreement, Company, Money, Product, Tier }
+import ./true_up { Advance, Agreement, Company, MixCondition, Money, Product, Tier }
 
 const small_books = """
   \{
@@ -365,6 +365,48 @@ test "books that contradict themselves are refused in words" with scenarios {
     expect refusal_of(`"tiers"`, mix)
       == `agreement "A1" asks for a share of "garden", but doesn't cover it`
   })
+}
+
+// Acme bought 100,000 this year, of which 40% was hoses. Its agreement covers every category.
+fn books_with(advances: List<Advance>, mix: List<MixCondition> = []) -> Books {
+  var books = tool_books()
+  books.purchases = [
+    bought("P1", "2026-03-02", 60_000),
+    bought("P2", "2026-05-04", 40_000, product: "hose"),
+  ]
+  books.agreements[0] = Agreement {
+    ..books.agreements[0],
+    categories: none,
+    growth_targets: [],
+    mix,
+    advances,
+  }
+
+  books
+}
+
+fn expect_refusal(books: Books, reason: Str) {
+  with_tool(() => {
+    expect run_command("", input: json.encode(books))
+      == CommandResult { exit_code: 1, stderr: "true-up: agreement \"acme-2026\" {reason}\n" }
+  })
+}
+
+test "an advance that's pasted twice is refused" with scenarios {
+  pasted = Advance { quarter: 1, amount: 2000 }
+  expect_refusal(
+    books_with([pasted, Advance { quarter: 2, amount: 500 }, pasted]),
+    "lists an advance of 2000.00 for quarter 1 twice. If both were paid, ids would tell them apart",
+  )
+}
+
+test "a mix that's pasted twice is refused, however its categories are listed" with scenarios {
+  first = MixCondition { categories: ["tools", "garden"], share: 25, bonus: 0.5 }
+  second = MixCondition { ..first, categories: ["garden", "tools", "garden"] }
+  expect_refusal(
+    books_with([], [first, second]),
+    `lists the mix of 25% in "garden", "tools", "garden" with a bonus of 0.5% twice`,
+  )
 }
 
 // Leaving out the advances would pay the rebate twice, and a negative purchase would be a return
