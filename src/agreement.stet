@@ -6,7 +6,7 @@ import ./ids { Categories, Category, CompanyId }
 import ./ledger { Ledger }
 import ./mix { MixCondition }
 import ./money { Amount, Money }
-import ./refusal { Refusal }
+import ./refusal { Refusal, has_two }
 import ./register { Register }
 import ./tiers { TierBasis, Tiers }
 
@@ -27,10 +27,15 @@ pub data Agreement {
 
 pub type Customers = List<CompanyId> where not it.is_empty(), "can't be empty"
 
-// A payment that was really made. It's negative if money was taken back.
-pub data Advance { quarter: Quarter, amount: Money }
+// A payment that was really made. It's negative if money was taken back. `id`, such as its credit
+// note's number, tells it from another of the same quarter and amount.
+pub data Advance { id: Text? = none, quarter: Quarter, amount: Money }
 
-// Whether `refusal` is true of the agreement's names or its advances.
+spec fn Advance.is_same_as(self, other: Advance) -> Bool {
+  @id == other.id and (@id is not none or (@quarter == other.quarter and @amount == other.amount))
+}
+
+// Whether `refusal` is true of the agreement's names, its mixes or its advances.
 internal spec fn Agreement.has_fault(
   self,
   register: Register,
@@ -38,6 +43,7 @@ internal spec fn Agreement.has_fault(
   refusal: Refusal,
 ) -> Bool {
   @has_wrong_name(register, listing, refusal)
+    or @has_repeat(refusal)
     or (refusal == Refusal(:agreement, @id, :negative_advances)
       and @advances.sum(advance => advance.amount.units) < 0)
 }
@@ -55,6 +61,16 @@ spec fn Agreement.has_wrong_name(
       and not listing.categories.has(Category(name))
     :mix_not_covered(name) =>
       @mixes(Category(name)) and @categories is not none and not @lists(Category(name))
+    else => false
+  }
+}
+
+spec fn Agreement.has_repeat(self, refusal: Refusal) -> Bool {
+  refusal.kind is :agreement and refusal.id == @id and match refusal.reason {
+    :repeated_advance(advance) =>
+      @advances.has(advance) and has_two(@advances, each => each.is_same_as(advance))
+    :repeated_mix(condition) =>
+      @mix.has(condition) and has_two(@mix, each => each.is_same_as(condition))
     else => false
   }
 }

@@ -6,8 +6,8 @@ import ./catalog { Product, Reclassification }
 import ./growth { GrowthTarget }
 import ./ids { Category, CompanyId, ProductId }
 import ./mix { MixCondition }
-import ./model { Expected, chain_of, expected }
-import ./money { Money, Percent }
+import ./model { Expected, chain_of, expected, is_repeated_advance, is_repeated_mix }
+import ./money { Money, Percent, Rate }
 import ./ownership { Company, OwnershipChange }
 import ./refusal { Refusal }
 import ./sales { Purchase, Return }
@@ -246,6 +246,80 @@ test "neither the order of the records nor the dates of returns matter" (seed: u
   other.returns.reverse()
   for edit each in other.returns { each.date = Date { year: 9999, month: 12, day: 31 } }
   expect settle(other) == settle(books)
+}
+
+fn paste<T: Copy>(edit lines: List<T>, edit rng: Rng) {
+  if lines.is_empty() { return }
+  line = copy lines[rng.below(lines.size)]
+  lines.insert(rng.below(lines.size + 1), line)
+}
+
+// Tiers and growth targets aren't here, as their types don't let them hold a repeat.
+test "a line that's pasted twice, in any list, is refused or changes no money" (seed: u64) {
+  books = any_books(seed)
+  if has_circle(books) { return }
+
+  var rng = random.new(seed), pasted = copy books
+  edit terms = pasted.agreements[0]
+  match each(0..11) {
+    0 => paste(edit terms.advances, edit rng)
+    1 => paste(edit terms.mix, edit rng)
+    2 => terms.customers.push(terms.customers[0])
+    3 => paste(edit pasted.categories, edit rng)
+    4 => paste(edit pasted.products, edit rng)
+    5 => paste(edit pasted.reclassifications, edit rng)
+    6 => paste(edit pasted.companies, edit rng)
+    7 => paste(edit pasted.ownership_changes, edit rng)
+    8 => paste(edit pasted.purchases, edit rng)
+    9 => paste(edit pasted.returns, edit rng)
+    else => paste(edit pasted.agreements, edit rng)
+  }
+
+  statements = settle(pasted) catch Refusal(_) { return }
+  expect statements == settle(books)
+}
+
+// There are so few ids, amounts and rates that lines are often the same, or differ in just one way.
+fn with_similar_lines(agreement: Agreement, edit rng: Rng) -> Agreement {
+  ids: List<Text?> = [none, none, none, "", "n", "N"]
+  bonuses: List<Rate?> = [none, 0, 1]
+  Agreement {
+    ..agreement,
+    categories: none,
+    advances: List.filled_by(rng.below(4), _ => Advance {
+      id: ids[rng.below(ids.size)],
+      quarter: 1 + rng.below(2),
+      amount: Money.units(rng.below(2)),
+    }),
+    mix: List.filled_by(rng.below(4), _ => MixCondition {
+      categories: List.filled_by(1 + rng.below(3), _ => Category("k{rng.below(2)}")),
+      share: Percent.units(rng.below(2)),
+      bonus: bonuses[rng.below(bonuses.size)],
+    }),
+  }
+}
+
+test "books are refused just when an agreement repeats an advance or a mix" (seed: u64) {
+  var books = any_books(seed), rng = random.new(seed)
+  if has_circle(books) { return }
+  books.agreements = books.agreements.map(each => with_similar_lines(each, edit rng))
+
+  statements = settle(books) catch Refusal(refusal) {
+    named = books.agreements.filter(each => each.id == refusal.id)[0]
+    expect refusal.kind is :agreement and match refusal.reason {
+      :repeated_advance(advance) => is_repeated_advance(named, advance)
+      :repeated_mix(condition) => is_repeated_mix(named, condition)
+      else => false
+    }
+
+    return
+  }
+
+  for at, agreement in books.agreements {
+    expect not agreement.advances.any(each => is_repeated_advance(agreement, each))
+    expect not agreement.mix.any(each => is_repeated_mix(agreement, each))
+    expect figures(statements[at]) == expected(books, agreement)
+  }
 }
 
 // The tests above would pass on books in which nothing happens.

@@ -7,6 +7,12 @@ import ./threshold { Threshold }
 // `bonus`, that's paid on the whole volume. If there isn't, the whole rebate depends on it.
 pub data MixCondition { categories: Categories, share: Rate, bonus: Rate? = none }
 
+pub spec fn MixCondition.is_same_as(self, other: MixCondition) -> Bool {
+  @share == other.share
+    and @bonus == other.bonus
+    and every category: Category { @categories.has(category) == other.categories.has(category) }
+}
+
 pub data MixResult { categories: List<Category>, share: Rate, bonus: Rate?, threshold: Threshold }
 
 pub fn MixResult.forfeits_rebate(self) -> Bool { @bonus is none and not @threshold.is_met }

@@ -1,8 +1,9 @@
 // A slow and obvious version of the rules, which calls nothing of the library's. It works in whole
 // cents, and compares dates as text.
 import time { Date }
-import ./agreement { Agreement }
+import ./agreement { Advance, Agreement }
 import ./ids { Category, CompanyId, ProductId }
+import ./mix { MixCondition }
 import ./sales { Purchase }
 import ./true_up { Books }
 
@@ -68,6 +69,19 @@ fn cents(books: Books, agreement: Agreement, purchases: [Purchase], from: Int, m
   }
 
   total
+}
+
+pub fn is_repeated_advance(agreement: Agreement, advance: Advance) -> Bool {
+  if advance.id is none { return agreement.advances.count(each => each == advance) > 1 }
+  agreement.advances.count(each => each.id == advance.id) > 1
+}
+
+pub fn is_repeated_mix(agreement: Agreement, mix: MixCondition) -> Bool {
+  alike = agreement.mix.filter(each => each.share == mix.share and each.bonus == mix.bonus)
+  alike.count(each => {
+    each.categories.all(category => mix.categories.has(category))
+      and mix.categories.all(category => each.categories.has(category))
+  }) > 1
 }
 
 fn rounded(millionths: Int) -> Int { (millionths + hundred_percent / 2) / hundred_percent }

@@ -7,6 +7,8 @@ pub type Amount = Money where it >= 0, "can't be negative"
 pub type Percent = Decimal(4)
 pub type Rate = Percent where 0 <= it <= 100, "must be from 0 to 100"
 
+pub fn percent(value: Percent) -> Text { "{value.text().without_trailing_zeros()}%" }
+
 // The `units` of 100 percent.
 pub const whole = 1_000_000
 

@@ -1,6 +1,9 @@
 // The one way that the library fails: it names a record of the books, and what's wrong with it.
 import json
 import time { Date }
+import ./agreement { Advance }
+import ./mix { MixCondition }
+import ./money { percent }
 
 pub data Refusal { kind: Kind, id: Text, reason: Reason }
 
@@ -23,6 +26,8 @@ pub type Reason =
   | before_purchase
   | exceeds_purchase
   | mix_not_covered(category: Text)
+  | repeated_mix(MixCondition)
+  | repeated_advance(Advance)
   | negative_advances
   | too_large
 
@@ -43,9 +48,20 @@ fn explain(reason: Reason) -> Text {
     :before_purchase => "is dated before its purchase"
     :exceeds_purchase => "takes back more than is left of its purchase"
     :mix_not_covered(category) => "asks for a share of {json.quote(category)}, but doesn't cover it"
+    :repeated_mix(condition) => "lists {describe(condition)} twice"
+    :repeated_advance(Advance { id: some(id), .. }) => "lists advance {json.quote(id)} twice"
+    :repeated_advance(advance) =>
+      "lists an advance of {advance.amount} for quarter {advance.quarter} twice."
+        + " If both were paid, ids would tell them apart"
     :negative_advances => "has advances that add up to less than zero"
     :too_large => "leads to a figure that's too large to work with"
   }
+}
+
+fn describe(condition: MixCondition) -> Text {
+  names = condition.categories.map(category => json.quote(Str(category))).join(", ")
+  bonus = condition.bonus.map(rate => "a bonus of {percent(rate)}") else "no bonus"
+  "the mix of {percent(condition.share)} in {names} with {bonus}"
 }
 
 // Whether two of the records both pass `matches`.

@@ -1,7 +1,7 @@
 // Lays a statement out for a person to read.
 import printf
 import unicode { Align, format_table }
-import ./money { Money, Percent }
+import ./money { Money, percent }
 import ./rebate { Rebate }
 import ./threshold { Threshold }
 import ./true_up { Statement }
@@ -111,5 +111,3 @@ fn direction(settlement: Money) -> Str {
 }
 
 fn figure(amount: Money) -> Text { amount.text().with_commas() }
-
-fn percent(value: Percent) -> Text { "{value.text().without_trailing_zeros()}%" }

@@ -1,5 +1,6 @@
 // The claims stop at the Statement, so these tests hold what's printed against it.
 import ./generated { any_books, has_circle, many }
+import ./money { Percent }
 import ./true_up { settle }
 
 // These two share no formatting with the report. The generated amounts need no commas.

@@ -133,6 +133,14 @@ pub fn settle(books: Books) -> List<Statement> fails Refusal {
     }
   }
 
+  // A line that was pasted twice never gets to change the money.
+  claim if succeeds {
+    every each in books.agreements {
+      each.advances.all_distinct(advance => advance)
+        and each.mix.all_distinct(condition => condition)
+    }
+  }
+
   // Books with any fault are refused, and a refusal is true of the record that it names. What makes
   // an agreement's figures too large is left to the tests.
   claim if succeeds {
