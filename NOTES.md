@@ -9,7 +9,6 @@ SPEC.md is a short brief. Each of these changes what a customer is paid, so the 
 4. **Can a group that bought nothing last year meet a growth target?** No, as there's nothing to measure growth against. But a cent last year is enough, and all the purchases of a bought company that had none last year are growth.
 5. **Is volume money or units?** Money, in one currency with two decimal places.
 6. **Are advances worked out from a forecast?** No. Each agreement lists what was really paid, since that's what has to be settled.
-7. **Is an advance or a mix that's listed twice a mistake?** No, both count, since they have no ids to tell a repeat by.
 
 ## Rules that must always hold
 1. The advances plus the settlement equal the earned rebate, to the cent.
@@ -18,6 +17,7 @@ SPEC.md is a short brief. Each of these changes what a customer is paid, so the 
 4. Growth is measured on the same companies and the same products in both years. A group that buys and keeps as much of each product as last year shows neither growth nor decline, whatever the days of its purchases, its mergers and the reclassifications.
 5. A threshold is met exactly when it was really reached, with no help from rounding, and the margin shown is right to the cent.
 6. Books that contradict themselves are refused, with the record at fault. They're never settled on a guess.
+7. An advance or a mix that's listed twice is never settled, and books with no such repeat are never refused for one.
 
 ## Other rules
 - The rebate for volume, the rebate for growth and each mix bonus are rounded once each, to the nearest cent. Half a cent goes to the customer.
@@ -27,10 +27,11 @@ SPEC.md is a short brief. Each of these changes what a customer is paid, so the 
 - A return takes the category of its purchase, even if the product has moved since.
 - A company that an agreement names stays in its group, whoever buys it.
 - The program doesn't know today's date. It settles on the records that it's given, even if the year isn't over.
-- Ids are compared exactly, so `Acme` isn't `acme`. Within an agreement, naming a customer or a category twice changes nothing.
+- Ids are compared exactly, so `Acme` isn't `acme`. Within an agreement, naming a customer or a category twice changes nothing. An empty id is still an id.
 - One fault refuses all of the books, and only the first that's found is reported. The faults are:
   - an unknown field, a value that's out of range, a repeated id, or a name that isn't in the books
   - a return that's dated before its purchase, or returns that add up to more than it
   - two changes to one product or one company on the same day, or a company that owns itself at the start or on any day
+  - an advance or a mix that's listed twice, as README.md defines it. The refusal gives the later of the two, and a bonus of 0 isn't the same as none
   - a mix of a category that its agreement doesn't cover, or advances that add up to less than zero
   - a figure that doesn't fit, which for money is about 92 quadrillion

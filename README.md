@@ -74,9 +74,15 @@ pub fn print_settlements(books_json: Str) {
 | [`growth_targets`] | Each has a `growth` and a `rate`, from low to high. The highest that's met pays |
 | [`growth_basis`] | `"increase"`, the default, pays that rate on the like-for-like rise over last year, and `"whole_volume"` on everything |
 | [`mix`] | Each asks for a `share` of the qualifying volume in some `categories`. With a [`bonus`], meeting it pays that rate on everything. Without one, missing it forfeits the whole rebate |
-| `advances` | What was paid, each with a `quarter` from 1 to 4 and an `amount` |
+| `advances` | What was paid, each with a `quarter` from 1 to 4, an `amount` and an [`id`], such as its credit note's number |
 
-If a return comes in after an agreement was settled, add that settlement to its advances (negative for a clawback), and run it again to get the difference.
+The books are refused if one agreement lists any of these:
+
+- Two advances with the same id, whatever their quarters and amounts. Two agreements may use the same id.
+- Two advances with no id that have the same quarter and amount. If both were paid, ids tell them apart.
+- Two mixes with the same categories, the same share, and the same bonus or both none. The order of the categories doesn't matter, and nor does naming one twice.
+
+If a return comes in after an agreement was settled, add that settlement to its advances (negative for a clawback), and run it again to get the difference. Give it an id, in case an advance has the same quarter and amount.
 
 ## Growth
 
@@ -99,7 +105,7 @@ These are proved for every statement that `settle` returns, in terms of the reco
 - Each threshold is met just when the exact figures reach it, and what it shows as needed is right to the cent. The growth that's shown is the real growth or decline, rounded down.
 - The rebates for volume, growth and mix are what the agreement's rates pay for the thresholds that were met, to the nearest cent. Their total is earned, unless a required mix was missed, and then nothing is. Nothing is earned on no volume.
 
-It's also proved that `settle` refuses books with any of these faults, wherever it stands: a repeated id, a name that isn't in the books, a return that's too early or too much, two changes on one day, a circle of owners on any day, a mix that isn't covered, advances below zero, or purchases whose total doesn't fit. A refusal is true of the record that it names, so no other books are refused, with one exception that's given below.
+It's also proved that `settle` refuses books with any of these faults, wherever it stands: a repeated id, a name that isn't in the books, a return that's too early or too much, two changes on one day, a circle of owners on any day, a mix that isn't covered, an advance or a mix that's listed twice, advances below zero, or purchases whose total doesn't fit. A refusal is true of the record that it names, so no other books are refused, with one exception that's given below.
 
 The proofs stop at these places:
 

@@ -6,7 +6,7 @@ import ./ids { Categories, Category, CompanyId }
 import ./ledger { Ledger }
 import ./mix { MixCondition }
 import ./money { Amount, Money }
-import ./refusal { Refusal, has_two }
+import ./refusal { Refusal, find_repeat, has_two }
 import ./register { Register }
 import ./tiers { TierBasis, Tiers }
 
@@ -33,6 +33,12 @@ pub data Advance { id: Text? = none, quarter: Quarter, amount: Money }
 
 spec fn Advance.is_same_as(self, other: Advance) -> Bool {
   @id == other.id and (@id is not none or (@quarter == other.quarter and @amount == other.amount))
+}
+
+type AdvanceKey = by_id(Text) | by_payment(Quarter, Money)
+
+fn Advance.key(self) -> AdvanceKey {
+  if @id is some(id) { :by_id(id) } else { :by_payment(@quarter, @amount) }
 }
 
 // Whether `refusal` is true of the agreement's names, its mixes or its advances.
@@ -113,6 +119,34 @@ fn Agreement.check_category(self, category: Category, ledger: Ledger) {
   if @categories is some(listed) and not listed.has(category) {
     fail Refusal(:agreement, @id, :mix_not_covered(Text(category)))
   }
+}
+
+// A line that was pasted twice would be paid, or clawed back, twice.
+internal fn Agreement.check_repeats(self) {
+  claim if fails Refusal(refusal) { @has_repeat(refusal) }
+  claim if succeeds {
+    every refusal: Refusal { not @has_repeat(refusal) }
+  }
+
+  claim if succeeds { @has_distinct_lines() }
+
+  prove every a in @mix {
+    every b in @mix { (a.key() == b.key()) == a.is_same_as(b) }
+  } by {
+    mix.same_key_is_same_mix(a, b)
+  }
+
+  if find_repeat(@mix, each => each.key()) is some(at) {
+    fail Refusal(:agreement, @id, :repeated_mix(@mix[at]))
+  }
+
+  if find_repeat(@advances, each => each.key()) is some(at) {
+    fail Refusal(:agreement, @id, :repeated_advance(@advances[at]))
+  }
+}
+
+internal spec fn Agreement.has_distinct_lines(self) -> Bool {
+  @advances.all_distinct(each => each) and @mix.all_distinct(each => each)
 }
 
 internal fn Agreement.advanced(self) -> Amount {

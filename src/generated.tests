@@ -51,11 +51,15 @@ fn any_agreement(edit rng: Rng, id: Str, company_count: Int) -> Agreement {
     growth_basis: if is_heads(edit rng) { :whole_volume } else { :increase },
     mix: List.filled_by(rng.below(3), at => MixCondition {
       categories: copy covered[at..at + 1 + rng.below(2)],
-      share: any_rate(edit rng),
+      share: Percent.units(2 * rng.below(250_000) + at),  // So no mix repeats the other.
       bonus: if rng.below(4) > 0 { any_rate(edit rng) } else { none },
     }),
-    advances: List.filled_by(rng.below(5), _ => {
-      Advance { quarter: 1 + rng.below(4), amount: Money.units(rng.below(20)) }
+    advances: List.filled_by(rng.below(5), at => {
+      Advance {
+        id: if at > 0 { "N{at}" } else { none },
+        quarter: 1 + rng.below(4),
+        amount: Money.units(rng.below(20)),
+      }
     }),
   }
 }

@@ -25,6 +25,7 @@ const small_books = """
 const demo_books: [u8] = embed "../demo/books.json"
 const demo_statements: [u8] = embed "../demo/statements.txt"
 const product_leaves: [u8] = embed "golden/product_leaves.json"
+const similar_lines: [u8] = embed "golden/similar_lines.txt"
 
 fn with_tool(scene: fn()) {
   scenarios.run(main, autostart: false, files: [("books.json", small_books)], scene)
@@ -400,6 +401,14 @@ test "an advance that's pasted twice is refused" with scenarios {
   )
 }
 
+test "two advances with one id are refused, whatever their quarters and amounts" with scenarios {
+  advances: List<Advance> = [
+    Advance { id: "CN-7", quarter: 1, amount: 200 },
+    Advance { id: "CN-7", quarter: 2, amount: 300 },
+  ]
+  expect_refusal(books_with(advances), `lists advance "CN-7" twice`)
+}
+
 test "a mix that's pasted twice is refused, however its categories are listed" with scenarios {
   first = MixCondition { categories: ["tools", "garden"], share: 25, bonus: 0.5 }
   second = MixCondition { ..first, categories: ["garden", "tools", "garden"] }
@@ -407,6 +416,37 @@ test "a mix that's pasted twice is refused, however its categories are listed" w
     books_with([], [first, second]),
     `lists the mix of 25% in "garden", "tools", "garden" with a bonus of 0.5% twice`,
   )
+}
+
+test "a required mix that's pasted twice is refused too" with scenarios {
+  expect_refusal(
+    books_with([], List.filled(2, MixCondition { categories: ["garden"], share: 25 })),
+    `lists the mix of 25% in "garden" with no bonus twice`,
+  )
+}
+
+test "advances and mixes that are only alike all count, as do another agreement's" with scenarios {
+  required = MixCondition { categories: ["garden"], share: 25 }
+  advances: List<Advance> = [
+    Advance { id: "CN-7", quarter: 1, amount: 200 },
+    Advance { id: "CN-8", quarter: 1, amount: 200 },
+    Advance { quarter: 1, amount: 200 },
+    Advance { quarter: 2, amount: 200 },
+  ]
+  var books = books_with(advances, [
+    required,
+    MixCondition { ..required, bonus: 0.5 },
+    MixCondition { ..required, share: 40, bonus: 0.5 },
+  ])
+  books.agreements.push(Agreement {
+    ..books.agreements[0],
+    id: "acme-tools",
+    categories: ["tools"],
+    mix: [],
+    advances: [advances[0], advances[3]],
+  })
+
+  expect_report(books, similar_lines.utf8_lossy())
 }
 
 // Leaving out the advances would pay the rebate twice, and a negative purchase would be a return

@@ -13,6 +13,22 @@ pub spec fn MixCondition.is_same_as(self, other: MixCondition) -> Bool {
     and every category: Category { @categories.has(category) == other.categories.has(category) }
 }
 
+// The categories are put in order, once each, so that how they were listed doesn't matter.
+pub fn MixCondition.key(self) -> (List<Category>, Rate, Rate?) {
+  var categories = @categories.sorted()
+  categories.dedup()
+  (categories, @share, @bonus)
+}
+
+pub proof fn same_key_is_same_mix(a: MixCondition, b: MixCondition) {
+  claim (a.key() == b.key()) == a.is_same_as(b)
+
+  prove every category: Category { a.key().0.has(category) == a.categories.has(category) }
+  prove every category: Category { b.key().0.has(category) == b.categories.has(category) }
+
+  if a.is_same_as(b) { same_members_sorted(a.key().0, b.key().0, (x, y) => x < y) }
+}
+
 pub data MixResult { categories: List<Category>, share: Rate, bonus: Rate?, threshold: Threshold }
 
 pub fn MixResult.forfeits_rebate(self) -> Bool { @bonus is none and not @threshold.is_met }

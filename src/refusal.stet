@@ -95,5 +95,26 @@ pub fn unique_ids<T>(kind: Kind, records: [T], id_of: pure fn(T) -> Text) -> Set
   ids
 }
 
+// Returns the position of the first record that has the same key as an earlier one.
+pub fn find_repeat<T, K: Key + Copy + Owned>(records: [T], key_of: pure fn(T) -> K) -> Int? {
+  claim if result is some(at) {
+    0 <= at < records.size
+      and any earlier in 0..at { key_of(records[earlier]) == key_of(records[at]) }
+  } else {
+    records.all_distinct(key_of)
+  }
+
+  var seen = Set<K>()
+  for at, record in records {
+    invariant every key: K {
+      seen.has(key) == any earlier in 0..at { key_of(records[earlier]) == key }
+    }
+
+    if not seen.add(key_of(record)) { return at }
+  }
+
+  none
+}
+
 expect "{Refusal(:goods_return, "R1", :unknown(:purchase, "P 9"))}"
   == `return "R1" refers to purchase "P 9", which isn't in the books`

@@ -135,10 +135,7 @@ pub fn settle(books: Books) -> List<Statement> fails Refusal {
 
   // A line that was pasted twice never gets to change the money.
   claim if succeeds {
-    every each in books.agreements {
-      each.advances.all_distinct(advance => advance)
-        and each.mix.all_distinct(condition => condition)
-    }
+    every each in books.agreements { each.has_distinct_lines() }
   }
 
   // Books with any fault are refused, and a refusal is true of the record that it names. What makes
@@ -287,6 +284,7 @@ fn statement_for(agreement: Agreement, ledger: Ledger, books: ProofOnly<Books>) 
 
   claim if succeeds { lists_group(result, books, agreement) }
   claim if succeeds { lists_quarters(result, books, agreement) }
+  claim if succeeds { agreement.has_distinct_lines() }
   claim if succeeds {
     every refusal: Refusal {
       not agreement.has_fault(register_of(books), listing_of(books), refusal)
@@ -299,6 +297,7 @@ fn statement_for(agreement: Agreement, ledger: Ledger, books: ProofOnly<Books>) 
   }
 
   agreement.check_names(ledger)
+  agreement.check_repeats()
   scope = scope_of(agreement, ledger)
   entries = qualifying_entries(ledger, scope)
 

@@ -149,7 +149,11 @@ test "a rebate that doesn't fit is refused" {
   expect settle(books)[0].rebate.earned == 2_767_011_611_056_432.74
 
   everything = MixCondition { categories: ["tools"], share: 100, bonus: 100 }
-  books.agreements[0].mix = List.filled(each(1, 2), everything)
+  books.agreements[0].mix = [everything]
+  if each(false, true) {
+    books.agreements[0].mix.push(MixCondition { ..everything, share: 99 })
+  }
+
   expect settle(books) fails Refusal { kind: :agreement, reason: :too_large, .. }
 }
 
@@ -217,6 +221,23 @@ test "once a settlement is booked as an advance, nothing is left to settle" {
   expect clawback == -200
   books.agreements[0].advances.push(Advance { quarter: 4, amount: clawback })
   expect settle(books)[0].settlement == 0
+}
+
+test "a settlement that matches an advance is told from it by an id" {
+  var books = on_target()
+  books.agreements[0].advances.push(Advance { quarter: 4, amount: 50 })
+  expect settle(books) fails Refusal { reason: :repeated_advance(Advance { quarter: 4, .. }), .. }
+  books.agreements[0].advances[4].id = "true-up"
+  expect settle(books)[0].advanced == 250
+}
+
+test "a clawback that's pasted twice is refused as a repeat, and not for its total" {
+  clawback = Advance { quarter: 4, amount: -200 }
+  expect settle_with(terms => terms.advances += [clawback, clawback]) fails Refusal(
+    :agreement,
+    "acme-2026",
+    :repeated_advance(clawback),
+  )
 }
 
 fn settle_with(change: fn(edit Agreement)) -> Statement {

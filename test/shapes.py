@@ -9,7 +9,7 @@ import resource
 import subprocess
 from collections import Counter
 
-PURCHASES, STORES = 200_000, 50_000
+PURCHASES, STORES, LINES = 200_000, 50_000, 100_000
 
 
 def run(books, seconds=60):
@@ -100,6 +100,23 @@ def check_circle(length, distance, comes_by_change):
     assert ended.returncode == 1, ended
     assert f'company "holding{distance}" would own itself' in ended.stderr, ended
 
+
+def check_repeat(term, line, refusal):
+    """One agreement lists all the lines, and then the first again. Plain books share them out."""
+    def books_of(lists):
+        return {"categories": ["k"], "products": [], "companies": [{"id": "c"}], "purchases": [],
+                "agreements": [agreement(f"A{n}", ["c"], None) | {term: lines}
+                               for n, lines in enumerate(lists)]}
+
+    lines = [line(n) for n in range(LINES)]
+    ended = run_as_fast_as(books_of(lines[n:n + 100] for n in range(0, LINES, 100)),
+                           books_of([lines + lines[:1]]), f"{LINES} lines like {lines[0]}")
+    assert ended.returncode == 1 and refusal in ended.stderr, ended
+
+
+check_repeat("advances", lambda n: {"id": f"N{n}", "quarter": 1, "amount": 1}, 'advance "N0" twice')
+check_repeat("advances", lambda n: {"quarter": 1, "amount": n}, "advance of 0.00 for quarter 1 twice")
+check_repeat("mix", lambda n: {"categories": ["k"], "share": n / 10_000}, 'mix of 0% in "k"')
 
 for length, distance in [(1, 0), (1, 5), (2, 1), (7, 0), (7, 9)]:
     for comes_by_change in [False, True]:
