@@ -1,14 +1,7 @@
 # Notes
 
 ## Open questions about the spec
-SPEC.md is a short brief. Each of these changes what a customer is paid, so the owner should confirm the answer that the program takes.
-
-1. **From when does a company that changes hands count?** The group is taken as it stands on the agreement's last day, and is used for the whole of both years. So a company that was bought in July brings all of its year and all of last year, and one that was sold takes both away.
-2. **May one purchase earn under two agreements?** Yes, since the spec forbids counting twice only within one. If a customer buys another, and both agreements are still in the books, both count the bought company's purchases.
-3. **Does a customer that is bought gain its buyer's volume?** No. A group is the customers that the agreement names and all that they own. To pool two merged customers, name both.
-4. **Can a group that bought nothing last year meet a growth target?** No, as there's nothing to measure growth against. But a cent last year is enough, and all the purchases of a bought company that had none last year are growth.
-5. **Is volume money or units?** Money, in one currency with two decimal places.
-6. **Are advances worked out from a forecast?** No. Each agreement lists what was really paid, since that's what has to be settled.
+None.
 
 ## Rules that must always hold
 1. The advances plus the settlement equal the earned rebate, to the cent.
@@ -20,6 +13,12 @@ SPEC.md is a short brief. Each of these changes what a customer is paid, so the 
 7. An advance or a mix that's listed twice is never settled, and books with no such repeat are never refused for one.
 
 ## Other rules
+- The group is taken as it stands on the agreement's last day, and is used for the whole of both years. So a company that was bought in July brings all of its year and all of last year, and one that was sold takes both away.
+- One purchase may earn under two agreements.
+- A customer that is bought doesn't gain its buyer's volume. A group is the customers that the agreement names and all that they own. To pool two merged customers, name both.
+- A group with no like-for-like volume last year meets no growth target. But a cent last year is enough, and a bought company that had no purchases last year adds only to this year, which is growth.
+- Volume is money, in one currency with two decimal places.
+- Advances aren't worked out from a forecast. Each agreement lists what was really paid.
 - The rebate for volume, the rebate for growth and each mix bonus are rounded once each, to the nearest cent. Half a cent goes to the customer.
 - The growth that's shown is rounded down, so it never seems to reach a target that was missed.
 - A mix's margin is how much of the same volume could move out of its categories, or would have to move in. With no volume, every mix is met and nothing is earned.

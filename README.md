@@ -2,7 +2,7 @@
 
 A library that settles rebates which were advanced on a forecast. It takes the finance team's books, and rebuilds each customer group's qualifying volume after returns, reclassifications and mergers. For each agreement it returns the top-up or clawback, and how narrowly each threshold was met or missed. A small command drives it.
 
-NOTES.md lists the choices that were made where the spec is silent.
+NOTES.md lists the rules that hold where the spec is silent.
 
 ## The command
 
@@ -76,6 +76,8 @@ pub fn print_settlements(books_json: Str) {
 | [`mix`] | Each asks for a `share` of the qualifying volume in some `categories`. With a [`bonus`], meeting it pays that rate on everything. Without one, missing it forfeits the whole rebate |
 | `advances` | What was paid, each with a `quarter` from 1 to 4, an `amount` and an [`id`], such as its credit note's number |
 
+**After a takeover, two agreements can pay on the same purchases.** If the buyer's agreement and the bought company's own are both in the books, both count what the bought company purchased, and nothing warns of it.
+
 The books are refused if one agreement lists any of these:
 
 - Two advances with the same id, whatever their quarters and amounts. Two agreements may use the same id.
@@ -112,6 +114,5 @@ The proofs stop at these places:
 - **They don't show that sound books are always settled,** since they'd let any agreement be refused as too large. That it only happens when a figure really doesn't fit is tested, by examples near the limit and on generated books.
 - **They cover the calls that finish.** That `settle` never panics or hangs is only tested. A guard that failed would stop the program, and not give a wrong statement.
 - **They start at `Books` and end at `Statement`.** Ranges, such as a rate from 0 to 100 or tiers that rise, are checked at run time: a value that's out of range is refused as JSON is read, but panics if it's built in code. Reading and writing JSON, the wording of refusals and the exit codes are tested by examples. The report is also held against its statement on generated books.
-- **They show that the code follows NOTES.md,** and not that its answers to the open questions are the ones that the owner wants.
 
 Apart from the proofs, statements are compared with a plain model on generated books of up to 30 companies, and that the order of the records doesn't matter is tested on them too. Scripts settle a million purchases with the built program, time it on books of many shapes, and call the library from another project.

@@ -12,7 +12,7 @@ All three are fixed, and test/library.sh and test/shapes.py hold them.
 3. **One wrong owner takes minutes to report.** List 100,000 stores, and then their head office as its own owner. That should be refused about as fast as the corrected books are settled, in 0.1 seconds. It took 3.5 minutes, and 9 seconds with 20,000 stores.
 
 ### For the owner to decide
-SPEC.md allows each of these, so they're left as they are. The numbers in brackets are NOTES.md's open questions.
+SPEC.md allows each of these, so the review left them as they were. The numbers in brackets are the open questions that NOTES.md had then. The owner has since had 4 and 8 mended, and confirmed the other answers as rules.
 
 - **A reclassification can look like growth (4).** A customer buys 100,000 of tools and 50,000 of hoses in each year, the hoses on 30 June 2025 and 1 July 2026. If hoses become tools on 1 July 2026, it shows 50% growth, and earns 2,500 at 5%. With no reclassification, or one dated 1 January, it shows none. The alternative is to measure growth with each product in the category that it has on the last day, for the whole of both years.
 - **A merger can pay twice for one purchase (2).** A and B each buy 100,000 at 2%, and A buys B on 31 December. A earns 4,000, and B still earns 2,000. The alternative is to refuse such books, or to let an agreement leave a company out.
