@@ -11,6 +11,9 @@ None.
 5. A threshold is met exactly when it was really reached, with no help from rounding, and the margin shown is right to the cent.
 6. Books that contradict themselves are refused, with the record at fault. They're never settled on a guess.
 7. An advance or a mix that's listed twice is never settled, and books with no such repeat are never refused for one.
+8. An explanation's four effects add up to the settlement, to the cent, and explaining a statement changes nothing in it.
+9. Each step's figures, earned and turns are just what settling that step's books gives.
+10. After the first step, a step's causes add up to its change in every figure, with none left out or listed twice.
 
 ## Other rules
 - The group is taken as it stands on the agreement's last day, and is used for the whole of both years. So a company that was bought in July brings all of its year and all of last year, and one that was sold takes both away.
@@ -27,6 +30,9 @@ None.
 - A company that an agreement names stays in its group, whoever buys it.
 - The program doesn't know today's date. It settles on the records that it's given, even if the year isn't over.
 - Ids are compared exactly, so `Acme` isn't `acme`. Within an agreement, naming a customer or a category twice changes nothing. An empty id is still an id.
+- A cause is measured on its own step's books. So a company that left takes away its purchases before the year's returns, and those returns are then no cause.
+- The report's row of other causes is there even for "1 more", or if they add up to nothing.
+- An earlier step is too large whenever settling its books would be, even for a figure that an explanation doesn't show, such as the growth. That's only reported if the books have no other fault, in any agreement.
 - One fault refuses all of the books, and only the first that's found is reported. The faults are:
   - an unknown field, a value that's out of range, a repeated id, or a name that isn't in the books
   - a return that's dated before its purchase, or returns that add up to more than it
