@@ -15,7 +15,7 @@ import ./tiers { Tier }
 import ./true_up { Books, Statement, settle }
 
 // How many companies the books have. A few are crowded, and many make large groups.
-const few = 5
+pub const few = 5
 pub const many = 30
 
 fn company(number: Int) -> CompanyId { CompanyId("c{number}") }

@@ -166,3 +166,19 @@ pub fn expected(books: Books, agreement: Agreement) -> Expected {
     settlement: earned - agreement.advances.sum(each => each.amount.units),
   }
 }
+
+// The books that step `number` of an agreement's explanation settles, counting from 0.
+pub fn books_at(books: Books, agreement: Agreement, number: Int) -> Books {
+  start = "{agreement.first_month}-01"
+  var kept = Books { ..books, agreements: [agreement] }
+  if number < 1 {
+    kept.ownership_changes.retain(each => "{each.date}" <= start)
+  }
+
+  if number < 2 {
+    kept.reclassifications.retain(each => "{each.date}" <= start)
+  }
+
+  if number < 3 { kept.returns.retain(each => "{each.date}" < start) }
+  kept
+}

@@ -3,7 +3,7 @@ import ./agreement { Agreement }
 import ./figures { Figure }
 import ./growth { GrowthResult, LikeForLike }
 import ./mix { MixResult }
-import ./money { Amount, Rate, is_nearest_cent }
+import ./money { Amount, Percent, Rate, is_nearest_cent }
 import ./threshold { Threshold }
 import ./tiers
 import ./volume { Entry, cents_in, figure_in, volume_in }
@@ -133,4 +133,10 @@ pub fn assess(agreement: Agreement, entries: [Entry], compared: LikeForLike) -> 
     forfeited,
     earned: total - forfeited,
   }
+}
+
+// There's no growth to show if last year's volume is zero.
+pub fn growth_shown(agreement: Agreement, compared: LikeForLike) -> Percent? {
+  if compared.last_year_volume == 0 { return none }
+  growth.achieved(compared.volume, compared.last_year_volume) else fail agreement.too_large()
 }

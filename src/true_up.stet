@@ -1,4 +1,5 @@
 // The library's entry point: `settle` takes the books, and returns a statement for each agreement.
+// `explain` also says how each settlement came about.
 
 pub module
 
@@ -8,6 +9,7 @@ import ./agreement as agreements
 import ./breakdown { by_company, by_quarter }
 import ./calendar { last_day, spans_year }
 import ./catalog { Catalog }
+import ./explanation { steps_for }
 import ./figures { Figure, is_flat, is_ledger_of, like_for_like_cents, listing_of, register_of }
 import ./growth
 import ./ids
@@ -15,9 +17,11 @@ import ./ledger { Ledger, has_wrong_name }
 import ./mix
 import ./money
 import ./ownership { Ownership }
-import ./rebate as rebates { assess, is_earned_exactly, is_judged_exactly }
+import ./rebate as rebates { assess, growth_shown, is_earned_exactly, is_judged_exactly }
 import ./refusal as refusals { has_two, unique_ids }
+import ./replay as replays { Replay }
 import ./sales { net_of_returns }
+import ./step_figures
 import ./threshold
 import ./tiers
 import ./volume { Scope, figure_in, like_for_like_in, qualifying_entries, volume_in }
@@ -63,6 +67,12 @@ pub type GrowthResult = growth.GrowthResult
 pub type MixResult = mix.MixResult
 pub type Threshold = threshold.Threshold
 
+// The parts of an explanation.
+pub type Step = explanation.Step
+pub type StepKind = replays.StepKind
+pub type StepFigures = step_figures.StepFigures
+pub type ComparedFigures = step_figures.ComparedFigures
+
 // Why the books were refused.
 pub type Refusal = refusals.Refusal
 pub type Kind = refusals.Kind
@@ -94,6 +104,9 @@ pub data Statement {
   advanced: Amount,
   settlement: Money,  // A top-up is positive, and a clawback is negative.
 }
+
+// The explanation has one step of each kind, in their order.
+pub data ExplainedStatement { statement: Statement, explanation: List<Step> }
 
 pub Books is Json
 pub Statement is Json
@@ -152,6 +165,21 @@ pub fn settle(books: Books) -> List<Statement> fails Refusal {
   ledger = ledger_of(books)
   source: ProofOnly<Books> = proof_only(books)
   books.agreements.map(each => statement_for(each, ledger, source))
+}
+
+// Returns what `settle` does, with an explanation of each statement. It also refuses an agreement
+// if an earlier step is too large.
+pub fn explain(books: Books) -> List<ExplainedStatement> fails Refusal {
+  // All are settled first, so that a step that's too large can't hide a later agreement's fault.
+  statements = settle(books)
+  replay = Replay(ledger_of(books), books.returns)
+  var explained = List<ExplainedStatement>()
+  for at, statement in take statements {
+    steps = steps_for(books.agreements[at], statement.advanced, replay)
+    explained.push(ExplainedStatement { statement, explanation: steps })
+  }
+
+  explained
 }
 
 fn ledger_of(books: Books) -> Ledger {
@@ -325,11 +353,7 @@ fn statement_for(agreement: Agreement, ledger: Ledger, books: ProofOnly<Books>) 
     volume: volume_in(entries, :this_year),
     last_year_volume: volume_in(entries, :last_year),
     like_for_like: compared,
-    growth: if compared.last_year_volume == 0 {
-      none
-    } else {
-      growth.achieved(compared.volume, compared.last_year_volume) else fail agreement.too_large()
-    },
+    growth: growth_shown(agreement, compared),
     companies: by_company(scope.companies, entries),
     quarters: by_quarter(agreement, entries),
     rebate,

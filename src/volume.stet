@@ -15,6 +15,12 @@ pub data Scope {
   companies: Set<CompanyId>,
   first_month: FirstMonth,
   categories: List<Category>?,  // With none, every category qualifies.
+  is_frozen: Bool = false,  // Whether each product keeps the category that it has on the first day.
+}
+
+// The day whose categories apply on `day`.
+fn Scope.classed_on(self, day: Date) -> Date {
+  if @is_frozen { @first_month.first_day() } else { day }
 }
 
 // A sale that qualifies. It's compared, for growth, if its product qualifies all year.
@@ -52,8 +58,12 @@ pub fn qualifying_entries(ledger: Ledger, scope: Scope) -> List<Entry> {
       == qualifying_cents(ledger.sales, ledger.catalog.listing, scope, figure)
   }
 
+  entries_among(ledger.candidates(scope.companies, scope.categories), ledger, scope)
+}
+
+// `candidates` has the position of each sale that might qualify.
+pub fn entries_among(candidates: [Int], ledger: Ledger, scope: Scope) -> List<Entry> {
   spec listing = ledger.catalog.listing
-  candidates = ledger.candidates(scope.companies, scope.categories)
   (first, last) = (scope.first_month.first_day(), last_day(scope.first_month))
   covered = scope.categories.map(listed => Set.of(listed))
   prove every product: ProductId {
@@ -79,11 +89,16 @@ pub fn qualifying_entries(ledger: Ledger, scope: Scope) -> List<Entry> {
     period = period_of(scope.first_month, sale.purchase.date) else continue
     day = matching_day(period.year, sale.purchase.date)
       else panic("a day of last year has a match in this one")
-    category = ledger.catalog.category_on(sale.purchase.product, day)
+    category = ledger.catalog.category_on(sale.purchase.product, scope.classed_on(day))
       else panic("a Ledger only has sales of known products")
     if scope.categories is some(listed) and not listed.has(category) { continue }
     is_all_year = compared.get_or_insert_by(sale.purchase.product, () => {
-      ledger.catalog.is_covered_throughout(sale.purchase.product, covered, first, last)
+      ledger.catalog.is_covered_throughout(
+        sale.purchase.product,
+        covered,
+        first,
+        scope.classed_on(last),
+      )
     })
 
     entries.push(Entry { sale, period, category, is_compared: is_all_year })

@@ -1,0 +1,63 @@
+// Explains a settlement, by settling its agreement again as each kind of record is put back.
+import ./agreement { Agreement }
+import ./money { Amount, Money }
+import ./rebate { Rebate, assess, growth_shown }
+import ./replay { Replay, StepKind }
+import ./step_figures { ComparedFigures, StepFigures }
+import ./volume { Entry, like_for_like_in, volume_in }
+
+pub data Step {
+  step: StepKind,
+  figures: StepFigures,
+  earned: Amount,
+  effect: Money,  // The earned less the previous step's, or at first less what was advanced.
+}
+
+// What settling one step's books gives.
+data Outcome { step: StepKind, entries: List<Entry>, figures: StepFigures, rebate: Rebate }
+
+pub fn steps_for(agreement: Agreement, advanced: Amount, replay: Replay) -> List<Step> {
+  bought = outcome_at(:purchases, agreement, replay)
+  regrouped = outcome_at(:ownership, agreement, replay)
+  reclassified = outcome_at(:reclassifications, agreement, replay)
+  kept = outcome_at(:returns, agreement, replay)
+  [
+    first_step(bought, advanced),
+    next_step(bought, regrouped),
+    next_step(regrouped, reclassified),
+    next_step(reclassified, kept),
+  ]
+}
+
+fn outcome_at(step: StepKind, agreement: Agreement, replay: Replay) -> Outcome {
+  entries = replay.entries(agreement, step)
+  compared = like_for_like_in(entries)
+  rebate = assess(agreement, entries, compared)
+
+  // A step doesn't show its growth, but its books can't be settled unless that fits.
+  _ = growth_shown(agreement, compared)
+  figures = StepFigures {
+    volume: volume_in(entries, :this_year),
+    like_for_like: ComparedFigures {
+      volume: compared.volume,
+      last_year_volume: compared.last_year_volume,
+    },
+    mix: rebate.mix.map(each => each.threshold.actual),
+  }
+
+  Outcome { step, entries, figures, rebate }
+}
+
+fn first_step(outcome: Outcome, advanced: Amount) -> Step {
+  earned = outcome.rebate.earned
+  Step { step: outcome.step, figures: outcome.figures, earned, effect: earned - advanced }
+}
+
+fn next_step(before: Outcome, after: Outcome) -> Step {
+  Step {
+    step: after.step,
+    figures: after.figures,
+    earned: after.rebate.earned,
+    effect: after.rebate.earned - before.rebate.earned,
+  }
+}

@@ -1,0 +1,127 @@
+import time { YearMonth }
+import ./generated { any_books, few, has_circle, many }
+import ./model { books_at }
+import ./refusal { Refusal }
+import ./samples { bought, moved, returned, sold }
+import ./true_up { Books, Company, GrowthTarget, MixCondition, Product, Tier, explain, settle }
+
+// Acme's agreement pays 1% on tools.
+fn tool_books() -> Books {
+  Books {
+    categories: ["tools", "garden"],
+    products: [
+      Product { id: "saw", category: "tools" },
+      Product { id: "hose", category: "garden" },
+    ],
+    companies: [Company { id: "acme" }, Company { id: "bolt" }],
+    purchases: [
+      bought("P1", "2025-03-01", 1000),
+      bought("P2", "2026-03-01", 100),
+      bought("P3", "2026-03-01", 200, "bolt"),
+      bought("P4", "2026-03-01", 400, product: "hose"),
+    ],
+    agreements: [
+      Agreement {
+        id: "acme-2026",
+        customers: ["acme"],
+        first_month: YearMonth { year: 2026, month: 1 },
+        categories: ["tools"],
+        tiers: [Tier { from: 0, rate: 1 }],
+        advances: [],
+      },
+    ],
+  }
+}
+
+fn steps_of(books: Books) -> List<Step> { explain(books)[0].explanation }
+
+// Each step's volume and growth base, with one record of each kind on `date`.
+fn volumes_with_records_on(date: Str) -> List<(Money, Money)> {
+  steps = steps_of(Books {
+    ..tool_books(),
+    ownership_changes: [sold("bolt", "acme", date)],
+    reclassifications: [moved("hose", "tools", date)],
+    returns: [returned("R1", "P1", date, 1)],
+  })
+
+  steps.map(step => (step.figures.volume, step.figures.like_for_like.last_year_volume))
+}
+
+test "the first step has the first day's changes, but not its returns" {
+  expect volumes_with_records_on("2025-12-31") == [(700, 999), (700, 999), (700, 999), (700, 999)]
+  expect volumes_with_records_on("2026-01-01")
+    == [(700, 1000), (700, 1000), (700, 1000), (700, 999)]
+  expect volumes_with_records_on("2026-01-02")
+    == [(100, 1000), (300, 1000), (700, 1000), (700, 999)]
+}
+
+test "explaining changes no statement or refusal, and the effects add up" (seed: u64) {
+  books = any_books(seed)
+  statements = settle(books) catch Refusal(refusal) {
+    expect explain(books) fails refusal
+    return
+  }
+
+  explained = explain(books)
+  expect explained.map(each => each.statement) == statements
+  for each in explained {
+    expect each.explanation.sum(step => step.effect) == each.statement.settlement
+  }
+}
+
+test "each step is what settling its books gives" (seed: u64) {
+  books = any_books(seed, each(few, many))
+  if has_circle(books) { return }
+
+  for at, explained in explain(books) {
+    agreement = books.agreements[at]
+    settled = List.filled_by(4, number => settle(books_at(books, agreement, number))[0])
+    expect explained.explanation.map(step => step.step) == StepKind.all
+    for number, step in explained.explanation {
+      statement = settled[number]
+      expect step.figures.volume == statement.volume
+      expect step.figures.like_for_like.volume == statement.like_for_like.volume
+      expect step.figures.like_for_like.last_year_volume == statement.like_for_like.last_year_volume
+      expect step.figures.mix == statement.rebate.mix.map(each => each.threshold.actual)
+      expect step.earned == statement.rebate.earned
+      expect explained.explanation[..number + 1].sum(each => each.effect) == statement.settlement
+    }
+  }
+}
+
+// With the return, nothing is kept this year. Without it, the growth is too large to show.
+fn too_large_before_returns() -> Books {
+  Books {
+    ..tool_books(),
+    purchases: [bought("P1", "2025-03-01", 0.01), bought("P2", "2026-03-01", 92_233_720_368.56)],
+    returns: [returned("R1", "P2", "2026-04-01", 92_233_720_368.56)],
+  }
+}
+
+test "an earlier step that doesn't fit is refused, but only when it's explained" {
+  var books = too_large_before_returns()
+  huge: Amount = 90_000_000_000_000_000
+  match each("growth", "earned", "needed") {
+    "earned" => {
+      books.purchases = [bought("P2", "2026-03-01", huge)]
+      books.returns[0].amount = huge
+      books.agreements[0].mix = [MixCondition { categories: ["tools"], share: 1, bonus: 100 }]
+      books.agreements[0].tiers = [Tier { from: 0, rate: 100 }]
+    }
+    "needed" => {
+      books.purchases = [bought("P2", "2025-03-01", huge)]
+      books.returns[0].amount = huge
+      books.agreements[0].growth_targets = [GrowthTarget { growth: 5, rate: 1 }]
+    }
+    else => {}
+  }
+
+  expect settle(books)[0].settlement == 0
+  expect explain(books) fails Refusal(:agreement, "acme-2026", :too_large)
+}
+
+test "a later agreement's fault is reported before an earlier one's step that doesn't fit" {
+  var books = too_large_before_returns()
+  books.agreements.push(Agreement { ..books.agreements[0], id: "later", customers: ["Acme"] })
+  expect explain(books) fails Refusal(:agreement, "later", :unknown(:company, "Acme"))
+}

@@ -1,0 +1,53 @@
+// Finds the sales that qualify at each step of an explanation. Every agreement leaves out different
+// records, so one ledger is read as of earlier days. Building one for each would take minutes.
+import time { Date }
+import ./agreement { Agreement }
+import ./calendar { last_day }
+import ./ledger { Ledger }
+import ./sales { Return, Sale }
+import ./volume { Entry, Scope, entries_among }
+
+// Each step says which records it has, of those that came after the agreement began.
+pub table StepKind  | has_ownership: Bool | has_reclassifications: Bool | has_returns: Bool {
+  purchases         | false               | false                       | false
+  ownership         | true                | false                       | false
+  reclassifications | true                | true                        | false
+  returns           | true                | true                        | true
+}
+
+pub type Replay {
+  ledger: Ledger,
+  returns: Map<Text, List<Return>>,  // By the id of their purchase.
+}
+
+pub fn Replay.new(take ledger: Ledger, sent_back: [Return]) -> Replay {
+  Replay { ledger, returns: sent_back.group_by(each => each.purchase) }
+}
+
+pub fn Replay.entries(self, agreement: Agreement, step: StepKind) -> List<Entry> {
+  (first, last) = (agreement.first_month.first_day(), last_day(agreement.first_month))
+  grouped_on = if step.has_ownership { last } else { first }
+  scope = Scope {
+    companies: @ledger.ownership.group_on(agreement.customers, grouped_on),
+    first_month: agreement.first_month,
+    categories: agreement.categories,
+    is_frozen: not step.has_reclassifications,
+  }
+
+  entries = entries_among(@candidates(scope), @ledger, scope)
+  if step.has_returns { return entries }
+  entries.map(entry => Entry { ..entry, sale: @as_before(first, entry.sale) })
+}
+
+// The ledger files a sale under the category that it has on its own day, and not on the first.
+fn Replay.candidates(self, scope: Scope) -> List<Int> {
+  @ledger.candidates(scope.companies, if scope.is_frozen { none } else { scope.categories })
+}
+
+// The sale with just the returns that are dated before `day`.
+fn Replay.as_before(self, day: Date, sale: Sale) -> Sale {
+  returned = @returns_of(sale).sum(each => if each.date < day { each.amount } else { 0 })
+  Sale { ..sale, returned }
+}
+
+fn Replay.returns_of(self, sale: Sale) -> [Return] { @returns.get(sale.purchase.id) else [] }

@@ -1,0 +1,11 @@
+// The figures that an explanation follows from step to step.
+import ./money { Money }
+
+// These also hold a change in each figure, so they may be negative.
+pub data StepFigures {
+  volume: Money,
+  like_for_like: ComparedFigures,
+  mix: List<Money>,  // Each mix's actual, in the agreement's order.
+}
+
+pub data ComparedFigures { volume: Money, last_year_volume: Money }
