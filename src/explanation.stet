@@ -4,6 +4,7 @@ import ./money { Amount, Money }
 import ./rebate { Rebate, assess, growth_shown }
 import ./replay { Replay, StepKind }
 import ./step_figures { ComparedFigures, StepFigures }
+import ./turns { Turn, turns_between }
 import ./volume { Entry, like_for_like_in, volume_in }
 
 pub data Step {
@@ -11,6 +12,7 @@ pub data Step {
   figures: StepFigures,
   earned: Amount,
   effect: Money,  // The earned less the previous step's, or at first less what was advanced.
+  turned: List<Turn>,
 }
 
 // What settling one step's books gives.
@@ -50,7 +52,13 @@ fn outcome_at(step: StepKind, agreement: Agreement, replay: Replay) -> Outcome {
 
 fn first_step(outcome: Outcome, advanced: Amount) -> Step {
   earned = outcome.rebate.earned
-  Step { step: outcome.step, figures: outcome.figures, earned, effect: earned - advanced }
+  Step {
+    step: outcome.step,
+    figures: outcome.figures,
+    earned,
+    effect: earned - advanced,
+    turned: [],
+  }
 }
 
 fn next_step(before: Outcome, after: Outcome) -> Step {
@@ -59,5 +67,6 @@ fn next_step(before: Outcome, after: Outcome) -> Step {
     figures: after.figures,
     earned: after.rebate.earned,
     effect: after.rebate.earned - before.rebate.earned,
+    turned: turns_between(before.rebate, after.rebate),
   }
 }

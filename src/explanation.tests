@@ -1,6 +1,6 @@
 import time { YearMonth }
 import ./generated { any_books, few, has_circle, many }
-import ./model { books_at }
+import ./model { books_at, expected_turns }
 import ./refusal { Refusal }
 import ./samples { bought, moved, returned, sold }
 import ./true_up { Books, Company, GrowthTarget, MixCondition, Product, Tier, explain, settle }
@@ -55,6 +55,16 @@ test "the first step has the first day's changes, but not its returns" {
     == [(100, 1000), (300, 1000), (700, 1000), (700, 999)]
 }
 
+test "a growth target turns to missed when all of last year's volume is returned" {
+  var books = Books { ..tool_books(), returns: [returned("R1", "P1", "2026-02-01", 1000)] }
+  books.agreements[0].growth_targets = [
+    GrowthTarget { growth: -100, rate: 1 },
+    GrowthTarget { growth: 5, rate: 2 },
+  ]
+  expect steps_of(books).map(step => step.turned)
+    == [[], [], [], [Turn { kind: :growth_target, number: 1, is_met: false }]]
+}
+
 test "explaining changes no statement or refusal, and the effects add up" (seed: u64) {
   books = any_books(seed)
   statements = settle(books) catch Refusal(refusal) {
@@ -84,6 +94,7 @@ test "each step is what settling its books gives" (seed: u64) {
       expect step.figures.like_for_like.last_year_volume == statement.like_for_like.last_year_volume
       expect step.figures.mix == statement.rebate.mix.map(each => each.threshold.actual)
       expect step.earned == statement.rebate.earned
+      expect step.turned == expected_turns(books, agreement, number)
       expect explained.explanation[..number + 1].sum(each => each.effect) == statement.settlement
     }
   }

@@ -5,7 +5,7 @@ import ./agreement { Advance, Agreement }
 import ./ids { Category, CompanyId, ProductId }
 import ./mix { MixCondition }
 import ./sales { Purchase }
-import ./true_up { Books }
+import ./true_up { Books, ThresholdKind, Turn }
 
 pub data Expected {
   days: (Text, Text),  // The first and the last.
@@ -182,3 +182,22 @@ pub fn books_at(books: Books, agreement: Agreement, number: Int) -> Books {
   if number < 3 { kept.returns.retain(each => "{each.date}" < start) }
   kept
 }
+
+pub fn expected_turns(books: Books, agreement: Agreement, number: Int) -> List<Turn> {
+  if number == 0 { return [] }
+  before = expected(books_at(books, agreement, number - 1), agreement).margins
+  after = expected(books_at(books, agreement, number), agreement).margins
+  kinds = agreement.tiers.map(_ => ThresholdKind.tier)
+    + agreement.growth_targets.map(_ => ThresholdKind.growth_target)
+    + agreement.mix.map(_ => ThresholdKind.mix)
+  var turns = List<Turn>()
+  for at, kind in kinds {
+    is_met = is_enough(after[at])
+    if is_met == is_enough(before[at]) { continue }
+    turns.push(Turn { kind, number: kinds[..at + 1].count(each => each == kind), is_met })
+  }
+
+  turns
+}
+
+fn is_enough(margin: Int?) -> Bool { margin is some(spare) and spare >= 0 }

@@ -24,6 +24,7 @@ import ./sales { net_of_returns }
 import ./step_figures
 import ./threshold
 import ./tiers
+import ./turns
 import ./volume { Scope, figure_in, like_for_like_in, qualifying_entries, volume_in }
 
 // The records and values that the books are made of.
@@ -72,6 +73,8 @@ pub type Step = explanation.Step
 pub type StepKind = replays.StepKind
 pub type StepFigures = step_figures.StepFigures
 pub type ComparedFigures = step_figures.ComparedFigures
+pub type Turn = turns.Turn
+pub type ThresholdKind = turns.ThresholdKind
 
 // Why the books were refused.
 pub type Refusal = refusals.Refusal
