@@ -1,5 +1,6 @@
 // Explains a settlement, by settling its agreement again as each kind of record is put back.
 import ./agreement { Agreement }
+import ./causes { Cause, Movement, causes_of, exchange }
 import ./money { Amount, Money }
 import ./rebate { Rebate, assess, growth_shown }
 import ./replay { Replay, StepKind }
@@ -13,6 +14,7 @@ pub data Step {
   earned: Amount,
   effect: Money,  // The earned less the previous step's, or at first less what was advanced.
   turned: List<Turn>,
+  causes: List<Cause>,
 }
 
 // What settling one step's books gives.
@@ -23,11 +25,16 @@ pub fn steps_for(agreement: Agreement, advanced: Amount, replay: Replay) -> List
   regrouped = outcome_at(:ownership, agreement, replay)
   reclassified = outcome_at(:reclassifications, agreement, replay)
   kept = outcome_at(:returns, agreement, replay)
+  by_company =
+    exchange(bought.entries, regrouped.entries, entry => Str(entry.sale.purchase.company))
+  by_product =
+    exchange(regrouped.entries, reclassified.entries, entry => Str(entry.sale.purchase.product))
+  by_return = replay.returns_from(agreement.first_month.first_day(), kept.entries)
   [
     first_step(bought, advanced),
-    next_step(bought, regrouped),
-    next_step(regrouped, reclassified),
-    next_step(reclassified, kept),
+    next_step(agreement, bought, regrouped, by_company),
+    next_step(agreement, regrouped, reclassified, by_product),
+    next_step(agreement, reclassified, kept, by_return),
   ]
 }
 
@@ -58,15 +65,17 @@ fn first_step(outcome: Outcome, advanced: Amount) -> Step {
     earned,
     effect: earned - advanced,
     turned: [],
+    causes: [],
   }
 }
 
-fn next_step(before: Outcome, after: Outcome) -> Step {
+fn next_step(agreement: Agreement, before: Outcome, after: Outcome, movements: [Movement]) -> Step {
   Step {
     step: after.step,
     figures: after.figures,
     earned: after.rebate.earned,
     effect: after.rebate.earned - before.rebate.earned,
     turned: turns_between(before.rebate, after.rebate),
+    causes: causes_of(movements, agreement.mix),
   }
 }

@@ -1,6 +1,6 @@
 import time { YearMonth }
-import ./generated { any_books, few, has_circle, many }
-import ./model { books_at, expected_turns }
+import ./generated { any_books, any_restless_books, few, has_circle, many }
+import ./model { books_at, expected_causes, expected_turns }
 import ./refusal { Refusal }
 import ./samples { bought, moved, returned, sold }
 import ./true_up { Books, Company, GrowthTarget, MixCondition, Product, Tier, explain, settle }
@@ -80,7 +80,12 @@ test "explaining changes no statement or refusal, and the effects add up" (seed:
 }
 
 test "each step is what settling its books gives" (seed: u64) {
-  books = any_books(seed, each(few, many))
+  books = if each(true, false) {
+    any_restless_books(seed)
+  } else {
+    any_books(seed, each(few, many))
+  }
+
   if has_circle(books) { return }
 
   for at, explained in explain(books) {
@@ -98,6 +103,54 @@ test "each step is what settling its books gives" (seed: u64) {
       expect explained.explanation[..number + 1].sum(each => each.effect) == statement.settlement
     }
   }
+}
+
+test "the causes match the model, and add up to their step's change" (seed: u64) {
+  books = any_restless_books(seed)
+  for at, explained in explain(books) {
+    for number, step in explained.explanation {
+      expect step.causes.map(cause => (cause.id, cause.change.amounts().map(each => each.units)))
+        == expected_causes(books, books.agreements[at], number)
+      before = explained.explanation.get(number - 1) else continue
+      for column, amount in step.figures.amounts() {
+        expect step.causes.sum(cause => cause.change.amounts()[column])
+          == amount - before.figures.amounts()[column]
+      }
+    }
+  }
+}
+
+// The tests above would pass on books in which nothing happens.
+test "the books that are drawn have turns and several causes at each later step" {
+  explained = List.filled_by(100, seed => explain(any_restless_books(u64(seed)))).flatten()
+  for number in 1..4 {
+    expect explained.count(each => each.explanation[number].turned.size > 0) >= 10
+    expect explained.count(each => each.explanation[number].causes.size > 1) >= 10
+  }
+}
+
+test "two causes that cancel out are both listed, in the order of their ids" {
+  var books = tool_books()
+  books.companies.push(Company { id: "Zinc", owner: "acme" })
+  books.purchases.push(bought("P5", "2026-03-01", 200, "Zinc"))
+  books.ownership_changes = [sold("bolt", "acme", "2026-02-01"), sold("Zinc", none, "2026-12-31")]
+  step = steps_of(books)[1]
+  expect step.effect == 0
+  expect step.causes.map(cause => (cause.id, cause.change.volume))
+    == [("Zinc", -200), ("bolt", 200)]
+}
+
+test "the largest volume that fits can come and go" {
+  most = Money.units(Int.max_value())
+  steps = steps_of(Books {
+    ..tool_books(),
+    purchases: [bought("P1", "2026-03-01", most, "bolt")],
+    ownership_changes: [sold("bolt", "acme", "2026-02-01")],
+    returns: [returned("R1", "P1", "2026-04-01", most)],
+  })
+
+  expect steps.map(step => step.causes.map(cause => cause.change.volume))
+    == [[], [most], [], [-most]]
 }
 
 // With the return, nothing is kept this year. Without it, the growth is too large to show.

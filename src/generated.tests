@@ -110,6 +110,18 @@ pub fn any_books(seed: u64, company_count: Int = few) -> Books {
   books
 }
 
+// Every company changes hands once. An owner comes before what it owns, so there's no circle.
+pub fn any_restless_books(seed: u64) -> Books {
+  var books = any_books(seed, 2 * few), rng = random.new(~seed)
+  books.ownership_changes = List.filled_by(books.companies.size, at => OwnershipChange {
+    company: company(at),
+    owner: if at > 0 and is_heads(edit rng) { company(rng.below(at)) } else { none },
+    date: any_day(edit rng),
+  })
+
+  books
+}
+
 fn add_purchase(edit books: Books, edit rng: Rng, id: Str) {
   var left = rng.below(80)
   date = any_day(edit rng)
@@ -155,6 +167,7 @@ fn figures(statement: Statement) -> Expected {
       statement.like_for_like.last_year_volume.units,
     ),
     growth: statement.growth?.units,
+    mix: rebate.mix.map(each => each.threshold.actual.units),
     companies: statement.companies.map(
       each => (each.company, each.volume.units, each.last_year_volume.units)
     ),

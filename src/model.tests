@@ -11,6 +11,7 @@ pub data Expected {
   days: (Text, Text),  // The first and the last.
   like_for_like: (Int, Int),
   growth: Int?,
+  mix: List<Int>,                          // Each one's actual.
   companies: List<(CompanyId, Int, Int)>,  // Each with this year's volume and last year's.
   quarters: List<(Int, Int)>,
   margins: List<Int?>,  // The tiers, the growth targets and then the mix.
@@ -137,10 +138,12 @@ pub fn expected(books: Books, agreement: Agreement) -> Expected {
     if before > 0 and spare >= 0 { for_growth = rounded(base * target.rate.units) }
   }
 
-  var earned = for_volume(agreement, volume) + for_growth, is_forfeited = false
+  var earned = for_volume(agreement, volume) + for_growth, is_forfeited = false, mix = List<Int>()
   for condition in agreement.mix {
     part = purchases.filter(each => condition.categories.has(category_of(books, agreement, each)))
-    spare = cents(books, agreement, part, 0, 12) * hundred_percent - volume * condition.share.units
+    actual = cents(books, agreement, part, 0, 12)
+    mix.push(actual)
+    spare = actual * hundred_percent - volume * condition.share.units
     margins.push(spare.floor_div(hundred_percent))
     if spare >= 0 and condition.bonus is some(rate) { earned += rounded(volume * rate.units) }
     if spare < 0 and condition.bonus is none { is_forfeited = true }
@@ -151,6 +154,7 @@ pub fn expected(books: Books, agreement: Agreement) -> Expected {
     days: (start, end),
     like_for_like: (now, before),
     growth: if before > 0 { ((now - before) * hundred_percent).floor_div(before) } else { none },
+    mix,
     companies: group.map(company => {
       own = purchases.filter(each => each.company == company)
       (company, cents(books, agreement, own, 0, 12), cents(books, agreement, own, -12, 12))
@@ -201,3 +205,39 @@ pub fn expected_turns(books: Books, agreement: Agreement, number: Int) -> List<T
 }
 
 fn is_enough(margin: Int?) -> Bool { margin is some(spare) and spare >= 0 }
+
+// Each cause with its change in every figure. That's found by taking the step with just the
+// purchases of one company or of one product, or by putting back just one return.
+pub fn expected_causes(books: Books, agreement: Agreement, number: Int) -> List<(Text, List<Int>)> {
+  if number == 0 { return [] }
+  before = books_at(books, agreement, number - 1)
+  after = books_at(books, agreement, number)
+  parts = match number {
+    1 => books.companies.map(company => {
+      purchases = books.purchases.filter(each => each.company == company.id)
+      (Text(company.id), change(Books { ..before, purchases }, Books { ..after, purchases }))
+    })
+    2 => books.products.map(product => {
+      purchases = books.purchases.filter(each => each.product == product.id)
+      (Text(product.id), change(Books { ..before, purchases }, Books { ..after, purchases }))
+    })
+    else => books.returns.filter(each => not before.returns.has(each)).map(each => {
+      (Text(each.id), change(before, Books { ..before, returns: before.returns + [each] }))
+    })
+  }
+
+  parts
+    .filter(part => part.1.any(amount => amount != 0))
+    .sorted_by(part => part.0)
+    .sorted_by(part => part.1.map(amount => -amount.abs()).sorted()[0])
+}
+
+fn change(before: Books, after: Books) -> List<Int> {
+  (from, to) = (step_figures(before), step_figures(after))
+  List.filled_by(to.size, at => to[at] - from[at])
+}
+
+fn step_figures(books: Books) -> List<Int> {
+  found = expected(books, books.agreements[0])
+  [found.quarters.sum(each => each.0), found.like_for_like.0, found.like_for_like.1] + found.mix
+}

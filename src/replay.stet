@@ -3,6 +3,7 @@
 import time { Date }
 import ./agreement { Agreement }
 import ./calendar { last_day }
+import ./causes { Movement }
 import ./ledger { Ledger }
 import ./sales { Return, Sale }
 import ./volume { Entry, Scope, entries_among }
@@ -37,6 +38,20 @@ pub fn Replay.entries(self, agreement: Agreement, step: StepKind) -> List<Entry>
   entries = entries_among(@candidates(scope), @ledger, scope)
   if step.has_returns { return entries }
   entries.map(entry => Entry { ..entry, sale: @as_before(first, entry.sale) })
+}
+
+// What the returns that are dated on or after `day` take out of the entries.
+pub fn Replay.returns_from(self, day: Date, entries: [Entry]) -> List<Movement> {
+  var movements = List<Movement>()
+  for entry in entries {
+    for each in @returns_of(entry.sale) {
+      if each.date >= day {
+        movements.push(Movement { cause: each.id, entry, amount: -each.amount })
+      }
+    }
+  }
+
+  movements
 }
 
 // The ledger files a sale under the category that it has on its own day, and not on the first.

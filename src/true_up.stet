@@ -9,6 +9,7 @@ import ./agreement as agreements
 import ./breakdown { by_company, by_quarter }
 import ./calendar { last_day, spans_year }
 import ./catalog { Catalog }
+import ./causes
 import ./explanation { steps_for }
 import ./figures { Figure, is_flat, is_ledger_of, like_for_like_cents, listing_of, register_of }
 import ./growth
@@ -75,6 +76,7 @@ pub type StepFigures = step_figures.StepFigures
 pub type ComparedFigures = step_figures.ComparedFigures
 pub type Turn = turns.Turn
 pub type ThresholdKind = turns.ThresholdKind
+pub type Cause = causes.Cause
 
 // Why the books were refused.
 pub type Refusal = refusals.Refusal
