@@ -1,12 +1,16 @@
 // Lays a statement out for a person to read.
 import printf
 import unicode { Align, format_table }
+import ./growth { GrowthResult }
+import ./mix { MixResult }
 import ./money { Money, percent }
 import ./rebate { Rebate }
 import ./threshold { Threshold }
-import ./true_up { Statement }
+import ./true_up { Cause, ExplainedStatement, Statement, Step, StepKind, Turn }
 
 type Row = List<Text>
+
+const causes_shown = 5  // For each step.
 
 pub fn render(statement: Statement) -> Text {
   name = printf.replace_control_chars(statement.agreement)
@@ -20,9 +24,28 @@ pub fn render(statement: Statement) -> Text {
   sections.join("\n")
 }
 
-// A column of labels, and then columns of figures.
-fn table_of(rows: [Row]) -> Text {
-  format_table(rows, [:left, :right, :right, :right, :right, :right])
+pub fn render_explained(explained: ExplainedStatement) -> Text {
+  steps = explained.explanation
+  rebate = explained.statement.rebate
+  var sections: List<Text> = [render(explained.statement), table_of(step_rows(steps, rebate))]
+  if steps.any(step => not step.turned.is_empty()) {
+    sections.push(table_of(turn_rows(steps, rebate), labels: 3))
+  }
+
+  if steps.any(step => not step.causes.is_empty()) {
+    sections.push(table_of(cause_rows(steps, rebate), labels: 2))
+  }
+
+  sections.join("\n")
+}
+
+// Columns of labels, and then columns of figures. No row is longer than the first.
+fn table_of(rows: [Row], labels: Int = 1) -> Text {
+  format_table(rows, List.filled_by(rows[0].size, at => if at < labels {
+    Align.left
+  } else {
+    :right
+  }))
 }
 
 fn company_rows(statement: Statement) -> List<Row> {
@@ -61,11 +84,11 @@ fn quarter_rows(statement: Statement) -> List<Row> {
 fn threshold_rows(rebate: Rebate) -> List<Row> {
   var rows: List<Row> = [["Threshold", "Rate", "Needed", "Actual", "Outcome"]]
   for at, tier in rebate.tiers {
-    rows.push(threshold_row("Tier {at + 1}", percent(tier.rate), tier.threshold))
+    rows.push(threshold_row(tier_label(at), percent(tier.rate), tier.threshold))
   }
 
   for target in rebate.growth_targets {
-    label = "Growth of {percent(target.growth)}"
+    label = growth_label(target)
     if target.threshold is some(threshold) {
       rows.push(threshold_row(label, percent(target.rate), threshold))
     } else {
@@ -74,12 +97,21 @@ fn threshold_rows(rebate: Rebate) -> List<Row> {
   }
 
   for condition in rebate.mix {
-    names = condition.categories.map(category => Text(category)).join(", ")
     rate = condition.bonus.map(bonus => percent(bonus)) else "required"
-    rows.push(threshold_row("{percent(condition.share)} in {names}", rate, condition.threshold))
+    rows.push(threshold_row(mix_label(condition), rate, condition.threshold))
   }
 
   rows
+}
+
+fn tier_label(at: Int) -> Text { "Tier {at + 1}" }
+
+fn growth_label(target: GrowthResult) -> Text { "Growth of {percent(target.growth)}" }
+
+fn mix_label(condition: MixResult) -> Text { "{percent(condition.share)} in {names_in(condition)}" }
+
+fn names_in(condition: MixResult) -> Text {
+  condition.categories.map(category => Text(category)).join(", ")
 }
 
 fn threshold_row(label: Str, rate: Str, threshold: Threshold) -> Row {
@@ -108,6 +140,73 @@ fn settlement_rows(statement: Statement) -> List<Row> {
 
 fn direction(settlement: Money) -> Str {
   if settlement > 0 { "Top-up" } else if settlement < 0 { "Clawback" } else { "Nothing to settle" }
+}
+
+table step_label(kind: StepKind) -> Str {
+  :purchases         => "Purchases"
+  :ownership         => "Ownership"
+  :reclassifications => "Reclassifications"
+  :returns           => "Returns"
+}
+
+fn step_rows(steps: [Step], rebate: Rebate) -> List<Row> {
+  var rows: List<Row> = [["Step"] + figure_headings(rebate) + ["Earned", "Effect"]]
+  for each in steps {
+    rows.push(row_of([step_label(each.step)], each.figures.amounts() + [each.earned, each.effect]))
+  }
+
+  rows
+}
+
+fn turn_rows(steps: [Step], rebate: Rebate) -> List<Row> {
+  var rows: List<Row> = [["Step", "Threshold", "Outcome"]]
+  for each in steps {
+    for turn in each.turned {
+      verdict = if turn.is_met { "now met" } else { "now missed" }
+      rows.push([step_label(each.step), turn_label(turn, rebate), verdict])
+    }
+  }
+
+  rows
+}
+
+fn turn_label(turn: Turn, rebate: Rebate) -> Text {
+  at = turn.number - 1
+  match turn.kind {
+    :tier => tier_label(at)
+    :growth_target => growth_label(rebate.growth_targets[at])
+    :mix => mix_label(rebate.mix[at])
+  }
+}
+
+fn cause_rows(steps: [Step], rebate: Rebate) -> List<Row> {
+  var rows: List<Row> = [["Step", "Cause"] + figure_headings(rebate)]
+  for each in steps {
+    label = step_label(each.step)
+    shown = each.causes.first_items(causes_shown)
+    for cause in shown { rows.push(row_of([label, cause.id], cause.change.amounts())) }
+    others = each.causes[shown.size..]
+    if not others.is_empty() {
+      rows.push(row_of([label, "{others.size} more"], totals_of(others)))
+    }
+  }
+
+  rows
+}
+
+fn totals_of(causes: [Cause]) -> List<Money> {
+  require not causes.is_empty()
+
+  changes = causes.map(cause => cause.change.amounts())
+  List.filled_by(changes[0].size, at => changes.sum(change => change[at]))
+}
+
+fn figure_headings(rebate: Rebate) -> Row {
+  ["Volume", "Like for like", "Growth base"] + rebate.mix.map(each => Text("In {names_in(each)}"))
+}
+
+fn row_of(take labels: Row, amounts: [Money]) -> Row {
+  labels + amounts.map(amount => figure(amount))
 }
 
 fn figure(amount: Money) -> Text { amount.text().with_commas() }

@@ -1,7 +1,7 @@
 // The claims stop at the Statement, so these tests hold what's printed against it.
-import ./generated { any_books, has_circle, many }
+import ./generated { any_books, any_restless_books, has_circle, many }
 import ./money { Percent }
-import ./true_up { settle }
+import ./true_up { StepFigures, explain, settle }
 
 // These two share no formatting with the report. The generated amounts need no commas.
 fn in_cents(amount: Money) -> Text {
@@ -104,5 +104,68 @@ test "a report has every figure of its statement, with the right sign and label"
     expect printed[0] == title
     expect printed[1..].filter(line => not line.is_empty())
       == volume_lines(statement) + threshold_lines(statement.rebate) + settlement_lines(statement)
+  }
+}
+
+const step_names: List<Text> = ["Purchases", "Ownership", "Reclassifications", "Returns"]
+
+fn headings(rebate: Rebate) -> Text {
+  mixes = rebate.mix.map(each => " In " + each.categories.map(name => Text(name)).join(", "))
+  "Volume Like for like Growth base" + mixes.join("")
+}
+
+fn added_up(parts: [StepFigures]) -> Text {
+  var totals: List<Money> = [
+    parts.sum(part => part.volume),
+    parts.sum(part => part.like_for_like.volume),
+    parts.sum(part => part.like_for_like.last_year_volume),
+  ]
+  for at in 0..parts[0].mix.size { totals.push(parts.sum(part => part.mix[at])) }
+  totals.map(total => in_cents(total)).join(" ")
+}
+
+fn turn_line(turn: Turn, rebate: Rebate) -> Text {
+  name: Text = match turn.kind {
+    :tier => "Tier {turn.number}"
+    :growth_target => "Growth of {in_percent(rebate.growth_targets[turn.number - 1].growth)}"
+    :mix => {
+      mix = rebate.mix[turn.number - 1]
+      "{in_percent(mix.share)} in {mix.categories.map(category => Text(category)).join(", ")}"
+    }
+  }
+
+  "{name} now {if turn.is_met { "met" } else { "missed" }}"
+}
+
+fn explanation_lines(steps: [Step], rebate: Rebate) -> List<Text> {
+  var lines: List<Text> = ["Step {headings(rebate)} Earned Effect"]
+  var turns: List<Text> = ["Step Threshold Outcome"]
+  var causes: List<Text> = ["Step Cause {headings(rebate)}"]
+  for at, step in steps {
+    name = step_names[at]
+    lines.push("{name} {added_up([step.figures])} {in_cents(step.earned)} {in_cents(step.effect)}")
+    for turn in step.turned { turns.push("{name} {turn_line(turn, rebate)}") }
+    changes = step.causes.map(cause => cause.change)
+    for rank, cause in step.causes {
+      if rank < 5 { causes.push("{name} {cause.id} {added_up([cause.change])}") }
+      if rank == 5 {
+        causes.push("{name} {changes.size - 5} more {added_up(changes[5..])}")
+      }
+    }
+  }
+
+  if turns.size > 1 { lines += turns }
+  if causes.size > 1 { lines += causes }
+  lines
+}
+
+test "an explained report is the plain one, and then every figure of its steps" (seed: u64) {
+  for explained in explain(any_restless_books(seed)) {
+    report = render_explained(explained)
+    plain = render(explained.statement)
+    expect report.starts_with(plain)
+    printed = report[plain.size..].lines().map(line => line.words().list().join(" "))
+    expect printed.filter(line => not line.is_empty())
+      == explanation_lines(explained.explanation, explained.statement.rebate)
   }
 }
