@@ -1,7 +1,7 @@
 // The command that drives the library. It reads the books as JSON, and prints the statements.
 import cli
 import io
-import json
+import json { Json }
 import system
 import ./refusal { Refusal }
 import ./report
@@ -11,6 +11,7 @@ import ./true_up { Books, Statement }
 data Options {
   books: cli.File?,  // the books, as JSON. Without it, standard input is read
   json: Bool,        // print the statements as JSON
+  explain: Bool,     // show what ownership changes, reclassifications and returns each did
 }
 
 Options is cli.Cli { books as "BOOKS" }
@@ -20,10 +21,21 @@ fn read_books(file: cli.File?) -> Books {
   json.decode_strict<Books>(io.reader_or_stdin(file?.path()).read_all())
 }
 
-fn as_json(statements: List<Statement>) -> Text { json.pretty(json.encode(statements)) + "\n" }
+fn as_json<T: Json>(statements: List<T>) -> Text { json.pretty(json.encode(statements)) + "\n" }
 
 fn as_text(statements: [Statement]) -> Text {
   statements.map(statement => report.render(statement)).join("\n\n")
+}
+
+fn output_for(books: Books, options: Options) -> Text {
+  if options.explain {
+    explained = true_up.explain(books)
+    if options.json { return as_json(explained) }
+    return explained.map(each => report.render_explained(each)).join("\n\n")
+  }
+
+  statements = true_up.settle(books)
+  if options.json { as_json(statements) } else { as_text(statements) }
 }
 
 fn report_error(exit_code: u8, message: Str) -> u8 {
@@ -32,7 +44,7 @@ fn report_error(exit_code: u8, message: Str) -> u8 {
 
 fn main() -> u8 {
   options = cli.read<Options>("true-up") catch e { return cli.report(e) }
-  statements = true_up.settle(read_books(options.books)) catch e {
+  output = output_for(read_books(options.books), options) catch e {
     return match e {
       Refusal(refusal) => report_error(1, "{refusal}")
       json.Error(error) => report_error(1, "{error}")
@@ -40,7 +52,6 @@ fn main() -> u8 {
     }
   }
 
-  output = if options.json { as_json(statements) } else { as_text(statements) }
   io.with_stdout(add => add(output)) catch e {
     return report_error(3, "the output is incomplete: {e}")
   }

@@ -26,6 +26,8 @@ const demo_books: [u8] = embed "../demo/books.json"
 const demo_statements: [u8] = embed "../demo/statements.txt"
 const product_leaves: [u8] = embed "golden/product_leaves.json"
 const similar_lines: [u8] = embed "golden/similar_lines.txt"
+const takeover_report: [u8] = embed "golden/takeover.txt"
+const takeover_json: [u8] = embed "golden/takeover.json"
 
 fn with_tool(scene: fn()) {
   scenarios.run(main, autostart: false, files: [("books.json", small_books)], scene)
@@ -486,5 +488,41 @@ test "a reader that goes away ends the tool with 141" with scenarios {
     process = start_command("books.json")
     process.close_output()
     expect process.wait_for_exit(1m) == 141
+  })
+}
+
+fn expect_explained(books: Books, printed: [u8], options: Str = "--explain") {
+  with_tool(() => {
+    expect run_command(options, input: json.encode(books))
+      == CommandResult { stdout: printed.utf8_lossy() }
+  })
+}
+
+// The demo, with just Acme's agreement.
+fn takeover_books() -> Books {
+  var books = json.decode_strict<Books>(demo_books)
+  books.agreements.truncate(1)
+  books
+}
+
+test "a takeover, a reclassification and a return are each explained" with scenarios {
+  expect_explained(takeover_books(), takeover_report)
+}
+
+test "in JSON, a statement ends with its explanation" with scenarios {
+  expect_explained(takeover_books(), takeover_json, "--explain --json")
+  expect json.decode_strict<List<true_up.ExplainedStatement>>(takeover_json)
+    == true_up.explain(takeover_books())
+}
+
+test "books are refused in the same way when an explanation is asked for" with scenarios {
+  books = books_with([
+    Advance { id: "CN-7", quarter: 1, amount: 200 },
+    Advance { id: "CN-7", quarter: 2, amount: 300 },
+  ])
+  with_tool(() => {
+    run = run_command("--explain --json", input: json.encode(books))
+    expect run.exit_code == 1 and run.stdout == "" and run.stderr.contains("acme-2026")
+    expect run == run_command("--json", input: json.encode(books))
   })
 }

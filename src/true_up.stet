@@ -3,6 +3,7 @@
 
 pub module
 
+import format { Flat }
 import json { Json }
 import time { Date }
 import ./agreement as agreements
@@ -115,6 +116,20 @@ pub data ExplainedStatement { statement: Statement, explanation: List<Step> }
 
 pub Books is Json
 pub Statement is Json
+pub ExplainedStatement is Json
+
+// In JSON, the explanation is one more field at the end of the statement.
+data FlatStatement { statement: Flat<Statement>, explanation: List<Step> }
+
+pub ExplainedStatement is StandIn {
+  fn stand_in(self) -> FlatStatement {
+    FlatStatement { statement: Flat(@statement), explanation: @explanation }
+  }
+
+  fn from_stand_in(take flat: FlatStatement) -> ExplainedStatement? {
+    ExplainedStatement { statement: flat.statement.value, explanation: flat.explanation }
+  }
+}
 
 // Returns the statements in the order of the agreements, or fails with a `Refusal`.
 pub fn settle(books: Books) -> List<Statement> fails Refusal {

@@ -11,13 +11,17 @@ cp "$project/demo/books.json" .
 cat > src/main.stet << 'END'
 import json
 import time { YearMonth }
-import finance/true_up { Advance, Agreement, Books, Company, Refusal, Tier }
+import finance/true_up { Advance, Agreement, Books, Company, Refusal, Step, Tier }
 
 const demo_books: [u8] = embed "../books.json"
 
 fn print_settlements(books: Books) {
   statements = true_up.settle(books) catch Refusal(refusal) { return Console.print("{refusal}") }
   for statement in statements { Console.print("{statement.agreement}: {statement.settlement}") }
+}
+
+fn print_step(step: Step) {
+  Console.print("{step.step.name}: {step.effect} ({step.causes.map(cause => cause.id).join(", ")})")
 }
 
 fn main() {
@@ -31,6 +35,7 @@ fn main() {
   })
 
   print_settlements(books)
+  for step in true_up.explain(books)[0].explanation { print_step(step) }
   books.companies.push(Company { id: "acme" })
   print_settlements(books)
 }
@@ -41,5 +46,9 @@ diff - printed << 'END'
 acme-2026: -3611.25
 cedar-2026: 462.51
 in-code: 450.01
+purchases: -4260.00 ()
+ownership: 4210.00 (bolt)
+reclassifications: -750.00 (drill)
+returns: -2811.25 (R1)
 company "acme" is listed twice
 END
