@@ -103,6 +103,8 @@ fn file_by_category(sales: [Sale], catalog: Catalog) -> Index<Category> {
   index
 }
 
+pub fn Ledger.count_sales(self, group: Set<CompanyId>) -> Int { @by_company.count(group.keys()) }
+
 // Returns the positions of the sales that an agreement has to look at, once each. Those are the
 // group's or the categories', whichever are fewer, so not all of them need qualify.
 pub fn Ledger.candidates(self, group: Set<CompanyId>, categories: List<Category>?) -> List<Int> {

@@ -5,7 +5,9 @@ import ./agreement { Agreement }
 import ./calendar { last_day }
 import ./causes { Movement }
 import ./ledger { Ledger }
+import ./product_index { ProductIndex }
 import ./sales { Return, Sale }
+import ./true_up { Books }
 import ./volume { Entry, Scope, entries_among }
 
 // Each step says which records it has, of those that came after the agreement began.
@@ -18,11 +20,13 @@ pub table StepKind  | has_ownership: Bool | has_reclassifications: Bool | has_re
 
 pub type Replay {
   ledger: Ledger,
+  by_product: ProductIndex,
   returns: Map<Text, List<Return>>,  // By the id of their purchase.
 }
 
-pub fn Replay.new(take ledger: Ledger, sent_back: [Return]) -> Replay {
-  Replay { ledger, returns: sent_back.group_by(each => each.purchase) }
+pub fn Replay.new(take ledger: Ledger, books: Books) -> Replay {
+  by_product = ProductIndex(ledger.sales, books.products, books.reclassifications)
+  Replay { ledger, by_product, returns: books.returns.group_by(each => each.purchase) }
 }
 
 pub fn Replay.entries(self, agreement: Agreement, step: StepKind) -> List<Entry> {
@@ -54,9 +58,15 @@ pub fn Replay.returns_from(self, day: Date, entries: [Entry]) -> List<Movement> 
   movements
 }
 
-// The ledger files a sale under the category that it has on its own day, and not on the first.
+// The ledger files a sale by its category on its own day, which is no use if categories are frozen.
 fn Replay.candidates(self, scope: Scope) -> List<Int> {
-  @ledger.candidates(scope.companies, if scope.is_frozen { none } else { scope.categories })
+  if scope.is_frozen and scope.categories is some(listed) {
+    most = @ledger.count_sales(scope.companies)
+    return @by_product.find(@ledger.catalog, listed, scope.first_month.first_day(), most)
+      else @ledger.candidates(scope.companies, none)
+  }
+
+  @ledger.candidates(scope.companies, scope.categories)
 }
 
 // The sale with just the returns that are dated before `day`.

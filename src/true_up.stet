@@ -192,7 +192,7 @@ pub fn settle(books: Books) -> List<Statement> fails Refusal {
 pub fn explain(books: Books) -> List<ExplainedStatement> fails Refusal {
   // All are settled first, so that a step that's too large can't hide a later agreement's fault.
   statements = settle(books)
-  replay = Replay(ledger_of(books), books.returns)
+  replay = Replay(ledger_of(books), books)
   var explained = List<ExplainedStatement>()
   for at, statement in take statements {
     steps = steps_for(books.agreements[at], statement.advanced, replay)

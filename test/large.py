@@ -1,7 +1,8 @@
 #!/usr/bin/env python3
 """Settles a large wholesaler's books through the built program, $PROGRAM, and checks each figure.
 
-Every tenth company has an agreement, and takes over the next nine, as a chain, in July.
+Every tenth company has an agreement, and takes over the next nine, as a chain, in July. Then the
+agreements are given 24 different first months, and are explained.
 """
 import json
 import os
@@ -42,11 +43,26 @@ books = {
                     "categories": ["tools"], "tiers": [{"from": 0, "rate": 2}],
                     "advances": [{"quarter": 4, "amount": 2500}]} for n in range(GROUPS)],
 }
-with open("books.json", "w") as file:
-    file.write(json.dumps(books))
 
-output = subprocess.check_output([os.environ["PROGRAM"], "--json", "books.json"])
-statements = json.loads(output, parse_float=Decimal)
+
+def save_books():
+    with open("books.json", "w") as file:
+        file.write(json.dumps(books))
+
+
+def run(*options):
+    """Returns the statements, and the processor time that they took."""
+    before = os.times().children_user
+    output = subprocess.check_output([os.environ["PROGRAM"], "--json", *options, "books.json"])
+    return json.loads(output, parse_float=Decimal), os.times().children_user - before
+
+
+def amounts(figures):
+    return [figures["volume"], *figures["like_for_like"].values()]
+
+
+save_books()
+statements, _ = run()
 assert len(statements) == GROUPS
 for n, statement in enumerate(statements):
     assert statement["volume"] == volumes[2026][n], statement
@@ -54,3 +70,18 @@ for n, statement in enumerate(statements):
     assert statement["like_for_like"] == {"volume": compared[2026][n],
                                           "last_year_volume": compared[2025][n]}, statement
     assert statement["settlement"] == volumes[2026][n] * Decimal("0.02") - 2500, statement
+
+for n, agreement in enumerate(books["agreements"]):
+    agreement["first_month"] = f"{2025 + n // 12 % 2}-{1 + n % 12:02}"
+save_books()
+statements, plain_seconds = run()
+explained, seconds = run("--explain")
+assert seconds < 8 * plain_seconds, f"explained in {seconds:.1f} s, settled in {plain_seconds:.1f} s"
+for each, statement in zip(explained, statements, strict=True):
+    steps = each.pop("explanation")
+    assert each == statement, each
+    assert sum(step["effect"] for step in steps) == statement["settlement"], steps
+    assert amounts(steps[3]["figures"]) == amounts(statement), steps
+    for before, after in zip(steps, steps[1:]):
+        parts = [before["figures"]] + [cause["change"] for cause in after["causes"]]
+        assert list(map(sum, zip(*map(amounts, parts)))) == amounts(after["figures"]), after

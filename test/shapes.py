@@ -12,25 +12,25 @@ from collections import Counter
 PURCHASES, STORES, LINES = 200_000, 50_000, 100_000
 
 
-def run(books, seconds=60):
+def run(books, options, seconds=60):
     """Returns how the run ended, and the processor time that it took. It's killed at `seconds`."""
     with open("books.json", "w") as file:
         file.write(json.dumps(books))
 
     before = os.times()
     ended = subprocess.run(
-        [os.environ["PROGRAM"], "--json", "books.json"], capture_output=True, text=True,
+        [os.environ["PROGRAM"], "--json", *options, "books.json"], capture_output=True, text=True,
         preexec_fn=lambda: resource.setrlimit(resource.RLIMIT_CPU, (seconds, seconds)))
     after = os.times()
     return ended, (after.children_user + after.children_system
                    - before.children_user - before.children_system)
 
 
-def run_as_fast_as(plain_books, books, shape):
-    plain, seconds = run(plain_books)
+def run_as_fast_as(plain_books, books, shape, options=()):
+    plain, seconds = run(plain_books, options)
     assert plain.returncode == 0, plain.stderr
     limit = math.ceil(10 * seconds) + 1
-    ended, _ = run(books, limit)
+    ended, _ = run(books, options, limit)
     assert ended.returncode >= 0, f"{shape}: stopped at {limit} s, and plain books took {seconds:.1f} s"
     return ended
 
@@ -46,13 +46,14 @@ def check_sharing_out(customers, members, categories):
     draw = random.Random(1).randrange
     # Product n starts in category n, and moves to the next in July.
     moved = [(n + 1) % categories for n in range(categories)]
-    purchases, volumes = [], Counter()
+    purchases, volumes, unmoved = [], Counter(), Counter()
     for n in range(PURCHASES):
         customer, product = draw(customers), draw(categories)
         year, month = 2025 + draw(2), 1 + draw(12)
         purchases.append({"id": f"P{n}", "company": f"c{customer}-{draw(members)}",
                           "product": f"p{product}", "date": f"{year}-{month:02}-15", "amount": 1})
         volumes[f"A{customer}-{product if month < 7 else moved[product]}", year] += 1
+        unmoved[f"A{customer}-{product}", year] += 1
 
     books = {
         "categories": [f"k{n}" for n in range(categories)],
@@ -73,6 +74,14 @@ def check_sharing_out(customers, members, categories):
     for each in statements:
         assert each["volume"] == volumes[each["agreement"], 2026], each
         assert each["last_year_volume"] == volumes[each["agreement"], 2025], each
+
+    if members > 1:  # Explaining those too would take this script over a minute.
+        return
+    explained = run_as_fast_as(plain_books, books, f"{shape}, explained", ["--explain"])
+    for each, statement in zip(json.loads(explained.stdout), statements, strict=True):
+        steps = [step["figures"]["volume"] for step in each.pop("explanation")]
+        assert each == statement, each
+        assert steps == 2 * [unmoved[each["agreement"], 2026]] + 2 * [each["volume"]], each
 
 
 def ownership_books(owners, by_change):
