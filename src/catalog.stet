@@ -34,6 +34,27 @@ spec fn Listing.holds_on(self, change: Reclassification, date: Date) -> Bool {
   }
 }
 
+// Without the changes that are dated after `day`.
+pub spec fn Listing.until(self, day: Date) -> Listing {
+  Listing { ..self, changes: @changes.filter(change => change.date <= day) }
+}
+
+// Without the later changes, a product keeps the category that it has on `day`.
+pub proof fn category_is_kept(listing: Listing, day: Date, product: ProductId, date: Date) {
+  require listing.changes.all_distinct(each => (each.product, each.date))
+  claim if day <= date {
+    listing.until(day).category_on(product, date) == listing.category_on(product, day)
+  }
+
+  if date < day { return }
+  earlier = listing.until(day)
+  prove every change in listing.changes { change.date > day or earlier.changes.has(change) }
+  prove every change in earlier.changes { change.date <= day and listing.changes.has(change) }
+  prove every change in earlier.changes {
+    earlier.holds_on(change, date) == listing.holds_on(change, day)
+  }
+}
+
 // Whether the product is in one of `covered` on that day. With none, any category will do.
 pub spec fn Listing.is_covered_on(
   self,

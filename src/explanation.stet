@@ -21,6 +21,11 @@ pub data Step {
 data Outcome { step: StepKind, entries: List<Entry>, figures: StepFigures, rebate: Rebate }
 
 pub fn steps_for(agreement: Agreement, advanced: Amount, replay: Replay) -> List<Step> {
+  claim if succeeds {
+    result.size == 4
+      and result.sum(each => each.effect.units) == result[3].earned.units - advanced.units
+  }
+
   bought = outcome_at(:purchases, agreement, replay)
   regrouped = outcome_at(:ownership, agreement, replay)
   reclassified = outcome_at(:reclassifications, agreement, replay)

@@ -7,7 +7,7 @@ import ./catalog { Listing }
 import ./ids { Category, CompanyId, ProductId }
 import ./ledger { Ledger }
 import ./register { Register }
-import ./sales { Purchase, are_net_of_returns, cents_returned }
+import ./sales { Purchase, Return, are_net_of_returns, cents_returned }
 import ./true_up { Books }
 
 pub spec data Figure { year: Year, part: Part = :whole, measure: Measure = :kept }
@@ -19,7 +19,11 @@ pub spec type Part =
   | company(CompanyId)
   | quarter(Int)
 
-pub spec type Measure = bought | returned | kept
+pub spec type Measure =
+  | bought
+  | returned
+  | kept
+  | kept_after(List<Return>)  // What would be kept if those were the only returns.
 
 // One pass over all the purchases, so none can count twice or be left out. The group doesn't depend
 // on the figure, so both years have the same companies.
@@ -94,6 +98,7 @@ pub spec fn Figure.of_qualifying(
     :bought => purchase.amount.units
     :returned => returned
     :kept => purchase.amount.units - returned
+    :kept_after(sent_back) => purchase.amount.units - cents_returned(sent_back, purchase.id)
   }
 }
 

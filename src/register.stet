@@ -134,3 +134,54 @@ pub proof fn reaches_down(
     reaches_down(register, group, owner, date, steps - 1)
   }
 }
+
+// Without the changes that are dated after `day`.
+pub spec fn Register.until(self, day: Date) -> Register {
+  Register { ..self, changes: @changes.filter(change => change.date <= day) }
+}
+
+// Without the later changes, a group stays as it is on `day`.
+pub proof fn group_is_kept(register: Register, day: Date, customers: [CompanyId], date: Date) {
+  require day <= date, register.changes.all_distinct(each => (each.company, each.date))
+  claim every company: CompanyId {
+    register.until(day).is_in_group(company, customers, date)
+      == register.is_in_group(company, customers, day)
+  }
+
+  prove every company: CompanyId {
+    every steps: Steps {
+      register.until(day).above(company, date, steps.count)
+        == register.above(company, day, steps.count)
+    }
+  } by {
+    owners_are_kept(register, day, company, date, steps.count)
+  }
+}
+
+proof fn owners_are_kept(
+  register: Register,
+  day: Date,
+  company: CompanyId,
+  date: Date,
+  steps: Int,
+) {
+  require day <= date, register.changes.all_distinct(each => (each.company, each.date))
+  claim register.until(day).above(company, date, steps) == register.above(company, day, steps)
+
+  owner_is_kept(register, day, company, date)
+  if steps > 0 and register.owner_on(company, day) is some(owner) {
+    owners_are_kept(register, day, owner, date, steps - 1)
+  }
+}
+
+proof fn owner_is_kept(register: Register, day: Date, company: CompanyId, date: Date) {
+  require day <= date, register.changes.all_distinct(each => (each.company, each.date))
+  claim register.until(day).owner_on(company, date) == register.owner_on(company, day)
+
+  earlier = register.until(day)
+  prove every change in register.changes { change.date > day or earlier.changes.has(change) }
+  prove every change in earlier.changes { change.date <= day and register.changes.has(change) }
+  prove every change in earlier.changes {
+    earlier.holds_on(change, date) == register.holds_on(change, day)
+  }
+}

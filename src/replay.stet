@@ -2,13 +2,19 @@
 // records, so one ledger is read as of earlier days. Building one for each would take minutes.
 import time { Date }
 import ./agreement { Agreement }
-import ./calendar { last_day }
+import ./calendar { Year, last_day }
 import ./causes { Movement }
+import ./figures { Figure, Measure, Part, is_ledger_of, listing_of, register_of }
+import ./ids { CompanyId }
 import ./ledger { Ledger }
 import ./product_index { ProductIndex }
-import ./sales { Return, Sale }
+import ./register { group_is_kept }
+import ./sales { Return, Sale, cents_returned }
+import ./step_books { books_at }
 import ./true_up { Books }
-import ./volume { Entry, Scope, entries_among }
+import ./volume {
+  Entry, Scope, are_enough, entries_among, figure_in, first_day_is_enough, sales_match_books,
+}
 
 // Each step says which records it has, of those that came after the agreement began.
 pub table StepKind  | has_ownership: Bool | has_reclassifications: Bool | has_returns: Bool {
@@ -19,29 +25,87 @@ pub table StepKind  | has_ownership: Bool | has_reclassifications: Bool | has_re
 }
 
 pub type Replay {
+  pub readonly books: ProofOnly<Books>,
   ledger: Ledger,
   by_product: ProductIndex,
   returns: Map<Text, List<Return>>,  // By the id of their purchase.
 }
+  claim is_ledger_of(@ledger, @books)
+  claim @by_product.is_of(@ledger.sales, @ledger.catalog.listing)
+  claim every each in @books.returns { @returns.has(each.purchase) }
+  claim every id, own in @returns { own == @books.returns.filter(each => each.purchase == id) }
 
 pub fn Replay.new(take ledger: Ledger, books: Books) -> Replay {
+  proved require is_ledger_of(ledger, books)
+  claim result.books == books
+
   by_product = ProductIndex(ledger.sales, books.products, books.reclassifications)
-  Replay { ledger, by_product, returns: books.returns.group_by(each => each.purchase) }
+  Replay {
+    books: proof_only(books),
+    ledger,
+    by_product,
+    returns: books.returns.group_by(each => each.purchase),
+  }
 }
 
 pub fn Replay.entries(self, agreement: Agreement, step: StepKind) -> List<Entry> {
+  spec books = books_at(step, @books, agreement)
+  spec last = last_day(agreement.first_month)
+  claim every year: Year {
+    every part: Part {
+      figure_in(result, Figure { year, part })
+        == Figure { year, part }.in_books(books, agreement, last)
+    }
+  }
+
+  scope = @scope_at(step, agreement)
+  entries = entries_among(@candidates(scope), @ledger, scope)
+  spec measure = if step.has_returns { Measure.kept } else { Measure.kept_after(books.returns) }
+  prove every year: Year {
+    every part: Part {
+      figure_in(entries, Figure { year, part, measure })
+        == Figure { year, part }.in_books(books, agreement, last)
+    }
+  } by {
+    sales_match_books(@ledger.sales, books, agreement, last, scope, Figure { year, part, measure })
+  }
+
+  if step.has_returns {
+    entries
+  } else {
+    @before_returns(agreement.first_month.first_day(), entries)
+  }
+}
+
+fn Replay.scope_at(self, step: StepKind, agreement: Agreement) -> Scope {
+  spec books = books_at(step, @books, agreement)
+  claim result.first_month == agreement.first_month and result.categories == agreement.categories
+  claim result.view_of(@ledger.catalog.listing) == listing_of(books)
+  claim every company: CompanyId {
+    result.companies.has(company) == register_of(books)
+      .is_in_group(company, agreement.customers, last_day(agreement.first_month))
+  }
+
   (first, last) = (agreement.first_month.first_day(), last_day(agreement.first_month))
   grouped_on = if step.has_ownership { last } else { first }
-  scope = Scope {
+  proof group_is_kept(@ledger.ownership.register, first, agreement.customers, last)
+  Scope {
     companies: @ledger.ownership.group_on(agreement.customers, grouped_on),
     first_month: agreement.first_month,
     categories: agreement.categories,
     is_frozen: not step.has_reclassifications,
   }
+}
 
-  entries = entries_among(@candidates(scope), @ledger, scope)
-  if step.has_returns { return entries }
-  entries.map(entry => Entry { ..entry, sale: @as_before(first, entry.sale) })
+fn Replay.before_returns(self, day: Date, entries: [Entry]) -> List<Entry> {
+  spec measure = Measure.kept_after(@books.returns.filter(each => each.date < day))
+  claim every year: Year {
+    every part: Part {
+      figure_in(result, Figure { year, part }) == figure_in(entries, Figure { year, part, measure })
+    }
+  }
+
+  entries.map(entry => Entry { ..entry, sale: @as_before(day, entry.sale) })
 }
 
 // What the returns that are dated on or after `day` take out of the entries.
@@ -60,10 +124,14 @@ pub fn Replay.returns_from(self, day: Date, entries: [Entry]) -> List<Movement> 
 
 // The ledger files a sale by its category on its own day, which is no use if categories are frozen.
 fn Replay.candidates(self, scope: Scope) -> List<Int> {
+  claim are_enough(result, @ledger, scope)
+
   if scope.is_frozen and scope.categories is some(listed) {
     most = @ledger.count_sales(scope.companies)
-    return @by_product.find(@ledger.catalog, listed, scope.first_month.first_day(), most)
-      else @ledger.candidates(scope.companies, none)
+    found = @by_product.find(@ledger.catalog, listed, scope.first_month.first_day(), most)
+      else return @ledger.candidates(scope.companies, none)
+    proof first_day_is_enough(found, @ledger, scope, listed)
+    return found
   }
 
   @ledger.candidates(scope.companies, scope.categories)
@@ -71,8 +139,16 @@ fn Replay.candidates(self, scope: Scope) -> List<Int> {
 
 // The sale with just the returns that are dated before `day`.
 fn Replay.as_before(self, day: Date, sale: Sale) -> Sale {
+  claim result.purchase == sale.purchase
+  claim result.returned.units
+    == cents_returned(@books.returns.filter(each => each.date < day), sale.purchase.id)
+
   returned = @returns_of(sale).sum(each => if each.date < day { each.amount } else { 0 })
   Sale { ..sale, returned }
 }
 
-fn Replay.returns_of(self, sale: Sale) -> [Return] { @returns.get(sale.purchase.id) else [] }
+fn Replay.returns_of(self, sale: Sale) -> [Return] {
+  claim result == @books.returns.filter(each => each.purchase == sale.purchase.id)
+
+  @returns.get(sale.purchase.id) else []
+}

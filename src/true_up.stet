@@ -190,6 +190,12 @@ pub fn settle(books: Books) -> List<Statement> fails Refusal {
 // Returns what `settle` does, with an explanation of each statement. It also refuses an agreement
 // if an earlier step is too large.
 pub fn explain(books: Books) -> List<ExplainedStatement> fails Refusal {
+  claim if succeeds {
+    settle(books) returns plain
+      and result.size == plain.size
+      and every at, each in result { each.statement == plain[at] }
+  }
+
   // All are settled first, so that a step that's too large can't hide a later agreement's fault.
   statements = settle(books)
   replay = Replay(ledger_of(books), books)

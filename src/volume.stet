@@ -1,14 +1,16 @@
 // Rebuilds the qualifying volume of a customer group, for its year and the one before.
 import time { Date }
-import ./calendar { FirstMonth, Period, Year, last_day, matching_day, period_of }
-import ./catalog { Listing }
-import ./figures { Figure, is_compared }
+import ./agreement { Agreement }
+import ./calendar { FirstMonth, Period, Year, last_day, matching_day, period_of, spans_year }
+import ./catalog { Catalog, Listing, category_is_kept }
+import ./figures { Figure, is_compared, listing_of, register_of }
 import ./growth { LikeForLike }
 import ./ids { Category, CompanyId, ProductId }
 import ./index { sum_at }
 import ./ledger { Ledger }
 import ./money { Amount }
-import ./sales { Sale }
+import ./sales { Sale, are_net_of_returns }
+import ./true_up { Books }
 
 // What an agreement covers. One scope serves both years.
 pub data Scope {
@@ -23,6 +25,53 @@ fn Scope.classed_on(self, day: Date) -> Date {
   if @is_frozen { @first_month.first_day() } else { day }
 }
 
+// The records about categories that count.
+pub spec fn Scope.view_of(self, listing: Listing) -> Listing {
+  if @is_frozen { listing.until(@first_month.first_day()) } else { listing }
+}
+
+fn Scope.category_on(self, catalog: Catalog, product: ProductId, day: Date) -> read Category? {
+  claim if @first_month.first_day() <= day {
+    result == @view_of(catalog.listing).category_on(product, day)
+  }
+
+  proof category_is_kept(catalog.listing, @first_month.first_day(), product, day)
+  catalog.category_on(product, @classed_on(day))
+}
+
+// If categories are frozen, a product that's covered on the first day is covered all year.
+proof fn compared_in_view(
+  scope: Scope,
+  listing: Listing,
+  covered: List<Category>?,
+  product: ProductId,
+  last: Date,
+) {
+  spec first = scope.first_month.first_day()
+
+  require listing.changes.all_distinct(each => (each.product, each.date))
+  require spans_year(scope.first_month, first, last)
+  require every category: Category { covered?.has(category) == scope.categories?.has(category) }
+
+  claim is_compared(product, scope.view_of(listing), scope.first_month, scope.categories)
+    == every date: Date {
+      if first <= date <= scope.classed_on(last) { listing.is_covered_on(product, covered, date) }
+    }
+
+  prove calendar.is_in(:this_year, scope.first_month, first)
+  prove every date: Date {
+    if first <= date {
+      scope.view_of(listing).is_covered_on(product, scope.categories, date)
+        == listing.is_covered_on(product, covered, scope.classed_on(date))
+    }
+  } by {
+    category_is_kept(listing, first, product, date)
+  }
+
+  prove scope.view_of(listing).is_covered_on(product, scope.categories, first)
+    == listing.is_covered_on(product, covered, first)
+}
+
 // A sale that qualifies. It's compared, for growth, if its product qualifies all year.
 pub data Entry { sale: Sale, period: Period, category: Category, is_compared: Bool }
 
@@ -35,6 +84,29 @@ spec fn cents_of(sale: Sale, listing: Listing, scope: Scope, figure: Figure) -> 
   figure.of_purchase(
     sale.purchase, sale.returned.units, listing, scope.first_month, scope.categories,
   )
+}
+
+// The sales can stand in for any books that have the same purchases.
+pub proof fn sales_match_books(
+  sales: [Sale],
+  books: Books,
+  agreement: Agreement,
+  last: Date,
+  scope: Scope,
+  figure: Figure,
+) {
+  require sales.size == books.purchases.size
+  require every at, sale in sales { sale.purchase == books.purchases[at] }
+  require figure.measure == :kept_after(books.returns)
+    or (figure.measure is :kept and are_net_of_returns(sales, books.purchases, books.returns))
+  require scope.first_month == agreement.first_month, scope.categories == agreement.categories
+  require every company: CompanyId {
+    scope.companies.has(company)
+      == register_of(books).is_in_group(company, agreement.customers, last)
+  }
+
+  claim qualifying_cents(sales, listing_of(books), scope, figure)
+    == Figure { ..figure, measure: :kept }.in_books(books, agreement, last)
 }
 
 pub spec fn figure_in(entries: [Entry], figure: Figure) -> Int {
@@ -53,6 +125,7 @@ pub spec fn figure_in(entries: [Entry], figure: Figure) -> Int {
 pub spec fn cents_in(entries: [Entry], year: Year) -> Int { figure_in(entries, Figure { year }) }
 
 pub fn qualifying_entries(ledger: Ledger, scope: Scope) -> List<Entry> {
+  require not scope.is_frozen
   claim every figure: Figure {
     figure_in(result, figure)
       == qualifying_cents(ledger.sales, ledger.catalog.listing, scope, figure)
@@ -61,15 +134,64 @@ pub fn qualifying_entries(ledger: Ledger, scope: Scope) -> List<Entry> {
   entries_among(ledger.candidates(scope.companies, scope.categories), ledger, scope)
 }
 
-// `candidates` has the position of each sale that might qualify.
-pub fn entries_among(candidates: [Int], ledger: Ledger, scope: Scope) -> List<Entry> {
+// Each sale that adds to some figure has its position among `candidates`, just once.
+pub spec fn are_enough(candidates: [Int], ledger: Ledger, scope: Scope) -> Bool {
+  listing = scope.view_of(ledger.catalog.listing)
+  candidates.all_distinct(at => at) and every at, sale in ledger.sales {
+    every figure: Figure {
+      candidates.has(at) or cents_of(sale, listing, scope, figure) == 0
+    }
+  }
+}
+
+// If categories are frozen, just those of the first day decide which sales count.
+pub proof fn first_day_is_enough(
+  candidates: [Int],
+  ledger: Ledger,
+  scope: Scope,
+  listed: List<Category>,
+) {
+  spec first = scope.first_month.first_day()
   spec listing = ledger.catalog.listing
+
+  require scope.is_frozen, scope.categories == listed, candidates.all_distinct(at => at)
+  require every at, sale in ledger.sales {
+    if listing.is_covered_on(sale.purchase.product, listed, first) { candidates.has(at) }
+  }
+
+  claim are_enough(candidates, ledger, scope)
+
+  prove every at, sale in ledger.sales {
+    every figure: Figure {
+      candidates.has(at) or cents_of(sale, scope.view_of(listing), scope, figure) == 0
+    }
+  } by {
+    category_is_kept(
+      listing,
+      first,
+      sale.purchase.product,
+      matching_day(figure.year, sale.purchase.date) else first,
+    )
+  }
+}
+
+pub fn entries_among(candidates: [Int], ledger: Ledger, scope: Scope) -> List<Entry> {
+  spec listing = scope.view_of(ledger.catalog.listing)
+  proved require are_enough(candidates, ledger, scope)
+  claim every figure: Figure {
+    figure_in(result, figure) == qualifying_cents(ledger.sales, listing, scope, figure)
+  }
+
   (first, last) = (scope.first_month.first_day(), last_day(scope.first_month))
   covered = scope.categories.map(listed => Set.of(listed))
   prove every product: ProductId {
     is_compared(product, listing, scope.first_month, scope.categories) == every date: Date {
-      if first <= date <= last { listing.is_covered_on(product, covered?.keys(), date) }
+      if first <= date <= scope.classed_on(last) {
+        ledger.catalog.listing.is_covered_on(product, covered?.keys(), date)
+      }
     }
+  } by {
+    compared_in_view(scope, ledger.catalog.listing, covered?.keys(), product, last)
   }
 
   var entries = List<Entry>(), compared = Map<ProductId, Bool>()
@@ -89,7 +211,7 @@ pub fn entries_among(candidates: [Int], ledger: Ledger, scope: Scope) -> List<En
     period = period_of(scope.first_month, sale.purchase.date) else continue
     day = matching_day(period.year, sale.purchase.date)
       else panic("a day of last year has a match in this one")
-    category = ledger.catalog.category_on(sale.purchase.product, scope.classed_on(day))
+    category = scope.category_on(ledger.catalog, sale.purchase.product, day)
       else panic("a Ledger only has sales of known products")
     if scope.categories is some(listed) and not listed.has(category) { continue }
     is_all_year = compared.get_or_insert_by(sale.purchase.product, () => {
