@@ -1,12 +1,20 @@
 // Explains a settlement, by settling its agreement again as each kind of record is put back.
 import ./agreement { Agreement }
+import ./calendar { last_day }
 import ./causes { Cause, Movement, causes_of, exchange }
+import ./figures { Figure, compared_purchases_qualify, like_for_like_cents }
+import ./growth { LikeForLike }
 import ./money { Amount, Money }
-import ./rebate { Rebate, assess, growth_shown }
+import ./rebate {
+  Rebate, assess, growth_shown, is_earned_exactly, is_judged_exactly, same_figures_earn_the_same,
+}
+import ./refusal { Refusal }
 import ./replay { Replay, StepKind }
-import ./step_figures { ComparedFigures, StepFigures }
-import ./turns { Turn, turns_between }
-import ./volume { Entry, like_for_like_in, volume_in }
+import ./step_books { books_at }
+import ./step_figures { Column, ComparedFigures, StepFigures }
+import ./true_up { Books }
+import ./turns { Turn, are_turns, turns_between }
+import ./volume { Entry, figure_in, like_for_like_in, volume_in }
 
 pub data Step {
   step: StepKind,
@@ -20,11 +28,99 @@ pub data Step {
 // What settling one step's books gives.
 data Outcome { step: StepKind, entries: List<Entry>, figures: StepFigures, rebate: Rebate }
 
-pub fn steps_for(agreement: Agreement, advanced: Amount, replay: Replay) -> List<Step> {
-  claim if succeeds {
-    result.size == 4
-      and result.sum(each => each.effect.units) == result[3].earned.units - advanced.units
+// There's one step of each kind, in order, and each has the figures of its own books.
+pub spec fn have_figures(steps: [Step], books: Books, agreement: Agreement) -> Bool {
+  steps.size == 4 and every at, each in steps {
+    Int(each.step) == at
+      and are_figures_of(each.figures, books_at(each.step, books, agreement), agreement)
   }
+}
+
+spec fn are_figures_of(figures: StepFigures, books: Books, agreement: Agreement) -> Bool {
+  figures.mix.size == agreement.mix.size and every column: Column {
+    figures.cents_in(column)
+      == column.figure(agreement.mix).in_books(books, agreement, last_day(agreement.first_month))
+  }
+}
+
+// What's earned and what turns come from judging the figures by the rules of a statement.
+pub spec fn are_judged(steps: [Step], agreement: Agreement) -> Bool {
+  steps.size == 4
+    and steps[0].turned.size == 0
+    and every at in 1..4 { follows(steps[at - 1], steps[at], agreement) }
+}
+
+spec fn follows(previous: Step, step: Step, agreement: Agreement) -> Bool {
+  any before: Rebate {
+    any after: Rebate {
+      is_rebate_for(before, previous.figures, agreement)
+        and before.earned == previous.earned
+        and is_rebate_for(after, step.figures, agreement)
+        and after.earned == step.earned
+        and are_turns(step.turned, before, after)
+    }
+  }
+}
+
+spec fn is_rebate_for(rebate: Rebate, figures: StepFigures, agreement: Agreement) -> Bool {
+  this_year = Amount.of(figures.like_for_like.volume) else return false
+  last_year = Amount.of(figures.like_for_like.last_year_volume) else return false
+  compared = LikeForLike { volume: this_year, last_year_volume: last_year }
+  is_judged_exactly(rebate, agreement, figures.volume.units, compared)
+    and is_earned_exactly(rebate, agreement, figures.volume.units, compared)
+    and every at, each in rebate.mix { figures.mix.get(at) == each.threshold.actual }
+}
+
+pub spec fn have_effects(steps: [Step], advanced: Amount) -> Bool {
+  every at, each in steps {
+    each.effect.units == each.earned.units - (steps.get(at - 1)?.earned else advanced).units
+  }
+}
+
+// The last step has the whole of the books, so it earns what their statement does.
+pub proof fn ends_as_settled(
+  steps: [Step],
+  books: Books,
+  agreement: Agreement,
+  settled: Rebate,
+  compared: LikeForLike,
+) {
+  spec last = last_day(agreement.first_month)
+  spec cents = Figure { year: :this_year }.in_books(books, agreement, last)
+
+  require have_figures(steps, books, agreement), are_judged(steps, agreement)
+  require is_judged_exactly(settled, agreement, cents, compared)
+  require is_earned_exactly(settled, agreement, cents, compared)
+  require compared.volume.units == like_for_like_cents(books, agreement, last, :this_year)
+  require compared.last_year_volume.units == like_for_like_cents(books, agreement, last, :last_year)
+  require every each in settled.mix {
+    part = Figure { year: :this_year, part: :categories(each.categories) }
+    each.threshold.actual.units == part.in_books(books, agreement, last)
+  }
+
+  claim steps[3].earned == settled.earned
+
+  final = steps[3].figures
+  compared_purchases_qualify(books, agreement, last, :this_year)
+  compared_purchases_qualify(books, agreement, last, :last_year)
+  prove are_figures_of(final, books, agreement)
+  prove final.cents_in(:volume) == cents
+  prove final.cents_in(:compared(:this_year)) == compared.volume.units
+  prove final.cents_in(:compared(:last_year)) == compared.last_year_volume.units
+  prove every at, each in settled.mix { final.cents_in(:mix(at)) == each.threshold.actual.units }
+  prove follows(steps[2], steps[3], agreement)
+  prove every rebate: Rebate {
+    if is_rebate_for(rebate, final, agreement) { rebate.earned == settled.earned }
+  } by {
+    same_figures_earn_the_same(rebate, settled, agreement, cents, compared)
+  }
+}
+
+pub fn steps_for(agreement: Agreement, advanced: Amount, replay: Replay) -> List<Step> {
+  claim if succeeds { have_figures(result, replay.books, agreement) }
+  claim if succeeds { are_judged(result, agreement) }
+  claim if succeeds { have_effects(result, advanced) }
+  claim if fails Refusal(refusal) { refusal == agreement.too_large() }
 
   bought = outcome_at(:purchases, agreement, replay)
   regrouped = outcome_at(:ownership, agreement, replay)
@@ -44,6 +140,16 @@ pub fn steps_for(agreement: Agreement, advanced: Amount, replay: Replay) -> List
 }
 
 fn outcome_at(step: StepKind, agreement: Agreement, replay: Replay) -> Outcome {
+  claim if succeeds {
+    result.step == step and is_rebate_for(result.rebate, result.figures, agreement)
+  }
+
+  claim if succeeds {
+    are_figures_of(result.figures, books_at(step, replay.books, agreement), agreement)
+  }
+
+  claim if fails Refusal(refusal) { refusal == agreement.too_large() }
+
   entries = replay.entries(agreement, step)
   compared = like_for_like_in(entries)
   rebate = assess(agreement, entries, compared)
@@ -57,6 +163,12 @@ fn outcome_at(step: StepKind, agreement: Agreement, replay: Replay) -> Outcome {
       last_year_volume: compared.last_year_volume,
     },
     mix: rebate.mix.map(each => each.threshold.actual),
+  }
+
+  prove every column: Column {
+    figures.cents_in(column) == figure_in(entries, column.figure(agreement.mix))
+  } by {
+    cases column
   }
 
   Outcome { step, entries, figures, rebate }

@@ -1,6 +1,6 @@
 import time { YearMonth }
 import ./generated { any_books, any_restless_books, few, has_circle, many }
-import ./model { books_at, expected_causes, expected_turns }
+import ./model { expected_causes, expected_turns }
 import ./refusal { Refusal }
 import ./samples { bought, moved, returned, sold }
 import ./true_up { Books, Company, GrowthTarget, MixCondition, Product, Tier, explain, settle }
@@ -90,7 +90,7 @@ test "each step is what settling its books gives" (seed: u64) {
 
   for at, explained in explain(books) {
     agreement = books.agreements[at]
-    settled = List.filled_by(4, number => settle(books_at(books, agreement, number))[0])
+    settled = List.filled_by(4, number => settle(model.books_at(books, agreement, number))[0])
     expect explained.explanation.map(step => step.step) == StepKind.all
     for number, step in explained.explanation {
       statement = settled[number]

@@ -140,3 +140,25 @@ pub fn growth_shown(agreement: Agreement, compared: LikeForLike) -> Percent? {
   if compared.last_year_volume == 0 { return none }
   growth.achieved(compared.volume, compared.last_year_volume) else fail agreement.too_large()
 }
+
+// The rules leave no choice, so the same figures always earn the same.
+pub proof fn same_figures_earn_the_same(
+  a: Rebate,
+  b: Rebate,
+  agreement: Agreement,
+  cents: Int,
+  compared: LikeForLike,
+) {
+  require is_judged_exactly(a, agreement, cents, compared),
+    is_earned_exactly(a, agreement, cents, compared)
+  require is_judged_exactly(b, agreement, cents, compared),
+    is_earned_exactly(b, agreement, cents, compared)
+  require every at, each in a.mix { each.threshold.actual == b.mix[at].threshold.actual }
+  claim a.earned == b.earned
+
+  prove a.for_volume == b.for_volume
+  prove every at, each in a.growth_targets { each.is_met() == b.growth_targets[at].is_met() }
+  prove a.for_growth == b.for_growth
+  prove every at, each in a.mix { each.threshold.is_met == b.mix[at].threshold.is_met }
+  prove a.for_mix == b.for_mix
+}

@@ -11,7 +11,7 @@ import ./breakdown { by_company, by_quarter }
 import ./calendar { last_day, spans_year }
 import ./catalog { Catalog }
 import ./causes
-import ./explanation { steps_for }
+import ./explanation { are_judged, have_effects, have_figures, steps_for }
 import ./figures { Figure, is_flat, is_ledger_of, like_for_like_cents, listing_of, register_of }
 import ./growth
 import ./ids
@@ -196,16 +196,62 @@ pub fn explain(books: Books) -> List<ExplainedStatement> fails Refusal {
       and every at, each in result { each.statement == plain[at] }
   }
 
+  claim if succeeds {
+    every at, each in result { is_explained(each, books, books.agreements[at]) }
+  }
+
+  // Not a cent of a settlement is left unexplained.
+  claim if succeeds {
+    every each in result { adds_up(each) }
+  }
+
+  claim if fails Refusal(refusal) {
+    has_fault(books, refusal) or any each in books.agreements { refusal == each.too_large() }
+  }
+
   // All are settled first, so that a step that's too large can't hide a later agreement's fault.
   statements = settle(books)
   replay = Replay(ledger_of(books), books)
   var explained = List<ExplainedStatement>()
   for at, statement in take statements {
-    steps = steps_for(books.agreements[at], statement.advanced, replay)
-    explained.push(ExplainedStatement { statement, explanation: steps })
+    explained.push(with_explanation(statement, books.agreements[at], replay))
   }
 
   explained
+}
+
+spec fn is_explained(explained: ExplainedStatement, books: Books, agreement: Agreement) -> Bool {
+  steps = explained.explanation
+  have_figures(steps, books, agreement)
+    and are_judged(steps, agreement)
+    and have_effects(steps, explained.statement.advanced)
+}
+
+spec fn adds_up(explained: ExplainedStatement) -> Bool {
+  explained.explanation.sum(step => step.effect.units) == explained.statement.settlement.units
+}
+
+fn with_explanation(
+  take statement: Statement,
+  agreement: Agreement,
+  replay: Replay,
+) -> ExplainedStatement {
+  proved require is_squared(statement, agreement),
+    has_exact_thresholds(statement, agreement),
+    has_exact_rebate(statement, agreement)
+  proved require spans_year(agreement.first_month, statement.first_day, statement.last_day)
+  proved require has_volumes(statement, replay.books, agreement),
+    has_like_for_like(statement, replay.books, agreement)
+  claim if succeeds { result.statement == old statement and adds_up(result) }
+  claim if succeeds { is_explained(result, replay.books, agreement) }
+  claim if fails Refusal(refusal) { refusal == agreement.too_large() }
+
+  prove statement.last_day == last_day(agreement.first_month)
+  steps = steps_for(agreement, statement.advanced, replay)
+  proof explanation.ends_as_settled(
+    steps, replay.books, agreement, statement.rebate, statement.like_for_like,
+  )
+  ExplainedStatement { statement, explanation: steps }
 }
 
 fn ledger_of(books: Books) -> Ledger {
