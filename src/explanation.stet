@@ -1,7 +1,7 @@
 // Explains a settlement, by settling its agreement again as each kind of record is put back.
 import ./agreement { Agreement }
 import ./calendar { last_day }
-import ./causes { Cause, Movement, causes_of, exchange }
+import ./causes { Cause, Movement, causes_of, cents_caused, cents_moved, exchange }
 import ./figures { Figure, compared_purchases_qualify, like_for_like_cents }
 import ./growth { LikeForLike }
 import ./money { Amount, Money }
@@ -10,7 +10,7 @@ import ./rebate {
 }
 import ./refusal { Refusal }
 import ./replay { Replay, StepKind }
-import ./step_books { books_at }
+import ./step_books { books_at, last_steps_differ_by_returns }
 import ./step_figures { Column, ComparedFigures, StepFigures }
 import ./true_up { Books }
 import ./turns { Turn, are_turns, turns_between }
@@ -77,6 +77,19 @@ pub spec fn have_effects(steps: [Step], advanced: Amount) -> Bool {
   }
 }
 
+// After the first step, the causes add up to the change in every figure, and no id is there twice.
+pub spec fn have_causes(steps: [Step]) -> Bool {
+  steps.size == 4 and steps[0].causes.size == 0 and every at in 1..4 {
+    account_for(steps[at].causes, steps[at - 1].figures, steps[at].figures)
+  }
+}
+
+spec fn account_for(causes: [Cause], before: StepFigures, after: StepFigures) -> Bool {
+  causes.all_distinct(cause => cause.id) and every column: Column {
+    cents_caused(causes, column) == after.cents_in(column) - before.cents_in(column)
+  }
+}
+
 // The last step has the whole of the books, so it earns what their statement does.
 pub proof fn ends_as_settled(
   steps: [Step],
@@ -120,6 +133,7 @@ pub fn steps_for(agreement: Agreement, advanced: Amount, replay: Replay) -> List
   claim if succeeds { have_figures(result, replay.books, agreement) }
   claim if succeeds { are_judged(result, agreement) }
   claim if succeeds { have_effects(result, advanced) }
+  claim if succeeds { have_causes(result) }
   claim if fails Refusal(refusal) { refusal == agreement.too_large() }
 
   bought = outcome_at(:purchases, agreement, replay)
@@ -131,6 +145,18 @@ pub fn steps_for(agreement: Agreement, advanced: Amount, replay: Replay) -> List
   by_product =
     exchange(regrouped.entries, reclassified.entries, entry => Str(entry.sale.purchase.product))
   by_return = replay.returns_from(agreement.first_month.first_day(), kept.entries)
+  prove every column: Column {
+    cents_moved(by_return, column, agreement.mix)
+      == kept.figures.cents_in(column) - reclassified.figures.cents_in(column)
+  } by {
+    last_steps_differ_by_returns(
+      replay.books,
+      agreement,
+      last_day(agreement.first_month),
+      column.figure(agreement.mix),
+    )
+  }
+
   [
     first_step(bought, advanced),
     next_step(agreement, bought, regrouped, by_company),
@@ -146,6 +172,19 @@ fn outcome_at(step: StepKind, agreement: Agreement, replay: Replay) -> Outcome {
 
   claim if succeeds {
     are_figures_of(result.figures, books_at(step, replay.books, agreement), agreement)
+  }
+
+  claim if succeeds {
+    every column: Column {
+      result.figures.cents_in(column) == figure_in(result.entries, column.figure(agreement.mix))
+    }
+  }
+
+  claim if succeeds and step is :returns {
+    every figure: Figure {
+      figure_in(result.entries, figure)
+        == figure.in_books(replay.books, agreement, last_day(agreement.first_month))
+    }
   }
 
   claim if fails Refusal(refusal) { refusal == agreement.too_large() }
@@ -187,6 +226,13 @@ fn first_step(outcome: Outcome, advanced: Amount) -> Step {
 }
 
 fn next_step(agreement: Agreement, before: Outcome, after: Outcome, movements: [Movement]) -> Step {
+  proved require every column: Column {
+    cents_moved(movements, column, agreement.mix)
+      == after.figures.cents_in(column) - before.figures.cents_in(column)
+  }
+
+  claim account_for(result.causes, before.figures, result.figures)
+
   Step {
     step: after.step,
     figures: after.figures,

@@ -3,14 +3,16 @@
 import time { Date }
 import ./agreement { Agreement }
 import ./calendar { Year, last_day }
-import ./causes { Movement }
+import ./causes { Movement, cents_moved, counts_in }
 import ./figures { Figure, Measure, Part, is_ledger_of, listing_of, register_of }
 import ./ids { CompanyId }
 import ./ledger { Ledger }
+import ./mix { MixCondition }
 import ./product_index { ProductIndex }
 import ./register { group_is_kept }
 import ./sales { Return, Sale, cents_returned }
 import ./step_books { books_at }
+import ./step_figures { Column }
 import ./true_up { Books }
 import ./volume {
   Entry, Scope, are_enough, entries_among, figure_in, first_day_is_enough, sales_match_books,
@@ -55,6 +57,12 @@ pub fn Replay.entries(self, agreement: Agreement, step: StepKind) -> List<Entry>
     every part: Part {
       figure_in(result, Figure { year, part })
         == Figure { year, part }.in_books(books, agreement, last)
+    }
+  }
+
+  claim if step is :returns {
+    every figure: Figure {
+      figure_in(result, figure) == figure.in_books(@books, agreement, last)
     }
   }
 
@@ -110,16 +118,54 @@ fn Replay.before_returns(self, day: Date, entries: [Entry]) -> List<Entry> {
 
 // What the returns that are dated on or after `day` take out of the entries.
 pub fn Replay.returns_from(self, day: Date, entries: [Entry]) -> List<Movement> {
-  var movements = List<Movement>()
-  for entry in entries {
-    for each in @returns_of(entry.sale) {
-      if each.date >= day {
-        movements.push(Movement { cause: each.id, entry, amount: -each.amount })
-      }
+  spec early = @books.returns.filter(each => each.date < day)
+  claim every column: Column {
+    every mix: List<MixCondition> {
+      cents_moved(result, column, mix)
+        == figure_in(entries, Figure { ..column.figure(mix), measure: :kept_after(@books.returns) })
+          - figure_in(entries, Figure { ..column.figure(mix), measure: :kept_after(early) })
     }
   }
 
+  var movements = List<Movement>()
+  for done, entry in entries {
+    invariant every column: Column {
+      every mix: List<MixCondition> {
+        cents_moved(movements, column, mix) == entries[..done].sum(each => {
+          if counts_in(each, column, mix) { -@cents_returned_from(day, each.sale) } else { 0 }
+        })
+      }
+    }
+
+    movements += @taken_from(entry, day)
+  }
+
   movements
+}
+
+fn Replay.taken_from(self, entry: Entry, day: Date) -> List<Movement> {
+  claim every column: Column {
+    every mix: List<MixCondition> {
+      cents_moved(result, column, mix)
+        == if counts_in(entry, column, mix) { -@cents_returned_from(day, entry.sale) } else { 0 }
+    }
+  }
+
+  own = @returns_of(entry.sale)
+  prove own.sum(each => if each.date >= day { each.amount.units } else { 0 })
+    == @cents_returned_from(day, entry.sale)
+  movements = own.filter_map(each => {
+    if each.date >= day { Movement { cause: each.id, entry, amount: -each.amount } } else { none }
+  })
+
+  prove every each in movements { each.entry == entry }
+  prove movements.sum(each => each.amount.units) == -@cents_returned_from(day, entry.sale)
+  movements
+}
+
+spec fn Replay.cents_returned_from(self, day: Date, sale: Sale) -> Int {
+  cents_returned(@books.returns, sale.purchase.id)
+    - cents_returned(@books.returns.filter(each => each.date < day), sale.purchase.id)
 }
 
 // The ledger files a sale by its category on its own day, which is no use if categories are frozen.

@@ -1,5 +1,7 @@
 // The books that each step of an explanation settles. Only claims use this.
+import time { Date }
 import ./agreement { Agreement }
+import ./figures { Figure }
 import ./replay { StepKind }
 import ./true_up { Books }
 
@@ -14,4 +16,21 @@ pub spec fn books_at(step: StepKind, books: Books, agreement: Agreement) -> Book
     :reclassifications => Books { ..books, returns: early_returns }
     :returns => books
   }
+}
+
+// The last two steps count the same purchases, so both can be read from the whole of the books.
+pub proof fn last_steps_differ_by_returns(
+  books: Books,
+  agreement: Agreement,
+  last: Date,
+  figure: Figure,
+) {
+  spec earlier = books_at(:reclassifications, books, agreement)
+
+  require figure.measure is :kept
+
+  claim Figure { ..figure, measure: :kept_after(books.returns) }.in_books(books, agreement, last)
+    == figure.in_books(books, agreement, last)
+  claim Figure { ..figure, measure: :kept_after(earlier.returns) }.in_books(books, agreement, last)
+    == figure.in_books(earlier, agreement, last)
 }

@@ -44,5 +44,7 @@ internal fn StepFigures.amounts(self) -> List<Money> {
 
 // The largest of the figures, ignoring its sign.
 internal fn StepFigures.largest(self) -> Money {
+  claim every column: Column { @cents_in(column).abs() <= result.units }
+
   @amounts().map(amount => amount.abs()).max() else never
 }

@@ -11,7 +11,7 @@ import ./breakdown { by_company, by_quarter }
 import ./calendar { last_day, spans_year }
 import ./catalog { Catalog }
 import ./causes
-import ./explanation { are_judged, have_effects, have_figures, steps_for }
+import ./explanation { are_judged, have_causes, have_effects, have_figures, steps_for }
 import ./figures { Figure, is_flat, is_ledger_of, like_for_like_cents, listing_of, register_of }
 import ./growth
 import ./ids
@@ -225,6 +225,7 @@ spec fn is_explained(explained: ExplainedStatement, books: Books, agreement: Agr
   have_figures(steps, books, agreement)
     and are_judged(steps, agreement)
     and have_effects(steps, explained.statement.advanced)
+    and have_causes(steps)
 }
 
 spec fn adds_up(explained: ExplainedStatement) -> Bool {
