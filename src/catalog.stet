@@ -48,8 +48,6 @@ pub proof fn category_is_kept(listing: Listing, day: Date, product: ProductId, d
 
   if date < day { return }
   earlier = listing.until(day)
-  prove every change in listing.changes { change.date > day or earlier.changes.has(change) }
-  prove every change in earlier.changes { change.date <= day and listing.changes.has(change) }
   prove every change in earlier.changes {
     earlier.holds_on(change, date) == listing.holds_on(change, day)
   }

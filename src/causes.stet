@@ -59,7 +59,6 @@ pub fn causes_of(movements: [Movement], mix: [MixCondition]) -> List<Cause> {
 
   all = by_cause(movements, mix)
   causes = all.filter(cause => cause.change.largest() > 0)
-  prove every column: Column { cents_caused(causes, column) == cents_caused(all, column) }
   causes.sorted_by(cause => (-cause.change.largest().units, cause.id[..]))
 }
 

@@ -121,7 +121,6 @@ pub proof fn ends_as_settled(
   prove final.cents_in(:compared(:this_year)) == compared.volume.units
   prove final.cents_in(:compared(:last_year)) == compared.last_year_volume.units
   prove every at, each in settled.mix { final.cents_in(:mix(at)) == each.threshold.actual.units }
-  prove follows(steps[2], steps[3], agreement)
   prove every rebate: Rebate {
     if is_rebate_for(rebate, final, agreement) { rebate.earned == settled.earned }
   } by {

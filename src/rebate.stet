@@ -155,10 +155,4 @@ pub proof fn same_figures_earn_the_same(
     is_earned_exactly(b, agreement, cents, compared)
   require every at, each in a.mix { each.threshold.actual == b.mix[at].threshold.actual }
   claim a.earned == b.earned
-
-  prove a.for_volume == b.for_volume
-  prove every at, each in a.growth_targets { each.is_met() == b.growth_targets[at].is_met() }
-  prove a.for_growth == b.for_growth
-  prove every at, each in a.mix { each.threshold.is_met == b.mix[at].threshold.is_met }
-  prove a.for_mix == b.for_mix
 }

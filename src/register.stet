@@ -179,8 +179,6 @@ proof fn owner_is_kept(register: Register, day: Date, company: CompanyId, date: 
   claim register.until(day).owner_on(company, date) == register.owner_on(company, day)
 
   earlier = register.until(day)
-  prove every change in register.changes { change.date > day or earlier.changes.has(change) }
-  prove every change in earlier.changes { change.date <= day and register.changes.has(change) }
   prove every change in earlier.changes {
     earlier.holds_on(change, date) == register.holds_on(change, day)
   }

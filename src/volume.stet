@@ -58,7 +58,6 @@ proof fn compared_in_view(
       if first <= date <= scope.classed_on(last) { listing.is_covered_on(product, covered, date) }
     }
 
-  prove calendar.is_in(:this_year, scope.first_month, first)
   prove every date: Date {
     if first <= date {
       scope.view_of(listing).is_covered_on(product, scope.categories, date)
@@ -67,9 +66,6 @@ proof fn compared_in_view(
   } by {
     category_is_kept(listing, first, product, date)
   }
-
-  prove scope.view_of(listing).is_covered_on(product, scope.categories, first)
-    == listing.is_covered_on(product, covered, first)
 }
 
 // A sale that qualifies. It's compared, for growth, if its product qualifies all year.
