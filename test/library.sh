@@ -35,7 +35,9 @@ fn main() {
   })
 
   print_settlements(books)
-  for step in true_up.explain(books)[0].explanation { print_step(step) }
+  explained = true_up.explain(books)[0]
+  for step in explained.explanation { print_step(step) }
+  Console.print(json.parse(json.encode(explained)).at("settlement").json())
   books.companies.push(Company { id: "acme" })
   print_settlements(books)
 }
@@ -50,5 +52,6 @@ purchases: -4260.00 ()
 ownership: 4210.00 (bolt)
 reclassifications: -750.00 (drill)
 returns: -2811.25 (R1)
+-3611.25
 company "acme" is listed twice
 END
