@@ -7,8 +7,9 @@ NOTES.md lists the rules that hold where the spec is silent.
 ## The command
 
     stet build
-    tmp/main demo/books.json           # a report for people
-    tmp/main --json demo/books.json    # the same statements as JSON
+    tmp/main demo/books.json              # a report for people
+    tmp/main --json demo/books.json       # the same statements as JSON
+    tmp/main --explain demo/books.json    # how each settlement came about, with or without --json
 
 In the demo, Acme takes over Bolt in July, and a return in January costs the group its second tier. This is part of [the report](demo/statements.txt):
 
@@ -47,6 +48,47 @@ pub fn print_settlements(books_json: Str) {
   }
 }
 ```
+
+`true_up.explain` takes the same books, and returns an `ExplainedStatement` for each agreement, with its `statement` and its `explanation`.
+
+## Explanations
+
+An explanation settles each agreement four times, under the same rules:
+
+1. `purchases`: without the ownership changes and reclassifications dated after the agreement's first day, or the returns dated on or after it.
+2. `ownership`: with the ownership changes put back.
+3. `reclassifications`: with those put back too.
+4. `returns`: with everything, as in the statement.
+
+With `--explain`, the demo's clawback of 3,611.25 is followed by:
+
+    Step                   Volume  Like for like  Growth base   In garden     Earned     Effect
+    Purchases          346,000.00     346,000.00   295,000.00  126,000.00   7,740.00  -4,260.00
+    Ownership          536,000.00     536,000.00   495,000.00  126,000.00  11,950.00   4,210.00
+    Reclassifications  506,000.00     506,000.00   470,000.00  126,000.00  11,200.00    -750.00
+    Returns            499,750.00     499,750.00   470,000.00  126,000.00   8,388.75  -2,811.25
+
+    Step       Threshold      Outcome
+    Ownership  Tier 2         now met
+    Ownership  Growth of 10%  now missed
+    Ownership  25% in garden  now missed
+    Returns    Tier 2         now missed
+    Returns    25% in garden  now met
+
+    Step               Cause      Volume  Like for like  Growth base  In garden
+    Ownership          bolt   190,000.00     190,000.00   200,000.00       0.00
+    Reclassifications  drill  -30,000.00     -30,000.00   -25,000.00       0.00
+    Returns            R1      -6,250.00      -6,250.00         0.00       0.00
+
+- A step's effect is its earned less the previous step's, or for the first step, less what was advanced. The four add up to the settlement. "Growth base" is last year's like-for-like volume.
+- The second table has each threshold that went from met to missed, or back, at that step.
+- A cause is a company that joined or left the group, even with its owner, or a product, or a return. Each has its part of the step's change in every figure, and one that changes none is left out. They're listed by their largest change in any figure, ignoring its sign, and then by id.
+
+The report shows a step's first five causes and sums any others, and leaves out a table with no rows. In JSON, each statement ends with `explanation`, which has every cause ([an example](src/golden/takeover.json)).
+
+**The split between the steps depends on their fixed order.** If it takes both a reclassification and a return to lose a tier, the loss of the tier is put down to the return, whichever happened first. Another order would give other effects, with the same total.
+
+Books that are refused without an explanation are refused in the same way with one. Otherwise, if a figure of an earlier step doesn't fit, that agreement is refused as too large, but only when an explanation is asked for. Explaining the million purchases takes about twice as long as settling them, whatever months the agreements start in.
 
 ## The books
 
@@ -109,10 +151,19 @@ These are proved for every statement that `settle` returns, in terms of the reco
 
 It's also proved that `settle` refuses books with any of these faults, wherever it stands: a repeated id, a name that isn't in the books, a return that's too early or too much, two changes on one day, a circle of owners on any day, a mix that isn't covered, an advance or a mix that's listed twice, advances below zero, or purchases whose total doesn't fit. A refusal is true of the record that it names, so no other books are refused, with one exception that's given below.
 
+These are proved for every explanation that `explain` returns:
+
+- Its statement is the one that `settle` returns.
+- Each effect is the step's earned less the previous step's, or less the advances, and the four add up to the settlement.
+- Each step's figures are what that step's books add up to. Its earned, and which thresholds have turned, follow from those figures by the rules that are proved of a statement.
+- After the first step, a step's causes add up to its change in every figure, and no id is listed twice.
+
+The rest is only tested: how a change is shared among its causes, that just those which change a figure are listed, that causes and turns are in order, that no turn is repeated, and that `explain` gives the same refusal as `settle`.
+
 The proofs stop at these places:
 
 - **They don't show that sound books are always settled,** since they'd let any agreement be refused as too large. That it only happens when a figure really doesn't fit is tested, by examples near the limit and on generated books.
-- **They cover the calls that finish.** That `settle` never panics or hangs is only tested. A guard that failed would stop the program, and not give a wrong statement.
-- **They start at `Books` and end at `Statement`.** Ranges, such as a rate from 0 to 100 or tiers that rise, are checked at run time: a value that's out of range is refused as JSON is read, but panics if it's built in code. Reading and writing JSON, the wording of refusals and the exit codes are tested by examples. The report is also held against its statement on generated books.
+- **They cover the calls that finish.** That `settle` and `explain` never panic or hang is only tested. A guard that failed would stop the program, and not give a wrong statement.
+- **They start at `Books` and end at `Statement` or `ExplainedStatement`.** Ranges, such as a rate from 0 to 100 or tiers that rise, are checked at run time: a value that's out of range is refused as JSON is read, but panics if it's built in code. Reading and writing JSON, the wording of refusals and the exit codes are tested by examples. The report is also held against its statement and its explanation on generated books.
 
-Apart from the proofs, statements are compared with a plain model on generated books of up to 30 companies, and that the order of the records doesn't matter is tested on them too. Scripts settle a million purchases with the built program, time it on books of many shapes, and call the library from another project.
+Apart from the proofs, statements are compared with a plain model on generated books of up to 30 companies, and that the order of the records doesn't matter is tested on them too. Each step of an explanation is compared with settling its books, and its turns and causes with the model. Scripts settle and explain a million purchases with the built program, time it on books of many shapes, and call the library from another project.
