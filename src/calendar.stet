@@ -8,6 +8,11 @@ pub type Year = this_year | last_year
 pub type Quarter = Int where 1 <= it <= 4, "must be from 1 to 4"
 pub data Period { year: Year, quarter: Quarter }
 
+// One or more days in a row. `until` is the first day after them.
+pub data Span { from: Date, until: Date } where from < until
+
+pub fn Span.has(self, date: Date) -> Bool { @from <= date < @until }
+
 pub spec fn months_from(first: YearMonth, date: Date) -> Int {
   date.year * 12 + date.month - (first.year * 12 + first.month)
 }

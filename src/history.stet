@@ -1,5 +1,6 @@
 // A fact that changes on certain days, such as a product's category or a company's owner.
 import time { Date }
+import ./calendar { Span }
 
 pub data Change<T> { date: Date, value: T }
 
@@ -48,4 +49,26 @@ pub fn History.on<T: Equal>(self, date: Date) -> read T {
   }
 
   @changes[latest else return @opening].value
+}
+
+// Returns the parts of `span` in which the fact is `value`.
+pub fn History.spans_as<T: Equal>(self, value: T, span: Span) -> List<Span> {
+  var spans = List<Span>(), from = span.from
+  while from < span.until {
+    until = @next_change(from, span.until)
+    if @on(from) == value { spans.push(Span { from, until }) }
+    from = until
+  }
+
+  spans
+}
+
+// Returns the day of the first change after `date`, or `limit` if that's sooner.
+fn History.next_change<T>(self, date: Date, limit: Date) -> Date {
+  var next = limit
+  for change in @changes {
+    if date < change.date < next { next = change.date }
+  }
+
+  next
 }

@@ -1,5 +1,6 @@
 // Who owns whom, day by day, and the customer groups that follow from it.
 import time { Date }
+import ./calendar { Span }
 import ./circles { circles_are_short, circles_have_a_start, rounds_repeat, steps_add_up }
 import ./history { Change, History }
 import ./ids { CompanyId }
@@ -12,6 +13,9 @@ pub data Company { id: CompanyId, owner: CompanyId? = none }
 // A merger, a takeover or a sale. `date` is the first day under the new owner, and with no owner
 // the company stands alone from then on.
 pub data OwnershipChange { company: CompanyId, owner: CompanyId?, date: Date }
+
+// Some days that a company spends in a group.
+pub data Stay { company: CompanyId, span: Span }
 
 pub type Ownership {
   pub readonly register: ProofOnly<Register> = proof_only(Register { companies: [], changes: [] }),
@@ -141,6 +145,31 @@ pub fn Ownership.group_on(self, customers: [CompanyId], date: Date) -> Set<Compa
   }
 
   group
+}
+
+// Returns when, within `span`, each company is one of `customers` or is owned by one. A stay is
+// handed down from an owner to what it owns, so the work doesn't grow with the number of days.
+pub fn Ownership.stays_in(self, customers: [CompanyId], span: Span) -> List<Stay> {
+  named = Set.of(customers)
+  var stays = named.keys().map(company => Stay { company, span }), done = 0
+  while done < stays.size {
+    stays += @stays_under(stays[done]).filter(stay => not named.has(stay.company))
+    done += 1
+  }
+
+  stays
+}
+
+// Returns when, during the stay of `owner`, it owns each company directly.
+fn Ownership.stays_under(self, owner: Stay) -> List<Stay> {
+  owned = @ever_owned.get(owner.company) else return []
+  var stays = List<Stay>()
+  for company in owned {
+    stays += @owners[company].spans_as(owner.company, owner.span)
+      .map(span => Stay { company, span })
+  }
+
+  stays
 }
 
 fn Ownership.owner_on(self, company: CompanyId, date: Date) -> read CompanyId? {

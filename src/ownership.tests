@@ -48,6 +48,48 @@ test "a company may take over its owner, if it leaves that owner on the same day
   expect ownership.names(["cog"], "2026-07-01") == "bolt cog"
 }
 
+fn Ownership.stays_in_2026(self, customers: [CompanyId]) -> List<Text> {
+  stays = @stays_in(customers, Span { from: day("2026-01-01"), until: day("2027-01-01") })
+  stays.map(stay => Text("{stay.company} {stay.span.from} {stay.span.until}")).sorted()
+}
+
+test "a company may come and go, and what it owns at the time goes with it" {
+  ownership = market([
+    sold("bolt", "acme", "2026-10-01"),
+    sold("cog", none, "2026-11-01"),
+    sold("bolt", none, "2026-03-01"),
+    sold("bolt", "acme", "2025-06-01"),
+    sold("bolt", none, "2027-01-02"),
+  ])
+  expect ownership.stays_in_2026(["acme"]) == [
+    "acme 2026-01-01 2027-01-01",
+    "bolt 2026-01-01 2026-03-01",
+    "bolt 2026-10-01 2027-01-01",
+    "cog 2026-01-01 2026-03-01",
+    "cog 2026-10-01 2026-11-01",
+  ]
+}
+
+test "a company that's both named and owned has one stay" {
+  expect market([sold("cog", none, "2026-07-01")]).stays_in_2026(["cog", "bolt", "cog"])
+    == ["bolt 2026-01-01 2027-01-01", "cog 2026-01-01 2027-01-01"]
+}
+
+test "two companies of a group may own each other in turn" {
+  ownership = market([
+    sold("bolt", "acme", "2026-02-01"),
+    sold("bolt", "cog", "2026-07-01"),
+    sold("cog", "acme", "2026-07-01"),
+  ])
+  expect ownership.stays_in_2026(["acme"]) == [
+    "acme 2026-01-01 2027-01-01",
+    "bolt 2026-02-01 2026-07-01",
+    "bolt 2026-07-01 2027-01-01",
+    "cog 2026-02-01 2026-07-01",
+    "cog 2026-07-01 2027-01-01",
+  ]
+}
+
 test "no company may own itself, even for a day" {
   expect market([
     sold("bolt", "cog", "2026-07-01"),
