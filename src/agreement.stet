@@ -1,6 +1,7 @@
 // The terms of a rebate agreement, and what has been paid under it so far.
 import ./calendar { FirstMonth, Quarter }
 import ./catalog { Listing }
+import ./group { GroupBasis }
 import ./growth { GrowthBasis, GrowthTargets }
 import ./ids { Categories, Category, CompanyId }
 import ./ledger { Ledger }
@@ -13,6 +14,7 @@ import ./tiers { TierBasis, Tiers }
 pub data Agreement {
   id: Text,
   customers: Customers,
+  group_basis: GroupBasis = :last_day,
   first_month: FirstMonth,         // It runs for twelve months from here.
   categories: Categories? = none,  // With none, every category qualifies.
   tiers: Tiers = [],

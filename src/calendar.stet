@@ -52,6 +52,11 @@ pub fn last_day(first: FirstMonth) -> Date {
   last_month.last_day()
 }
 
+pub fn year_from(first: FirstMonth) -> Span {
+  next_year = first.plus_months(12) else panic("a FirstMonth leaves room for the next year")
+  Span { from: first.first_day(), until: next_year.first_day() }
+}
+
 // The day of the agreement's year that `date` stands for. 29 February stands for the 28th.
 pub fn matching_day(year: Year, date: Date) -> Date? {
   claim if year is :this_year { result == date }

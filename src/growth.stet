@@ -5,8 +5,8 @@ import ./threshold { Threshold }
 // A negative target is one that allows some decline.
 pub type Growth = Percent where it >= -100, "can't be below -100"
 
-// The two volumes that growth is measured on. They only have the products that the agreement covers
-// on every day of its year, so that both have the same ones.
+// The two volumes that growth is measured on. They only have the products and the companies that
+// the agreement covers on every day of its year, so that both have the same ones.
 pub data LikeForLike { volume: Amount, last_year_volume: Amount }
 
 // `rate` is paid once the like-for-like volume is `growth` percent above last year's.

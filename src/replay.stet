@@ -5,6 +5,7 @@ import ./agreement { Agreement }
 import ./calendar { Year, last_day }
 import ./causes { Movement, cents_moved, counts_in }
 import ./figures { Figure, Measure, Part, is_ledger_of, listing_of, register_of }
+import ./group { Group, group_for }
 import ./ids { CompanyId }
 import ./ledger { Ledger }
 import ./mix { MixCondition }
@@ -90,15 +91,19 @@ fn Replay.scope_at(self, step: StepKind, agreement: Agreement) -> Scope {
   claim result.first_month == agreement.first_month and result.categories == agreement.categories
   claim result.view_of(@ledger.catalog.listing) == listing_of(books)
   claim every company: CompanyId {
-    result.companies.has(company) == register_of(books)
+    result.group.companies.has(company) == register_of(books)
       .is_in_group(company, agreement.customers, last_day(agreement.first_month))
   }
 
-  (first, last) = (agreement.first_month.first_day(), last_day(agreement.first_month))
-  grouped_on = if step.has_ownership { last } else { first }
+  first = agreement.first_month.first_day()
+  spec last = last_day(agreement.first_month)
   proof group_is_kept(@ledger.ownership.register, first, agreement.customers, last)
   Scope {
-    companies: @ledger.ownership.group_on(agreement.customers, grouped_on),
+    group: if step.has_ownership {
+      group_for(agreement, @ledger.ownership)
+    } else {
+      Group { companies: @ledger.ownership.group_on(agreement.customers, first) }
+    },
     first_month: agreement.first_month,
     categories: agreement.categories,
     is_frozen: not step.has_reclassifications,
@@ -173,14 +178,14 @@ fn Replay.candidates(self, scope: Scope) -> List<Int> {
   claim are_enough(result, @ledger, scope)
 
   if scope.is_frozen and scope.categories is some(listed) {
-    most = @ledger.count_sales(scope.companies)
+    most = @ledger.count_sales(scope.group.companies)
     found = @by_product.find(@ledger.catalog, listed, scope.first_month.first_day(), most)
-      else return @ledger.candidates(scope.companies, none)
+      else return @ledger.candidates(scope.group.companies, none)
     proof first_day_is_enough(found, @ledger, scope, listed)
     return found
   }
 
-  @ledger.candidates(scope.companies, scope.categories)
+  @ledger.candidates(scope.group.companies, scope.categories)
 }
 
 // The sale with just the returns that are dated before `day`.

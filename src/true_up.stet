@@ -13,6 +13,7 @@ import ./catalog { Catalog }
 import ./causes
 import ./explanation { are_judged, have_causes, have_effects, have_figures, steps_for }
 import ./figures { Figure, is_flat, is_ledger_of, like_for_like_cents, listing_of, register_of }
+import ./group { group_for }
 import ./growth
 import ./ids
 import ./ledger { Ledger, has_wrong_name }
@@ -48,6 +49,7 @@ pub type Return = sales.Return
 // The terms of an agreement.
 pub type Agreement = agreements.Agreement
 pub type Customers = agreements.Customers
+pub type GroupBasis = group.GroupBasis
 pub type Advance = agreements.Advance
 pub type FirstMonth = calendar.FirstMonth
 pub type Quarter = calendar.Quarter
@@ -427,7 +429,7 @@ fn statement_for(agreement: Agreement, ledger: Ledger, books: ProofOnly<Books>) 
     last_year_volume: volume_in(entries, :last_year),
     like_for_like: compared,
     growth: growth_shown(agreement, compared),
-    companies: by_company(scope.companies, entries),
+    companies: by_company(scope.group.companies, entries),
     quarters: by_quarter(agreement, entries),
     rebate,
     advanced,
@@ -435,10 +437,9 @@ fn statement_for(agreement: Agreement, ledger: Ledger, books: ProofOnly<Books>) 
   }
 }
 
-// The group is taken as it stands on the agreement's last day.
 fn scope_of(agreement: Agreement, ledger: Ledger) -> Scope {
   Scope {
-    companies: ledger.ownership.group_on(agreement.customers, last_day(agreement.first_month)),
+    group: group_for(agreement, ledger.ownership),
     first_month: agreement.first_month,
     categories: agreement.categories,
   }

@@ -280,3 +280,71 @@ test "an agreement that can't be right is refused" {
     ..,
   }
 }
+
+// Acme's agreement counts a company only while it's owned, and pays 5% on any rise.
+fn while_owned(changes: List<OwnershipChange>) -> Books {
+  var books = Books { ..on_target(), ownership_changes: changes }
+  books.agreements[0].group_basis = :while_owned
+  books.agreements[0].growth_targets = [GrowthTarget { growth: 0, rate: 5 }]
+  books
+}
+
+fn volumes_of(books: Books) -> (Amount, Amount) {
+  statement = settle(books)[0]
+  (statement.volume, statement.last_year_volume)
+}
+
+test "a company counts from the day that it's bought, and until the day before it's sold" {
+  expect volumes_of(while_owned([sold("bolt", "acme", "2026-03-01")])) == (20_000, 20_000)
+  expect volumes_of(while_owned([sold("bolt", "acme", "2026-03-02")])) == (10_000, 9000)
+
+  joined = sold("bolt", "acme", "2026-02-28")
+  expect volumes_of(while_owned([joined, sold("bolt", none, "2026-03-02")])) == (20_000, 20_000)
+  expect volumes_of(while_owned([joined, sold("bolt", none, "2026-03-01")])) == (10_000, 9000)
+}
+
+test "an order that slips past the day of a takeover, or of a sale, is neither growth nor decline" {
+  var books = while_owned(
+    if each(true, false) {
+      [sold("bolt", "acme", "2026-07-01")]
+    } else {
+      [sold("bolt", "acme", "2020-01-01"), sold("bolt", none, "2026-07-01")]
+    }
+  )
+
+  books.purchases = [
+    bought("A0", "2025-03-01", 10_000),
+    bought("A1", "2026-03-01", 10_000),
+    bought("B0", "2025-06-30", 5000, "bolt"),
+    bought("B1", "2026-07-01", 5000, "bolt"),
+  ]
+  statement = settle(books)[0]
+  expect statement.volume != statement.last_year_volume
+  expect statement.like_for_like == LikeForLike { volume: 10_000, last_year_volume: 10_000 }
+  expect statement.growth == 0 and statement.rebate.for_growth == 0
+}
+
+test "a company is compared just if it's in the group from the first day to the last" {
+  (joins, leaves, compared) = each(
+    ("2026-01-01", "2027-01-01", 20_000),
+    ("2026-01-02", "2027-01-01", 10_000),
+    ("2026-01-01", "2026-12-31", 10_000),
+  )
+  statement = settle(while_owned([sold("bolt", "acme", joins), sold("bolt", none, leaves)]))[0]
+  expect statement.volume == 20_000
+  expect statement.like_for_like.volume.units == compared * 100
+}
+
+test "last year's 29 February goes by the group on the 28th" {
+  var books = while_owned([sold("bolt", "acme", "2029-02-28"), sold("bolt", none, "2029-03-01")])
+  books.agreements[0].first_month = YearMonth { year: 2029, month: 1 }
+  books.purchases = [bought("B0", "2028-02-29", 1, "bolt"), bought("B1", "2028-03-01", 2, "bolt")]
+  expect volumes_of(books) == (0, 1)
+}
+
+test "a company can join on the last day of the latest year that there can be" {
+  var books = while_owned([sold("bolt", "acme", "9999-11-30")])
+  books.agreements[0].first_month = YearMonth { year: 9998, month: 12 }
+  books.purchases = [bought("B0", "9999-11-29", 1, "bolt"), bought("B1", "9999-11-30", 2, "bolt")]
+  expect volumes_of(books) == (2, 0)
+}

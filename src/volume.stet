@@ -4,6 +4,7 @@ import ./agreement { Agreement }
 import ./calendar { FirstMonth, Period, Year, last_day, matching_day, period_of, spans_year }
 import ./catalog { Catalog, Listing, category_is_kept }
 import ./figures { Figure, is_compared, listing_of, register_of }
+import ./group { Group }
 import ./growth { LikeForLike }
 import ./ids { Category, CompanyId, ProductId }
 import ./index { sum_at }
@@ -14,7 +15,7 @@ import ./true_up { Books }
 
 // What an agreement covers. One scope serves both years.
 pub data Scope {
-  companies: Set<CompanyId>,
+  group: Group,
   first_month: FirstMonth,
   categories: List<Category>?,  // With none, every category qualifies.
   is_frozen: Bool = false,  // Whether each product keeps the category that it has on the first day.
@@ -68,7 +69,9 @@ proof fn compared_in_view(
   }
 }
 
-// A sale that qualifies. It's compared, for growth, if its product qualifies all year.
+// A sale that qualifies. It's compared, for growth, if its product qualifies all year and its
+// company counts all year. Otherwise an order that slipped past the day of a change would look like
+// growth.
 pub data Entry { sale: Sale, period: Period, category: Category, is_compared: Bool }
 
 pub spec fn qualifying_cents(sales: [Sale], listing: Listing, scope: Scope, figure: Figure) -> Int {
@@ -76,7 +79,7 @@ pub spec fn qualifying_cents(sales: [Sale], listing: Listing, scope: Scope, figu
 }
 
 spec fn cents_of(sale: Sale, listing: Listing, scope: Scope, figure: Figure) -> Int {
-  if not scope.companies.has(sale.purchase.company) { return 0 }
+  if not scope.group.companies.has(sale.purchase.company) { return 0 }
   figure.of_purchase(
     sale.purchase, sale.returned.units, listing, scope.first_month, scope.categories,
   )
@@ -97,7 +100,7 @@ pub proof fn sales_match_books(
     or (figure.measure is :kept and are_net_of_returns(sales, books.purchases, books.returns))
   require scope.first_month == agreement.first_month, scope.categories == agreement.categories
   require every company: CompanyId {
-    scope.companies.has(company)
+    scope.group.companies.has(company)
       == register_of(books).is_in_group(company, agreement.customers, last)
   }
 
@@ -127,7 +130,7 @@ pub fn qualifying_entries(ledger: Ledger, scope: Scope) -> List<Entry> {
       == qualifying_cents(ledger.sales, ledger.catalog.listing, scope, figure)
   }
 
-  entries_among(ledger.candidates(scope.companies, scope.categories), ledger, scope)
+  entries_among(ledger.candidates(scope.group.companies, scope.categories), ledger, scope)
 }
 
 // Each sale that adds to some figure has its position among `candidates`, just once.
@@ -203,10 +206,11 @@ pub fn entries_among(candidates: [Int], ledger: Ledger, scope: Scope) -> List<En
     }
 
     sale = ledger.sales[position]
-    if not scope.companies.has(sale.purchase.company) { continue }
+    if not scope.group.companies.has(sale.purchase.company) { continue }
     period = period_of(scope.first_month, sale.purchase.date) else continue
     day = matching_day(period.year, sale.purchase.date)
       else panic("a day of last year has a match in this one")
+    if scope.group.is_away_on(sale.purchase.company, day) { continue }
     category = scope.category_on(ledger.catalog, sale.purchase.product, day)
       else panic("a Ledger only has sales of known products")
     if scope.categories is some(listed) and not listed.has(category) { continue }
@@ -219,7 +223,12 @@ pub fn entries_among(candidates: [Int], ledger: Ledger, scope: Scope) -> List<En
       )
     })
 
-    entries.push(Entry { sale, period, category, is_compared: is_all_year })
+    entries.push(Entry {
+      sale,
+      period,
+      category,
+      is_compared: is_all_year and not scope.group.is_part_year(sale.purchase.company),
+    })
   }
 
   prove every figure: Figure {

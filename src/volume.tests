@@ -17,7 +17,7 @@ fn volumes(
     net_of_returns(purchases, sent_back),
   )
   scope = Scope {
-    companies: Set<CompanyId>.of(["acme"]),
+    group: Group { companies: Set<CompanyId>.of(["acme"]) },
     first_month: YearMonth { year: 2026, month: 1 },
     categories: ["tools"],
   }
