@@ -33,6 +33,12 @@ const mix_shifts: [u8] = embed "golden/mix_shifts.txt"
 const many_returns: [u8] = embed "golden/many_returns.txt"
 const two_starts: [u8] = embed "golden/two_starts.txt"
 const quiet_year: [u8] = embed "golden/quiet_year.txt"
+const owned_until_december: [u8] = embed "golden/owned_until_december.txt"
+const bought_on_last_day: [u8] = embed "golden/bought_on_last_day.txt"
+const last_day_basis: [u8] = embed "golden/last_day_basis.txt"
+const comes_and_goes: [u8] = embed "golden/comes_and_goes.json"
+const moves_within_group: [u8] = embed "golden/moves_within_group.txt"
+const dates_explained: [u8] = embed "golden/dates_explained.txt"
 
 fn with_tool(scene: fn()) {
   scenarios.run(main, autostart: false, files: [("books.json", small_books)], scene)
@@ -682,4 +688,170 @@ test "a cause's id can't send control characters to the terminal" with scenarios
     run = run_command("--explain", input: small_books.replace("R1", `R\u001b`))
     expect run.stdout.contains("R\u{fffd}") and not run.stdout.contains("\u{1b}")
   })
+}
+
+// Acme's agreement counts a company only while it's owned, and pays 1% or 2% on every category.
+fn while_owned_books(advance: Advance) -> Books {
+  tiers: true_up.Tiers = [Tier { from: 250_000, rate: 1 }, Tier { from: 500_000, rate: 2 }]
+  Books {
+    ..tool_books(),
+    agreements: [Agreement { ..terms(tiers, [advance]), group_basis: :while_owned }],
+  }
+}
+
+test "a subsidiary that's sold in December keeps what it bought before, less its returns"
+    with scenarios {
+  var books = while_owned_books(Advance { quarter: 3, amount: 12_000 })
+  books.agreements[0].categories = ["tools"]
+  books.reclassifications = [moved("drill", "clearance", "2026-12-28")]
+  books.companies = [
+    Company { id: "acme" },
+    Company { id: "bolt", owner: "acme" },
+    Company { id: "bolt-north", owner: "bolt" },
+  ]
+  books.ownership_changes = [sold("bolt", none, "2026-12-20")]
+  books.purchases = [
+    bought("P1", "2026-03-02", 200_000),
+    bought("P2", "2026-04-06", 300_000, "bolt", "drill"),
+    bought("P3", "2026-12-19", 105_000, "bolt-north", "drill"),
+    bought("P4", "2026-12-20", 7000, "bolt", "drill"),
+    bought("P5", "2026-12-21", 9000, "bolt-north", "drill"),
+  ]
+  books.returns = [
+    returned("R1", "P2", "2027-01-11", 5000),
+    returned("R2", "P4", "2026-12-22", 1000),
+  ]
+  expect_report(books, owned_until_december.utf8_lossy())
+}
+
+fn late_takeover_books() -> Books {
+  var books = while_owned_books(Advance { quarter: 4, amount: 12_000 })
+  books.agreements[0].tiers.push(Tier { from: 1_000_000, rate: 3 })
+  books.ownership_changes = [sold("bolt", "acme", "2026-12-31")]
+  books.purchases = [
+    bought("P1", "2025-03-03", 500_000),
+    bought("P2", "2025-04-07", 400_000, "bolt"),
+    bought("P3", "2026-03-02", 600_000),
+    bought("P4", "2026-04-06", 550_000, "bolt"),
+  ]
+  books
+}
+
+test "a takeover on the last day brings nothing, and the company's own agreement keeps all"
+    with scenarios {
+  var books = late_takeover_books()
+  books.agreements.push(Agreement {
+    ..books.agreements[0],
+    id: "bolt-2026",
+    customers: ["bolt"],
+    advances: [Advance { quarter: 4, amount: 11_000 }],
+  })
+
+  expect_report(books, bought_on_last_day.utf8_lossy())
+}
+
+test "the group can still be taken on the last day, and no other basis is allowed" with scenarios {
+  input = json.encode(late_takeover_books())
+  with_tool(() => {
+    expect run_command("", input: input.replace(`"while_owned"`, `"last_day"`))
+      == CommandResult { stdout: last_day_basis.utf8_lossy() }
+
+    run = run_command("", input: input.replace(`"while_owned"`, `"monthly"`))
+    expect run.exit_code == 1 and run.stdout == "" and run.stderr.contains("group_basis")
+  })
+}
+
+test "a company comes and goes twice, and last year goes by the same days" with scenarios {
+  var books = while_owned_books(Advance { quarter: 2, amount: 500 })
+  books.agreements[0] = Agreement {
+    ..books.agreements[0],
+    first_month: YearMonth { year: 2026, month: 4 },
+    categories: ["tools"],
+    tiers: [Tier { from: 0, rate: 1 }],
+  }
+
+  books.reclassifications = [moved("drill", "clearance", "2027-03-15")]
+  books.companies = [Company { id: "acme" }, Company { id: "dale" }]
+  books.ownership_changes = [
+    sold("dale", "acme", "2026-06-01"),
+    sold("dale", none, "2026-09-01"),
+    sold("dale", "acme", "2027-01-01"),
+    sold("dale", none, "2027-03-01"),
+  ]
+  books.purchases = [
+    bought("P1", "2025-05-12", 50_000),
+    bought("P2", "2026-05-11", 50_000),
+    bought("P3", "2025-05-31", 100, "dale", "drill"),
+    bought("P4", "2025-06-01", 200, "dale", "drill"),
+    bought("P5", "2025-09-01", 400, "dale", "drill"),
+    bought("P6", "2026-01-15", 800, "dale", "drill"),
+    bought("P7", "2026-05-31", 1000, "dale", "drill"),
+    bought("P8", "2026-06-01", 2000, "dale", "drill"),
+    bought("P9", "2026-08-31", 4000, "dale", "drill"),
+    bought("P10", "2026-09-01", 8000, "dale", "drill"),
+    bought("P11", "2027-01-15", 16_000, "dale", "drill"),
+    bought("P12", "2027-03-01", 32_000, "dale", "drill"),
+  ]
+  books.returns = [returned("R1", "P8", "2026-07-01", 500), returned("R2", "P7", "2026-07-01", 300)]
+  with_tool(() => {
+    expect run_command("--json", input: json.encode(books))
+      == CommandResult { stdout: comes_and_goes.utf8_lossy() }
+  })
+}
+
+test "a move within the group, or at the edge of the year, takes nothing away" with scenarios {
+  var books = while_owned_books(Advance { quarter: 2, amount: 2000 })
+  books.agreements[0].growth_targets = [GrowthTarget { growth: 3, rate: 5 }]
+  books.companies = [
+    Company { id: "acme" },
+    Company { id: "cedar" },
+    Company { id: "elm", owner: "acme" },
+    Company { id: "fir", owner: "acme" },
+    Company { id: "gale", owner: "acme" },
+    Company { id: "holt", owner: "acme" },
+    Company { id: "holt-east", owner: "holt" },
+  ]
+  books.ownership_changes = [
+    sold("cedar", "acme", "2026-01-01"),
+    sold("elm", "cedar", "2026-07-01"),
+    sold("fir", none, "2027-01-01"),
+    sold("gale", none, "2026-01-01"),
+    sold("holt", none, "2026-05-01"),
+    sold("holt-east", "acme", "2026-05-01"),
+  ]
+  books.purchases = [
+    bought("P1", "2025-03-02", 170_000),
+    bought("P2", "2025-01-01", 40_000, "cedar"),
+    bought("P3", "2025-07-01", 30_000, "elm"),
+    bought("P4", "2025-12-31", 20_000, "fir"),
+    bought("P5", "2025-01-01", 60_000, "gale"),
+    bought("P6", "2025-10-05", 10_000, "holt-east"),
+    bought("P7", "2026-03-02", 172_000),
+    bought("P8", "2026-01-01", 42_000, "cedar"),
+    bought("P9", "2026-07-01", 32_000, "elm"),
+    bought("P10", "2026-12-31", 22_000, "fir"),
+    bought("P11", "2026-01-01", 62_000, "gale"),
+    bought("P12", "2026-10-05", 12_000, "holt-east"),
+  ]
+  expect_report(books, moves_within_group.utf8_lossy())
+}
+
+test "a company's part in the ownership step is what its coming or going changed" with scenarios {
+  var books = while_owned_books(Advance { quarter: 1, amount: 3000 })
+  books.companies = [
+    Company { id: "acme" },
+    Company { id: "bolt", owner: "acme" },
+    Company { id: "cedar" },
+  ]
+  books.ownership_changes = [sold("bolt", none, "2026-04-06"), sold("cedar", "acme", "2026-10-01")]
+  books.purchases = [
+    bought("P1", "2026-03-02", 270_000),
+    bought("P2", "2026-04-06", 300_000, "bolt"),
+    bought("P3", "2026-09-30", 280_000, "cedar"),
+  ]
+  books.returns = [
+    returned("R1", "P1", "2026-05-04", 5000),
+    returned("R2", "P3", "2026-10-12", 8000),
+  ]
+  expect_explained(books, dates_explained)
 }
