@@ -1,9 +1,13 @@
 import time { YearMonth }
-import ./generated { any_books, any_restless_books, few, has_circle, many }
+import ./generated {
+  any_books, any_churning_books, any_restless_books, few, has_circle, many, on_basis,
+}
 import ./model { expected_causes, expected_turns }
 import ./refusal { Refusal }
 import ./samples { bought, moved, returned, sold }
-import ./true_up { Books, Company, GrowthTarget, MixCondition, Product, Tier, explain, settle }
+import ./true_up {
+  Books, Company, GroupBasis, GrowthTarget, MixCondition, Product, Tier, explain, settle,
+}
 
 // Acme's agreement pays 1% on tools.
 fn tool_books() -> Books {
@@ -55,6 +59,15 @@ test "the first step has the first day's changes, but not its returns" {
     == [(100, 1000), (300, 1000), (700, 1000), (700, 999)]
 }
 
+test "a company that's sold takes away its later volume, and all of its like-for-like figures" {
+  var books = on_basis(tool_books(), :while_owned)
+  books.companies[1].owner = "acme"
+  books.ownership_changes = [sold("bolt", none, "2026-07-01")]
+  books.purchases += [bought("P5", "2026-07-01", 30, "bolt"), bought("P6", "2025-03-01", 5, "bolt")]
+  expect steps_of(books)[1].causes.map(cause => (cause.id, cause.change.amounts()))
+    == [("bolt", [-30, -230, -5])]
+}
+
 test "a growth target turns to missed when all of last year's volume is returned" {
   var books = Books { ..tool_books(), returns: [returned("R1", "P1", "2026-02-01", 1000)] }
   books.agreements[0].growth_targets = [
@@ -66,7 +79,7 @@ test "a growth target turns to missed when all of last year's volume is returned
 }
 
 test "explaining changes no statement or refusal, and the effects add up" (seed: u64) {
-  books = any_books(seed)
+  books = on_basis(any_books(seed), each(GroupBasis.all))
   statements = settle(books) catch Refusal(refusal) {
     expect explain(books) fails refusal
     return
@@ -80,10 +93,10 @@ test "explaining changes no statement or refusal, and the effects add up" (seed:
 }
 
 test "each step is what settling its books gives" (seed: u64) {
-  books = if each(true, false) {
-    any_restless_books(seed)
-  } else {
-    any_books(seed, each(few, many))
+  books = match each("restless", "churning", "plain") {
+    "restless" => any_restless_books(seed)
+    "churning" => any_churning_books(seed)
+    else => any_books(seed, each(few, many))
   }
 
   if has_circle(books) { return }
@@ -106,7 +119,8 @@ test "each step is what settling its books gives" (seed: u64) {
 }
 
 test "the causes match the model, and add up to their step's change" (seed: u64) {
-  books = any_restless_books(seed)
+  set_time_limit(120s)
+  books = if each(true, false) { any_restless_books(seed) } else { any_churning_books(seed) }
   for at, explained in explain(books) {
     for number, step in explained.explanation {
       expect step.causes.map(cause => (cause.id, cause.change.amounts().map(each => each.units)))

@@ -3,6 +3,7 @@ import random { Rng }
 import time { Date, YearMonth }
 import ./agreement { Advance, Agreement }
 import ./catalog { Product, Reclassification }
+import ./group { GroupBasis }
 import ./growth { GrowthTarget }
 import ./ids { Category, CompanyId, ProductId }
 import ./mix { MixCondition }
@@ -122,6 +123,25 @@ pub fn any_restless_books(seed: u64) -> Books {
   books
 }
 
+// Companies come, go and move many times, and each agreement counts them only while they're owned.
+pub fn any_churning_books(seed: u64) -> Books {
+  var books = on_basis(any_books(seed, 2 * few), :while_owned), rng = random.new(~seed)
+  books.ownership_changes = []
+  for at in 1..books.companies.size {
+    for date in Set.of(List.filled_by(rng.below(10), _ => any_day(edit rng))) {
+      owner = if rng.below(4) > 0 { company(rng.below(at)) } else { none }
+      books.ownership_changes.push(OwnershipChange { company: company(at), owner, date })
+    }
+  }
+
+  books
+}
+
+pub fn on_basis(take books: Books, basis: GroupBasis) -> Books {
+  for edit each in books.agreements { each.group_basis = basis }
+  books
+}
+
 fn add_purchase(edit books: Books, edit rng: Rng, id: Str) {
   var left = rng.below(80)
   date = any_day(edit rng)
@@ -179,7 +199,7 @@ fn figures(statement: Statement) -> Expected {
 }
 
 test "the statements match the model" (seed: u64) {
-  books = any_books(seed, each(few, many))
+  books = on_basis(any_books(seed, each(few, many)), each(GroupBasis.all))
   if has_circle(books) {
     expect settle(books) fails Refusal { reason: :owns_itself, .. }
     return
@@ -194,10 +214,17 @@ test "the statements match the model" (seed: u64) {
   }
 }
 
+test "the statements match the model when companies come and go" (seed: u64) {
+  books = any_churning_books(seed)
+  for at, statement in settle(books) {
+    expect figures(statement) == expected(books, books.agreements[at])
+  }
+}
+
 test "if everyone buys what they did last year, no merger or reclassification is growth" (
   seed: u64,
 ) {
-  var books = Books { ..any_books(seed), returns: [] }
+  var books = Books { ..on_basis(any_books(seed), each(GroupBasis.all)), returns: [] }
   if has_circle(books) { return }
   books.purchases = books.purchases.flat_map(purchase => {
     List.filled_by(4, at => Purchase {
@@ -210,10 +237,10 @@ test "if everyone buys what they did last year, no merger or reclassification is
   for statement in settle(books) { expect statement.volume == statement.last_year_volume }
 }
 
-// Each purchase is made once in each of the agreement's two years, on any day and by any company of
-// the group. Each time, some more is bought and sent back.
+// Each purchase is made once in each of the agreement's two years, on any day and by any company
+// that counts all year. Each time, some more is bought and sent back.
 fn with_flat_buying(books: Books, agreement: Agreement, edit rng: Rng) -> Books {
-  group = expected(books, agreement).companies.map(each => each.0)
+  group = model.all_year_companies(books, agreement)
   var flat = Books { ..books, purchases: [], returns: [], agreements: [agreement] }
   for purchase in books.purchases {
     for start in [-12, 0] {
@@ -236,7 +263,7 @@ fn with_flat_buying(books: Books, agreement: Agreement, edit rng: Rng) -> Books 
 }
 
 test "keeping as much of each product as last year is neither growth nor decline" (seed: u64) {
-  books = any_books(seed)
+  books = on_basis(any_books(seed), each(GroupBasis.all))
   if has_circle(books) { return }
 
   var rng = random.new(seed)
@@ -251,8 +278,23 @@ test "keeping as much of each product as last year is neither growth nor decline
   }
 }
 
+test "if each company buys as much as last year, on other days, coming and going is no growth" (
+  seed: u64,
+) {
+  var books = Books { ..any_churning_books(seed), returns: [] }, rng = random.new(seed)
+  books.purchases = books.purchases.flat_map(purchase => {
+    [-12, 0].map(start => {
+      month =
+        books.agreements[0].first_month.plus_months(start + rng.below(12)) else panic("it's near")
+      Purchase { ..purchase, id: "{purchase.id}/{start}", date: month.first_day() }
+    })
+  })
+
+  expect (settle(books)[0].growth else 0) == 0
+}
+
 test "neither the order of the records nor the dates of returns matter" (seed: u64) {
-  books = any_books(seed)
+  books = if each(true, false) { any_books(seed) } else { any_churning_books(seed) }
   if has_circle(books) { return }
 
   var other = copy books
@@ -357,4 +399,15 @@ test "the books that are drawn have large groups, declines, and years that don't
   expect statements.count(each => each.companies.size >= 20) >= 10
   expect statements.count(each => (each.growth else 0) < 0) >= 20
   expect statements.count(each => each.first_day.month != 1) >= 20
+}
+
+test "the books that are drawn have companies that count for part of the year" {
+  statements = List.filled_by(100, seed => settle(any_churning_books(u64(seed)))).flatten()
+  on_last_day = List
+    .filled_by(100, seed => settle(on_basis(any_churning_books(u64(seed)), :last_day)))
+    .flatten()
+  pairs = List.filled_by(statements.size, at => (statements[at], on_last_day[at]))
+  expect pairs.count(((dated, plain)) => dated.volume > plain.volume) >= 20
+  expect pairs.count(((dated, plain)) => dated.volume < plain.volume) >= 20
+  expect pairs.count(((dated, plain)) => dated.like_for_like != plain.like_for_like) >= 20
 }

@@ -23,8 +23,9 @@ const hundred_percent = 1_000_000
 
 fn owner_on(books: Books, company: CompanyId, day: Str) -> CompanyId? {
   var owner = (try books.companies.first_where(each => each.id == company)).owner
-  for change in books.ownership_changes.sorted_by(each => each.date) {
-    if change.company == company and "{change.date}" <= day { owner = change.owner }
+  changes = books.ownership_changes.filter(each => each.company == company)
+  for change in changes.sorted_by(each => each.date) {
+    if "{change.date}" <= day { owner = change.owner }
   }
 
   owner
@@ -42,11 +43,40 @@ fn month_of(agreement: Agreement, date: Date) -> Int {
   12 * (date.year - agreement.first_month.year) + date.month - agreement.first_month.month
 }
 
-fn category_of(books: Books, agreement: Agreement, purchase: Purchase) -> Category {
+// A purchase of last year goes by the same day of this year.
+fn day_of(agreement: Agreement, purchase: Purchase) -> Text {
   date = purchase.date
   year = if month_of(agreement, date) < 0 { date.year + 1 } else { date.year }
-  day = "{year.zero_pad(4)}-{date.month.zero_pad(2)}-{date.day.zero_pad(2)}"
-  category_on(books, purchase.product, day)
+  "{year.zero_pad(4)}-{date.month.zero_pad(2)}-{date.day.zero_pad(2)}"
+}
+
+fn category_of(books: Books, agreement: Agreement, purchase: Purchase) -> Category {
+  category_on(books, purchase.product, day_of(agreement, purchase))
+}
+
+fn end_of(agreement: Agreement) -> Text {
+  first = agreement.first_month
+  next_start = Date { year: first.year + 1, month: first.month, day: 1 }
+  "{Date.from_day_number(next_start.day_number() - 1)}"
+}
+
+fn counts_on(books: Books, agreement: Agreement, company: CompanyId, day: Str) -> Bool {
+  taken_on = if agreement.group_basis is :while_owned { Text(day) } else { end_of(agreement) }
+  chain_of(books, company, taken_on).any(above => agreement.customers.has(above))
+}
+
+// The year's first day, and each later one on which a group may change.
+fn days_of_change(books: Books, agreement: Agreement) -> List<Text> {
+  (start, end) = ("{agreement.first_month}-01", end_of(agreement))
+  [start] + books.ownership_changes.map(each => "{each.date}").filter(day => start <= day <= end)
+}
+
+pub fn all_year_companies(books: Books, agreement: Agreement) -> List<CompanyId> {
+  days = days_of_change(books, agreement)
+  books.companies
+    .map(each => each.id)
+    .sorted()
+    .filter(company => { days.all(day => counts_on(books, agreement, company, day)) })
 }
 
 fn category_on(books: Books, product: ProductId, day: Str) -> Category {
@@ -102,26 +132,27 @@ fn for_volume(agreement: Agreement, volume: Int) -> Int {
 }
 
 pub fn expected(books: Books, agreement: Agreement) -> Expected {
-  first = agreement.first_month
-  next_start = Date { year: first.year + 1, month: first.month, day: 1 }
-  end = "{Date.from_day_number(next_start.day_number() - 1)}"
+  (start, end) = ("{agreement.first_month}-01", end_of(agreement))
+  changed_on = days_of_change(books, agreement)
   group = books.companies.map(each => each.id).sorted().filter(company => {
-    chain_of(books, company, end).any(above => agreement.customers.has(above))
+    changed_on.any(day => counts_on(books, agreement, company, day))
   })
 
   covered = agreement.categories else books.categories
   purchases = books.purchases.filter(each => {
-    group.has(each.company) and covered.has(category_of(books, agreement, each))
+    counts_on(books, agreement, each.company, day_of(agreement, each))
+      and covered.has(category_of(books, agreement, each))
   })
 
   volume = cents(books, agreement, purchases, 0, 12)
 
   // A product is compared if it's covered on every day of the year. Only these days can differ.
-  start = "{first}-01"
   days =
     [start] + books.reclassifications.map(each => "{each.date}").filter(day => start <= day <= end)
+  all_year = all_year_companies(books, agreement)
   compared = books.purchases.filter(each => {
-    group.has(each.company) and days.all(day => covered.has(category_on(books, each.product, day)))
+    all_year.has(each.company)
+      and days.all(day => covered.has(category_on(books, each.product, day)))
   })
 
   now = cents(books, agreement, compared, 0, 12)
