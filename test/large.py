@@ -2,18 +2,19 @@
 """Settles a large wholesaler's books through the built program, $PROGRAM, and checks each figure.
 
 Every tenth company has an agreement, and takes over the next nine, as a chain, in July. Then the
-agreements are given 24 different first months, and are explained.
+agreements are given 24 different first months, and are explained. It's all done on each group basis.
 """
 import json
 import os
 import subprocess
+from collections import Counter
 from decimal import Decimal
 
 COMPANIES, PRODUCTS, PURCHASES, GROUP_SIZE = 20_000, 5_000, 1_000_000, 10
 GROUPS = COMPANIES // GROUP_SIZE
+BASES = ["last_day", "while_owned"]
 
-volumes = {2025: [0] * GROUPS, 2026: [0] * GROUPS}
-compared = {2025: [0] * GROUPS, 2026: [0] * GROUPS}
+volumes, compared = Counter(), Counter()  # By basis, year and group.
 purchases, returns = [], []
 for n in range(PURCHASES):
     company, product = n % COMPANIES, n * 7 % PRODUCTS
@@ -24,10 +25,12 @@ for n in range(PURCHASES):
                       "date": f"{year}-{month:02}-15", "amount": amount})
     if returned:
         returns.append({"id": f"R{n}", "purchase": f"P{n}", "date": "2027-01-04", "amount": returned})
-    if product % 3 != 0 or month < 7:
-        volumes[year][company // GROUP_SIZE] += amount - returned
-    if product % 3 != 0:
-        compared[year][company // GROUP_SIZE] += amount - returned
+    for basis in BASES:
+        is_all_year = basis == "last_day" or company % GROUP_SIZE == 0
+        if (product % 3 != 0 or month < 7) and (is_all_year or month >= 7):
+            volumes[basis, year, company // GROUP_SIZE] += amount - returned
+        if product % 3 != 0 and is_all_year:
+            compared[basis, year, company // GROUP_SIZE] += amount - returned
 
 books = {
     "categories": ["tools", "clearance"],
@@ -61,27 +64,40 @@ def amounts(figures):
     return [figures["volume"], *figures["like_for_like"].values()]
 
 
-save_books()
-statements, _ = run()
-assert len(statements) == GROUPS
-for n, statement in enumerate(statements):
-    assert statement["volume"] == volumes[2026][n], statement
-    assert statement["last_year_volume"] == volumes[2025][n], statement
-    assert statement["like_for_like"] == {"volume": compared[2026][n],
-                                          "last_year_volume": compared[2025][n]}, statement
-    assert statement["settlement"] == volumes[2026][n] * Decimal("0.02") - 2500, statement
+def check_statements(basis):
+    """Returns the processor time that they took."""
+    for agreement in books["agreements"]:
+        agreement |= {"group_basis": basis, "first_month": "2026-01"}
+    save_books()
+    statements, seconds = run()
+    assert len(statements) == GROUPS
+    for n, statement in enumerate(statements):
+        assert statement["volume"] == volumes[basis, 2026, n], statement
+        assert statement["last_year_volume"] == volumes[basis, 2025, n], statement
+        assert statement["like_for_like"] == {"volume": compared[basis, 2026, n],
+                                              "last_year_volume": compared[basis, 2025, n]}, statement
+        assert statement["settlement"] == volumes[basis, 2026, n] * Decimal("0.02") - 2500, statement
+    return seconds
 
-for n, agreement in enumerate(books["agreements"]):
-    agreement["first_month"] = f"{2025 + n // 12 % 2}-{1 + n % 12:02}"
-save_books()
-statements, plain_seconds = run()
-explained, seconds = run("--explain")
-assert seconds < 8 * plain_seconds, f"explained in {seconds:.1f} s, settled in {plain_seconds:.1f} s"
-for each, statement in zip(explained, statements, strict=True):
-    steps = each.pop("explanation")
-    assert each == statement, each
-    assert sum(step["effect"] for step in steps) == statement["settlement"], steps
-    assert amounts(steps[3]["figures"]) == amounts(statement), steps
-    for before, after in zip(steps, steps[1:]):
-        parts = [before["figures"]] + [cause["change"] for cause in after["causes"]]
-        assert list(map(sum, zip(*map(amounts, parts)))) == amounts(after["figures"]), after
+
+def check_explanations(basis):
+    for n, agreement in enumerate(books["agreements"]):
+        agreement |= {"group_basis": basis, "first_month": f"{2025 + n // 12 % 2}-{1 + n % 12:02}"}
+    save_books()
+    statements, plain_seconds = run()
+    explained, seconds = run("--explain")
+    assert seconds < 8 * plain_seconds, f"explained in {seconds:.1f} s, settled in {plain_seconds:.1f} s"
+    for each, statement in zip(explained, statements, strict=True):
+        steps = each.pop("explanation")
+        assert each == statement, each
+        assert sum(step["effect"] for step in steps) == statement["settlement"], steps
+        assert amounts(steps[3]["figures"]) == amounts(statement), steps
+        for before, after in zip(steps, steps[1:]):
+            parts = [before["figures"]] + [cause["change"] for cause in after["causes"]]
+            assert list(map(sum, zip(*map(amounts, parts)))) == amounts(after["figures"]), after
+
+
+plain, dated = map(check_statements, BASES)
+assert dated < 4 * plain, f"settled while owned in {dated:.1f} s, on the last day in {plain:.1f} s"
+for basis in BASES:
+    check_explanations(basis)

@@ -11,7 +11,7 @@ cp "$project/demo/books.json" .
 cat > src/main.stet << 'END'
 import json
 import time { YearMonth }
-import finance/true_up { Advance, Agreement, Books, Company, Refusal, Step, Tier }
+import finance/true_up { Advance, Agreement, Books, Company, GroupBasis, Refusal, Step, Tier }
 
 const demo_books: [u8] = embed "../books.json"
 
@@ -34,6 +34,10 @@ fn main() {
     advances: [Advance { quarter: 1, amount: 1000 }],
   })
 
+  books.agreements.push(
+    Agreement { ..books.agreements[0], id: "dated", group_basis: GroupBasis.while_owned }
+  )
+
   print_settlements(books)
   explained = true_up.explain(books)[0]
   for step in explained.explanation { print_step(step) }
@@ -48,6 +52,7 @@ diff - printed << 'END'
 acme-2026: -3611.25
 cedar-2026: 462.51
 in-code: 450.01
+dated: -2203.75
 purchases: -4260.00 ()
 ownership: 4210.00 (bolt)
 reclassifications: -750.00 (drill)

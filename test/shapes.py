@@ -8,6 +8,7 @@ import random
 import resource
 import subprocess
 from collections import Counter
+from datetime import date, timedelta
 
 PURCHASES, STORES, LINES = 200_000, 50_000, 100_000
 
@@ -110,6 +111,32 @@ def check_circle(length, distance, comes_by_change):
     assert f'company "holding{distance}" would own itself' in ended.stderr, ended
 
 
+def check_busy_year():
+    """Each of a chain's stores is bought on one day of the year, and is sold on a later one or in the
+    next year. So the group is another on every day, under each of several agreements."""
+    def day(number):
+        return str(date(2026, 1, 1) + timedelta(number))
+
+    stores = [(f"store{n}", n % 365, n % 365 + 1 + n % 200) for n in range(STORES)]
+    books = {
+        "categories": ["k"], "products": [{"id": "p", "category": "k"}],
+        "companies": [{"id": "chain"}] + [{"id": id} for id, _, _ in stores],
+        "ownership_changes": [{"company": id, "owner": owner, "date": day(number)}
+                              for id, bought, sold in stores
+                              for owner, number in [("chain", bought), (None, sold)]],
+        "purchases": [{"id": id, "company": id, "product": "p", "date": day(180), "amount": 1}
+                      for id, _, _ in stores],
+        "agreements": [agreement(f"A{n}", ["chain"], None) for n in range(4)],
+    }
+    dated = [each | {"group_basis": "while_owned"} for each in books["agreements"]]
+    ended = run_as_fast_as(books, books | {"agreements": dated}, "a change on every day")
+    statements = json.loads(ended.stdout)
+    assert len(statements) == len(dated)
+    for each in statements:
+        assert len(each["companies"]) == 1 + STORES
+        assert each["volume"] == sum(bought <= 180 < sold for _, bought, sold in stores)
+
+
 def check_repeat(term, line, refusal):
     """One agreement lists all the lines, and then the first again. Plain books share them out."""
     def books_of(lists):
@@ -126,6 +153,8 @@ def check_repeat(term, line, refusal):
 check_repeat("advances", lambda n: {"id": f"N{n}", "quarter": 1, "amount": 1}, 'advance "N0" twice')
 check_repeat("advances", lambda n: {"quarter": 1, "amount": n}, "advance of 0.00 for quarter 1 twice")
 check_repeat("mix", lambda n: {"categories": ["k"], "share": n / 10_000}, 'mix of 0% in "k"')
+
+check_busy_year()
 
 for length, distance in [(1, 0), (1, 5), (2, 1), (7, 0), (7, 9)]:
     for comes_by_change in [False, True]:
