@@ -53,6 +53,8 @@ pub fn last_day(first: FirstMonth) -> Date {
 }
 
 pub fn year_from(first: FirstMonth) -> Span {
+  claim every date: Date { result.has(date) == is_in(:this_year, first, date) }
+
   next_year = first.plus_months(12) else panic("a FirstMonth leaves room for the next year")
   Span { from: first.first_day(), until: next_year.first_day() }
 }

@@ -53,9 +53,22 @@ pub fn History.on<T: Equal>(self, date: Date) -> read T {
 
 // Returns the parts of `span` in which the fact is `value`.
 pub fn History.spans_as<T: Equal>(self, value: T, span: Span) -> List<Span> {
+  claim every date: Date {
+    (any each in result { each.has(date) }) == (span.has(date) and @on(date) == value)
+  }
+
   var spans = List<Span>(), from = span.from
   while from < span.until {
+    invariant span.from <= from <= span.until
+    invariant every date: Date {
+      (any each in spans { each.has(date) }) == (span.from <= date < from and @on(date) == value)
+    }
+
     until = @next_change(from, span.until)
+    prove every date: Date {
+      if from <= date < until { @on(date) == @on(from) }
+    }
+
     if @on(from) == value { spans.push(Span { from, until }) }
     from = until
   }
@@ -65,6 +78,10 @@ pub fn History.spans_as<T: Equal>(self, value: T, span: Span) -> List<Span> {
 
 // Returns the day of the first change after `date`, or `limit` if that's sooner.
 fn History.next_change<T>(self, date: Date, limit: Date) -> Date {
+  require date < limit
+  claim date < result <= limit
+  claim every change in @changes { not date < change.date < result }
+
   var next = limit
   for change in @changes {
     if date < change.date < next { next = change.date }

@@ -17,6 +17,10 @@ pub data OwnershipChange { company: CompanyId, owner: CompanyId?, date: Date }
 // Some days that a company spends in a group.
 pub data Stay { company: CompanyId, span: Span }
 
+pub spec fn is_staying(stays: [Stay], company: CompanyId, date: Date) -> Bool {
+  any stay in stays { stay.company == company and stay.span.has(date) }
+}
+
 pub type Ownership {
   pub readonly register: ProofOnly<Register> = proof_only(Register { companies: [], changes: [] }),
   owners: Map<CompanyId, History<CompanyId?>> = Map(),
@@ -141,7 +145,7 @@ pub fn Ownership.group_on(self, customers: [CompanyId], date: Date) -> Set<Compa
       }
     }
   } by {
-    reaches_down(@register, group, company, date, steps.count)
+    reaches_down(@register, each => group.has(each), company, date, steps.count)
   }
 
   group
@@ -150,23 +154,134 @@ pub fn Ownership.group_on(self, customers: [CompanyId], date: Date) -> Set<Compa
 // Returns when, within `span`, each company is one of `customers` or is owned by one. A stay is
 // handed down from an owner to what it owns, so the work doesn't grow with the number of days.
 pub fn Ownership.stays_in(self, customers: [CompanyId], span: Span) -> List<Stay> {
+  claim every company: CompanyId {
+    every date: Date {
+      is_staying(result, company, date)
+        == (span.has(date) and @register.is_in_group(company, customers, date))
+    }
+  }
+
   named = Set.of(customers)
   var stays = named.keys().map(company => Stay { company, span }), done = 0
+  prove every customer in customers {
+    every date: Date { @register.is_in_group(customer, customers, date) }
+  } by {
+    joins_group(@register, customer, customers, date)
+  }
+
   while done < stays.size {
-    stays += @stays_under(stays[done]).filter(stay => not named.has(stay.company))
+    invariant 0 <= done <= stays.size
+    invariant every customer in customers {
+      every date: Date { is_staying(stays, customer, date) == span.has(date) }
+    }
+
+    invariant every company: CompanyId {
+      every date: Date {
+        if is_staying(stays, company, date) {
+          span.has(date) and @register.is_in_group(company, customers, date)
+        }
+      }
+    }
+
+    invariant every owner in stays[..done] { @hands_down(owner, stays) }
+
+    prove every company: CompanyId {
+      every date: Date {
+        if stays[done].span.has(date) and @register.owner_on(company, date) == stays[done].company {
+          @register.is_in_group(company, customers, date)
+        }
+      }
+    } by {
+      joins_group(@register, company, customers, date)
+    }
+
+    found = @stays_under(stays[done]).filter(stay => not named.has(stay.company))
+    prove every company: CompanyId {
+      every date: Date {
+        is_staying(found, company, date)
+          == (not customers.has(company)
+            and stays[done].span.has(date)
+            and @register.owner_on(company, date) == stays[done].company)
+      }
+    }
+
+    spec before = stays
+    stays += found
+    prove every company: CompanyId {
+      every date: Date {
+        is_staying(stays, company, date)
+          == (is_staying(before, company, date) or is_staying(found, company, date))
+      }
+    }
+
+    prove every owner in before[..done] { @hands_down(owner, stays) }
+    prove @hands_down(before[done], stays)
     done += 1
+  }
+
+  prove every company: CompanyId {
+    every date: Date {
+      every steps: Steps {
+        if @register.above(company, date, steps.count) is some(top)
+            and is_staying(stays, top, date) {
+          is_staying(stays, company, date)
+        }
+      }
+    }
+  } by {
+    reaches_down(@register, each => is_staying(stays, each, date), company, date, steps.count)
   }
 
   stays
 }
 
+// All that's owned directly during the stay of `owner` is staying too.
+spec fn Ownership.hands_down(self, owner: Stay, stays: [Stay]) -> Bool {
+  every company: CompanyId {
+    every date: Date {
+      if owner.span.has(date) and @register.owner_on(company, date) == owner.company {
+        is_staying(stays, company, date)
+      }
+    }
+  }
+}
+
 // Returns when, during the stay of `owner`, it owns each company directly.
 fn Ownership.stays_under(self, owner: Stay) -> List<Stay> {
+  claim every company: CompanyId {
+    every date: Date {
+      is_staying(result, company, date)
+        == (owner.span.has(date) and @register.owner_on(company, date) == owner.company)
+    }
+  }
+
+  prove every company: CompanyId {
+    every date: Date {
+      if @register.owner_on(company, date) == owner.company {
+        is_indexed(@ever_owned, company, owner.company)
+      }
+    }
+  }
+
   owned = @ever_owned.get(owner.company) else return []
   var stays = List<Stay>()
   for company in owned {
-    stays += @owners[company].spans_as(owner.company, owner.span)
-      .map(span => Stay { company, span })
+    invariant every other: CompanyId {
+      every date: Date {
+        is_staying(stays, other, date)
+          == (owner.span.has(date)
+            and @register.owner_on(other, date) == owner.company
+            and not _rest.has(other))
+      }
+    }
+
+    history = @owners[company]
+    prove every date: Date {
+      @register.owner_on(company, date) == @owner_on(company, date)
+    }
+
+    prove every date: Date { @register.owner_on(company, date) == history.on(date) }
+    stays += history.spans_as(owner.company, owner.span).map(span => Stay { company, span })
   }
 
   stays

@@ -114,24 +114,24 @@ proof fn is_member_at(
   }
 }
 
-// A set that has all that its members own directly has all that they own through others.
+// A group that has all that its members own directly has all that they own through others.
 pub proof fn reaches_down(
   register: Register,
-  group: Set<CompanyId>,
+  is_member: fn(CompanyId) -> Bool,
   company: CompanyId,
   date: Date,
   steps: Int,
 ) {
   require every each: CompanyId {
-    if register.owner_on(each, date) is some(owner) and group.has(owner) { group.has(each) }
+    if register.owner_on(each, date) is some(owner) and is_member(owner) { is_member(each) }
   }
 
-  claim if register.above(company, date, steps) is some(top) and group.has(top) {
-    group.has(company)
+  claim if register.above(company, date, steps) is some(top) and is_member(top) {
+    is_member(company)
   }
 
   if steps > 0 and register.owner_on(company, date) is some(owner) {
-    reaches_down(register, group, owner, date, steps - 1)
+    reaches_down(register, is_member, owner, date, steps - 1)
   }
 }
 
