@@ -6,7 +6,8 @@ import ./calendar { FirstMonth, Year, is_in, matching_day, months_from }
 import ./catalog { Listing }
 import ./ids { Category, CompanyId, ProductId }
 import ./ledger { Ledger }
-import ./register { Register }
+import ./members { Members }
+import ./register { Register, group_is_kept }
 import ./sales { Purchase, Return, are_net_of_returns, cents_returned }
 import ./true_up { Books }
 
@@ -26,7 +27,7 @@ pub spec type Measure =
   | kept_after(List<Return>)  // What would be kept if those were the only returns.
 
 // One pass over all the purchases, so none can count twice or be left out. The group doesn't depend
-// on the figure, so both years have the same companies.
+// on the figure, so both years have the same companies on the same days.
 pub spec fn Figure.in_books(self, books: Books, agreement: Agreement, last_day: Date) -> Int {
   books.purchases.sum(purchase => @of_record(purchase, books, agreement, last_day))
 }
@@ -38,12 +39,17 @@ spec fn Figure.of_record(
   agreement: Agreement,
   last_day: Date,
 ) -> Int {
-  if not register_of(books).is_in_group(purchase.company, agreement.customers, last_day) {
-    return 0
-  }
-
-  returned = cents_returned(books.returns, purchase.id)
-  @of_purchase(purchase, returned, listing_of(books), agreement.first_month, agreement.categories)
+  members = members_of(books, agreement, last_day)
+  day = matching_day(@year, purchase.date) else return 0
+  if not members.has_on(purchase.company, day) { return 0 }
+  @of_purchase(
+    purchase,
+    cents_returned(books.returns, purchase.id),
+    members.has_all_year(purchase.company),
+    listing_of(books),
+    agreement.first_month,
+    agreement.categories,
+  )
 }
 
 // What a purchase by the group adds. Only its own date matters, and not those of its returns.
@@ -51,6 +57,7 @@ pub spec fn Figure.of_purchase(
   self,
   purchase: Purchase,
   returned: Int,
+  is_member_all_year: Bool,
   listing: Listing,
   first_month: FirstMonth,
   covered: List<Category>?,
@@ -60,7 +67,7 @@ pub spec fn Figure.of_purchase(
   category = listing.category_on(purchase.product, day) else return 0
   if covered is some(listed) and not listed.has(category) { return 0 }
   quarter = months_from(first_month, purchase.date).floor_mod(12) / 3 + 1
-  compared = is_compared(purchase.product, listing, first_month, covered)
+  compared = is_member_all_year and is_compared(purchase.product, listing, first_month, covered)
   @of_qualifying(purchase, returned, category, quarter, compared)
 }
 
@@ -122,7 +129,29 @@ pub proof fn a_repeat_is_no_growth(
     == Figure { year: :last_year }.of_record(first, books, agreement, last_day)
 }
 
-// What the group bought in `year` and kept, of the products that are picked, in whatever category.
+// With `:while_owned`, no later takeover earns on a purchase, and no later sale claws it back.
+pub proof fn later_changes_leave_a_purchase_alone(
+  books: Books,
+  agreement: Agreement,
+  last_day: Date,
+  purchase: Purchase,
+) {
+  spec so_far = Books {
+    ..books,
+    ownership_changes: register_of(books).until(purchase.date).changes,
+  }
+
+  require agreement.group_basis is :while_owned
+  require books.ownership_changes.all_distinct(each => (each.company, each.date))
+
+  claim Figure { year: :this_year }.of_record(purchase, books, agreement, last_day)
+    == Figure { year: :this_year }.of_record(purchase, so_far, agreement, last_day)
+
+  group_is_kept(register_of(books), purchase.date, agreement.customers, purchase.date)
+}
+
+// What the companies that count all year bought in `year` and kept, of the products that are
+// picked, in whatever category.
 pub spec fn cents_kept(
   books: Books,
   agreement: Agreement,
@@ -142,7 +171,7 @@ spec fn kept_of(
   last_day: Date,
   year: Year,
 ) -> Int {
-  if register_of(books).is_in_group(purchase.company, agreement.customers, last_day)
+  if members_of(books, agreement, last_day).has_all_year(purchase.company)
       and is_in(year, agreement.first_month, purchase.date) {
     purchase.amount.units - cents_returned(books.returns, purchase.id)
   } else {
@@ -150,7 +179,7 @@ spec fn kept_of(
   }
 }
 
-// What the group bought in `year` and kept, of the products that are compared.
+// What they bought in `year` and kept, of the products that are compared.
 pub spec fn like_for_like_cents(
   books: Books,
   agreement: Agreement,
@@ -162,7 +191,7 @@ pub spec fn like_for_like_cents(
   })
 }
 
-// Every purchase of a product that's compared also qualifies, in either year.
+// Every purchase that's compared also qualifies, in either year.
 pub proof fn compared_purchases_qualify(
   books: Books,
   agreement: Agreement,
@@ -174,7 +203,7 @@ pub proof fn compared_purchases_qualify(
 }
 
 // The group bought and kept as much of each product as last year, on any days and through any of
-// its companies.
+// the companies that count all year.
 pub spec fn is_flat(books: Books, agreement: Agreement, last_day: Date) -> Bool {
   every product: ProductId {
     cents_kept(books, agreement, last_day, :this_year, each => each == product)
@@ -228,6 +257,10 @@ proof fn flat_for_listed_products(
 
 pub spec fn register_of(books: Books) -> Register {
   Register { companies: books.companies, changes: books.ownership_changes }
+}
+
+pub spec fn members_of(books: Books, agreement: Agreement, last_day: Date) -> Members {
+  Members { register: register_of(books), agreement, last_day }
 }
 
 pub spec fn listing_of(books: Books) -> Listing {

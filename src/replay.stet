@@ -4,7 +4,7 @@ import time { Date }
 import ./agreement { Agreement }
 import ./calendar { Year, last_day }
 import ./causes { Movement, cents_moved, counts_in }
-import ./figures { Figure, Measure, Part, is_ledger_of, listing_of, register_of }
+import ./figures { Figure, Measure, Part, is_ledger_of, listing_of, members_of }
 import ./group { Group, group_for }
 import ./ids { CompanyId }
 import ./ledger { Ledger }
@@ -16,7 +16,8 @@ import ./step_books { books_at }
 import ./step_figures { Column }
 import ./true_up { Books }
 import ./volume {
-  Entry, Scope, are_enough, entries_among, figure_in, first_day_is_enough, sales_match_books,
+  Entry, Scope, are_enough, entries_among, figure_in, first_day_is_enough, sales_match_all,
+  sales_match_books,
 }
 
 // Each step says which records it has, of those that came after the agreement began.
@@ -79,6 +80,16 @@ pub fn Replay.entries(self, agreement: Agreement, step: StepKind) -> List<Entry>
     sales_match_books(@ledger.sales, books, agreement, last, scope, Figure { year, part, measure })
   }
 
+  prove every figure: Figure {
+    if step is :returns {
+      figure_in(entries, figure) == figure.in_books(@books, agreement, last)
+    }
+  } by {
+    if step is :returns {
+      sales_match_all(@ledger.sales, @books, agreement, last, scope, figure)
+    }
+  }
+
   if step.has_returns {
     entries
   } else {
@@ -90,14 +101,21 @@ fn Replay.scope_at(self, step: StepKind, agreement: Agreement) -> Scope {
   spec books = books_at(step, @books, agreement)
   claim result.first_month == agreement.first_month and result.categories == agreement.categories
   claim result.view_of(@ledger.catalog.listing) == listing_of(books)
-  claim every company: CompanyId {
-    result.group.companies.has(company) == register_of(books)
-      .is_in_group(company, agreement.customers, last_day(agreement.first_month))
-  }
+  claim result.group.agrees_with(members_of(books, agreement, last_day(agreement.first_month)))
 
   first = agreement.first_month.first_day()
-  spec last = last_day(agreement.first_month)
-  proof group_is_kept(@ledger.ownership.register, first, agreement.customers, last)
+  spec register = @ledger.ownership.register
+  prove every date: Date {
+    every company: CompanyId {
+      if first <= date {
+        register.until(first).is_in_group(company, agreement.customers, date)
+          == register.is_in_group(company, agreement.customers, first)
+      }
+    }
+  } by {
+    if first <= date { group_is_kept(register, first, agreement.customers, date) }
+  }
+
   Scope {
     group: if step.has_ownership {
       group_for(agreement, @ledger.ownership)

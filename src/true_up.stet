@@ -12,7 +12,9 @@ import ./calendar { last_day, spans_year }
 import ./catalog { Catalog }
 import ./causes
 import ./explanation { are_judged, have_causes, have_effects, have_figures, steps_for }
-import ./figures { Figure, is_flat, is_ledger_of, like_for_like_cents, listing_of, register_of }
+import ./figures {
+  Figure, is_flat, is_ledger_of, like_for_like_cents, listing_of, members_of, register_of,
+}
 import ./group { group_for }
 import ./growth
 import ./ids
@@ -349,7 +351,7 @@ spec fn lists_group(statement: Statement, books: Books, agreement: Agreement) ->
   day = statement.last_day
   listed = statement.companies
   (every company: CompanyId {
-    register_of(books).is_in_group(company, agreement.customers, day)
+    members_of(books, agreement, day).has_some_day(company)
       == any each in listed { each.company == company }
   })
     and (every at in 1..listed.size { listed[at - 1].company < listed[at].company })

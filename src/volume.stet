@@ -3,10 +3,10 @@ import time { Date }
 import ./agreement { Agreement }
 import ./calendar { FirstMonth, Period, Year, last_day, matching_day, period_of, spans_year }
 import ./catalog { Catalog, Listing, category_is_kept }
-import ./figures { Figure, is_compared, listing_of, register_of }
+import ./figures { Figure, is_compared, listing_of, members_of }
 import ./group { Group }
 import ./growth { LikeForLike }
-import ./ids { Category, CompanyId, ProductId }
+import ./ids { Category, ProductId }
 import ./index { sum_at }
 import ./ledger { Ledger }
 import ./money { Amount }
@@ -79,9 +79,16 @@ pub spec fn qualifying_cents(sales: [Sale], listing: Listing, scope: Scope, figu
 }
 
 spec fn cents_of(sale: Sale, listing: Listing, scope: Scope, figure: Figure) -> Int {
-  if not scope.group.companies.has(sale.purchase.company) { return 0 }
+  company = sale.purchase.company
+  day = matching_day(figure.year, sale.purchase.date) else return 0
+  if not scope.group.has_on(company, day) { return 0 }
   figure.of_purchase(
-    sale.purchase, sale.returned.units, listing, scope.first_month, scope.categories,
+    sale.purchase,
+    sale.returned.units,
+    not scope.group.is_part_year(company),
+    listing,
+    scope.first_month,
+    scope.categories,
   )
 }
 
@@ -99,13 +106,27 @@ pub proof fn sales_match_books(
   require figure.measure == :kept_after(books.returns)
     or (figure.measure is :kept and are_net_of_returns(sales, books.purchases, books.returns))
   require scope.first_month == agreement.first_month, scope.categories == agreement.categories
-  require every company: CompanyId {
-    scope.group.companies.has(company)
-      == register_of(books).is_in_group(company, agreement.customers, last)
-  }
+  require scope.group.agrees_with(members_of(books, agreement, last))
 
   claim qualifying_cents(sales, listing_of(books), scope, figure)
     == Figure { ..figure, measure: :kept }.in_books(books, agreement, last)
+}
+
+// For the books that they came from, that goes for every measure.
+pub proof fn sales_match_all(
+  sales: [Sale],
+  books: Books,
+  agreement: Agreement,
+  last: Date,
+  scope: Scope,
+  figure: Figure,
+) {
+  require are_net_of_returns(sales, books.purchases, books.returns)
+  require scope.first_month == agreement.first_month, scope.categories == agreement.categories
+  require scope.group.agrees_with(members_of(books, agreement, last))
+
+  claim qualifying_cents(sales, listing_of(books), scope, figure)
+    == figure.in_books(books, agreement, last)
 }
 
 pub spec fn figure_in(entries: [Entry], figure: Figure) -> Int {

@@ -1,5 +1,6 @@
 import time { YearMonth }
 import ./catalog { Catalog, Product, Reclassification }
+import ./ids { CompanyId }
 import ./ownership { Company, Ownership }
 import ./sales { Purchase, Return, net_of_returns }
 import ./samples { bought, moved, returned }
