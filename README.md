@@ -27,7 +27,7 @@ In the demo, Acme takes over Bolt in July, and a return in January costs the gro
     Advanced    12,000.00
     Clawback     3,611.25
 
-With no file, it reads standard input. It exits with 1 if the books are refused, with 2 for a wrong option or a file that can't be read, and with 3 if output was lost. A million purchases under 2,000 agreements take about 1.5 seconds and 400 MB.
+With no file, it reads standard input. It exits with 1 if the books are refused, with 2 for a wrong option or a file that can't be read, and with 3 if output was lost. A million purchases under 2,000 agreements take about 1.5 seconds and 400 MB, with either `group_basis`.
 
 ## The library
 
@@ -82,7 +82,7 @@ With `--explain`, the demo's clawback of 3,611.25 is followed by:
 
 - A step's effect is its earned less the previous step's, or for the first step, less what was advanced. The four add up to the settlement. "Growth base" is last year's like-for-like volume.
 - The second table has each threshold that went from met to missed, or back, at that step.
-- A cause is a company that joined or left the group, even with its owner, or a product, or a return. Each has its part of the step's change in every figure, and one that changes none is left out. They're listed by their largest change in any figure, ignoring its sign, and then by id.
+- A cause is a company that joined or left the group, even with its owner, or a product, or a return. Each has its part of the step's change in every figure, which for a company is what its coming or going added or took away. One that changes none is left out. They're listed by their largest change in any figure, ignoring its sign, and then by id.
 
 The report shows a step's first five causes and sums any others, and leaves out a table with no rows. In JSON, each statement ends with `explanation`, which has every cause ([an example](src/golden/takeover.json)).
 
@@ -108,7 +108,8 @@ Books that are refused without an explanation are refused in the same way with o
 | Term | Meaning |
 |-|-|
 | `id` | The agreement's name |
-| `customers` | The group is these companies, and all that they own on the agreement's last day |
+| `customers` | The group is these companies, and all that they own, directly or not |
+| [`group_basis`] | `"last_day"`, the default, takes the group as it stands on the agreement's last day, for the whole of both years. `"while_owned"` counts a company only while it's in the group |
 | `first_month` | Such as `"2026-04"`. The agreement runs for twelve months |
 | [`categories`] | The categories that qualify. Otherwise all do |
 | [`tiers`] | Each has the volume that it starts `from` and a `rate`, from low to high |
@@ -118,7 +119,14 @@ Books that are refused without an explanation are refused in the same way with o
 | [`mix`] | Each asks for a `share` of the qualifying volume in some `categories`. With a [`bonus`], meeting it pays that rate on everything. Without one, missing it forfeits the whole rebate |
 | `advances` | What was paid, each with a `quarter` from 1 to 4, an `amount` and an [`id`], such as its credit note's number |
 
-**After a takeover, two agreements can pay on the same purchases.** If the buyer's agreement and the bought company's own are both in the books, both count what the bought company purchased, and nothing warns of it.
+With `"while_owned"`:
+
+- A purchase counts only if its company was in the group on the day of the purchase. An ownership change applies from its own date, and a company may come and go more than once.
+- A purchase of last year goes by the group on the same day of this year.
+- A return follows its purchase, whoever owns the company when the goods come back.
+- The statement lists each company that was in the group on any day of the twelve months, with the volumes that counted, even if they're zero.
+
+**After a takeover, two agreements can pay on the same purchases.** If the buyer's agreement and the bought company's own are both in the books, both count what the bought company purchased, and nothing warns of it. With `"while_owned"`, the buyer's only counts it from the day of the takeover, but a bought company's own agreement still counts all its purchases.
 
 The books are refused if one agreement lists any of these:
 
@@ -132,7 +140,9 @@ If a return comes in after an agreement was settled, add that settlement to its 
 
 Growth is measured like for like. A product is compared if it's in one of the agreement's categories on every day of the twelve months, the first and last included. Moving between two of those categories doesn't matter, and nor does its category last year. If the agreement lists no categories, every product is compared. **So real growth in a product that joins or leaves during the year isn't measured.**
 
-A statement's `like_for_like` has the group's purchases of the compared products in each year, less their returns. The growth that's shown, the growth targets and the rise that `"increase"` pays on all come from those two volumes. If last year's is zero, no growth is shown and every target is missed. Everything else uses all the qualifying volume. The report has a row "Like for like" when either figure differs from the whole group's.
+With `"while_owned"`, the same goes for companies: one is compared if it's in the group on every day of the twelve months. So a company that joins or leaves during the year counts toward the volume, but not toward growth. **Orders that move from it to a company that's compared do count as growth, and the other way as decline.**
+
+A statement's `like_for_like` has the compared companies' purchases of the compared products in each year, less their returns. The growth that's shown, the growth targets and the rise that `"increase"` pays on all come from those two volumes. If last year's is zero, no growth is shown and every target is missed. Everything else uses all the qualifying volume. The report has a row "Like for like" when either figure differs from the whole group's.
 
 ## What's proved and what's tested
 
@@ -140,12 +150,13 @@ These are proved for every statement that `settle` returns, in terms of the reco
 
 - The advances plus the settlement equal the earned rebate. A clawback is never more than was advanced, and a top-up never more than was earned.
 - The statement's first and last days are those of the agreement's twelve months.
-- The group is the customers and just what they own on the last day, however large or deep it is. Both years are measured on that one group.
+- With `"last_day"`, the group is the customers and just what they own on the last day, however large or deep it is. Both years are measured on that one group.
+- With `"while_owned"`, a purchase counts just if it qualifies and its company was in the group on its day, or for last year on the same day of this year. No change of ownership after a purchase of this year alters what it adds to the volume. The companies listed are just those that were in the group on some day.
 - Within an agreement, a year's volume counts each qualifying purchase once, less the returns that name it. The purchase's date alone decides the year, and no more comes back than was bought. Its category comes from the latest reclassification up to that date, or for last year up to the same day of this year.
 - The same goes for the figures by company and by quarter, and for the part of the volume that's in a mix's categories.
 - A purchase that's repeated on the same day a year later, with as much returned, adds the same to both years' volumes, whatever the mergers and reclassifications.
-- The like-for-like volumes are what the group bought and kept in each year, of just the products that are covered on every day of the twelve months. The growth that's shown and the growth targets are judged on them.
-- A group that buys and keeps as much of each product as last year shows neither growth nor decline, whatever the days of its purchases, its mergers and the reclassifications. It meets no growth target above zero, and `"increase"` pays it nothing.
+- The like-for-like volumes are what the companies that count all year bought and kept in each year, of just the products that are covered on every day of the twelve months. The growth that's shown and the growth targets are judged on them.
+- A group that buys and keeps as much of each product as last year shows neither growth nor decline, whatever the days of its purchases, its mergers and the reclassifications. It meets no growth target above zero, and `"increase"` pays it nothing. With `"while_owned"`, that's proved when the companies that are in the group all year are flat together, whatever the others buy.
 - Each threshold is met just when the exact figures reach it, and what it shows as needed is right to the cent. The growth that's shown is the real growth or decline, rounded down.
 - The rebates for volume, growth and mix are what the agreement's rates pay for the thresholds that were met, to the nearest cent. Their total is earned, unless a required mix was missed, and then nothing is. Nothing is earned on no volume.
 
@@ -166,4 +177,4 @@ The proofs stop at these places:
 - **They cover the calls that finish.** That `settle` and `explain` never panic or hang is only tested. A guard that failed would stop the program, and not give a wrong statement.
 - **They start at `Books` and end at `Statement` or `ExplainedStatement`.** Ranges, such as a rate from 0 to 100 or tiers that rise, are checked at run time: a value that's out of range is refused as JSON is read, but panics if it's built in code. Reading and writing JSON, the wording of refusals and the exit codes are tested by examples. The report is also held against its statement and its explanation on generated books.
 
-Apart from the proofs, statements are compared with a plain model on generated books of up to 30 companies, and that the order of the records doesn't matter is tested on them too. Each step of an explanation is compared with settling its books, and its turns and causes with the model. Scripts settle and explain a million purchases with the built program, time it on books of many shapes, and call the library from another project.
+Apart from the proofs, statements are compared with a plain model on generated books of up to 30 companies, with either `group_basis`, and that the order of the records doesn't matter is tested on them too. Each step of an explanation is compared with settling its books, and its turns and causes with the model. Scripts settle and explain a million purchases with the built program, time it on books of many shapes, and call the library from another project.
