@@ -72,7 +72,6 @@ fn group_of(stays: [Stay], year: Span) -> Group {
     }
   }
 
-  prove every stay in stays { is_staying(stays, stay.company, stay.span.from) }
   var by_company = stays.group_by(stay => stay.company)
   prove every company: CompanyId {
     every day: Date {

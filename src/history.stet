@@ -65,9 +65,6 @@ pub fn History.spans_as<T: Equal>(self, value: T, span: Span) -> List<Span> {
     }
 
     until = @next_change(from, span.until)
-    prove every date: Date {
-      if from <= date < until { @on(date) == @on(from) }
-    }
 
     if @on(from) == value { spans.push(Span { from, until }) }
     from = until

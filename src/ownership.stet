@@ -163,14 +163,8 @@ pub fn Ownership.stays_in(self, customers: [CompanyId], span: Span) -> List<Stay
 
   named = Set.of(customers)
   var stays = named.keys().map(company => Stay { company, span }), done = 0
-  prove every customer in customers {
-    every date: Date { @register.is_in_group(customer, customers, date) }
-  } by {
-    joins_group(@register, customer, customers, date)
-  }
 
   while done < stays.size {
-    invariant 0 <= done <= stays.size
     invariant every customer in customers {
       every date: Date { is_staying(stays, customer, date) == span.has(date) }
     }
@@ -214,7 +208,6 @@ pub fn Ownership.stays_in(self, customers: [CompanyId], span: Span) -> List<Stay
       }
     }
 
-    prove every owner in before[..done] { @hands_down(owner, stays) }
     prove @hands_down(before[done], stays)
     done += 1
   }
@@ -252,14 +245,6 @@ fn Ownership.stays_under(self, owner: Stay) -> List<Stay> {
     every date: Date {
       is_staying(result, company, date)
         == (owner.span.has(date) and @register.owner_on(company, date) == owner.company)
-    }
-  }
-
-  prove every company: CompanyId {
-    every date: Date {
-      if @register.owner_on(company, date) == owner.company {
-        is_indexed(@ever_owned, company, owner.company)
-      }
     }
   }
 
