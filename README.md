@@ -151,16 +151,17 @@ These are proved for every statement that `settle` returns, in terms of the reco
 - The advances plus the settlement equal the earned rebate. A clawback is never more than was advanced, and a top-up never more than was earned.
 - The statement's first and last days are those of the agreement's twelve months.
 - With `"last_day"`, the group is the customers and just what they own on the last day, however large or deep it is. Both years are measured on that one group.
-- With `"while_owned"`, a purchase counts just if it qualifies and its company was in the group on its day, or for last year on the same day of this year. No change of ownership after a purchase of this year alters what it adds to the volume. The companies listed are just those that were in the group on some day.
+- With `"while_owned"`, the volume has just the qualifying purchases that were made while their company was in the group. Last year's purchases go by the group on the same day of this year. The statement lists just the companies that were in the group on some day of the twelve months.
+- With `"while_owned"`, no change of ownership after a purchase of this year alters what it adds to the volume. It can still alter the growth rebate, since a company that leaves is no longer compared.
 - Within an agreement, a year's volume counts each qualifying purchase once, less the returns that name it. The purchase's date alone decides the year, and no more comes back than was bought. Its category comes from the latest reclassification up to that date, or for last year up to the same day of this year.
 - The same goes for the figures by company and by quarter, and for the part of the volume that's in a mix's categories.
 - A purchase that's repeated on the same day a year later, with as much returned, adds the same to both years' volumes, whatever the mergers and reclassifications.
-- The like-for-like volumes are what the companies that count all year bought and kept in each year, of just the products that are covered on every day of the twelve months. The growth that's shown and the growth targets are judged on them.
-- A group that buys and keeps as much of each product as last year shows neither growth nor decline, whatever the days of its purchases, its mergers and the reclassifications. It meets no growth target above zero, and `"increase"` pays it nothing. With `"while_owned"`, that's proved when the companies that are in the group all year are flat together, whatever the others buy.
+- The like-for-like volumes are what was bought and kept in each year, of just the products and by just the companies that are compared (see [Growth](#growth)). The growth that's shown and the growth targets are judged on them.
+- A group that buys and keeps as much of each product as last year shows neither growth nor decline, whatever the days of its purchases, its mergers and the reclassifications. It meets no growth target above zero, and `"increase"` pays it nothing. **With `"while_owned"`, this only holds of the companies that are in the group all year, taken together.** If a buyer takes over the orders of a company that it bought during the year, it can earn a growth rebate, though the two buy no more than before.
 - Each threshold is met just when the exact figures reach it, and what it shows as needed is right to the cent. The growth that's shown is the real growth or decline, rounded down.
 - The rebates for volume, growth and mix are what the agreement's rates pay for the thresholds that were met, to the nearest cent. Their total is earned, unless a required mix was missed, and then nothing is. Nothing is earned on no volume.
 
-It's also proved that `settle` refuses books with any of these faults, wherever it stands: a repeated id, a name that isn't in the books, a return that's too early or too much, two changes on one day, a circle of owners on any day, a mix that isn't covered, an advance or a mix that's listed twice, advances below zero, or purchases whose total doesn't fit. A refusal is true of the record that it names, so no other books are refused, with one exception that's given below.
+It's also proved that `settle` refuses books with any of these faults, wherever it stands: a repeated id, a name that isn't in the books, a return that's too early or too much, two changes on one day, a circle of owners on any day, a mix that isn't covered, an advance or a mix that's listed twice, advances below zero, or purchases whose total doesn't fit. A refusal is true of the record that it names, so no other books are refused, unless it's for an agreement's figures being too large (see below).
 
 These are proved for every explanation that `explain` returns:
 
@@ -169,7 +170,7 @@ These are proved for every explanation that `explain` returns:
 - Each step's figures are what that step's books add up to. Its earned, and which thresholds have turned, follow from those figures by the rules that are proved of a statement.
 - After the first step, a step's causes add up to its change in every figure, and no id is listed twice.
 
-The rest is only tested: how a change is shared among its causes, that just those which change a figure are listed, that causes and turns are in order, that no turn is repeated, and that `explain` gives the same refusal as `settle`.
+The rest of an explanation is only tested: which companies, products or returns are named as causes, each one's part of the change, the order of the causes and of the turned thresholds, and that no threshold is listed twice in a step. So is that `explain` gives the same refusal as `settle`.
 
 The proofs stop at these places:
 
