@@ -45,3 +45,20 @@ The first three are what open question 1 in NOTES.md can cost. In each, the agre
    | One for each of 2,000 customers, which lists all but one of 2,000 categories | 11 s | 21 s |
    | Just one, which lists all but one of 20,000 categories | 15 s | 67 s |
    | Just one, whose holding company of 20,000 stores moves within the group daily | 8 s | 35 s, in 2.5 GB |
+
+## 2027-01-07, a second review of the same program
+
+I looked where the last review didn't. On 1,500 generated books, I read the report's figures back and held them against the JSON. I also changed those books in ways that shouldn't matter: shuffled, moved by 400 years, put beside another firm's, with every category listed, with changes that change nothing, and run again with the settlement as an advance. I tried repeated JSON keys, nulls, other encodings, control characters in the report, slow pipes, 4.4 GB of padded input, ten million purchases, and 17 more large shapes, such as ten years of books, every purchase returned, and a million products. From another project, I read the library's JSON back into its types, and tried the years 0 and 9999.
+
+### Bugs
+I found none.
+
+### For the owner to decide
+Each of these follows the rules as they're written, and none gives a warning. Agreements are for 2026 and have the default terms, unless it says otherwise. In 1 to 3, a growth target of 5% pays 5%.
+
+1. **Retiring a product can turn flat buying into growth.** Acme's agreement covers tools. It buys 100,000 each of saws and drills in 2025, and 200,000 of saws in 2026, which earns nothing. If drills then move to clearance on 31 December 2026, the volume is still 200,000 in both years, but it shows 100% growth and pays 5,000. With `"growth_basis": "whole_volume"`, saws that go from 100 to 110 and drills that go from 1,000,000 to 500,000 earn 25,005.50. These are the last review's 1 and 3, but they don't need `"while_owned"`, and a product that's no longer bought is a likely one to move. README.md only warns that real growth goes unmeasured. The alternative is the same: meet a target only if the whole group's two volumes meet it too.
+2. **A flat merger can earn a growth rebate under the bought company's agreement.** Acme and Bolt each buy 100,000 in 2025. Acme buys Bolt on 1 July 2026, and Bolt then orders all 200,000. Acme's agreement shows 0%, but Bolt's shows 100% and pays 5,000. Naming both companies in Bolt's agreement avoids it. The alternative is to point out an agreement whose customer changed hands.
+3. **Books that start too late look like growth.** Acme buys 10,000 every month, and its agreement starts in April 2026. If the purchases were exported from January 2026, and not April 2025, it shows 300% growth and pays 4,500. The only sign is three quarters with nothing last year. The alternative is to let the books say which day they start on.
+4. **A sale between two customers can pay twice, or not at all.** Bolt buys 100,000 on 1 March, and Acme sells it to Cedar on 1 July. Acme and Cedar each get 2%. If only Acme's agreement has `"while_owned"`, both earn 2,000, and if only Cedar's has, neither does. Without the term, both earn it if Cedar's year starts in April, the purchase is on 1 September, and the sale is on 1 February 2027. A renewal that starts three months early also pays twice on those months. NOTES.md lets a purchase earn under two agreements, but README.md only warns of the bought company's own. The alternative is to show how much of a volume also counts under another agreement.
+5. **Buying what a mix was "missed by" doesn't meet it.** With 10,000 of 100,000 in garden, a share of 25% is "missed by 15,000.00". Buy 15,000 more of garden, and it's still missed by 3,750, since it takes 20,000. NOTES.md defines the margin as volume that moves, but the report words it just as it does a tier's. The alternative is to say so in the report.
+6. **Many mixes in one agreement are slow to explain.** A million purchases under one agreement with 50 mixes are settled in 2 seconds and explained in 10. With 500 mixes, which isn't likely, that's 9 seconds and about a minute.
