@@ -348,3 +348,35 @@ test "a company can join on the last day of the latest year that there can be" {
   books.purchases = [bought("B0", "9999-11-29", 1, "bolt"), bought("B1", "9999-11-30", 2, "bolt")]
   expect volumes_of(books) == (2, 0)
 }
+
+// Acme's agreement covers tools, and pays 5% for growth of 5%. Drills are retired on its last day.
+fn drills_retired(purchases: List<Purchase>) -> Books {
+  var books = Books { ..on_target(), purchases }
+  books.categories.push("clearance")
+  books.products.push(Product { id: "drill", category: "tools" })
+  books.reclassifications = [moved("drill", "clearance", "2026-12-31")]
+  books.agreements[0].categories = ["tools"]
+  books.agreements[0].growth_targets = [GrowthTarget { growth: 5, rate: 5 }]
+  books
+}
+
+test "orders that move from a retired product to another aren't growth" {
+  statement = settle(drills_retired([
+    bought("P1", "2025-09-01", 100_000),
+    bought("P2", "2025-03-03", 100_000, product: "drill"),
+    bought("P3", "2026-09-01", 200_000),
+  ]))[0]
+  expect (statement.growth, statement.rebate.for_growth) == (0, 0)
+}
+
+test "purchases that halve earn nothing for growth, though what wasn't retired grew" {
+  var books = drills_retired([
+    bought("P1", "2025-09-01", 100),
+    bought("P2", "2025-09-01", 1_000_000, product: "drill"),
+    bought("P3", "2026-09-01", 110),
+    bought("P4", "2026-09-01", 500_000, product: "drill"),
+  ])
+  books.agreements[0].growth_basis = :whole_volume
+  statement = settle(books)[0]
+  expect (statement.growth, statement.rebate.for_growth) == (0, 0)
+}
