@@ -380,3 +380,25 @@ test "purchases that halve earn nothing for growth, though what wasn't retired g
   statement = settle(books)[0]
   expect (statement.growth, statement.rebate.for_growth) == (0, 0)
 }
+
+test "orders that move between a buyer and what it bought are neither growth nor decline" {
+  var books = while_owned([sold("bolt", "acme", "2026-07-01")])
+  books.purchases = if each(true, false) {
+    [
+      bought("P1", "2025-03-03", 100_000),
+      bought("P2", "2025-04-07", 40_000, "bolt"),
+      bought("P3", "2025-09-01", 60_000, "bolt"),
+      bought("P4", "2026-09-01", 200_000),
+    ]
+  } else {
+    [
+      bought("P1", "2025-09-01", 100_000),
+      bought("P2", "2025-06-30", 50_000, "bolt"),
+      bought("P3", "2026-09-01", 20_000),
+      bought("P4", "2026-07-01", 130_000, "bolt"),
+    ]
+  }
+
+  statement = settle(books)[0]
+  expect (statement.growth, statement.rebate.for_growth) == (0, 0)
+}
