@@ -83,6 +83,18 @@ pub spec fn is_compared(
   }
 }
 
+// The overall change has the products that the agreement covers on any day of its year.
+pub spec fn is_ever_covered(
+  product: ProductId,
+  listing: Listing,
+  first_month: FirstMonth,
+  covered: List<Category>?,
+) -> Bool {
+  any date: Date {
+    is_in(:this_year, first_month, date) and listing.is_covered_on(product, covered, date)
+  }
+}
+
 // What a purchase adds if it qualifies in the figure's year.
 pub spec fn Figure.of_qualifying(
   self,
@@ -150,44 +162,65 @@ pub proof fn later_changes_leave_a_purchase_alone(
   group_is_kept(register_of(books), purchase.date, agreement.customers, purchase.date)
 }
 
-// What the companies that count all year bought in `year` and kept, of the products that are
-// picked, in whatever category.
+// Like for like is measured on the companies that count all year, and the overall change on the
+// last day's. They only differ with `:while_owned`.
+pub spec type Buyers = all_year | on_last_day
+
+// What `buyers` bought in `year` and kept, of the products that are picked, in whatever category.
 pub spec fn cents_kept(
   books: Books,
-  agreement: Agreement,
-  last_day: Date,
+  members: Members,
+  buyers: Buyers,
   year: Year,
   picks: fn(ProductId) -> Bool,
 ) -> Int {
   books.purchases.sum(purchase => {
-    if picks(purchase.product) { kept_of(purchase, books, agreement, last_day, year) } else { 0 }
+    if picks(purchase.product) { kept_of(purchase, books, members, buyers, year) } else { 0 }
   })
 }
 
 spec fn kept_of(
   purchase: Purchase,
   books: Books,
-  agreement: Agreement,
-  last_day: Date,
+  members: Members,
+  buyers: Buyers,
   year: Year,
 ) -> Int {
-  if members_of(books, agreement, last_day).has_all_year(purchase.company)
-      and is_in(year, agreement.first_month, purchase.date) {
+  is_buyer = match buyers {
+    :all_year => members.has_all_year(purchase.company)
+    :on_last_day => members.has_on(purchase.company, members.last_day)
+  }
+
+  if is_buyer and is_in(year, members.agreement.first_month, purchase.date) {
     purchase.amount.units - cents_returned(books.returns, purchase.id)
   } else {
     0
   }
 }
 
-// What they bought in `year` and kept, of the products that are compared.
+// What the companies that count all year bought in `year` and kept, of the products that are
+// compared.
 pub spec fn like_for_like_cents(
   books: Books,
   agreement: Agreement,
   last_day: Date,
   year: Year,
 ) -> Int {
-  cents_kept(books, agreement, last_day, year, product => {
+  cents_kept(books, members_of(books, agreement, last_day), :all_year, year, product => {
     is_compared(product, listing_of(books), agreement.first_month, agreement.categories)
+  })
+}
+
+// How much more the last day's group bought and kept than last year, of the products that the
+// agreement covers on any day.
+pub spec fn overall_change_cents(books: Books, agreement: Agreement, last_day: Date) -> Int {
+  overall_cents(books, agreement, last_day, :this_year)
+    - overall_cents(books, agreement, last_day, :last_year)
+}
+
+spec fn overall_cents(books: Books, agreement: Agreement, last_day: Date, year: Year) -> Int {
+  cents_kept(books, members_of(books, agreement, last_day), :on_last_day, year, product => {
+    is_ever_covered(product, listing_of(books), agreement.first_month, agreement.categories)
   })
 }
 
@@ -202,55 +235,55 @@ pub proof fn compared_purchases_qualify(
     == like_for_like_cents(books, agreement, last_day, year)
 }
 
-// The group bought and kept as much of each product as last year, on any days and through any of
-// the companies that count all year.
-pub spec fn is_flat(books: Books, agreement: Agreement, last_day: Date) -> Bool {
+// `buyers` bought and kept as much of each product as last year, on any days and through any of
+// their companies.
+pub spec fn is_flat(books: Books, members: Members, buyers: Buyers) -> Bool {
   every product: ProductId {
-    cents_kept(books, agreement, last_day, :this_year, each => each == product)
-      == cents_kept(books, agreement, last_day, :last_year, each => each == product)
+    cents_kept(books, members, buyers, :this_year, each => each == product)
+      == cents_kept(books, members, buyers, :last_year, each => each == product)
   }
 }
 
 // Flat buying is flat for any choice of products, so long as it's the same in both years.
 pub proof fn flat_for_any_products(
   books: Books,
-  agreement: Agreement,
-  last_day: Date,
+  members: Members,
+  buyers: Buyers,
   picks: fn(ProductId) -> Bool,
 ) {
-  require is_flat(books, agreement, last_day)
-  claim cents_kept(books, agreement, last_day, :this_year, picks)
-    == cents_kept(books, agreement, last_day, :last_year, picks)
+  require is_flat(books, members, buyers)
+  claim cents_kept(books, members, buyers, :this_year, picks)
+    == cents_kept(books, members, buyers, :last_year, picks)
 
   picked = books.purchases.map(purchase => purchase.product).filter(picks)
   prove every purchase in books.purchases {
     picked.has(purchase.product) == picks(purchase.product)
   }
 
-  flat_for_listed_products(books, agreement, last_day, picked)
+  flat_for_listed_products(books, members, buyers, picked)
 }
 
 proof fn flat_for_listed_products(
   books: Books,
-  agreement: Agreement,
-  last_day: Date,
+  members: Members,
+  buyers: Buyers,
   products: [ProductId],
 ) {
-  require is_flat(books, agreement, last_day)
+  require is_flat(books, members, buyers)
   decreases products.size
-  claim cents_kept(books, agreement, last_day, :this_year, each => products.has(each))
-    == cents_kept(books, agreement, last_day, :last_year, each => products.has(each))
+  claim cents_kept(books, members, buyers, :this_year, each => products.has(each))
+    == cents_kept(books, members, buyers, :last_year, each => products.has(each))
 
   last = products.last() else return
   others = products[..products.size - 1]
-  flat_for_listed_products(books, agreement, last_day, others)
+  flat_for_listed_products(books, members, buyers, others)
   prove every year: Year {
-    cents_kept(books, agreement, last_day, year, each => products.has(each))
-      == cents_kept(books, agreement, last_day, year, each => others.has(each))
+    cents_kept(books, members, buyers, year, each => products.has(each))
+      == cents_kept(books, members, buyers, year, each => others.has(each))
         + if others.has(last) {
           0
         } else {
-          cents_kept(books, agreement, last_day, year, each => each == last)
+          cents_kept(books, members, buyers, year, each => each == last)
         }
   }
 }

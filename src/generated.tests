@@ -142,6 +142,15 @@ pub fn on_basis(take books: Books, basis: GroupBasis) -> Books {
   books
 }
 
+// A test that calls this runs once for each kind.
+pub fn any_books_on_any_basis(seed: u64) -> Books {
+  if each(true, false) {
+    on_basis(any_books(seed), each(GroupBasis.all))
+  } else {
+    any_churning_books(seed)
+  }
+}
+
 fn add_purchase(edit books: Books, edit rng: Rng, id: Str) {
   var left = rng.below(80)
   date = any_day(edit rng)
@@ -238,9 +247,13 @@ test "if everyone buys what they did last year, no merger or reclassification is
 }
 
 // Each purchase is made once in each of the agreement's two years, on any day and by any company
-// that counts all year. Each time, some more is bought and sent back.
-fn with_flat_buying(books: Books, agreement: Agreement, edit rng: Rng) -> Books {
-  group = model.all_year_companies(books, agreement)
+// of `group`. Each time, some more is bought and sent back.
+fn with_flat_buying(
+  books: Books,
+  agreement: Agreement,
+  group: [CompanyId],
+  edit rng: Rng,
+) -> Books {
   var flat = Books { ..books, purchases: [], returns: [], agreements: [agreement] }
   for purchase in books.purchases {
     for start in [-12, 0] {
@@ -263,18 +276,44 @@ fn with_flat_buying(books: Books, agreement: Agreement, edit rng: Rng) -> Books 
 }
 
 test "keeping as much of each product as last year is neither growth nor decline" (seed: u64) {
-  books = on_basis(any_books(seed), each(GroupBasis.all))
+  books = any_books_on_any_basis(seed)
   if has_circle(books) { return }
 
   var rng = random.new(seed)
+  is_last_day = each(true, false)
   for agreement in books.agreements {
-    statement = settle(with_flat_buying(books, agreement, edit rng))[0]
+    group = if is_last_day {
+      model.last_day_companies(books, agreement)
+    } else {
+      model.all_year_companies(books, agreement)
+    }
+
+    statement = settle(with_flat_buying(books, agreement, group, edit rng))[0]
     expect (statement.growth else 0) == 0
     for target in statement.rebate.growth_targets {
       expect target.is_met() == (statement.growth is not none and target.growth <= 0)
     }
 
     if agreement.growth_basis is :increase { expect statement.rebate.for_growth == 0 }
+  }
+}
+
+test "growth is only shown or paid for if purchases grew, and decline if they fell" (seed: u64) {
+  books = any_books_on_any_basis(seed)
+  if has_circle(books) { return }
+
+  for at, statement in settle(books) {
+    agreement = books.agreements[at]
+    change = model.overall_change(books, agreement)
+    shown = statement.growth else 0
+    expect shown == 0 or shown.units.sign() == change.sign()
+    for target in statement.rebate.growth_targets {
+      if target.growth > 0 and target.is_met() { expect change > 0 }
+    }
+
+    if agreement.growth_basis is :increase {
+      expect statement.rebate.for_growth.units <= max(change, 0)
+    }
   }
 }
 

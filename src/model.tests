@@ -79,6 +79,12 @@ pub fn all_year_companies(books: Books, agreement: Agreement) -> List<CompanyId>
     .filter(company => { days.all(day => counts_on(books, agreement, company, day)) })
 }
 
+pub fn last_day_companies(books: Books, agreement: Agreement) -> List<CompanyId> {
+  books.companies
+    .map(each => each.id)
+    .filter(company => counts_on(books, agreement, company, end_of(agreement)))
+}
+
 fn category_on(books: Books, product: ProductId, day: Str) -> Category {
   var category = books.products.filter(each => each.id == product)[0].category
   for change in books.reclassifications.sorted_by(each => each.date) {
@@ -100,6 +106,24 @@ fn cents(books: Books, agreement: Agreement, purchases: [Purchase], from: Int, m
   }
 
   total
+}
+
+// Whether the agreement covers the product, on its first day and each later one that may differ.
+fn coverage(books: Books, agreement: Agreement, product: ProductId) -> List<Bool> {
+  (start, end) = ("{agreement.first_month}-01", end_of(agreement))
+  days =
+    [start] + books.reclassifications.map(each => "{each.date}").filter(day => start <= day <= end)
+  covered = agreement.categories else books.categories
+  days.map(day => covered.has(category_on(books, product, day)))
+}
+
+pub fn overall_change(books: Books, agreement: Agreement) -> Int {
+  group = last_day_companies(books, agreement)
+  purchases = books.purchases.filter(each => {
+    group.has(each.company) and coverage(books, agreement, each.product).has(true)
+  })
+
+  cents(books, agreement, purchases, 0, 12) - cents(books, agreement, purchases, -12, 12)
 }
 
 pub fn is_repeated_advance(agreement: Agreement, advance: Advance) -> Bool {
@@ -146,13 +170,9 @@ pub fn expected(books: Books, agreement: Agreement) -> Expected {
 
   volume = cents(books, agreement, purchases, 0, 12)
 
-  // A product is compared if it's covered on every day of the year. Only these days can differ.
-  days =
-    [start] + books.reclassifications.map(each => "{each.date}").filter(day => start <= day <= end)
   all_year = all_year_companies(books, agreement)
   compared = books.purchases.filter(each => {
-    all_year.has(each.company)
-      and days.all(day => covered.has(category_on(books, each.product, day)))
+    all_year.has(each.company) and not coverage(books, agreement, each.product).has(false)
   })
 
   now = cents(books, agreement, compared, 0, 12)

@@ -13,7 +13,8 @@ import ./catalog { Catalog }
 import ./causes
 import ./explanation { are_judged, have_causes, have_effects, have_figures, steps_for }
 import ./figures {
-  Figure, is_flat, is_ledger_of, like_for_like_cents, listing_of, members_of, register_of,
+  Buyers, Figure, is_flat, is_ledger_of, like_for_like_cents, listing_of, members_of,
+  overall_change_cents, register_of,
 }
 import ./group { group_for }
 import ./growth
@@ -163,10 +164,13 @@ pub fn settle(books: Books) -> List<Statement> fails Refusal {
 
   // Flat buying is neither growth nor decline, whatever the mergers and reclassifications.
   claim if succeeds {
+    every at, statement in result { shows_flat_buying(statement, books, books.agreements[at]) }
+  }
+
+  // Growth is only shown or paid for when purchases really grew, and decline when they really fell.
+  claim if succeeds {
     every at, statement in result {
-      if is_flat(books, books.agreements[at], statement.last_day) {
-        shows_no_change(statement, books.agreements[at])
-      }
+      shows_only_real_change(statement, books, books.agreements[at])
     }
   }
 
@@ -318,14 +322,31 @@ spec fn shows_growth(statement: Statement) -> Bool {
     and growth.is_shown_exactly(shown, compared.volume.units, compared.last_year_volume.units)
 }
 
-// No growth or decline is shown, no target that asks for growth is met, and no rise is paid on.
-spec fn shows_no_change(statement: Statement, agreement: Agreement) -> Bool {
-  (statement.growth is none or statement.growth == 0)
+// That goes for the last day's group, and also for the companies that count all year.
+spec fn shows_flat_buying(statement: Statement, books: Books, agreement: Agreement) -> Bool {
+  every buyers: Buyers {
+    if is_flat(books, members_of(books, agreement, statement.last_day), buyers) {
+      shows_no_growth(statement, agreement) and shows_no_decline(statement)
+    }
+  }
+}
+
+spec fn shows_only_real_change(statement: Statement, books: Books, agreement: Agreement) -> Bool {
+  change = overall_change_cents(books, agreement, statement.last_day)
+  (change > 0 or shows_no_growth(statement, agreement))
+    and (change < 0 or shows_no_decline(statement))
+}
+
+// No growth is shown, no target that asks for growth is met, and no rise is paid on.
+spec fn shows_no_growth(statement: Statement, agreement: Agreement) -> Bool {
+  (statement.growth else 0) <= 0
     and (every target in statement.rebate.growth_targets {
       target.growth <= 0 or not target.is_met()
     })
     and (agreement.growth_basis is :whole_volume or statement.rebate.for_growth == 0)
 }
+
+spec fn shows_no_decline(statement: Statement) -> Bool { (statement.growth else 0) >= 0 }
 
 // Each year's volume, and each mix's part of this year's, is what the books add up to.
 spec fn has_volumes(statement: Statement, books: Books, agreement: Agreement) -> Bool {
@@ -383,10 +404,8 @@ fn statement_for(agreement: Agreement, ledger: Ledger, books: ProofOnly<Books>) 
   claim if succeeds { shows_growth(result) }
   claim if succeeds { has_volumes(result, books, agreement) }
   claim if succeeds { has_like_for_like(result, books, agreement) }
-  claim if succeeds and is_flat(books, agreement, result.last_day) {
-    shows_no_change(result, agreement)
-  }
-
+  claim if succeeds { shows_flat_buying(result, books, agreement) }
+  claim if succeeds { shows_only_real_change(result, books, agreement) }
   claim if succeeds { lists_group(result, books, agreement) }
   claim if succeeds { lists_quarters(result, books, agreement) }
   claim if succeeds { agreement.has_distinct_lines() }
@@ -415,8 +434,9 @@ fn statement_for(agreement: Agreement, ledger: Ledger, books: ProofOnly<Books>) 
   compared = like_for_like_in(entries)
   proof figures.compared_purchases_qualify(books, agreement, day, :this_year)
   proof figures.compared_purchases_qualify(books, agreement, day, :last_year)
-  prove if is_flat(books, agreement, day) { compared.volume == compared.last_year_volume } by {
-    figures.flat_for_any_products(books, agreement, day, product => {
+  spec members = members_of(books, agreement, day)
+  prove if is_flat(books, members, :all_year) { compared.volume == compared.last_year_volume } by {
+    figures.flat_for_any_products(books, members, :all_year, product => {
       figures.is_compared(product, listing_of(books), agreement.first_month, agreement.categories)
     })
   }
