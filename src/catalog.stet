@@ -65,6 +65,32 @@ pub spec fn Listing.is_covered_on(
   listed.has(category)
 }
 
+pub spec fn Listing.is_covered_between(
+  self,
+  product: ProductId,
+  covered: List<Category>?,
+  first: Date,
+  last: Date,
+) -> Bool {
+  any date: Date {
+    first <= date <= last and @is_covered_on(product, covered, date)
+  }
+}
+
+// Each product is filed under every category that it has had.
+pub spec fn Listing.is_filed_in(self, ever_in: Map<Category, Set<ProductId>>) -> Bool {
+  (every each in @products { is_filed(ever_in, each.category, each.id) })
+    and every each in @changes { is_filed(ever_in, each.category, each.product) }
+}
+
+pub spec fn is_filed(
+  ever_in: Map<Category, Set<ProductId>>,
+  category: Category,
+  product: ProductId,
+) -> Bool {
+  ever_in.get(category) is some(members) and members.has(product)
+}
+
 // Whether `refusal` is true of a category, a product or a reclassification.
 pub spec fn Listing.has_fault(self, refusal: Refusal) -> Bool {
   id = ProductId(refusal.id)
@@ -204,4 +230,45 @@ pub fn Catalog.is_covered_throughout(
     and not history.changes.any(
       change => first < change.date <= last and not listed.has(change.value)
     )
+}
+
+// Whether the product is in one of `covered` on any day from `first` to `last`.
+pub fn Catalog.is_covered_sometime(
+  self,
+  product: ProductId,
+  covered: Set<Category>?,
+  first: Date,
+  last: Date,
+) -> Bool {
+  require first <= last
+  claim result == @listing.is_covered_between(product, covered?.keys(), first, last)
+
+  prove every date: Date {
+    @listing.category_on(product, date) == @category_on(product, date)
+  }
+
+  history = @products.get(product) else return false
+  prove every date: Date { @listing.category_on(product, date) == history.on(date) }
+  prove @listing.is_covered_on(product, covered?.keys(), first)
+    == (covered?.has(history.on(first)) else true)
+  listed = covered else return true
+  prove every change in history.changes {
+    @listing.is_covered_on(product, covered?.keys(), change.date) == listed.has(change.value)
+  }
+
+  listed.has(history.on(first))
+    or history.changes.any(change => first < change.date <= last and listed.has(change.value))
+}
+
+// Returns the products that each category has had at any time.
+pub fn Catalog.ever_in(self) -> Map<Category, Set<ProductId>> {
+  claim @listing.is_filed_in(result)
+
+  var ever_in = Map<Category, Set<ProductId>>()
+  for product, history in @products {
+    ever_in.get_or_insert(history.opening, Set()).add(product)
+    for change in history.changes { ever_in.get_or_insert(change.value, Set()).add(product) }
+  }
+
+  ever_in
 }

@@ -1,9 +1,10 @@
-// The trading records, checked against each other and indexed by company and by category.
-import ./calendar { Year, matching_day }
+// The trading records, checked against each other and indexed by company and by product.
+import time { Date }
 import ./catalog { Catalog, Listing }
 import ./ids { Category, CompanyId }
 import ./index { Index }
 import ./ownership { Ownership }
+import ./product_index { ProductIndex }
 import ./refusal { Refusal }
 import ./register { Register }
 import ./sales { Purchase, Sale }
@@ -13,24 +14,10 @@ pub type Ledger {
   pub readonly catalog: Catalog,
   pub readonly sales: List<Sale>,
   by_company: Index<CompanyId>,
-  by_category: Index<Category>,
+  by_product: ProductIndex,
 }
   claim every at, sale in @sales { @by_company.has(sale.purchase.company, at) }
-  claim is_filed_by_category(@by_category, @sales, @catalog.listing)
-
-// A sale is in this year for one agreement and in last year for another, so it has two categories.
-spec fn is_filed_by_category(index: Index<Category>, sales: [Sale], listing: Listing) -> Bool {
-  every at, sale in sales {
-    every year: Year {
-      if category_in(year, sale.purchase, listing) is some(category) { index.has(category, at) }
-    }
-  }
-}
-
-// The category that a purchase has under an agreement for which it's in `year`.
-spec fn category_in(year: Year, purchase: Purchase, listing: Listing) -> Category? {
-  listing.category_on(purchase.product, try matching_day(year, purchase.date))
-}
+  claim @by_product.is_of(@sales, @catalog.listing)
 
 // Whether `refusal` is true of the company or the product that a purchase names.
 pub spec fn has_wrong_name(
@@ -83,46 +70,31 @@ pub fn Ledger.new(
 
   var by_company = Index<CompanyId>.new()
   for at, sale in sales { by_company.add(sale.purchase.company, at) }
-  by_category = file_by_category(sales, catalog)
-  Ledger { ownership, catalog, sales, by_company, by_category }
+  by_product = ProductIndex(sales, catalog)
+  Ledger { ownership, catalog, sales, by_company, by_product }
 }
-
-fn file_by_category(sales: [Sale], catalog: Catalog) -> Index<Category> {
-  claim is_filed_by_category(result, sales, catalog.listing)
-
-  var index = Index<Category>.new()
-  for at, sale in sales {
-    for year in Year.all {
-      day = matching_day(year, sale.purchase.date) else continue
-      category = catalog.category_on(sale.purchase.product, day)
-        else panic("a Ledger only has sales of known products")
-      index.add(category, at)
-    }
-  }
-
-  index
-}
-
-pub fn Ledger.count_sales(self, group: Set<CompanyId>) -> Int { @by_company.count(group.keys()) }
 
 // Returns the positions of the sales that an agreement has to look at, once each. Those are the
-// group's or the categories', whichever are fewer, so not all of them need qualify.
-pub fn Ledger.candidates(self, group: Set<CompanyId>, categories: List<Category>?) -> List<Int> {
+// group's, or those of the products that are in its categories on any day from `first` to `last`,
+// whichever are fewer. So not all of them need count.
+pub fn Ledger.candidates(
+  self,
+  group: Set<CompanyId>,
+  categories: List<Category>?,
+  first: Date,
+  last: Date,
+) -> List<Int> {
+  require first <= last
   claim result.all_distinct(at => at)
   claim every at, sale in @sales {
-    every year: Year {
-      if group.has(sale.purchase.company)
-          and category_in(year, sale.purchase, @catalog.listing) is some(category)
-          and (categories is none or (categories is some(listed) and listed.has(category))) {
-        result.has(at)
-      }
+    if group.has(sale.purchase.company)
+        and @catalog.listing.is_covered_between(sale.purchase.product, categories, first, last) {
+      result.has(at)
     }
   }
 
   companies = group.keys()
-  if categories is some(listed) and @by_category.count(listed) < @by_company.count(companies) {
-    return @by_category.find(listed)
-  }
-
-  @by_company.find(companies)
+  listed = categories else return @by_company.find(companies)
+  @by_product.find(@catalog, listed, first, last, most: @by_company.count(companies))
+    else @by_company.find(companies)
 }

@@ -9,16 +9,12 @@ import ./group { Group, group_for }
 import ./ids { CompanyId }
 import ./ledger { Ledger }
 import ./mix { MixCondition }
-import ./product_index { ProductIndex }
 import ./register { group_is_kept }
 import ./sales { Return, Sale, cents_returned }
 import ./step_books { books_at }
 import ./step_figures { Column }
 import ./true_up { Books }
-import ./volume {
-  Entry, Scope, are_enough, entries_among, figure_in, first_day_is_enough, sales_match_all,
-  sales_match_books,
-}
+import ./volume { Entry, Scope, entries_in, figure_in, sales_match_all, sales_match_books }
 
 // Each step says which records it has, of those that came after the agreement began.
 pub table StepKind  | has_ownership: Bool | has_reclassifications: Bool | has_returns: Bool {
@@ -31,11 +27,9 @@ pub table StepKind  | has_ownership: Bool | has_reclassifications: Bool | has_re
 pub type Replay {
   pub readonly books: ProofOnly<Books>,
   ledger: Ledger,
-  by_product: ProductIndex,
   returns: Map<Text, List<Return>>,  // By the id of their purchase.
 }
   claim is_ledger_of(@ledger, @books)
-  claim @by_product.is_of(@ledger.sales, @ledger.catalog.listing)
   claim every each in @books.returns { @returns.has(each.purchase) }
   claim every id, own in @returns { own == @books.returns.filter(each => each.purchase == id) }
 
@@ -43,11 +37,9 @@ pub fn Replay.new(take ledger: Ledger, books: Books) -> Replay {
   proved require is_ledger_of(ledger, books)
   claim result.books == books
 
-  by_product = ProductIndex(ledger.sales, books.products, books.reclassifications)
   Replay {
     books: proof_only(books),
     ledger,
-    by_product,
     returns: books.returns.group_by(each => each.purchase),
   }
 }
@@ -69,7 +61,7 @@ pub fn Replay.entries(self, agreement: Agreement, step: StepKind) -> List<Entry>
   }
 
   scope = @scope_at(step, agreement)
-  entries = entries_among(@candidates(scope), @ledger, scope)
+  entries = entries_in(@ledger, scope)
   spec measure = if step.has_returns { Measure.kept } else { Measure.kept_after(books.returns) }
   prove every year: Year {
     every part: Part {
@@ -189,21 +181,6 @@ fn Replay.taken_from(self, entry: Entry, day: Date) -> List<Movement> {
 spec fn Replay.cents_returned_from(self, day: Date, sale: Sale) -> Int {
   cents_returned(@books.returns, sale.purchase.id)
     - cents_returned(@books.returns.filter(each => each.date < day), sale.purchase.id)
-}
-
-// The ledger files a sale by its category on its own day, which is no use if categories are frozen.
-fn Replay.candidates(self, scope: Scope) -> List<Int> {
-  claim are_enough(result, @ledger, scope)
-
-  if scope.is_frozen and scope.categories is some(listed) {
-    most = @ledger.count_sales(scope.group.companies)
-    found = @by_product.find(@ledger.catalog, listed, scope.first_month.first_day(), most)
-      else return @ledger.candidates(scope.group.companies, none)
-    proof first_day_is_enough(found, @ledger, scope, listed)
-    return found
-  }
-
-  @ledger.candidates(scope.group.companies, scope.categories)
 }
 
 // The sale with just the returns that are dated before `day`.

@@ -31,7 +31,7 @@ import ./step_figures
 import ./threshold
 import ./tiers
 import ./turns
-import ./volume { Scope, figure_in, like_for_like_in, qualifying_entries, volume_in }
+import ./volume { Scope, entries_in, figure_in, like_for_like_in, volume_in }
 
 // The records and values that the books are made of.
 pub type Category = ids.Category
@@ -423,7 +423,7 @@ fn statement_for(agreement: Agreement, ledger: Ledger, books: ProofOnly<Books>) 
   agreement.check_names(ledger)
   agreement.check_repeats()
   scope = scope_of(agreement, ledger)
-  entries = qualifying_entries(ledger, scope)
+  entries = entries_in(ledger, scope)
 
   // From here on, a sum over the entries is the same sum over the books.
   spec day = last_day(agreement.first_month)

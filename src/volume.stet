@@ -3,7 +3,7 @@ import time { Date }
 import ./agreement { Agreement }
 import ./calendar { FirstMonth, Period, Year, last_day, matching_day, period_of, spans_year }
 import ./catalog { Catalog, Listing, category_is_kept }
-import ./figures { Figure, is_compared, listing_of, members_of }
+import ./figures { Figure, is_compared, is_ever_covered, listing_of, members_of }
 import ./group { Group }
 import ./growth { LikeForLike }
 import ./ids { Category, ProductId }
@@ -41,7 +41,7 @@ fn Scope.category_on(self, catalog: Catalog, product: ProductId, day: Date) -> r
 }
 
 // If categories are frozen, a product that's covered on the first day is covered all year.
-proof fn compared_in_view(
+proof fn covered_in_view(
   scope: Scope,
   listing: Listing,
   covered: List<Category>?,
@@ -58,6 +58,9 @@ proof fn compared_in_view(
     == every date: Date {
       if first <= date <= scope.classed_on(last) { listing.is_covered_on(product, covered, date) }
     }
+
+  claim is_ever_covered(product, scope.view_of(listing), scope.first_month, scope.categories)
+    == listing.is_covered_between(product, covered, first, scope.classed_on(last))
 
   prove every date: Date {
     if first <= date {
@@ -144,60 +147,34 @@ pub spec fn figure_in(entries: [Entry], figure: Figure) -> Int {
 
 pub spec fn cents_in(entries: [Entry], year: Year) -> Int { figure_in(entries, Figure { year }) }
 
-pub fn qualifying_entries(ledger: Ledger, scope: Scope) -> List<Entry> {
-  require not scope.is_frozen
-  claim every figure: Figure {
-    figure_in(result, figure)
-      == qualifying_cents(ledger.sales, ledger.catalog.listing, scope, figure)
-  }
-
-  entries_among(ledger.candidates(scope.group.companies, scope.categories), ledger, scope)
-}
-
-// Each sale that adds to some figure has its position among `candidates`, just once.
-pub spec fn are_enough(candidates: [Int], ledger: Ledger, scope: Scope) -> Bool {
-  listing = scope.view_of(ledger.catalog.listing)
-  candidates.all_distinct(at => at) and every at, sale in ledger.sales {
-    every figure: Figure {
-      candidates.has(at) or cents_of(sale, listing, scope, figure) == 0
-    }
-  }
-}
-
-// If categories are frozen, just those of the first day decide which sales count.
-pub proof fn first_day_is_enough(
-  candidates: [Int],
-  ledger: Ledger,
-  scope: Scope,
-  listed: List<Category>,
-) {
-  spec first = scope.first_month.first_day()
-  spec listing = ledger.catalog.listing
-
-  require scope.is_frozen, scope.categories == listed, candidates.all_distinct(at => at)
-  require every at, sale in ledger.sales {
-    if listing.is_covered_on(sale.purchase.product, listed, first) { candidates.has(at) }
-  }
-
-  claim are_enough(candidates, ledger, scope)
-
-  prove every at, sale in ledger.sales {
-    every figure: Figure {
-      candidates.has(at) or cents_of(sale, scope.view_of(listing), scope, figure) == 0
-    }
-  } by {
-    category_is_kept(
-      listing,
-      first,
-      sale.purchase.product,
-      matching_day(figure.year, sale.purchase.date) else first,
-    )
-  }
-}
-
-pub fn entries_among(candidates: [Int], ledger: Ledger, scope: Scope) -> List<Entry> {
+// Returns the position of each sale that adds to some figure, just once, and maybe some others.
+fn candidates_in(ledger: Ledger, scope: Scope) -> List<Int> {
   spec listing = scope.view_of(ledger.catalog.listing)
-  proved require are_enough(candidates, ledger, scope)
+  claim result.all_distinct(at => at)
+  claim every at, sale in ledger.sales {
+    every figure: Figure {
+      result.has(at) or cents_of(sale, listing, scope, figure) == 0
+    }
+  }
+
+  (first, last) = (scope.first_month.first_day(), last_day(scope.first_month))
+  prove every product: ProductId {
+    is_ever_covered(product, listing, scope.first_month, scope.categories)
+      == ledger.catalog.listing.is_covered_between(
+        product,
+        scope.categories,
+        first,
+        scope.classed_on(last),
+      )
+  } by {
+    covered_in_view(scope, ledger.catalog.listing, scope.categories, product, last)
+  }
+
+  ledger.candidates(scope.group.companies, scope.categories, first, scope.classed_on(last))
+}
+
+pub fn entries_in(ledger: Ledger, scope: Scope) -> List<Entry> {
+  spec listing = scope.view_of(ledger.catalog.listing)
   claim every figure: Figure {
     figure_in(result, figure) == qualifying_cents(ledger.sales, listing, scope, figure)
   }
@@ -211,9 +188,10 @@ pub fn entries_among(candidates: [Int], ledger: Ledger, scope: Scope) -> List<En
       }
     }
   } by {
-    compared_in_view(scope, ledger.catalog.listing, covered?.keys(), product, last)
+    covered_in_view(scope, ledger.catalog.listing, covered?.keys(), product, last)
   }
 
+  candidates = candidates_in(ledger, scope)
   var entries = List<Entry>(), compared = Map<ProductId, Bool>()
   for done, position in candidates {
     invariant every figure: Figure {

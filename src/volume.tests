@@ -23,7 +23,7 @@ fn volumes(
     categories: ["tools"],
   }
 
-  entries = qualifying_entries(ledger, scope)
+  entries = entries_in(ledger, scope)
   (volume_in(entries, :this_year), volume_in(entries, :last_year))
 }
 
