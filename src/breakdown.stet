@@ -73,7 +73,7 @@ fn in_quarter(quarter: Quarter, entries: [Entry], advanced: Money) -> QuarterVol
   claim result.quarter == quarter and result.advanced == advanced
   claim result.agrees_with(figure => figure_in(entries, figure))
 
-  both_years = entries.filter(entry => entry.period.quarter == quarter)
+  both_years = entries.filter(entry => entry.qualifies and entry.period.quarter == quarter)
   this_year = both_years.filter(entry => entry.period.year is :this_year)
   QuarterVolume {
     quarter,

@@ -12,9 +12,10 @@ pub data Movement { cause: Str, entry: read Entry, amount: Money }
 
 pub spec fn counts_in(entry: Entry, column: Column, mix: [MixCondition]) -> Bool {
   match column {
-    :volume => entry.period.year is :this_year
+    :volume => entry.period.year is :this_year and entry.qualifies
     :compared(year) => entry.period.year == year and entry.is_compared
     :mix(at) => entry.period.year is :this_year
+      and entry.qualifies
       and mix.get(at) is some(condition)
       and condition.categories.has(entry.category)
   }
@@ -86,13 +87,15 @@ fn change_from(movements: [Movement], mix: [MixCondition]) -> StepFigures {
   }
 
   StepFigures {
-    volume: total_in(movements, :this_year, _ => true),
+    volume: total_in(movements, :this_year, entry => entry.qualifies),
     like_for_like: ComparedFigures {
       volume: total_in(movements, :this_year, entry => entry.is_compared),
       last_year_volume: total_in(movements, :last_year, entry => entry.is_compared),
     },
     mix: mix.map(condition => {
-      total_in(movements, :this_year, entry => condition.categories.has(entry.category))
+      total_in(movements, :this_year, entry => {
+        entry.qualifies and condition.categories.has(entry.category)
+      })
     }),
   }
 }

@@ -14,7 +14,7 @@ import ./step_books { books_at, last_steps_differ_by_returns }
 import ./step_figures { Column, ComparedFigures, StepFigures }
 import ./true_up { Books }
 import ./turns { Turn, are_turns, turns_between }
-import ./volume { Entry, figure_in, like_for_like_in, volume_in }
+import ./volume { Entry, comparison_in, figure_in, volume_in }
 
 pub data Step {
   step: StepKind,
@@ -189,7 +189,7 @@ fn outcome_at(step: StepKind, agreement: Agreement, replay: Replay) -> Outcome {
   claim if fails Refusal(refusal) { refusal == agreement.too_large() }
 
   entries = replay.entries(agreement, step)
-  compared = like_for_like_in(entries)
+  compared = comparison_in(entries).like_for_like
   rebate = assess(agreement, entries, compared)
 
   // A step doesn't show its growth, but its books can't be settled unless that fits.

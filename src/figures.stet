@@ -16,6 +16,7 @@ pub spec data Figure { year: Year, part: Part = :whole, measure: Measure = :kept
 pub spec type Part =
   | whole
   | compared
+  | overall  // What the overall change is measured on. It's the only part that needn't qualify.
   | categories(List<Category>)
   | company(CompanyId)
   | quarter(Int)
@@ -40,16 +41,43 @@ spec fn Figure.of_record(
   last_day: Date,
 ) -> Int {
   members = members_of(books, agreement, last_day)
+  returned = cents_returned(books.returns, purchase.id)
+  if @part is :overall {
+    if not members.has_on(purchase.company, last_day) { return 0 }
+    return @of_overall(
+      purchase,
+      returned,
+      listing_of(books),
+      agreement.first_month,
+      agreement.categories,
+    )
+  }
+
   day = matching_day(@year, purchase.date) else return 0
   if not members.has_on(purchase.company, day) { return 0 }
   @of_purchase(
     purchase,
-    cents_returned(books.returns, purchase.id),
+    returned,
     members.has_all_year(purchase.company),
     listing_of(books),
     agreement.first_month,
     agreement.categories,
   )
+}
+
+// What a purchase by the last day's group adds to the overall part, whatever its own day's
+// category.
+pub spec fn Figure.of_overall(
+  self,
+  purchase: Purchase,
+  returned: Int,
+  listing: Listing,
+  first_month: FirstMonth,
+  covered: List<Category>?,
+) -> Int {
+  if not is_in(@year, first_month, purchase.date) { return 0 }
+  if not is_ever_covered(purchase.product, listing, first_month, covered) { return 0 }
+  @measure.of(purchase, returned)
 }
 
 // What a purchase by the group adds. Only its own date matters, and not those of its returns.
@@ -107,13 +135,17 @@ pub spec fn Figure.of_qualifying(
   is_in_part = match @part {
     :whole => true
     :compared => compared
+    :overall => false
     :categories(listed) => listed.has(category)
     :company(id) => purchase.company == id
     :quarter(number) => quarter == number
   }
 
-  if not is_in_part { return 0 }
-  match @measure {
+  if is_in_part { @measure.of(purchase, returned) } else { 0 }
+}
+
+pub spec fn Measure.of(self, purchase: Purchase, returned: Int) -> Int {
+  match self {
     :bought => purchase.amount.units
     :returned => returned
     :kept => purchase.amount.units - returned
@@ -233,6 +265,22 @@ pub proof fn compared_purchases_qualify(
 ) {
   claim Figure { year, part: :compared }.in_books(books, agreement, last_day)
     == like_for_like_cents(books, agreement, last_day, year)
+}
+
+pub proof fn overall_parts_give_the_change(books: Books, agreement: Agreement, last_day: Date) {
+  claim overall_change_cents(books, agreement, last_day)
+    == overall_change_of(figure => figure.in_books(books, agreement, last_day))
+
+  prove every year: Year {
+    Figure { year, part: :overall }.in_books(books, agreement, last_day)
+      == overall_cents(books, agreement, last_day, year)
+  }
+}
+
+// `cents` says what each figure is.
+pub spec fn overall_change_of(cents: fn(Figure) -> Int) -> Int {
+  cents(Figure { year: :this_year, part: :overall })
+    - cents(Figure { year: :last_year, part: :overall })
 }
 
 // `buyers` bought and kept as much of each product as last year, on any days and through any of

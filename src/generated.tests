@@ -195,6 +195,7 @@ fn figures(statement: Statement) -> Expected {
       statement.like_for_like.volume.units,
       statement.like_for_like.last_year_volume.units,
     ),
+    overall_change: statement.overall_change.units,
     growth: statement.growth?.units,
     mix: rebate.mix.map(each => each.threshold.actual.units),
     companies: statement.companies.map(

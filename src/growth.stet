@@ -1,5 +1,5 @@
 // The rebate for growth over last year.
-import ./money { Amount, Percent, Rate, is_nearest_cent, percent_of, whole }
+import ./money { Amount, Money, Percent, Rate, is_nearest_cent, percent_of, whole }
 import ./threshold { Threshold }
 
 // A negative target is one that allows some decline.
@@ -8,6 +8,9 @@ pub type Growth = Percent where it >= -100, "can't be below -100"
 // The two volumes that growth is measured on. They only have the products and the companies that
 // the agreement covers on every day of its year, so that both have the same ones.
 pub data LikeForLike { volume: Amount, last_year_volume: Amount }
+
+// All that growth is judged on.
+pub data Comparison { like_for_like: LikeForLike, overall_change: Money }
 
 // `rate` is paid once the like-for-like volume is `growth` percent above last year's.
 pub data GrowthTarget { growth: Growth, rate: Rate }

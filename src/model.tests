@@ -10,6 +10,7 @@ import ./true_up { Books, ThresholdKind, Turn }
 pub data Expected {
   days: (Text, Text),  // The first and the last.
   like_for_like: (Int, Int),
+  overall_change: Int,
   growth: Int?,
   mix: List<Int>,                          // Each one's actual.
   companies: List<(CompanyId, Int, Int)>,  // Each with this year's volume and last year's.
@@ -177,6 +178,7 @@ pub fn expected(books: Books, agreement: Agreement) -> Expected {
 
   now = cents(books, agreement, compared, 0, 12)
   before = cents(books, agreement, compared, -12, 12)
+  overall = overall_change(books, agreement)
 
   var margins = List<Int?>()
   for tier in agreement.tiers { margins.push(volume - tier.from.units) }
@@ -204,6 +206,7 @@ pub fn expected(books: Books, agreement: Agreement) -> Expected {
   Expected {
     days: (start, end),
     like_for_like: (now, before),
+    overall_change: overall,
     growth: if before > 0 { ((now - before) * hundred_percent).floor_div(before) } else { none },
     mix,
     companies: group.map(company => {

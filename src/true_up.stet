@@ -31,7 +31,7 @@ import ./step_figures
 import ./threshold
 import ./tiers
 import ./turns
-import ./volume { Scope, entries_in, figure_in, like_for_like_in, volume_in }
+import ./volume { Scope, comparison_in, entries_in, figure_in, volume_in }
 
 // The records and values that the books are made of.
 pub type Category = ids.Category
@@ -108,6 +108,7 @@ pub data Statement {
   volume: Amount,
   last_year_volume: Amount,
   like_for_like: LikeForLike,
+  overall_change: Money,
   growth: Percent?,  // It's like for like, and there's none if that volume was zero last year.
   companies: List<CompanyVolume>,
   quarters: List<QuarterVolume>,
@@ -151,7 +152,7 @@ pub fn settle(books: Books) -> List<Statement> fails Refusal {
   claim if succeeds {
     every at, statement in result {
       has_volumes(statement, books, books.agreements[at])
-        and has_like_for_like(statement, books, books.agreements[at])
+        and has_comparison(statement, books, books.agreements[at])
         and lists_group(statement, books, books.agreements[at])
         and lists_quarters(statement, books, books.agreements[at])
     }
@@ -250,7 +251,7 @@ fn with_explanation(
     has_exact_rebate(statement, agreement)
   proved require spans_year(agreement.first_month, statement.first_day, statement.last_day)
   proved require has_volumes(statement, replay.books, agreement),
-    has_like_for_like(statement, replay.books, agreement)
+    has_comparison(statement, replay.books, agreement)
   claim if succeeds { result.statement == old statement and adds_up(result) }
   claim if succeeds { is_explained(result, replay.books, agreement) }
   claim if fails Refusal(refusal) { refusal == agreement.too_large() }
@@ -360,11 +361,12 @@ spec fn has_volumes(statement: Statement, books: Books, agreement: Agreement) ->
     }
 }
 
-spec fn has_like_for_like(statement: Statement, books: Books, agreement: Agreement) -> Bool {
+spec fn has_comparison(statement: Statement, books: Books, agreement: Agreement) -> Bool {
   compared = statement.like_for_like
   day = statement.last_day
   compared.volume.units == like_for_like_cents(books, agreement, day, :this_year)
     and compared.last_year_volume.units == like_for_like_cents(books, agreement, day, :last_year)
+    and statement.overall_change.units == overall_change_cents(books, agreement, day)
 }
 
 // Just the companies of the group are listed, once each and in order, with their own volumes.
@@ -403,7 +405,7 @@ fn statement_for(agreement: Agreement, ledger: Ledger, books: ProofOnly<Books>) 
   claim if succeeds { result.volume > 0 or result.rebate.earned == 0 }
   claim if succeeds { shows_growth(result) }
   claim if succeeds { has_volumes(result, books, agreement) }
-  claim if succeeds { has_like_for_like(result, books, agreement) }
+  claim if succeeds { has_comparison(result, books, agreement) }
   claim if succeeds { shows_flat_buying(result, books, agreement) }
   claim if succeeds { shows_only_real_change(result, books, agreement) }
   claim if succeeds { lists_group(result, books, agreement) }
@@ -431,17 +433,19 @@ fn statement_for(agreement: Agreement, ledger: Ledger, books: ProofOnly<Books>) 
     figure_in(entries, figure) == figure.in_books(books, agreement, day)
   }
 
-  compared = like_for_like_in(entries)
+  compared = comparison_in(entries)
+  like = compared.like_for_like
   proof figures.compared_purchases_qualify(books, agreement, day, :this_year)
   proof figures.compared_purchases_qualify(books, agreement, day, :last_year)
+  proof figures.overall_parts_give_the_change(books, agreement, day)
   spec members = members_of(books, agreement, day)
-  prove if is_flat(books, members, :all_year) { compared.volume == compared.last_year_volume } by {
+  prove if is_flat(books, members, :all_year) { like.volume == like.last_year_volume } by {
     figures.flat_for_any_products(books, members, :all_year, product => {
       figures.is_compared(product, listing_of(books), agreement.first_month, agreement.categories)
     })
   }
 
-  rebate = assess(agreement, entries, compared)
+  rebate = assess(agreement, entries, like)
   advanced = agreement.advanced()
   Statement {
     agreement: agreement.id,
@@ -449,8 +453,9 @@ fn statement_for(agreement: Agreement, ledger: Ledger, books: ProofOnly<Books>) 
     last_day: last_day(agreement.first_month),
     volume: volume_in(entries, :this_year),
     last_year_volume: volume_in(entries, :last_year),
-    like_for_like: compared,
-    growth: growth_shown(agreement, compared),
+    like_for_like: compared.like_for_like,
+    overall_change: compared.overall_change,
+    growth: growth_shown(agreement, like),
     companies: by_company(scope.group.companies, entries),
     quarters: by_quarter(agreement, entries),
     rebate,

@@ -402,3 +402,27 @@ test "orders that move between a buyer and what it bought are neither growth nor
   statement = settle(books)[0]
   expect (statement.growth, statement.rebate.for_growth) == (0, 0)
 }
+
+test "the overall change has all of a product that's covered on any day of the year" {
+  (joins, leaves, change) = each(
+    ("2026-12-31", "2027-01-01", -3),
+    ("2025-01-01", "2026-01-02", -3),
+    ("2025-01-01", "2026-01-01", 0),
+    ("2027-01-01", "2027-01-02", 0),
+  )
+  var books = drills_retired([
+    bought("P1", "2025-06-01", 10, product: "hose"),
+    bought("P2", "2026-06-01", 8, product: "hose"),
+  ])
+  books.returns = [returned("R1", "P2", "2027-06-01", 1)]
+  books.reclassifications = [moved("hose", "tools", joins), moved("hose", "garden", leaves)]
+  expect settle(books)[0].overall_change.units == change * 100
+}
+
+test "the overall change has all of a company that's in the group on the last day" {
+  (joins, leaves, change) =
+    each(("2026-12-31", "2027-01-01", 0), ("2020-01-01", "2026-12-31", 1000))
+  var books = while_owned([sold("bolt", "acme", joins), sold("bolt", none, leaves)])
+  books.agreements[0].group_basis = each(GroupBasis.all)
+  expect settle(books)[0].overall_change.units == change * 100
+}

@@ -1,11 +1,12 @@
-// Rebuilds the qualifying volume of a customer group, for its year and the one before.
+// Rebuilds a customer group's qualifying volume for its year and the one before, and its overall
+// change.
 import time { Date }
 import ./agreement { Agreement }
 import ./calendar { FirstMonth, Period, Year, last_day, matching_day, period_of, spans_year }
 import ./catalog { Catalog, Listing, category_is_kept }
-import ./figures { Figure, is_compared, is_ever_covered, listing_of, members_of }
+import ./figures { Figure, is_compared, is_ever_covered, listing_of, members_of, overall_change_of }
 import ./group { Group }
-import ./growth { LikeForLike }
+import ./growth { Comparison, LikeForLike }
 import ./ids { Category, ProductId }
 import ./index { sum_at }
 import ./ledger { Ledger }
@@ -72,17 +73,34 @@ proof fn covered_in_view(
   }
 }
 
-// A sale that qualifies. It's compared, for growth, if its product qualifies all year and its
-// company counts all year. Otherwise an order that slipped past the day of a change would look like
-// growth.
-pub data Entry { sale: Sale, period: Period, category: Category, is_compared: Bool }
+// A sale that qualifies, or is in the overall change, or both. It's compared, for growth, if its
+// product qualifies all year and its company counts all year. Otherwise an order that slipped past
+// the day of a change would look like growth.
+pub data Entry {
+  sale: Sale,
+  period: Period,
+  category: Category,
+  qualifies: Bool,
+  is_compared: Bool,
+  is_overall: Bool,
+} where qualifies or not is_compared
 
-pub spec fn qualifying_cents(sales: [Sale], listing: Listing, scope: Scope, figure: Figure) -> Int {
+// On which days of its year an agreement covers a product.
+data Coverage { on_every_day: Bool, on_some_day: Bool }
+
+pub spec fn cents_among(sales: [Sale], listing: Listing, scope: Scope, figure: Figure) -> Int {
   sales.sum(sale => cents_of(sale, listing, scope, figure))
 }
 
 spec fn cents_of(sale: Sale, listing: Listing, scope: Scope, figure: Figure) -> Int {
   company = sale.purchase.company
+  if figure.part is :overall {
+    if not scope.group.has_on(company, last_day(scope.first_month)) { return 0 }
+    return figure.of_overall(
+      sale.purchase, sale.returned.units, listing, scope.first_month, scope.categories,
+    )
+  }
+
   day = matching_day(figure.year, sale.purchase.date) else return 0
   if not scope.group.has_on(company, day) { return 0 }
   figure.of_purchase(
@@ -109,9 +127,10 @@ pub proof fn sales_match_books(
   require figure.measure == :kept_after(books.returns)
     or (figure.measure is :kept and are_net_of_returns(sales, books.purchases, books.returns))
   require scope.first_month == agreement.first_month, scope.categories == agreement.categories
+  require last == last_day(agreement.first_month)
   require scope.group.agrees_with(members_of(books, agreement, last))
 
-  claim qualifying_cents(sales, listing_of(books), scope, figure)
+  claim cents_among(sales, listing_of(books), scope, figure)
     == Figure { ..figure, measure: :kept }.in_books(books, agreement, last)
 }
 
@@ -126,23 +145,27 @@ pub proof fn sales_match_all(
 ) {
   require are_net_of_returns(sales, books.purchases, books.returns)
   require scope.first_month == agreement.first_month, scope.categories == agreement.categories
+  require last == last_day(agreement.first_month)
   require scope.group.agrees_with(members_of(books, agreement, last))
 
-  claim qualifying_cents(sales, listing_of(books), scope, figure)
+  claim cents_among(sales, listing_of(books), scope, figure)
     == figure.in_books(books, agreement, last)
 }
 
 pub spec fn figure_in(entries: [Entry], figure: Figure) -> Int {
-  entries.sum(entry => {
-    if entry.period.year == figure.year {
-      figure.of_qualifying(
-        entry.sale.purchase, entry.sale.returned.units, entry.category, entry.period.quarter,
-        entry.is_compared,
-      )
-    } else {
-      0
-    }
-  })
+  entries.sum(entry => entry.cents_in(figure))
+}
+
+spec fn Entry.cents_in(self, figure: Figure) -> Int {
+  if @period.year != figure.year { return 0 }
+  if figure.part is :overall {
+    return if @is_overall { figure.measure.of(@sale.purchase, @sale.returned.units) } else { 0 }
+  }
+
+  if not @qualifies { return 0 }
+  figure.of_qualifying(
+    @sale.purchase, @sale.returned.units, @category, @period.quarter, @is_compared,
+  )
 }
 
 pub spec fn cents_in(entries: [Entry], year: Year) -> Int { figure_in(entries, Figure { year }) }
@@ -176,23 +199,26 @@ fn candidates_in(ledger: Ledger, scope: Scope) -> List<Int> {
 pub fn entries_in(ledger: Ledger, scope: Scope) -> List<Entry> {
   spec listing = scope.view_of(ledger.catalog.listing)
   claim every figure: Figure {
-    figure_in(result, figure) == qualifying_cents(ledger.sales, listing, scope, figure)
+    figure_in(result, figure) == cents_among(ledger.sales, listing, scope, figure)
   }
 
   (first, last) = (scope.first_month.first_day(), last_day(scope.first_month))
+  classed_until = scope.classed_on(last)
   covered = scope.categories.map(listed => Set.of(listed))
   prove every product: ProductId {
-    is_compared(product, listing, scope.first_month, scope.categories) == every date: Date {
-      if first <= date <= scope.classed_on(last) {
+    is_compared(product, listing, scope.first_month, scope.categories) == (every date: Date {
+      if first <= date <= classed_until {
         ledger.catalog.listing.is_covered_on(product, covered?.keys(), date)
       }
-    }
+    })
+      and is_ever_covered(product, listing, scope.first_month, scope.categories)
+        == ledger.catalog.listing.is_covered_between(product, covered?.keys(), first, classed_until)
   } by {
     covered_in_view(scope, ledger.catalog.listing, covered?.keys(), product, last)
   }
 
   candidates = candidates_in(ledger, scope)
-  var entries = List<Entry>(), compared = Map<ProductId, Bool>()
+  var entries = List<Entry>(), coverages = Map<ProductId, Coverage>()
   for done, position in candidates {
     invariant every figure: Figure {
       figure_in(entries, figure) == candidates[..done].sum(at => {
@@ -200,38 +226,35 @@ pub fn entries_in(ledger: Ledger, scope: Scope) -> List<Entry> {
       })
     }
 
-    invariant every product, answer in compared {
-      answer == is_compared(product, listing, scope.first_month, scope.categories)
+    invariant every product, known in coverages {
+      known.on_every_day == is_compared(product, listing, scope.first_month, scope.categories)
+        and known.on_some_day
+          == is_ever_covered(product, listing, scope.first_month, scope.categories)
     }
 
     sale = ledger.sales[position]
-    if not scope.group.companies.has(sale.purchase.company) { continue }
+    company = sale.purchase.company
+    product = sale.purchase.product
+    if not scope.group.companies.has(company) { continue }
     period = period_of(scope.first_month, sale.purchase.date) else continue
-    day = matching_day(period.year, sale.purchase.date)
-      else panic("a day of last year has a match in this one")
-    if scope.group.is_away_on(sale.purchase.company, day) { continue }
-    category = scope.category_on(ledger.catalog, sale.purchase.product, day)
-      else panic("a Ledger only has sales of known products")
-    if scope.categories is some(listed) and not listed.has(category) { continue }
-    is_all_year = compared.get_or_insert_by(sale.purchase.product, () => {
-      ledger.catalog.is_covered_throughout(
-        sale.purchase.product,
-        covered,
-        first,
-        scope.classed_on(last),
-      )
+    coverage = coverages.get_or_insert_by(product, () => Coverage {
+      on_every_day: ledger.catalog.is_covered_throughout(product, covered, first, classed_until),
+      on_some_day: ledger.catalog.is_covered_sometime(product, covered, first, classed_until),
     })
 
-    entries.push(Entry {
-      sale,
-      period,
-      category,
-      is_compared: is_all_year and not scope.group.is_part_year(sale.purchase.company),
-    })
+    day = matching_day(period.year, sale.purchase.date)
+      else panic("a day of last year has a match in this one")
+    category = scope.category_on(ledger.catalog, product, day)
+      else panic("a Ledger only has sales of known products")
+    qualifies = (covered?.has(category) else true) and not scope.group.is_away_on(company, day)
+    is_overall = coverage.on_some_day and not scope.group.is_away_on(company, last)
+    if not qualifies and not is_overall { continue }
+    is_all_year = qualifies and coverage.on_every_day and not scope.group.is_part_year(company)
+    entries.push(Entry { sale, period, category, qualifies, is_compared: is_all_year, is_overall })
   }
 
   prove every figure: Figure {
-    figure_in(entries, figure) == qualifying_cents(ledger.sales, listing, scope, figure)
+    figure_in(entries, figure) == cents_among(ledger.sales, listing, scope, figure)
   } by {
     sum_at(ledger.sales, candidates, sale => cents_of(sale, listing, scope, figure))
   }
@@ -239,27 +262,33 @@ pub fn entries_in(ledger: Ledger, scope: Scope) -> List<Entry> {
   entries
 }
 
-// What was bought in `year` and kept.
+// What qualifies of what was bought in `year` and kept.
 pub fn volume_in(entries: [Entry], year: Year) -> Amount {
   claim result.units == cents_in(entries, year)
 
-  entries.sum(entry => if entry.period.year == year { entry.sale.net() } else { 0 })
+  kept_in(entries, year, entry => entry.qualifies)
 }
 
-pub fn like_for_like_in(entries: [Entry]) -> LikeForLike {
-  claim result.volume.units == figure_in(entries, Figure { year: :this_year, part: :compared })
-  claim result.last_year_volume.units
+pub fn comparison_in(entries: [Entry]) -> Comparison {
+  claim result.like_for_like.volume.units
+    == figure_in(entries, Figure { year: :this_year, part: :compared })
+  claim result.like_for_like.last_year_volume.units
     == figure_in(entries, Figure { year: :last_year, part: :compared })
-  claim result.volume.units <= cents_in(entries, :this_year)
+  claim result.like_for_like.volume.units <= cents_in(entries, :this_year)
+  claim result.overall_change.units == overall_change_of(figure => figure_in(entries, figure))
 
-  LikeForLike {
-    volume: compared_in(entries, :this_year),
-    last_year_volume: compared_in(entries, :last_year),
+  Comparison {
+    like_for_like: LikeForLike {
+      volume: kept_in(entries, :this_year, entry => entry.is_compared),
+      last_year_volume: kept_in(entries, :last_year, entry => entry.is_compared),
+    },
+    overall_change: kept_in(entries, :this_year, entry => entry.is_overall)
+      - kept_in(entries, :last_year, entry => entry.is_overall),
   }
 }
 
-fn compared_in(entries: [Entry], year: Year) -> Amount {
-  entries.sum(entry => if entry.is_compared and entry.period.year == year {
+fn kept_in(entries: [Entry], year: Year, counts: pure fn(Entry) -> Bool) -> Amount {
+  entries.sum(entry => if entry.period.year == year and counts(entry) {
     entry.sale.net()
   } else {
     0

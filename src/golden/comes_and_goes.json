@@ -9,6 +9,7 @@
       "volume": 50000.00,
       "last_year_volume": 50000.00
     },
+    "overall_change": 0.00,
     "growth": 0.0000,
     "companies": [
       {

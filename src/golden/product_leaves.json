@@ -9,6 +9,7 @@
       "volume": 110000.00,
       "last_year_volume": 100000.00
     },
+    "overall_change": 10000.00,
     "growth": 10.0000,
     "companies": [
       {

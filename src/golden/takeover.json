@@ -9,6 +9,7 @@
       "volume": 499750.00,
       "last_year_volume": 470000.00
     },
+    "overall_change": 34750.00,
     "growth": 6.3297,
     "companies": [
       {
