@@ -7,18 +7,28 @@ import ./volume { Entry, figure_in }
 
 pub data Cause { id: Text, change: StepFigures }
 
-// An amount that a cause adds to each figure in which `entry` counts. It may be negative.
+// An amount that a cause adds to what `entry` kept. It may be negative.
 pub data Movement { cause: Str, entry: read Entry, amount: Money }
 
-pub spec fn counts_in(entry: Entry, column: Column, mix: [MixCondition]) -> Bool {
-  match column {
-    :volume => entry.period.year is :this_year and entry.qualifies
+// How a figure changes if `entry` keeps `cents` more.
+pub spec fn cents_added(entry: Entry, cents: Int, column: Column, mix: [MixCondition]) -> Int {
+  is_this_year = entry.period.year is :this_year
+  counts = match column {
+    :volume => is_this_year and entry.qualifies
     :compared(year) => entry.period.year == year and entry.is_compared
-    :mix(at) => entry.period.year is :this_year
+    :overall_change => entry.is_overall
+    :mix(at) => is_this_year
       and entry.qualifies
       and mix.get(at) is some(condition)
       and condition.categories.has(entry.category)
   }
+
+  if not counts { return 0 }
+  if column is :overall_change and not is_this_year { -cents } else { cents }
+}
+
+pub spec fn column_in(entries: [Entry], column: Column, mix: [MixCondition]) -> Int {
+  column.of(mix, figure => figure_in(entries, figure))
 }
 
 pub spec fn cents_moved(movements: [Movement], column: Column, mix: [MixCondition]) -> Int {
@@ -26,7 +36,7 @@ pub spec fn cents_moved(movements: [Movement], column: Column, mix: [MixConditio
 }
 
 spec fn Movement.cents_in(self, column: Column, mix: [MixCondition]) -> Int {
-  if counts_in(@entry, column, mix) { @amount.units } else { 0 }
+  cents_added(@entry, @amount.units, column, mix)
 }
 
 pub spec fn cents_caused(causes: [Cause], column: Column) -> Int {
@@ -42,7 +52,7 @@ pub fn exchange(
   claim every column: Column {
     every mix: List<MixCondition> {
       cents_moved(result, column, mix)
-        == figure_in(after, column.figure(mix)) - figure_in(before, column.figure(mix))
+        == column_in(after, column, mix) - column_in(before, column, mix)
     }
   }
 
@@ -92,6 +102,8 @@ fn change_from(movements: [Movement], mix: [MixCondition]) -> StepFigures {
       volume: total_in(movements, :this_year, entry => entry.is_compared),
       last_year_volume: total_in(movements, :last_year, entry => entry.is_compared),
     },
+    overall_change: total_in(movements, :this_year, entry => entry.is_overall)
+      - total_in(movements, :last_year, entry => entry.is_overall),
     mix: mix.map(condition => {
       total_in(movements, :this_year, entry => {
         entry.qualifies and condition.categories.has(entry.category)

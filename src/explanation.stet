@@ -1,7 +1,7 @@
 // Explains a settlement, by settling its agreement again as each kind of record is put back.
 import ./agreement { Agreement }
 import ./calendar { last_day }
-import ./causes { Cause, Movement, causes_of, cents_caused, cents_moved, exchange }
+import ./causes { Cause, Movement, causes_of, cents_caused, cents_moved, column_in, exchange }
 import ./figures { Figure, compared_purchases_qualify, like_for_like_cents }
 import ./growth { LikeForLike }
 import ./money { Amount, Money }
@@ -38,8 +38,9 @@ pub spec fn have_figures(steps: [Step], books: Books, agreement: Agreement) -> B
 
 spec fn are_figures_of(figures: StepFigures, books: Books, agreement: Agreement) -> Bool {
   figures.mix.size == agreement.mix.size and every column: Column {
-    figures.cents_in(column)
-      == column.figure(agreement.mix).in_books(books, agreement, last_day(agreement.first_month))
+    figures.cents_in(column) == column.of(agreement.mix, figure => {
+      figure.in_books(books, agreement, last_day(agreement.first_month))
+    })
   }
 }
 
@@ -144,16 +145,26 @@ pub fn steps_for(agreement: Agreement, advanced: Amount, replay: Replay) -> List
   by_product =
     exchange(regrouped.entries, reclassified.entries, entry => Str(entry.sale.purchase.product))
   by_return = replay.returns_from(agreement.first_month.first_day(), kept.entries)
+  spec last = last_day(agreement.first_month)
+  spec earlier = books_at(:reclassifications, replay.books, agreement)
+  prove every figure: Figure {
+    if figure.measure is :kept {
+      figure_in(kept.entries, Figure { ..figure, measure: :kept_after(replay.books.returns) })
+          == figure.in_books(replay.books, agreement, last)
+        and figure_in(kept.entries, Figure { ..figure, measure: :kept_after(earlier.returns) })
+          == figure.in_books(earlier, agreement, last)
+    }
+  } by {
+    if figure.measure is :kept {
+      last_steps_differ_by_returns(replay.books, agreement, last, figure)
+    }
+  }
+
   prove every column: Column {
     cents_moved(by_return, column, agreement.mix)
       == kept.figures.cents_in(column) - reclassified.figures.cents_in(column)
   } by {
-    last_steps_differ_by_returns(
-      replay.books,
-      agreement,
-      last_day(agreement.first_month),
-      column.figure(agreement.mix),
-    )
+    cases column
   }
 
   [
@@ -175,7 +186,7 @@ fn outcome_at(step: StepKind, agreement: Agreement, replay: Replay) -> Outcome {
 
   claim if succeeds {
     every column: Column {
-      result.figures.cents_in(column) == figure_in(result.entries, column.figure(agreement.mix))
+      result.figures.cents_in(column) == column_in(result.entries, column, agreement.mix)
     }
   }
 
@@ -189,22 +200,21 @@ fn outcome_at(step: StepKind, agreement: Agreement, replay: Replay) -> Outcome {
   claim if fails Refusal(refusal) { refusal == agreement.too_large() }
 
   entries = replay.entries(agreement, step)
-  compared = comparison_in(entries).like_for_like
-  rebate = assess(agreement, entries, compared)
+  compared = comparison_in(entries)
+  like = compared.like_for_like
+  rebate = assess(agreement, entries, like)
 
   // A step doesn't show its growth, but its books can't be settled unless that fits.
-  _ = growth_shown(agreement, compared)
+  _ = growth_shown(agreement, like)
   figures = StepFigures {
     volume: volume_in(entries, :this_year),
-    like_for_like: ComparedFigures {
-      volume: compared.volume,
-      last_year_volume: compared.last_year_volume,
-    },
+    like_for_like: ComparedFigures { volume: like.volume, last_year_volume: like.last_year_volume },
+    overall_change: compared.overall_change,
     mix: rebate.mix.map(each => each.threshold.actual),
   }
 
   prove every column: Column {
-    figures.cents_in(column) == figure_in(entries, column.figure(agreement.mix))
+    figures.cents_in(column) == column_in(entries, column, agreement.mix)
   } by {
     cases column
   }

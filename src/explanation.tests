@@ -65,7 +65,7 @@ test "a company that's sold takes away its later volume, and all of its like-for
   books.ownership_changes = [sold("bolt", none, "2026-07-01")]
   books.purchases += [bought("P5", "2026-07-01", 30, "bolt"), bought("P6", "2025-03-01", 5, "bolt")]
   expect steps_of(books)[1].causes.map(cause => (cause.id, cause.change.amounts()))
-    == [("bolt", [-30, -230, -5])]
+    == [("bolt", [-30, -230, -5, -225])]
 }
 
 test "a growth target turns to missed when all of last year's volume is returned" {
@@ -110,6 +110,7 @@ test "each step is what settling its books gives" (seed: u64) {
       expect step.figures.volume == statement.volume
       expect step.figures.like_for_like.volume == statement.like_for_like.volume
       expect step.figures.like_for_like.last_year_volume == statement.like_for_like.last_year_volume
+      expect step.figures.overall_change == statement.overall_change
       expect step.figures.mix == statement.rebate.mix.map(each => each.threshold.actual)
       expect step.earned == statement.rebate.earned
       expect step.turned == expected_turns(books, agreement, number)
@@ -165,6 +166,20 @@ test "the largest volume that fits can come and go" {
 
   expect steps.map(step => step.causes.map(cause => cause.change.volume))
     == [[], [most], [], [-most]]
+}
+
+test "the largest overall change that fits can come and go" {
+  most = Money.units(Int.max_value())
+  steps = steps_of(Books {
+    ..tool_books(),
+    purchases: [bought("P1", "2025-03-01", most, "bolt", "hose")],
+    ownership_changes: [sold("bolt", "acme", "2026-12-31")],
+    reclassifications: [moved("hose", "tools", "2026-12-31")],
+    returns: [returned("R1", "P1", "2026-04-01", most)],
+  })
+
+  expect steps.map(step => step.causes.map(cause => cause.change.overall_change))
+    == [[], [], [-most], [most]]
 }
 
 // With the return, nothing is kept this year. Without it, the growth is too large to show.

@@ -293,5 +293,6 @@ fn change(before: Books, after: Books) -> List<Int> {
 
 fn step_figures(books: Books) -> List<Int> {
   found = expected(books, books.agreements[0])
-  [found.quarters.sum(each => each.0), found.like_for_like.0, found.like_for_like.1] + found.mix
+  (now, before) = found.like_for_like
+  [found.quarters.sum(each => each.0), now, before, found.overall_change] + found.mix
 }

@@ -3,7 +3,7 @@
 import time { Date }
 import ./agreement { Agreement }
 import ./calendar { Year, last_day }
-import ./causes { Movement, cents_moved, counts_in }
+import ./causes { Movement, cents_added, cents_moved }
 import ./figures { Figure, Measure, Part, is_ledger_of, listing_of, members_of }
 import ./group { Group, group_for }
 import ./ids { CompanyId }
@@ -136,9 +136,10 @@ pub fn Replay.returns_from(self, day: Date, entries: [Entry]) -> List<Movement> 
   spec early = @books.returns.filter(each => each.date < day)
   claim every column: Column {
     every mix: List<MixCondition> {
-      cents_moved(result, column, mix)
-        == figure_in(entries, Figure { ..column.figure(mix), measure: :kept_after(@books.returns) })
-          - figure_in(entries, Figure { ..column.figure(mix), measure: :kept_after(early) })
+      cents_moved(result, column, mix) == column.of(mix, figure => {
+        figure_in(entries, Figure { ..figure, measure: :kept_after(@books.returns) })
+          - figure_in(entries, Figure { ..figure, measure: :kept_after(early) })
+      })
     }
   }
 
@@ -147,7 +148,7 @@ pub fn Replay.returns_from(self, day: Date, entries: [Entry]) -> List<Movement> 
     invariant every column: Column {
       every mix: List<MixCondition> {
         cents_moved(movements, column, mix) == entries[..done].sum(each => {
-          if counts_in(each, column, mix) { -@cents_returned_from(day, each.sale) } else { 0 }
+          cents_added(each, -@cents_returned_from(day, each.sale), column, mix)
         })
       }
     }
@@ -162,7 +163,7 @@ fn Replay.taken_from(self, entry: Entry, day: Date) -> List<Movement> {
   claim every column: Column {
     every mix: List<MixCondition> {
       cents_moved(result, column, mix)
-        == if counts_in(entry, column, mix) { -@cents_returned_from(day, entry.sale) } else { 0 }
+        == cents_added(entry, -@cents_returned_from(day, entry.sale), column, mix)
     }
   }
 

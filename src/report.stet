@@ -202,7 +202,8 @@ fn totals_of(causes: [Cause]) -> List<Money> {
 }
 
 fn figure_headings(rebate: Rebate) -> Row {
-  ["Volume", "Like for like", "Growth base"] + rebate.mix.map(each => Text("In {names_in(each)}"))
+  mixes = rebate.mix.map(each => Text("In {names_in(each)}"))
+  ["Volume", "Like for like", "Growth base", "Overall change"] + mixes
 }
 
 fn row_of(take labels: Row, amounts: [Money]) -> Row {

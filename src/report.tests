@@ -111,7 +111,7 @@ const step_names: List<Text> = ["Purchases", "Ownership", "Reclassifications", "
 
 fn headings(rebate: Rebate) -> Text {
   mixes = rebate.mix.map(each => " In " + each.categories.map(name => Text(name)).join(", "))
-  "Volume Like for like Growth base" + mixes.join("")
+  "Volume Like for like Growth base Overall change" + mixes.join("")
 }
 
 fn added_up(parts: [StepFigures]) -> Text {
@@ -119,6 +119,7 @@ fn added_up(parts: [StepFigures]) -> Text {
     parts.sum(part => part.volume),
     parts.sum(part => part.like_for_like.volume),
     parts.sum(part => part.like_for_like.last_year_volume),
+    parts.sum(part => part.overall_change),
   ]
   for at in 0..parts[0].mix.size { totals.push(parts.sum(part => part.mix[at])) }
   totals.map(total => in_cents(total)).join(" ")

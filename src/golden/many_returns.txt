@@ -23,20 +23,20 @@ Earned      1,352.98
 Advanced    2,080.00
 Clawback      727.02
 
-Step                   Volume  Like for like  Growth base    Earned   Effect
-Purchases          104,000.00     104,000.00   100,000.00  2,080.00     0.00
-Ownership          104,000.00     104,000.00   100,000.00  2,080.00     0.00
-Reclassifications  104,000.00     104,000.00   100,000.00  2,080.00     0.00
-Returns            102,549.50     102,549.50    96,000.00  1,352.98  -727.02
+Step                   Volume  Like for like  Growth base  Overall change    Earned   Effect
+Purchases          104,000.00     104,000.00   100,000.00        4,000.00  2,080.00     0.00
+Ownership          104,000.00     104,000.00   100,000.00        4,000.00  2,080.00     0.00
+Reclassifications  104,000.00     104,000.00   100,000.00        4,000.00  2,080.00     0.00
+Returns            102,549.50     102,549.50    96,000.00        6,549.50  1,352.98  -727.02
 
 Step     Threshold     Outcome
 Returns  Tier 2        now missed
 Returns  Growth of 5%  now met
 
-Step     Cause    Volume  Like for like  Growth base
-Returns  R3         0.00           0.00    -4,000.00
-Returns  R5      -500.00        -500.00         0.00
-Returns  R10     -300.00        -300.00         0.00
-Returns  R2      -300.00        -300.00         0.00
-Returns  R8      -200.00        -200.00         0.00
-Returns  2 more  -150.50        -150.50         0.00
+Step     Cause    Volume  Like for like  Growth base  Overall change
+Returns  R3         0.00           0.00    -4,000.00        4,000.00
+Returns  R5      -500.00        -500.00         0.00         -500.00
+Returns  R10     -300.00        -300.00         0.00         -300.00
+Returns  R2      -300.00        -300.00         0.00         -300.00
+Returns  R8      -200.00        -200.00         0.00         -200.00
+Returns  2 more  -150.50        -150.50         0.00         -150.50

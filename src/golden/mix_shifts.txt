@@ -26,17 +26,17 @@ Earned                 0.00
 Advanced           1,500.00
 Clawback           1,500.00
 
-Step                   Volume  Like for like  Growth base  In garden   In tools    Earned     Effect
-Purchases          100,000.00     100,000.00    80,000.00  27,000.00  73,000.00  2,000.00     500.00
-Ownership          100,000.00     100,000.00    80,000.00  27,000.00  73,000.00  2,000.00       0.00
-Reclassifications  100,000.00      77,000.00    75,000.00  12,000.00  88,000.00      0.00  -2,000.00
-Returns            100,000.00      77,000.00    75,000.00  12,000.00  88,000.00      0.00       0.00
+Step                   Volume  Like for like  Growth base  Overall change  In garden   In tools    Earned     Effect
+Purchases          100,000.00     100,000.00    80,000.00       20,000.00  27,000.00  73,000.00  2,000.00     500.00
+Ownership          100,000.00     100,000.00    80,000.00       20,000.00  27,000.00  73,000.00  2,000.00       0.00
+Reclassifications  100,000.00      77,000.00    75,000.00       20,000.00  12,000.00  88,000.00      0.00  -2,000.00
+Returns            100,000.00      77,000.00    75,000.00       20,000.00  12,000.00  88,000.00      0.00       0.00
 
 Step               Threshold      Outcome
 Reclassifications  Growth of 5%   now missed
 Reclassifications  25% in garden  now missed
 Reclassifications  80% in tools   now met
 
-Step               Cause   Volume  Like for like  Growth base   In garden   In tools
-Reclassifications  drill     0.00     -23,000.00    -5,000.00        0.00       0.00
-Reclassifications  shears    0.00           0.00         0.00  -15,000.00  15,000.00
+Step               Cause   Volume  Like for like  Growth base  Overall change   In garden   In tools
+Reclassifications  drill     0.00     -23,000.00    -5,000.00            0.00        0.00       0.00
+Reclassifications  shears    0.00           0.00         0.00            0.00  -15,000.00  15,000.00

@@ -20,8 +20,8 @@ Earned      1,000.00
 Advanced      400.00
 Top-up        600.00
 
-Step                   Volume  Like for like  Growth base    Earned  Effect
-Purchases          100,000.00     100,000.00         0.00  1,000.00  600.00
-Ownership          100,000.00     100,000.00         0.00  1,000.00    0.00
-Reclassifications  100,000.00     100,000.00         0.00  1,000.00    0.00
-Returns            100,000.00     100,000.00         0.00  1,000.00    0.00
+Step                   Volume  Like for like  Growth base  Overall change    Earned  Effect
+Purchases          100,000.00     100,000.00         0.00      100,000.00  1,000.00  600.00
+Ownership          100,000.00     100,000.00         0.00      100,000.00  1,000.00    0.00
+Reclassifications  100,000.00     100,000.00         0.00      100,000.00  1,000.00    0.00
+Returns            100,000.00     100,000.00         0.00      100,000.00  1,000.00    0.00

@@ -27,17 +27,17 @@ Earned           0.00
 Advanced    12,000.00
 Clawback    12,000.00
 
-Step                   Volume  Like for like  Growth base     Earned      Effect
-Purchases          600,000.00     600,000.00         0.00  12,000.00        0.00
-Ownership          200,000.00     200,000.00   150,000.00       0.00  -12,000.00
-Reclassifications  200,000.00     200,000.00   150,000.00       0.00        0.00
-Returns            200,000.00     200,000.00   150,000.00       0.00        0.00
+Step                   Volume  Like for like  Growth base  Overall change     Earned      Effect
+Purchases          600,000.00     600,000.00         0.00      600,000.00  12,000.00        0.00
+Ownership          200,000.00     200,000.00   150,000.00       50,000.00       0.00  -12,000.00
+Reclassifications  200,000.00     200,000.00   150,000.00       50,000.00       0.00        0.00
+Returns            200,000.00     200,000.00   150,000.00       50,000.00       0.00        0.00
 
 Step       Threshold  Outcome
 Ownership  Tier 1     now missed
 Ownership  Tier 2     now missed
 
-Step       Cause            Volume  Like for like  Growth base
-Ownership  bolt        -300,000.00    -300,000.00         0.00
-Ownership  gale               0.00           0.00   150,000.00
-Ownership  bolt-north  -100,000.00    -100,000.00         0.00
+Step       Cause            Volume  Like for like  Growth base  Overall change
+Ownership  bolt        -300,000.00    -300,000.00         0.00     -300,000.00
+Ownership  gale               0.00           0.00   150,000.00     -150,000.00
+Ownership  bolt-north  -100,000.00    -100,000.00         0.00     -100,000.00

@@ -132,6 +132,7 @@
             "volume": 346000.00,
             "last_year_volume": 295000.00
           },
+          "overall_change": 51000.00,
           "mix": [
             126000.00
           ]
@@ -149,6 +150,7 @@
             "volume": 536000.00,
             "last_year_volume": 495000.00
           },
+          "overall_change": 41000.00,
           "mix": [
             126000.00
           ]
@@ -181,6 +183,7 @@
                 "volume": 190000.00,
                 "last_year_volume": 200000.00
               },
+              "overall_change": -10000.00,
               "mix": [
                 0.00
               ]
@@ -196,6 +199,7 @@
             "volume": 506000.00,
             "last_year_volume": 470000.00
           },
+          "overall_change": 41000.00,
           "mix": [
             126000.00
           ]
@@ -212,6 +216,7 @@
                 "volume": -30000.00,
                 "last_year_volume": -25000.00
               },
+              "overall_change": 0.00,
               "mix": [
                 0.00
               ]
@@ -227,6 +232,7 @@
             "volume": 499750.00,
             "last_year_volume": 470000.00
           },
+          "overall_change": 34750.00,
           "mix": [
             126000.00
           ]
@@ -254,6 +260,7 @@
                 "volume": -6250.00,
                 "last_year_volume": 0.00
               },
+              "overall_change": -6250.00,
               "mix": [
                 0.00
               ]

@@ -26,11 +26,11 @@ Earned       8,388.75
 Advanced    12,000.00
 Clawback     3,611.25
 
-Step                   Volume  Like for like  Growth base   In garden     Earned     Effect
-Purchases          346,000.00     346,000.00   295,000.00  126,000.00   7,740.00  -4,260.00
-Ownership          536,000.00     536,000.00   495,000.00  126,000.00  11,950.00   4,210.00
-Reclassifications  506,000.00     506,000.00   470,000.00  126,000.00  11,200.00    -750.00
-Returns            499,750.00     499,750.00   470,000.00  126,000.00   8,388.75  -2,811.25
+Step                   Volume  Like for like  Growth base  Overall change   In garden     Earned     Effect
+Purchases          346,000.00     346,000.00   295,000.00       51,000.00  126,000.00   7,740.00  -4,260.00
+Ownership          536,000.00     536,000.00   495,000.00       41,000.00  126,000.00  11,950.00   4,210.00
+Reclassifications  506,000.00     506,000.00   470,000.00       41,000.00  126,000.00  11,200.00    -750.00
+Returns            499,750.00     499,750.00   470,000.00       34,750.00  126,000.00   8,388.75  -2,811.25
 
 Step       Threshold      Outcome
 Ownership  Tier 2         now met
@@ -39,7 +39,7 @@ Ownership  25% in garden  now missed
 Returns    Tier 2         now missed
 Returns    25% in garden  now met
 
-Step               Cause      Volume  Like for like  Growth base  In garden
-Ownership          bolt   190,000.00     190,000.00   200,000.00       0.00
-Reclassifications  drill  -30,000.00     -30,000.00   -25,000.00       0.00
-Returns            R1      -6,250.00      -6,250.00         0.00       0.00
+Step               Cause      Volume  Like for like  Growth base  Overall change  In garden
+Ownership          bolt   190,000.00     190,000.00   200,000.00      -10,000.00       0.00
+Reclassifications  drill  -30,000.00     -30,000.00   -25,000.00            0.00       0.00
+Returns            R1      -6,250.00      -6,250.00         0.00       -6,250.00       0.00
