@@ -1,13 +1,13 @@
 # Notes
 
 ## Open questions about the spec
-1. **With `"while_owned"`, which companies is growth measured on?** The ticket only gives the volume. If growth followed the dates too, a company that's bought on 1 July, and places the same order on 30 June last year and 1 July this year, would show growth, against rule 4. Case 2 rules out comparing all of its year. So only the companies that are in the group on every day are compared, as with products. That has two costs. Real growth in a company that comes or goes isn't measured. And orders that move from such a company to one that's there all year look like growth, or the other way like decline, even if the two together are flat.
+None.
 
 ## Rules that must always hold
 1. The advances plus the settlement equal the earned rebate, to the cent.
 2. No purchase counts twice within one agreement, and none that qualifies is left out.
 3. A return reduces the period of the original purchase, whenever the goods came back, and never by more than was bought.
-4. Growth is measured on the same companies and the same products in both years. A group that buys and keeps as much of each product as last year shows neither growth nor decline, whatever the days of its purchases, its mergers and the reclassifications. With `"while_owned"`, the group that's meant here is the companies that are in it all year.
+4. Growth is measured on the same companies and the same products in both years. With either `group_basis`, if the last day's group buys and keeps as much of each product as last year, it shows neither growth nor decline, whatever the days of its purchases, its mergers and the reclassifications.
 5. A threshold is met exactly when it was really reached, with no help from rounding, and the margin shown is right to the cent.
 6. Books that contradict themselves are refused, with the record at fault. They're never settled on a guess.
 7. An advance or a mix that's listed twice is never settled, and books with no such repeat are never refused for one.
@@ -15,6 +15,7 @@
 9. Each step's figures, earned and turns are just what settling that step's books gives.
 10. After the first step, a step's causes add up to its change in every figure, with none left out or listed twice.
 11. With `"while_owned"`, the volume has just the qualifying purchases that were made while their company was in the group, less their returns.
+12. Growth is only shown, or a target above zero met, if the overall change is a rise, and decline is only shown if it's a fall.
 
 ## Other rules
 - With `"last_day"`, the group is taken as it stands on the agreement's last day, and is used for the whole of both years. So a company that was bought in July brings all of its year and all of last year, and one that was sold takes both away.
@@ -34,7 +35,8 @@
 - The program doesn't know today's date. It settles on the records that it's given, even if the year isn't over.
 - Ids are compared exactly, so `Acme` isn't `acme`. Within an agreement, naming a customer or a category twice changes nothing. An empty id is still an id.
 - A cause is measured on its own step's books. So a company that left takes away its purchases before the year's returns, and those returns are then no cause.
-- With `"while_owned"`, a company that leaves during the year takes away the volume from that day on, but all of its like-for-like figures. One that joins brings none of those.
+- With `"while_owned"`, a company that leaves during the year takes away the volume from that day on, but all of its like-for-like figures and its overall change. One that joins brings no like-for-like figures, but all of its overall change.
+- The report's row "Overall change" follows its rule even when no growth is shown, for want of a last year.
 - The report's row of other causes is there even for "1 more", or if they add up to nothing.
 - An earlier step is too large whenever settling its books would be, even for a figure that an explanation doesn't show, such as the growth. That's only reported if the books have no other fault, in any agreement.
 - One fault refuses all of the books, and only the first that's found is reported. The faults are:

@@ -2,8 +2,11 @@
 import ./agreement { Agreement }
 import ./calendar { last_day }
 import ./causes { Cause, Movement, causes_of, cents_caused, cents_moved, column_in, exchange }
-import ./figures { Figure, compared_purchases_qualify, like_for_like_cents }
-import ./growth { LikeForLike }
+import ./figures {
+  Figure, compared_purchases_qualify, like_for_like_cents, overall_change_cents,
+  overall_parts_give_the_change,
+}
+import ./growth { Comparison, LikeForLike }
 import ./money { Amount, Money }
 import ./rebate {
   Rebate, assess, growth_shown, is_earned_exactly, is_judged_exactly, same_figures_earn_the_same,
@@ -66,7 +69,11 @@ spec fn follows(previous: Step, step: Step, agreement: Agreement) -> Bool {
 spec fn is_rebate_for(rebate: Rebate, figures: StepFigures, agreement: Agreement) -> Bool {
   this_year = Amount.of(figures.like_for_like.volume) else return false
   last_year = Amount.of(figures.like_for_like.last_year_volume) else return false
-  compared = LikeForLike { volume: this_year, last_year_volume: last_year }
+  compared = Comparison {
+    like_for_like: LikeForLike { volume: this_year, last_year_volume: last_year },
+    overall_change: figures.overall_change,
+  }
+
   is_judged_exactly(rebate, agreement, figures.volume.units, compared)
     and is_earned_exactly(rebate, agreement, figures.volume.units, compared)
     and every at, each in rebate.mix { figures.mix.get(at) == each.threshold.actual }
@@ -97,16 +104,18 @@ pub proof fn ends_as_settled(
   books: Books,
   agreement: Agreement,
   settled: Rebate,
-  compared: LikeForLike,
+  compared: Comparison,
 ) {
   spec last = last_day(agreement.first_month)
+  spec like = compared.like_for_like
   spec cents = Figure { year: :this_year }.in_books(books, agreement, last)
 
   require have_figures(steps, books, agreement), are_judged(steps, agreement)
   require is_judged_exactly(settled, agreement, cents, compared)
   require is_earned_exactly(settled, agreement, cents, compared)
-  require compared.volume.units == like_for_like_cents(books, agreement, last, :this_year)
-  require compared.last_year_volume.units == like_for_like_cents(books, agreement, last, :last_year)
+  require like.volume.units == like_for_like_cents(books, agreement, last, :this_year)
+  require like.last_year_volume.units == like_for_like_cents(books, agreement, last, :last_year)
+  require compared.overall_change.units == overall_change_cents(books, agreement, last)
   require every each in settled.mix {
     part = Figure { year: :this_year, part: :categories(each.categories) }
     each.threshold.actual.units == part.in_books(books, agreement, last)
@@ -117,10 +126,12 @@ pub proof fn ends_as_settled(
   final = steps[3].figures
   compared_purchases_qualify(books, agreement, last, :this_year)
   compared_purchases_qualify(books, agreement, last, :last_year)
+  overall_parts_give_the_change(books, agreement, last)
   prove are_figures_of(final, books, agreement)
   prove final.cents_in(:volume) == cents
-  prove final.cents_in(:compared(:this_year)) == compared.volume.units
-  prove final.cents_in(:compared(:last_year)) == compared.last_year_volume.units
+  prove final.cents_in(:compared(:this_year)) == like.volume.units
+  prove final.cents_in(:compared(:last_year)) == like.last_year_volume.units
+  prove final.cents_in(:overall_change) == compared.overall_change.units
   prove every at, each in settled.mix { final.cents_in(:mix(at)) == each.threshold.actual.units }
   prove every rebate: Rebate {
     if is_rebate_for(rebate, final, agreement) { rebate.earned == settled.earned }
@@ -201,14 +212,16 @@ fn outcome_at(step: StepKind, agreement: Agreement, replay: Replay) -> Outcome {
 
   entries = replay.entries(agreement, step)
   compared = comparison_in(entries)
-  like = compared.like_for_like
-  rebate = assess(agreement, entries, like)
+  rebate = assess(agreement, entries, compared)
 
   // A step doesn't show its growth, but its books can't be settled unless that fits.
-  _ = growth_shown(agreement, like)
+  _ = growth_shown(agreement, compared)
   figures = StepFigures {
     volume: volume_in(entries, :this_year),
-    like_for_like: ComparedFigures { volume: like.volume, last_year_volume: like.last_year_volume },
+    like_for_like: ComparedFigures {
+      volume: compared.like_for_like.volume,
+      last_year_volume: compared.like_for_like.last_year_volume,
+    },
     overall_change: compared.overall_change,
     mix: rebate.mix.map(each => each.threshold.actual),
   }

@@ -451,3 +451,13 @@ test "the books that are drawn have companies that count for part of the year" {
   expect pairs.count(((dated, plain)) => dated.volume < plain.volume) >= 20
   expect pairs.count(((dated, plain)) => dated.like_for_like != plain.like_for_like) >= 20
 }
+
+test "the books that are drawn have rises and falls that count in full, in part and not at all" {
+  statements = List.filled_by(100, seed => settle(any_churning_books(u64(seed)))).flatten()
+  rises = statements.map(each => (each.like_for_like.rise().units, each.comparison().rise().units))
+  sign = each(-1, 1)
+  counted = rises.filter(((like, _)) => like.sign() == sign)
+  expect counted.count(((like, rise)) => rise == like) >= 5
+  expect counted.count(((like, rise)) => rise != like and rise != 0) >= 5
+  expect counted.count(((_, rise)) => rise == 0) >= 5
+}

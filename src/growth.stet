@@ -9,16 +9,45 @@ pub type Growth = Percent where it >= -100, "can't be below -100"
 // the agreement covers on every day of its year, so that both have the same ones.
 pub data LikeForLike { volume: Amount, last_year_volume: Amount }
 
-// All that growth is judged on.
+// Orders can move into or out of what's compared, so a like-for-like rise or fall only counts as
+// far as the overall change bears it out.
 pub data Comparison { like_for_like: LikeForLike, overall_change: Money }
 
-// `rate` is paid once the like-for-like volume is `growth` percent above last year's.
+// The rise that counts is whichever is nearer zero, and there's none if they go opposite ways.
+pub spec fn Comparison.cents_risen(self) -> Int {
+  compared = @like_for_like.volume.units - @like_for_like.last_year_volume.units
+  overall = @overall_change.units
+  if (compared < 0) != (overall < 0) { return 0 }
+  if compared.abs() <= overall.abs() { compared } else { overall }
+}
+
+pub fn LikeForLike.rise(self) -> Money { @volume - @last_year_volume }
+
+// The rise that counts.
+pub fn Comparison.rise(self) -> Money {
+  claim result.units == @cents_risen()
+
+  compared = @like_for_like.rise()
+  if compared >= 0 {
+    @overall_change.clamp(0, compared)
+  } else {
+    @overall_change.clamp(compared, 0)
+  }
+}
+
+// What growth is measured from.
+pub fn Comparison.base(self) -> Amount { @like_for_like.last_year_volume }
+
+// What's held against each target.
+pub fn Comparison.actual(self) -> Amount { @base() + @rise() }
+
+// `rate` is paid once the rise that counts is `growth` percent of last year's like-for-like volume.
 pub data GrowthTarget { growth: Growth, rate: Rate }
 
 pub type GrowthTargets = List<GrowthTarget>
   where every at in 1..it.size { it[at - 1].growth < it[at].growth }, "must go from low to high"
 
-// What the rate of the highest target that was met is paid on: the like-for-like rise, or all the
+// What the rate of the highest target that was met is paid on: the rise that counts, or all the
 // qualifying volume.
 pub type GrowthBasis = increase | whole_volume
 
@@ -85,10 +114,9 @@ pub spec fn is_due(
   results: [GrowthResult],
   basis: GrowthBasis,
   cents: Int,
-  compared: LikeForLike,
+  cents_risen: Int,
 ) -> Bool {
-  rise = max(compared.volume.units - compared.last_year_volume.units, 0)
-  base = if basis is :increase { rise } else { cents }
+  base = if basis is :increase { max(cents_risen, 0) } else { cents }
   if every each in results { not each.is_met() } { return paid == 0 }
   any at, highest in results {
     highest.is_met()
@@ -97,21 +125,15 @@ pub spec fn is_due(
   }
 }
 
-// `volume` is all that qualifies this year, and `compared` is a part of it.
-pub fn rebate(
-  results: [GrowthResult],
-  basis: GrowthBasis,
-  volume: Amount,
-  compared: LikeForLike,
-) -> Amount {
-  require compared.volume <= volume
-  claim is_due(result, results, basis, volume.units, compared)
+// `volume` is all that qualifies this year, and `rise` is the rise that counts.
+pub fn rebate(results: [GrowthResult], basis: GrowthBasis, volume: Amount, rise: Money) -> Amount {
+  require rise <= volume
+  claim is_due(result, results, basis, volume.units, rise.units)
   claim if not results.any(each => each.is_met()) { result == 0 }
-  claim if basis is :increase and compared.volume <= compared.last_year_volume { result == 0 }
+  claim if basis is :increase and rise <= 0 { result == 0 }
   claim result <= volume
 
   highest = results.last_where(each => each.is_met()) else return 0
-  rise = compared.volume - compared.last_year_volume
   match basis {
     :increase => if rise > 0 { percent_of(rise, highest.rate) } else { 0 }
     :whole_volume => percent_of(volume, highest.rate)

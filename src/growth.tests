@@ -34,11 +34,22 @@ fn paid(basis: GrowthBasis, volume: Amount) -> Amount {
     GrowthTarget { growth: 10, rate: 4 },
   ]
   results = targets.map(target => judge(target, volume, 1000) else panic("it's small"))
-  rebate(results, basis, volume, LikeForLike { volume, last_year_volume: 1000 })
+  rebate(results, basis, volume, rise: volume - 1000)
 }
 
 test "only the highest target that was met pays" {
   volumes: List<Amount> = [949.99, 950, 1050, 1200]
   expect volumes.map(volume => paid(:whole_volume, volume)) == [0, 9.50, 21, 48]
   expect volumes.map(volume => paid(:increase, volume)) == [0, 0, 1, 8]
+}
+
+fn counted(volume: Amount, overall_change: Money) -> Money {
+  Comparison { like_for_like: LikeForLike { volume, last_year_volume: 100 }, overall_change }.rise()
+}
+
+test "the rise that counts is the one nearer zero, or none if they go opposite ways" {
+  changes: List<Money> = [-30, -10, 0, 10, 30]
+  expect changes.map(overall => counted(120, overall)) == [0, 0, 0, 10, 20]
+  expect changes.map(overall => counted(100, overall)) == [0, 0, 0, 0, 0]
+  expect changes.map(overall => counted(80, overall)) == [-20, -10, 0, 0, 0]
 }

@@ -127,6 +127,12 @@ pub fn overall_change(books: Books, agreement: Agreement) -> Int {
   cents(books, agreement, purchases, 0, 12) - cents(books, agreement, purchases, -12, 12)
 }
 
+pub fn rise_that_counts(like_for_like: Int, overall: Int) -> Int {
+  if like_for_like > 0 and overall > 0 { return min(like_for_like, overall) }
+  if like_for_like < 0 and overall < 0 { return max(like_for_like, overall) }
+  0
+}
+
 pub fn is_repeated_advance(agreement: Agreement, advance: Advance) -> Bool {
   if advance.id is none { return agreement.advances.count(each => each == advance) > 1 }
   agreement.advances.count(each => each.id == advance.id) > 1
@@ -179,15 +185,16 @@ pub fn expected(books: Books, agreement: Agreement) -> Expected {
   now = cents(books, agreement, compared, 0, 12)
   before = cents(books, agreement, compared, -12, 12)
   overall = overall_change(books, agreement)
+  rise = rise_that_counts(now - before, overall)
 
   var margins = List<Int?>()
   for tier in agreement.tiers { margins.push(volume - tier.from.units) }
 
   var for_growth = 0
   for target in agreement.growth_targets {
-    spare = now * hundred_percent - before * (hundred_percent + target.growth.units)
+    spare = rise * hundred_percent - before * target.growth.units
     margins.push(if before > 0 { spare.floor_div(hundred_percent) } else { none })
-    base = if agreement.growth_basis is :increase { max(now - before, 0) } else { volume }
+    base = if agreement.growth_basis is :increase { max(rise, 0) } else { volume }
     if before > 0 and spare >= 0 { for_growth = rounded(base * target.rate.units) }
   }
 
@@ -207,7 +214,7 @@ pub fn expected(books: Books, agreement: Agreement) -> Expected {
     days: (start, end),
     like_for_like: (now, before),
     overall_change: overall,
-    growth: if before > 0 { ((now - before) * hundred_percent).floor_div(before) } else { none },
+    growth: if before > 0 { (rise * hundred_percent).floor_div(before) } else { none },
     mix,
     companies: group.map(company => {
       own = purchases.filter(each => each.company == company)

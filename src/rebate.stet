@@ -1,7 +1,7 @@
 // Holds a year's volume against each term of an agreement, and adds up what was earned.
 import ./agreement { Agreement }
 import ./figures { Figure }
-import ./growth { GrowthResult, LikeForLike }
+import ./growth { Comparison, GrowthResult }
 import ./mix { MixResult }
 import ./money { Amount, Percent, Rate, is_nearest_cent }
 import ./threshold { Threshold }
@@ -27,7 +27,7 @@ pub spec fn is_judged_exactly(
   rebate: Rebate,
   agreement: Agreement,
   cents: Int,
-  compared: LikeForLike,
+  compared: Comparison,
 ) -> Bool {
   rebate.tiers.size == agreement.tiers.size
     and rebate.growth_targets.size == agreement.growth_targets.size
@@ -41,8 +41,8 @@ pub spec fn is_judged_exactly(
       growth.is_exact(
         target,
         agreement.growth_targets[at].growth,
-        compared.volume.units,
-        compared.last_year_volume.units,
+        compared.base().units + compared.cents_risen(),
+        compared.base().units,
       )
         and target.growth == agreement.growth_targets[at].growth
         and target.rate == agreement.growth_targets[at].rate
@@ -61,22 +61,26 @@ pub spec fn is_earned_exactly(
   rebate: Rebate,
   agreement: Agreement,
   cents: Int,
-  compared: LikeForLike,
+  compared: Comparison,
 ) -> Bool {
   for_volume = tiers.exact_due(agreement.tiers, agreement.tier_basis, cents)
   total = rebate.for_volume.units + rebate.for_growth.units + rebate.for_mix.units
   is_forfeited = any each in rebate.mix { each.bonus is none and not each.threshold.is_met }
   is_nearest_cent(rebate.for_volume.units, for_volume)
     and growth.is_due(
-      rebate.for_growth, rebate.growth_targets, agreement.growth_basis, cents, compared,
+      rebate.for_growth,
+      rebate.growth_targets,
+      agreement.growth_basis,
+      cents,
+      compared.cents_risen(),
     )
     and rebate.for_mix.units == mix.cents_due(rebate.mix, cents)
     and rebate.forfeited.units == (if is_forfeited { total } else { 0 })
     and rebate.earned.units == total - rebate.forfeited.units
 }
 
-pub fn assess(agreement: Agreement, entries: [Entry], compared: LikeForLike) -> Rebate {
-  proved require compared.volume.units <= cents_in(entries, :this_year)
+pub fn assess(agreement: Agreement, entries: [Entry], compared: Comparison) -> Rebate {
+  proved require compared.like_for_like.volume.units <= cents_in(entries, :this_year)
   claim if succeeds {
     is_judged_exactly(result, agreement, cents_in(entries, :this_year), compared)
   }
@@ -110,7 +114,7 @@ pub fn assess(agreement: Agreement, entries: [Entry], compared: LikeForLike) -> 
   })
 
   growth_results = agreement.growth_targets.map(target => {
-    growth.judge(target, compared.volume, compared.last_year_volume) else fail agreement.too_large()
+    growth.judge(target, compared.actual(), compared.base()) else fail agreement.too_large()
   })
 
   mix_results = agreement.mix.map(condition => {
@@ -119,7 +123,7 @@ pub fn assess(agreement: Agreement, entries: [Entry], compared: LikeForLike) -> 
   })
 
   for_volume = tiers.rebate(agreement.tiers, agreement.tier_basis, this_year)
-  for_growth = growth.rebate(growth_results, agreement.growth_basis, this_year, compared)
+  for_growth = growth.rebate(growth_results, agreement.growth_basis, this_year, compared.rise())
   for_mix = mix.rebate(mix_results, this_year) else fail agreement.too_large()
   total = for_volume.checked_add(for_growth)?.checked_add(for_mix) else fail agreement.too_large()
   forfeited: Amount = if mix_results.any(each => each.forfeits_rebate()) { total } else { 0 }
@@ -136,9 +140,9 @@ pub fn assess(agreement: Agreement, entries: [Entry], compared: LikeForLike) -> 
 }
 
 // There's no growth to show if last year's volume is zero.
-pub fn growth_shown(agreement: Agreement, compared: LikeForLike) -> Percent? {
-  if compared.last_year_volume == 0 { return none }
-  growth.achieved(compared.volume, compared.last_year_volume) else fail agreement.too_large()
+pub fn growth_shown(agreement: Agreement, compared: Comparison) -> Percent? {
+  if compared.base() == 0 { return none }
+  growth.achieved(compared.actual(), compared.base()) else fail agreement.too_large()
 }
 
 // The rules leave no choice, so the same figures always earn the same.
@@ -147,7 +151,7 @@ pub proof fn same_figures_earn_the_same(
   b: Rebate,
   agreement: Agreement,
   cents: Int,
-  compared: LikeForLike,
+  compared: Comparison,
 ) {
   require is_judged_exactly(a, agreement, cents, compared),
     is_earned_exactly(a, agreement, cents, compared)

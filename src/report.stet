@@ -61,6 +61,10 @@ fn company_rows(statement: Statement) -> List<Row> {
     rows.push(["Like for like", figure(compared.volume), figure(compared.last_year_volume)])
   }
 
+  if statement.comparison().rise() != compared.rise() {
+    rows.push(["Overall change", figure(statement.overall_change)])
+  }
+
   if statement.growth is some(growth) { rows.push(["Growth", percent(growth)]) }
   rows
 }

@@ -1,5 +1,6 @@
 // The claims stop at the Statement, so these tests hold what's printed against it.
 import ./generated { any_books, any_restless_books, has_circle, many }
+import ./model
 import ./money { Percent }
 import ./true_up { StepFigures, explain, settle }
 
@@ -38,6 +39,11 @@ fn volume_lines(statement: Statement) -> List<Text> {
   compared = "{in_cents(like.volume)} {in_cents(like.last_year_volume)}"
   lines.push("Whole group {whole}")
   if compared != whole { lines.push("Like for like {compared}") }
+  rise = like.volume.units - like.last_year_volume.units
+  if model.rise_that_counts(rise, statement.overall_change.units) != rise {
+    lines.push("Overall change {in_cents(statement.overall_change)}")
+  }
+
   if statement.growth is some(growth) { lines.push("Growth {in_percent(growth)}") }
   lines.push("Quarter Bought Returned Volume Last year Advanced")
   for each in statement.quarters {

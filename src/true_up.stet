@@ -17,7 +17,7 @@ import ./figures {
   overall_change_cents, register_of,
 }
 import ./group { group_for }
-import ./growth
+import ./growth { Comparison }
 import ./ids
 import ./ledger { Ledger, has_wrong_name }
 import ./mix
@@ -109,12 +109,17 @@ pub data Statement {
   last_year_volume: Amount,
   like_for_like: LikeForLike,
   overall_change: Money,
-  growth: Percent?,  // It's like for like, and there's none if that volume was zero last year.
+  // The rise that counts, over last year's like-for-like volume if there was any.
+  growth: Percent?,
   companies: List<CompanyVolume>,
   quarters: List<QuarterVolume>,
   rebate: Rebate,
   advanced: Amount,
   settlement: Money,  // A top-up is positive, and a clawback is negative.
+}
+
+internal fn Statement.comparison(self) -> Comparison {
+  Comparison { like_for_like: @like_for_like, overall_change: @overall_change }
 }
 
 // The explanation has one step of each kind, in their order.
@@ -259,7 +264,11 @@ fn with_explanation(
   prove statement.last_day == last_day(agreement.first_month)
   steps = steps_for(agreement, statement.advanced, replay)
   proof explanation.ends_as_settled(
-    steps, replay.books, agreement, statement.rebate, statement.like_for_like,
+    steps,
+    replay.books,
+    agreement,
+    statement.rebate,
+    statement.comparison(),
   )
   ExplainedStatement { statement, explanation: steps }
 }
@@ -309,18 +318,17 @@ spec fn is_squared(statement: Statement, agreement: Agreement) -> Bool {
 }
 
 spec fn has_exact_thresholds(statement: Statement, agreement: Agreement) -> Bool {
-  is_judged_exactly(statement.rebate, agreement, statement.volume.units, statement.like_for_like)
+  is_judged_exactly(statement.rebate, agreement, statement.volume.units, statement.comparison())
 }
 
 spec fn has_exact_rebate(statement: Statement, agreement: Agreement) -> Bool {
-  is_earned_exactly(statement.rebate, agreement, statement.volume.units, statement.like_for_like)
+  is_earned_exactly(statement.rebate, agreement, statement.volume.units, statement.comparison())
 }
 
 spec fn shows_growth(statement: Statement) -> Bool {
-  compared = statement.like_for_like
-  shown = statement.growth else return compared.last_year_volume == 0
-  compared.last_year_volume > 0
-    and growth.is_shown_exactly(shown, compared.volume.units, compared.last_year_volume.units)
+  base = statement.like_for_like.last_year_volume.units
+  shown = statement.growth else return base == 0
+  base > 0 and growth.is_shown_exactly(shown, base + statement.comparison().cents_risen(), base)
 }
 
 // That goes for the last day's group, and also for the companies that count all year.
@@ -434,18 +442,28 @@ fn statement_for(agreement: Agreement, ledger: Ledger, books: ProofOnly<Books>) 
   }
 
   compared = comparison_in(entries)
-  like = compared.like_for_like
   proof figures.compared_purchases_qualify(books, agreement, day, :this_year)
   proof figures.compared_purchases_qualify(books, agreement, day, :last_year)
   proof figures.overall_parts_give_the_change(books, agreement, day)
   spec members = members_of(books, agreement, day)
-  prove if is_flat(books, members, :all_year) { like.volume == like.last_year_volume } by {
+  prove if is_flat(books, members, :on_last_day) { compared.overall_change == 0 } by {
+    figures.flat_for_any_products(books, members, :on_last_day, product => {
+      figures.is_ever_covered(
+        product,
+        listing_of(books),
+        agreement.first_month,
+        agreement.categories,
+      )
+    })
+  }
+
+  prove if is_flat(books, members, :all_year) { compared.like_for_like.rise() == 0 } by {
     figures.flat_for_any_products(books, members, :all_year, product => {
       figures.is_compared(product, listing_of(books), agreement.first_month, agreement.categories)
     })
   }
 
-  rebate = assess(agreement, entries, like)
+  rebate = assess(agreement, entries, compared)
   advanced = agreement.advanced()
   Statement {
     agreement: agreement.id,
@@ -455,7 +473,7 @@ fn statement_for(agreement: Agreement, ledger: Ledger, books: ProofOnly<Books>) 
     last_year_volume: volume_in(entries, :last_year),
     like_for_like: compared.like_for_like,
     overall_change: compared.overall_change,
-    growth: growth_shown(agreement, like),
+    growth: growth_shown(agreement, compared),
     companies: by_company(scope.group.companies, entries),
     quarters: by_quarter(agreement, entries),
     rebate,
