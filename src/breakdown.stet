@@ -41,10 +41,10 @@ pub fn by_company(companies: Set<CompanyId>, entries: [Entry]) -> List<CompanyVo
   claim every at in 1..result.size { result[at - 1].company < result[at].company }
   claim every each in result { each.agrees_with(figure => figure_in(entries, figure)) }
 
-  accounts = entries.group_by(entry => entry.sale.purchase.company)
+  accounts = entries.group_by(entry => entry.purchase.company)
   companies.keys().sorted().map(company => {
     own = accounts.get(company) else []
-    prove own == entries.filter(entry => entry.sale.purchase.company == company)
+    prove own == entries.filter(entry => entry.purchase.company == company)
     prove every year: Year {
       cents_in(own, year) == figure_in(entries, Figure { year, part: :company(company) })
     }
@@ -77,8 +77,8 @@ fn in_quarter(quarter: Quarter, entries: [Entry], advanced: Money) -> QuarterVol
   this_year = both_years.filter(entry => entry.period.year is :this_year)
   QuarterVolume {
     quarter,
-    bought: this_year.sum(entry => entry.sale.purchase.amount),
-    returned: this_year.sum(entry => entry.sale.returned),
+    bought: this_year.sum(entry => entry.purchase.amount),
+    returned: this_year.sum(entry => entry.returned),
     volume: volume_in(both_years, :this_year),
     last_year_volume: volume_in(both_years, :last_year),
     advanced,

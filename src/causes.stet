@@ -56,8 +56,8 @@ pub fn exchange(
     }
   }
 
-  before.map(entry => Movement { cause: cause_of(entry), entry, amount: -entry.sale.net() })
-    + after.map(entry => Movement { cause: cause_of(entry), entry, amount: entry.sale.net() })
+  before.map(entry => Movement { cause: cause_of(entry), entry, amount: -entry.net() })
+    + after.map(entry => Movement { cause: cause_of(entry), entry, amount: entry.net() })
 }
 
 // Returns the causes that change some figure, largest first and then by id.

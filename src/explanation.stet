@@ -151,10 +151,9 @@ pub fn steps_for(agreement: Agreement, advanced: Amount, replay: Replay) -> List
   regrouped = outcome_at(:ownership, agreement, replay)
   reclassified = outcome_at(:reclassifications, agreement, replay)
   kept = outcome_at(:returns, agreement, replay)
-  by_company =
-    exchange(bought.entries, regrouped.entries, entry => Str(entry.sale.purchase.company))
+  by_company = exchange(bought.entries, regrouped.entries, entry => Str(entry.purchase.company))
   by_product =
-    exchange(regrouped.entries, reclassified.entries, entry => Str(entry.sale.purchase.product))
+    exchange(regrouped.entries, reclassified.entries, entry => Str(entry.purchase.product))
   by_return = replay.returns_from(agreement.first_month.first_day(), kept.entries)
   spec last = last_day(agreement.first_month)
   spec earlier = books_at(:reclassifications, replay.books, agreement)

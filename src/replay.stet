@@ -9,8 +9,9 @@ import ./group { Group, group_for }
 import ./ids { CompanyId }
 import ./ledger { Ledger }
 import ./mix { MixCondition }
+import ./money { Amount }
 import ./register { group_is_kept }
-import ./sales { Return, Sale, cents_returned }
+import ./sales { Purchase, Return, cents_returned }
 import ./step_books { books_at }
 import ./step_figures { Column }
 import ./true_up { Books }
@@ -120,7 +121,7 @@ fn Replay.scope_at(self, step: StepKind, agreement: Agreement) -> Scope {
   }
 }
 
-fn Replay.before_returns(self, day: Date, entries: [Entry]) -> List<Entry> {
+fn Replay.before_returns(self, day: Date, take entries: List<Entry>) -> List<Entry> {
   spec measure = Measure.kept_after(@books.returns.filter(each => each.date < day))
   claim every year: Year {
     every part: Part {
@@ -128,7 +129,7 @@ fn Replay.before_returns(self, day: Date, entries: [Entry]) -> List<Entry> {
     }
   }
 
-  entries.map(entry => Entry { ..entry, sale: @as_before(day, entry.sale) })
+  entries.map(entry => Entry { ..entry, returned: @returned_before(day, entry.purchase) })
 }
 
 // What the returns that are dated on or after `day` take out of the entries.
@@ -148,7 +149,7 @@ pub fn Replay.returns_from(self, day: Date, entries: [Entry]) -> List<Movement> 
     invariant every column: Column {
       every mix: List<MixCondition> {
         cents_moved(movements, column, mix) == entries[..done].sum(each => {
-          cents_added(each, -@cents_returned_from(day, each.sale), column, mix)
+          cents_added(each, -@cents_returned_from(day, each.purchase), column, mix)
         })
       }
     }
@@ -163,39 +164,35 @@ fn Replay.taken_from(self, entry: Entry, day: Date) -> List<Movement> {
   claim every column: Column {
     every mix: List<MixCondition> {
       cents_moved(result, column, mix)
-        == cents_added(entry, -@cents_returned_from(day, entry.sale), column, mix)
+        == cents_added(entry, -@cents_returned_from(day, entry.purchase), column, mix)
     }
   }
 
-  own = @returns_of(entry.sale)
+  own = @returns_of(entry.purchase)
   prove own.sum(each => if each.date >= day { each.amount.units } else { 0 })
-    == @cents_returned_from(day, entry.sale)
+    == @cents_returned_from(day, entry.purchase)
   movements = own.filter_map(each => {
     if each.date >= day { Movement { cause: each.id, entry, amount: -each.amount } } else { none }
   })
 
   prove every each in movements { each.entry == entry }
-  prove movements.sum(each => each.amount.units) == -@cents_returned_from(day, entry.sale)
+  prove movements.sum(each => each.amount.units) == -@cents_returned_from(day, entry.purchase)
   movements
 }
 
-spec fn Replay.cents_returned_from(self, day: Date, sale: Sale) -> Int {
-  cents_returned(@books.returns, sale.purchase.id)
-    - cents_returned(@books.returns.filter(each => each.date < day), sale.purchase.id)
+spec fn Replay.cents_returned_from(self, day: Date, purchase: Purchase) -> Int {
+  cents_returned(@books.returns, purchase.id)
+    - cents_returned(@books.returns.filter(each => each.date < day), purchase.id)
 }
 
-// The sale with just the returns that are dated before `day`.
-fn Replay.as_before(self, day: Date, sale: Sale) -> Sale {
-  claim result.purchase == sale.purchase
-  claim result.returned.units
-    == cents_returned(@books.returns.filter(each => each.date < day), sale.purchase.id)
+fn Replay.returned_before(self, day: Date, purchase: Purchase) -> Amount {
+  claim result.units == cents_returned(@books.returns.filter(each => each.date < day), purchase.id)
 
-  returned = @returns_of(sale).sum(each => if each.date < day { each.amount } else { 0 })
-  Sale { ..sale, returned }
+  @returns_of(purchase).sum(each => if each.date < day { each.amount } else { 0 })
 }
 
-fn Replay.returns_of(self, sale: Sale) -> [Return] {
-  claim result == @books.returns.filter(each => each.purchase == sale.purchase.id)
+fn Replay.returns_of(self, purchase: Purchase) -> [Return] {
+  claim result == @books.returns.filter(each => each.purchase == purchase.id)
 
-  @returns.get(sale.purchase.id) else []
+  @returns.get(purchase.id) else []
 }

@@ -11,7 +11,7 @@ import ./ids { Category, ProductId }
 import ./index { sum_at }
 import ./ledger { Ledger }
 import ./money { Amount }
-import ./sales { Sale, are_net_of_returns }
+import ./sales { Purchase, Sale, are_net_of_returns }
 import ./true_up { Books }
 
 // What an agreement covers. One scope serves both years.
@@ -33,6 +33,7 @@ pub spec fn Scope.view_of(self, listing: Listing) -> Listing {
 }
 
 fn Scope.category_on(self, catalog: Catalog, product: ProductId, day: Date) -> read Category? {
+  from catalog, product
   claim if @first_month.first_day() <= day {
     result == @view_of(catalog.listing).category_on(product, day)
   }
@@ -76,17 +77,46 @@ proof fn covered_in_view(
 // A sale that qualifies, or is in the overall change, or both. It's compared, for growth, if its
 // product qualifies all year and its company counts all year. Otherwise an order that slipped past
 // the day of a change would look like growth.
+// Its records are borrowed, since one sale may be an entry of many agreements.
 pub data Entry {
-  sale: Sale,
+  purchase: read Purchase,
+  returned: Amount,
   period: Period,
-  category: Category,
+  category: read Category,
   qualifies: Bool,
   is_compared: Bool,
   is_overall: Bool,
-} where qualifies or not is_compared
+} where returned <= purchase.amount and (qualifies or not is_compared)
+
+pub fn Entry.net(self) -> Amount { @purchase.amount - @returned }
 
 // On which days of its year an agreement covers a product.
-data Coverage { on_every_day: Bool, on_some_day: Bool }
+type Coverage = no_day | some_days | every_day
+
+fn Scope.coverage_of(
+  self,
+  product: ProductId,
+  catalog: Catalog,
+  covered: Set<Category>?,
+) -> Coverage {
+  proved require every category: Category { covered?.has(category) == @categories?.has(category) }
+  claim @has_coverage(product, @view_of(catalog.listing), result)
+
+  (first, last) = (@first_month.first_day(), last_day(@first_month))
+  proof covered_in_view(self, catalog.listing, covered?.keys(), product, last)
+  until = @classed_on(last)
+  if not catalog.is_covered_sometime(product, covered, first, until) { return :no_day }
+  if catalog.is_covered_throughout(product, covered, first, until) {
+    :every_day
+  } else {
+    :some_days
+  }
+}
+
+spec fn Scope.has_coverage(self, product: ProductId, listing: Listing, coverage: Coverage) -> Bool {
+  (coverage is :every_day) == is_compared(product, listing, @first_month, @categories)
+    and (coverage is not :no_day) == is_ever_covered(product, listing, @first_month, @categories)
+}
 
 pub spec fn cents_among(sales: [Sale], listing: Listing, scope: Scope, figure: Figure) -> Int {
   sales.sum(sale => cents_of(sale, listing, scope, figure))
@@ -159,13 +189,11 @@ pub spec fn figure_in(entries: [Entry], figure: Figure) -> Int {
 spec fn Entry.cents_in(self, figure: Figure) -> Int {
   if @period.year != figure.year { return 0 }
   if figure.part is :overall {
-    return if @is_overall { figure.measure.of(@sale.purchase, @sale.returned.units) } else { 0 }
+    return if @is_overall { figure.measure.of(@purchase, @returned.units) } else { 0 }
   }
 
   if not @qualifies { return 0 }
-  figure.of_qualifying(
-    @sale.purchase, @sale.returned.units, @category, @period.quarter, @is_compared,
-  )
+  figure.of_qualifying(@purchase, @returned.units, @category, @period.quarter, @is_compared)
 }
 
 pub spec fn cents_in(entries: [Entry], year: Year) -> Int { figure_in(entries, Figure { year }) }
@@ -197,26 +225,14 @@ fn candidates_in(ledger: Ledger, scope: Scope) -> List<Int> {
 }
 
 pub fn entries_in(ledger: Ledger, scope: Scope) -> List<Entry> {
+  from ledger
   spec listing = scope.view_of(ledger.catalog.listing)
   claim every figure: Figure {
     figure_in(result, figure) == cents_among(ledger.sales, listing, scope, figure)
   }
 
-  (first, last) = (scope.first_month.first_day(), last_day(scope.first_month))
-  classed_until = scope.classed_on(last)
+  last = last_day(scope.first_month)
   covered = scope.categories.map(listed => Set.of(listed))
-  prove every product: ProductId {
-    is_compared(product, listing, scope.first_month, scope.categories) == (every date: Date {
-      if first <= date <= classed_until {
-        ledger.catalog.listing.is_covered_on(product, covered?.keys(), date)
-      }
-    })
-      and is_ever_covered(product, listing, scope.first_month, scope.categories)
-        == ledger.catalog.listing.is_covered_between(product, covered?.keys(), first, classed_until)
-  } by {
-    covered_in_view(scope, ledger.catalog.listing, covered?.keys(), product, last)
-  }
-
   candidates = candidates_in(ledger, scope)
   var entries = List<Entry>(), coverages = Map<ProductId, Coverage>()
   for done, position in candidates {
@@ -226,31 +242,32 @@ pub fn entries_in(ledger: Ledger, scope: Scope) -> List<Entry> {
       })
     }
 
-    invariant every product, known in coverages {
-      known.on_every_day == is_compared(product, listing, scope.first_month, scope.categories)
-        and known.on_some_day
-          == is_ever_covered(product, listing, scope.first_month, scope.categories)
-    }
+    invariant every product, known in coverages { scope.has_coverage(product, listing, known) }
 
     sale = ledger.sales[position]
     company = sale.purchase.company
     product = sale.purchase.product
     if not scope.group.companies.has(company) { continue }
     period = period_of(scope.first_month, sale.purchase.date) else continue
-    coverage = coverages.get_or_insert_by(product, () => Coverage {
-      on_every_day: ledger.catalog.is_covered_throughout(product, covered, first, classed_until),
-      on_some_day: ledger.catalog.is_covered_sometime(product, covered, first, classed_until),
-    })
-
+    coverage =
+      coverages.get_or_insert_by(product, () => scope.coverage_of(product, ledger.catalog, covered))
+    if coverage is :no_day { continue }
     day = matching_day(period.year, sale.purchase.date)
       else panic("a day of last year has a match in this one")
     category = scope.category_on(ledger.catalog, product, day)
       else panic("a Ledger only has sales of known products")
     qualifies = (covered?.has(category) else true) and not scope.group.is_away_on(company, day)
-    is_overall = coverage.on_some_day and not scope.group.is_away_on(company, last)
+    is_overall = not scope.group.is_away_on(company, last)
     if not qualifies and not is_overall { continue }
-    is_all_year = qualifies and coverage.on_every_day and not scope.group.is_part_year(company)
-    entries.push(Entry { sale, period, category, qualifies, is_compared: is_all_year, is_overall })
+    entries.push(Entry {
+      purchase: sale.purchase,
+      returned: sale.returned,
+      period,
+      category,
+      qualifies,
+      is_compared: qualifies and coverage is :every_day and not scope.group.is_part_year(company),
+      is_overall,
+    })
   }
 
   prove every figure: Figure {
@@ -288,9 +305,5 @@ pub fn comparison_in(entries: [Entry]) -> Comparison {
 }
 
 fn kept_in(entries: [Entry], year: Year, counts: pure fn(Entry) -> Bool) -> Amount {
-  entries.sum(entry => if entry.period.year == year and counts(entry) {
-    entry.sale.net()
-  } else {
-    0
-  })
+  entries.sum(entry => if entry.period.year == year and counts(entry) { entry.net() } else { 0 })
 }
