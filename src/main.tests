@@ -855,3 +855,13 @@ test "a company's part in the ownership step is what its coming or going changed
   ]
   expect_explained(books, dates_explained)
 }
+
+test "a missed mix says how much more would meet it" with scenarios {
+  var books = books_with([], [MixCondition { categories: ["garden"], share: 25, bonus: 1 }])
+  books.purchases[0].amount = 90_000
+  books.purchases[1].amount = 10_000
+  with_tool(() => {
+    expect run_command("", input: json.encode(books)).stdout
+      .contains("missed by 15,000.00 (20,000.00 more would meet it)\n")
+  })
+}
