@@ -1,8 +1,8 @@
 // The claims stop at the Statement, so these tests hold what's printed against it.
-import ./generated { any_books, any_restless_books, has_circle, many }
+import ./generated { any_books, any_books_on_any_basis, any_restless_books, has_circle, many }
 import ./model
 import ./money { Percent }
-import ./true_up { StepFigures, explain, settle }
+import ./true_up { Books, Category, Product, Purchase, StepFigures, explain, settle }
 
 // These two share no formatting with the report. The generated amounts need no commas.
 fn in_cents(amount: Money) -> Text {
@@ -110,6 +110,53 @@ test "a report has every figure of its statement, with the right sign and label"
     expect printed[0] == title
     expect printed[1..].filter(line => not line.is_empty())
       == volume_lines(statement) + threshold_lines(statement.rebate) + settlement_lines(statement)
+  }
+}
+
+// Each threshold's outcome as it's printed, in order, for the first agreement.
+fn outcomes(books: Books) -> List<Text> {
+  rows = render(settle(books)[0]).cut_text("Outcome\n").1 else panic("a report has that heading")
+  rows.cut_text("For volume").0.lines().filter_map(row => {
+    if row.is_empty() { none } else { Text(row.cut_last_text("  ").1 else row) }
+  })
+}
+
+// What a customer would read as the amount to buy. That's the bracket's, or else the margin.
+fn amount_to_buy(outcome: Str) -> Money? {
+  margin = try outcome.strip_prefix("missed by ")
+  amount = (margin.cut('(').1 else margin).cut(' ').0
+  Money.read(amount.replace(",", "")) else panic("it's an amount")
+}
+
+// The customer buys a product that's in `category` all year, so the purchase is like for like.
+fn with_purchase(take books: Books, category: Category, amount: Money) -> Books {
+  agreement = books.agreements[0]
+  books.products.push(Product { id: "new", category })
+  books.purchases.push(Purchase {
+    id: "new",
+    company: agreement.customers[0],
+    product: "new",
+    date: agreement.first_month.first_day(),
+    amount,
+  })
+
+  books
+}
+
+test "buying what the report says meets a missed threshold, and a cent less doesn't" (seed: u64) {
+  drawn = any_books_on_any_basis(seed)
+  if has_circle(drawn) { return }
+
+  for agreement in drawn.agreements {
+    books = Books { ..drawn, agreements: [agreement] }
+    covered = agreement.categories else books.categories
+    first_mix = agreement.tiers.size + agreement.growth_targets.size
+    for at, outcome in outcomes(books) {
+      amount = amount_to_buy(outcome) else continue
+      category = (agreement.mix.get(at - first_mix)?.categories else covered)[0]
+      expect outcomes(with_purchase(books, category, amount))[at].starts_with("met")
+      expect outcomes(with_purchase(books, category, amount - 0.01))[at].starts_with("missed")
+    }
   }
 }
 
