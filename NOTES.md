@@ -16,6 +16,7 @@ None.
 10. After the first step, a step's causes add up to its change in every figure, with none left out or listed twice.
 11. With `"while_owned"`, the volume has just the qualifying purchases that were made while their company was in the group, less their returns.
 12. Growth is only shown, or a target above zero met, if the overall change is a rise, and decline is only shown if it's a fall.
+13. Buying the amount in a missed threshold's bracket meets it, and a cent less doesn't.
 
 ## Other rules
 - With `"last_day"`, the group is taken as it stands on the agreement's last day, and is used for the whole of both years. So a company that was bought in July brings all of its year and all of last year, and one that was sold takes both away.
@@ -29,6 +30,7 @@ None.
 - The rebate for volume, the rebate for growth and each mix bonus are rounded once each, to the nearest cent. Half a cent goes to the customer.
 - The growth that's shown is rounded down, so it never seems to reach a target that was missed.
 - A mix's margin is how much of the same volume could move out of its categories, or would have to move in. With no volume, every mix is met and nothing is earned.
+- A bracket is given whenever its own amount fits, even if the books' total then wouldn't, and for a mix even if no product is in its categories yet.
 - A reclassification reaches back to its own date, which may be in the past. In last year's figures for the whole group, its companies and its quarters, a purchase is classed as on the same day of this year.
 - A return takes the category of its purchase, even if the product has moved since.
 - A company that an agreement names stays in its group, whoever buys it.

@@ -14,9 +14,12 @@ pub data LikeForLike { volume: Amount, last_year_volume: Amount }
 pub data Comparison { like_for_like: LikeForLike, overall_change: Money }
 
 // The rise that counts is whichever is nearer zero, and there's none if they go opposite ways.
-pub spec fn Comparison.cents_risen(self) -> Int {
-  compared = @like_for_like.volume.units - @like_for_like.last_year_volume.units
-  overall = @overall_change.units
+pub spec fn Comparison.cents_risen(self) -> Int { @cents_risen_with(0) }
+
+// `more` is a further like-for-like purchase, which adds to both.
+spec fn Comparison.cents_risen_with(self, more: Int) -> Int {
+  compared = @like_for_like.volume.units + more - @like_for_like.last_year_volume.units
+  overall = @overall_change.units + more
   if (compared < 0) != (overall < 0) { return 0 }
   if compared.abs() <= overall.abs() { compared } else { overall }
 }
@@ -40,6 +43,20 @@ pub fn Comparison.base(self) -> Amount { @like_for_like.last_year_volume }
 
 // What's held against each target.
 pub fn Comparison.actual(self) -> Amount { @base() + @rise() }
+
+// Returns the least new like-for-like purchase that brings the actual up to `needed`, or none if
+// that doesn't fit. A rise needs both changes to reach it, and a fall is ended by either.
+pub fn Comparison.purchase_to_reach(self, needed: Amount) -> Amount? {
+  claim every more: Amount {
+    (@base().units + @cents_risen_with(more.units) >= needed.units)
+      == (result is some(least) and least <= more)
+  }
+
+  if @actual() >= needed { return 0 }
+  (compared, overall) = (@like_for_like.rise(), @overall_change)
+  wanted = needed - @base()
+  try wanted.checked_sub(if wanted > 0 { min(compared, overall) } else { max(compared, overall) })
+}
 
 // `rate` is paid once the rise that counts is `growth` percent of last year's like-for-like volume.
 pub data GrowthTarget { growth: Growth, rate: Rate }

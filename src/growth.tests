@@ -43,13 +43,25 @@ test "only the highest target that was met pays" {
   expect volumes.map(volume => paid(:increase, volume)) == [0, 0, 1, 8]
 }
 
-fn counted(volume: Amount, overall_change: Money) -> Money {
-  Comparison { like_for_like: LikeForLike { volume, last_year_volume: 100 }, overall_change }.rise()
+fn over_100(volume: Amount, overall_change: Money) -> Comparison {
+  Comparison { like_for_like: LikeForLike { volume, last_year_volume: 100 }, overall_change }
 }
 
 test "the rise that counts is the one nearer zero, or none if they go opposite ways" {
   changes: List<Money> = [-30, -10, 0, 10, 30]
-  expect changes.map(overall => counted(120, overall)) == [0, 0, 0, 10, 20]
-  expect changes.map(overall => counted(100, overall)) == [0, 0, 0, 0, 0]
-  expect changes.map(overall => counted(80, overall)) == [-20, -10, 0, 0, 0]
+  expect changes.map(overall => over_100(120, overall).rise()) == [0, 0, 0, 10, 20]
+  expect changes.map(overall => over_100(100, overall).rise()) == [0, 0, 0, 0, 0]
+  expect changes.map(overall => over_100(80, overall).rise()) == [-20, -10, 0, 0, 0]
+}
+
+test "a purchase has to lift both changes for a rise, and only one to end a fall" {
+  needed: List<Amount> = [85, 95, 100, 100.01]
+  expect needed.map(each => over_100(90, -30).purchase_to_reach(each)) == [0, 5, 10, 30.01]
+  expect needed.map(each => over_100(70, -10).purchase_to_reach(each)) == [0, 5, 10, 30.01]
+}
+
+test "a purchase that doesn't fit isn't given" {
+  most = Money.units(Int.max_value())
+  expect over_100(100, 5 - most).purchase_to_reach(105) == most
+  expect over_100(100, 5 - most).purchase_to_reach(105.01) is none
 }

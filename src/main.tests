@@ -68,7 +68,7 @@ test "a report says when there's nothing to spare, or to settle" with scenarios 
 test "a report shows what a missed mix forfeits" with scenarios {
   with_tool(() => {
     lines = lines_with(`"tiers"`, `"mix": [{"categories": ["garden"], "share": 1}], "tiers"`)
-    expect lines.has("1% in garden required 10.00 0.00 missed by 10.00")
+    expect lines.has("1% in garden required 10.00 0.00 missed by 10.00 (10.10 more would meet it)")
     expect lines.last_items(4)
       == ["Forfeited on mix -10.00", "Earned 0.00", "Advanced 25.00", "Clawback 25.00"]
   })

@@ -1,6 +1,6 @@
 // Conditions on the product mix.
 import ./ids { Categories, Category }
-import ./money { Amount, Rate, nearest_cent, percent_of, whole }
+import ./money { Amount, Money, Rate, nearest_cent, percent_of, whole }
 import ./threshold { Threshold }
 
 // At least `share` percent of the year's qualifying volume has to be in `categories`. If there's a
@@ -58,6 +58,21 @@ pub fn judge(condition: MixCondition, part: Amount, volume: Amount) -> MixResult
     bonus: condition.bonus,
     threshold: Threshold(part, needed),
   }
+}
+
+// Returns the least new purchase in a mix's categories that gives them `share`. It adds to `volume`
+// as well as to `part`, so the margin may not be enough. Returns none if no Amount would do.
+pub fn purchase_to_meet(share: Rate, part: Amount, volume: Amount) -> Amount? {
+  claim every more: Amount {
+    has_share(part.units + more.units, volume.units + more.units, share)
+      == (result is some(least) and least <= more)
+  }
+
+  shortfall = i128(volume.units) * share.units - i128(part.units) * whole
+  if shortfall <= 0 { return 0 }
+  if share == 100 { return none }
+  cents = (shortfall - 1) / (whole - share.units) + 1  // It's rounded up.
+  Money.units(try Int.of(cents))
 }
 
 // Each condition that was met pays its bonus on the whole volume, rounded by itself.

@@ -21,3 +21,12 @@ test "the bonuses of the conditions that were met add up" {
   ]
   expect rebate(results, 1000) == 12.50
 }
+
+test "no purchase meets a share of 100%, and one that doesn't fit isn't given" {
+  expect purchase_to_meet(100, 99.99, volume: 100) is none
+  expect purchase_to_meet(99.9999, 99.99, volume: 100) == 9900
+
+  most = Money.units(Int.max_value())
+  expect purchase_to_meet(50, 0, volume: most) == most
+  expect purchase_to_meet(50.0001, 0, volume: most) is none
+}

@@ -3,7 +3,7 @@ import printf
 import unicode { Align, format_table }
 import ./growth { GrowthResult }
 import ./mix { MixResult }
-import ./money { Money, percent }
+import ./money { Amount, Money, percent }
 import ./rebate { Rebate }
 import ./threshold { Threshold }
 import ./true_up { Cause, ExplainedStatement, Statement, Step, StepKind, Turn }
@@ -18,7 +18,7 @@ pub fn render(statement: Statement) -> Text {
     "Agreement {name}, {statement.first_day} to {statement.last_day}\n",
     table_of(company_rows(statement)),
     table_of(quarter_rows(statement)),
-    format_table(threshold_rows(statement.rebate), [:left, :right, :right, :right, :left]),
+    format_table(threshold_rows(statement), [:left, :right, :right, :right, :left]),
     table_of(settlement_rows(statement)),
   ]
   sections.join("\n")
@@ -85,7 +85,8 @@ fn quarter_rows(statement: Statement) -> List<Row> {
   rows
 }
 
-fn threshold_rows(rebate: Rebate) -> List<Row> {
+fn threshold_rows(statement: Statement) -> List<Row> {
+  rebate = statement.rebate
   var rows: List<Row> = [["Threshold", "Rate", "Needed", "Actual", "Outcome"]]
   for at, tier in rebate.tiers {
     rows.push(threshold_row(tier_label(at), percent(tier.rate), tier.threshold))
@@ -94,7 +95,8 @@ fn threshold_rows(rebate: Rebate) -> List<Row> {
   for target in rebate.growth_targets {
     label = growth_label(target)
     if target.threshold is some(threshold) {
-      rows.push(threshold_row(label, percent(target.rate), threshold))
+      to_buy = statement.comparison().purchase_to_reach(threshold.needed)
+      rows.push(threshold_row(label, percent(target.rate), threshold, to_buy))
     } else {
       rows.push([label, percent(target.rate), "", "", "missed: no volume last year"])
     }
@@ -102,7 +104,8 @@ fn threshold_rows(rebate: Rebate) -> List<Row> {
 
   for condition in rebate.mix {
     rate = condition.bonus.map(bonus => percent(bonus)) else "required"
-    rows.push(threshold_row(mix_label(condition), rate, condition.threshold))
+    to_buy = mix.purchase_to_meet(condition.share, condition.threshold.actual, statement.volume)
+    rows.push(threshold_row(mix_label(condition), rate, condition.threshold, to_buy))
   }
 
   rows
@@ -118,14 +121,20 @@ fn names_in(condition: MixResult) -> Text {
   condition.categories.map(category => Text(category)).join(", ")
 }
 
-fn threshold_row(label: Str, rate: Str, threshold: Threshold) -> Row {
-  [label, rate, figure(threshold.needed), figure(threshold.actual), outcome(threshold)]
+// `to_buy` is the least new purchase that would meet it. For a tier, that's always the margin.
+fn threshold_row(label: Str, rate: Str, threshold: Threshold, to_buy: Amount? = none) -> Row {
+  [label, rate, figure(threshold.needed), figure(threshold.actual), outcome(threshold, to_buy)]
 }
 
-fn outcome(threshold: Threshold) -> Text {
+fn outcome(threshold: Threshold, to_buy: Amount?) -> Text {
   if threshold.margin == 0 { return "met exactly" }
   if threshold.is_met { return "met by {figure(threshold.margin)}" }
-  "missed by {figure(-threshold.margin)}"
+  missed_by = -threshold.margin
+  if to_buy is some(more) and more > missed_by {
+    return "missed by {figure(missed_by)} ({figure(more)} more would meet it)"
+  }
+
+  "missed by {figure(missed_by)}"
 }
 
 fn settlement_rows(statement: Statement) -> List<Row> {

@@ -1,5 +1,7 @@
 // The claims stop at the Statement, so these tests hold what's printed against it.
-import ./generated { any_books, any_books_on_any_basis, any_restless_books, has_circle, many }
+import ./generated {
+  any_books, any_books_on_any_basis, any_churning_books, any_restless_books, has_circle, many,
+}
 import ./model
 import ./money { Percent }
 import ./true_up { Books, Category, Product, Purchase, StepFigures, explain, settle }
@@ -17,12 +19,18 @@ fn in_percent(value: Percent) -> Text {
   "{if value < 0 { "-" } else { "" }}{digits.trim_suffix(".")}%"
 }
 
-fn judged(threshold: Threshold) -> Text {
+// A bracket's amount is found by trying each cent. `meets` says whether that much more is enough.
+fn judged(threshold: Threshold, meets: fn(Int) -> Bool) -> Text {
   spare = threshold.actual - threshold.needed
   verdict = match spare.units.sign() {
     1 => "met by {in_cents(spare)}"
     0 => "met exactly"
-    else => "missed by {in_cents(-spare)}"
+    else => {
+      var more = 0
+      while not meets(more) { more += 1 }
+      bracket = " ({in_cents(Money.units(more))} more would meet it)"
+      "missed by {in_cents(-spare)}{if more == -spare.units { "" } else { bracket }}"
+    }
   }
 
   "{in_cents(threshold.needed)} {in_cents(threshold.actual)} {verdict}"
@@ -60,21 +68,33 @@ fn volume_lines(statement: Statement) -> List<Text> {
   lines
 }
 
-fn threshold_lines(rebate: Rebate) -> List<Text> {
+fn threshold_lines(statement: Statement) -> List<Text> {
+  rebate = statement.rebate
+  volume = statement.volume.units
   var lines: List<Text> = ["Threshold Rate Needed Actual Outcome"]
   for at, each in rebate.tiers {
-    lines.push("Tier {at + 1} {in_percent(each.rate)} {judged(each.threshold)}")
+    verdict = judged(each.threshold, more => volume + more >= each.threshold.needed.units)
+    lines.push("Tier {at + 1} {in_percent(each.rate)} {verdict}")
   }
 
+  before = statement.like_for_like.last_year_volume.units
+  (like, overall) = (statement.like_for_like.volume.units - before, statement.overall_change.units)
   for each in rebate.growth_targets {
-    verdict = each.threshold.map(threshold => judged(threshold)) else "missed: no volume last year"
+    verdict = each.threshold.map(threshold => judged(threshold, more => {
+      before + model.rise_that_counts(like + more, overall + more) >= threshold.needed.units
+    })) else "missed: no volume last year"
+
     lines.push("Growth of {in_percent(each.growth)} {in_percent(each.rate)} {verdict}")
   }
 
   for each in rebate.mix {
     names = each.categories.map(category => Text(category)).join(", ")
     rate = each.bonus.map(bonus => in_percent(bonus)) else "required"
-    lines.push("{in_percent(each.share)} in {names} {rate} {judged(each.threshold)}")
+    verdict = judged(each.threshold, more => {
+      (each.threshold.actual.units + more) * 1_000_000 >= (volume + more) * each.share.units
+    })
+
+    lines.push("{in_percent(each.share)} in {names} {rate} {verdict}")
   }
 
   lines
@@ -109,7 +129,7 @@ test "a report has every figure of its statement, with the right sign and label"
     title = "Agreement {statement.agreement}, {statement.first_day} to {statement.last_day}"
     expect printed[0] == title
     expect printed[1..].filter(line => not line.is_empty())
-      == volume_lines(statement) + threshold_lines(statement.rebate) + settlement_lines(statement)
+      == volume_lines(statement) + threshold_lines(statement) + settlement_lines(statement)
   }
 }
 
@@ -158,6 +178,18 @@ test "buying what the report says meets a missed threshold, and a cent less does
       expect outcomes(with_purchase(books, category, amount - 0.01))[at].starts_with("missed")
     }
   }
+}
+
+// The test above would pass on books in which nothing is missed.
+test "the books that are drawn have growth targets and mixes with a bracket, and without" {
+  reports = List.filled_by(100, seed => settle(any_churning_books(u64(seed))).map(render))
+  label = each("Growth of", "% in k")
+  missed = reports.flatten()
+    .join("")
+    .lines()
+    .filter(row => { row.contains(label) and row.contains("missed by") })
+
+  expect 5 <= missed.count(row => row.contains("would meet it")) <= missed.size - 5
 }
 
 const step_names: List<Text> = ["Purchases", "Ownership", "Reclassifications", "Returns"]

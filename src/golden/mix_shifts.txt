@@ -15,7 +15,7 @@ Q4            0.00      0.00       0.00       0.00      0.00
 Threshold          Rate     Needed      Actual  Outcome
 Tier 1               1%       0.00  100,000.00  met by 100,000.00
 Growth of 5%         5%  78,750.00   77,000.00  missed by 1,750.00
-25% in garden  required  25,000.00   12,000.00  missed by 13,000.00
+25% in garden  required  25,000.00   12,000.00  missed by 13,000.00 (17,333.34 more would meet it)
 80% in tools       0.5%  80,000.00   88,000.00  met by 8,000.00
 
 For volume         1,000.00
