@@ -39,6 +39,14 @@ const last_day_basis: [u8] = embed "golden/last_day_basis.txt"
 const comes_and_goes: [u8] = embed "golden/comes_and_goes.json"
 const moves_within_group: [u8] = embed "golden/moves_within_group.txt"
 const dates_explained: [u8] = embed "golden/dates_explained.txt"
+const product_retired: [u8] = embed "golden/product_retired.txt"
+const purchases_halve: [u8] = embed "golden/purchases_halve.txt"
+const flat_merger: [u8] = embed "golden/flat_merger.txt"
+const orders_handed_over: [u8] = embed "golden/orders_handed_over.txt"
+const real_growth: [u8] = embed "golden/real_growth.txt"
+const overall_explained: [u8] = embed "golden/overall_explained.txt"
+const product_joins_last: [u8] = embed "golden/product_joins_last.json"
+const mix_brackets: [u8] = embed "golden/mix_brackets.txt"
 
 fn with_tool(scene: fn()) {
   scenarios.run(main, autostart: false, files: [("books.json", small_books)], scene)
@@ -856,12 +864,133 @@ test "a company's part in the ownership step is what its coming or going changed
   expect_explained(books, dates_explained)
 }
 
-test "a missed mix says how much more would meet it" with scenarios {
-  var books = books_with([], [MixCondition { categories: ["garden"], share: 25, bonus: 1 }])
-  books.purchases[0].amount = 90_000
-  books.purchases[1].amount = 10_000
+test "a missed mix says how much more would meet it, if any amount would" with scenarios {
+  var books = books_with(
+    [],
+    [
+      MixCondition { categories: ["garden"], share: 25, bonus: 1 },
+      MixCondition { categories: ["garden"], share: 30 },
+      MixCondition { categories: ["garden"], share: 10, bonus: 2 },
+      MixCondition { categories: ["garden"], share: 100, bonus: 3 },
+    ],
+  )
+  books.purchases = [
+    bought("P1", "2026-03-02", 90_000),
+    bought("P2", "2026-03-02", 10_000, product: "hose"),
+  ]
+  expect_report(books, mix_brackets.utf8_lossy())
+}
+
+test "a report shows the overall change that cancels a rise" with scenarios {
+  var books = tool_books()
+  books.reclassifications = [moved("drill", "clearance", "2026-12-31")]
+  books.purchases = [
+    bought("P1", "2025-09-01", 100_000),
+    bought("P2", "2025-03-03", 100_000, product: "drill"),
+    bought("P3", "2026-09-01", 200_000),
+  ]
+  expect_report(books, product_retired.utf8_lossy())
+}
+
+test "a growth target's bracket makes up the overall fall too" with scenarios {
+  var books = tool_books()
+  books.agreements[0].growth_basis = :whole_volume
+  books.reclassifications = [moved("drill", "clearance", "2026-12-31")]
+  books.purchases = [
+    bought("P1", "2025-09-01", 100),
+    bought("P2", "2025-09-01", 1_000_000, product: "drill"),
+    bought("P3", "2026-09-01", 110),
+    bought("P4", "2026-09-01", 500_000, product: "drill"),
+  ]
+  expect_report(books, purchases_halve.utf8_lossy())
+}
+
+// Acme buys Bolt in July, and counts it from then on.
+fn merger_books() -> Books {
+  var books = Books { ..tool_books(), ownership_changes: [sold("bolt", "acme", "2026-07-01")] }
+  books.agreements[0].group_basis = :while_owned
+  books
+}
+
+test "the overall change has a bought company's orders from before it was owned" with scenarios {
+  var books = merger_books()
+  books.purchases = [
+    bought("P1", "2025-03-03", 100_000),
+    bought("P2", "2025-04-07", 40_000, "bolt"),
+    bought("P3", "2025-09-01", 60_000, "bolt"),
+    bought("P4", "2026-09-01", 200_000),
+  ]
+  expect_report(books, flat_merger.utf8_lossy())
+}
+
+test "a like-for-like fall only counts as far as purchases really fell" with scenarios {
+  var books = merger_books()
+  books.companies += [Company { id: "cedar" }, Company { id: "dale" }]
+  books.ownership_changes.push(sold("dale", "cedar", "2026-10-01"))
+  books.agreements.push(Agreement { ..books.agreements[0], id: "cedar-2026", customers: ["cedar"] })
+  books.purchases = [
+    bought("P1", "2025-09-01", 100_000),
+    bought("P2", "2025-06-30", 50_000, "bolt"),
+    bought("P3", "2026-09-01", 20_000),
+    bought("P4", "2026-07-01", 130_000, "bolt"),
+    bought("P5", "2025-09-01", 90_000, "cedar"),
+    bought("P6", "2026-09-01", 60_000, "cedar"),
+    bought("P7", "2026-10-01", 20_000, "dale"),
+  ]
+  expect_report(books, orders_handed_over.utf8_lossy())
+}
+
+test "a larger overall change adds nothing to a like-for-like rise" with scenarios {
+  var books = merger_books()
+  books.reclassifications = [moved("drill", "clearance", "2026-08-01")]
+  books.companies[1].owner = "acme"
+  books.companies.push(Company { id: "cedar" })
+  books.ownership_changes = [sold("bolt", none, "2026-02-01"), sold("cedar", "acme", "2026-12-31")]
+  books.purchases = [
+    bought("P1", "2025-03-03", 100_000),
+    bought("P2", "2026-03-02", 110_000),
+    bought("P3", "2025-09-01", 300_000, "bolt"),
+    bought("P4", "2025-04-07", 40_000, "cedar"),
+    bought("P5", "2026-04-06", 55_000, "cedar"),
+    bought("P6", "2026-08-03", 70_000, product: "drill"),
+    bought("P7", "2025-05-12", 500_000, product: "hose"),
+  ]
+  expect_report(books, real_growth.utf8_lossy())
+}
+
+test "a cause that only changes the overall change can turn a growth target" with scenarios {
+  var books = merger_books()
+  books.reclassifications = [moved("drill", "clearance", "2026-08-01")]
+  books.purchases = [
+    bought("P1", "2025-03-03", 100_000),
+    bought("P2", "2025-09-01", 30_000, product: "drill"),
+    bought("P3", "2025-04-07", 20_000, "bolt"),
+    bought("P4", "2026-03-02", 140_000),
+    bought("P5", "2026-09-01", 5000, product: "drill"),
+    bought("P6", "2026-04-06", 16_000, "bolt"),
+  ]
+  books.returns = [returned("R1", "P5", "2027-01-11", 1500)]
+  books.agreements[0].advances = [Advance { quarter: 3, amount: 2000 }]
+  books.agreements[0].growth_targets = [
+    GrowthTarget { growth: 5, rate: 3 },
+    GrowthTarget { growth: 10, rate: 5 },
+  ]
+  expect_explained(books, overall_explained)
+}
+
+test "a product that joins on the last day is in the overall change, as JSON shows" with scenarios {
+  var books = tool_books()
+  books.agreements[0].first_month = YearMonth { year: 2026, month: 4 }
+  books.reclassifications = [moved("hose", "tools", "2027-03-31")]
+  books.purchases = [
+    bought("P1", "2025-05-12", 100_000),
+    bought("P2", "2025-06-02", 50_000, product: "hose"),
+    bought("P3", "2026-05-11", 120_000),
+    bought("P4", "2026-06-01", 33_000, product: "hose"),
+  ]
+  books.returns = [returned("R1", "P2", "2026-04-20", 2000)]
   with_tool(() => {
-    expect run_command("", input: json.encode(books)).stdout
-      .contains("missed by 15,000.00 (20,000.00 more would meet it)\n")
+    expect run_command("--json", input: json.encode(books))
+      == CommandResult { stdout: product_joins_last.utf8_lossy() }
   })
 }
