@@ -266,9 +266,35 @@ pub fn Catalog.ever_in(self) -> Map<Category, Set<ProductId>> {
 
   var ever_in = Map<Category, Set<ProductId>>()
   for product, history in @products {
-    ever_in.get_or_insert(history.opening, Set()).add(product)
-    for change in history.changes { ever_in.get_or_insert(change.value, Set()).add(product) }
+    invariant every other, own in @products { _rest.has(other) or has_filed(ever_in, other, own) }
+
+    file_product(edit ever_in, product, history)
   }
 
   ever_in
+}
+
+spec fn has_filed(
+  ever_in: Map<Category, Set<ProductId>>,
+  product: ProductId,
+  history: History<Category>,
+) -> Bool {
+  is_filed(ever_in, history.opening, product)
+    and every change in history.changes { is_filed(ever_in, change.value, product) }
+}
+
+fn file_product(
+  edit ever_in: Map<Category, Set<ProductId>>,
+  product: ProductId,
+  history: History<Category>,
+) {
+  claim has_filed(ever_in, product, history)
+  claim every category: Category {
+    every other: ProductId {
+      if is_filed(old ever_in, category, other) { is_filed(ever_in, category, other) }
+    }
+  }
+
+  ever_in.get_or_insert(history.opening, Set()).add(product)
+  for change in history.changes { ever_in.get_or_insert(change.value, Set()).add(product) }
 }

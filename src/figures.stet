@@ -194,6 +194,23 @@ pub proof fn later_changes_leave_a_purchase_alone(
   group_is_kept(register_of(books), purchase.date, agreement.customers, purchase.date)
 }
 
+// A growth target's bracket relies on this: a like-for-like purchase adds as much to the overall
+// change.
+pub proof fn what_is_compared_is_overall(
+  books: Books,
+  agreement: Agreement,
+  last_day: Date,
+  purchase: Purchase,
+) {
+  spec added =
+    Figure { year: :this_year, part: :compared }.of_record(purchase, books, agreement, last_day)
+
+  require is_in(:this_year, agreement.first_month, last_day)
+
+  claim added == 0
+    or added == overall_change_of(figure => figure.of_record(purchase, books, agreement, last_day))
+}
+
 // Like for like is measured on the companies that count all year, and the overall change on the
 // last day's. They only differ with `:while_owned`.
 pub spec type Buyers = all_year | on_last_day

@@ -68,7 +68,30 @@ pub fn ProductIndex.find(
     ever.add_all(@ever_in.get(category) else continue)
   }
 
+  prove every product: ProductId {
+    every date: Date {
+      if catalog.listing.category_on(product, date) is some(own) {
+        is_filed(@ever_in, own, product)
+      }
+    }
+  }
+
+  prove every product: ProductId {
+    if catalog.listing.is_covered_between(product, categories, first, last) { ever.has(product) }
+  }
+
   covered: Set<Category>? = Set.of(categories)
+  prove every product: ProductId {
+    catalog.listing.is_covered_between(product, covered?.keys(), first, last)
+      == catalog.listing.is_covered_between(product, categories, first, last)
+  }
+
   products = ever.keys().filter(each => catalog.is_covered_sometime(each, covered, first, last))
+  prove every product: ProductId {
+    if catalog.listing.is_covered_between(product, categories, first, last) {
+      products.has(product)
+    }
+  }
+
   if @sales.count(products) > most { none } else { @sales.find(products) }
 }

@@ -4,6 +4,7 @@ import ./figures { Figure }
 import ./growth { Comparison, GrowthResult }
 import ./mix { MixResult }
 import ./money { Amount, Percent, Rate, is_nearest_cent }
+import ./refusal { Refusal }
 import ./threshold { Threshold }
 import ./tiers
 import ./volume { Entry, cents_in, figure_in, volume_in }
@@ -141,6 +142,15 @@ pub fn assess(agreement: Agreement, entries: [Entry], compared: Comparison) -> R
 
 // There's no growth to show if last year's volume is zero.
 pub fn growth_shown(agreement: Agreement, compared: Comparison) -> Percent? {
+  claim if succeeds { (result is none) == (compared.base() == 0) }
+  claim if succeeds and result is some(shown) {
+    base = compared.base().units
+    growth.is_shown_exactly(shown, base + compared.cents_risen(), base)
+  }
+
+  claim if succeeds and compared.cents_risen() == 0 { (result else 0) == 0 }
+  claim if fails Refusal(refusal) { refusal == agreement.too_large() }
+
   if compared.base() == 0 { return none }
   growth.achieved(compared.actual(), compared.base()) else fail agreement.too_large()
 }

@@ -463,6 +463,12 @@ fn statement_for(agreement: Agreement, ledger: Ledger, books: ProofOnly<Books>) 
     })
   }
 
+  prove every buyers: Buyers {
+    if is_flat(books, members, buyers) { compared.cents_risen() == 0 }
+  } by {
+    cases buyers
+  }
+
   rebate = assess(agreement, entries, compared)
   advanced = agreement.advanced()
   Statement {
