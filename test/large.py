@@ -15,6 +15,7 @@ GROUPS = COMPANIES // GROUP_SIZE
 BASES = ["last_day", "while_owned"]
 
 volumes, compared = Counter(), Counter()  # By basis, year and group.
+overall = Counter()  # By group. Every product is covered in January, and every company is bought.
 purchases, returns = [], []
 for n in range(PURCHASES):
     company, product = n % COMPANIES, n * 7 % PRODUCTS
@@ -25,6 +26,7 @@ for n in range(PURCHASES):
                       "date": f"{year}-{month:02}-15", "amount": amount})
     if returned:
         returns.append({"id": f"R{n}", "purchase": f"P{n}", "date": "2027-01-04", "amount": returned})
+    overall[company // GROUP_SIZE] += (amount - returned) * (1 if year == 2026 else -1)
     for basis in BASES:
         is_all_year = basis == "last_day" or company % GROUP_SIZE == 0
         if (product % 3 != 0 or month < 7) and (is_all_year or month >= 7):
@@ -61,7 +63,7 @@ def run(*options):
 
 
 def amounts(figures):
-    return [figures["volume"], *figures["like_for_like"].values()]
+    return [figures["volume"], *figures["like_for_like"].values(), figures["overall_change"]]
 
 
 def check_statements(basis):
@@ -76,6 +78,7 @@ def check_statements(basis):
         assert statement["last_year_volume"] == volumes[basis, 2025, n], statement
         assert statement["like_for_like"] == {"volume": compared[basis, 2026, n],
                                               "last_year_volume": compared[basis, 2025, n]}, statement
+        assert statement["overall_change"] == overall[n], statement
         assert statement["settlement"] == volumes[basis, 2026, n] * Decimal("0.02") - 2500, statement
     return seconds
 

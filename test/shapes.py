@@ -47,7 +47,7 @@ def check_sharing_out(customers, members, categories):
     draw = random.Random(1).randrange
     # Product n starts in category n, and moves to the next in July.
     moved = [(n + 1) % categories for n in range(categories)]
-    purchases, volumes, unmoved = [], Counter(), Counter()
+    purchases, volumes, unmoved, overall = [], Counter(), Counter(), Counter()
     for n in range(PURCHASES):
         customer, product = draw(customers), draw(categories)
         year, month = 2025 + draw(2), 1 + draw(12)
@@ -55,6 +55,8 @@ def check_sharing_out(customers, members, categories):
                           "product": f"p{product}", "date": f"{year}-{month:02}-15", "amount": 1})
         volumes[f"A{customer}-{product if month < 7 else moved[product]}", year] += 1
         unmoved[f"A{customer}-{product}", year] += 1
+        for category in {product, moved[product]}:
+            overall[f"A{customer}-{category}"] += 1 if year == 2026 else -1
 
     books = {
         "categories": [f"k{n}" for n in range(categories)],
@@ -75,6 +77,7 @@ def check_sharing_out(customers, members, categories):
     for each in statements:
         assert each["volume"] == volumes[each["agreement"], 2026], each
         assert each["last_year_volume"] == volumes[each["agreement"], 2025], each
+        assert each["overall_change"] == overall[each["agreement"]], each
 
     if members > 1:  # Explaining those too would take this script over a minute.
         return
