@@ -126,8 +126,6 @@ With `"while_owned"`:
 - A return follows its purchase, whoever owns the company when the goods come back.
 - The statement lists each company that was in the group on any day of the twelve months, with the volumes that counted, even if they're zero.
 
-**After a takeover, two agreements can pay on the same purchases.** If the buyer's agreement and the bought company's own are both in the books, both count what the bought company purchased, and nothing warns of it. With `"while_owned"`, the buyer's only counts it from the day of the takeover, but a bought company's own agreement still counts all its purchases.
-
 The books are refused if one agreement lists any of these:
 
 - Two advances with the same id, whatever their quarters and amounts. Two agreements may use the same id.
@@ -143,6 +141,15 @@ Growth is measured like for like. A product is compared if it's in one of the ag
 With `"while_owned"`, the same goes for companies: one is compared if it's in the group on every day of the twelve months. So a company that joins or leaves during the year counts toward the volume, but not toward growth. **Orders that move from it to a company that's compared do count as growth, and the other way as decline.**
 
 A statement's `like_for_like` has the compared companies' purchases of the compared products in each year, less their returns. The growth that's shown, the growth targets and the rise that `"increase"` pays on all come from those two volumes. If last year's is zero, no growth is shown and every target is missed. Everything else uses all the qualifying volume. The report has a row "Like for like" when either figure differs from the whole group's.
+
+## What the books can't settle
+
+Nothing warns of these, so look for them before you pay.
+
+- **A purchase that isn't in the books counts as none.** So export from twelve months before the earliest agreement's first day. Flat buying under an April agreement, exported only from that January, shows 300% growth.
+- **Each agreement is settled alone.** When Acme sells Bolt to Cedar, one purchase can earn under both of their agreements or neither, if their group bases or years differ.
+- **After a takeover, two agreements can pay on the same purchases.** If the buyer's agreement and the bought company's own are both in the books, both count what the bought company purchased. With `"while_owned"`, the buyer's only counts it from the day of the takeover, but a bought company's own agreement still counts all its purchases.
+- **Orders that move to a bought company are growth under its own agreement,** even if it and its buyer together buy no more than before.
 
 ## What's proved and what's tested
 
