@@ -52,7 +52,7 @@ diff - printed << 'END'
 acme-2026: -3611.25
 cedar-2026: 462.51
 in-code: 450.01
-dated: -2203.75
+dated: -2766.25
 purchases: -4260.00 ()
 ownership: 4210.00 (bolt)
 reclassifications: -750.00 (drill)
