@@ -124,6 +124,8 @@ pub proof fn ends_as_settled(
   claim steps[3].earned == settled.earned
 
   final = steps[3].figures
+
+  // A step has its like-for-like volumes as Figures, and the statement as sums of what's compared.
   compared_purchases_qualify(books, agreement, last, :this_year)
   compared_purchases_qualify(books, agreement, last, :last_year)
   overall_parts_give_the_change(books, agreement, last)
@@ -227,8 +229,6 @@ fn outcome_at(step: StepKind, agreement: Agreement, replay: Replay) -> Outcome {
 
   prove every column: Column {
     figures.cents_in(column) == column_in(entries, column, agreement.mix)
-  } by {
-    cases column
   }
 
   Outcome { step, entries, figures, rebate }

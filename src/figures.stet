@@ -287,11 +287,6 @@ pub proof fn compared_purchases_qualify(
 pub proof fn overall_parts_give_the_change(books: Books, agreement: Agreement, last_day: Date) {
   claim overall_change_cents(books, agreement, last_day)
     == overall_change_of(figure => figure.in_books(books, agreement, last_day))
-
-  prove every year: Year {
-    Figure { year, part: :overall }.in_books(books, agreement, last_day)
-      == overall_cents(books, agreement, last_day, year)
-  }
 }
 
 // `cents` says what each figure is.
