@@ -24,78 +24,62 @@ const small_books = """
 
 const demo_books: [u8] = embed "../demo/books.json"
 const demo_statements: [u8] = embed "../demo/statements.txt"
-const product_leaves: [u8] = embed "golden/product_leaves.json"
-const similar_lines: [u8] = embed "golden/similar_lines.txt"
-const takeover_report: [u8] = embed "golden/takeover.txt"
-const takeover_json: [u8] = embed "golden/takeover.json"
-const subsidiary_sold: [u8] = embed "golden/subsidiary_sold.txt"
-const mix_shifts: [u8] = embed "golden/mix_shifts.txt"
-const many_returns: [u8] = embed "golden/many_returns.txt"
-const two_starts: [u8] = embed "golden/two_starts.txt"
-const quiet_year: [u8] = embed "golden/quiet_year.txt"
-const owned_until_december: [u8] = embed "golden/owned_until_december.txt"
-const bought_on_last_day: [u8] = embed "golden/bought_on_last_day.txt"
-const last_day_basis: [u8] = embed "golden/last_day_basis.txt"
-const comes_and_goes: [u8] = embed "golden/comes_and_goes.json"
-const moves_within_group: [u8] = embed "golden/moves_within_group.txt"
-const dates_explained: [u8] = embed "golden/dates_explained.txt"
-const product_retired: [u8] = embed "golden/product_retired.txt"
-const purchases_halve: [u8] = embed "golden/purchases_halve.txt"
-const flat_merger: [u8] = embed "golden/flat_merger.txt"
-const orders_handed_over: [u8] = embed "golden/orders_handed_over.txt"
-const real_growth: [u8] = embed "golden/real_growth.txt"
-const overall_explained: [u8] = embed "golden/overall_explained.txt"
-const product_joins_last: [u8] = embed "golden/product_joins_last.json"
-const mix_brackets: [u8] = embed "golden/mix_brackets.txt"
+const golden_files = embed "golden/"
 
 fn with_tool(scene: fn()) {
   scenarios.run(main, autostart: false, files: [("books.json", small_books)], scene)
 }
 
+fn run_on(input: Str, options: Str = "") -> CommandResult {
+  var result = CommandResult {}
+  with_tool(() => result = run_command(options, input: input))
+  result
+}
+
+// The text of a file in src/golden.
+fn golden(name: Str) -> Text {
+  file = golden_files.first_where(each => each.0 == name) else panic("no such golden file")
+  file.1.utf8_lossy()
+}
+
+// The command prints just what the golden file has.
+fn expect_output(books: Books, file: Str, options: Str = "") {
+  expect run_on(json.encode(books), options) == CommandResult { stdout: golden(file) }
+}
+
 test "the demo prints its statements" with scenarios {
-  with_tool(() => {
-    expect run_command("", input: demo_books.utf8_lossy())
-      == CommandResult { stdout: demo_statements.utf8_lossy() }
-  })
+  expect run_on(demo_books.utf8_lossy()) == CommandResult { stdout: demo_statements.utf8_lossy() }
 }
 
 // Runs the command on the small books with one change, and returns the words of each line.
 fn lines_with(from: Str, to: Str) -> List<Text> {
-  run = run_command("", input: small_books.replace(from, to))
+  run = run_on(small_books.replace(from, to))
   run.stdout.lines().map(line => line.words().list().join(" "))
 }
 
 test "a report says when there's nothing to spare, or to settle" with scenarios {
-  with_tool(() => {
-    lines = lines_with("0.50", "0")
-    expect lines.has("Tier 2 2.5% 1,000.00 1,000.00 met exactly")
-    expect lines.last() == "Nothing to settle 0.00"
-  })
+  lines = lines_with("0.50", "0")
+  expect lines.has("Tier 2 2.5% 1,000.00 1,000.00 met exactly")
+  expect lines.last() == "Nothing to settle 0.00"
 }
 
 test "a report shows what a missed mix forfeits" with scenarios {
-  with_tool(() => {
-    lines = lines_with(`"tiers"`, `"mix": [{"categories": ["garden"], "share": 1}], "tiers"`)
-    expect lines.has("1% in garden required 10.00 0.00 missed by 10.00 (10.10 more would meet it)")
-    expect lines.last_items(4)
-      == ["Forfeited on mix -10.00", "Earned 0.00", "Advanced 25.00", "Clawback 25.00"]
-  })
+  lines = lines_with(`"tiers"`, `"mix": [{"categories": ["garden"], "share": 1}], "tiers"`)
+  expect lines.has("1% in garden required 10.00 0.00 missed by 10.00 (10.10 more would meet it)")
+  expect lines.last_items(4)
+    == ["Forfeited on mix -10.00", "Earned 0.00", "Advanced 25.00", "Clawback 25.00"]
 }
 
 test "an id can't send control characters to the terminal" with scenarios {
-  with_tool(
-    () => expect lines_with("A1", `A\u001b\n`)[0].starts_with("Agreement A\u{fffd}\u{fffd},")
-  )
+  expect lines_with("A1", `A\u001b\n`)[0].starts_with("Agreement A\u{fffd}\u{fffd},")
 }
 
 test "nor can the name of a company or a category" with scenarios {
-  with_tool(() => {
-    with_mix =
-      small_books.replace(`"tiers"`, `"mix": [{"categories": ["tools"], "share": 1}], "tiers"`)
-    name = each("acme", "tools")
-    run = run_command("", input: with_mix.replace(name, name + `\u001b`))
-    expect run.exit_code == 0 and run.stdout.contains(name) and not run.stdout.contains("\u{1b}")
-  })
+  with_mix =
+    small_books.replace(`"tiers"`, `"mix": [{"categories": ["tools"], "share": 1}], "tiers"`)
+  name = each("acme", "tools")
+  run = run_on(with_mix.replace(name, name + `\u001b`))
+  expect run.exit_code == 0 and run.stdout.contains(name) and not run.stdout.contains("\u{1b}")
 }
 
 test "the statements are printed as JSON" with scenarios {
@@ -111,11 +95,9 @@ test "the statements are printed as JSON" with scenarios {
 }
 
 test "the JSON holds the whole of every statement" with scenarios {
-  with_tool(() => {
-    run = run_command("--json", input: demo_books.utf8_lossy())
-    expect json.decode_strict<List<Statement>>(run.stdout)
-      == true_up.settle(json.decode_strict<Books>(demo_books))
-  })
+  run = run_on(demo_books.utf8_lossy(), "--json")
+  expect json.decode_strict<List<Statement>>(run.stdout)
+    == true_up.settle(json.decode_strict<Books>(demo_books))
 }
 
 // Acme's agreement covers tools. It pays 1% on the volume, and 5% on a rise of 5% or more.
@@ -143,12 +125,6 @@ fn tool_books() -> Books {
   }
 }
 
-fn expect_report(books: Books, printed: Str) {
-  with_tool(() => {
-    expect run_command("", input: json.encode(books)) == CommandResult { stdout: printed }
-  })
-}
-
 test "flat buying isn't growth when a product joins between two orders" with scenarios {
   var books = tool_books()
   books.reclassifications = [moved("hose", "tools", "2026-07-01")]
@@ -158,33 +134,7 @@ test "flat buying isn't growth when a product joins between two orders" with sce
     bought("P3", "2026-03-01", 100_000),
     bought("P4", "2026-07-01", 50_000, product: "hose"),
   ]
-  expect_report(books, """
-      Agreement acme-2026, 2026-01-01 to 2026-12-31
-
-      Company            Volume   Last year
-      acme           150,000.00  100,000.00
-      Whole group    150,000.00  100,000.00
-      Like for like  100,000.00  100,000.00
-      Growth                 0%
-
-      Quarter      Bought  Returned      Volume   Last year  Advanced
-      Q1       100,000.00      0.00  100,000.00  100,000.00      0.00
-      Q2             0.00      0.00        0.00        0.00      0.00
-      Q3        50,000.00      0.00   50,000.00        0.00      0.00
-      Q4             0.00      0.00        0.00        0.00      0.00
-
-      Threshold     Rate      Needed      Actual  Outcome
-      Tier 1          1%        0.00  150,000.00  met by 150,000.00
-      Growth of 5%    5%  105,000.00  100,000.00  missed by 5,000.00
-
-      For volume  1,500.00
-      For growth      0.00
-      For mix         0.00
-      Earned      1,500.00
-      Advanced        0.00
-      Top-up      1,500.00
-
-      """)
+  expect_output(books, "product_joins_between_orders.txt")
 }
 
 test "real growth isn't a decline when a product leaves between two orders" with scenarios {
@@ -205,10 +155,7 @@ test "real growth isn't a decline when a product leaves between two orders" with
   ]
   books.agreements[0].growth_targets.push(GrowthTarget { growth: 10.5, rate: 8 })
   books.agreements[0].advances = [Advance { quarter: 2, amount: 900 }]
-  with_tool(() => {
-    expect run_command("--json", input: json.encode(books))
-      == CommandResult { stdout: product_leaves.utf8_lossy() }
-  })
+  expect_output(books, "product_leaves.json", "--json")
 }
 
 test "a product is compared just if it's covered from the first day to the last" with scenarios {
@@ -249,33 +196,7 @@ test "a product is compared just if it's covered from the first day to the last"
     growth_basis: :whole_volume,
   }
 
-  expect_report(books, """
-    Agreement acme-2026, 2026-04-01 to 2027-03-31
-
-    Company           Volume  Last year
-    acme           69,300.00  63,000.00
-    Whole group    69,300.00  63,000.00
-    Like for like   7,700.00   7,000.00
-    Growth               10%
-
-    Quarter     Bought  Returned     Volume  Last year  Advanced
-    Q1       69,300.00      0.00  69,300.00  63,000.00      0.00
-    Q2            0.00      0.00       0.00       0.00      0.00
-    Q3            0.00      0.00       0.00       0.00      0.00
-    Q4            0.00      0.00       0.00       0.00      0.00
-
-    Threshold      Rate    Needed     Actual  Outcome
-    Tier 1           1%      0.00  69,300.00  met by 69,300.00
-    Growth of 10%    2%  7,700.00   7,700.00  met exactly
-
-    For volume    693.00
-    For growth  1,386.00
-    For mix         0.00
-    Earned      2,079.00
-    Advanced        0.00
-    Top-up      2,079.00
-
-    """)
+  expect_output(books, "compared_products.txt")
 }
 
 test "with nothing to compare last year there's no growth, and with no categories all is compared"
@@ -288,105 +209,50 @@ test "with nothing to compare last year there's no growth, and with no categorie
     bought("P3", "2026-06-01", 5000),
   ]
   books.agreements.push(Agreement { ..books.agreements[0], id: "acme-all", categories: none })
-  expect_report(books, """
-    Agreement acme-2026, 2026-01-01 to 2026-12-31
-
-    Company           Volume  Last year
-    acme           35,000.00  20,000.00
-    Whole group    35,000.00  20,000.00
-    Like for like   5,000.00       0.00
-
-    Quarter     Bought  Returned     Volume  Last year  Advanced
-    Q1            0.00      0.00       0.00       0.00      0.00
-    Q2       35,000.00      0.00  35,000.00  20,000.00      0.00
-    Q3            0.00      0.00       0.00       0.00      0.00
-    Q4            0.00      0.00       0.00       0.00      0.00
-
-    Threshold     Rate  Needed     Actual  Outcome
-    Tier 1          1%    0.00  35,000.00  met by 35,000.00
-    Growth of 5%    5%                     missed: no volume last year
-
-    For volume  350.00
-    For growth    0.00
-    For mix       0.00
-    Earned      350.00
-    Advanced      0.00
-    Top-up      350.00
-
-
-    Agreement acme-all, 2026-01-01 to 2026-12-31
-
-    Company         Volume  Last year
-    acme         35,000.00  20,000.00
-    Whole group  35,000.00  20,000.00
-    Growth             75%
-
-    Quarter     Bought  Returned     Volume  Last year  Advanced
-    Q1            0.00      0.00       0.00       0.00      0.00
-    Q2       35,000.00      0.00  35,000.00  20,000.00      0.00
-    Q3            0.00      0.00       0.00       0.00      0.00
-    Q4            0.00      0.00       0.00       0.00      0.00
-
-    Threshold     Rate     Needed     Actual  Outcome
-    Tier 1          1%       0.00  35,000.00  met by 35,000.00
-    Growth of 5%    5%  21,000.00  35,000.00  met by 14,000.00
-
-    For volume    350.00
-    For growth    750.00
-    For mix         0.00
-    Earned      1,100.00
-    Advanced        0.00
-    Top-up      1,100.00
-
-    """)
+  expect_output(books, "nothing_to_compare.txt")
 }
 
 // Runs the command on the small books with one change, and returns why it refused them.
 fn refusal_of(right: Str, wrong: Str) -> Text {
-  run = run_command("", input: small_books.replace(right, wrong))
+  run = run_on(small_books.replace(right, wrong))
   expect run.exit_code == 1 and run.stdout == ""
   run.stderr.trim_prefix("true-up: ").trim_end()
 }
 
 test "wrong books are refused, with the place and the reason" with scenarios {
-  with_tool(() => {
-    expect refusal_of("0.50", "1000.01")
-      == `return "R1" takes back more than is left of its purchase`
-    expect refusal_of(`"returns"`, `"return"`)
-      == `line 8: return isn't allowed here. Did you mean returns?`
-    expect refusal_of("0.50", "0.505")
-      == `"returns[0].amount": must have at most 2 digits after the point`
-    expect refusal_of("0.50", "-0.50") == `"returns[0].amount": can't be negative`
-    expect refusal_of("2.5", "101") == `"agreements[0].tiers[1].rate": must be from 0 to 100`
-    expect refusal_of("2026-12-01", "2026-02-30")
-      == `"purchases[0].date": must be a date, such as 2026-01-02`
-    expect refusal_of(`"2026-01"`, `"9999-02"`)
-      == `"agreements[0].first_month": must be in the years 1 to 9998`
-    expect refusal_of(`"from": 0`, `"from": 1000`)
-      == `"agreements[0].tiers": must go from low to high`
-    expect refusal_of(`"quarter": 4`, `"quarter": 5`)
-      == `"agreements[0].advances[0].quarter": must be from 1 to 4`
-    expect refusal_of(`["acme"]`, "[]") == `"agreements[0].customers": can't be empty`
-  })
+  expect refusal_of("0.50", "1000.01") == `return "R1" takes back more than is left of its purchase`
+  expect refusal_of(`"returns"`, `"return"`)
+    == `line 8: return isn't allowed here. Did you mean returns?`
+  expect refusal_of("0.50", "0.505")
+    == `"returns[0].amount": must have at most 2 digits after the point`
+  expect refusal_of("0.50", "-0.50") == `"returns[0].amount": can't be negative`
+  expect refusal_of("2.5", "101") == `"agreements[0].tiers[1].rate": must be from 0 to 100`
+  expect refusal_of("2026-12-01", "2026-02-30")
+    == `"purchases[0].date": must be a date, such as 2026-01-02`
+  expect refusal_of(`"2026-01"`, `"9999-02"`)
+    == `"agreements[0].first_month": must be in the years 1 to 9998`
+  expect refusal_of(`"from": 0`, `"from": 1000`)
+    == `"agreements[0].tiers": must go from low to high`
+  expect refusal_of(`"quarter": 4`, `"quarter": 5`)
+    == `"agreements[0].advances[0].quarter": must be from 1 to 4`
+  expect refusal_of(`["acme"]`, "[]") == `"agreements[0].customers": can't be empty`
 }
 
 test "books that contradict themselves are refused in words" with scenarios {
-  with_tool(() => {
-    expect refusal_of(`"garden"`, `"tools"`) == `category "tools" is listed twice`
-    expect refusal_of("2027-01-04", "2026-11-30") == `return "R1" is dated before its purchase`
-    expect refusal_of(`{"id": "acme"}`, `{"id": "acme", "owner": "acme"}`)
-      == `company "acme" would own itself, directly or through others`
-    expect refusal_of(`"amount": 25`, `"amount": -0.01`)
-      == `agreement "A1" has advances that add up to less than zero`
+  expect refusal_of(`"garden"`, `"tools"`) == `category "tools" is listed twice`
+  expect refusal_of("2027-01-04", "2026-11-30") == `return "R1" is dated before its purchase`
+  expect refusal_of(`{"id": "acme"}`, `{"id": "acme", "owner": "acme"}`)
+    == `company "acme" would own itself, directly or through others`
+  expect refusal_of(`"amount": 25`, `"amount": -0.01`)
+    == `agreement "A1" has advances that add up to less than zero`
 
-    change = `{"company": "acme", "date": "2026-07-01"}`
-    expect refusal_of(`"returns"`, `"ownership_changes": [` + "{change}, {change}" + `], "returns"`)
-      == `the change of ownership of "acme" is given twice for 2026-07-01`
+  change = `{"company": "acme", "date": "2026-07-01"}`
+  expect refusal_of(`"returns"`, `"ownership_changes": [` + "{change}, {change}" + `], "returns"`)
+    == `the change of ownership of "acme" is given twice for 2026-07-01`
 
-    mix = `"categories": ["tools"], "mix": [{"categories": ["garden"], "share": 1}], "tiers"`
-    expect refusal_of(`"tiers"`, mix)
-      == `agreement "A1" asks for a share of "garden", but doesn't cover it`
-  })
+  mix = `"categories": ["tools"], "mix": [{"categories": ["garden"], "share": 1}], "tiers"`
+  expect refusal_of(`"tiers"`, mix)
+    == `agreement "A1" asks for a share of "garden", but doesn't cover it`
 }
 
 // Acme bought 100,000 this year, of which 40% was hoses. Its agreement covers every category.
@@ -408,10 +274,8 @@ fn books_with(advances: List<Advance>, mix: List<MixCondition> = []) -> Books {
 }
 
 fn expect_refusal(books: Books, reason: Str) {
-  with_tool(() => {
-    expect run_command("", input: json.encode(books))
-      == CommandResult { exit_code: 1, stderr: "true-up: agreement \"acme-2026\" {reason}\n" }
-  })
+  expect run_on(json.encode(books))
+    == CommandResult { exit_code: 1, stderr: "true-up: agreement \"acme-2026\" {reason}\n" }
 }
 
 test "an advance that's pasted twice is refused" with scenarios {
@@ -467,23 +331,21 @@ test "advances and mixes that are only alike all count, as do another agreement'
     advances: [advances[0], advances[3]],
   })
 
-  expect_report(books, similar_lines.utf8_lossy())
+  expect_output(books, "similar_lines.txt")
 }
 
 // Leaving out the advances would pay the rebate twice, and a negative purchase would be a return
 // that's counted on its own date.
 test "a term or an amount that would mislead is refused" with scenarios {
-  with_tool(() => {
-    expect refusal_of(`"advances": [{"quarter": 4, "amount": 25}]`, `"mix": []`)
-      == `"agreements[0].advances": is needed`
-    expect refusal_of(`"amount": 1000`, `"amount": -1000`)
-      == `"purchases[0].amount": can't be negative`
-    expect refusal_of(`"tiers"`, `"categories": [], "tiers"`)
-      == `"agreements[0].categories": can't be empty`
-    targets = `"growth_targets": [{"growth": 5, "rate": 1}, {"growth": 5, "rate": 2}], "tiers"`
-    expect refusal_of(`"tiers"`, targets)
-      == `"agreements[0].growth_targets": must go from low to high`
-  })
+  expect refusal_of(`"advances": [{"quarter": 4, "amount": 25}]`, `"mix": []`)
+    == `"agreements[0].advances": is needed`
+  expect refusal_of(`"amount": 1000`, `"amount": -1000`)
+    == `"purchases[0].amount": can't be negative`
+  expect refusal_of(`"tiers"`, `"categories": [], "tiers"`)
+    == `"agreements[0].categories": can't be empty`
+  targets = `"growth_targets": [{"growth": 5, "rate": 1}, {"growth": 5, "rate": 2}], "tiers"`
+  expect refusal_of(`"tiers"`, targets)
+    == `"agreements[0].growth_targets": must go from low to high`
 }
 
 // Changes one byte of valid books, or cuts them off there.
@@ -510,13 +372,6 @@ test "a reader that goes away ends the tool with 141" with scenarios {
   })
 }
 
-fn expect_explained(books: Books, printed: [u8], options: Str = "--explain") {
-  with_tool(() => {
-    expect run_command(options, input: json.encode(books))
-      == CommandResult { stdout: printed.utf8_lossy() }
-  })
-}
-
 // The demo, with just Acme's agreement.
 fn takeover_books() -> Books {
   var books = json.decode_strict<Books>(demo_books)
@@ -525,12 +380,12 @@ fn takeover_books() -> Books {
 }
 
 test "a takeover, a reclassification and a return are each explained" with scenarios {
-  expect_explained(takeover_books(), takeover_report)
+  expect_output(takeover_books(), "takeover.txt", "--explain")
 }
 
 test "in JSON, a statement ends with its explanation" with scenarios {
-  expect_explained(takeover_books(), takeover_json, "--explain --json")
-  expect json.decode_strict<List<true_up.ExplainedStatement>>(takeover_json)
+  expect_output(takeover_books(), "takeover.json", "--explain --json")
+  expect json.decode_strict<List<true_up.ExplainedStatement>>(golden("takeover.json"))
     == true_up.explain(takeover_books())
 }
 
@@ -539,11 +394,9 @@ test "books are refused in the same way when an explanation is asked for" with s
     Advance { id: "CN-7", quarter: 1, amount: 200 },
     Advance { id: "CN-7", quarter: 2, amount: 300 },
   ])
-  with_tool(() => {
-    run = run_command("--explain --json", input: json.encode(books))
-    expect run.exit_code == 1 and run.stdout == "" and run.stderr.contains("acme-2026")
-    expect run == run_command("--json", input: json.encode(books))
-  })
+  run = run_on(json.encode(books), "--explain --json")
+  expect run.exit_code == 1 and run.stdout == "" and run.stderr.contains("acme-2026")
+  expect run == run_on(json.encode(books), "--json")
 }
 
 // An agreement of Acme's that covers every category.
@@ -589,7 +442,7 @@ test "a subsidiary that's sold is named, and so is what went with it" with scena
     [Tier { from: 250_000, rate: 1 }, Tier { from: 500_000, rate: 2 }],
     [Advance { quarter: 3, amount: 12_000 }],
   )
-  expect_explained(books, subsidiary_sold)
+  expect_output(books, "subsidiary_sold.txt", "--explain")
 }
 
 test "a product that changes no volume can still change the growth or a mix" with scenarios {
@@ -628,7 +481,7 @@ test "a product that changes no volume can still change the growth or a mix" wit
     advances: [Advance { quarter: 2, amount: 1500 }],
   }
 
-  expect_explained(books, mix_shifts)
+  expect_output(books, "mix_shifts.txt", "--explain")
 }
 
 test "a report shows a step's five largest causes, and sums the others" with scenarios {
@@ -652,7 +505,7 @@ test "a report shows a step's five largest causes, and sums the others" with sce
   ]
   books.agreements[0].tiers.push(Tier { from: 103_000, rate: 2 })
   books.agreements[0].advances = [Advance { quarter: 4, amount: 2080 }]
-  expect_explained(books, many_returns)
+  expect_output(books, "many_returns.txt", "--explain")
 }
 
 test "each agreement is explained from its own first day" with scenarios {
@@ -678,7 +531,7 @@ test "each agreement is explained from its own first day" with scenarios {
       first_month: YearMonth { year: 2026, month: 7 },
     },
   ]
-  expect_explained(books, two_starts)
+  expect_output(books, "two_starts.txt", "--explain")
 }
 
 test "a table with no rows is left out" with scenarios {
@@ -688,14 +541,12 @@ test "a table with no rows is left out" with scenarios {
     bought("P2", "2026-05-04", 40_000, product: "hose"),
   ]
   books.agreements[0] = terms([Tier { from: 0, rate: 1 }], [Advance { quarter: 1, amount: 400 }])
-  expect_explained(books, quiet_year)
+  expect_output(books, "quiet_year.txt", "--explain")
 }
 
 test "a cause's id can't send control characters to the terminal" with scenarios {
-  with_tool(() => {
-    run = run_command("--explain", input: small_books.replace("R1", `R\u001b`))
-    expect run.stdout.contains("R\u{fffd}") and not run.stdout.contains("\u{1b}")
-  })
+  run = run_on(small_books.replace("R1", `R\u001b`), "--explain")
+  expect run.stdout.contains("R\u{fffd}") and not run.stdout.contains("\u{1b}")
 }
 
 // Acme's agreement counts a company only while it's owned, and pays 1% or 2% on every category.
@@ -729,7 +580,7 @@ test "a subsidiary that's sold in December keeps what it bought before, less its
     returned("R1", "P2", "2027-01-11", 5000),
     returned("R2", "P4", "2026-12-22", 1000),
   ]
-  expect_report(books, owned_until_december.utf8_lossy())
+  expect_output(books, "owned_until_december.txt")
 }
 
 fn late_takeover_books() -> Books {
@@ -755,18 +606,16 @@ test "a takeover on the last day brings nothing, and the company's own agreement
     advances: [Advance { quarter: 4, amount: 11_000 }],
   })
 
-  expect_report(books, bought_on_last_day.utf8_lossy())
+  expect_output(books, "bought_on_last_day.txt")
 }
 
 test "the group can still be taken on the last day, and no other basis is allowed" with scenarios {
-  input = json.encode(late_takeover_books())
-  with_tool(() => {
-    expect run_command("", input: input.replace(`"while_owned"`, `"last_day"`))
-      == CommandResult { stdout: last_day_basis.utf8_lossy() }
+  var books = late_takeover_books()
+  books.agreements[0].group_basis = :last_day
+  expect_output(books, "last_day_basis.txt")
 
-    run = run_command("", input: input.replace(`"while_owned"`, `"monthly"`))
-    expect run.exit_code == 1 and run.stdout == "" and run.stderr.contains("group_basis")
-  })
+  run = run_on(json.encode(books).replace(`"last_day"`, `"monthly"`))
+  expect run.exit_code == 1 and run.stdout == "" and run.stderr.contains("group_basis")
 }
 
 test "a company comes and goes twice, and last year goes by the same days" with scenarios {
@@ -801,10 +650,7 @@ test "a company comes and goes twice, and last year goes by the same days" with 
     bought("P12", "2027-03-01", 32_000, "dale", "drill"),
   ]
   books.returns = [returned("R1", "P8", "2026-07-01", 500), returned("R2", "P7", "2026-07-01", 300)]
-  with_tool(() => {
-    expect run_command("--json", input: json.encode(books))
-      == CommandResult { stdout: comes_and_goes.utf8_lossy() }
-  })
+  expect_output(books, "comes_and_goes.json", "--json")
 }
 
 test "a move within the group, or at the edge of the year, takes nothing away" with scenarios {
@@ -841,7 +687,7 @@ test "a move within the group, or at the edge of the year, takes nothing away" w
     bought("P11", "2026-01-01", 62_000, "gale"),
     bought("P12", "2026-10-05", 12_000, "holt-east"),
   ]
-  expect_report(books, moves_within_group.utf8_lossy())
+  expect_output(books, "moves_within_group.txt")
 }
 
 test "a company's part in the ownership step is what its coming or going changed" with scenarios {
@@ -861,7 +707,7 @@ test "a company's part in the ownership step is what its coming or going changed
     returned("R1", "P1", "2026-05-04", 5000),
     returned("R2", "P3", "2026-10-12", 8000),
   ]
-  expect_explained(books, dates_explained)
+  expect_output(books, "dates_explained.txt", "--explain")
 }
 
 test "a missed mix says how much more would meet it, if any amount would" with scenarios {
@@ -878,7 +724,7 @@ test "a missed mix says how much more would meet it, if any amount would" with s
     bought("P1", "2026-03-02", 90_000),
     bought("P2", "2026-03-02", 10_000, product: "hose"),
   ]
-  expect_report(books, mix_brackets.utf8_lossy())
+  expect_output(books, "mix_brackets.txt")
 }
 
 test "a report shows the overall change that cancels a rise" with scenarios {
@@ -889,7 +735,7 @@ test "a report shows the overall change that cancels a rise" with scenarios {
     bought("P2", "2025-03-03", 100_000, product: "drill"),
     bought("P3", "2026-09-01", 200_000),
   ]
-  expect_report(books, product_retired.utf8_lossy())
+  expect_output(books, "product_retired.txt")
 }
 
 test "a growth target's bracket makes up the overall fall too" with scenarios {
@@ -902,7 +748,7 @@ test "a growth target's bracket makes up the overall fall too" with scenarios {
     bought("P3", "2026-09-01", 110),
     bought("P4", "2026-09-01", 500_000, product: "drill"),
   ]
-  expect_report(books, purchases_halve.utf8_lossy())
+  expect_output(books, "purchases_halve.txt")
 }
 
 // Acme buys Bolt in July, and counts it from then on.
@@ -920,7 +766,7 @@ test "the overall change has a bought company's orders from before it was owned"
     bought("P3", "2025-09-01", 60_000, "bolt"),
     bought("P4", "2026-09-01", 200_000),
   ]
-  expect_report(books, flat_merger.utf8_lossy())
+  expect_output(books, "flat_merger.txt")
 }
 
 test "a like-for-like fall only counts as far as purchases really fell" with scenarios {
@@ -937,7 +783,7 @@ test "a like-for-like fall only counts as far as purchases really fell" with sce
     bought("P6", "2026-09-01", 60_000, "cedar"),
     bought("P7", "2026-10-01", 20_000, "dale"),
   ]
-  expect_report(books, orders_handed_over.utf8_lossy())
+  expect_output(books, "orders_handed_over.txt")
 }
 
 test "a larger overall change adds nothing to a like-for-like rise" with scenarios {
@@ -955,7 +801,7 @@ test "a larger overall change adds nothing to a like-for-like rise" with scenari
     bought("P6", "2026-08-03", 70_000, product: "drill"),
     bought("P7", "2025-05-12", 500_000, product: "hose"),
   ]
-  expect_report(books, real_growth.utf8_lossy())
+  expect_output(books, "real_growth.txt")
 }
 
 test "a cause that only changes the overall change can turn a growth target" with scenarios {
@@ -975,7 +821,7 @@ test "a cause that only changes the overall change can turn a growth target" wit
     GrowthTarget { growth: 5, rate: 3 },
     GrowthTarget { growth: 10, rate: 5 },
   ]
-  expect_explained(books, overall_explained)
+  expect_output(books, "overall_explained.txt", "--explain")
 }
 
 test "a product that joins on the last day is in the overall change, as JSON shows" with scenarios {
@@ -989,8 +835,5 @@ test "a product that joins on the last day is in the overall change, as JSON sho
     bought("P4", "2026-06-01", 33_000, product: "hose"),
   ]
   books.returns = [returned("R1", "P2", "2026-04-20", 2000)]
-  with_tool(() => {
-    expect run_command("--json", input: json.encode(books))
-      == CommandResult { stdout: product_joins_last.utf8_lossy() }
-  })
+  expect_output(books, "product_joins_last.json", "--json")
 }
