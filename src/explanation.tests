@@ -1,40 +1,21 @@
-import time { YearMonth }
 import ./generated {
   any_books, any_churning_books, any_restless_books, few, has_circle, many, on_basis,
 }
 import ./model { expected_causes, expected_turns }
 import ./refusal { Refusal }
-import ./samples { bought, moved, returned, sold }
-import ./true_up {
-  Books, Company, GroupBasis, GrowthTarget, MixCondition, Product, Tier, explain, settle,
-}
+import ./samples { bought, moved, returned, sold, tool_books, while_owned }
+import ./true_up { Books, Company, GroupBasis, GrowthTarget, MixCondition, Tier, explain, settle }
 
-// Acme's agreement pays 1% on tools.
-fn tool_books() -> Books {
-  Books {
-    categories: ["tools", "garden"],
-    products: [
-      Product { id: "saw", category: "tools" },
-      Product { id: "hose", category: "garden" },
-    ],
-    companies: [Company { id: "acme" }, Company { id: "bolt" }],
-    purchases: [
-      bought("P1", "2025-03-01", 1000),
-      bought("P2", "2026-03-01", 100),
-      bought("P3", "2026-03-01", 200, "bolt"),
-      bought("P4", "2026-03-01", 400, product: "hose"),
-    ],
-    agreements: [
-      Agreement {
-        id: "acme-2026",
-        customers: ["acme"],
-        first_month: YearMonth { year: 2026, month: 1 },
-        categories: ["tools"],
-        tiers: [Tier { from: 0, rate: 1 }],
-        advances: [],
-      },
-    ],
-  }
+// Each purchase has its own size, so a total says which are in it. There's no growth target.
+fn four_purchases() -> Books {
+  var books = tool_books([
+    bought("P1", "2025-03-01", 1000),
+    bought("P2", "2026-03-01", 100),
+    bought("P3", "2026-03-01", 200, "bolt"),
+    bought("P4", "2026-03-01", 400, product: "hose"),
+  ])
+  books.agreements[0].growth_targets = []
+  books
 }
 
 fn steps_of(books: Books) -> List<Step> { explain(books)[0].explanation }
@@ -42,7 +23,7 @@ fn steps_of(books: Books) -> List<Step> { explain(books)[0].explanation }
 // Each step's volume and growth base, with one record of each kind on `date`.
 fn volumes_with_records_on(date: Str) -> List<(Money, Money)> {
   steps = steps_of(Books {
-    ..tool_books(),
+    ..four_purchases(),
     ownership_changes: [sold("bolt", "acme", date)],
     reclassifications: [moved("hose", "tools", date)],
     returns: [returned("R1", "P1", date, 1)],
@@ -60,16 +41,15 @@ test "the first step has the first day's changes, but not its returns" {
 }
 
 test "a company that's sold takes away its later volume, and all of its like-for-like figures" {
-  var books = on_basis(tool_books(), :while_owned)
+  var books = while_owned(four_purchases(), [sold("bolt", none, "2026-07-01")])
   books.companies[1].owner = "acme"
-  books.ownership_changes = [sold("bolt", none, "2026-07-01")]
   books.purchases += [bought("P5", "2026-07-01", 30, "bolt"), bought("P6", "2025-03-01", 5, "bolt")]
   expect steps_of(books)[1].causes.map(cause => (cause.id, cause.change.amounts()))
     == [("bolt", [-30, -230, -5, -225])]
 }
 
 test "a growth target turns to missed when all of last year's volume is returned" {
-  var books = Books { ..tool_books(), returns: [returned("R1", "P1", "2026-02-01", 1000)] }
+  var books = Books { ..four_purchases(), returns: [returned("R1", "P1", "2026-02-01", 1000)] }
   books.agreements[0].growth_targets = [
     GrowthTarget { growth: -100, rate: 1 },
     GrowthTarget { growth: 5, rate: 2 },
@@ -145,7 +125,7 @@ test "the books that are drawn have turns and several causes at each later step"
 }
 
 test "two causes that cancel out are both listed, in the order of their ids" {
-  var books = tool_books()
+  var books = four_purchases()
   books.companies.push(Company { id: "Zinc", owner: "acme" })
   books.purchases.push(bought("P5", "2026-03-01", 200, "Zinc"))
   books.ownership_changes = [sold("bolt", "acme", "2026-02-01"), sold("Zinc", none, "2026-12-31")]
@@ -158,7 +138,7 @@ test "two causes that cancel out are both listed, in the order of their ids" {
 test "the largest volume that fits can come and go" {
   most = Money.units(Int.max_value())
   steps = steps_of(Books {
-    ..tool_books(),
+    ..four_purchases(),
     purchases: [bought("P1", "2026-03-01", most, "bolt")],
     ownership_changes: [sold("bolt", "acme", "2026-02-01")],
     returns: [returned("R1", "P1", "2026-04-01", most)],
@@ -171,7 +151,7 @@ test "the largest volume that fits can come and go" {
 test "the largest overall change that fits can come and go" {
   most = Money.units(Int.max_value())
   steps = steps_of(Books {
-    ..tool_books(),
+    ..four_purchases(),
     purchases: [bought("P1", "2025-03-01", most, "bolt", "hose")],
     ownership_changes: [sold("bolt", "acme", "2026-12-31")],
     reclassifications: [moved("hose", "tools", "2026-12-31")],
@@ -185,7 +165,7 @@ test "the largest overall change that fits can come and go" {
 // With the return, nothing is kept this year. Without it, the growth is too large to show.
 fn too_large_before_returns() -> Books {
   Books {
-    ..tool_books(),
+    ..four_purchases(),
     purchases: [bought("P1", "2025-03-01", 0.01), bought("P2", "2026-03-01", 92_233_720_368.56)],
     returns: [returned("R1", "P2", "2026-04-01", 92_233_720_368.56)],
   }

@@ -2,7 +2,10 @@
 import time { YearMonth }
 import server/scenarios { CommandResult, run_command, start_command }
 import ./growth { GrowthTarget }
-import ./samples { bought, moved, returned, sold }
+import ./samples {
+  bought, drills_halve, moved, orders_leave_drills, orders_move_to_bought, orders_move_to_buyer,
+  returned, sold, tier_terms, tool_books, tool_terms, while_owned,
+}
 import ./true_up { Advance, Agreement, Company, MixCondition, Money, Product, Tier }
 
 const small_books = """
@@ -98,31 +101,6 @@ test "the JSON holds the whole of every statement" with scenarios {
   run = run_on(demo_books.utf8_lossy(), "--json")
   expect json.decode_strict<List<Statement>>(run.stdout)
     == true_up.settle(json.decode_strict<Books>(demo_books))
-}
-
-// Acme's agreement covers tools. It pays 1% on the volume, and 5% on a rise of 5% or more.
-fn tool_books() -> Books {
-  Books {
-    categories: ["tools", "garden", "clearance"],
-    products: [
-      Product { id: "saw", category: "tools" },
-      Product { id: "drill", category: "tools" },
-      Product { id: "hose", category: "garden" },
-    ],
-    companies: [Company { id: "acme" }, Company { id: "bolt" }],
-    purchases: [],
-    agreements: [
-      Agreement {
-        id: "acme-2026",
-        customers: ["acme"],
-        first_month: YearMonth { year: 2026, month: 1 },
-        categories: ["tools"],
-        tiers: [Tier { from: 0, rate: 1 }],
-        growth_targets: [GrowthTarget { growth: 5, rate: 5 }],
-        advances: [],
-      },
-    ],
-  }
 }
 
 test "flat buying isn't growth when a product joins between two orders" with scenarios {
@@ -399,11 +377,6 @@ test "books are refused in the same way when an explanation is asked for" with s
   expect run == run_on(json.encode(books), "--json")
 }
 
-// An agreement of Acme's that covers every category.
-fn terms(tiers: true_up.Tiers, advances: List<Advance>) -> Agreement {
-  Agreement { ..tool_books().agreements[0], categories: none, tiers, growth_targets: [], advances }
-}
-
 test "a subsidiary that's sold is named, and so is what went with it" with scenarios {
   var books = tool_books()
   books.companies = [
@@ -438,7 +411,7 @@ test "a subsidiary that's sold is named, and so is what went with it" with scena
     bought("P8", "2025-06-02", 150_000, "gale"),
   ]
   books.returns = [returned("R1", "P2", "2026-05-01", 5000)]
-  books.agreements[0] = terms(
+  books.agreements[0] = tier_terms(
     [Tier { from: 250_000, rate: 1 }, Tier { from: 500_000, rate: 2 }],
     [Advance { quarter: 3, amount: 12_000 }],
   )
@@ -520,13 +493,13 @@ test "each agreement is explained from its own first day" with scenarios {
   books.returns = [returned("R1", "P2", "2026-10-01", 15_000)]
   books.agreements = [
     Agreement {
-      ..terms([Tier { from: 0, rate: 1 }, Tier { from: 100_000, rate: 3 }], []),
+      ..tier_terms([Tier { from: 0, rate: 1 }, Tier { from: 100_000, rate: 3 }]),
       categories: ["tools"],
       tier_basis: :each_band,
       advances: [Advance { quarter: 3, amount: 500 }],
     },
     Agreement {
-      ..terms([Tier { from: 0, rate: 1 }], []),
+      ..tier_terms([Tier { from: 0, rate: 1 }]),
       id: "acme-july",
       first_month: YearMonth { year: 2026, month: 7 },
     },
@@ -540,7 +513,8 @@ test "a table with no rows is left out" with scenarios {
     bought("P1", "2026-03-02", 60_000),
     bought("P2", "2026-05-04", 40_000, product: "hose"),
   ]
-  books.agreements[0] = terms([Tier { from: 0, rate: 1 }], [Advance { quarter: 1, amount: 400 }])
+  books.agreements[0] =
+    tier_terms([Tier { from: 0, rate: 1 }], [Advance { quarter: 1, amount: 400 }])
   expect_output(books, "quiet_year.txt", "--explain")
 }
 
@@ -549,18 +523,12 @@ test "a cause's id can't send control characters to the terminal" with scenarios
   expect run.stdout.contains("R\u{fffd}") and not run.stdout.contains("\u{1b}")
 }
 
-// Acme's agreement counts a company only while it's owned, and pays 1% or 2% on every category.
-fn while_owned_books(advance: Advance) -> Books {
-  tiers: true_up.Tiers = [Tier { from: 250_000, rate: 1 }, Tier { from: 500_000, rate: 2 }]
-  Books {
-    ..tool_books(),
-    agreements: [Agreement { ..terms(tiers, [advance]), group_basis: :while_owned }],
-  }
-}
+const two_tiers: true_up.Tiers = [Tier { from: 250_000, rate: 1 }, Tier { from: 500_000, rate: 2 }]
 
 test "a subsidiary that's sold in December keeps what it bought before, less its returns"
     with scenarios {
-  var books = while_owned_books(Advance { quarter: 3, amount: 12_000 })
+  terms = tier_terms(two_tiers, [Advance { quarter: 3, amount: 12_000 }])
+  var books = while_owned(tool_books(terms: terms), [sold("bolt", none, "2026-12-20")])
   books.agreements[0].categories = ["tools"]
   books.reclassifications = [moved("drill", "clearance", "2026-12-28")]
   books.companies = [
@@ -568,7 +536,6 @@ test "a subsidiary that's sold in December keeps what it bought before, less its
     Company { id: "bolt", owner: "acme" },
     Company { id: "bolt-north", owner: "bolt" },
   ]
-  books.ownership_changes = [sold("bolt", none, "2026-12-20")]
   books.purchases = [
     bought("P1", "2026-03-02", 200_000),
     bought("P2", "2026-04-06", 300_000, "bolt", "drill"),
@@ -584,9 +551,9 @@ test "a subsidiary that's sold in December keeps what it bought before, less its
 }
 
 fn late_takeover_books() -> Books {
-  var books = while_owned_books(Advance { quarter: 4, amount: 12_000 })
+  terms = tier_terms(two_tiers, [Advance { quarter: 4, amount: 12_000 }])
+  var books = while_owned(tool_books(terms: terms), [sold("bolt", "acme", "2026-12-31")])
   books.agreements[0].tiers.push(Tier { from: 1_000_000, rate: 3 })
-  books.ownership_changes = [sold("bolt", "acme", "2026-12-31")]
   books.purchases = [
     bought("P1", "2025-03-03", 500_000),
     bought("P2", "2025-04-07", 400_000, "bolt"),
@@ -619,22 +586,21 @@ test "the group can still be taken on the last day, and no other basis is allowe
 }
 
 test "a company comes and goes twice, and last year goes by the same days" with scenarios {
-  var books = while_owned_books(Advance { quarter: 2, amount: 500 })
-  books.agreements[0] = Agreement {
-    ..books.agreements[0],
+  terms = Agreement {
+    ..tool_terms,
     first_month: YearMonth { year: 2026, month: 4 },
-    categories: ["tools"],
-    tiers: [Tier { from: 0, rate: 1 }],
+    growth_targets: [],
+    advances: [Advance { quarter: 2, amount: 500 }],
   }
 
-  books.reclassifications = [moved("drill", "clearance", "2027-03-15")]
-  books.companies = [Company { id: "acme" }, Company { id: "dale" }]
-  books.ownership_changes = [
+  var books = while_owned(tool_books(terms: terms), [
     sold("dale", "acme", "2026-06-01"),
     sold("dale", none, "2026-09-01"),
     sold("dale", "acme", "2027-01-01"),
     sold("dale", none, "2027-03-01"),
-  ]
+  ])
+  books.reclassifications = [moved("drill", "clearance", "2027-03-15")]
+  books.companies = [Company { id: "acme" }, Company { id: "dale" }]
   books.purchases = [
     bought("P1", "2025-05-12", 50_000),
     bought("P2", "2026-05-11", 50_000),
@@ -654,7 +620,15 @@ test "a company comes and goes twice, and last year goes by the same days" with 
 }
 
 test "a move within the group, or at the edge of the year, takes nothing away" with scenarios {
-  var books = while_owned_books(Advance { quarter: 2, amount: 2000 })
+  terms = tier_terms(two_tiers, [Advance { quarter: 2, amount: 2000 }])
+  var books = while_owned(tool_books(terms: terms), [
+    sold("cedar", "acme", "2026-01-01"),
+    sold("elm", "cedar", "2026-07-01"),
+    sold("fir", none, "2027-01-01"),
+    sold("gale", none, "2026-01-01"),
+    sold("holt", none, "2026-05-01"),
+    sold("holt-east", "acme", "2026-05-01"),
+  ])
   books.agreements[0].growth_targets = [GrowthTarget { growth: 3, rate: 5 }]
   books.companies = [
     Company { id: "acme" },
@@ -664,14 +638,6 @@ test "a move within the group, or at the edge of the year, takes nothing away" w
     Company { id: "gale", owner: "acme" },
     Company { id: "holt", owner: "acme" },
     Company { id: "holt-east", owner: "holt" },
-  ]
-  books.ownership_changes = [
-    sold("cedar", "acme", "2026-01-01"),
-    sold("elm", "cedar", "2026-07-01"),
-    sold("fir", none, "2027-01-01"),
-    sold("gale", none, "2026-01-01"),
-    sold("holt", none, "2026-05-01"),
-    sold("holt-east", "acme", "2026-05-01"),
   ]
   books.purchases = [
     bought("P1", "2025-03-02", 170_000),
@@ -691,13 +657,16 @@ test "a move within the group, or at the edge of the year, takes nothing away" w
 }
 
 test "a company's part in the ownership step is what its coming or going changed" with scenarios {
-  var books = while_owned_books(Advance { quarter: 1, amount: 3000 })
+  terms = tier_terms(two_tiers, [Advance { quarter: 1, amount: 3000 }])
+  var books = while_owned(tool_books(terms: terms), [
+    sold("bolt", none, "2026-04-06"),
+    sold("cedar", "acme", "2026-10-01"),
+  ])
   books.companies = [
     Company { id: "acme" },
     Company { id: "bolt", owner: "acme" },
     Company { id: "cedar" },
   ]
-  books.ownership_changes = [sold("bolt", none, "2026-04-06"), sold("cedar", "acme", "2026-10-01")]
   books.purchases = [
     bought("P1", "2026-03-02", 270_000),
     bought("P2", "2026-04-06", 300_000, "bolt"),
@@ -728,57 +697,23 @@ test "a missed mix says how much more would meet it, if any amount would" with s
 }
 
 test "a report shows the overall change that cancels a rise" with scenarios {
-  var books = tool_books()
-  books.reclassifications = [moved("drill", "clearance", "2026-12-31")]
-  books.purchases = [
-    bought("P1", "2025-09-01", 100_000),
-    bought("P2", "2025-03-03", 100_000, product: "drill"),
-    bought("P3", "2026-09-01", 200_000),
-  ]
-  expect_output(books, "product_retired.txt")
+  expect_output(orders_leave_drills(), "product_retired.txt")
 }
 
 test "a growth target's bracket makes up the overall fall too" with scenarios {
-  var books = tool_books()
-  books.agreements[0].growth_basis = :whole_volume
-  books.reclassifications = [moved("drill", "clearance", "2026-12-31")]
-  books.purchases = [
-    bought("P1", "2025-09-01", 100),
-    bought("P2", "2025-09-01", 1_000_000, product: "drill"),
-    bought("P3", "2026-09-01", 110),
-    bought("P4", "2026-09-01", 500_000, product: "drill"),
-  ]
-  expect_output(books, "purchases_halve.txt")
-}
-
-// Acme buys Bolt in July, and counts it from then on.
-fn merger_books() -> Books {
-  var books = Books { ..tool_books(), ownership_changes: [sold("bolt", "acme", "2026-07-01")] }
-  books.agreements[0].group_basis = :while_owned
-  books
+  expect_output(drills_halve(), "purchases_halve.txt")
 }
 
 test "the overall change has a bought company's orders from before it was owned" with scenarios {
-  var books = merger_books()
-  books.purchases = [
-    bought("P1", "2025-03-03", 100_000),
-    bought("P2", "2025-04-07", 40_000, "bolt"),
-    bought("P3", "2025-09-01", 60_000, "bolt"),
-    bought("P4", "2026-09-01", 200_000),
-  ]
-  expect_output(books, "flat_merger.txt")
+  expect_output(orders_move_to_buyer(), "flat_merger.txt")
 }
 
 test "a like-for-like fall only counts as far as purchases really fell" with scenarios {
-  var books = merger_books()
+  var books = orders_move_to_bought()
   books.companies += [Company { id: "cedar" }, Company { id: "dale" }]
   books.ownership_changes.push(sold("dale", "cedar", "2026-10-01"))
   books.agreements.push(Agreement { ..books.agreements[0], id: "cedar-2026", customers: ["cedar"] })
-  books.purchases = [
-    bought("P1", "2025-09-01", 100_000),
-    bought("P2", "2025-06-30", 50_000, "bolt"),
-    bought("P3", "2026-09-01", 20_000),
-    bought("P4", "2026-07-01", 130_000, "bolt"),
+  books.purchases += [
     bought("P5", "2025-09-01", 90_000, "cedar"),
     bought("P6", "2026-09-01", 60_000, "cedar"),
     bought("P7", "2026-10-01", 20_000, "dale"),
@@ -787,11 +722,13 @@ test "a like-for-like fall only counts as far as purchases really fell" with sce
 }
 
 test "a larger overall change adds nothing to a like-for-like rise" with scenarios {
-  var books = merger_books()
+  var books = while_owned(tool_books(), [
+    sold("bolt", none, "2026-02-01"),
+    sold("cedar", "acme", "2026-12-31"),
+  ])
   books.reclassifications = [moved("drill", "clearance", "2026-08-01")]
   books.companies[1].owner = "acme"
   books.companies.push(Company { id: "cedar" })
-  books.ownership_changes = [sold("bolt", none, "2026-02-01"), sold("cedar", "acme", "2026-12-31")]
   books.purchases = [
     bought("P1", "2025-03-03", 100_000),
     bought("P2", "2026-03-02", 110_000),
@@ -805,7 +742,7 @@ test "a larger overall change adds nothing to a like-for-like rise" with scenari
 }
 
 test "a cause that only changes the overall change can turn a growth target" with scenarios {
-  var books = merger_books()
+  var books = while_owned(tool_books(), [sold("bolt", "acme", "2026-07-01")])
   books.reclassifications = [moved("drill", "clearance", "2026-08-01")]
   books.purchases = [
     bought("P1", "2025-03-03", 100_000),

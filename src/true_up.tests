@@ -3,38 +3,9 @@ import ./agreement { Advance }
 import ./growth { GrowthTarget }
 import ./mix { MixCondition }
 import ./refusal { Refusal }
-import ./samples { bought, day, moved, returned, sold }
-import ./tiers { Tier }
-
-// Acme was advanced 2% of a forecast 10,000, and bought just that much.
-fn on_target() -> Books {
-  Books {
-    categories: ["tools", "garden"],
-    products: [
-      Product { id: "saw", category: "tools" },
-      Product { id: "hose", category: "garden" },
-    ],
-    companies: [Company { id: "acme" }, Company { id: "bolt" }],
-    purchases: [
-      bought("A0", "2025-03-01", 9000),
-      bought("A1", "2026-03-01", 10_000),
-      bought("B0", "2025-03-01", 11_000, "bolt"),
-      bought("B1", "2026-03-01", 10_000, "bolt"),
-    ],
-    agreements: [
-      Agreement {
-        id: "acme-2026",
-        customers: ["acme"],
-        first_month: YearMonth { year: 2026, month: 1 },
-        tiers: [
-          Tier { from: 5000, rate: 1 },
-          Tier { from: 10_000, rate: 2 },
-          Tier { from: 20_000, rate: 3 },
-        ],
-        advances: List.filled_by(4, at => Advance { quarter: at + 1, amount: 50 }),
-      },
-    ],
-  }
+import ./samples {
+  bought, day, drills_halve, moved, on_target, orders_leave_drills, orders_move_to_bought,
+  orders_move_to_buyer, returned, sold, tool_books, while_owned,
 }
 
 test "a forecast that came true leaves nothing to settle" {
@@ -281,37 +252,35 @@ test "an agreement that can't be right is refused" {
   }
 }
 
-// Acme's agreement counts a company only while it's owned, and pays 5% on any rise.
-fn while_owned(changes: List<OwnershipChange>) -> Books {
-  var books = Books { ..on_target(), ownership_changes: changes }
-  books.agreements[0].group_basis = :while_owned
-  books.agreements[0].growth_targets = [GrowthTarget { growth: 0, rate: 5 }]
-  books
-}
-
 fn volumes_of(books: Books) -> (Amount, Amount) {
   statement = settle(books)[0]
   (statement.volume, statement.last_year_volume)
 }
 
 test "a company counts from the day that it's bought, and until the day before it's sold" {
-  expect volumes_of(while_owned([sold("bolt", "acme", "2026-03-01")])) == (20_000, 20_000)
-  expect volumes_of(while_owned([sold("bolt", "acme", "2026-03-02")])) == (10_000, 9000)
+  expect volumes_of(while_owned(on_target(), [sold("bolt", "acme", "2026-03-01")]))
+    == (20_000, 20_000)
+  expect volumes_of(while_owned(on_target(), [sold("bolt", "acme", "2026-03-02")]))
+    == (10_000, 9000)
 
   joined = sold("bolt", "acme", "2026-02-28")
-  expect volumes_of(while_owned([joined, sold("bolt", none, "2026-03-02")])) == (20_000, 20_000)
-  expect volumes_of(while_owned([joined, sold("bolt", none, "2026-03-01")])) == (10_000, 9000)
+  expect volumes_of(while_owned(on_target(), [joined, sold("bolt", none, "2026-03-02")]))
+    == (20_000, 20_000)
+  expect volumes_of(while_owned(on_target(), [joined, sold("bolt", none, "2026-03-01")]))
+    == (10_000, 9000)
 }
 
 test "an order that slips past the day of a takeover, or of a sale, is neither growth nor decline" {
   var books = while_owned(
+    on_target(),
     if each(true, false) {
       [sold("bolt", "acme", "2026-07-01")]
     } else {
       [sold("bolt", "acme", "2020-01-01"), sold("bolt", none, "2026-07-01")]
-    }
+    },
   )
 
+  books.agreements[0].growth_targets = [GrowthTarget { growth: 0, rate: 5 }]
   books.purchases = [
     bought("A0", "2025-03-01", 10_000),
     bought("A1", "2026-03-01", 10_000),
@@ -330,75 +299,40 @@ test "a company is compared just if it's in the group from the first day to the 
     ("2026-01-02", "2027-01-01", 10_000),
     ("2026-01-01", "2026-12-31", 10_000),
   )
-  statement = settle(while_owned([sold("bolt", "acme", joins), sold("bolt", none, leaves)]))[0]
+  statement =
+    settle(while_owned(on_target(), [sold("bolt", "acme", joins), sold("bolt", none, leaves)]))[0]
   expect statement.volume == 20_000
   expect statement.like_for_like.volume.units == compared * 100
 }
 
 test "last year's 29 February goes by the group on the 28th" {
-  var books = while_owned([sold("bolt", "acme", "2029-02-28"), sold("bolt", none, "2029-03-01")])
+  var books =
+    while_owned(on_target(), [sold("bolt", "acme", "2029-02-28"), sold("bolt", none, "2029-03-01")])
   books.agreements[0].first_month = YearMonth { year: 2029, month: 1 }
   books.purchases = [bought("B0", "2028-02-29", 1, "bolt"), bought("B1", "2028-03-01", 2, "bolt")]
   expect volumes_of(books) == (0, 1)
 }
 
 test "a company can join on the last day of the latest year that there can be" {
-  var books = while_owned([sold("bolt", "acme", "9999-11-30")])
+  var books = while_owned(on_target(), [sold("bolt", "acme", "9999-11-30")])
   books.agreements[0].first_month = YearMonth { year: 9998, month: 12 }
   books.purchases = [bought("B0", "9999-11-29", 1, "bolt"), bought("B1", "9999-11-30", 2, "bolt")]
   expect volumes_of(books) == (2, 0)
 }
 
-// Acme's agreement covers tools, and pays 5% for growth of 5%. Drills are retired on its last day.
-fn drills_retired(purchases: List<Purchase>) -> Books {
-  var books = Books { ..on_target(), purchases }
-  books.categories.push("clearance")
-  books.products.push(Product { id: "drill", category: "tools" })
-  books.reclassifications = [moved("drill", "clearance", "2026-12-31")]
-  books.agreements[0].categories = ["tools"]
-  books.agreements[0].growth_targets = [GrowthTarget { growth: 5, rate: 5 }]
-  books
-}
-
 test "orders that move from a retired product to another aren't growth" {
-  statement = settle(drills_retired([
-    bought("P1", "2025-09-01", 100_000),
-    bought("P2", "2025-03-03", 100_000, product: "drill"),
-    bought("P3", "2026-09-01", 200_000),
-  ]))[0]
+  statement = settle(orders_leave_drills())[0]
   expect (statement.growth, statement.rebate.for_growth) == (0, 0)
 }
 
 test "purchases that halve earn nothing for growth, though what wasn't retired grew" {
-  var books = drills_retired([
-    bought("P1", "2025-09-01", 100),
-    bought("P2", "2025-09-01", 1_000_000, product: "drill"),
-    bought("P3", "2026-09-01", 110),
-    bought("P4", "2026-09-01", 500_000, product: "drill"),
-  ])
-  books.agreements[0].growth_basis = :whole_volume
-  statement = settle(books)[0]
+  statement = settle(drills_halve())[0]
   expect (statement.growth, statement.rebate.for_growth) == (0, 0)
 }
 
 test "orders that move between a buyer and what it bought are neither growth nor decline" {
-  var books = while_owned([sold("bolt", "acme", "2026-07-01")])
-  books.purchases = if each(true, false) {
-    [
-      bought("P1", "2025-03-03", 100_000),
-      bought("P2", "2025-04-07", 40_000, "bolt"),
-      bought("P3", "2025-09-01", 60_000, "bolt"),
-      bought("P4", "2026-09-01", 200_000),
-    ]
-  } else {
-    [
-      bought("P1", "2025-09-01", 100_000),
-      bought("P2", "2025-06-30", 50_000, "bolt"),
-      bought("P3", "2026-09-01", 20_000),
-      bought("P4", "2026-07-01", 130_000, "bolt"),
-    ]
-  }
-
+  var books = if each(true, false) { orders_move_to_buyer() } else { orders_move_to_bought() }
+  books.agreements[0].growth_targets = [GrowthTarget { growth: 0, rate: 5 }]
   statement = settle(books)[0]
   expect (statement.growth, statement.rebate.for_growth) == (0, 0)
 }
@@ -410,7 +344,7 @@ test "the overall change has all of a product that's covered on any day of the y
     ("2025-01-01", "2026-01-01", 0),
     ("2027-01-01", "2027-01-02", 0),
   )
-  var books = drills_retired([
+  var books = tool_books([
     bought("P1", "2025-06-01", 10, product: "hose"),
     bought("P2", "2026-06-01", 8, product: "hose"),
   ])
@@ -422,7 +356,7 @@ test "the overall change has all of a product that's covered on any day of the y
 test "the overall change has all of a company that's in the group on the last day" {
   (joins, leaves, change) =
     each(("2026-12-31", "2027-01-01", 0), ("2020-01-01", "2026-12-31", 1000))
-  var books = while_owned([sold("bolt", "acme", joins), sold("bolt", none, leaves)])
+  var books = while_owned(on_target(), [sold("bolt", "acme", joins), sold("bolt", none, leaves)])
   books.agreements[0].group_basis = each(GroupBasis.all)
   expect settle(books)[0].overall_change.units == change * 100
 }
