@@ -33,20 +33,20 @@ fn with_tool(scene: fn()) {
   scenarios.run(main, autostart: false, files: [("books.json", small_books)], scene)
 }
 
-fn run_on(input: Str, options: Str = "") -> CommandResult {
+pub fn run_on(input: Str, options: Str = "") -> CommandResult {
   var result = CommandResult {}
   with_tool(() => result = run_command(options, input: input))
   result
 }
 
 // The text of a file in src/golden.
-fn golden(name: Str) -> Text {
+pub fn golden(name: Str) -> Text {
   file = golden_files.first_where(each => each.0 == name) else panic("no such golden file")
   file.1.utf8_lossy()
 }
 
 // The command prints just what the golden file has.
-fn expect_output(books: Books, file: Str, options: Str = "") {
+pub fn expect_output(books: Books, file: Str, options: Str = "") {
   expect run_on(json.encode(books), options) == CommandResult { stdout: golden(file) }
 }
 
@@ -101,93 +101,6 @@ test "the JSON holds the whole of every statement" with scenarios {
   run = run_on(demo_books.utf8_lossy(), "--json")
   expect json.decode_strict<List<Statement>>(run.stdout)
     == true_up.settle(json.decode_strict<Books>(demo_books))
-}
-
-test "flat buying isn't growth when a product joins between two orders" with scenarios {
-  var books = tool_books()
-  books.reclassifications = [moved("hose", "tools", "2026-07-01")]
-  books.purchases = [
-    bought("P1", "2025-03-01", 100_000),
-    bought("P2", "2025-06-30", 50_000, product: "hose"),
-    bought("P3", "2026-03-01", 100_000),
-    bought("P4", "2026-07-01", 50_000, product: "hose"),
-  ]
-  expect_output(books, "product_joins_between_orders.txt")
-}
-
-test "real growth isn't a decline when a product leaves between two orders" with scenarios {
-  var books = tool_books()
-  books.reclassifications = [moved("drill", "clearance", "2026-10-01")]
-  books.ownership_changes = [sold("bolt", "acme", "2026-07-01")]
-  books.purchases = [
-    bought("P1", "2025-02-10", 60_000),
-    bought("P2", "2025-08-14", 41_000, "bolt"),
-    bought("P3", "2025-09-20", 30_000, product: "drill"),
-    bought("P4", "2026-02-09", 70_000),
-    bought("P5", "2026-12-15", 44_000, "bolt"),
-    bought("P6", "2026-10-05", 30_000, product: "drill"),
-  ]
-  books.returns = [
-    returned("R1", "P2", "2026-01-10", 1000),
-    returned("R2", "P5", "2027-01-04", 4000),
-  ]
-  books.agreements[0].growth_targets.push(GrowthTarget { growth: 10.5, rate: 8 })
-  books.agreements[0].advances = [Advance { quarter: 2, amount: 900 }]
-  expect_output(books, "product_leaves.json", "--json")
-}
-
-test "a product is compared just if it's covered from the first day to the last" with scenarios {
-  var books = tool_books()
-  books.products = [
-    Product { id: "across", category: "tools" },
-    Product { id: "in-first-day", category: "clearance" },
-    Product { id: "out-day-after", category: "tools" },
-    Product { id: "in-second-day", category: "clearance" },
-    Product { id: "out-last-day", category: "tools" },
-    Product { id: "out-and-back", category: "tools" },
-  ]
-  books.reclassifications = [
-    moved("across", "garden", "2026-09-01"),
-    moved("in-first-day", "tools", "2026-04-01"),
-    moved("out-day-after", "clearance", "2027-04-01"),
-    moved("in-second-day", "tools", "2026-04-02"),
-    moved("out-last-day", "clearance", "2027-03-31"),
-    moved("out-and-back", "clearance", "2026-08-01"),
-    moved("out-and-back", "tools", "2026-08-02"),
-  ]
-
-  // Each product has twice the volume of the one before, so a total says which are in it.
-  for at, product in books.products {
-    books.purchases.push(
-      bought("L{at}", "2025-05-12", Money.units(100_000 << at), product: product.id)
-    )
-    books.purchases.push(
-      bought("T{at}", "2026-05-11", Money.units(110_000 << at), product: product.id)
-    )
-  }
-
-  books.agreements[0] = Agreement {
-    ..books.agreements[0],
-    first_month: YearMonth { year: 2026, month: 4 },
-    categories: ["tools", "garden"],
-    growth_targets: [GrowthTarget { growth: 10, rate: 2 }],
-    growth_basis: :whole_volume,
-  }
-
-  expect_output(books, "compared_products.txt")
-}
-
-test "with nothing to compare last year there's no growth, and with no categories all is compared"
-    with scenarios {
-  var books = tool_books()
-  books.reclassifications = [moved("drill", "clearance", "2026-10-01")]
-  books.purchases = [
-    bought("P1", "2025-05-01", 20_000, product: "drill"),
-    bought("P2", "2026-05-01", 30_000, product: "drill"),
-    bought("P3", "2026-06-01", 5000),
-  ]
-  books.agreements.push(Agreement { ..books.agreements[0], id: "acme-all", categories: none })
-  expect_output(books, "nothing_to_compare.txt")
 }
 
 // Runs the command on the small books with one change, and returns why it refused them.
@@ -696,51 +609,6 @@ test "a missed mix says how much more would meet it, if any amount would" with s
   expect_output(books, "mix_brackets.txt")
 }
 
-test "a report shows the overall change that cancels a rise" with scenarios {
-  expect_output(orders_leave_drills(), "product_retired.txt")
-}
-
-test "a growth target's bracket makes up the overall fall too" with scenarios {
-  expect_output(drills_halve(), "purchases_halve.txt")
-}
-
-test "the overall change has a bought company's orders from before it was owned" with scenarios {
-  expect_output(orders_move_to_buyer(), "flat_merger.txt")
-}
-
-test "a like-for-like fall only counts as far as purchases really fell" with scenarios {
-  var books = orders_move_to_bought()
-  books.companies += [Company { id: "cedar" }, Company { id: "dale" }]
-  books.ownership_changes.push(sold("dale", "cedar", "2026-10-01"))
-  books.agreements.push(Agreement { ..books.agreements[0], id: "cedar-2026", customers: ["cedar"] })
-  books.purchases += [
-    bought("P5", "2025-09-01", 90_000, "cedar"),
-    bought("P6", "2026-09-01", 60_000, "cedar"),
-    bought("P7", "2026-10-01", 20_000, "dale"),
-  ]
-  expect_output(books, "orders_handed_over.txt")
-}
-
-test "a larger overall change adds nothing to a like-for-like rise" with scenarios {
-  var books = while_owned(tool_books(), [
-    sold("bolt", none, "2026-02-01"),
-    sold("cedar", "acme", "2026-12-31"),
-  ])
-  books.reclassifications = [moved("drill", "clearance", "2026-08-01")]
-  books.companies[1].owner = "acme"
-  books.companies.push(Company { id: "cedar" })
-  books.purchases = [
-    bought("P1", "2025-03-03", 100_000),
-    bought("P2", "2026-03-02", 110_000),
-    bought("P3", "2025-09-01", 300_000, "bolt"),
-    bought("P4", "2025-04-07", 40_000, "cedar"),
-    bought("P5", "2026-04-06", 55_000, "cedar"),
-    bought("P6", "2026-08-03", 70_000, product: "drill"),
-    bought("P7", "2025-05-12", 500_000, product: "hose"),
-  ]
-  expect_output(books, "real_growth.txt")
-}
-
 test "a cause that only changes the overall change can turn a growth target" with scenarios {
   var books = while_owned(tool_books(), [sold("bolt", "acme", "2026-07-01")])
   books.reclassifications = [moved("drill", "clearance", "2026-08-01")]
@@ -759,18 +627,4 @@ test "a cause that only changes the overall change can turn a growth target" wit
     GrowthTarget { growth: 10, rate: 5 },
   ]
   expect_output(books, "overall_explained.txt", "--explain")
-}
-
-test "a product that joins on the last day is in the overall change, as JSON shows" with scenarios {
-  var books = tool_books()
-  books.agreements[0].first_month = YearMonth { year: 2026, month: 4 }
-  books.reclassifications = [moved("hose", "tools", "2027-03-31")]
-  books.purchases = [
-    bought("P1", "2025-05-12", 100_000),
-    bought("P2", "2025-06-02", 50_000, product: "hose"),
-    bought("P3", "2026-05-11", 120_000),
-    bought("P4", "2026-06-01", 33_000, product: "hose"),
-  ]
-  books.returns = [returned("R1", "P2", "2026-04-20", 2000)]
-  expect_output(books, "product_joins_last.json", "--json")
 }

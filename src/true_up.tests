@@ -31,43 +31,12 @@ test "a merger by the last day brings the company into both years" {
   expect settle(books) == settle(on_target())
 }
 
-test "growth can't be bought by a merger, or lost by a sale" {
-  var books = on_target()
-  books.agreements[0].growth_targets = [GrowthTarget { growth: 10, rate: 5 }]
-  expect settle(books)[0].rebate.for_growth == 50
-
-  // Acme's purchases double, but the two companies together bought the same in both years.
-  books.ownership_changes = [sold("bolt", "acme", "2026-01-01")]
-  expect settle(books)[0].rebate.for_growth == 0
-  expect settle(books)[0].growth == 0
-
-  books.ownership_changes = [sold("bolt", "acme", "2020-01-01"), sold("bolt", none, "2026-02-01")]
-  expect settle(books)[0].rebate.for_growth == 50
-}
-
-test "a decline is shown as one, and no growth is shown without a last year" {
-  var books = Books { ..on_target(), returns: [returned("R1", "A1", "2026-04-01", 4000)] }
-  expect settle(books)[0].growth == -33.3334
-  books.returns = [returned("R1", "A1", "2026-04-01", 10_000)]
-  expect settle(books)[0].growth == -100
-  books.returns = [returned("R1", "A0", "2026-04-01", 9000)]
-  expect settle(books)[0].growth is none
-}
-
 test "a year that starts in April is shown, and its group is taken, up to the end of March" {
   var books = Books { ..on_target(), ownership_changes: [sold("bolt", "acme", "2026-03-31")] }
   books.agreements[0].first_month = YearMonth { year: 2025, month: 4 }
   statement = settle(books)[0]
   expect (statement.first_day, statement.last_day) == (day("2025-04-01"), day("2026-03-31"))
   expect (statement.volume, statement.last_year_volume) == (20_000, 20_000)
-}
-
-test "a late return from last year lowers the bar for growth" {
-  var books = on_target()
-  books.agreements[0].growth_targets = [GrowthTarget { growth: 25, rate: 5 }]
-  expect settle(books)[0].rebate.growth_targets[0].threshold?.margin == -1250
-  books.returns = [returned("R1", "A0", "2026-02-01", 1000)]
-  expect settle(books)[0].settlement == 100
 }
 
 test "a reclassification can lose a bonus, or the whole rebate" {
@@ -270,41 +239,6 @@ test "a company counts from the day that it's bought, and until the day before i
     == (10_000, 9000)
 }
 
-test "an order that slips past the day of a takeover, or of a sale, is neither growth nor decline" {
-  var books = while_owned(
-    on_target(),
-    if each(true, false) {
-      [sold("bolt", "acme", "2026-07-01")]
-    } else {
-      [sold("bolt", "acme", "2020-01-01"), sold("bolt", none, "2026-07-01")]
-    },
-  )
-
-  books.agreements[0].growth_targets = [GrowthTarget { growth: 0, rate: 5 }]
-  books.purchases = [
-    bought("A0", "2025-03-01", 10_000),
-    bought("A1", "2026-03-01", 10_000),
-    bought("B0", "2025-06-30", 5000, "bolt"),
-    bought("B1", "2026-07-01", 5000, "bolt"),
-  ]
-  statement = settle(books)[0]
-  expect statement.volume != statement.last_year_volume
-  expect statement.like_for_like == LikeForLike { volume: 10_000, last_year_volume: 10_000 }
-  expect statement.growth == 0 and statement.rebate.for_growth == 0
-}
-
-test "a company is compared just if it's in the group from the first day to the last" {
-  (joins, leaves, compared) = each(
-    ("2026-01-01", "2027-01-01", 20_000),
-    ("2026-01-02", "2027-01-01", 10_000),
-    ("2026-01-01", "2026-12-31", 10_000),
-  )
-  statement =
-    settle(while_owned(on_target(), [sold("bolt", "acme", joins), sold("bolt", none, leaves)]))[0]
-  expect statement.volume == 20_000
-  expect statement.like_for_like.volume.units == compared * 100
-}
-
 test "last year's 29 February goes by the group on the 28th" {
   var books =
     while_owned(on_target(), [sold("bolt", "acme", "2029-02-28"), sold("bolt", none, "2029-03-01")])
@@ -318,47 +252,6 @@ test "a company can join on the last day of the latest year that there can be" {
   books.agreements[0].first_month = YearMonth { year: 9998, month: 12 }
   books.purchases = [bought("B0", "9999-11-29", 1, "bolt"), bought("B1", "9999-11-30", 2, "bolt")]
   expect volumes_of(books) == (2, 0)
-}
-
-test "orders that move from a retired product to another aren't growth" {
-  statement = settle(orders_leave_drills())[0]
-  expect (statement.growth, statement.rebate.for_growth) == (0, 0)
-}
-
-test "purchases that halve earn nothing for growth, though what wasn't retired grew" {
-  statement = settle(drills_halve())[0]
-  expect (statement.growth, statement.rebate.for_growth) == (0, 0)
-}
-
-test "orders that move between a buyer and what it bought are neither growth nor decline" {
-  var books = if each(true, false) { orders_move_to_buyer() } else { orders_move_to_bought() }
-  books.agreements[0].growth_targets = [GrowthTarget { growth: 0, rate: 5 }]
-  statement = settle(books)[0]
-  expect (statement.growth, statement.rebate.for_growth) == (0, 0)
-}
-
-test "the overall change has all of a product that's covered on any day of the year" {
-  (joins, leaves, change) = each(
-    ("2026-12-31", "2027-01-01", -3),
-    ("2025-01-01", "2026-01-02", -3),
-    ("2025-01-01", "2026-01-01", 0),
-    ("2027-01-01", "2027-01-02", 0),
-  )
-  var books = tool_books([
-    bought("P1", "2025-06-01", 10, product: "hose"),
-    bought("P2", "2026-06-01", 8, product: "hose"),
-  ])
-  books.returns = [returned("R1", "P2", "2027-06-01", 1)]
-  books.reclassifications = [moved("hose", "tools", joins), moved("hose", "garden", leaves)]
-  expect settle(books)[0].overall_change.units == change * 100
-}
-
-test "the overall change has all of a company that's in the group on the last day" {
-  (joins, leaves, change) =
-    each(("2026-12-31", "2027-01-01", 0), ("2020-01-01", "2026-12-31", 1000))
-  var books = while_owned(on_target(), [sold("bolt", "acme", joins), sold("bolt", none, leaves)])
-  books.agreements[0].group_basis = each(GroupBasis.all)
-  expect settle(books)[0].overall_change.units == change * 100
 }
 
 // The books can't settle the cases below, so README.md warns of each.
