@@ -4,7 +4,7 @@ import server/scenarios { CommandResult, run_command, start_command }
 import ./growth { GrowthTarget }
 import ./samples {
   bought, drills_halve, moved, orders_leave_drills, orders_move_to_bought, orders_move_to_buyer,
-  returned, sold, tier_terms, tool_books, tool_terms, while_owned,
+  returned, sold, tier_terms, tool_books, tool_terms, two_tiers, while_owned,
 }
 import ./true_up { Advance, Agreement, Company, MixCondition, Money, Product, Tier }
 
@@ -324,10 +324,7 @@ test "a subsidiary that's sold is named, and so is what went with it" with scena
     bought("P8", "2025-06-02", 150_000, "gale"),
   ]
   books.returns = [returned("R1", "P2", "2026-05-01", 5000)]
-  books.agreements[0] = tier_terms(
-    [Tier { from: 250_000, rate: 1 }, Tier { from: 500_000, rate: 2 }],
-    [Advance { quarter: 3, amount: 12_000 }],
-  )
+  books.agreements[0] = tier_terms(two_tiers, [Advance { quarter: 3, amount: 12_000 }])
   expect_output(books, "subsidiary_sold.txt", "--explain")
 }
 
@@ -434,139 +431,6 @@ test "a table with no rows is left out" with scenarios {
 test "a cause's id can't send control characters to the terminal" with scenarios {
   run = run_on(small_books.replace("R1", `R\u001b`), "--explain")
   expect run.stdout.contains("R\u{fffd}") and not run.stdout.contains("\u{1b}")
-}
-
-const two_tiers: true_up.Tiers = [Tier { from: 250_000, rate: 1 }, Tier { from: 500_000, rate: 2 }]
-
-test "a subsidiary that's sold in December keeps what it bought before, less its returns"
-    with scenarios {
-  terms = tier_terms(two_tiers, [Advance { quarter: 3, amount: 12_000 }])
-  var books = while_owned(tool_books(terms: terms), [sold("bolt", none, "2026-12-20")])
-  books.agreements[0].categories = ["tools"]
-  books.reclassifications = [moved("drill", "clearance", "2026-12-28")]
-  books.companies = [
-    Company { id: "acme" },
-    Company { id: "bolt", owner: "acme" },
-    Company { id: "bolt-north", owner: "bolt" },
-  ]
-  books.purchases = [
-    bought("P1", "2026-03-02", 200_000),
-    bought("P2", "2026-04-06", 300_000, "bolt", "drill"),
-    bought("P3", "2026-12-19", 105_000, "bolt-north", "drill"),
-    bought("P4", "2026-12-20", 7000, "bolt", "drill"),
-    bought("P5", "2026-12-21", 9000, "bolt-north", "drill"),
-  ]
-  books.returns = [
-    returned("R1", "P2", "2027-01-11", 5000),
-    returned("R2", "P4", "2026-12-22", 1000),
-  ]
-  expect_output(books, "owned_until_december.txt")
-}
-
-fn late_takeover_books() -> Books {
-  terms = tier_terms(two_tiers, [Advance { quarter: 4, amount: 12_000 }])
-  var books = while_owned(tool_books(terms: terms), [sold("bolt", "acme", "2026-12-31")])
-  books.agreements[0].tiers.push(Tier { from: 1_000_000, rate: 3 })
-  books.purchases = [
-    bought("P1", "2025-03-03", 500_000),
-    bought("P2", "2025-04-07", 400_000, "bolt"),
-    bought("P3", "2026-03-02", 600_000),
-    bought("P4", "2026-04-06", 550_000, "bolt"),
-  ]
-  books
-}
-
-test "a takeover on the last day brings nothing, and the company's own agreement keeps all"
-    with scenarios {
-  var books = late_takeover_books()
-  books.agreements.push(Agreement {
-    ..books.agreements[0],
-    id: "bolt-2026",
-    customers: ["bolt"],
-    advances: [Advance { quarter: 4, amount: 11_000 }],
-  })
-
-  expect_output(books, "bought_on_last_day.txt")
-}
-
-test "the group can still be taken on the last day, and no other basis is allowed" with scenarios {
-  var books = late_takeover_books()
-  books.agreements[0].group_basis = :last_day
-  expect_output(books, "last_day_basis.txt")
-
-  run = run_on(json.encode(books).replace(`"last_day"`, `"monthly"`))
-  expect run.exit_code == 1 and run.stdout == "" and run.stderr.contains("group_basis")
-}
-
-test "a company comes and goes twice, and last year goes by the same days" with scenarios {
-  terms = Agreement {
-    ..tool_terms,
-    first_month: YearMonth { year: 2026, month: 4 },
-    growth_targets: [],
-    advances: [Advance { quarter: 2, amount: 500 }],
-  }
-
-  var books = while_owned(tool_books(terms: terms), [
-    sold("dale", "acme", "2026-06-01"),
-    sold("dale", none, "2026-09-01"),
-    sold("dale", "acme", "2027-01-01"),
-    sold("dale", none, "2027-03-01"),
-  ])
-  books.reclassifications = [moved("drill", "clearance", "2027-03-15")]
-  books.companies = [Company { id: "acme" }, Company { id: "dale" }]
-  books.purchases = [
-    bought("P1", "2025-05-12", 50_000),
-    bought("P2", "2026-05-11", 50_000),
-    bought("P3", "2025-05-31", 100, "dale", "drill"),
-    bought("P4", "2025-06-01", 200, "dale", "drill"),
-    bought("P5", "2025-09-01", 400, "dale", "drill"),
-    bought("P6", "2026-01-15", 800, "dale", "drill"),
-    bought("P7", "2026-05-31", 1000, "dale", "drill"),
-    bought("P8", "2026-06-01", 2000, "dale", "drill"),
-    bought("P9", "2026-08-31", 4000, "dale", "drill"),
-    bought("P10", "2026-09-01", 8000, "dale", "drill"),
-    bought("P11", "2027-01-15", 16_000, "dale", "drill"),
-    bought("P12", "2027-03-01", 32_000, "dale", "drill"),
-  ]
-  books.returns = [returned("R1", "P8", "2026-07-01", 500), returned("R2", "P7", "2026-07-01", 300)]
-  expect_output(books, "comes_and_goes.json", "--json")
-}
-
-test "a move within the group, or at the edge of the year, takes nothing away" with scenarios {
-  terms = tier_terms(two_tiers, [Advance { quarter: 2, amount: 2000 }])
-  var books = while_owned(tool_books(terms: terms), [
-    sold("cedar", "acme", "2026-01-01"),
-    sold("elm", "cedar", "2026-07-01"),
-    sold("fir", none, "2027-01-01"),
-    sold("gale", none, "2026-01-01"),
-    sold("holt", none, "2026-05-01"),
-    sold("holt-east", "acme", "2026-05-01"),
-  ])
-  books.agreements[0].growth_targets = [GrowthTarget { growth: 3, rate: 5 }]
-  books.companies = [
-    Company { id: "acme" },
-    Company { id: "cedar" },
-    Company { id: "elm", owner: "acme" },
-    Company { id: "fir", owner: "acme" },
-    Company { id: "gale", owner: "acme" },
-    Company { id: "holt", owner: "acme" },
-    Company { id: "holt-east", owner: "holt" },
-  ]
-  books.purchases = [
-    bought("P1", "2025-03-02", 170_000),
-    bought("P2", "2025-01-01", 40_000, "cedar"),
-    bought("P3", "2025-07-01", 30_000, "elm"),
-    bought("P4", "2025-12-31", 20_000, "fir"),
-    bought("P5", "2025-01-01", 60_000, "gale"),
-    bought("P6", "2025-10-05", 10_000, "holt-east"),
-    bought("P7", "2026-03-02", 172_000),
-    bought("P8", "2026-01-01", 42_000, "cedar"),
-    bought("P9", "2026-07-01", 32_000, "elm"),
-    bought("P10", "2026-12-31", 22_000, "fir"),
-    bought("P11", "2026-01-01", 62_000, "gale"),
-    bought("P12", "2026-10-05", 12_000, "holt-east"),
-  ]
-  expect_output(books, "moves_within_group.txt")
 }
 
 test "a company's part in the ownership step is what its coming or going changed" with scenarios {

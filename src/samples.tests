@@ -45,6 +45,8 @@ pub fn tier_terms(tiers: Tiers, advances: List<Advance> = []) -> Agreement {
   Agreement { ..tool_terms, categories: none, tiers, growth_targets: [], advances }
 }
 
+pub const two_tiers: Tiers = [Tier { from: 250_000, rate: 1 }, Tier { from: 500_000, rate: 2 }]
+
 // The other books are all made from these.
 pub fn tool_books(purchases: List<Purchase> = [], terms: Agreement = tool_terms) -> Books {
   Books {

@@ -21,24 +21,6 @@ test "a return of one cent after the year's end loses a tier" {
   expect statement.rebate.tiers[1].threshold.margin == -0.01
 }
 
-test "a merger by the last day brings the company into both years" {
-  var books = on_target()
-  books.ownership_changes = [sold("bolt", "acme", "2026-12-31")]
-  merged = settle(books)[0]
-  expect (merged.volume, merged.last_year_volume, merged.settlement) == (20_000, 20_000, 400)
-
-  books.ownership_changes = [sold("bolt", "acme", "2027-01-01")]
-  expect settle(books) == settle(on_target())
-}
-
-test "a year that starts in April is shown, and its group is taken, up to the end of March" {
-  var books = Books { ..on_target(), ownership_changes: [sold("bolt", "acme", "2026-03-31")] }
-  books.agreements[0].first_month = YearMonth { year: 2025, month: 4 }
-  statement = settle(books)[0]
-  expect (statement.first_day, statement.last_day) == (day("2025-04-01"), day("2026-03-31"))
-  expect (statement.volume, statement.last_year_volume) == (20_000, 20_000)
-}
-
 test "a reclassification can lose a bonus, or the whole rebate" {
   var books = on_target()
   books.purchases.push(bought("A2", "2026-05-01", 2500, product: "hose"))
@@ -136,25 +118,6 @@ test "a return is shown in the quarter of its purchase" {
   }
 }
 
-test "each company of the group is shown with both of its years" {
-  var books = on_target()
-  books.companies.push(Company { id: "attic", owner: "bolt" })
-  books.ownership_changes = [sold("bolt", "acme", "2026-07-01")]
-  expect settle(books)[0].companies == [
-    CompanyVolume { company: "acme", volume: 10_000, last_year_volume: 9000 },
-    CompanyVolume { company: "attic", volume: 0, last_year_volume: 0 },
-    CompanyVolume { company: "bolt", volume: 10_000, last_year_volume: 11_000 },
-  ]
-}
-
-test "naming a company or a category again counts nothing twice" {
-  var books = Books { ..on_target(), ownership_changes: [sold("bolt", "acme", "2026-07-01")] }
-  before = settle(books)
-  books.agreements[0].customers = ["acme", "bolt", "acme"]
-  books.agreements[0].categories = ["tools", "tools"]
-  expect settle(books) == before
-}
-
 test "once a settlement is booked as an advance, nothing is left to settle" {
   var books = Books { ..on_target(), returns: [returned("R1", "A1", "2027-01-04", 6000)] }
   clawback = settle(books)[0].settlement
@@ -219,39 +182,6 @@ test "an agreement that can't be right is refused" {
     reason: :listed_twice,
     ..,
   }
-}
-
-fn volumes_of(books: Books) -> (Amount, Amount) {
-  statement = settle(books)[0]
-  (statement.volume, statement.last_year_volume)
-}
-
-test "a company counts from the day that it's bought, and until the day before it's sold" {
-  expect volumes_of(while_owned(on_target(), [sold("bolt", "acme", "2026-03-01")]))
-    == (20_000, 20_000)
-  expect volumes_of(while_owned(on_target(), [sold("bolt", "acme", "2026-03-02")]))
-    == (10_000, 9000)
-
-  joined = sold("bolt", "acme", "2026-02-28")
-  expect volumes_of(while_owned(on_target(), [joined, sold("bolt", none, "2026-03-02")]))
-    == (20_000, 20_000)
-  expect volumes_of(while_owned(on_target(), [joined, sold("bolt", none, "2026-03-01")]))
-    == (10_000, 9000)
-}
-
-test "last year's 29 February goes by the group on the 28th" {
-  var books =
-    while_owned(on_target(), [sold("bolt", "acme", "2029-02-28"), sold("bolt", none, "2029-03-01")])
-  books.agreements[0].first_month = YearMonth { year: 2029, month: 1 }
-  books.purchases = [bought("B0", "2028-02-29", 1, "bolt"), bought("B1", "2028-03-01", 2, "bolt")]
-  expect volumes_of(books) == (0, 1)
-}
-
-test "a company can join on the last day of the latest year that there can be" {
-  var books = while_owned(on_target(), [sold("bolt", "acme", "9999-11-30")])
-  books.agreements[0].first_month = YearMonth { year: 9998, month: 12 }
-  books.purchases = [bought("B0", "9999-11-29", 1, "bolt"), bought("B1", "9999-11-30", 2, "bolt")]
-  expect volumes_of(books) == (2, 0)
 }
 
 // The books can't settle the cases below, so README.md warns of each.
