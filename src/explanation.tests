@@ -1,5 +1,5 @@
-import ./generated {
-  any_books, any_churning_books, any_restless_books, few, has_circle, many, on_basis,
+import ./generators {
+  any_books, any_books_sold_often, any_books_sold_once, few, has_circle, many, on_basis,
 }
 import ./model { expected_causes, expected_turns }
 import ./refusal { Refusal }
@@ -73,9 +73,9 @@ test "explaining changes no statement or refusal, and the effects add up" (seed:
 }
 
 test "each step is what settling its books gives" (seed: u64) {
-  books = match each("restless", "churning", "plain") {
-    "restless" => any_restless_books(seed)
-    "churning" => any_churning_books(seed)
+  books = match each("sold once", "sold often", "plain") {
+    "sold once" => any_books_sold_once(seed)
+    "sold often" => any_books_sold_often(seed)
     else => any_books(seed, each(few, many))
   }
 
@@ -101,7 +101,7 @@ test "each step is what settling its books gives" (seed: u64) {
 
 test "the causes match the model, and add up to their step's change" (seed: u64) {
   set_time_limit(120s)
-  books = if each(true, false) { any_restless_books(seed) } else { any_churning_books(seed) }
+  books = if each(true, false) { any_books_sold_once(seed) } else { any_books_sold_often(seed) }
   for at, explained in explain(books) {
     for number, step in explained.explanation {
       expect step.causes.map(cause => (cause.id, cause.change.amounts().map(each => each.units)))
@@ -117,7 +117,7 @@ test "the causes match the model, and add up to their step's change" (seed: u64)
 
 // The tests above would pass on books in which nothing happens.
 test "the books that are drawn have turns and several causes at each later step" {
-  explained = List.filled_by(100, seed => explain(any_restless_books(u64(seed)))).flatten()
+  explained = List.filled_by(100, seed => explain(any_books_sold_once(u64(seed)))).flatten()
   for number in 1..4 {
     expect explained.count(each => each.explanation[number].turned.size > 0) >= 10
     expect explained.count(each => each.explanation[number].causes.size > 1) >= 10

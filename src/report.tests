@@ -1,6 +1,6 @@
 // The claims stop at the Statement, so these tests hold what's printed against it.
-import ./generated {
-  any_books, any_books_on_any_basis, any_churning_books, any_restless_books, has_circle, many,
+import ./generators {
+  any_books, any_books_on_any_basis, any_books_sold_often, any_books_sold_once, has_circle, many,
 }
 import ./model
 import ./money { Percent }
@@ -182,7 +182,7 @@ test "buying what the report says meets a missed threshold, and a cent less does
 
 // The test above would pass on books in which nothing is missed.
 test "the books that are drawn have growth targets and mixes with a bracket, and without" {
-  reports = List.filled_by(100, seed => settle(any_churning_books(u64(seed))).map(render))
+  reports = List.filled_by(100, seed => settle(any_books_sold_often(u64(seed))).map(render))
   label = each("Growth of", "% in k")
   missed = reports.flatten()
     .join("")
@@ -246,7 +246,7 @@ fn explanation_lines(steps: [Step], rebate: Rebate) -> List<Text> {
 }
 
 test "an explained report is the plain one, and then every figure of its steps" (seed: u64) {
-  for explained in explain(any_restless_books(seed)) {
+  for explained in explain(any_books_sold_once(seed)) {
     report = render_explained(explained)
     plain = render(explained.statement)
     expect report.starts_with(plain)
