@@ -86,7 +86,7 @@ With `--explain`, the demo's clawback of 3,611.25 is followed by:
 - The second table has each threshold that went from met to missed, or back, at that step.
 - A cause is a company that joined or left the group, even with its owner, or a product, or a return. Each has its part of the step's change in every figure, which for a company is what its coming or going added or took away. One that changes none is left out. They're listed by their largest change in any figure, ignoring its sign, and then by id.
 
-The report shows a step's first five causes and sums any others, and leaves out a table with no rows. In JSON, each statement ends with `explanation`, which has every cause ([an example](src/golden/takeover.json)).
+The report shows a step's first five causes and sums any others, and leaves out a table with no rows. In JSON, each statement ends with `explanation`, which has every cause ([an example](src/tests/golden/takeover.json)).
 
 **The split between the steps depends on their fixed order.** If it takes both a reclassification and a return to lose a tier, the loss of the tier is put down to the return, whichever happened first. Another order would give other effects, with the same total.
 

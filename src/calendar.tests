@@ -1,4 +1,4 @@
-import ./samples { day }
+import ./tests/samples { day }
 
 const march = YearMonth { year: 2027, month: 3 }
 

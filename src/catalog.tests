@@ -1,4 +1,4 @@
-import ./samples { day, moved }
+import ./tests/samples { day, moved }
 
 fn saws(changes: [Reclassification]) -> Catalog {
   Catalog(["tools", "garden", "clearance"], [Product { id: "saw", category: "tools" }], changes)

@@ -1,9 +1,9 @@
-import ./generators {
+import ./tests/generators {
   any_books, any_books_sold_often, any_books_sold_once, few, has_circle, many, on_basis,
 }
-import ./model { expected_causes, expected_turns }
+import ./tests/model { expected_causes, expected_turns }
 import ./refusal { Refusal }
-import ./samples { bought, moved, returned, sold, tool_books, while_owned }
+import ./tests/samples { bought, moved, returned, sold, tool_books, while_owned }
 import ./true_up { Books, Company, GroupBasis, GrowthTarget, MixCondition, Tier, explain, settle }
 
 // Each purchase has its own size, so a total says which are in it. There's no growth target.

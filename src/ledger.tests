@@ -1,7 +1,7 @@
 import ./catalog { Product, Reclassification }
 import ./ownership { Company }
 import ./sales { Purchase, net_of_returns }
-import ./samples { bought, day, moved }
+import ./tests/samples { bought, day, moved }
 
 fn ledger_of(purchases: [Purchase], changes: [Reclassification] = []) -> Ledger {
   products = [Product { id: "saw", category: "tools" }, Product { id: "hose", category: "garden" }]

@@ -21,7 +21,7 @@ pub const small_books = """
 
 pub const demo_books: [u8] = embed "../demo/books.json"
 const demo_statements: [u8] = embed "../demo/statements.txt"
-const golden_files = embed "golden/"
+const golden_files = embed "tests/golden/"
 
 fn with_tool(scene: fn()) {
   scenarios.run(main, autostart: false, files: [("books.json", small_books)], scene)
@@ -33,7 +33,7 @@ pub fn run_on(input: Str, options: Str = "") -> CommandResult {
   result
 }
 
-// The text of a file in src/golden.
+// The text of a file in src/tests/golden.
 pub fn golden(name: Str) -> Text {
   file = golden_files.first_where(each => each.0 == name) else panic("no such golden file")
   file.1.utf8_lossy()

@@ -1,4 +1,4 @@
-import ./samples { day, sold }
+import ./tests/samples { day, sold }
 
 // Bolt owns Cog from the start.
 fn market(changes: [OwnershipChange]) -> Ownership {

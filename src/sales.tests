@@ -1,4 +1,4 @@
-import ./samples { bought, returned }
+import ./tests/samples { bought, returned }
 
 fn two_purchases() -> List<Purchase> {
   [bought("P1", "2026-02-01", 100), bought("P2", "2026-11-01", 50)]

@@ -1,5 +1,5 @@
 // Settling against the advances, after returns. The other subjects are in src/tests.
-import ./samples { on_target, returned }
+import ./tests/samples { on_target, returned }
 
 test "a forecast that came true leaves nothing to settle" {
   statement = settle(on_target())[0]

@@ -3,7 +3,7 @@ import ./catalog { Catalog, Product, Reclassification }
 import ./ids { CompanyId }
 import ./ownership { Company, Ownership }
 import ./sales { Purchase, Return, net_of_returns }
-import ./samples { bought, moved, returned }
+import ./tests/samples { bought, moved, returned }
 
 // Acme's volume of tools, in 2026 and in 2025.
 fn volumes(

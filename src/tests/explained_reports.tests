@@ -3,7 +3,7 @@ import json
 import time { YearMonth }
 import server/scenarios
 import ../main { demo_books, expect_output, golden }
-import ../samples { bought, moved, returned, sold, tier_terms, tool_books, two_tiers, while_owned }
+import ./samples { bought, moved, returned, sold, tier_terms, tool_books, two_tiers, while_owned }
 import ../true_up { Advance, Agreement, Books, Company, GrowthTarget, MixCondition, Product, Tier }
 
 // The demo, with just Acme's agreement.

@@ -3,7 +3,7 @@ import json
 import time { YearMonth }
 import server/scenarios
 import ../main { expect_output, run_on }
-import ../samples {
+import ./samples {
   bought, day, moved, on_target, returned, sold, tier_terms, tool_books, tool_terms, two_tiers,
   while_owned,
 }

@@ -2,7 +2,7 @@
 import time { YearMonth }
 import server/scenarios
 import ../main { expect_output }
-import ../samples {
+import ./samples {
   bought, drills_halve, moved, on_target, orders_leave_drills, orders_move_to_bought,
   orders_move_to_buyer, returned, sold, tool_books, while_owned,
 }

@@ -1,5 +1,5 @@
 // Figures at the limit of what fits.
-import ../samples { bought, on_target }
+import ./samples { bought, on_target }
 import ../true_up { GrowthTarget, MixCondition, Money, Refusal, settle }
 
 test "a volume of quadrillions is settled under every kind of term" {

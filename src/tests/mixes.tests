@@ -1,7 +1,7 @@
 // What a mix pays or forfeits, and how the report words a missed one.
 import server/scenarios
 import ../main { expect_output, lines_with }
-import ../samples { bought, moved, on_target, tier_terms, tool_books }
+import ./samples { bought, moved, on_target, tier_terms, tool_books }
 import ../true_up { MixCondition, Tier, settle }
 
 test "a reclassification can lose a bonus, or the whole rebate" {

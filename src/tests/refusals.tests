@@ -1,7 +1,7 @@
 // Books that can't be right are refused, with the record at fault.
 import server/scenarios
 import ../main { run_on, small_books }
-import ../samples { bought, on_target }
+import ./samples { bought, on_target }
 import ../true_up {
   Agreement, Books, Categories, GrowthTarget, MixCondition, Money, Refusal, Statement, settle,
 }

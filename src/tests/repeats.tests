@@ -2,7 +2,7 @@
 import json
 import server/scenarios { CommandResult }
 import ../main { expect_output, run_on }
-import ../samples { bought, on_target, tier_terms, tool_books }
+import ./samples { bought, on_target, tier_terms, tool_books }
 import ../true_up { Advance, Agreement, Books, MixCondition, Purchase, Refusal, Tier, settle }
 
 // Acme bought 100,000 this year, of which 40% was hoses. Its agreement covers every category.

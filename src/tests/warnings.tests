@@ -1,6 +1,6 @@
 // The books can't settle these cases, so README.md warns of each.
 import time { YearMonth }
-import ../samples { bought, on_target, sold }
+import ./samples { bought, on_target, sold }
 import ../true_up { Agreement, Books, Company, settle }
 
 test "a purchase that isn't in the books counts as none, so a late export looks like growth" {

@@ -1,11 +1,11 @@
 // A slow and obvious version of the rules, which calls nothing of the library's. It works in whole
 // cents, and compares dates as text.
 import time { Date }
-import ./agreement { Advance, Agreement }
-import ./ids { Category, CompanyId, ProductId }
-import ./mix { MixCondition }
-import ./sales { Purchase }
-import ./true_up { Books, ThresholdKind, Turn }
+import ../agreement { Advance, Agreement }
+import ../ids { Category, CompanyId, ProductId }
+import ../mix { MixCondition }
+import ../sales { Purchase }
+import ../true_up { Books, ThresholdKind, Turn }
 
 pub data Expected {
   days: (Text, Text),  // The first and the last.

@@ -1,6 +1,6 @@
 // The records and the books that the tests start from.
 import time { Date, YearMonth }
-import ./true_up {
+import ../true_up {
   Advance, Agreement, Amount, Books, Category, Company, CompanyId, GrowthTarget, OwnershipChange,
   Product, ProductId, Purchase, Reclassification, Return, Tier, Tiers,
 }

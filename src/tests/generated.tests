@@ -6,7 +6,7 @@ import ./generators {
   with_flat_buying, with_similar_lines,
 }
 import ./model { Expected, expected, is_repeated_advance, is_repeated_mix }
-import ./true_up { Books, GroupBasis, Purchase, Refusal, Statement, settle }
+import ../true_up { Books, GroupBasis, Purchase, Refusal, Statement, settle }
 
 fn figures(statement: Statement) -> Expected {
   rebate = statement.rebate

@@ -2,7 +2,7 @@
 import random { Rng }
 import time { Date, YearMonth }
 import ./model { chain_of }
-import ./true_up {
+import ../true_up {
   Advance, Agreement, Books, Category, Company, CompanyId, GroupBasis, GrowthTarget, MixCondition,
   Money, OwnershipChange, Percent, Product, ProductId, Purchase, Rate, Reclassification, Return,
   Tier,
