@@ -163,7 +163,7 @@ test "the largest overall change that fits can come and go" {
 }
 
 // With the return, nothing is kept this year. Without it, the growth is too large to show.
-fn too_large_before_returns() -> Books {
+pub fn too_large_before_returns() -> Books {
   Books {
     ..four_purchases(),
     purchases: [bought("P1", "2025-03-01", 0.01), bought("P2", "2026-03-01", 92_233_720_368.56)],

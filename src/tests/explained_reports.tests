@@ -3,7 +3,9 @@ import json
 import time { YearMonth }
 import server/scenarios
 import ../main { demo_books, expect_output, golden }
-import ./samples { bought, moved, returned, sold, tier_terms, tool_books, two_tiers, while_owned }
+import ./samples {
+  bought, moved, returned, sold, tier_terms, tool_books, tool_terms, two_tiers, while_owned,
+}
 import ../true_up { Advance, Agreement, Books, Company, GrowthTarget, MixCondition, Product, Tier }
 
 // The demo, with just Acme's agreement.
@@ -202,4 +204,25 @@ test "a table with no rows is left out" with scenarios {
   books.agreements[0] =
     tier_terms([Tier { from: 0, rate: 1 }], [Advance { quarter: 1, amount: 400 }])
   expect_output(books, "quiet_year.txt", "--explain")
+}
+
+test "last year's 29 February goes by the 28th at each step" with scenarios {
+  terms = Agreement {
+    ..tool_terms,
+    id: "acme-2025",
+    first_month: YearMonth { year: 2025, month: 1 },
+  }
+
+  var books = while_owned(tool_books(terms: terms), [sold("bolt", none, "2025-03-01")])
+  books.companies[1].owner = "acme"
+  books.reclassifications = [moved("hose", "tools", "2025-03-01")]
+  books.purchases = [
+    bought("P1", "2024-02-29", 1000),
+    bought("P2", "2024-02-29", 200, "bolt"),
+    bought("P3", "2024-03-01", 400, "bolt"),
+    bought("P4", "2024-02-29", 30, product: "hose"),
+    bought("P5", "2024-03-01", 60, product: "hose"),
+    bought("P6", "2025-02-28", 1100),
+  ]
+  expect_output(books, "leap_day.txt", "--explain")
 }

@@ -48,6 +48,37 @@ test "naming a company or a category again counts nothing twice" {
   expect settle(books) == before
 }
 
+// Bolt is Acme's, and buys its owner on 1 July. It has to leave Acme on that day too.
+fn reverse_takeover(leaves_on: Str) -> Books {
+  var books =
+    tool_books([bought("P1", "2026-02-02", 30_000)], tier_terms([Tier { from: 0, rate: 1 }]))
+  books.companies[1].owner = "acme"
+  books.ownership_changes = [sold("acme", "bolt", "2026-07-01"), sold("bolt", none, leaves_on)]
+  books
+}
+
+test "a company can take over its owner, and two customers can be pooled" with scenarios {
+  var books = reverse_takeover(leaves_on: "2026-07-01")
+  books.companies += [Company { id: "cedar", owner: "acme" }, Company { id: "dale" }]
+  books.purchases += [
+    bought("P2", "2026-05-04", 20_000, "bolt"),
+    bought("P3", "2026-08-03", 10_000, "cedar"),
+    bought("P4", "2026-11-02", 5000, "dale"),
+  ]
+  books.returns = [returned("R1", "P4", "2027-01-04", 5000)]
+  books.agreements[0].customers = ["bolt", "dale", "bolt"]
+  books.agreements[0].advances = [
+    Advance { quarter: 4, amount: 700 },
+    Advance { id: "true-up", quarter: 4, amount: -100 },
+  ]
+  expect_output(books, "reverse_takeover.txt")
+}
+
+test "a circle of owners is refused even if it lasts one day" with scenarios {
+  run = run_on(json.encode(reverse_takeover(leaves_on: "2026-07-02")))
+  expect run.exit_code == 1 and run.stdout == "" and run.stderr.contains("own itself")
+}
+
 fn volumes_of(books: Books) -> (Amount, Amount) {
   statement = settle(books)[0]
   (statement.volume, statement.last_year_volume)

@@ -4,10 +4,11 @@ import server/scenarios
 import ../main { expect_output }
 import ./samples {
   bought, drills_halve, moved, on_target, orders_leave_drills, orders_move_to_bought,
-  orders_move_to_buyer, returned, sold, tool_books, while_owned,
+  orders_move_to_buyer, returned, sold, tool_books, while_owned, with_drills_retired,
 }
 import ../true_up {
-  Advance, Agreement, Books, Company, GroupBasis, GrowthTarget, LikeForLike, Money, Product, settle,
+  Advance, Agreement, Books, Company, GroupBasis, GrowthTarget, LikeForLike, MixCondition, Money,
+  Product, settle,
 }
 
 test "a decline is shown as one, and no growth is shown without a last year" {
@@ -261,4 +262,29 @@ test "a like-for-like fall only counts as far as purchases really fell" with sce
     bought("P7", "2026-10-01", 20_000, "dale"),
   ]
   expect_output(books, "orders_handed_over.txt")
+}
+
+test "a decline that's cancelled meets a target of 0% or below" with scenarios {
+  var books = with_drills_retired([
+    bought("P1", "2025-03-03", 100_000),
+    bought("P2", "2026-03-02", 50_000),
+    bought("P3", "2026-03-02", 60_000, product: "drill"),
+  ])
+  books.agreements[0].growth_basis = :whole_volume
+  books.agreements[0].growth_targets = [
+    GrowthTarget { growth: -10, rate: 0.5 },
+    GrowthTarget { growth: 0, rate: 1 },
+    GrowthTarget { growth: 5, rate: 2 },
+  ]
+  expect_output(books, "decline_cancelled.txt")
+}
+
+test "a report can show the overall change and no growth" with scenarios {
+  var books = with_drills_retired([
+    bought("P1", "2025-05-12", 8000, product: "drill"),
+    bought("P2", "2026-05-11", 9000),
+  ])
+  books.agreements[0].categories = ["tools", "garden"]
+  books.agreements[0].mix = [MixCondition { categories: ["garden"], share: 10, bonus: 1 }]
+  expect_output(books, "no_growth_base.txt")
 }

@@ -1,5 +1,9 @@
 // Figures at the limit of what fits.
-import ./samples { bought, on_target }
+import json
+import server/scenarios
+import ../explanation { too_large_before_returns }
+import ../main { expect_output, run_on }
+import ./samples { bought, on_target, tool_books }
 import ../true_up { GrowthTarget, MixCondition, Money, Refusal, settle }
 
 test "a volume of quadrillions is settled under every kind of term" {
@@ -40,4 +44,20 @@ test "growth is refused only once it's too large to show" {
   expect settle(books)[0].growth == 922_337_203_685_400
   books.purchases[1].amount += 0.01
   expect settle(books) fails Refusal { kind: :agreement, id: "acme-2026", reason: :too_large }
+}
+
+test "a bracket is given just if its own amount fits" with scenarios {
+  var books = tool_books([bought("P1", "2026-03-02", 90_000_000_000_000_000)])
+  books.agreements[0].categories = none
+  books.agreements[0].growth_targets = []
+  books.agreements[0].mix = [
+    MixCondition { categories: ["garden"], share: 50, bonus: 1 },
+    MixCondition { categories: ["garden"], share: 51, bonus: 1 },
+  ]
+  expect_output(books, "largest_bracket.txt")
+}
+
+test "the command refuses to explain a step whose growth doesn't fit" with scenarios {
+  run = run_on(json.encode(too_large_before_returns()), "--explain")
+  expect run.exit_code == 1 and run.stdout == "" and run.stderr.contains("too large")
 }

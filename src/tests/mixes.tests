@@ -2,7 +2,7 @@
 import server/scenarios
 import ../main { expect_output, lines_with }
 import ./samples { bought, moved, on_target, tier_terms, tool_books }
-import ../true_up { MixCondition, Tier, settle }
+import ../true_up { Advance, Agreement, GrowthTarget, MixCondition, Tier, settle }
 
 test "a reclassification can lose a bonus, or the whole rebate" {
   var books = on_target()
@@ -39,4 +39,24 @@ test "a missed mix says how much more would meet it, if any amount would" with s
     bought("P2", "2026-03-02", 10_000, product: "hose"),
   ]
   expect_output(books, "mix_brackets.txt")
+}
+
+test "the volume, the growth and each mix's bonus are rounded by themselves" with scenarios {
+  var books = tool_books([
+    bought("P1", "2025-03-03", 1000),
+    bought("P2", "2026-03-02", 750.50),
+    bought("P3", "2026-12-31", 300, product: "hose"),
+  ])
+  books.agreements[0] = Agreement {
+    ..tier_terms([Tier { from: 0, rate: 1 }, Tier { from: 1000.30, rate: 2 }]),
+    tier_basis: :each_band,
+    growth_targets: [GrowthTarget { growth: 5, rate: 1 }],
+    mix: [
+      MixCondition { categories: ["garden"], share: 25, bonus: 1 },
+      MixCondition { categories: ["tools"], share: 70, bonus: 3 },
+    ],
+    advances: [Advance { quarter: 1, amount: 60 }, Advance { quarter: 4, amount: -7.50 }],
+  }
+
+  expect_output(books, "rounded_apart.txt")
 }

@@ -85,7 +85,7 @@ pub fn while_owned(take books: Books, changes: List<OwnershipChange>) -> Books {
 }
 
 // Drills are retired on the last day of Acme's year.
-fn with_drills_retired(purchases: List<Purchase>) -> Books {
+pub fn with_drills_retired(purchases: List<Purchase>) -> Books {
   Books { ..tool_books(purchases), reclassifications: [moved("drill", "clearance", "2026-12-31")] }
 }
 
