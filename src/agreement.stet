@@ -8,7 +8,7 @@ import ./ledger { Ledger }
 import ./mix { MixCondition }
 import ./money { Amount, Money }
 import ./refusal { Refusal, find_repeat, has_two }
-import ./register { Register }
+import ./spec/register { Register }
 import ./tiers { TierBasis, Tiers }
 
 pub data Agreement {

@@ -1,9 +1,9 @@
 // Splits a group's volume by company and by quarter, so that a statement can be audited.
 import ./agreement { Agreement }
 import ./calendar { Quarter, Year }
-import ./figures { Figure, Part }
 import ./ids { CompanyId }
 import ./money { Amount, Money }
+import ./spec/figures { Figure, Part }
 import ./volume { Entry, cents_in, figure_in, volume_in }
 
 pub data CompanyVolume { company: CompanyId, volume: Amount, last_year_volume: Amount }

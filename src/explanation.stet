@@ -2,10 +2,6 @@
 import ./agreement { Agreement }
 import ./calendar { last_day }
 import ./causes { Cause, Movement, causes_of, cents_caused, cents_moved, column_in, exchange }
-import ./figures {
-  Figure, compared_purchases_qualify, like_for_like_cents, overall_change_cents,
-  overall_parts_give_the_change,
-}
 import ./growth { Comparison, LikeForLike }
 import ./money { Amount, Money }
 import ./rebate {
@@ -13,7 +9,11 @@ import ./rebate {
 }
 import ./refusal { Refusal }
 import ./replay { Replay, StepKind }
-import ./step_books { books_at, last_steps_differ_by_returns }
+import ./spec/figures {
+  Figure, compared_purchases_qualify, like_for_like_cents, overall_change_cents,
+  overall_parts_give_the_change,
+}
+import ./spec/step_books { books_at, last_steps_differ_by_returns }
 import ./step_figures { Column, ComparedFigures, StepFigures }
 import ./true_up { Books }
 import ./turns { Turn, are_turns, turns_between }

@@ -1,8 +1,8 @@
+import ./refusal { Refusal }
 import ./tests/generators {
   any_books, any_books_sold_often, any_books_sold_once, few, has_circle, many, on_basis,
 }
 import ./tests/model { expected_causes, expected_turns }
-import ./refusal { Refusal }
 import ./tests/samples { bought, moved, returned, sold, tool_books, while_owned }
 import ./true_up { Books, Company, GroupBasis, GrowthTarget, MixCondition, Tier, explain, settle }
 

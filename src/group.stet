@@ -3,8 +3,8 @@ import time { Date }
 import ./agreement { Agreement }
 import ./calendar { Span, last_day, year_from }
 import ./ids { CompanyId }
-import ./members { Members }
 import ./ownership { Ownership, Stay, is_staying }
+import ./spec/members { Members }
 
 // Whether the group of the last day is used for the whole year, or each day has its own.
 pub type GroupBasis = last_day | while_owned

@@ -6,8 +6,8 @@ import ./index { Index }
 import ./ownership { Ownership }
 import ./product_index { ProductIndex }
 import ./refusal { Refusal }
-import ./register { Register }
 import ./sales { Purchase, Sale }
+import ./spec/register { Register }
 
 pub type Ledger {
   pub readonly ownership: Ownership,

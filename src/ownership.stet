@@ -1,11 +1,11 @@
 // Who owns whom, day by day, and the customer groups that follow from it.
 import time { Date }
 import ./calendar { Span }
-import ./circles { circles_are_short, circles_have_a_start, rounds_repeat, steps_add_up }
 import ./history { Change, History }
 import ./ids { CompanyId }
 import ./refusal { Kind, Refusal }
-import ./register { Register, Steps, joins_group, reaches_down }
+import ./spec/circles { circles_are_short, circles_have_a_start, rounds_repeat, steps_add_up }
+import ./spec/register { Register, Steps, joins_group, reaches_down }
 
 // `owner` is the one that the company had before any change of ownership.
 pub data Company { id: CompanyId, owner: CompanyId? = none }

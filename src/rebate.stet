@@ -1,10 +1,10 @@
 // Holds a year's volume against each term of an agreement, and adds up what was earned.
 import ./agreement { Agreement }
-import ./figures { Figure }
 import ./growth { Comparison, GrowthResult }
 import ./mix { MixResult }
 import ./money { Amount, Percent, Rate, is_nearest_cent }
 import ./refusal { Refusal }
+import ./spec/figures { Figure }
 import ./threshold { Threshold }
 import ./tiers
 import ./volume { Entry, cents_in, figure_in, volume_in }

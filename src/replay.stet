@@ -4,15 +4,15 @@ import time { Date }
 import ./agreement { Agreement }
 import ./calendar { Year, last_day }
 import ./causes { Movement, cents_added, cents_moved }
-import ./figures { Figure, Measure, Part, is_ledger_of, listing_of, members_of }
 import ./group { Group, group_for }
 import ./ids { CompanyId }
 import ./ledger { Ledger }
 import ./mix { MixCondition }
 import ./money { Amount }
-import ./register { group_is_kept }
 import ./sales { Purchase, Return, cents_returned }
-import ./step_books { books_at }
+import ./spec/figures { Figure, Measure, Part, is_ledger_of, listing_of, members_of }
+import ./spec/register { group_is_kept }
+import ./spec/step_books { books_at }
 import ./step_figures { Column }
 import ./true_up { Books }
 import ./volume { Entry, Scope, entries_in, figure_in, sales_match_all, sales_match_books }

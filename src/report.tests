@@ -1,9 +1,9 @@
 // The claims stop at the Statement, so these tests hold what's printed against it.
+import ./money { Percent }
 import ./tests/generators {
   any_books, any_books_on_any_basis, any_books_sold_often, any_books_sold_once, has_circle, many,
 }
 import ./tests/model
-import ./money { Percent }
 import ./true_up { Books, Category, Product, Purchase, StepFigures, explain, settle }
 
 // These two share no formatting with the report. The generated amounts need no commas.

@@ -1,8 +1,8 @@
 // The figures that an explanation follows from step to step.
 import ./calendar { Year }
-import ./figures { Figure, overall_change_of }
 import ./mix { MixCondition }
 import ./money { Money }
+import ./spec/figures { Figure, overall_change_of }
 
 // These also hold a change in each figure, so they may be negative.
 pub data StepFigures {

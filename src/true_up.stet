@@ -12,10 +12,6 @@ import ./calendar { last_day, spans_year }
 import ./catalog { Catalog }
 import ./causes
 import ./explanation { are_judged, have_causes, have_effects, have_figures, steps_for }
-import ./figures {
-  Buyers, Figure, is_flat, is_ledger_of, like_for_like_cents, listing_of, members_of,
-  overall_change_cents, register_of,
-}
 import ./group { group_for }
 import ./growth { Comparison }
 import ./ids
@@ -27,6 +23,10 @@ import ./rebate as rebates { assess, growth_shown, is_earned_exactly, is_judged_
 import ./refusal as refusals { has_two, unique_ids }
 import ./replay as replays { Replay }
 import ./sales { net_of_returns }
+import ./spec/figures {
+  Buyers, Figure, is_flat, is_ledger_of, like_for_like_cents, listing_of, members_of,
+  overall_change_cents, register_of,
+}
 import ./step_figures
 import ./threshold
 import ./tiers

@@ -4,7 +4,6 @@ import time { Date }
 import ./agreement { Agreement }
 import ./calendar { FirstMonth, Period, Year, last_day, matching_day, period_of, spans_year }
 import ./catalog { Catalog, Listing, category_is_kept }
-import ./figures { Figure, is_compared, is_ever_covered, listing_of, members_of, overall_change_of }
 import ./group { Group }
 import ./growth { Comparison, LikeForLike }
 import ./ids { Category, ProductId }
@@ -12,6 +11,9 @@ import ./index { sum_at }
 import ./ledger { Ledger }
 import ./money { Amount }
 import ./sales { Purchase, Sale, are_net_of_returns }
+import ./spec/figures {
+  Figure, is_compared, is_ever_covered, listing_of, members_of, overall_change_of,
+}
 import ./true_up { Books }
 
 // What an agreement covers. One scope serves both years.

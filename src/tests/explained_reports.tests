@@ -3,10 +3,10 @@ import json
 import time { YearMonth }
 import server/scenarios
 import ../main { demo_books, expect_output, golden }
+import ../true_up { Advance, Agreement, Books, Company, GrowthTarget, MixCondition, Product, Tier }
 import ./samples {
   bought, moved, returned, sold, tier_terms, tool_books, tool_terms, two_tiers, while_owned,
 }
-import ../true_up { Advance, Agreement, Books, Company, GrowthTarget, MixCondition, Product, Tier }
 
 // The demo, with just Acme's agreement.
 fn takeover_books() -> Books {

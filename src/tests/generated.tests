@@ -1,12 +1,12 @@
 // Holds `settle` against the model, and against its rules, on books that are drawn from a seed.
 import random
 import time { Date }
+import ../true_up { Books, GroupBasis, Purchase, Refusal, Statement, settle }
 import ./generators {
   any_books, any_books_on_any_basis, any_books_sold_often, few, has_circle, many, on_basis, paste,
   with_flat_buying, with_similar_lines,
 }
 import ./model { Expected, expected, is_repeated_advance, is_repeated_mix }
-import ../true_up { Books, GroupBasis, Purchase, Refusal, Statement, settle }
 
 fn figures(statement: Statement) -> Expected {
   rebate = statement.rebate

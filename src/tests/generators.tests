@@ -1,12 +1,12 @@
 // Draws small, crowded books from a seed.
 import random { Rng }
 import time { Date, YearMonth }
-import ./model { chain_of }
 import ../true_up {
   Advance, Agreement, Books, Category, Company, CompanyId, GroupBasis, GrowthTarget, MixCondition,
   Money, OwnershipChange, Percent, Product, ProductId, Purchase, Rate, Reclassification, Return,
   Tier,
 }
+import ./model { chain_of }
 
 // How many companies the books have. A few are crowded, and many make large groups.
 pub const few = 5

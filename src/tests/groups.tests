@@ -3,12 +3,12 @@ import json
 import time { YearMonth }
 import server/scenarios
 import ../main { expect_output, run_on }
+import ../true_up {
+  Advance, Agreement, Amount, Books, Company, CompanyVolume, GrowthTarget, Tier, settle,
+}
 import ./samples {
   bought, day, moved, on_target, returned, sold, tier_terms, tool_books, tool_terms, two_tiers,
   while_owned,
-}
-import ../true_up {
-  Advance, Agreement, Amount, Books, Company, CompanyVolume, GrowthTarget, Tier, settle,
 }
 
 test "a merger by the last day brings the company into both years" {

@@ -2,13 +2,13 @@
 import time { YearMonth }
 import server/scenarios
 import ../main { expect_output }
-import ./samples {
-  bought, drills_halve, moved, on_target, orders_leave_drills, orders_move_to_bought,
-  orders_move_to_buyer, returned, sold, tool_books, while_owned, with_drills_retired,
-}
 import ../true_up {
   Advance, Agreement, Books, Company, GroupBasis, GrowthTarget, LikeForLike, MixCondition, Money,
   Product, settle,
+}
+import ./samples {
+  bought, drills_halve, moved, on_target, orders_leave_drills, orders_move_to_bought,
+  orders_move_to_buyer, returned, sold, tool_books, while_owned, with_drills_retired,
 }
 
 test "a decline is shown as one, and no growth is shown without a last year" {

@@ -3,8 +3,8 @@ import json
 import server/scenarios
 import ../explanation { too_large_before_returns }
 import ../main { expect_output, run_on }
-import ./samples { bought, on_target, tool_books }
 import ../true_up { GrowthTarget, MixCondition, Money, Refusal, settle }
+import ./samples { bought, on_target, tool_books }
 
 test "a volume of quadrillions is settled under every kind of term" {
   var books = on_target()

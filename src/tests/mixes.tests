@@ -1,8 +1,8 @@
 // What a mix pays or forfeits, and how the report words a missed one.
 import server/scenarios
 import ../main { expect_output, lines_with }
-import ./samples { bought, moved, on_target, tier_terms, tool_books }
 import ../true_up { Advance, Agreement, GrowthTarget, MixCondition, Tier, settle }
+import ./samples { bought, moved, on_target, tier_terms, tool_books }
 
 test "a reclassification can lose a bonus, or the whole rebate" {
   var books = on_target()

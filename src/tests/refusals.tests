@@ -1,10 +1,10 @@
 // Books that can't be right are refused, with the record at fault.
 import server/scenarios
 import ../main { run_on, small_books }
-import ./samples { bought, on_target }
 import ../true_up {
   Agreement, Books, Categories, GrowthTarget, MixCondition, Money, Refusal, Statement, settle,
 }
+import ./samples { bought, on_target }
 
 // Runs the command on the small books with one change, and returns why it refused them.
 fn refusal_of(right: Str, wrong: Str) -> Text {

@@ -2,8 +2,8 @@
 import json
 import server/scenarios { CommandResult }
 import ../main { expect_output, run_on }
-import ./samples { bought, on_target, tier_terms, tool_books }
 import ../true_up { Advance, Agreement, Books, MixCondition, Purchase, Refusal, Tier, settle }
+import ./samples { bought, on_target, tier_terms, tool_books }
 
 // Acme bought 100,000 this year, of which 40% was hoses. Its agreement covers every category.
 fn books_with(advances: List<Advance>, mix: List<MixCondition> = []) -> Books {

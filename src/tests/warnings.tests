@@ -1,7 +1,7 @@
 // The books can't settle these cases, so README.md warns of each.
 import time { YearMonth }
-import ./samples { bought, on_target, sold }
 import ../true_up { Agreement, Books, Company, settle }
+import ./samples { bought, on_target, sold }
 
 test "a purchase that isn't in the books counts as none, so a late export looks like growth" {
   var books = on_target()

@@ -1,8 +1,8 @@
 // What the records say about who owns whom, read with no index. Only claims use this.
 import time { Date }
-import ./ids { CompanyId }
-import ./ownership { Company, OwnershipChange, earliest }
-import ./refusal { Refusal, has_two }
+import ../ids { CompanyId }
+import ../ownership { Company, OwnershipChange, earliest }
+import ../refusal { Refusal, has_two }
 
 pub spec data Register { companies: List<Company>, changes: List<OwnershipChange> }
 

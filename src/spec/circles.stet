@@ -1,8 +1,8 @@
 // Why the few walks that `Ownership.new` makes find every circle of owners, on any day. Only proofs
 // use this.
 import time { Date }
-import ./ids { CompanyId }
-import ./ownership { OwnershipChange }
+import ../ids { CompanyId }
+import ../ownership { OwnershipChange }
 import ./register { Register, Steps }
 
 pub proof fn steps_add_up(

@@ -1,8 +1,8 @@
 // What the records say about which companies an agreement counts, and when. Only claims use this.
 import time { Date }
-import ./agreement { Agreement }
-import ./calendar { is_in }
-import ./ids { CompanyId }
+import ../agreement { Agreement }
+import ../calendar { is_in }
+import ../ids { CompanyId }
 import ./register { Register }
 
 pub spec data Members { register: Register, agreement: Agreement, last_day: Date }

@@ -1,15 +1,15 @@
 // What each figure of a statement has to be, as one sum over the purchases in the books. Only
 // claims use this.
 import time { Date }
-import ./agreement { Agreement }
-import ./calendar { FirstMonth, Year, is_in, matching_day, months_from }
-import ./catalog { Listing }
-import ./ids { Category, CompanyId, ProductId }
-import ./ledger { Ledger }
+import ../agreement { Agreement }
+import ../calendar { FirstMonth, Year, is_in, matching_day, months_from }
+import ../catalog { Listing }
+import ../ids { Category, CompanyId, ProductId }
+import ../ledger { Ledger }
+import ../sales { Purchase, Return, are_net_of_returns, cents_returned }
+import ../true_up { Books }
 import ./members { Members }
 import ./register { Register, group_is_kept }
-import ./sales { Purchase, Return, are_net_of_returns, cents_returned }
-import ./true_up { Books }
 
 pub spec data Figure { year: Year, part: Part = :whole, measure: Measure = :kept }
 

@@ -1,9 +1,9 @@
 // The books that each step of an explanation settles. Only claims use this.
 import time { Date }
-import ./agreement { Agreement }
+import ../agreement { Agreement }
+import ../replay { StepKind }
+import ../true_up { Books }
 import ./figures { Figure }
-import ./replay { StepKind }
-import ./true_up { Books }
 
 pub spec fn books_at(step: StepKind, books: Books, agreement: Agreement) -> Books {
   first = agreement.first_month.first_day()
