@@ -1,6 +1,5 @@
 // The terms of a rebate agreement, and what has been paid under it so far.
 import ./calendar { FirstMonth, Quarter }
-import ./catalog { Listing }
 import ./group { GroupBasis }
 import ./growth { GrowthBasis, GrowthTargets }
 import ./ids { Categories, Category, CompanyId }
@@ -8,6 +7,7 @@ import ./ledger { Ledger }
 import ./mix { MixCondition }
 import ./money { Amount, Money }
 import ./refusal { Refusal, find_repeat, has_two }
+import ./spec/listing { Listing }
 import ./spec/register { Register }
 import ./tiers { TierBasis, Tiers }
 

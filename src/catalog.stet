@@ -2,7 +2,8 @@
 import time { Date }
 import ./history { Change, History }
 import ./ids { Category, ProductId }
-import ./refusal { Refusal, has_two, unique_ids }
+import ./refusal { Refusal, unique_ids }
+import ./spec/listing { Listing }
 
 // `category` is the one that the product had before any reclassification.
 pub data Product { id: ProductId, category: Category }
@@ -10,110 +11,10 @@ pub data Product { id: ProductId, category: Category }
 // `date` is the first day in the new category. It's in the past if this corrects a mistake.
 pub data Reclassification { product: ProductId, category: Category, date: Date }
 
-// What the records say about categories, read with no index. Only claims use this.
-pub spec data Listing {
-  categories: List<Category>,
-  products: List<Product>,
-  changes: List<Reclassification>,
-}
-
-pub spec fn Listing.has_product(self, product: ProductId) -> Bool {
-  any each in @products { each.id == product }
-}
-
-// The latest change up to `date` decides, and without one the product has its first category.
-pub spec fn Listing.category_on(self, product: ProductId, date: Date) -> Category? {
-  latest = @changes.find_where(change => change.product == product and @holds_on(change, date))
-  if latest is some(at) { return @changes[at].category }
-  @products[try @products.find_where(each => each.id == product)].category
-}
-
-spec fn Listing.holds_on(self, change: Reclassification, date: Date) -> Bool {
-  change.date <= date and every other in @changes {
-    other.product != change.product or other.date <= change.date or other.date > date
-  }
-}
-
-// Without the changes that are dated after `day`.
-pub spec fn Listing.until(self, day: Date) -> Listing {
-  Listing { ..self, changes: @changes.filter(change => change.date <= day) }
-}
-
-// Without the later changes, a product keeps the category that it has on `day`.
-pub proof fn category_is_kept(listing: Listing, day: Date, product: ProductId, date: Date) {
-  require listing.changes.all_distinct(each => (each.product, each.date))
-  claim if day <= date {
-    listing.until(day).category_on(product, date) == listing.category_on(product, day)
-  }
-
-  if date < day { return }
-  earlier = listing.until(day)
-  prove every change in earlier.changes {
-    earlier.holds_on(change, date) == listing.holds_on(change, day)
-  }
-}
-
-// Whether the product is in one of `covered` on that day. With none, any category will do.
-pub spec fn Listing.is_covered_on(
-  self,
-  product: ProductId,
-  covered: List<Category>?,
-  date: Date,
-) -> Bool {
-  category = @category_on(product, date) else return false
-  listed = covered else return true
-  listed.has(category)
-}
-
-pub spec fn Listing.is_covered_between(
-  self,
-  product: ProductId,
-  covered: List<Category>?,
-  first: Date,
-  last: Date,
-) -> Bool {
-  any date: Date {
-    first <= date <= last and @is_covered_on(product, covered, date)
-  }
-}
-
-// Each product is filed under every category that it has had.
-pub spec fn Listing.is_filed_in(self, ever_in: Map<Category, Set<ProductId>>) -> Bool {
-  (every each in @products { is_filed(ever_in, each.category, each.id) })
-    and every each in @changes { is_filed(ever_in, each.category, each.product) }
-}
-
-pub spec fn is_filed(
-  ever_in: Map<Category, Set<ProductId>>,
-  category: Category,
-  product: ProductId,
-) -> Bool {
-  ever_in.get(category) is some(members) and members.has(product)
-}
-
-// Whether `refusal` is true of a category, a product or a reclassification.
-pub spec fn Listing.has_fault(self, refusal: Refusal) -> Bool {
-  id = ProductId(refusal.id)
-  match (refusal.kind, refusal.reason) {
-    (:category, :listed_twice) => has_two(@categories, each => each == Category(refusal.id))
-    (:product, :listed_twice) => has_two(@products, each => each.id == id)
-    (:product, :unknown(:category, name)) => not @categories.has(Category(name))
-      and any each in @products { each.id == id and each.category == Category(name) }
-    (:reclassification, :unknown(:category, name)) => not @categories.has(Category(name))
-      and any each in @changes { each.product == id and each.category == Category(name) }
-    (:reclassification, :unknown(:product, name)) => name == refusal.id
-      and not @has_product(id)
-      and any each in @changes { each.product == id }
-    (:reclassification, :same_day(date)) =>
-      has_two(@changes, each => each.product == id and each.date == date)
-    else => false
-  }
-}
-
 pub type Catalog {
   pub readonly listing: ProofOnly<Listing>,
   categories: Set<Text>,
-  products: Map<ProductId, History<Category>> = Map(),
+  pub readonly products: Map<ProductId, History<Category>> = Map(),
 }
   claim every name: Category { @categories.has(Str(name)) == @listing.categories.has(name) }
   claim every product: ProductId { @products.has(product) == @listing.has_product(product) }
@@ -258,43 +159,4 @@ pub fn Catalog.is_covered_sometime(
 
   listed.has(history.on(first))
     or history.changes.any(change => first < change.date <= last and listed.has(change.value))
-}
-
-// Returns the products that each category has had at any time.
-pub fn Catalog.ever_in(self) -> Map<Category, Set<ProductId>> {
-  claim @listing.is_filed_in(result)
-
-  var ever_in = Map<Category, Set<ProductId>>()
-  for product, history in @products {
-    invariant every other, own in @products { _rest.has(other) or has_filed(ever_in, other, own) }
-
-    file_product(edit ever_in, product, history)
-  }
-
-  ever_in
-}
-
-spec fn has_filed(
-  ever_in: Map<Category, Set<ProductId>>,
-  product: ProductId,
-  history: History<Category>,
-) -> Bool {
-  is_filed(ever_in, history.opening, product)
-    and every change in history.changes { is_filed(ever_in, change.value, product) }
-}
-
-fn file_product(
-  edit ever_in: Map<Category, Set<ProductId>>,
-  product: ProductId,
-  history: History<Category>,
-) {
-  claim has_filed(ever_in, product, history)
-  claim every category: Category {
-    every other: ProductId {
-      if is_filed(old ever_in, category, other) { is_filed(ever_in, category, other) }
-    }
-  }
-
-  ever_in.get_or_insert(history.opening, Set()).add(product)
-  for change in history.changes { ever_in.get_or_insert(change.value, Set()).add(product) }
 }

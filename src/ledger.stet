@@ -1,12 +1,13 @@
 // The trading records, checked against each other and indexed by company and by product.
 import time { Date }
-import ./catalog { Catalog, Listing }
+import ./catalog { Catalog }
 import ./ids { Category, CompanyId }
 import ./index { Index }
 import ./ownership { Ownership }
 import ./product_index { ProductIndex }
 import ./refusal { Refusal }
 import ./sales { Purchase, Sale }
+import ./spec/listing { Listing }
 import ./spec/register { Register }
 
 pub type Ledger {

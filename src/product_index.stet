@@ -1,21 +1,23 @@
 // Finds sales by the categories that their product has on some days, whenever they were made.
 import time { Date }
-import ./catalog { Catalog, Listing, is_filed }
+import ./catalog { Catalog }
+import ./history { History }
 import ./ids { Category, ProductId }
 import ./index { Index }
 import ./sales { Sale }
+import ./spec/listing { Listing }
 
-pub type ProductIndex {
-  sales: Index<ProductId>,
-  ever_in: Map<Category, Set<ProductId>>,  // The products that each category has had at any time.
-}
+// The products that each category has had at any time.
+type Filing = Map<Category, Set<ProductId>>
+
+pub type ProductIndex { sales: Index<ProductId>, ever_in: Filing }
 
 pub spec fn ProductIndex.has_sale(self, product: ProductId, at: Int) -> Bool {
   @sales.has(product, at)
 }
 
 pub spec fn ProductIndex.has_products(self, listing: Listing) -> Bool {
-  listing.is_filed_in(@ever_in)
+  are_all_filed(@ever_in, listing)
 }
 
 pub spec fn ProductIndex.is_of(self, sales: [Sale], listing: Listing) -> Bool {
@@ -27,7 +29,7 @@ pub fn ProductIndex.new(sales: [Sale], catalog: Catalog) -> ProductIndex {
 
   var by_product = Index<ProductId>.new()
   for at, sale in sales { by_product.add(sale.purchase.product, at) }
-  ProductIndex { sales: by_product, ever_in: catalog.ever_in() }
+  ProductIndex { sales: by_product, ever_in: file_products(catalog) }
 }
 
 // Returns the positions of the sales whose product is in one of `categories` on any day from
@@ -94,4 +96,46 @@ pub fn ProductIndex.find(
   }
 
   if @sales.count(products) > most { none } else { @sales.find(products) }
+}
+
+fn file_products(catalog: Catalog) -> Filing {
+  claim are_all_filed(result, catalog.listing)
+
+  var ever_in = Filing()
+  for product, history in catalog.products {
+    invariant every other, own in catalog.products {
+      _rest.has(other) or is_history_filed(ever_in, other, own)
+    }
+
+    file_product(edit ever_in, product, history)
+  }
+
+  ever_in
+}
+
+fn file_product(edit ever_in: Filing, product: ProductId, history: History<Category>) {
+  claim is_history_filed(ever_in, product, history)
+  claim every category: Category {
+    every other: ProductId {
+      if is_filed(old ever_in, category, other) { is_filed(ever_in, category, other) }
+    }
+  }
+
+  ever_in.get_or_insert(history.opening, Set()).add(product)
+  for change in history.changes { ever_in.get_or_insert(change.value, Set()).add(product) }
+}
+
+spec fn is_filed(ever_in: Filing, category: Category, product: ProductId) -> Bool {
+  ever_in.get(category) is some(members) and members.has(product)
+}
+
+spec fn is_history_filed(ever_in: Filing, product: ProductId, history: History<Category>) -> Bool {
+  is_filed(ever_in, history.opening, product)
+    and every change in history.changes { is_filed(ever_in, change.value, product) }
+}
+
+// Each product is filed under every category that it has had.
+spec fn are_all_filed(ever_in: Filing, listing: Listing) -> Bool {
+  (every each in listing.products { is_filed(ever_in, each.category, each.id) })
+    and every each in listing.changes { is_filed(ever_in, each.category, each.product) }
 }

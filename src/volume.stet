@@ -3,7 +3,7 @@
 import time { Date }
 import ./agreement { Agreement }
 import ./calendar { FirstMonth, Period, Year, last_day, matching_day, period_of, spans_year }
-import ./catalog { Catalog, Listing, category_is_kept }
+import ./catalog { Catalog }
 import ./group { Group }
 import ./growth { Comparison, LikeForLike }
 import ./ids { Category, ProductId }
@@ -14,6 +14,7 @@ import ./sales { Purchase, Sale, are_net_of_returns }
 import ./spec/figures {
   Figure, is_compared, is_ever_covered, listing_of, members_of, overall_change_of,
 }
+import ./spec/listing { Listing, category_is_kept }
 import ./true_up { Books }
 
 // What an agreement covers. One scope serves both years.

@@ -3,11 +3,11 @@
 import time { Date }
 import ../agreement { Agreement }
 import ../calendar { FirstMonth, Year, is_in, matching_day, months_from }
-import ../catalog { Listing }
 import ../ids { Category, CompanyId, ProductId }
 import ../ledger { Ledger }
 import ../sales { Purchase, Return, are_net_of_returns, cents_returned }
 import ../true_up { Books }
+import ./listing { Listing }
 import ./members { Members }
 import ./register { Register, group_is_kept }
 
