@@ -102,61 +102,40 @@ pub fn Catalog.category_on(self, product: ProductId, date: Date) -> read Categor
   history.on(date)
 }
 
-// Whether the product is in one of `covered` on every day from `first` to `last`.
-pub fn Catalog.is_covered_throughout(
+pub type Coverage = no_day | some_days | every_day
+
+// On which of the days from `first` to `last` the product is in one of `covered`. With none, any
+// category will do.
+pub fn Catalog.coverage(
   self,
   product: ProductId,
   covered: Set<Category>?,
   first: Date,
   last: Date,
-) -> Bool {
+) -> Coverage {
   require first <= last
-  claim result == every date: Date {
-    if first <= date <= last { @listing.is_covered_on(product, covered?.keys(), date) }
-  }
+  claim (result is :every_day)
+    == @listing.is_covered_throughout(product, covered?.keys(), first, last)
+  claim (result is not :no_day)
+    == @listing.is_covered_sometime(product, covered?.keys(), first, last)
 
   prove every date: Date {
     @listing.category_on(product, date) == @category_on(product, date)
   }
 
-  history = @products.get(product) else return false
-  prove every date: Date { @listing.category_on(product, date) == history.on(date) }
-  listed = covered else return true
-  prove @listing.is_covered_on(product, covered?.keys(), first) == listed.has(history.on(first))
-  prove every change in history.changes {
-    @listing.is_covered_on(product, covered?.keys(), change.date) == listed.has(change.value)
-  }
-
-  listed.has(history.on(first))
-    and not history.changes.any(
-      change => first < change.date <= last and not listed.has(change.value)
-    )
-}
-
-// Whether the product is in one of `covered` on any day from `first` to `last`.
-pub fn Catalog.is_covered_sometime(
-  self,
-  product: ProductId,
-  covered: Set<Category>?,
-  first: Date,
-  last: Date,
-) -> Bool {
-  require first <= last
-  claim result == @listing.is_covered_between(product, covered?.keys(), first, last)
-
-  prove every date: Date {
-    @listing.category_on(product, date) == @category_on(product, date)
-  }
-
-  history = @products.get(product) else return false
-  prove every date: Date { @listing.category_on(product, date) == history.on(date) }
   prove @listing.is_covered_on(product, covered?.keys(), first)
-    == (covered?.has(history.on(first)) else true)
-  listed = covered else return true
+    == (@category_on(product, first) is some(own) and (covered?.has(own) else true))
+  history = @products.get(product) else return :no_day
+  prove every date: Date { @listing.category_on(product, date) == history.on(date) }
+  listed = covered else return :every_day
   prove every change in history.changes {
     @listing.is_covered_on(product, covered?.keys(), change.date) == listed.has(change.value)
   }
 
-  listed.has(history.on(first))
-    or history.changes.any(change => first < change.date <= last and listed.has(change.value))
+  starts_in = listed.has(history.on(first))
+  moves_across = history.changes.any(change => {
+    first < change.date <= last and listed.has(change.value) != starts_in
+  })
+
+  if moves_across { :some_days } else if starts_in { :every_day } else { :no_day }
 }

@@ -89,7 +89,7 @@ pub fn Ledger.candidates(
   claim result.all_distinct(at => at)
   claim every at, sale in @sales {
     if group.has(sale.purchase.company)
-        and @catalog.listing.is_covered_between(sale.purchase.product, categories, first, last) {
+        and @catalog.listing.is_covered_sometime(sale.purchase.product, categories, first, last) {
       result.has(at)
     }
   }

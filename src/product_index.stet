@@ -49,7 +49,7 @@ pub fn ProductIndex.find(
   claim if result is some(found) {
     every product: ProductId {
       every at: Int {
-        if catalog.listing.is_covered_between(product, categories, first, last)
+        if catalog.listing.is_covered_sometime(product, categories, first, last)
             and @has_sale(product, at) {
           found.has(at)
         }
@@ -79,18 +79,18 @@ pub fn ProductIndex.find(
   }
 
   prove every product: ProductId {
-    if catalog.listing.is_covered_between(product, categories, first, last) { ever.has(product) }
+    if catalog.listing.is_covered_sometime(product, categories, first, last) { ever.has(product) }
   }
 
   covered: Set<Category>? = Set.of(categories)
   prove every product: ProductId {
-    catalog.listing.is_covered_between(product, covered?.keys(), first, last)
-      == catalog.listing.is_covered_between(product, categories, first, last)
+    catalog.listing.is_covered_sometime(product, covered?.keys(), first, last)
+      == catalog.listing.is_covered_sometime(product, categories, first, last)
   }
 
-  products = ever.keys().filter(each => catalog.is_covered_sometime(each, covered, first, last))
+  products = ever.keys().filter(each => catalog.coverage(each, covered, first, last) is not :no_day)
   prove every product: ProductId {
-    if catalog.listing.is_covered_between(product, categories, first, last) {
+    if catalog.listing.is_covered_sometime(product, categories, first, last) {
       products.has(product)
     }
   }

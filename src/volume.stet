@@ -3,7 +3,7 @@
 import time { Date }
 import ./agreement { Agreement }
 import ./calendar { FirstMonth, Period, Year, last_day, matching_day, period_of, spans_year }
-import ./catalog { Catalog }
+import ./catalog { Catalog, Coverage }
 import ./group { Group }
 import ./growth { Comparison, LikeForLike }
 import ./ids { Category, ProductId }
@@ -60,12 +60,10 @@ proof fn covered_in_view(
   require every category: Category { covered?.has(category) == scope.categories?.has(category) }
 
   claim is_compared(product, scope.view_of(listing), scope.first_month, scope.categories)
-    == every date: Date {
-      if first <= date <= scope.classed_on(last) { listing.is_covered_on(product, covered, date) }
-    }
+    == listing.is_covered_throughout(product, covered, first, scope.classed_on(last))
 
   claim is_ever_covered(product, scope.view_of(listing), scope.first_month, scope.categories)
-    == listing.is_covered_between(product, covered, first, scope.classed_on(last))
+    == listing.is_covered_sometime(product, covered, first, scope.classed_on(last))
 
   prove every date: Date {
     if first <= date {
@@ -93,9 +91,6 @@ pub data Entry {
 
 pub fn Entry.net(self) -> Amount { @purchase.amount - @returned }
 
-// On which days of its year an agreement covers a product.
-type Coverage = no_day | some_days | every_day
-
 fn Scope.coverage_of(
   self,
   product: ProductId,
@@ -107,13 +102,7 @@ fn Scope.coverage_of(
 
   (first, last) = (@first_month.first_day(), last_day(@first_month))
   proof covered_in_view(self, catalog.listing, covered?.keys(), product, last)
-  until = @classed_on(last)
-  if not catalog.is_covered_sometime(product, covered, first, until) { return :no_day }
-  if catalog.is_covered_throughout(product, covered, first, until) {
-    :every_day
-  } else {
-    :some_days
-  }
+  catalog.coverage(product, covered, first, @classed_on(last))
 }
 
 spec fn Scope.has_coverage(self, product: ProductId, listing: Listing, coverage: Coverage) -> Bool {
@@ -214,7 +203,7 @@ fn candidates_in(ledger: Ledger, scope: Scope) -> List<Int> {
   (first, last) = (scope.first_month.first_day(), last_day(scope.first_month))
   prove every product: ProductId {
     is_ever_covered(product, listing, scope.first_month, scope.categories)
-      == ledger.catalog.listing.is_covered_between(
+      == ledger.catalog.listing.is_covered_sometime(
         product,
         scope.categories,
         first,

@@ -39,7 +39,7 @@ pub spec fn Listing.is_covered_on(
   listed.has(category)
 }
 
-pub spec fn Listing.is_covered_between(
+pub spec fn Listing.is_covered_sometime(
   self,
   product: ProductId,
   covered: List<Category>?,
@@ -48,6 +48,18 @@ pub spec fn Listing.is_covered_between(
 ) -> Bool {
   any date: Date {
     first <= date <= last and @is_covered_on(product, covered, date)
+  }
+}
+
+pub spec fn Listing.is_covered_throughout(
+  self,
+  product: ProductId,
+  covered: List<Category>?,
+  first: Date,
+  last: Date,
+) -> Bool {
+  every date: Date {
+    if first <= date <= last { @is_covered_on(product, covered, date) }
   }
 }
 
