@@ -69,13 +69,13 @@ spec fn follows(previous: Step, step: Step, agreement: Agreement) -> Bool {
 spec fn is_rebate_for(rebate: Rebate, figures: StepFigures, agreement: Agreement) -> Bool {
   this_year = Amount.of(figures.like_for_like.volume) else return false
   last_year = Amount.of(figures.like_for_like.last_year_volume) else return false
-  compared = Comparison {
+  comparison = Comparison {
     like_for_like: LikeForLike { volume: this_year, last_year_volume: last_year },
     overall_change: figures.overall_change,
   }
 
-  is_judged_exactly(rebate, agreement, figures.volume.units, compared)
-    and is_earned_exactly(rebate, agreement, figures.volume.units, compared)
+  is_judged_exactly(rebate, agreement, figures.volume.units, comparison)
+    and is_earned_exactly(rebate, agreement, figures.volume.units, comparison)
     and every at, each in rebate.mix { figures.mix.get(at) == each.threshold.actual }
 }
 
@@ -104,18 +104,18 @@ pub proof fn ends_as_settled(
   books: Books,
   agreement: Agreement,
   settled: Rebate,
-  compared: Comparison,
+  comparison: Comparison,
 ) {
   spec last = last_day(agreement.first_month)
-  spec like = compared.like_for_like
+  spec like = comparison.like_for_like
   spec cents = Figure { year: :this_year }.in_books(books, agreement, last)
 
   require have_figures(steps, books, agreement), are_judged(steps, agreement)
-  require is_judged_exactly(settled, agreement, cents, compared)
-  require is_earned_exactly(settled, agreement, cents, compared)
+  require is_judged_exactly(settled, agreement, cents, comparison)
+  require is_earned_exactly(settled, agreement, cents, comparison)
   require like.volume.units == like_for_like_cents(books, agreement, last, :this_year)
   require like.last_year_volume.units == like_for_like_cents(books, agreement, last, :last_year)
-  require compared.overall_change.units == overall_change_cents(books, agreement, last)
+  require comparison.overall_change.units == overall_change_cents(books, agreement, last)
   require every each in settled.mix {
     part = Figure { year: :this_year, part: :categories(each.categories) }
     each.threshold.actual.units == part.in_books(books, agreement, last)
@@ -133,12 +133,12 @@ pub proof fn ends_as_settled(
   prove final.cents_in(:volume) == cents
   prove final.cents_in(:compared(:this_year)) == like.volume.units
   prove final.cents_in(:compared(:last_year)) == like.last_year_volume.units
-  prove final.cents_in(:overall_change) == compared.overall_change.units
+  prove final.cents_in(:overall_change) == comparison.overall_change.units
   prove every at, each in settled.mix { final.cents_in(:mix(at)) == each.threshold.actual.units }
   prove every rebate: Rebate {
     if is_rebate_for(rebate, final, agreement) { rebate.earned == settled.earned }
   } by {
-    same_figures_earn_the_same(rebate, settled, agreement, cents, compared)
+    same_figures_earn_the_same(rebate, settled, agreement, cents, comparison)
   }
 }
 
@@ -212,18 +212,18 @@ fn outcome_at(step: StepKind, agreement: Agreement, replay: Replay) -> Outcome {
   claim if fails Refusal(refusal) { refusal == agreement.too_large() }
 
   entries = replay.entries(agreement, step)
-  compared = comparison_in(entries)
-  rebate = assess(agreement, entries, compared)
+  comparison = comparison_in(entries)
+  rebate = assess(agreement, entries, comparison)
 
   // A step doesn't show its growth, but its books can't be settled unless that fits.
-  _ = growth_shown(agreement, compared)
+  _ = growth_shown(agreement, comparison)
   figures = StepFigures {
     volume: volume_in(entries, :this_year),
     like_for_like: ComparedFigures {
-      volume: compared.like_for_like.volume,
-      last_year_volume: compared.like_for_like.last_year_volume,
+      volume: comparison.like_for_like.volume,
+      last_year_volume: comparison.like_for_like.last_year_volume,
     },
-    overall_change: compared.overall_change,
+    overall_change: comparison.overall_change,
     mix: rebate.mix.map(each => each.threshold.actual),
   }
 

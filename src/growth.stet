@@ -18,10 +18,10 @@ pub spec fn Comparison.cents_risen(self) -> Int { @cents_risen_with(0) }
 
 // `more` is a further like-for-like purchase, which adds to both.
 spec fn Comparison.cents_risen_with(self, more: Int) -> Int {
-  compared = @like_for_like.volume.units + more - @like_for_like.last_year_volume.units
-  overall = @overall_change.units + more
-  if (compared < 0) != (overall < 0) { return 0 }
-  if compared.abs() <= overall.abs() { compared } else { overall }
+  like_rise = @like_for_like.volume.units + more - @like_for_like.last_year_volume.units
+  overall_rise = @overall_change.units + more
+  if (like_rise < 0) != (overall_rise < 0) { return 0 }
+  if like_rise.abs() <= overall_rise.abs() { like_rise } else { overall_rise }
 }
 
 pub fn LikeForLike.rise(self) -> Money { @volume - @last_year_volume }
@@ -30,18 +30,19 @@ pub fn LikeForLike.rise(self) -> Money { @volume - @last_year_volume }
 pub fn Comparison.rise(self) -> Money {
   claim result.units == @cents_risen()
 
-  compared = @like_for_like.rise()
-  if compared >= 0 {
-    @overall_change.clamp(0, compared)
+  like_rise = @like_for_like.rise()
+  if like_rise >= 0 {
+    @overall_change.clamp(0, like_rise)
   } else {
-    @overall_change.clamp(compared, 0)
+    @overall_change.clamp(like_rise, 0)
   }
 }
 
-// What growth is measured from.
+// The base is what growth is measured from: last year's like-for-like volume.
 pub fn Comparison.base(self) -> Amount { @like_for_like.last_year_volume }
 
-// What's held against each target.
+// The actual is what's held against each target: the base plus the rise that counts. It needn't be
+// any of this year's volumes.
 pub fn Comparison.actual(self) -> Amount { @base() + @rise() }
 
 // Returns the least new like-for-like purchase that brings the actual up to `needed`, or none if
@@ -53,12 +54,13 @@ pub fn Comparison.purchase_to_reach(self, needed: Amount) -> Amount? {
   }
 
   if @actual() >= needed { return 0 }
-  (compared, overall) = (@like_for_like.rise(), @overall_change)
+  (like_rise, overall_rise) = (@like_for_like.rise(), @overall_change)
   wanted = needed - @base()
-  try wanted.checked_sub(if wanted > 0 { min(compared, overall) } else { max(compared, overall) })
+  so_far = if wanted > 0 { min(like_rise, overall_rise) } else { max(like_rise, overall_rise) }
+  try wanted.checked_sub(so_far)
 }
 
-// `rate` is paid once the rise that counts is `growth` percent of last year's like-for-like volume.
+// `rate` is paid once the rise that counts is `growth` percent of the base.
 pub data GrowthTarget { growth: Growth, rate: Rate }
 
 pub type GrowthTargets = List<GrowthTarget>
@@ -68,58 +70,52 @@ pub type GrowthTargets = List<GrowthTarget>
 // qualifying volume.
 pub type GrowthBasis = increase | whole_volume
 
-// There's no threshold if last year's volume is zero, and the target then isn't met.
+// There's no threshold if the base is zero, and the target then isn't met.
 pub data GrowthResult { growth: Growth, rate: Rate, threshold: Threshold? }
 
 pub fn GrowthResult.is_met(self) -> Bool { @threshold is some(threshold) and threshold.is_met }
 
-pub spec fn has_grown(cents: Int, last_year_cents: Int, growth: Percent) -> Bool {
-  last_year_cents > 0 and (cents - last_year_cents) * 1_000_000 >= last_year_cents * growth.units
+// Whether the actual is at least `growth` percent above the base. Both are in cents.
+pub spec fn reaches(actual: Int, base: Int, growth: Percent) -> Bool {
+  base > 0 and (actual - base) * 1_000_000 >= base * growth.units
 }
 
-// The growth that's shown reaches just the targets that the volume does, so it's rounded down.
-pub spec fn is_shown_exactly(shown: Percent, cents: Int, last_year_cents: Int) -> Bool {
-  every target: Percent {
-    (shown >= target) == has_grown(cents, last_year_cents, target)
-  }
+// The growth that's shown reaches just the targets that the actual does, so it's rounded down.
+pub spec fn is_shown_exactly(shown: Percent, actual: Int, base: Int) -> Bool {
+  every target: Percent { (shown >= target) == reaches(actual, base, target) }
 }
 
 // The growth to show. Returns none if it doesn't fit in a Percent.
-pub fn achieved(volume: Amount, last_year: Amount) -> Percent? {
-  require last_year > 0
-  claim if result is some(shown) { is_shown_exactly(shown, volume.units, last_year.units) }
+pub fn percent_risen(actual: Amount, base: Amount) -> Percent? {
+  require base > 0
+  claim if result is some(shown) { is_shown_exactly(shown, actual.units, base.units) }
 
-  Percent.units(try (volume - last_year).units.mul_div(whole, last_year.units, :floor))
+  Percent.units(try (actual - base).units.mul_div(whole, base.units, :floor))
 }
 
-// The target is met just when the volume has grown enough. What's shown as needed would have met
-// it, and a cent less wouldn't.
-pub spec fn is_exact(
-  judged: GrowthResult,
-  growth: Percent,
-  cents: Int,
-  last_year_cents: Int,
-) -> Bool {
-  threshold = judged.threshold else return last_year_cents == 0
-  threshold.is_met == has_grown(cents, last_year_cents, growth)
-    and threshold.actual.units == cents
-    and has_grown(threshold.needed.units, last_year_cents, growth)
-    and not has_grown(threshold.needed.units - 1, last_year_cents, growth)
+// The target is met just when the actual is far enough above the base. What's shown as needed would
+// have met it, and a cent less wouldn't.
+pub spec fn is_exact(judged: GrowthResult, growth: Percent, actual: Int, base: Int) -> Bool {
+  threshold = judged.threshold else return base == 0
+  threshold.is_met == reaches(actual, base, growth)
+    and threshold.actual.units == actual
+    and reaches(threshold.needed.units, base, growth)
+    and not reaches(threshold.needed.units - 1, base, growth)
 }
 
-// Returns none if the volume that's needed doesn't fit in a Money.
-pub fn judge(target: GrowthTarget, volume: Amount, last_year: Amount) -> GrowthResult? {
+// Returns none if the actual that's needed doesn't fit in a Money.
+pub fn judge(target: GrowthTarget, actual: Amount, base: Amount) -> GrowthResult? {
   claim if result is some(judged) {
-    is_exact(judged, target.growth, volume.units, last_year.units)
-      and judged.is_met() == has_grown(volume.units, last_year.units, target.growth)
+    is_exact(judged, target.growth, actual.units, base.units)
+      and judged.is_met() == reaches(actual.units, base.units, target.growth)
       and judged.growth == target.growth
       and judged.rate == target.rate
   }
 
   var threshold: Threshold? = none
-  if last_year > 0 {
-    increase = try last_year.mul_div(target.growth.units, whole, :ceiling)
-    threshold = Threshold(volume, needed: try last_year.checked_add(increase))
+  if base > 0 {
+    increase = try base.mul_div(target.growth.units, whole, :ceiling)
+    threshold = Threshold(actual, needed: try base.checked_add(increase))
   }
 
   GrowthResult { growth: target.growth, rate: target.rate, threshold }
@@ -130,15 +126,15 @@ pub spec fn is_due(
   paid: Amount,
   results: [GrowthResult],
   basis: GrowthBasis,
-  cents: Int,
+  volume_cents: Int,
   cents_risen: Int,
 ) -> Bool {
-  base = if basis is :increase { max(cents_risen, 0) } else { cents }
+  paid_on = if basis is :increase { max(cents_risen, 0) } else { volume_cents }
   if every each in results { not each.is_met() } { return paid == 0 }
   any at, highest in results {
     highest.is_met()
       and (every later in at + 1..results.size { not results[later].is_met() })
-      and is_nearest_cent(paid.units, base * highest.rate.units)
+      and is_nearest_cent(paid.units, paid_on * highest.rate.units)
   }
 }
 

@@ -1,29 +1,29 @@
 import ./money { Money }
 
-fn margin(growth: Growth, volume: Amount, last_year: Amount) -> Money? {
-  judged = try judge(GrowthTarget { growth, rate: 1 }, volume, last_year)
+fn margin(growth: Growth, actual: Amount, base: Amount) -> Money? {
+  judged = try judge(GrowthTarget { growth, rate: 1 }, actual, base)
   judged.threshold?.margin
 }
 
 test "growth that only rounds to the target misses it" {
-  expect margin(5, 1050, last_year: 1000) == 0
-  expect margin(5, 1050.01, last_year: 1000.01) == -0.01
-  expect margin(5, 1050.02, last_year: 1000.01) == 0
+  expect margin(5, 1050, base: 1000) == 0
+  expect margin(5, 1050.01, base: 1000.01) == -0.01
+  expect margin(5, 1050.02, base: 1000.01) == 0
 }
 
 test "the growth that's shown is rounded down" {
-  expect achieved(1_049_999.99, last_year: 1_000_000) == 4.9999
-  expect achieved(999_999.99, last_year: 1_000_000) == -0.0001
+  expect percent_risen(1_049_999.99, base: 1_000_000) == 4.9999
+  expect percent_risen(999_999.99, base: 1_000_000) == -0.0001
 }
 
 test "a target may allow a decline, or ask for more than double" {
-  expect margin(-10, 900, last_year: 1000.01) == -0.01
-  expect margin(-100, 0, last_year: 1000) == 0
-  expect margin(150, 2600, last_year: 1000) == 100
+  expect margin(-10, 900, base: 1000.01) == -0.01
+  expect margin(-100, 0, base: 1000) == 0
+  expect margin(150, 2600, base: 1000) == 100
 }
 
 test "a group with no last year hasn't grown" {
-  expect judge(GrowthTarget { growth: 0, rate: 1 }, 1000, last_year: 0)
+  expect judge(GrowthTarget { growth: 0, rate: 1 }, 1000, base: 0)
     == GrowthResult { growth: 0, rate: 1, threshold: none }
 }
 

@@ -28,7 +28,7 @@ pub spec fn is_judged_exactly(
   rebate: Rebate,
   agreement: Agreement,
   cents: Int,
-  compared: Comparison,
+  comparison: Comparison,
 ) -> Bool {
   rebate.tiers.size == agreement.tiers.size
     and rebate.growth_targets.size == agreement.growth_targets.size
@@ -42,8 +42,8 @@ pub spec fn is_judged_exactly(
       growth.is_exact(
         target,
         agreement.growth_targets[at].growth,
-        compared.base().units + compared.cents_risen(),
-        compared.base().units,
+        comparison.base().units + comparison.cents_risen(),
+        comparison.base().units,
       )
         and target.growth == agreement.growth_targets[at].growth
         and target.rate == agreement.growth_targets[at].rate
@@ -62,7 +62,7 @@ pub spec fn is_earned_exactly(
   rebate: Rebate,
   agreement: Agreement,
   cents: Int,
-  compared: Comparison,
+  comparison: Comparison,
 ) -> Bool {
   for_volume = tiers.exact_due(agreement.tiers, agreement.tier_basis, cents)
   total = rebate.for_volume.units + rebate.for_growth.units + rebate.for_mix.units
@@ -73,21 +73,21 @@ pub spec fn is_earned_exactly(
       rebate.growth_targets,
       agreement.growth_basis,
       cents,
-      compared.cents_risen(),
+      comparison.cents_risen(),
     )
     and rebate.for_mix.units == mix.cents_due(rebate.mix, cents)
     and rebate.forfeited.units == (if is_forfeited { total } else { 0 })
     and rebate.earned.units == total - rebate.forfeited.units
 }
 
-pub fn assess(agreement: Agreement, entries: [Entry], compared: Comparison) -> Rebate {
-  proved require compared.like_for_like.volume.units <= cents_in(entries, :this_year)
+pub fn assess(agreement: Agreement, entries: [Entry], comparison: Comparison) -> Rebate {
+  proved require comparison.like_for_like.volume.units <= cents_in(entries, :this_year)
   claim if succeeds {
-    is_judged_exactly(result, agreement, cents_in(entries, :this_year), compared)
+    is_judged_exactly(result, agreement, cents_in(entries, :this_year), comparison)
   }
 
   claim if succeeds {
-    is_earned_exactly(result, agreement, cents_in(entries, :this_year), compared)
+    is_earned_exactly(result, agreement, cents_in(entries, :this_year), comparison)
   }
 
   claim if succeeds {
@@ -115,7 +115,7 @@ pub fn assess(agreement: Agreement, entries: [Entry], compared: Comparison) -> R
   })
 
   growth_results = agreement.growth_targets.map(target => {
-    growth.judge(target, compared.actual(), compared.base()) else fail agreement.too_large()
+    growth.judge(target, comparison.actual(), comparison.base()) else fail agreement.too_large()
   })
 
   mix_results = agreement.mix.map(condition => {
@@ -124,7 +124,7 @@ pub fn assess(agreement: Agreement, entries: [Entry], compared: Comparison) -> R
   })
 
   for_volume = tiers.rebate(agreement.tiers, agreement.tier_basis, this_year)
-  for_growth = growth.rebate(growth_results, agreement.growth_basis, this_year, compared.rise())
+  for_growth = growth.rebate(growth_results, agreement.growth_basis, this_year, comparison.rise())
   for_mix = mix.rebate(mix_results, this_year) else fail agreement.too_large()
   total = for_volume.checked_add(for_growth)?.checked_add(for_mix) else fail agreement.too_large()
   forfeited: Amount = if mix_results.any(each => each.forfeits_rebate()) { total } else { 0 }
@@ -140,19 +140,19 @@ pub fn assess(agreement: Agreement, entries: [Entry], compared: Comparison) -> R
   }
 }
 
-// There's no growth to show if last year's volume is zero.
-pub fn growth_shown(agreement: Agreement, compared: Comparison) -> Percent? {
-  claim if succeeds { (result is none) == (compared.base() == 0) }
+// There's no growth to show if the base is zero.
+pub fn growth_shown(agreement: Agreement, comparison: Comparison) -> Percent? {
+  claim if succeeds { (result is none) == (comparison.base() == 0) }
   claim if succeeds and result is some(shown) {
-    base = compared.base().units
-    growth.is_shown_exactly(shown, base + compared.cents_risen(), base)
+    base = comparison.base().units
+    growth.is_shown_exactly(shown, base + comparison.cents_risen(), base)
   }
 
-  claim if succeeds and compared.cents_risen() == 0 { (result else 0) == 0 }
+  claim if succeeds and comparison.cents_risen() == 0 { (result else 0) == 0 }
   claim if fails Refusal(refusal) { refusal == agreement.too_large() }
 
-  if compared.base() == 0 { return none }
-  growth.achieved(compared.actual(), compared.base()) else fail agreement.too_large()
+  if comparison.base() == 0 { return none }
+  growth.percent_risen(comparison.actual(), comparison.base()) else fail agreement.too_large()
 }
 
 // The rules leave no choice, so the same figures always earn the same.
@@ -161,12 +161,12 @@ pub proof fn same_figures_earn_the_same(
   b: Rebate,
   agreement: Agreement,
   cents: Int,
-  compared: Comparison,
+  comparison: Comparison,
 ) {
-  require is_judged_exactly(a, agreement, cents, compared),
-    is_earned_exactly(a, agreement, cents, compared)
-  require is_judged_exactly(b, agreement, cents, compared),
-    is_earned_exactly(b, agreement, cents, compared)
+  require is_judged_exactly(a, agreement, cents, comparison),
+    is_earned_exactly(a, agreement, cents, comparison)
+  require is_judged_exactly(b, agreement, cents, comparison),
+    is_earned_exactly(b, agreement, cents, comparison)
   require every at, each in a.mix { each.threshold.actual == b.mix[at].threshold.actual }
   claim a.earned == b.earned
 }

@@ -55,13 +55,17 @@ fn company_rows(statement: Statement) -> List<Row> {
   }
 
   rows.push(["Whole group", figure(statement.volume), figure(statement.last_year_volume)])
-  compared = statement.like_for_like
-  if compared.volume != statement.volume
-      or compared.last_year_volume != statement.last_year_volume {
-    rows.push(["Like for like", figure(compared.volume), figure(compared.last_year_volume)])
+  like_for_like = statement.like_for_like
+  if like_for_like.volume != statement.volume
+      or like_for_like.last_year_volume != statement.last_year_volume {
+    rows.push([
+      "Like for like",
+      figure(like_for_like.volume),
+      figure(like_for_like.last_year_volume),
+    ])
   }
 
-  if statement.comparison().rise() != compared.rise() {
+  if statement.comparison().rise() != like_for_like.rise() {
     rows.push(["Overall change", figure(statement.overall_change)])
   }
 

@@ -370,10 +370,11 @@ spec fn has_volumes(statement: Statement, books: Books, agreement: Agreement) ->
 }
 
 spec fn has_comparison(statement: Statement, books: Books, agreement: Agreement) -> Bool {
-  compared = statement.like_for_like
+  like_for_like = statement.like_for_like
   day = statement.last_day
-  compared.volume.units == like_for_like_cents(books, agreement, day, :this_year)
-    and compared.last_year_volume.units == like_for_like_cents(books, agreement, day, :last_year)
+  like_for_like.volume.units == like_for_like_cents(books, agreement, day, :this_year)
+    and like_for_like.last_year_volume.units
+      == like_for_like_cents(books, agreement, day, :last_year)
     and statement.overall_change.units == overall_change_cents(books, agreement, day)
 }
 
@@ -441,12 +442,12 @@ fn statement_for(agreement: Agreement, ledger: Ledger, books: ProofOnly<Books>) 
     figure_in(entries, figure) == figure.in_books(books, agreement, day)
   }
 
-  compared = comparison_in(entries)
+  comparison = comparison_in(entries)
   proof figures.compared_purchases_qualify(books, agreement, day, :this_year)
   proof figures.compared_purchases_qualify(books, agreement, day, :last_year)
   proof figures.overall_parts_give_the_change(books, agreement, day)
   spec members = members_of(books, agreement, day)
-  prove if is_flat(books, members, :on_last_day) { compared.overall_change == 0 } by {
+  prove if is_flat(books, members, :on_last_day) { comparison.overall_change == 0 } by {
     figures.flat_for_any_products(books, members, :on_last_day, product => {
       figures.is_ever_covered(
         product,
@@ -457,19 +458,19 @@ fn statement_for(agreement: Agreement, ledger: Ledger, books: ProofOnly<Books>) 
     })
   }
 
-  prove if is_flat(books, members, :all_year) { compared.like_for_like.rise() == 0 } by {
+  prove if is_flat(books, members, :all_year) { comparison.like_for_like.rise() == 0 } by {
     figures.flat_for_any_products(books, members, :all_year, product => {
       figures.is_compared(product, listing_of(books), agreement.first_month, agreement.categories)
     })
   }
 
   prove every buyers: Buyers {
-    if is_flat(books, members, buyers) { compared.cents_risen() == 0 }
+    if is_flat(books, members, buyers) { comparison.cents_risen() == 0 }
   } by {
     cases buyers
   }
 
-  rebate = assess(agreement, entries, compared)
+  rebate = assess(agreement, entries, comparison)
   advanced = agreement.advanced()
   Statement {
     agreement: agreement.id,
@@ -477,9 +478,9 @@ fn statement_for(agreement: Agreement, ledger: Ledger, books: ProofOnly<Books>) 
     last_day: last_day(agreement.first_month),
     volume: volume_in(entries, :this_year),
     last_year_volume: volume_in(entries, :last_year),
-    like_for_like: compared.like_for_like,
-    overall_change: compared.overall_change,
-    growth: growth_shown(agreement, compared),
+    like_for_like: comparison.like_for_like,
+    overall_change: comparison.overall_change,
+    growth: growth_shown(agreement, comparison),
     companies: by_company(scope.group.companies, entries),
     quarters: by_quarter(agreement, entries),
     rebate,
