@@ -1,5 +1,6 @@
 // The terms of a rebate agreement, and what has been paid under it so far.
-import ./calendar { FirstMonth, Quarter }
+import time { Date }
+import ./calendar { FirstMonth, Quarter, spans_year }
 import ./group { GroupBasis }
 import ./growth { GrowthBasis, GrowthTargets }
 import ./ids { Categories, Category, CompanyId }
@@ -25,6 +26,14 @@ pub data Agreement {
 
   // This has no default, since leaving it out by mistake would pay the rebate twice.
   advances: List<Advance>,
+}
+
+internal fn Agreement.first_day(self) -> Date { @first_month.first_day() }
+
+internal fn Agreement.last_day(self) -> Date {
+  claim spans_year(@first_month, @first_day(), result)
+
+  calendar.last_day(@first_month)
 }
 
 pub type Customers = List<CompanyId> where not it.is_empty(), "can't be empty"

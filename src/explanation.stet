@@ -1,6 +1,5 @@
 // Explains a settlement, by settling its agreement again as each kind of record is put back.
 import ./agreement { Agreement }
-import ./calendar { last_day }
 import ./causes { Cause, Movement, causes_of, cents_caused, cents_moved, column_in, exchange }
 import ./growth { Comparison, LikeForLike }
 import ./money { Amount, Money }
@@ -41,9 +40,8 @@ pub spec fn have_figures(steps: [Step], books: Books, agreement: Agreement) -> B
 
 spec fn are_figures_of(figures: StepFigures, books: Books, agreement: Agreement) -> Bool {
   figures.mix.size == agreement.mix.size and every column: Column {
-    figures.cents_in(column) == column.of(agreement.mix, figure => {
-      figure.in_books(books, agreement, last_day(agreement.first_month))
-    })
+    figures.cents_in(column)
+      == column.of(agreement.mix, figure => { figure.in_books(books, agreement) })
   }
 }
 
@@ -106,19 +104,18 @@ pub proof fn ends_as_settled(
   settled: Rebate,
   comparison: Comparison,
 ) {
-  spec last = last_day(agreement.first_month)
   spec like = comparison.like_for_like
-  spec cents = Figure { year: :this_year }.in_books(books, agreement, last)
+  spec cents = Figure { year: :this_year }.in_books(books, agreement)
 
   require have_figures(steps, books, agreement), are_judged(steps, agreement)
   require is_judged_exactly(settled, agreement, cents, comparison)
   require is_earned_exactly(settled, agreement, cents, comparison)
-  require like.volume.units == like_for_like_cents(books, agreement, last, :this_year)
-  require like.last_year_volume.units == like_for_like_cents(books, agreement, last, :last_year)
-  require comparison.overall_change.units == overall_change_cents(books, agreement, last)
+  require like.volume.units == like_for_like_cents(books, agreement, :this_year)
+  require like.last_year_volume.units == like_for_like_cents(books, agreement, :last_year)
+  require comparison.overall_change.units == overall_change_cents(books, agreement)
   require every each in settled.mix {
     part = Figure { year: :this_year, part: :categories(each.categories) }
-    each.threshold.actual.units == part.in_books(books, agreement, last)
+    each.threshold.actual.units == part.in_books(books, agreement)
   }
 
   claim steps[3].earned == settled.earned
@@ -126,9 +123,9 @@ pub proof fn ends_as_settled(
   final = steps[3].figures
 
   // A step has its like-for-like volumes as Figures, and the statement as sums of what's compared.
-  compared_purchases_qualify(books, agreement, last, :this_year)
-  compared_purchases_qualify(books, agreement, last, :last_year)
-  overall_parts_give_the_change(books, agreement, last)
+  compared_purchases_qualify(books, agreement, :this_year)
+  compared_purchases_qualify(books, agreement, :last_year)
+  overall_parts_give_the_change(books, agreement)
   prove are_figures_of(final, books, agreement)
   prove final.cents_in(:volume) == cents
   prove final.cents_in(:compared(:this_year)) == like.volume.units
@@ -156,19 +153,18 @@ pub fn steps_for(agreement: Agreement, advanced: Amount, replay: Replay) -> List
   by_company = exchange(bought.entries, regrouped.entries, entry => Str(entry.purchase.company))
   by_product =
     exchange(regrouped.entries, reclassified.entries, entry => Str(entry.purchase.product))
-  by_return = replay.returns_from(agreement.first_month.first_day(), kept.entries)
-  spec last = last_day(agreement.first_month)
+  by_return = replay.returns_from(agreement.first_day(), kept.entries)
   spec earlier = books_at(:reclassifications, replay.books, agreement)
   prove every figure: Figure {
     if figure.measure is :kept {
       figure_in(kept.entries, Figure { ..figure, measure: :kept_after(replay.books.returns) })
-          == figure.in_books(replay.books, agreement, last)
+          == figure.in_books(replay.books, agreement)
         and figure_in(kept.entries, Figure { ..figure, measure: :kept_after(earlier.returns) })
-          == figure.in_books(earlier, agreement, last)
+          == figure.in_books(earlier, agreement)
     }
   } by {
     if figure.measure is :kept {
-      last_steps_differ_by_returns(replay.books, agreement, last, figure)
+      last_steps_differ_by_returns(replay.books, agreement, figure)
     }
   }
 
@@ -204,8 +200,7 @@ fn outcome_at(step: StepKind, agreement: Agreement, replay: Replay) -> Outcome {
 
   claim if succeeds and step is :returns {
     every figure: Figure {
-      figure_in(result.entries, figure)
-        == figure.in_books(replay.books, agreement, last_day(agreement.first_month))
+      figure_in(result.entries, figure) == figure.in_books(replay.books, agreement)
     }
   }
 

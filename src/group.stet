@@ -37,16 +37,10 @@ pub spec fn Group.agrees_with(self, members: Members) -> Bool {
 }
 
 pub fn group_for(agreement: Agreement, ownership: Ownership) -> Group {
-  claim result.agrees_with(Members {
-    register: ownership.register,
-    agreement,
-    last_day: last_day(agreement.first_month),
-  })
+  claim result.agrees_with(Members { register: ownership.register, agreement })
 
   match agreement.group_basis {
-    :last_day => Group {
-      companies: ownership.group_on(agreement.customers, last_day(agreement.first_month)),
-    }
+    :last_day => Group { companies: ownership.group_on(agreement.customers, agreement.last_day()) }
     :while_owned => {
       year = year_from(agreement.first_month)
       group_of(ownership.stays_in(agreement.customers, year), year)

@@ -47,17 +47,15 @@ pub fn Replay.new(take ledger: Ledger, books: Books) -> Replay {
 
 pub fn Replay.entries(self, agreement: Agreement, step: StepKind) -> List<Entry> {
   spec books = books_at(step, @books, agreement)
-  spec last = last_day(agreement.first_month)
   claim every year: Year {
     every part: Part {
-      figure_in(result, Figure { year, part })
-        == Figure { year, part }.in_books(books, agreement, last)
+      figure_in(result, Figure { year, part }) == Figure { year, part }.in_books(books, agreement)
     }
   }
 
   claim if step is :returns {
     every figure: Figure {
-      figure_in(result, figure) == figure.in_books(@books, agreement, last)
+      figure_in(result, figure) == figure.in_books(@books, agreement)
     }
   }
 
@@ -67,36 +65,32 @@ pub fn Replay.entries(self, agreement: Agreement, step: StepKind) -> List<Entry>
   prove every year: Year {
     every part: Part {
       figure_in(entries, Figure { year, part, measure })
-        == Figure { year, part }.in_books(books, agreement, last)
+        == Figure { year, part }.in_books(books, agreement)
     }
   } by {
-    sales_match_books(@ledger.sales, books, agreement, last, scope, Figure { year, part, measure })
+    sales_match_books(@ledger.sales, books, agreement, scope, Figure { year, part, measure })
   }
 
   prove every figure: Figure {
     if step is :returns {
-      figure_in(entries, figure) == figure.in_books(@books, agreement, last)
+      figure_in(entries, figure) == figure.in_books(@books, agreement)
     }
   } by {
     if step is :returns {
-      sales_match_all(@ledger.sales, @books, agreement, last, scope, figure)
+      sales_match_all(@ledger.sales, @books, agreement, scope, figure)
     }
   }
 
-  if step.has_returns {
-    entries
-  } else {
-    @before_returns(agreement.first_month.first_day(), entries)
-  }
+  if step.has_returns { entries } else { @before_returns(agreement.first_day(), entries) }
 }
 
 fn Replay.scope_at(self, step: StepKind, agreement: Agreement) -> Scope {
   spec books = books_at(step, @books, agreement)
   claim result.first_month == agreement.first_month and result.categories == agreement.categories
   claim result.view_of(@ledger.catalog.listing) == listing_of(books)
-  claim result.group.agrees_with(members_of(books, agreement, last_day(agreement.first_month)))
+  claim result.group.agrees_with(members_of(books, agreement))
 
-  first = agreement.first_month.first_day()
+  first = agreement.first_day()
   spec register = @ledger.ownership.register
   prove every date: Date {
     every company: CompanyId {

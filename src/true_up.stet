@@ -254,14 +254,12 @@ fn with_explanation(
   proved require is_squared(statement, agreement),
     has_exact_thresholds(statement, agreement),
     has_exact_rebate(statement, agreement)
-  proved require spans_year(agreement.first_month, statement.first_day, statement.last_day)
   proved require has_volumes(statement, replay.books, agreement),
     has_comparison(statement, replay.books, agreement)
   claim if succeeds { result.statement == old statement and adds_up(result) }
   claim if succeeds { is_explained(result, replay.books, agreement) }
   claim if fails Refusal(refusal) { refusal == agreement.too_large() }
 
-  prove statement.last_day == last_day(agreement.first_month)
   steps = steps_for(agreement, statement.advanced, replay)
   proof explanation.ends_as_settled(
     steps,
@@ -334,14 +332,14 @@ spec fn shows_growth(statement: Statement) -> Bool {
 // That goes for the last day's group, and also for the companies that count all year.
 spec fn shows_flat_buying(statement: Statement, books: Books, agreement: Agreement) -> Bool {
   every buyers: Buyers {
-    if is_flat(books, members_of(books, agreement, statement.last_day), buyers) {
+    if is_flat(books, members_of(books, agreement), buyers) {
       shows_no_growth(statement, agreement) and shows_no_decline(statement)
     }
   }
 }
 
 spec fn shows_only_real_change(statement: Statement, books: Books, agreement: Agreement) -> Bool {
-  change = overall_change_cents(books, agreement, statement.last_day)
+  change = overall_change_cents(books, agreement)
   (change > 0 or shows_no_growth(statement, agreement))
     and (change < 0 or shows_no_decline(statement))
 }
@@ -359,36 +357,31 @@ spec fn shows_no_decline(statement: Statement) -> Bool { (statement.growth else 
 
 // Each year's volume, and each mix's part of this year's, is what the books add up to.
 spec fn has_volumes(statement: Statement, books: Books, agreement: Agreement) -> Bool {
-  day = statement.last_day
-  statement.volume.units == Figure { year: :this_year }.in_books(books, agreement, day)
-    and statement.last_year_volume.units
-      == Figure { year: :last_year }.in_books(books, agreement, day)
+  statement.volume.units == Figure { year: :this_year }.in_books(books, agreement)
+    and statement.last_year_volume.units == Figure { year: :last_year }.in_books(books, agreement)
     and every each in statement.rebate.mix {
       part = Figure { year: :this_year, part: :categories(each.categories) }
-      each.threshold.actual.units == part.in_books(books, agreement, day)
+      each.threshold.actual.units == part.in_books(books, agreement)
     }
 }
 
 spec fn has_comparison(statement: Statement, books: Books, agreement: Agreement) -> Bool {
   like_for_like = statement.like_for_like
-  day = statement.last_day
-  like_for_like.volume.units == like_for_like_cents(books, agreement, day, :this_year)
-    and like_for_like.last_year_volume.units
-      == like_for_like_cents(books, agreement, day, :last_year)
-    and statement.overall_change.units == overall_change_cents(books, agreement, day)
+  like_for_like.volume.units == like_for_like_cents(books, agreement, :this_year)
+    and like_for_like.last_year_volume.units == like_for_like_cents(books, agreement, :last_year)
+    and statement.overall_change.units == overall_change_cents(books, agreement)
 }
 
 // Just the companies of the group are listed, once each and in order, with their own volumes.
 spec fn lists_group(statement: Statement, books: Books, agreement: Agreement) -> Bool {
-  day = statement.last_day
   listed = statement.companies
   (every company: CompanyId {
-    members_of(books, agreement, day).has_some_day(company)
+    members_of(books, agreement).has_some_day(company)
       == any each in listed { each.company == company }
   })
     and (every at in 1..listed.size { listed[at - 1].company < listed[at].company })
     and every each in listed {
-      each.agrees_with(figure => figure.in_books(books, agreement, day))
+      each.agrees_with(figure => figure.in_books(books, agreement))
     }
 }
 
@@ -396,7 +389,7 @@ spec fn lists_quarters(statement: Statement, books: Books, agreement: Agreement)
   statement.quarters.size == 4 and every at, each in statement.quarters {
     each.quarter == at + 1
       and each.advanced.units == agreement.cents_advanced_in(at + 1)
-      and each.agrees_with(figure => figure.in_books(books, agreement, statement.last_day))
+      and each.agrees_with(figure => figure.in_books(books, agreement))
   }
 }
 
@@ -437,16 +430,15 @@ fn statement_for(agreement: Agreement, ledger: Ledger, books: ProofOnly<Books>) 
   entries = entries_in(ledger, scope)
 
   // From here on, a sum over the entries is the same sum over the books.
-  spec day = last_day(agreement.first_month)
   prove every figure: Figure {
-    figure_in(entries, figure) == figure.in_books(books, agreement, day)
+    figure_in(entries, figure) == figure.in_books(books, agreement)
   }
 
   comparison = comparison_in(entries)
-  proof figures.compared_purchases_qualify(books, agreement, day, :this_year)
-  proof figures.compared_purchases_qualify(books, agreement, day, :last_year)
-  proof figures.overall_parts_give_the_change(books, agreement, day)
-  spec members = members_of(books, agreement, day)
+  proof figures.compared_purchases_qualify(books, agreement, :this_year)
+  proof figures.compared_purchases_qualify(books, agreement, :last_year)
+  proof figures.overall_parts_give_the_change(books, agreement)
+  spec members = members_of(books, agreement)
   prove if is_flat(books, members, :on_last_day) { comparison.overall_change == 0 } by {
     figures.flat_for_any_products(books, members, :on_last_day, product => {
       figures.is_ever_covered(
@@ -474,8 +466,8 @@ fn statement_for(agreement: Agreement, ledger: Ledger, books: ProofOnly<Books>) 
   advanced = agreement.advanced()
   Statement {
     agreement: agreement.id,
-    first_day: agreement.first_month.first_day(),
-    last_day: last_day(agreement.first_month),
+    first_day: agreement.first_day(),
+    last_day: agreement.last_day(),
     volume: volume_in(entries, :this_year),
     last_year_volume: volume_in(entries, :last_year),
     like_for_like: comparison.like_for_like,

@@ -140,7 +140,6 @@ pub proof fn sales_match_books(
   sales: [Sale],
   books: Books,
   agreement: Agreement,
-  last: Date,
   scope: Scope,
   figure: Figure,
 ) {
@@ -149,11 +148,10 @@ pub proof fn sales_match_books(
   require figure.measure == :kept_after(books.returns)
     or (figure.measure is :kept and are_net_of_returns(sales, books.purchases, books.returns))
   require scope.first_month == agreement.first_month, scope.categories == agreement.categories
-  require last == last_day(agreement.first_month)
-  require scope.group.agrees_with(members_of(books, agreement, last))
+  require scope.group.agrees_with(members_of(books, agreement))
 
   claim cents_among(sales, listing_of(books), scope, figure)
-    == Figure { ..figure, measure: :kept }.in_books(books, agreement, last)
+    == Figure { ..figure, measure: :kept }.in_books(books, agreement)
 }
 
 // For the books that they came from, that goes for every measure.
@@ -161,17 +159,14 @@ pub proof fn sales_match_all(
   sales: [Sale],
   books: Books,
   agreement: Agreement,
-  last: Date,
   scope: Scope,
   figure: Figure,
 ) {
   require are_net_of_returns(sales, books.purchases, books.returns)
   require scope.first_month == agreement.first_month, scope.categories == agreement.categories
-  require last == last_day(agreement.first_month)
-  require scope.group.agrees_with(members_of(books, agreement, last))
+  require scope.group.agrees_with(members_of(books, agreement))
 
-  claim cents_among(sales, listing_of(books), scope, figure)
-    == figure.in_books(books, agreement, last)
+  claim cents_among(sales, listing_of(books), scope, figure) == figure.in_books(books, agreement)
 }
 
 pub spec fn figure_in(entries: [Entry], figure: Figure) -> Int {

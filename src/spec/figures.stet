@@ -29,21 +29,15 @@ pub spec type Measure =
 
 // One pass over all the purchases, so none can count twice or be left out. The group doesn't depend
 // on the figure, so both years have the same companies on the same days.
-pub spec fn Figure.in_books(self, books: Books, agreement: Agreement, last_day: Date) -> Int {
-  books.purchases.sum(purchase => @of_record(purchase, books, agreement, last_day))
+pub spec fn Figure.in_books(self, books: Books, agreement: Agreement) -> Int {
+  books.purchases.sum(purchase => @of_record(purchase, books, agreement))
 }
 
-spec fn Figure.of_record(
-  self,
-  purchase: Purchase,
-  books: Books,
-  agreement: Agreement,
-  last_day: Date,
-) -> Int {
-  members = members_of(books, agreement, last_day)
+spec fn Figure.of_record(self, purchase: Purchase, books: Books, agreement: Agreement) -> Int {
+  members = members_of(books, agreement)
   returned = cents_returned(books.returns, purchase.id)
   if @part is :overall {
-    if not members.has_on(purchase.company, last_day) { return 0 }
+    if not members.has_on(purchase.company, agreement.last_day()) { return 0 }
     return @of_overall(
       purchase,
       returned,
@@ -158,7 +152,6 @@ pub spec fn Measure.of(self, purchase: Purchase, returned: Int) -> Int {
 pub proof fn a_repeat_is_no_growth(
   books: Books,
   agreement: Agreement,
-  last_day: Date,
   first: Purchase,
   repeat: Purchase,
 ) {
@@ -169,15 +162,14 @@ pub proof fn a_repeat_is_no_growth(
   require repeat.date.year == first.date.year + 1,
     repeat.date.month == first.date.month,
     repeat.date.day == first.date.day
-  claim Figure { year: :this_year }.of_record(repeat, books, agreement, last_day)
-    == Figure { year: :last_year }.of_record(first, books, agreement, last_day)
+  claim Figure { year: :this_year }.of_record(repeat, books, agreement)
+    == Figure { year: :last_year }.of_record(first, books, agreement)
 }
 
 // With `:while_owned`, no later takeover earns on a purchase, and no later sale claws it back.
 pub proof fn later_changes_leave_a_purchase_alone(
   books: Books,
   agreement: Agreement,
-  last_day: Date,
   purchase: Purchase,
 ) {
   spec so_far = Books {
@@ -188,27 +180,19 @@ pub proof fn later_changes_leave_a_purchase_alone(
   require agreement.group_basis is :while_owned
   require books.ownership_changes.all_distinct(each => (each.company, each.date))
 
-  claim Figure { year: :this_year }.of_record(purchase, books, agreement, last_day)
-    == Figure { year: :this_year }.of_record(purchase, so_far, agreement, last_day)
+  claim Figure { year: :this_year }.of_record(purchase, books, agreement)
+    == Figure { year: :this_year }.of_record(purchase, so_far, agreement)
 
   group_is_kept(register_of(books), purchase.date, agreement.customers, purchase.date)
 }
 
 // A growth target's bracket relies on this: a like-for-like purchase adds as much to the overall
 // change.
-pub proof fn what_is_compared_is_overall(
-  books: Books,
-  agreement: Agreement,
-  last_day: Date,
-  purchase: Purchase,
-) {
-  spec added =
-    Figure { year: :this_year, part: :compared }.of_record(purchase, books, agreement, last_day)
-
-  require is_in(:this_year, agreement.first_month, last_day)
+pub proof fn what_is_compared_is_overall(books: Books, agreement: Agreement, purchase: Purchase) {
+  spec added = Figure { year: :this_year, part: :compared }.of_record(purchase, books, agreement)
 
   claim added == 0
-    or added == overall_change_of(figure => figure.of_record(purchase, books, agreement, last_day))
+    or added == overall_change_of(figure => figure.of_record(purchase, books, agreement))
 }
 
 // Like for like is measured on the companies that count all year, and the overall change on the
@@ -237,7 +221,7 @@ spec fn kept_of(
 ) -> Int {
   is_buyer = match buyers {
     :all_year => members.has_all_year(purchase.company)
-    :on_last_day => members.has_on(purchase.company, members.last_day)
+    :on_last_day => members.has_on(purchase.company, members.agreement.last_day())
   }
 
   if is_buyer and is_in(year, members.agreement.first_month, purchase.date) {
@@ -249,44 +233,33 @@ spec fn kept_of(
 
 // What the companies that count all year bought in `year` and kept, of the products that are
 // compared.
-pub spec fn like_for_like_cents(
-  books: Books,
-  agreement: Agreement,
-  last_day: Date,
-  year: Year,
-) -> Int {
-  cents_kept(books, members_of(books, agreement, last_day), :all_year, year, product => {
+pub spec fn like_for_like_cents(books: Books, agreement: Agreement, year: Year) -> Int {
+  cents_kept(books, members_of(books, agreement), :all_year, year, product => {
     is_compared(product, listing_of(books), agreement.first_month, agreement.categories)
   })
 }
 
 // How much more the last day's group bought and kept than last year, of the products that the
 // agreement covers on any day.
-pub spec fn overall_change_cents(books: Books, agreement: Agreement, last_day: Date) -> Int {
-  overall_cents(books, agreement, last_day, :this_year)
-    - overall_cents(books, agreement, last_day, :last_year)
+pub spec fn overall_change_cents(books: Books, agreement: Agreement) -> Int {
+  overall_cents(books, agreement, :this_year) - overall_cents(books, agreement, :last_year)
 }
 
-spec fn overall_cents(books: Books, agreement: Agreement, last_day: Date, year: Year) -> Int {
-  cents_kept(books, members_of(books, agreement, last_day), :on_last_day, year, product => {
+spec fn overall_cents(books: Books, agreement: Agreement, year: Year) -> Int {
+  cents_kept(books, members_of(books, agreement), :on_last_day, year, product => {
     is_ever_covered(product, listing_of(books), agreement.first_month, agreement.categories)
   })
 }
 
 // Every purchase that's compared also qualifies, in either year.
-pub proof fn compared_purchases_qualify(
-  books: Books,
-  agreement: Agreement,
-  last_day: Date,
-  year: Year,
-) {
-  claim Figure { year, part: :compared }.in_books(books, agreement, last_day)
-    == like_for_like_cents(books, agreement, last_day, year)
+pub proof fn compared_purchases_qualify(books: Books, agreement: Agreement, year: Year) {
+  claim Figure { year, part: :compared }.in_books(books, agreement)
+    == like_for_like_cents(books, agreement, year)
 }
 
-pub proof fn overall_parts_give_the_change(books: Books, agreement: Agreement, last_day: Date) {
-  claim overall_change_cents(books, agreement, last_day)
-    == overall_change_of(figure => figure.in_books(books, agreement, last_day))
+pub proof fn overall_parts_give_the_change(books: Books, agreement: Agreement) {
+  claim overall_change_cents(books, agreement)
+    == overall_change_of(figure => figure.in_books(books, agreement))
 }
 
 // `cents` says what each figure is.
@@ -352,8 +325,8 @@ pub spec fn register_of(books: Books) -> Register {
   Register { companies: books.companies, changes: books.ownership_changes }
 }
 
-pub spec fn members_of(books: Books, agreement: Agreement, last_day: Date) -> Members {
-  Members { register: register_of(books), agreement, last_day }
+pub spec fn members_of(books: Books, agreement: Agreement) -> Members {
+  Members { register: register_of(books), agreement }
 }
 
 pub spec fn listing_of(books: Books) -> Listing {

@@ -5,12 +5,12 @@ import ../calendar { is_in }
 import ../ids { CompanyId }
 import ./register { Register }
 
-pub spec data Members { register: Register, agreement: Agreement, last_day: Date }
+pub spec data Members { register: Register, agreement: Agreement }
 
 // `day` is one of the agreement's year.
 pub spec fn Members.has_on(self, company: CompanyId, day: Date) -> Bool {
   match @agreement.group_basis {
-    :last_day => @register.is_in_group(company, @agreement.customers, @last_day)
+    :last_day => @register.is_in_group(company, @agreement.customers, @agreement.last_day())
     :while_owned => @register.is_in_group(company, @agreement.customers, day)
   }
 }
@@ -18,7 +18,7 @@ pub spec fn Members.has_on(self, company: CompanyId, day: Date) -> Bool {
 // A statement lists these companies.
 pub spec fn Members.has_some_day(self, company: CompanyId) -> Bool {
   match @agreement.group_basis {
-    :last_day => @has_on(company, @last_day)
+    :last_day => @has_on(company, @agreement.last_day())
     :while_owned => any day: Date { @is_in_year(day) and @has_on(company, day) }
   }
 }
@@ -26,7 +26,7 @@ pub spec fn Members.has_some_day(self, company: CompanyId) -> Bool {
 // Growth is measured on these companies.
 pub spec fn Members.has_all_year(self, company: CompanyId) -> Bool {
   match @agreement.group_basis {
-    :last_day => @has_on(company, @last_day)
+    :last_day => @has_on(company, @agreement.last_day())
     :while_owned => every day: Date { not @is_in_year(day) or @has_on(company, day) }
   }
 }
