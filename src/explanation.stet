@@ -8,10 +8,9 @@ import ./rebate {
 }
 import ./refusal { Refusal }
 import ./replay { Replay, StepKind }
-import ./spec/figures {
-  Figure, compared_purchases_qualify, like_for_like_cents, overall_change_cents,
-  overall_parts_give_the_change,
-}
+import ./spec/figures { Figure }
+import ./spec/growth_lemmas { compared_purchases_qualify, overall_parts_give_the_change }
+import ./spec/growth_sums { like_for_like_cents, overall_change_cents }
 import ./spec/step_books { books_at, last_steps_differ_by_returns }
 import ./step_figures { Column, ComparedFigures, StepFigures }
 import ./true_up { Books }

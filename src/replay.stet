@@ -10,9 +10,10 @@ import ./ledger { Ledger }
 import ./mix { MixCondition }
 import ./money { Amount }
 import ./sales { Purchase, Return, cents_returned }
-import ./spec/figures { Figure, Measure, Part, is_ledger_of, listing_of, members_of }
+import ./spec/figures { Figure, Measure, Part }
 import ./spec/register { group_is_kept }
 import ./spec/step_books { books_at }
+import ./spec/views { is_ledger_of, listing_of, members_of }
 import ./step_figures { Column }
 import ./true_up { Books }
 import ./volume { Entry, Scope, entries_in, figure_in, sales_match_all, sales_match_books }

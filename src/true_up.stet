@@ -23,10 +23,10 @@ import ./rebate as rebates { assess, growth_shown, is_earned_exactly, is_judged_
 import ./refusal as refusals { has_two, unique_ids }
 import ./replay as replays { Replay }
 import ./sales { net_of_returns }
-import ./spec/figures {
-  Buyers, Figure, is_flat, is_ledger_of, like_for_like_cents, listing_of, members_of,
-  overall_change_cents, register_of,
-}
+import ./spec/figures { Figure }
+import ./spec/growth_lemmas
+import ./spec/growth_sums { Buyers, is_flat, like_for_like_cents, overall_change_cents }
+import ./spec/views { is_ledger_of, listing_of, members_of, register_of }
 import ./step_figures
 import ./threshold
 import ./tiers
@@ -435,12 +435,12 @@ fn statement_for(agreement: Agreement, ledger: Ledger, books: ProofOnly<Books>) 
   }
 
   comparison = comparison_in(entries)
-  proof figures.compared_purchases_qualify(books, agreement, :this_year)
-  proof figures.compared_purchases_qualify(books, agreement, :last_year)
-  proof figures.overall_parts_give_the_change(books, agreement)
+  proof growth_lemmas.compared_purchases_qualify(books, agreement, :this_year)
+  proof growth_lemmas.compared_purchases_qualify(books, agreement, :last_year)
+  proof growth_lemmas.overall_parts_give_the_change(books, agreement)
   spec members = members_of(books, agreement)
   prove if is_flat(books, members, :on_last_day) { comparison.overall_change == 0 } by {
-    figures.flat_for_any_products(books, members, :on_last_day, product => {
+    growth_lemmas.flat_for_any_products(books, members, :on_last_day, product => {
       figures.is_ever_covered(
         product,
         listing_of(books),
@@ -451,7 +451,7 @@ fn statement_for(agreement: Agreement, ledger: Ledger, books: ProofOnly<Books>) 
   }
 
   prove if is_flat(books, members, :all_year) { comparison.like_for_like.rise() == 0 } by {
-    figures.flat_for_any_products(books, members, :all_year, product => {
+    growth_lemmas.flat_for_any_products(books, members, :all_year, product => {
       figures.is_compared(product, listing_of(books), agreement.first_month, agreement.categories)
     })
   }

@@ -11,10 +11,9 @@ import ./index { sum_at }
 import ./ledger { Ledger }
 import ./money { Amount }
 import ./sales { Purchase, Sale, are_net_of_returns }
-import ./spec/figures {
-  Figure, is_compared, is_ever_covered, listing_of, members_of, overall_change_of,
-}
+import ./spec/figures { Figure, is_compared, is_ever_covered, overall_change_of }
 import ./spec/listing { Listing, category_is_kept }
+import ./spec/views { listing_of, members_of }
 import ./true_up { Books }
 
 // What an agreement covers. One scope serves both years.

@@ -1,0 +1,63 @@
+// Lemmas that tie a statement's like-for-like volumes and overall change to what its buyers kept.
+import ../agreement { Agreement }
+import ../calendar { Year }
+import ../ids { ProductId }
+import ../true_up { Books }
+import ./figures { Figure, overall_change_of }
+import ./growth_sums { Buyers, cents_kept, is_flat, like_for_like_cents, overall_change_cents }
+import ./members { Members }
+
+// Every purchase that's compared also qualifies, in either year.
+pub proof fn compared_purchases_qualify(books: Books, agreement: Agreement, year: Year) {
+  claim Figure { year, part: :compared }.in_books(books, agreement)
+    == like_for_like_cents(books, agreement, year)
+}
+
+pub proof fn overall_parts_give_the_change(books: Books, agreement: Agreement) {
+  claim overall_change_cents(books, agreement)
+    == overall_change_of(figure => figure.in_books(books, agreement))
+}
+
+// Flat buying is flat for any choice of products, so long as it's the same in both years.
+pub proof fn flat_for_any_products(
+  books: Books,
+  members: Members,
+  buyers: Buyers,
+  picks: fn(ProductId) -> Bool,
+) {
+  require is_flat(books, members, buyers)
+  claim cents_kept(books, members, buyers, :this_year, picks)
+    == cents_kept(books, members, buyers, :last_year, picks)
+
+  picked = books.purchases.map(purchase => purchase.product).filter(picks)
+  prove every purchase in books.purchases {
+    picked.has(purchase.product) == picks(purchase.product)
+  }
+
+  flat_for_listed_products(books, members, buyers, picked)
+}
+
+proof fn flat_for_listed_products(
+  books: Books,
+  members: Members,
+  buyers: Buyers,
+  products: [ProductId],
+) {
+  require is_flat(books, members, buyers)
+  decreases products.size
+  claim cents_kept(books, members, buyers, :this_year, each => products.has(each))
+    == cents_kept(books, members, buyers, :last_year, each => products.has(each))
+
+  last = products.last() else return
+  others = products[..products.size - 1]
+  flat_for_listed_products(books, members, buyers, others)
+  prove every year: Year {
+    cents_kept(books, members, buyers, year, each => products.has(each))
+      == cents_kept(books, members, buyers, year, each => others.has(each))
+        + if others.has(last) {
+          0
+        } else {
+          cents_kept(books, members, buyers, year, each => each == last)
+        }
+  }
+}
