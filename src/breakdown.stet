@@ -3,8 +3,9 @@ import ./agreement { Agreement }
 import ./calendar { Quarter, Year }
 import ./ids { CompanyId }
 import ./money { Amount, Money }
+import ./spec/entry_figures { figure_in_entries }
 import ./spec/figures { Figure, Part }
-import ./volume { Entry, cents_in, figure_in, volume_in }
+import ./volume { Entry, volume_in }
 
 pub data CompanyVolume { company: CompanyId, volume: Amount, last_year_volume: Amount }
 
@@ -39,14 +40,17 @@ pub fn by_company(companies: Set<CompanyId>, entries: [Entry]) -> List<CompanyVo
   }
 
   claim every at in 1..result.size { result[at - 1].company < result[at].company }
-  claim every each in result { each.agrees_with(figure => figure_in(entries, figure)) }
+  claim every each in result {
+    each.agrees_with(figure => figure_in_entries(entries, figure))
+  }
 
   accounts = entries.group_by(entry => entry.purchase.company)
   companies.keys().sorted().map(company => {
     own = accounts.get(company) else []
     prove own == entries.filter(entry => entry.purchase.company == company)
     prove every year: Year {
-      cents_in(own, year) == figure_in(entries, Figure { year, part: :company(company) })
+      figure_in_entries(own, Figure { year })
+        == figure_in_entries(entries, Figure { year, part: :company(company) })
     }
 
     CompanyVolume {
@@ -62,7 +66,7 @@ pub fn by_quarter(agreement: Agreement, entries: [Entry]) -> List<QuarterVolume>
     result.size == 4 and every at, each in result {
       each.quarter == at + 1
         and each.advanced.units == agreement.cents_advanced_in(at + 1)
-        and each.agrees_with(figure => figure_in(entries, figure))
+        and each.agrees_with(figure => figure_in_entries(entries, figure))
     }
   }
 
@@ -71,7 +75,7 @@ pub fn by_quarter(agreement: Agreement, entries: [Entry]) -> List<QuarterVolume>
 
 fn in_quarter(quarter: Quarter, entries: [Entry], advanced: Money) -> QuarterVolume {
   claim result.quarter == quarter and result.advanced == advanced
-  claim result.agrees_with(figure => figure_in(entries, figure))
+  claim result.agrees_with(figure => figure_in_entries(entries, figure))
 
   both_years = entries.filter(entry => entry.qualifies and entry.period.quarter == quarter)
   this_year = both_years.filter(entry => entry.period.year is :this_year)

@@ -2,8 +2,9 @@
 import ./calendar { Year }
 import ./mix { MixCondition }
 import ./money { Money }
+import ./spec/entry_figures { figure_in_entries }
 import ./step_figures { Column, ComparedFigures, StepFigures }
-import ./volume { Entry, figure_in }
+import ./volume { Entry }
 
 pub data Cause { id: Text, change: StepFigures }
 
@@ -28,7 +29,7 @@ pub spec fn cents_added(entry: Entry, cents: Int, column: Column, mix: [MixCondi
 }
 
 pub spec fn column_in(entries: [Entry], column: Column, mix: [MixCondition]) -> Int {
-  column.of(mix, figure => figure_in(entries, figure))
+  column.of(mix, figure => figure_in_entries(entries, figure))
 }
 
 pub spec fn cents_moved(movements: [Movement], column: Column, mix: [MixCondition]) -> Int {

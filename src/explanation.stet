@@ -8,6 +8,7 @@ import ./rebate {
 }
 import ./refusal { Refusal }
 import ./replay { Replay, StepKind }
+import ./spec/entry_figures { figure_in_entries }
 import ./spec/figures { Figure }
 import ./spec/growth_lemmas { compared_purchases_qualify, overall_parts_give_the_change }
 import ./spec/growth_sums { like_for_like_cents, overall_change_cents }
@@ -15,7 +16,7 @@ import ./spec/step_books { books_at, last_steps_differ_by_returns }
 import ./step_figures { Column, ComparedFigures, StepFigures }
 import ./true_up { Books }
 import ./turns { Turn, are_turns, turns_between }
-import ./volume { Entry, comparison_in, figure_in, volume_in }
+import ./volume { Entry, comparison_in, volume_in }
 
 pub data Step {
   step: StepKind,
@@ -156,10 +157,14 @@ pub fn steps_for(agreement: Agreement, advanced: Amount, replay: Replay) -> List
   spec earlier = books_at(:reclassifications, replay.books, agreement)
   prove every figure: Figure {
     if figure.measure is :kept {
-      figure_in(kept.entries, Figure { ..figure, measure: :kept_after(replay.books.returns) })
-          == figure.in_books(replay.books, agreement)
-        and figure_in(kept.entries, Figure { ..figure, measure: :kept_after(earlier.returns) })
-          == figure.in_books(earlier, agreement)
+      figure_in_entries(kept.entries, Figure {
+        ..figure,
+        measure: :kept_after(replay.books.returns),
+      }) == figure.in_books(replay.books, agreement)
+        and figure_in_entries(kept.entries, Figure {
+          ..figure,
+          measure: :kept_after(earlier.returns),
+        }) == figure.in_books(earlier, agreement)
     }
   } by {
     if figure.measure is :kept {
@@ -199,7 +204,7 @@ fn outcome_at(step: StepKind, agreement: Agreement, replay: Replay) -> Outcome {
 
   claim if succeeds and step is :returns {
     every figure: Figure {
-      figure_in(result.entries, figure) == figure.in_books(replay.books, agreement)
+      figure_in_entries(result.entries, figure) == figure.in_books(replay.books, agreement)
     }
   }
 

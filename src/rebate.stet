@@ -4,10 +4,11 @@ import ./growth { Comparison, GrowthResult }
 import ./mix { MixResult }
 import ./money { Amount, Percent, Rate, is_nearest_cent }
 import ./refusal { Refusal }
+import ./spec/entry_figures { figure_in_entries }
 import ./spec/figures { Figure }
 import ./threshold { Threshold }
 import ./tiers
-import ./volume { Entry, cents_in, figure_in, volume_in }
+import ./volume { Entry, volume_in }
 
 pub data Rebate {
   tiers: List<TierResult>,
@@ -81,19 +82,32 @@ pub spec fn is_earned_exactly(
 }
 
 pub fn assess(agreement: Agreement, entries: [Entry], comparison: Comparison) -> Rebate {
-  proved require comparison.like_for_like.volume.units <= cents_in(entries, :this_year)
+  proved require comparison.like_for_like.volume.units
+    <= figure_in_entries(entries, Figure { year: :this_year })
   claim if succeeds {
-    is_judged_exactly(result, agreement, cents_in(entries, :this_year), comparison)
+    is_judged_exactly(
+      result,
+      agreement,
+      figure_in_entries(entries, Figure { year: :this_year }),
+      comparison,
+    )
   }
 
   claim if succeeds {
-    is_earned_exactly(result, agreement, cents_in(entries, :this_year), comparison)
+    is_earned_exactly(
+      result,
+      agreement,
+      figure_in_entries(entries, Figure { year: :this_year }),
+      comparison,
+    )
   }
 
   claim if succeeds {
     every each in result.mix {
-      each.threshold.actual.units
-        == figure_in(entries, Figure { year: :this_year, part: :categories(each.categories) })
+      each.threshold.actual.units == figure_in_entries(entries, Figure {
+        year: :this_year,
+        part: :categories(each.categories),
+      })
     }
   }
 

@@ -2,21 +2,20 @@
 // records, so one ledger is read as of earlier days. Building one for each would take minutes.
 import time { Date }
 import ./agreement { Agreement }
-import ./calendar { Year, last_day }
+import ./calendar { Year }
 import ./causes { Movement, cents_added, cents_moved }
-import ./group { Group, group_for }
-import ./ids { CompanyId }
 import ./ledger { Ledger }
 import ./mix { MixCondition }
 import ./money { Amount }
 import ./sales { Purchase, Return, cents_returned }
+import ./scope { Scope }
+import ./spec/entry_figures { figure_in_entries, sales_stand_in_for_books }
 import ./spec/figures { Figure, Measure, Part }
-import ./spec/register { group_is_kept }
 import ./spec/step_books { books_at }
-import ./spec/views { is_ledger_of, listing_of, members_of }
+import ./spec/views { is_ledger_of }
 import ./step_figures { Column }
 import ./true_up { Books }
-import ./volume { Entry, Scope, entries_in, figure_in, sales_match_all, sales_match_books }
+import ./volume { Entry, entries_in }
 
 // Each step says which records it has, of those that came after the agreement began.
 pub table StepKind  | has_ownership: Bool | has_reclassifications: Bool | has_returns: Bool {
@@ -50,77 +49,48 @@ pub fn Replay.entries(self, agreement: Agreement, step: StepKind) -> List<Entry>
   spec books = books_at(step, @books, agreement)
   claim every year: Year {
     every part: Part {
-      figure_in(result, Figure { year, part }) == Figure { year, part }.in_books(books, agreement)
+      figure_in_entries(result, Figure { year, part })
+        == Figure { year, part }.in_books(books, agreement)
     }
   }
 
   claim if step is :returns {
     every figure: Figure {
-      figure_in(result, figure) == figure.in_books(@books, agreement)
+      figure_in_entries(result, figure) == figure.in_books(@books, agreement)
     }
   }
 
-  scope = @scope_at(step, agreement)
+  scope = Scope.at_step(step, agreement, @ledger.ownership)
   entries = entries_in(@ledger, scope)
   spec measure = if step.has_returns { Measure.kept } else { Measure.kept_after(books.returns) }
   prove every year: Year {
     every part: Part {
-      figure_in(entries, Figure { year, part, measure })
+      figure_in_entries(entries, Figure { year, part, measure })
         == Figure { year, part }.in_books(books, agreement)
     }
   } by {
-    sales_match_books(@ledger.sales, books, agreement, scope, Figure { year, part, measure })
+    sales_stand_in_for_books(@ledger.sales, measure, books, agreement, Figure { year, part })
   }
 
   prove every figure: Figure {
     if step is :returns {
-      figure_in(entries, figure) == figure.in_books(@books, agreement)
+      figure_in_entries(entries, figure) == figure.in_books(@books, agreement)
     }
   } by {
     if step is :returns {
-      sales_match_all(@ledger.sales, @books, agreement, scope, figure)
+      sales_stand_in_for_books(@ledger.sales, figure.measure, @books, agreement, figure)
     }
   }
 
   if step.has_returns { entries } else { @before_returns(agreement.first_day(), entries) }
 }
 
-fn Replay.scope_at(self, step: StepKind, agreement: Agreement) -> Scope {
-  spec books = books_at(step, @books, agreement)
-  claim result.first_month == agreement.first_month and result.categories == agreement.categories
-  claim result.view_of(@ledger.catalog.listing) == listing_of(books)
-  claim result.group.agrees_with(members_of(books, agreement))
-
-  first = agreement.first_day()
-  spec register = @ledger.ownership.register
-  prove every date: Date {
-    every company: CompanyId {
-      if first <= date {
-        register.until(first).is_in_group(company, agreement.customers, date)
-          == register.is_in_group(company, agreement.customers, first)
-      }
-    }
-  } by {
-    if first <= date { group_is_kept(register, first, agreement.customers, date) }
-  }
-
-  Scope {
-    group: if step.has_ownership {
-      group_for(agreement, @ledger.ownership)
-    } else {
-      Group { companies: @ledger.ownership.group_on(agreement.customers, first) }
-    },
-    first_month: agreement.first_month,
-    categories: agreement.categories,
-    is_frozen: not step.has_reclassifications,
-  }
-}
-
 fn Replay.before_returns(self, day: Date, take entries: List<Entry>) -> List<Entry> {
   spec measure = Measure.kept_after(@books.returns.filter(each => each.date < day))
   claim every year: Year {
     every part: Part {
-      figure_in(result, Figure { year, part }) == figure_in(entries, Figure { year, part, measure })
+      figure_in_entries(result, Figure { year, part })
+        == figure_in_entries(entries, Figure { year, part, measure })
     }
   }
 
@@ -133,8 +103,8 @@ pub fn Replay.returns_from(self, day: Date, entries: [Entry]) -> List<Movement> 
   claim every column: Column {
     every mix: List<MixCondition> {
       cents_moved(result, column, mix) == column.of(mix, figure => {
-        figure_in(entries, Figure { ..figure, measure: :kept_after(@books.returns) })
-          - figure_in(entries, Figure { ..figure, measure: :kept_after(early) })
+        figure_in_entries(entries, Figure { ..figure, measure: :kept_after(@books.returns) })
+          - figure_in_entries(entries, Figure { ..figure, measure: :kept_after(early) })
       })
     }
   }

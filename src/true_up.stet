@@ -12,7 +12,7 @@ import ./calendar { last_day, spans_year }
 import ./catalog { Catalog }
 import ./causes
 import ./explanation { are_judged, have_causes, have_effects, have_figures, steps_for }
-import ./group { group_for }
+import ./group
 import ./growth { Comparison }
 import ./ids
 import ./ledger { Ledger, has_wrong_name }
@@ -23,15 +23,17 @@ import ./rebate as rebates { assess, growth_shown, is_earned_exactly, is_judged_
 import ./refusal as refusals { has_two, unique_ids }
 import ./replay as replays { Replay }
 import ./sales { net_of_returns }
+import ./scope { Scope }
+import ./spec/entry_figures { figure_in_entries }
 import ./spec/figures { Figure }
 import ./spec/growth_lemmas
 import ./spec/growth_sums { Buyers, is_flat, like_for_like_cents, overall_change_cents }
-import ./spec/views { is_ledger_of, listing_of, members_of, register_of }
+import ./spec/views { cover_of, is_ledger_of, listing_of, members_of, register_of }
 import ./step_figures
 import ./threshold
 import ./tiers
 import ./turns
-import ./volume { Scope, comparison_in, entries_in, figure_in, volume_in }
+import ./volume { comparison_in, entries_in, volume_in }
 
 // The records and values that the books are made of.
 pub type Category = ids.Category
@@ -426,12 +428,12 @@ fn statement_for(agreement: Agreement, ledger: Ledger, books: ProofOnly<Books>) 
 
   agreement.check_names(ledger)
   agreement.check_repeats()
-  scope = scope_of(agreement, ledger)
+  scope = Scope(agreement, ledger.ownership)
   entries = entries_in(ledger, scope)
 
   // From here on, a sum over the entries is the same sum over the books.
   prove every figure: Figure {
-    figure_in(entries, figure) == figure.in_books(books, agreement)
+    figure_in_entries(entries, figure) == figure.in_books(books, agreement)
   }
 
   comparison = comparison_in(entries)
@@ -440,20 +442,21 @@ fn statement_for(agreement: Agreement, ledger: Ledger, books: ProofOnly<Books>) 
   proof growth_lemmas.overall_parts_give_the_change(books, agreement)
   spec members = members_of(books, agreement)
   prove if is_flat(books, members, :on_last_day) { comparison.overall_change == 0 } by {
-    growth_lemmas.flat_for_any_products(books, members, :on_last_day, product => {
-      figures.is_ever_covered(
-        product,
-        listing_of(books),
-        agreement.first_month,
-        agreement.categories,
-      )
-    })
+    growth_lemmas.flat_for_any_products(
+      books,
+      members,
+      :on_last_day,
+      product => cover_of(books, agreement).has_some_day(product),
+    )
   }
 
   prove if is_flat(books, members, :all_year) { comparison.like_for_like.rise() == 0 } by {
-    growth_lemmas.flat_for_any_products(books, members, :all_year, product => {
-      figures.is_compared(product, listing_of(books), agreement.first_month, agreement.categories)
-    })
+    growth_lemmas.flat_for_any_products(
+      books,
+      members,
+      :all_year,
+      product => cover_of(books, agreement).has_all_year(product),
+    )
   }
 
   prove every buyers: Buyers {
@@ -478,13 +481,5 @@ fn statement_for(agreement: Agreement, ledger: Ledger, books: ProofOnly<Books>) 
     rebate,
     advanced,
     settlement: rebate.earned - advanced,
-  }
-}
-
-fn scope_of(agreement: Agreement, ledger: Ledger) -> Scope {
-  Scope {
-    group: group_for(agreement, ledger.ownership),
-    first_month: agreement.first_month,
-    categories: agreement.categories,
   }
 }

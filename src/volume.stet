@@ -1,78 +1,17 @@
 // Rebuilds a customer group's qualifying volume for its year and the one before, and its overall
 // change.
-import time { Date }
-import ./agreement { Agreement }
-import ./calendar { FirstMonth, Period, Year, last_day, matching_day, period_of, spans_year }
+import ./calendar { Period, Year, matching_day, period_of }
 import ./catalog { Catalog, Coverage }
-import ./group { Group }
 import ./growth { Comparison, LikeForLike }
 import ./ids { Category, ProductId }
 import ./index { sum_at }
 import ./ledger { Ledger }
 import ./money { Amount }
-import ./sales { Purchase, Sale, are_net_of_returns }
-import ./spec/figures { Figure, is_compared, is_ever_covered, overall_change_of }
-import ./spec/listing { Listing, category_is_kept }
-import ./spec/views { listing_of, members_of }
-import ./true_up { Books }
-
-// What an agreement covers. One scope serves both years.
-pub data Scope {
-  group: Group,
-  first_month: FirstMonth,
-  categories: List<Category>?,  // With none, every category qualifies.
-  is_frozen: Bool = false,  // Whether each product keeps the category that it has on the first day.
-}
-
-// The day whose categories apply on `day`.
-fn Scope.classed_on(self, day: Date) -> Date {
-  if @is_frozen { @first_month.first_day() } else { day }
-}
-
-// The records about categories that count.
-pub spec fn Scope.view_of(self, listing: Listing) -> Listing {
-  if @is_frozen { listing.until(@first_month.first_day()) } else { listing }
-}
-
-fn Scope.category_on(self, catalog: Catalog, product: ProductId, day: Date) -> read Category? {
-  from catalog, product
-  claim if @first_month.first_day() <= day {
-    result == @view_of(catalog.listing).category_on(product, day)
-  }
-
-  proof category_is_kept(catalog.listing, @first_month.first_day(), product, day)
-  catalog.category_on(product, @classed_on(day))
-}
-
-// If categories are frozen, a product that's covered on the first day is covered all year.
-proof fn covered_in_view(
-  scope: Scope,
-  listing: Listing,
-  covered: List<Category>?,
-  product: ProductId,
-  last: Date,
-) {
-  spec first = scope.first_month.first_day()
-
-  require listing.changes.all_distinct(each => (each.product, each.date))
-  require spans_year(scope.first_month, first, last)
-  require every category: Category { covered?.has(category) == scope.categories?.has(category) }
-
-  claim is_compared(product, scope.view_of(listing), scope.first_month, scope.categories)
-    == listing.is_covered_throughout(product, covered, first, scope.classed_on(last))
-
-  claim is_ever_covered(product, scope.view_of(listing), scope.first_month, scope.categories)
-    == listing.is_covered_sometime(product, covered, first, scope.classed_on(last))
-
-  prove every date: Date {
-    if first <= date {
-      scope.view_of(listing).is_covered_on(product, scope.categories, date)
-        == listing.is_covered_on(product, covered, scope.classed_on(date))
-    }
-  } by {
-    category_is_kept(listing, first, product, date)
-  }
-}
+import ./sales { Purchase }
+import ./scope { Scope, cover_is_in_listing }
+import ./spec/cover { Cover }
+import ./spec/entry_figures { figure_in_entries, figure_in_sales, figure_of_sale }
+import ./spec/figures { Figure, overall_change_of }
 
 // A sale that qualifies, or is in the overall change, or both. It's compared, for growth, if its
 // product qualifies all year and its company counts all year. Otherwise an order that slipped past
@@ -90,153 +29,87 @@ pub data Entry {
 
 pub fn Entry.net(self) -> Amount { @purchase.amount - @returned }
 
-fn Scope.coverage_of(
-  self,
+fn coverage_of(
   product: ProductId,
+  scope: Scope,
   catalog: Catalog,
   covered: Set<Category>?,
 ) -> Coverage {
-  proved require every category: Category { covered?.has(category) == @categories?.has(category) }
-  claim @has_coverage(product, @view_of(catalog.listing), result)
-
-  (first, last) = (@first_month.first_day(), last_day(@first_month))
-  proof covered_in_view(self, catalog.listing, covered?.keys(), product, last)
-  catalog.coverage(product, covered, first, @classed_on(last))
-}
-
-spec fn Scope.has_coverage(self, product: ProductId, listing: Listing, coverage: Coverage) -> Bool {
-  (coverage is :every_day) == is_compared(product, listing, @first_month, @categories)
-    and (coverage is not :no_day) == is_ever_covered(product, listing, @first_month, @categories)
-}
-
-pub spec fn cents_among(sales: [Sale], listing: Listing, scope: Scope, figure: Figure) -> Int {
-  sales.sum(sale => cents_of(sale, listing, scope, figure))
-}
-
-spec fn cents_of(sale: Sale, listing: Listing, scope: Scope, figure: Figure) -> Int {
-  company = sale.purchase.company
-  if figure.part is :overall {
-    if not scope.group.has_on(company, last_day(scope.first_month)) { return 0 }
-    return figure.of_overall(
-      sale.purchase, sale.returned.units, listing, scope.first_month, scope.categories,
-    )
+  proved require every category: Category {
+    covered?.has(category) == scope.agreement.categories?.has(category)
   }
 
-  day = matching_day(figure.year, sale.purchase.date) else return 0
-  if not scope.group.has_on(company, day) { return 0 }
-  figure.of_purchase(
-    sale.purchase,
-    sale.returned.units,
-    not scope.group.is_part_year(company),
-    listing,
-    scope.first_month,
-    scope.categories,
+  claim is_coverage_of(result, product, scope.cover_in(catalog.listing))
+
+  proof cover_is_in_listing(scope, catalog.listing, covered?.keys(), product)
+  catalog.coverage(
+    product,
+    covered,
+    scope.agreement.first_day(),
+    scope.classed_on(scope.agreement.last_day()),
   )
 }
 
-// The sales can stand in for any books that have the same purchases.
-pub proof fn sales_match_books(
-  sales: [Sale],
-  books: Books,
-  agreement: Agreement,
-  scope: Scope,
-  figure: Figure,
-) {
-  require sales.size == books.purchases.size
-  require every at, sale in sales { sale.purchase == books.purchases[at] }
-  require figure.measure == :kept_after(books.returns)
-    or (figure.measure is :kept and are_net_of_returns(sales, books.purchases, books.returns))
-  require scope.first_month == agreement.first_month, scope.categories == agreement.categories
-  require scope.group.agrees_with(members_of(books, agreement))
-
-  claim cents_among(sales, listing_of(books), scope, figure)
-    == Figure { ..figure, measure: :kept }.in_books(books, agreement)
+spec fn is_coverage_of(coverage: Coverage, product: ProductId, cover: Cover) -> Bool {
+  (coverage is :every_day) == cover.has_all_year(product)
+    and (coverage is not :no_day) == cover.has_some_day(product)
 }
-
-// For the books that they came from, that goes for every measure.
-pub proof fn sales_match_all(
-  sales: [Sale],
-  books: Books,
-  agreement: Agreement,
-  scope: Scope,
-  figure: Figure,
-) {
-  require are_net_of_returns(sales, books.purchases, books.returns)
-  require scope.first_month == agreement.first_month, scope.categories == agreement.categories
-  require scope.group.agrees_with(members_of(books, agreement))
-
-  claim cents_among(sales, listing_of(books), scope, figure) == figure.in_books(books, agreement)
-}
-
-pub spec fn figure_in(entries: [Entry], figure: Figure) -> Int {
-  entries.sum(entry => entry.cents_in(figure))
-}
-
-spec fn Entry.cents_in(self, figure: Figure) -> Int {
-  if @period.year != figure.year { return 0 }
-  if figure.part is :overall {
-    return if @is_overall { figure.measure.of(@purchase, @returned.units) } else { 0 }
-  }
-
-  if not @qualifies { return 0 }
-  figure.of_qualifying(@purchase, @returned.units, @category, @period.quarter, @is_compared)
-}
-
-pub spec fn cents_in(entries: [Entry], year: Year) -> Int { figure_in(entries, Figure { year }) }
 
 // Returns the position of each sale that adds to some figure, just once, and maybe some others.
 fn candidates_in(ledger: Ledger, scope: Scope) -> List<Int> {
-  spec listing = scope.view_of(ledger.catalog.listing)
+  spec listing = ledger.catalog.listing
+  spec cover = scope.cover_in(listing)
   claim result.all_distinct(at => at)
   claim every at, sale in ledger.sales {
     every figure: Figure {
-      result.has(at) or cents_of(sale, listing, scope, figure) == 0
+      result.has(at) or figure_of_sale(sale, figure, scope.members, cover) == 0
     }
   }
 
-  (first, last) = (scope.first_month.first_day(), last_day(scope.first_month))
+  categories = scope.agreement.categories
+  (first, last) = (scope.agreement.first_day(), scope.classed_on(scope.agreement.last_day()))
   prove every product: ProductId {
-    is_ever_covered(product, listing, scope.first_month, scope.categories)
-      == ledger.catalog.listing.is_covered_sometime(
-        product,
-        scope.categories,
-        first,
-        scope.classed_on(last),
-      )
+    cover.has_some_day(product) == listing.is_covered_sometime(product, categories, first, last)
   } by {
-    covered_in_view(scope, ledger.catalog.listing, scope.categories, product, last)
+    cover_is_in_listing(scope, listing, categories, product)
   }
 
-  ledger.candidates(scope.group.companies, scope.categories, first, scope.classed_on(last))
+  ledger.candidates(scope.group.companies, categories, first, last)
 }
 
 pub fn entries_in(ledger: Ledger, scope: Scope) -> List<Entry> {
   from ledger
-  spec listing = scope.view_of(ledger.catalog.listing)
+  spec cover = scope.cover_in(ledger.catalog.listing)
   claim every figure: Figure {
-    figure_in(result, figure) == cents_among(ledger.sales, listing, scope, figure)
+    figure_in_entries(result, figure) == figure_in_sales(ledger.sales, figure, scope.members, cover)
   }
 
-  last = last_day(scope.first_month)
-  covered = scope.categories.map(listed => Set.of(listed))
+  last = scope.agreement.last_day()
+  covered = scope.agreement.categories.map(listed => Set.of(listed))
   candidates = candidates_in(ledger, scope)
   var entries = List<Entry>(), coverages = Map<ProductId, Coverage>()
   for done, position in candidates {
     invariant every figure: Figure {
-      figure_in(entries, figure) == candidates[..done].sum(at => {
-        if ledger.sales.get(at) is some(sale) { cents_of(sale, listing, scope, figure) } else { 0 }
+      figure_in_entries(entries, figure) == candidates[..done].sum(at => {
+        if ledger.sales.get(at) is some(sale) {
+          figure_of_sale(sale, figure, scope.members, cover)
+        } else {
+          0
+        }
       })
     }
 
-    invariant every product, known in coverages { scope.has_coverage(product, listing, known) }
+    invariant every product, known in coverages { is_coverage_of(known, product, cover) }
 
     sale = ledger.sales[position]
     company = sale.purchase.company
     product = sale.purchase.product
     if not scope.group.companies.has(company) { continue }
-    period = period_of(scope.first_month, sale.purchase.date) else continue
-    coverage =
-      coverages.get_or_insert_by(product, () => scope.coverage_of(product, ledger.catalog, covered))
+    period = period_of(scope.agreement.first_month, sale.purchase.date) else continue
+    coverage = coverages.get_or_insert_by(
+      product,
+      () => coverage_of(product, scope, ledger.catalog, covered),
+    )
     if coverage is :no_day { continue }
     day = matching_day(period.year, sale.purchase.date)
       else panic("a day of last year has a match in this one")
@@ -257,9 +130,10 @@ pub fn entries_in(ledger: Ledger, scope: Scope) -> List<Entry> {
   }
 
   prove every figure: Figure {
-    figure_in(entries, figure) == cents_among(ledger.sales, listing, scope, figure)
+    figure_in_entries(entries, figure)
+      == figure_in_sales(ledger.sales, figure, scope.members, cover)
   } by {
-    sum_at(ledger.sales, candidates, sale => cents_of(sale, listing, scope, figure))
+    sum_at(ledger.sales, candidates, sale => figure_of_sale(sale, figure, scope.members, cover))
   }
 
   entries
@@ -267,18 +141,19 @@ pub fn entries_in(ledger: Ledger, scope: Scope) -> List<Entry> {
 
 // What qualifies of what was bought in `year` and kept.
 pub fn volume_in(entries: [Entry], year: Year) -> Amount {
-  claim result.units == cents_in(entries, year)
+  claim result.units == figure_in_entries(entries, Figure { year })
 
   kept_in(entries, year, entry => entry.qualifies)
 }
 
 pub fn comparison_in(entries: [Entry]) -> Comparison {
   claim result.like_for_like.volume.units
-    == figure_in(entries, Figure { year: :this_year, part: :compared })
+    == figure_in_entries(entries, Figure { year: :this_year, part: :compared })
   claim result.like_for_like.last_year_volume.units
-    == figure_in(entries, Figure { year: :last_year, part: :compared })
-  claim result.like_for_like.volume.units <= cents_in(entries, :this_year)
-  claim result.overall_change.units == overall_change_of(figure => figure_in(entries, figure))
+    == figure_in_entries(entries, Figure { year: :last_year, part: :compared })
+  claim result.like_for_like.volume.units <= figure_in_entries(entries, Figure { year: :this_year })
+  claim result.overall_change.units
+    == overall_change_of(figure => figure_in_entries(entries, figure))
 
   Comparison {
     like_for_like: LikeForLike {

@@ -1,9 +1,7 @@
-import time { YearMonth }
 import ./catalog { Catalog, Product, Reclassification }
-import ./ids { CompanyId }
 import ./ownership { Company, Ownership }
 import ./sales { Purchase, Return, net_of_returns }
-import ./tests/samples { bought, moved, returned }
+import ./tests/samples { bought, moved, returned, tool_terms }
 
 // Acme's volume of tools, in 2026 and in 2025.
 fn volumes(
@@ -17,13 +15,7 @@ fn volumes(
     Catalog(["tools", "garden"], products, changes),
     net_of_returns(purchases, sent_back),
   )
-  scope = Scope {
-    group: Group { companies: Set<CompanyId>.of(["acme"]) },
-    first_month: YearMonth { year: 2026, month: 1 },
-    categories: ["tools"],
-  }
-
-  entries = entries_in(ledger, scope)
+  entries = entries_in(ledger, Scope(tool_terms, ledger.ownership))
   (volume_in(entries, :this_year), volume_in(entries, :last_year))
 }
 

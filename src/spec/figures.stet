@@ -1,19 +1,19 @@
 // What each figure of a statement has to be, as one sum over the purchases in the books.
-import time { Date }
 import ../agreement { Agreement }
-import ../calendar { FirstMonth, Year, is_in, matching_day, months_from }
-import ../ids { Category, CompanyId, ProductId }
+import ../calendar { Year, is_in, matching_day, months_from }
+import ../ids { Category, CompanyId }
 import ../sales { Purchase, Return, cents_returned }
 import ../true_up { Books }
-import ./listing { Listing }
-import ./views { listing_of, members_of }
+import ./cover { Cover }
+import ./members { Members }
+import ./views { cover_of, members_of }
 
 pub spec data Figure { year: Year, part: Part = :whole, measure: Measure = :kept }
 
 pub spec type Part =
-  | whole
-  | compared
-  | overall  // What the overall change is measured on. It's the only part that needn't qualify.
+  | whole     // All that qualifies.
+  | compared  // What like for like is measured on.
+  | overall   // What the overall change is measured on.
   | categories(List<Category>)
   | company(CompanyId)
   | quarter(Int)
@@ -30,109 +30,60 @@ pub spec fn Figure.in_books(self, books: Books, agreement: Agreement) -> Int {
   books.purchases.sum(purchase => @of_record(purchase, books, agreement))
 }
 
+// What one of the books' purchases adds.
 pub spec fn Figure.of_record(self, purchase: Purchase, books: Books, agreement: Agreement) -> Int {
-  members = members_of(books, agreement)
   returned = cents_returned(books.returns, purchase.id)
-  if @part is :overall {
-    if not members.has_on(purchase.company, agreement.last_day()) { return 0 }
-    return @of_overall(
-      purchase,
-      returned,
-      listing_of(books),
-      agreement.first_month,
-      agreement.categories,
-    )
-  }
-
-  day = matching_day(@year, purchase.date) else return 0
-  if not members.has_on(purchase.company, day) { return 0 }
-  @of_purchase(
-    purchase,
-    returned,
-    members.has_all_year(purchase.company),
-    listing_of(books),
-    agreement.first_month,
-    agreement.categories,
-  )
+  @of_purchase(purchase, returned, members_of(books, agreement), cover_of(books, agreement))
 }
 
-// What a purchase by the last day's group adds to the overall part, whatever its own day's
-// category.
-pub spec fn Figure.of_overall(
-  self,
-  purchase: Purchase,
-  returned: Int,
-  listing: Listing,
-  first_month: FirstMonth,
-  covered: List<Category>?,
-) -> Int {
-  if not is_in(@year, first_month, purchase.date) { return 0 }
-  if not is_ever_covered(purchase.product, listing, first_month, covered) { return 0 }
-  @measure.of(purchase, returned)
-}
-
-// What a purchase by the group adds. Only its own date matters, and not those of its returns.
+// What a purchase adds if `returned` cents of it came back, on whatever dates.
 pub spec fn Figure.of_purchase(
   self,
   purchase: Purchase,
   returned: Int,
-  is_member_all_year: Bool,
-  listing: Listing,
-  first_month: FirstMonth,
-  covered: List<Category>?,
+  members: Members,
+  cover: Cover,
 ) -> Int {
-  if not is_in(@year, first_month, purchase.date) { return 0 }
-  day = matching_day(@year, purchase.date) else return 0
-  category = listing.category_on(purchase.product, day) else return 0
-  if covered is some(listed) and not listed.has(category) { return 0 }
-  quarter = months_from(first_month, purchase.date).floor_mod(12) / 3 + 1
-  compared = is_member_all_year and is_compared(purchase.product, listing, first_month, covered)
-  @of_qualifying(purchase, returned, category, quarter, compared)
+  standing = standing_in(@year, purchase, members, cover) else return 0
+  if @part.has(standing) { @measure.of(purchase, returned) } else { 0 }
 }
 
-// Growth is measured on the products that the agreement covers on every day of its year.
-pub spec fn is_compared(
-  product: ProductId,
-  listing: Listing,
-  first_month: FirstMonth,
-  covered: List<Category>?,
-) -> Bool {
-  every date: Date {
-    if is_in(:this_year, first_month, date) { listing.is_covered_on(product, covered, date) }
-  }
-}
-
-// The overall change has the products that the agreement covers on any day of its year.
-pub spec fn is_ever_covered(
-  product: ProductId,
-  listing: Listing,
-  first_month: FirstMonth,
-  covered: List<Category>?,
-) -> Bool {
-  any date: Date {
-    is_in(:this_year, first_month, date) and listing.is_covered_on(product, covered, date)
-  }
-}
-
-// What a purchase adds if it qualifies in the figure's year.
-pub spec fn Figure.of_qualifying(
-  self,
-  purchase: Purchase,
-  returned: Int,
-  category: Category,
+// All that decides which parts of its year a purchase is in.
+pub spec data Standing {
+  company: CompanyId,
+  category: Category?,
   quarter: Int,
-  compared: Bool,
-) -> Int {
-  is_in_part = match @part {
-    :whole => true
-    :compared => compared
-    :overall => false
-    :categories(listed) => listed.has(category)
-    :company(id) => purchase.company == id
-    :quarter(number) => quarter == number
-  }
+  qualifies: Bool,
+  is_compared: Bool,
+  is_overall: Bool,
+}
 
-  if is_in_part { @measure.of(purchase, returned) } else { 0 }
+// Returns none if the purchase wasn't made in `year`.
+spec fn standing_in(year: Year, purchase: Purchase, members: Members, cover: Cover) -> Standing? {
+  agreement = members.agreement
+  (company, product) = (purchase.company, purchase.product)
+  if not is_in(year, agreement.first_month, purchase.date) { return none }
+  day = try matching_day(year, purchase.date)
+  qualifies = members.has_on(company, day) and cover.has_on(product, day)
+  Standing {
+    company,
+    category: cover.listing.category_on(product, day),
+    quarter: months_from(agreement.first_month, purchase.date).floor_mod(12) / 3 + 1,
+    qualifies,
+    is_compared: qualifies and members.has_all_year(company) and cover.has_all_year(product),
+    is_overall: members.has_on(company, agreement.last_day()) and cover.has_some_day(product),
+  }
+}
+
+pub spec fn Part.has(self, standing: Standing) -> Bool {
+  match self {
+    :whole => standing.qualifies
+    :compared => standing.is_compared
+    :overall => standing.is_overall
+    :categories(listed) => standing.qualifies and standing.category is some(own) and listed.has(own)
+    :company(id) => standing.qualifies and standing.company == id
+    :quarter(number) => standing.qualifies and standing.quarter == number
+  }
 }
 
 pub spec fn Measure.of(self, purchase: Purchase, returned: Int) -> Int {

@@ -5,9 +5,8 @@ import ../calendar { Year, is_in }
 import ../ids { ProductId }
 import ../sales { Purchase, cents_returned }
 import ../true_up { Books }
-import ./figures { is_compared, is_ever_covered }
 import ./members { Members }
-import ./views { listing_of, members_of }
+import ./views { cover_of, members_of }
 
 // Like for like is measured on the companies that count all year, and the overall change on the
 // last day's. They only differ with `:while_owned`.
@@ -49,7 +48,7 @@ spec fn kept_of(
 // compared.
 pub spec fn like_for_like_cents(books: Books, agreement: Agreement, year: Year) -> Int {
   cents_kept(books, members_of(books, agreement), :all_year, year, product => {
-    is_compared(product, listing_of(books), agreement.first_month, agreement.categories)
+    cover_of(books, agreement).has_all_year(product)
   })
 }
 
@@ -61,7 +60,7 @@ pub spec fn overall_change_cents(books: Books, agreement: Agreement) -> Int {
 
 spec fn overall_cents(books: Books, agreement: Agreement, year: Year) -> Int {
   cents_kept(books, members_of(books, agreement), :on_last_day, year, product => {
-    is_ever_covered(product, listing_of(books), agreement.first_month, agreement.categories)
+    cover_of(books, agreement).has_some_day(product)
   })
 }
 

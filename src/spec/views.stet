@@ -3,6 +3,7 @@ import ../agreement { Agreement }
 import ../ledger { Ledger }
 import ../sales { are_net_of_returns }
 import ../true_up { Books }
+import ./cover { Cover }
 import ./listing { Listing }
 import ./members { Members }
 import ./register { Register }
@@ -21,6 +22,10 @@ pub spec fn listing_of(books: Books) -> Listing {
 
 pub spec fn members_of(books: Books, agreement: Agreement) -> Members {
   Members { register: register_of(books), agreement }
+}
+
+pub spec fn cover_of(books: Books, agreement: Agreement) -> Cover {
+  Cover { listing: listing_of(books), agreement }
 }
 
 pub spec fn is_ledger_of(ledger: Ledger, books: Books) -> Bool {
