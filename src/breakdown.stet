@@ -1,11 +1,12 @@
 // Splits a group's volume by company and by quarter, so that a statement can be audited.
 import ./agreement { Agreement }
 import ./calendar { Quarter, Year }
+import ./entry { Entry }
 import ./ids { CompanyId }
 import ./money { Amount, Money }
 import ./spec/entry_figures { figure_in_entries }
 import ./spec/figures { Figure, Part }
-import ./volume { Entry, volume_in }
+import ./volume { volume_in }
 
 pub data CompanyVolume { company: CompanyId, volume: Amount, last_year_volume: Amount }
 
@@ -44,10 +45,10 @@ pub fn by_company(companies: Set<CompanyId>, entries: [Entry]) -> List<CompanyVo
     each.agrees_with(figure => figure_in_entries(entries, figure))
   }
 
-  accounts = entries.group_by(entry => entry.purchase.company)
+  accounts = entries.group_by(entry => entry.sale.purchase.company)
   companies.keys().sorted().map(company => {
     own = accounts.get(company) else []
-    prove own == entries.filter(entry => entry.purchase.company == company)
+    prove own == entries.filter(entry => entry.sale.purchase.company == company)
     prove every year: Year {
       figure_in_entries(own, Figure { year })
         == figure_in_entries(entries, Figure { year, part: :company(company) })
@@ -81,8 +82,8 @@ fn in_quarter(quarter: Quarter, entries: [Entry], advanced: Money) -> QuarterVol
   this_year = both_years.filter(entry => entry.period.year is :this_year)
   QuarterVolume {
     quarter,
-    bought: this_year.sum(entry => entry.purchase.amount),
-    returned: this_year.sum(entry => entry.returned),
+    bought: this_year.sum(entry => entry.sale.purchase.amount),
+    returned: this_year.sum(entry => entry.sale.returned),
     volume: volume_in(both_years, :this_year),
     last_year_volume: volume_in(both_years, :last_year),
     advanced,

@@ -1,10 +1,10 @@
 // Splits a step's change in its figures among the companies, products or returns behind it.
 import ./calendar { Year }
+import ./entry { Entry }
 import ./mix { MixCondition }
 import ./money { Money }
 import ./spec/entry_figures { figure_in_entries }
 import ./step_figures { Column, ComparedFigures, StepFigures }
-import ./volume { Entry }
 
 pub data Cause { id: Text, change: StepFigures }
 
@@ -57,8 +57,8 @@ pub fn exchange(
     }
   }
 
-  before.map(entry => Movement { cause: cause_of(entry), entry, amount: -entry.net() })
-    + after.map(entry => Movement { cause: cause_of(entry), entry, amount: entry.net() })
+  before.map(entry => Movement { cause: cause_of(entry), entry, amount: -entry.sale.net() })
+    + after.map(entry => Movement { cause: cause_of(entry), entry, amount: entry.sale.net() })
 }
 
 // Returns the causes that change some figure, largest first and then by id.

@@ -1,6 +1,7 @@
 // Explains a settlement, by settling its agreement again as each kind of record is put back.
 import ./agreement { Agreement }
 import ./causes { Cause, Movement, causes_of, cents_caused, cents_moved, column_in, exchange }
+import ./entry { Entry }
 import ./growth { Comparison, LikeForLike }
 import ./money { Amount, Money }
 import ./rebate {
@@ -16,7 +17,7 @@ import ./spec/step_books { books_at, last_steps_differ_by_returns }
 import ./step_figures { Column, ComparedFigures, StepFigures }
 import ./true_up { Books }
 import ./turns { Turn, are_turns, turns_between }
-import ./volume { Entry, comparison_in, volume_in }
+import ./volume { comparison_in, volume_in }
 
 pub data Step {
   step: StepKind,
@@ -150,9 +151,10 @@ pub fn steps_for(agreement: Agreement, advanced: Amount, replay: Replay) -> List
   regrouped = outcome_at(:ownership, agreement, replay)
   reclassified = outcome_at(:reclassifications, agreement, replay)
   kept = outcome_at(:returns, agreement, replay)
-  by_company = exchange(bought.entries, regrouped.entries, entry => Str(entry.purchase.company))
+  by_company =
+    exchange(bought.entries, regrouped.entries, entry => Str(entry.sale.purchase.company))
   by_product =
-    exchange(regrouped.entries, reclassified.entries, entry => Str(entry.purchase.product))
+    exchange(regrouped.entries, reclassified.entries, entry => Str(entry.sale.purchase.product))
   by_return = replay.returns_from(agreement.first_day(), kept.entries)
   spec earlier = books_at(:reclassifications, replay.books, agreement)
   prove every figure: Figure {

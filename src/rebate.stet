@@ -1,5 +1,6 @@
 // Holds a year's volume against each term of an agreement, and adds up what was earned.
 import ./agreement { Agreement }
+import ./entry { Entry }
 import ./growth { Comparison, GrowthResult }
 import ./mix { MixResult }
 import ./money { Amount, Percent, Rate, is_nearest_cent }
@@ -8,7 +9,7 @@ import ./spec/entry_figures { figure_in_entries }
 import ./spec/figures { Figure }
 import ./threshold { Threshold }
 import ./tiers
-import ./volume { Entry, volume_in }
+import ./volume { volume_in }
 
 pub data Rebate {
   tiers: List<TierResult>,

@@ -4,10 +4,11 @@ import time { Date }
 import ./agreement { Agreement }
 import ./calendar { Year }
 import ./causes { Movement, cents_added, cents_moved }
+import ./entry { Entry }
 import ./ledger { Ledger }
 import ./mix { MixCondition }
 import ./money { Amount }
-import ./sales { Purchase, Return, cents_returned }
+import ./sales { Purchase, Return, Sale, cents_returned }
 import ./scope { Scope }
 import ./spec/entry_figures { figure_in_entries, sales_stand_in_for_books }
 import ./spec/figures { Figure, Measure, Part }
@@ -15,7 +16,7 @@ import ./spec/step_books { books_at }
 import ./spec/views { is_ledger_of }
 import ./step_figures { Column }
 import ./true_up { Books }
-import ./volume { Entry, entries_in }
+import ./volume { entries_in }
 
 // Each step says which records it has, of those that came after the agreement began.
 pub table StepKind  | has_ownership: Bool | has_reclassifications: Bool | has_returns: Bool {
@@ -94,7 +95,10 @@ fn Replay.before_returns(self, day: Date, take entries: List<Entry>) -> List<Ent
     }
   }
 
-  entries.map(entry => Entry { ..entry, returned: @returned_before(day, entry.purchase) })
+  entries.map(entry => {
+    returned = @returned_before(day, entry.sale.purchase)
+    Entry { ..entry, sale: Sale { ..entry.sale, returned } }
+  })
 }
 
 // What the returns that are dated on or after `day` take out of the entries.
@@ -114,7 +118,7 @@ pub fn Replay.returns_from(self, day: Date, entries: [Entry]) -> List<Movement> 
     invariant every column: Column {
       every mix: List<MixCondition> {
         cents_moved(movements, column, mix) == entries[..done].sum(each => {
-          cents_added(each, -@cents_returned_from(day, each.purchase), column, mix)
+          cents_added(each, -@cents_returned_from(day, each.sale.purchase), column, mix)
         })
       }
     }
@@ -129,19 +133,19 @@ fn Replay.taken_from(self, entry: Entry, day: Date) -> List<Movement> {
   claim every column: Column {
     every mix: List<MixCondition> {
       cents_moved(result, column, mix)
-        == cents_added(entry, -@cents_returned_from(day, entry.purchase), column, mix)
+        == cents_added(entry, -@cents_returned_from(day, entry.sale.purchase), column, mix)
     }
   }
 
-  own = @returns_of(entry.purchase)
+  own = @returns_of(entry.sale.purchase)
   prove own.sum(each => if each.date >= day { each.amount.units } else { 0 })
-    == @cents_returned_from(day, entry.purchase)
+    == @cents_returned_from(day, entry.sale.purchase)
   movements = own.filter_map(each => {
     if each.date >= day { Movement { cause: each.id, entry, amount: -each.amount } } else { none }
   })
 
   prove every each in movements { each.entry == entry }
-  prove movements.sum(each => each.amount.units) == -@cents_returned_from(day, entry.purchase)
+  prove movements.sum(each => each.amount.units) == -@cents_returned_from(day, entry.sale.purchase)
   movements
 }
 

@@ -1,7 +1,7 @@
 // Which companies and which products an agreement counts. One scope serves both years.
 import time { Date }
 import ./agreement { Agreement }
-import ./catalog { Catalog }
+import ./catalog { Catalog, Coverage }
 import ./group { Group, group_for }
 import ./ids { Category, CompanyId, ProductId }
 import ./ownership { Ownership }
@@ -15,12 +15,18 @@ pub type Scope {
   pub readonly agreement: read Agreement,
   pub readonly group: Group,
   pub readonly members: ProofOnly<Members>,  // The records that the group comes from.
+  pub readonly last_day: Date,
+  categories: Set<Category>?,
 
   // Only the first two steps of an explanation set this. Each product then keeps the category that
   // it has on the first day.
   is_before_reclassifications: Bool = false,
 }
   claim @members.agreement == @agreement and @group.agrees_with(@members)
+  claim @last_day == @agreement.last_day()
+  claim every category: Category {
+    @categories?.has(category) == @agreement.categories?.has(category)
+  }
 
 // The scope of a statement, which has all of the records.
 pub fn Scope.new(agreement: Agreement, ownership: Ownership) -> Scope {
@@ -32,6 +38,8 @@ pub fn Scope.new(agreement: Agreement, ownership: Ownership) -> Scope {
     agreement,
     group: group_for(agreement, ownership),
     members: proof_only(Members { register: ownership.register, agreement }),
+    last_day: agreement.last_day(),
+    categories: agreement.categories.map(listed => Set.of(listed)),
   }
 }
 
@@ -66,6 +74,8 @@ pub fn Scope.at_step(step: StepKind, agreement: Agreement, ownership: Ownership)
       Group { companies: ownership.group_on(agreement.customers, agreement.first_day()) }
     },
     members: proof_only(Members { register, agreement }),
+    last_day: agreement.last_day(),
+    categories: agreement.categories.map(listed => Set.of(listed)),
     is_before_reclassifications: not step.has_reclassifications,
   }
 }
@@ -91,6 +101,15 @@ pub fn Scope.category_on(self, catalog: Catalog, product: ProductId, day: Date) 
   catalog.category_on(product, @classed_on(day))
 }
 
+pub fn Scope.covers(self, category: Category) -> Bool { @categories?.has(category) else true }
+
+pub fn Scope.coverage_of(self, product: ProductId, catalog: Catalog) -> Coverage {
+  claim @cover_in(catalog.listing).has_coverage(product, result)
+
+  proof cover_is_in_listing(self, catalog.listing, @categories?.keys(), product)
+  catalog.coverage(product, @categories, @agreement.first_day(), @classed_on(@last_day))
+}
+
 // The whole catalog says what a scope covers, if it's read up to the right day. `covered` is the
 // agreement's categories, in any order.
 pub proof fn cover_is_in_listing(
@@ -101,7 +120,7 @@ pub proof fn cover_is_in_listing(
 ) {
   spec cover = scope.cover_in(listing)
   spec first = scope.agreement.first_day()
-  spec last = scope.classed_on(scope.agreement.last_day())
+  spec last = scope.classed_on(scope.last_day)
 
   require listing.changes.all_distinct(each => (each.product, each.date))
   require every category: Category {

@@ -1,59 +1,15 @@
 // Rebuilds a customer group's qualifying volume for its year and the one before, and its overall
 // change.
-import ./calendar { Period, Year, matching_day, period_of }
-import ./catalog { Catalog, Coverage }
+import ./calendar { Year }
+import ./entry { CoverageCache, Entry, entry_for, is_cache_of }
 import ./growth { Comparison, LikeForLike }
-import ./ids { Category, ProductId }
+import ./ids { ProductId }
 import ./index { sum_at }
 import ./ledger { Ledger }
 import ./money { Amount }
-import ./sales { Purchase }
 import ./scope { Scope, cover_is_in_listing }
-import ./spec/cover { Cover }
 import ./spec/entry_figures { figure_in_entries, figure_in_sales, figure_of_sale }
 import ./spec/figures { Figure, overall_change_of }
-
-// A sale that qualifies, or is in the overall change, or both. It's compared, for growth, if its
-// product qualifies all year and its company counts all year. Otherwise an order that slipped past
-// the day of a change would look like growth.
-// Its records are borrowed, since one sale may be an entry of many agreements.
-pub data Entry {
-  purchase: read Purchase,
-  returned: Amount,
-  period: Period,
-  category: read Category,
-  qualifies: Bool,
-  is_compared: Bool,
-  is_overall: Bool,
-} where returned <= purchase.amount and (qualifies or not is_compared)
-
-pub fn Entry.net(self) -> Amount { @purchase.amount - @returned }
-
-fn coverage_of(
-  product: ProductId,
-  scope: Scope,
-  catalog: Catalog,
-  covered: Set<Category>?,
-) -> Coverage {
-  proved require every category: Category {
-    covered?.has(category) == scope.agreement.categories?.has(category)
-  }
-
-  claim is_coverage_of(result, product, scope.cover_in(catalog.listing))
-
-  proof cover_is_in_listing(scope, catalog.listing, covered?.keys(), product)
-  catalog.coverage(
-    product,
-    covered,
-    scope.agreement.first_day(),
-    scope.classed_on(scope.agreement.last_day()),
-  )
-}
-
-spec fn is_coverage_of(coverage: Coverage, product: ProductId, cover: Cover) -> Bool {
-  (coverage is :every_day) == cover.has_all_year(product)
-    and (coverage is not :no_day) == cover.has_some_day(product)
-}
 
 // Returns the position of each sale that adds to some figure, just once, and maybe some others.
 fn candidates_in(ledger: Ledger, scope: Scope) -> List<Int> {
@@ -67,7 +23,7 @@ fn candidates_in(ledger: Ledger, scope: Scope) -> List<Int> {
   }
 
   categories = scope.agreement.categories
-  (first, last) = (scope.agreement.first_day(), scope.classed_on(scope.agreement.last_day()))
+  (first, last) = (scope.agreement.first_day(), scope.classed_on(scope.last_day))
   prove every product: ProductId {
     cover.has_some_day(product) == listing.is_covered_sometime(product, categories, first, last)
   } by {
@@ -84,10 +40,8 @@ pub fn entries_in(ledger: Ledger, scope: Scope) -> List<Entry> {
     figure_in_entries(result, figure) == figure_in_sales(ledger.sales, figure, scope.members, cover)
   }
 
-  last = scope.agreement.last_day()
-  covered = scope.agreement.categories.map(listed => Set.of(listed))
   candidates = candidates_in(ledger, scope)
-  var entries = List<Entry>(), coverages = Map<ProductId, Coverage>()
+  var entries = List<Entry>(), cache: CoverageCache = Map()
   for done, position in candidates {
     invariant every figure: Figure {
       figure_in_entries(entries, figure) == candidates[..done].sum(at => {
@@ -99,34 +53,10 @@ pub fn entries_in(ledger: Ledger, scope: Scope) -> List<Entry> {
       })
     }
 
-    invariant every product, known in coverages { is_coverage_of(known, product, cover) }
+    invariant is_cache_of(cache, cover)
 
-    sale = ledger.sales[position]
-    company = sale.purchase.company
-    product = sale.purchase.product
-    if not scope.group.companies.has(company) { continue }
-    period = period_of(scope.agreement.first_month, sale.purchase.date) else continue
-    coverage = coverages.get_or_insert_by(
-      product,
-      () => coverage_of(product, scope, ledger.catalog, covered),
-    )
-    if coverage is :no_day { continue }
-    day = matching_day(period.year, sale.purchase.date)
-      else panic("a day of last year has a match in this one")
-    category = scope.category_on(ledger.catalog, product, day)
-      else panic("a Ledger only has sales of known products")
-    qualifies = (covered?.has(category) else true) and not scope.group.is_away_on(company, day)
-    is_overall = not scope.group.is_away_on(company, last)
-    if not qualifies and not is_overall { continue }
-    entries.push(Entry {
-      purchase: sale.purchase,
-      returned: sale.returned,
-      period,
-      category,
-      qualifies,
-      is_compared: qualifies and coverage is :every_day and not scope.group.is_part_year(company),
-      is_overall,
-    })
+    entry = entry_for(ledger.sales[position], scope, ledger.catalog, edit cache) else continue
+    entries.push(entry)
   }
 
   prove every figure: Figure {
@@ -166,5 +96,9 @@ pub fn comparison_in(entries: [Entry]) -> Comparison {
 }
 
 fn kept_in(entries: [Entry], year: Year, counts: pure fn(Entry) -> Bool) -> Amount {
-  entries.sum(entry => if entry.period.year == year and counts(entry) { entry.net() } else { 0 })
+  entries.sum(entry => if entry.period.year == year and counts(entry) {
+    entry.sale.net()
+  } else {
+    0
+  })
 }

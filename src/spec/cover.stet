@@ -2,6 +2,7 @@
 import time { Date }
 import ../agreement { Agreement }
 import ../calendar { is_in }
+import ../catalog { Coverage }
 import ../ids { ProductId }
 import ./listing { Listing }
 
@@ -24,4 +25,9 @@ pub spec fn Cover.has_all_year(self, product: ProductId) -> Bool {
   every day: Date {
     if is_in(:this_year, @agreement.first_month, day) { @has_on(product, day) }
   }
+}
+
+pub spec fn Cover.has_coverage(self, product: ProductId, coverage: Coverage) -> Bool {
+  (coverage is :every_day) == @has_all_year(product)
+    and (coverage is not :no_day) == @has_some_day(product)
 }

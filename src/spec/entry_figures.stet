@@ -1,9 +1,9 @@
 // The same figures, summed over what the code works with: first the ledger's sales, and then an
 // agreement's entries.
 import ../agreement { Agreement }
+import ../entry { Entry }
 import ../sales { Sale, cents_returned }
 import ../true_up { Books }
-import ../volume { Entry }
 import ./cover { Cover }
 import ./figures { Figure, Measure, Standing }
 import ./members { Members }
@@ -20,7 +20,7 @@ pub spec fn figure_in_sales(sales: [Sale], figure: Figure, members: Members, cov
 // An entry carries its standing, so it needs no records.
 pub spec fn figure_of_entry(entry: Entry, figure: Figure) -> Int {
   standing = Standing {
-    company: entry.purchase.company,
+    company: entry.sale.purchase.company,
     category: entry.category,
     quarter: entry.period.quarter,
     qualifies: entry.qualifies,
@@ -29,7 +29,7 @@ pub spec fn figure_of_entry(entry: Entry, figure: Figure) -> Int {
   }
 
   if entry.period.year != figure.year or not figure.part.has(standing) { return 0 }
-  figure.measure.of(entry.purchase, entry.returned.units)
+  figure.measure.of(entry.sale.purchase, entry.sale.returned.units)
 }
 
 pub spec fn figure_in_entries(entries: [Entry], figure: Figure) -> Int {
