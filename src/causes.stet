@@ -1,43 +1,17 @@
 // Splits a step's change in its figures among the companies, products or returns behind it.
-import ./calendar { Year }
 import ./entry { Entry }
 import ./mix { MixCondition }
 import ./money { Money }
-import ./spec/entry_figures { figure_in_entries }
-import ./step_figures { Column, ComparedFigures, StepFigures }
+import ./spec/columns { Column, cents_added, column_in }
+import ./step_figures { StepFigures, figures_of }
 
 pub data Cause { id: Text, change: StepFigures }
 
 // An amount that a cause adds to what `entry` kept. It may be negative.
 pub data Movement { cause: Str, entry: read Entry, amount: Money }
 
-// How a figure changes if `entry` keeps `cents` more.
-pub spec fn cents_added(entry: Entry, cents: Int, column: Column, mix: [MixCondition]) -> Int {
-  is_this_year = entry.period.year is :this_year
-  counts = match column {
-    :volume => is_this_year and entry.qualifies
-    :compared(year) => entry.period.year == year and entry.is_compared
-    :overall_change => entry.is_overall
-    :mix(at) => is_this_year
-      and entry.qualifies
-      and mix.get(at) is some(condition)
-      and condition.categories.has(entry.category)
-  }
-
-  if not counts { return 0 }
-  if column is :overall_change and not is_this_year { -cents } else { cents }
-}
-
-pub spec fn column_in(entries: [Entry], column: Column, mix: [MixCondition]) -> Int {
-  column.of(mix, figure => figure_in_entries(entries, figure))
-}
-
 pub spec fn cents_moved(movements: [Movement], column: Column, mix: [MixCondition]) -> Int {
-  movements.sum(each => each.cents_in(column, mix))
-}
-
-spec fn Movement.cents_in(self, column: Column, mix: [MixCondition]) -> Int {
-  cents_added(@entry, @amount.units, column, mix)
+  movements.sum(each => cents_added(each.entry, each.amount.units, column, mix))
 }
 
 pub spec fn cents_caused(causes: [Cause], column: Column) -> Int {
@@ -86,36 +60,15 @@ fn by_cause(movements: [Movement], mix: [MixCondition]) -> List<Cause> {
     groups.entry_list().sum(group => cents_moved(group.value, column, mix))
       == cents_moved(movements, column, mix)
   } by {
-    sum_by_groups(movements, each => Text(each.cause), groups, each => each.cents_in(column, mix))
+    sum_by_groups(
+      movements,
+      each => Text(each.cause),
+      groups,
+      each => cents_added(each.entry, each.amount.units, column, mix),
+    )
   }
 
-  groups.map((id, own) => Cause { id, change: change_from(own, mix) })
-}
-
-fn change_from(movements: [Movement], mix: [MixCondition]) -> StepFigures {
-  claim every column: Column {
-    result.cents_in(column) == cents_moved(movements, column, mix)
-  }
-
-  StepFigures {
-    volume: total_in(movements, :this_year, entry => entry.qualifies),
-    like_for_like: ComparedFigures {
-      volume: total_in(movements, :this_year, entry => entry.is_compared),
-      last_year_volume: total_in(movements, :last_year, entry => entry.is_compared),
-    },
-    overall_change: total_in(movements, :this_year, entry => entry.is_overall)
-      - total_in(movements, :last_year, entry => entry.is_overall),
-    mix: mix.map(condition => {
-      total_in(movements, :this_year, entry => {
-        entry.qualifies and condition.categories.has(entry.category)
-      })
-    }),
-  }
-}
-
-// This can't overflow, as no more than all the purchases is taken out, or put in.
-fn total_in(movements: [Movement], year: Year, counts: pure fn(Entry) -> Bool) -> Money {
-  movements.sum(each => {
-    if each.entry.period.year == year and counts(each.entry) { each.amount } else { 0 }
+  groups.map((id, own) => {
+    Cause { id, change: figures_of(own, mix, each => each.entry, each => each.amount) }
   })
 }

@@ -1,6 +1,6 @@
 // Explains a settlement, by settling its agreement again as each kind of record is put back.
 import ./agreement { Agreement }
-import ./causes { Cause, Movement, causes_of, cents_caused, cents_moved, column_in, exchange }
+import ./causes { Cause, Movement, causes_of, cents_caused, cents_moved, exchange }
 import ./entry { Entry }
 import ./growth { Comparison, LikeForLike }
 import ./money { Amount, Money }
@@ -9,15 +9,16 @@ import ./rebate {
 }
 import ./refusal { Refusal }
 import ./replay { Replay, StepKind }
+import ./spec/columns { Column, are_figures_of, column_in }
 import ./spec/entry_figures { figure_in_entries }
 import ./spec/figures { Figure }
-import ./spec/growth_lemmas { compared_purchases_qualify, overall_parts_give_the_change }
+import ./spec/growth_lemmas { figures_are_the_sums }
 import ./spec/growth_sums { like_for_like_cents, overall_change_cents }
 import ./spec/step_books { books_at, last_steps_differ_by_returns }
-import ./step_figures { Column, ComparedFigures, StepFigures }
+import ./step_figures { StepFigures }
 import ./true_up { Books }
 import ./turns { Turn, are_turns, turns_between }
-import ./volume { comparison_in, volume_in }
+import ./volume { figures_in }
 
 pub data Step {
   step: StepKind,
@@ -36,13 +37,6 @@ pub spec fn have_figures(steps: [Step], books: Books, agreement: Agreement) -> B
   steps.size == 4 and every at, each in steps {
     Int(each.step) == at
       and are_figures_of(each.figures, books_at(each.step, books, agreement), agreement)
-  }
-}
-
-spec fn are_figures_of(figures: StepFigures, books: Books, agreement: Agreement) -> Bool {
-  figures.mix.size == agreement.mix.size and every column: Column {
-    figures.cents_in(column)
-      == column.of(agreement.mix, figure => { figure.in_books(books, agreement) })
   }
 }
 
@@ -122,17 +116,7 @@ pub proof fn ends_as_settled(
   claim steps[3].earned == settled.earned
 
   final = steps[3].figures
-
-  // A step has its like-for-like volumes as Figures, and the statement as sums of what's compared.
-  compared_purchases_qualify(books, agreement, :this_year)
-  compared_purchases_qualify(books, agreement, :last_year)
-  overall_parts_give_the_change(books, agreement)
-  prove are_figures_of(final, books, agreement)
-  prove final.cents_in(:volume) == cents
-  prove final.cents_in(:compared(:this_year)) == like.volume.units
-  prove final.cents_in(:compared(:last_year)) == like.last_year_volume.units
-  prove final.cents_in(:overall_change) == comparison.overall_change.units
-  prove every at, each in settled.mix { final.cents_in(:mix(at)) == each.threshold.actual.units }
+  figures_are_the_sums(final, books, agreement)
   prove every rebate: Rebate {
     if is_rebate_for(rebate, final, agreement) { rebate.earned == settled.earned }
   } by {
@@ -213,25 +197,11 @@ fn outcome_at(step: StepKind, agreement: Agreement, replay: Replay) -> Outcome {
   claim if fails Refusal(refusal) { refusal == agreement.too_large() }
 
   entries = replay.entries(agreement, step)
-  comparison = comparison_in(entries)
-  rebate = assess(agreement, entries, comparison)
+  figures = figures_in(entries, agreement.mix)
+  rebate = assess(agreement, figures)
 
   // A step doesn't show its growth, but its books can't be settled unless that fits.
-  _ = growth_shown(agreement, comparison)
-  figures = StepFigures {
-    volume: volume_in(entries, :this_year),
-    like_for_like: ComparedFigures {
-      volume: comparison.like_for_like.volume,
-      last_year_volume: comparison.like_for_like.last_year_volume,
-    },
-    overall_change: comparison.overall_change,
-    mix: rebate.mix.map(each => each.threshold.actual),
-  }
-
-  prove every column: Column {
-    figures.cents_in(column) == column_in(entries, column, agreement.mix)
-  }
-
+  _ = growth_shown(agreement, figures.comparison())
   Outcome { step, entries, figures, rebate }
 }
 

@@ -1,15 +1,12 @@
 // Holds a year's volume against each term of an agreement, and adds up what was earned.
 import ./agreement { Agreement }
-import ./entry { Entry }
 import ./growth { Comparison, GrowthResult }
 import ./mix { MixResult }
 import ./money { Amount, Percent, Rate, is_nearest_cent }
 import ./refusal { Refusal }
-import ./spec/entry_figures { figure_in_entries }
-import ./spec/figures { Figure }
+import ./step_figures { StepFigures }
 import ./threshold { Threshold }
 import ./tiers
-import ./volume { volume_in }
 
 pub data Rebate {
   tiers: List<TierResult>,
@@ -82,34 +79,19 @@ pub spec fn is_earned_exactly(
     and rebate.earned.units == total - rebate.forfeited.units
 }
 
-pub fn assess(agreement: Agreement, entries: [Entry], comparison: Comparison) -> Rebate {
-  proved require comparison.like_for_like.volume.units
-    <= figure_in_entries(entries, Figure { year: :this_year })
+pub fn assess(agreement: Agreement, figures: StepFigures) -> Rebate {
+  proved require figures.mix.size == agreement.mix.size
+  proved require figures.like_for_like.volume <= figures.volume
   claim if succeeds {
-    is_judged_exactly(
-      result,
-      agreement,
-      figure_in_entries(entries, Figure { year: :this_year }),
-      comparison,
-    )
+    is_judged_exactly(result, agreement, figures.volume.units, figures.comparison())
   }
 
   claim if succeeds {
-    is_earned_exactly(
-      result,
-      agreement,
-      figure_in_entries(entries, Figure { year: :this_year }),
-      comparison,
-    )
+    is_earned_exactly(result, agreement, figures.volume.units, figures.comparison())
   }
 
   claim if succeeds {
-    every each in result.mix {
-      each.threshold.actual.units == figure_in_entries(entries, Figure {
-        year: :this_year,
-        part: :categories(each.categories),
-      })
-    }
+    every at, each in result.mix { figures.mix.get(at) == each.threshold.actual }
   }
 
   claim if succeeds {
@@ -124,23 +106,25 @@ pub fn assess(agreement: Agreement, entries: [Entry], comparison: Comparison) ->
     }
   }
 
-  this_year = volume_in(entries, :this_year)
+  claim if fails Refusal(refusal) { refusal == agreement.too_large() }
+
+  volume: Amount = figures.volume
+  comparison = figures.comparison()
   tier_results = agreement.tiers.map(tier => {
-    TierResult { rate: tier.rate, threshold: Threshold(this_year, needed: tier.from) }
+    TierResult { rate: tier.rate, threshold: Threshold(volume, needed: tier.from) }
   })
 
   growth_results = agreement.growth_targets.map(target => {
     growth.judge(target, comparison.actual(), comparison.base()) else fail agreement.too_large()
   })
 
-  mix_results = agreement.mix.map(condition => {
-    in_mix = entries.filter(entry => condition.categories.has(entry.category))
-    mix.judge(condition, volume_in(in_mix, :this_year), this_year)
+  mix_results = List.filled_by(agreement.mix.size, at => {
+    mix.judge(agreement.mix[at], figures.mix[at], volume)
   })
 
-  for_volume = tiers.rebate(agreement.tiers, agreement.tier_basis, this_year)
-  for_growth = growth.rebate(growth_results, agreement.growth_basis, this_year, comparison.rise())
-  for_mix = mix.rebate(mix_results, this_year) else fail agreement.too_large()
+  for_volume = tiers.rebate(agreement.tiers, agreement.tier_basis, volume)
+  for_growth = growth.rebate(growth_results, agreement.growth_basis, volume, comparison.rise())
+  for_mix = mix.rebate(mix_results, volume) else fail agreement.too_large()
   total = for_volume.checked_add(for_growth)?.checked_add(for_mix) else fail agreement.too_large()
   forfeited: Amount = if mix_results.any(each => each.forfeits_rebate()) { total } else { 0 }
   Rebate {

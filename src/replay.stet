@@ -3,18 +3,18 @@
 import time { Date }
 import ./agreement { Agreement }
 import ./calendar { Year }
-import ./causes { Movement, cents_added, cents_moved }
+import ./causes { Movement, cents_moved }
 import ./entry { Entry }
 import ./ledger { Ledger }
 import ./mix { MixCondition }
 import ./money { Amount }
 import ./sales { Purchase, Return, Sale, cents_returned }
 import ./scope { Scope }
+import ./spec/columns { Column, cents_added }
 import ./spec/entry_figures { figure_in_entries, sales_stand_in_for_books }
 import ./spec/figures { Figure, Measure, Part }
 import ./spec/step_books { books_at }
 import ./spec/views { is_ledger_of }
-import ./step_figures { Column }
 import ./true_up { Books }
 import ./volume { entries_in }
 

@@ -1,8 +1,11 @@
-// The figures that an explanation follows from step to step.
+// The figures that an agreement is judged on, and which entries go into each. A statement rests on
+// them, and an explanation follows them from step to step.
 import ./calendar { Year }
+import ./entry { Entry }
+import ./growth { Comparison, LikeForLike }
 import ./mix { MixCondition }
 import ./money { Money }
-import ./spec/figures { Figure, overall_change_of }
+import ./spec/columns { Column, cents_added }
 
 // These also hold a change in each figure, so they may be negative.
 pub data StepFigures {
@@ -14,19 +17,58 @@ pub data StepFigures {
 
 pub data ComparedFigures { volume: Money, last_year_volume: Money }
 
-// Names one of the figures, so that a claim can be about each of them.
-pub spec type Column = volume | compared(Year) | overall_change | mix(at: Int)
+// Adds each item's amount to the figures that its entry goes into. Statements, steps and causes are
+// all added up here.
+pub fn figures_of<T>(
+  items: [T],
+  mix: [MixCondition],
+  entry_of: pure fn(T) -> read Entry,
+  amount_of: pure fn(T) -> Money,
+) -> StepFigures {
+  claim result.mix.size == mix.size
+  claim every column: Column {
+    result.cents_in(column)
+      == items.sum(item => cents_added(entry_of(item), amount_of(item).units, column, mix))
+  }
 
-// `cents` says what each Figure is. A mix that the agreement doesn't have is always zero.
-pub spec fn Column.of(self, mix: [MixCondition], cents: fn(Figure) -> Int) -> Int {
-  match self {
-    :volume => cents(Figure { year: :this_year })
-    :compared(year) => cents(Figure { year, part: :compared })
-    :overall_change => overall_change_of(cents)
-    :mix(at) => {
-      condition = mix.get(at) else return 0
-      cents(Figure { year: :this_year, part: :categories(condition.categories) })
-    }
+  StepFigures {
+    volume: total(items, entry_of, amount_of, :this_year, entry => entry.qualifies),
+    like_for_like: ComparedFigures {
+      volume: total(items, entry_of, amount_of, :this_year, entry => entry.is_compared),
+      last_year_volume: total(items, entry_of, amount_of, :last_year, entry => entry.is_compared),
+    },
+    overall_change: total(items, entry_of, amount_of, :this_year, entry => entry.is_overall)
+      - total(items, entry_of, amount_of, :last_year, entry => entry.is_overall),
+    mix: mix.map(condition => {
+      total(items, entry_of, amount_of, :this_year, entry => {
+        entry.qualifies and condition.categories.has(entry.category)
+      })
+    }),
+  }
+}
+
+// This can't overflow, as no more than all the purchases is taken out, or put in.
+fn total<T>(
+  items: [T],
+  entry_of: pure fn(T) -> read Entry,
+  amount_of: pure fn(T) -> Money,
+  year: Year,
+  counts: pure fn(Entry) -> Bool,
+) -> Money {
+  items.sum(item => {
+    entry = entry_of(item)
+    if entry.period.year == year and counts(entry) { amount_of(item) } else { 0 }
+  })
+}
+
+// This is only for a whole year's figures, since a change in a volume may be negative.
+internal fn StepFigures.comparison(self) -> Comparison {
+  Comparison {
+    like_for_like: LikeForLike {
+      volume: @like_for_like.volume,
+      last_year_volume: @like_for_like.last_year_volume,
+    },
+    overall_change: @overall_change,
   }
 }
 

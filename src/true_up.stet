@@ -33,7 +33,7 @@ import ./step_figures
 import ./threshold
 import ./tiers
 import ./turns
-import ./volume { comparison_in, entries_in, volume_in }
+import ./volume { entries_in, figures_in, volume_in }
 
 // The records and values that the books are made of.
 pub type Category = ids.Category
@@ -436,10 +436,9 @@ fn statement_for(agreement: Agreement, ledger: Ledger, books: ProofOnly<Books>) 
     figure_in_entries(entries, figure) == figure.in_books(books, agreement)
   }
 
-  comparison = comparison_in(entries)
-  proof growth_lemmas.compared_purchases_qualify(books, agreement, :this_year)
-  proof growth_lemmas.compared_purchases_qualify(books, agreement, :last_year)
-  proof growth_lemmas.overall_parts_give_the_change(books, agreement)
+  figures = figures_in(entries, agreement.mix)
+  comparison = figures.comparison()
+  proof growth_lemmas.figures_are_the_sums(figures, books, agreement)
   spec members = members_of(books, agreement)
   prove if is_flat(books, members, :on_last_day) { comparison.overall_change == 0 } by {
     growth_lemmas.flat_for_any_products(
@@ -465,13 +464,13 @@ fn statement_for(agreement: Agreement, ledger: Ledger, books: ProofOnly<Books>) 
     cases buyers
   }
 
-  rebate = assess(agreement, entries, comparison)
+  rebate = assess(agreement, figures)
   advanced = agreement.advanced()
   Statement {
     agreement: agreement.id,
     first_day: agreement.first_day(),
     last_day: agreement.last_day(),
-    volume: volume_in(entries, :this_year),
+    volume: figures.volume,
     last_year_volume: volume_in(entries, :last_year),
     like_for_like: comparison.like_for_like,
     overall_change: comparison.overall_change,

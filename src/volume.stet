@@ -2,14 +2,16 @@
 // change.
 import ./calendar { Year }
 import ./entry { CoverageCache, Entry, entry_for, is_cache_of }
-import ./growth { Comparison, LikeForLike }
 import ./ids { ProductId }
 import ./index { sum_at }
 import ./ledger { Ledger }
+import ./mix { MixCondition }
 import ./money { Amount }
 import ./scope { Scope, cover_is_in_listing }
+import ./spec/columns { Column, column_in }
 import ./spec/entry_figures { figure_in_entries, figure_in_sales, figure_of_sale }
-import ./spec/figures { Figure, overall_change_of }
+import ./spec/figures { Figure }
+import ./step_figures { StepFigures, figures_of }
 
 // Returns the position of each sale that adds to some figure, just once, and maybe some others.
 fn candidates_in(ledger: Ledger, scope: Scope) -> List<Int> {
@@ -73,32 +75,17 @@ pub fn entries_in(ledger: Ledger, scope: Scope) -> List<Entry> {
 pub fn volume_in(entries: [Entry], year: Year) -> Amount {
   claim result.units == figure_in_entries(entries, Figure { year })
 
-  kept_in(entries, year, entry => entry.qualifies)
-}
-
-pub fn comparison_in(entries: [Entry]) -> Comparison {
-  claim result.like_for_like.volume.units
-    == figure_in_entries(entries, Figure { year: :this_year, part: :compared })
-  claim result.like_for_like.last_year_volume.units
-    == figure_in_entries(entries, Figure { year: :last_year, part: :compared })
-  claim result.like_for_like.volume.units <= figure_in_entries(entries, Figure { year: :this_year })
-  claim result.overall_change.units
-    == overall_change_of(figure => figure_in_entries(entries, figure))
-
-  Comparison {
-    like_for_like: LikeForLike {
-      volume: kept_in(entries, :this_year, entry => entry.is_compared),
-      last_year_volume: kept_in(entries, :last_year, entry => entry.is_compared),
-    },
-    overall_change: kept_in(entries, :this_year, entry => entry.is_overall)
-      - kept_in(entries, :last_year, entry => entry.is_overall),
-  }
-}
-
-fn kept_in(entries: [Entry], year: Year, counts: pure fn(Entry) -> Bool) -> Amount {
-  entries.sum(entry => if entry.period.year == year and counts(entry) {
+  entries.sum(entry => if entry.period.year == year and entry.qualifies {
     entry.sale.net()
   } else {
     0
   })
+}
+
+pub fn figures_in(entries: [Entry], mix: [MixCondition]) -> StepFigures {
+  claim result.mix.size == mix.size
+  claim every column: Column { result.cents_in(column) == column_in(entries, column, mix) }
+  claim result.like_for_like.volume <= result.volume
+
+  figures_of(entries, mix, entry => entry, entry => entry.sale.net())
 }

@@ -2,18 +2,45 @@
 import ../agreement { Agreement }
 import ../calendar { Year }
 import ../ids { ProductId }
+import ../step_figures { StepFigures }
 import ../true_up { Books }
+import ./columns { are_figures_of }
 import ./figures { Figure, overall_change_of }
 import ./growth_sums { Buyers, cents_kept, is_flat, like_for_like_cents, overall_change_cents }
 import ./members { Members }
 
+// The figures have the volumes that a statement's claims are about.
+pub proof fn figures_are_the_sums(figures: StepFigures, books: Books, agreement: Agreement) {
+  spec like_for_like = figures.like_for_like
+
+  require are_figures_of(figures, books, agreement)
+
+  claim figures.volume.units == Figure { year: :this_year }.in_books(books, agreement)
+  claim like_for_like.volume.units == like_for_like_cents(books, agreement, :this_year)
+  claim like_for_like.last_year_volume.units == like_for_like_cents(books, agreement, :last_year)
+  claim figures.overall_change.units == overall_change_cents(books, agreement)
+  claim every at, condition in agreement.mix {
+    part = Figure { year: :this_year, part: :categories(condition.categories) }
+    figures.mix.get(at)?.units == part.in_books(books, agreement)
+  }
+
+  compared_purchases_qualify(books, agreement, :this_year)
+  compared_purchases_qualify(books, agreement, :last_year)
+  overall_parts_give_the_change(books, agreement)
+  prove figures.cents_in(:volume) == figures.volume.units
+  prove figures.cents_in(:compared(:this_year)) == like_for_like.volume.units
+  prove figures.cents_in(:compared(:last_year)) == like_for_like.last_year_volume.units
+  prove figures.cents_in(:overall_change) == figures.overall_change.units
+  prove every at, each in figures.mix { figures.cents_in(:mix(at)) == each.units }
+}
+
 // Every purchase that's compared also qualifies, in either year.
-pub proof fn compared_purchases_qualify(books: Books, agreement: Agreement, year: Year) {
+proof fn compared_purchases_qualify(books: Books, agreement: Agreement, year: Year) {
   claim Figure { year, part: :compared }.in_books(books, agreement)
     == like_for_like_cents(books, agreement, year)
 }
 
-pub proof fn overall_parts_give_the_change(books: Books, agreement: Agreement) {
+proof fn overall_parts_give_the_change(books: Books, agreement: Agreement) {
   claim overall_change_cents(books, agreement)
     == overall_change_of(figure => figure.in_books(books, agreement))
 }
