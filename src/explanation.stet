@@ -1,23 +1,25 @@
 // Explains a settlement, by settling its agreement again as each kind of record is put back.
 import ./agreement { Agreement }
-import ./causes { Cause, Movement, causes_of, cents_caused, cents_moved, exchange }
+import ./causes { Cause, Movement, causes_of, cents_moved, exchange }
 import ./entry { Entry }
-import ./growth { Comparison, LikeForLike }
 import ./money { Amount, Money }
-import ./rebate {
-  Rebate, assess, growth_shown, is_earned_exactly, is_judged_exactly, same_figures_earn_the_same,
-}
+import ./rebate { Rebate, assess, growth_shown }
 import ./refusal { Refusal }
 import ./replay { Replay, StepKind }
 import ./spec/columns { Column, are_figures_of, column_in }
 import ./spec/entry_figures { figure_in_entries }
+import ./spec/explanations {
+  account_for, adds_up, are_judged, ends_as_settled, have_causes, have_effects, have_figures,
+  is_explained, is_rebate_for,
+}
 import ./spec/figures { Figure }
-import ./spec/growth_lemmas { figures_are_the_sums }
-import ./spec/growth_sums { like_for_like_cents, overall_change_cents }
+import ./spec/statements {
+  has_comparison, has_exact_rebate, has_exact_thresholds, has_volumes, is_squared,
+}
 import ./spec/step_books { books_at, last_steps_differ_by_returns }
 import ./step_figures { StepFigures }
-import ./true_up { Books }
-import ./turns { Turn, are_turns, turns_between }
+import ./true_up { ExplainedStatement, Statement }
+import ./turns { Turn, turns_between }
 import ./volume { figures_in }
 
 pub data Step {
@@ -32,99 +34,26 @@ pub data Step {
 // What settling one step's books gives.
 data Outcome { step: StepKind, entries: List<Entry>, figures: StepFigures, rebate: Rebate }
 
-// There's one step of each kind, in order, and each has the figures of its own books.
-pub spec fn have_figures(steps: [Step], books: Books, agreement: Agreement) -> Bool {
-  steps.size == 4 and every at, each in steps {
-    Int(each.step) == at
-      and are_figures_of(each.figures, books_at(each.step, books, agreement), agreement)
-  }
-}
-
-// What's earned and what turns come from judging the figures by the rules of a statement.
-pub spec fn are_judged(steps: [Step], agreement: Agreement) -> Bool {
-  steps.size == 4
-    and steps[0].turned.size == 0
-    and every at in 1..4 { follows(steps[at - 1], steps[at], agreement) }
-}
-
-spec fn follows(previous: Step, step: Step, agreement: Agreement) -> Bool {
-  any before: Rebate {
-    any after: Rebate {
-      is_rebate_for(before, previous.figures, agreement)
-        and before.earned == previous.earned
-        and is_rebate_for(after, step.figures, agreement)
-        and after.earned == step.earned
-        and are_turns(step.turned, before, after)
-    }
-  }
-}
-
-spec fn is_rebate_for(rebate: Rebate, figures: StepFigures, agreement: Agreement) -> Bool {
-  this_year = Amount.of(figures.like_for_like.volume) else return false
-  last_year = Amount.of(figures.like_for_like.last_year_volume) else return false
-  comparison = Comparison {
-    like_for_like: LikeForLike { volume: this_year, last_year_volume: last_year },
-    overall_change: figures.overall_change,
-  }
-
-  is_judged_exactly(rebate, agreement, figures.volume.units, comparison)
-    and is_earned_exactly(rebate, agreement, figures.volume.units, comparison)
-    and every at, each in rebate.mix { figures.mix.get(at) == each.threshold.actual }
-}
-
-pub spec fn have_effects(steps: [Step], advanced: Amount) -> Bool {
-  every at, each in steps {
-    each.effect.units == each.earned.units - (steps.get(at - 1)?.earned else advanced).units
-  }
-}
-
-// After the first step, the causes add up to the change in every figure, and no id is there twice.
-pub spec fn have_causes(steps: [Step]) -> Bool {
-  steps.size == 4 and steps[0].causes.size == 0 and every at in 1..4 {
-    account_for(steps[at].causes, steps[at - 1].figures, steps[at].figures)
-  }
-}
-
-spec fn account_for(causes: [Cause], before: StepFigures, after: StepFigures) -> Bool {
-  causes.all_distinct(cause => cause.id) and every column: Column {
-    cents_caused(causes, column) == after.cents_in(column) - before.cents_in(column)
-  }
-}
-
-// The last step has the whole of the books, so it earns what their statement does.
-pub proof fn ends_as_settled(
-  steps: [Step],
-  books: Books,
+pub fn with_explanation(
+  take statement: Statement,
   agreement: Agreement,
-  settled: Rebate,
-  comparison: Comparison,
-) {
-  spec like = comparison.like_for_like
-  spec cents = Figure { year: :this_year }.in_books(books, agreement)
+  replay: Replay,
+) -> ExplainedStatement {
+  proved require is_squared(statement, agreement),
+    has_exact_thresholds(statement, agreement),
+    has_exact_rebate(statement, agreement)
+  proved require has_volumes(statement, replay.books, agreement),
+    has_comparison(statement, replay.books, agreement)
+  claim if succeeds { result.statement == old statement and adds_up(result) }
+  claim if succeeds { is_explained(result, replay.books, agreement) }
+  claim if fails Refusal(refusal) { refusal == agreement.too_large() }
 
-  require have_figures(steps, books, agreement), are_judged(steps, agreement)
-  require is_judged_exactly(settled, agreement, cents, comparison)
-  require is_earned_exactly(settled, agreement, cents, comparison)
-  require like.volume.units == like_for_like_cents(books, agreement, :this_year)
-  require like.last_year_volume.units == like_for_like_cents(books, agreement, :last_year)
-  require comparison.overall_change.units == overall_change_cents(books, agreement)
-  require every each in settled.mix {
-    part = Figure { year: :this_year, part: :categories(each.categories) }
-    each.threshold.actual.units == part.in_books(books, agreement)
-  }
-
-  claim steps[3].earned == settled.earned
-
-  final = steps[3].figures
-  figures_are_the_sums(final, books, agreement)
-  prove every rebate: Rebate {
-    if is_rebate_for(rebate, final, agreement) { rebate.earned == settled.earned }
-  } by {
-    same_figures_earn_the_same(rebate, settled, agreement, cents, comparison)
-  }
+  steps = steps_for(agreement, statement.advanced, replay)
+  proof ends_as_settled(steps, replay.books, agreement, statement.rebate, statement.comparison())
+  ExplainedStatement { statement, explanation: steps }
 }
 
-pub fn steps_for(agreement: Agreement, advanced: Amount, replay: Replay) -> List<Step> {
+fn steps_for(agreement: Agreement, advanced: Amount, replay: Replay) -> List<Step> {
   claim if succeeds { have_figures(result, replay.books, agreement) }
   claim if succeeds { are_judged(result, agreement) }
   claim if succeeds { have_effects(result, advanced) }

@@ -6,9 +6,12 @@ import ./index { Index }
 import ./ownership { Ownership }
 import ./product_index { ProductIndex }
 import ./refusal { Refusal }
-import ./sales { Purchase, Sale }
+import ./sales { Purchase, Sale, net_of_returns }
+import ./spec/faults { has_trading_fault }
 import ./spec/listing { Listing }
 import ./spec/register { Register }
+import ./spec/views { is_ledger_of }
+import ./true_up { Books }
 
 pub type Ledger {
   pub readonly ownership: Ownership,
@@ -34,6 +37,21 @@ pub spec fn has_wrong_name(
       name == Text(purchase.product) and not listing.has_product(purchase.product)
     else => false
   }
+}
+
+pub fn Ledger.from_books(books: Books) -> Ledger {
+  claim if succeeds { is_ledger_of(result, books) }
+  claim if succeeds {
+    every refusal: Refusal { not has_trading_fault(books, refusal) }
+  }
+
+  claim if fails Refusal(refusal) { has_trading_fault(books, refusal) }
+
+  Ledger(
+    Ownership(books.companies, books.ownership_changes),
+    Catalog(books.categories, books.products, books.reclassifications),
+    net_of_returns(books.purchases, books.returns),
+  )
 }
 
 pub fn Ledger.new(

@@ -1,6 +1,5 @@
 import ./catalog { Product, Reclassification }
 import ./ownership { Company }
-import ./sales { Purchase, net_of_returns }
 import ./tests/samples { bought, day, moved }
 
 fn ledger_of(purchases: [Purchase], changes: [Reclassification] = []) -> Ledger {

@@ -1,6 +1,7 @@
 // Lemmas that tie a statement's like-for-like volumes and overall change to what its buyers kept.
 import ../agreement { Agreement }
 import ../calendar { Year }
+import ../growth { Comparison }
 import ../ids { ProductId }
 import ../step_figures { StepFigures }
 import ../true_up { Books }
@@ -8,6 +9,7 @@ import ./columns { are_figures_of }
 import ./figures { Figure, overall_change_of }
 import ./growth_sums { Buyers, cents_kept, is_flat, like_for_like_cents, overall_change_cents }
 import ./members { Members }
+import ./views { cover_of, members_of }
 
 // The figures have the volumes that a statement's claims are about.
 pub proof fn figures_are_the_sums(figures: StepFigures, books: Books, agreement: Agreement) {
@@ -45,8 +47,33 @@ proof fn overall_parts_give_the_change(books: Books, agreement: Agreement) {
     == overall_change_of(figure => figure.in_books(books, agreement))
 }
 
+// Flat buying leaves the overall change at zero, or else the like-for-like rise, so no rise counts.
+pub proof fn flat_buying_is_no_rise(comparison: Comparison, books: Books, agreement: Agreement) {
+  spec like_for_like = comparison.like_for_like
+  spec members = members_of(books, agreement)
+  spec cover = cover_of(books, agreement)
+
+  require like_for_like.volume.units == like_for_like_cents(books, agreement, :this_year)
+  require like_for_like.last_year_volume.units == like_for_like_cents(books, agreement, :last_year)
+  require comparison.overall_change.units == overall_change_cents(books, agreement)
+
+  claim every buyers: Buyers {
+    if is_flat(books, members, buyers) { comparison.cents_risen() == 0 }
+  } by {
+    cases buyers
+  }
+
+  if is_flat(books, members, :on_last_day) {
+    flat_for_any_products(books, members, :on_last_day, product => cover.has_some_day(product))
+  }
+
+  if is_flat(books, members, :all_year) {
+    flat_for_any_products(books, members, :all_year, product => cover.has_all_year(product))
+  }
+}
+
 // Flat buying is flat for any choice of products, so long as it's the same in both years.
-pub proof fn flat_for_any_products(
+proof fn flat_for_any_products(
   books: Books,
   members: Members,
   buyers: Buyers,

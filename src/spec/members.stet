@@ -1,4 +1,4 @@
-// What the records say about which companies an agreement counts, and when. Only claims use this.
+// What the records say about which companies an agreement counts, and when.
 import time { Date }
 import ../agreement { Agreement }
 import ../calendar { is_in }

@@ -1,4 +1,4 @@
-// What the records say about who owns whom, read with no index. Only claims use this.
+// What the records say about who owns whom, read with no index.
 import time { Date }
 import ../ids { CompanyId }
 import ../ownership { Company, OwnershipChange, earliest }

@@ -1,4 +1,4 @@
-// The books that each step of an explanation settles. Only claims use this.
+// The books that each step of an explanation settles.
 import ../agreement { Agreement }
 import ../replay { StepKind }
 import ../true_up { Books }
