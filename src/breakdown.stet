@@ -5,7 +5,7 @@ import ./entry { Entry }
 import ./ids { CompanyId }
 import ./money { Amount, Money }
 import ./spec/entry_figures { figure_in_entries }
-import ./spec/figures { Figure, Part }
+import ./spec/figures { Figure, Measure, Part }
 import ./volume { volume_in }
 
 pub data CompanyVolume { company: CompanyId, volume: Amount, last_year_volume: Amount }
@@ -45,10 +45,10 @@ pub fn by_company(companies: Set<CompanyId>, entries: [Entry]) -> List<CompanyVo
     each.agrees_with(figure => figure_in_entries(entries, figure))
   }
 
-  accounts = entries.group_by(entry => entry.sale.purchase.company)
+  accounts = entries.group_by(entry => entry.purchase.company)
   companies.keys().sorted().map(company => {
     own = accounts.get(company) else []
-    prove own == entries.filter(entry => entry.sale.purchase.company == company)
+    prove own == entries.filter(entry => entry.purchase.company == company)
     prove every year: Year {
       figure_in_entries(own, Figure { year })
         == figure_in_entries(entries, Figure { year, part: :company(company) })
@@ -80,10 +80,19 @@ fn in_quarter(quarter: Quarter, entries: [Entry], advanced: Money) -> QuarterVol
 
   both_years = entries.filter(entry => entry.qualifies and entry.period.quarter == quarter)
   this_year = both_years.filter(entry => entry.period.year is :this_year)
+
+  // The proof is found without this step, but takes half a minute.
+  prove every year: Year {
+    every measure: Measure {
+      figure_in_entries(both_years, Figure { year, measure })
+        == figure_in_entries(entries, Figure { year, part: :quarter(quarter), measure })
+    }
+  }
+
   QuarterVolume {
     quarter,
-    bought: this_year.sum(entry => entry.sale.purchase.amount),
-    returned: this_year.sum(entry => entry.sale.returned),
+    bought: this_year.sum(entry => entry.purchase.amount),
+    returned: this_year.sum(entry => entry.purchase.amount - entry.kept),
     volume: volume_in(both_years, :this_year),
     last_year_volume: volume_in(both_years, :last_year),
     advanced,

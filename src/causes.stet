@@ -31,8 +31,8 @@ pub fn exchange(
     }
   }
 
-  before.map(entry => Movement { cause: cause_of(entry), entry, amount: -entry.sale.net() })
-    + after.map(entry => Movement { cause: cause_of(entry), entry, amount: entry.sale.net() })
+  before.map(entry => Movement { cause: cause_of(entry), entry, amount: -entry.kept })
+    + after.map(entry => Movement { cause: cause_of(entry), entry, amount: entry.kept })
 }
 
 // Returns the causes that change some figure, largest first and then by id.

@@ -2,15 +2,18 @@
 import ./calendar { Period, matching_day, period_of }
 import ./catalog { Catalog, Coverage }
 import ./ids { Category, ProductId }
-import ./sales { Sale }
+import ./money { Amount }
+import ./sales { Purchase, Sale }
 import ./scope { Scope }
 import ./spec/cover { Cover }
 import ./spec/entry_figures { figure_of_entry, figure_of_sale }
 import ./spec/figures { Figure }
 
-// A sale that qualifies, or is in the overall change, or both.
+// An amount that an agreement counts, and what decides the figures that it goes into. It qualifies,
+// or is in the overall change, or both.
 pub data Entry {
-  sale: Sale,
+  purchase: read Purchase,  // It's borrowed, since many agreements may count one purchase.
+  kept: Amount,  // The sale's net, except at a step of an explanation that leaves returns out.
   period: Period,
   category: read Category,
   qualifies: Bool,
@@ -19,7 +22,7 @@ pub data Entry {
   // an order that slipped past the day of a change would look like growth.
   is_compared: Bool,
   is_overall: Bool,
-} where qualifies or not is_compared
+} where kept <= purchase.amount and (qualifies or not is_compared)
 
 // The coverage of each product that has been looked up under one scope.
 pub type CoverageCache = Map<ProductId, Coverage>
@@ -28,8 +31,14 @@ pub spec fn is_cache_of(cache: CoverageCache, cover: Cover) -> Bool {
   every product, coverage in cache { cover.has_coverage(product, coverage) }
 }
 
-// Returns none for a sale that's in no figure.
-pub fn entry_for(sale: Sale, scope: Scope, catalog: Catalog, edit cache: CoverageCache) -> Entry? {
+// Returns none for a sale that's in no figure. It's inline because it runs for every candidate of
+// every agreement, and most may be another group's.
+pub inline fn entry_for(
+  sale: Sale,
+  scope: Scope,
+  catalog: Catalog,
+  edit cache: CoverageCache,
+) -> Entry? {
   from sale, catalog
   spec cover = scope.cover_in(catalog.listing)
   proved require is_cache_of(cache, cover)
@@ -65,7 +74,8 @@ fn classify(
     else panic("a Ledger only has sales of known products")
   qualifies = scope.covers(category) and not scope.group.is_away_on(company, day)
   Entry {
-    sale,
+    purchase: sale.purchase,
+    kept: sale.net(),
     period,
     category,
     qualifies,

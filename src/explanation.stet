@@ -64,10 +64,9 @@ fn steps_for(agreement: Agreement, advanced: Amount, replay: Replay) -> List<Ste
   regrouped = outcome_at(:ownership, agreement, replay)
   reclassified = outcome_at(:reclassifications, agreement, replay)
   kept = outcome_at(:returns, agreement, replay)
-  by_company =
-    exchange(bought.entries, regrouped.entries, entry => Str(entry.sale.purchase.company))
+  by_company = exchange(bought.entries, regrouped.entries, entry => Str(entry.purchase.company))
   by_product =
-    exchange(regrouped.entries, reclassified.entries, entry => Str(entry.sale.purchase.product))
+    exchange(regrouped.entries, reclassified.entries, entry => Str(entry.purchase.product))
   by_return = replay.returns_from(agreement.first_day(), kept.entries)
   spec earlier = books_at(:reclassifications, replay.books, agreement)
   prove every figure: Figure {

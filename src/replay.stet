@@ -8,7 +8,7 @@ import ./entry { Entry }
 import ./ledger { Ledger }
 import ./mix { MixCondition }
 import ./money { Amount }
-import ./sales { Purchase, Return, Sale, cents_returned }
+import ./sales { Purchase, Return, cents_returned }
 import ./scope { Scope }
 import ./spec/columns { Column, cents_added }
 import ./spec/entry_figures { figure_in_entries, sales_stand_in_for_books }
@@ -96,8 +96,7 @@ fn Replay.before_returns(self, day: Date, take entries: List<Entry>) -> List<Ent
   }
 
   entries.map(entry => {
-    returned = @returned_before(day, entry.sale.purchase)
-    Entry { ..entry, sale: Sale { ..entry.sale, returned } }
+    Entry { ..entry, kept: entry.purchase.amount - @returned_before(day, entry.purchase) }
   })
 }
 
@@ -118,7 +117,7 @@ pub fn Replay.returns_from(self, day: Date, entries: [Entry]) -> List<Movement> 
     invariant every column: Column {
       every mix: List<MixCondition> {
         cents_moved(movements, column, mix) == entries[..done].sum(each => {
-          cents_added(each, -@cents_returned_from(day, each.sale.purchase), column, mix)
+          cents_added(each, -@cents_returned_from(day, each.purchase), column, mix)
         })
       }
     }
@@ -133,19 +132,19 @@ fn Replay.taken_from(self, entry: Entry, day: Date) -> List<Movement> {
   claim every column: Column {
     every mix: List<MixCondition> {
       cents_moved(result, column, mix)
-        == cents_added(entry, -@cents_returned_from(day, entry.sale.purchase), column, mix)
+        == cents_added(entry, -@cents_returned_from(day, entry.purchase), column, mix)
     }
   }
 
-  own = @returns_of(entry.sale.purchase)
+  own = @returns_of(entry.purchase)
   prove own.sum(each => if each.date >= day { each.amount.units } else { 0 })
-    == @cents_returned_from(day, entry.sale.purchase)
+    == @cents_returned_from(day, entry.purchase)
   movements = own.filter_map(each => {
     if each.date >= day { Movement { cause: each.id, entry, amount: -each.amount } } else { none }
   })
 
   prove every each in movements { each.entry == entry }
-  prove movements.sum(each => each.amount.units) == -@cents_returned_from(day, entry.sale.purchase)
+  prove movements.sum(each => each.amount.units) == -@cents_returned_from(day, entry.purchase)
   movements
 }
 

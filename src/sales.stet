@@ -11,9 +11,8 @@ pub data Purchase { id: Text, company: CompanyId, product: ProductId, date: Date
 pub data Return { id: Text, purchase: Text, date: Date, amount: Amount }
 
 // A purchase with all that came back from it. The dates of the returns are left out on purpose, so
-// that a return can only ever count in the period of its purchase. The purchase is borrowed, since
-// a sale is copied into an entry of each agreement that counts it.
-pub data Sale { purchase: read Purchase, returned: Amount } where returned <= purchase.amount
+// that a return can only ever count in the period of its purchase.
+pub data Sale { purchase: Purchase, returned: Amount } where returned <= purchase.amount
 
 pub fn Sale.net(self) -> Amount { @purchase.amount - @returned }
 

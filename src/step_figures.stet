@@ -47,7 +47,8 @@ pub fn figures_of<T>(
   }
 }
 
-// This can't overflow, as no more than all the purchases is taken out, or put in.
+// This can't overflow, as no more than all the purchases is taken out, or put in. `counts` is
+// asked before the year, which is faster when there are many mixes.
 fn total<T>(
   items: [T],
   entry_of: pure fn(T) -> read Entry,
@@ -57,7 +58,7 @@ fn total<T>(
 ) -> Money {
   items.sum(item => {
     entry = entry_of(item)
-    if entry.period.year == year and counts(entry) { amount_of(item) } else { 0 }
+    if counts(entry) and entry.period.year == year { amount_of(item) } else { 0 }
   })
 }
 

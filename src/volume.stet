@@ -75,11 +75,7 @@ pub fn entries_in(ledger: Ledger, scope: Scope) -> List<Entry> {
 pub fn volume_in(entries: [Entry], year: Year) -> Amount {
   claim result.units == figure_in_entries(entries, Figure { year })
 
-  entries.sum(entry => if entry.period.year == year and entry.qualifies {
-    entry.sale.net()
-  } else {
-    0
-  })
+  entries.sum(entry => if entry.period.year == year and entry.qualifies { entry.kept } else { 0 })
 }
 
 pub fn figures_in(entries: [Entry], mix: [MixCondition]) -> StepFigures {
@@ -87,5 +83,5 @@ pub fn figures_in(entries: [Entry], mix: [MixCondition]) -> StepFigures {
   claim every column: Column { result.cents_in(column) == column_in(entries, column, mix) }
   claim result.like_for_like.volume <= result.volume
 
-  figures_of(entries, mix, entry => entry, entry => entry.sale.net())
+  figures_of(entries, mix, entry => entry, entry => entry.kept)
 }

@@ -20,7 +20,7 @@ pub spec fn figure_in_sales(sales: [Sale], figure: Figure, members: Members, cov
 // An entry carries its standing, so it needs no records.
 pub spec fn figure_of_entry(entry: Entry, figure: Figure) -> Int {
   standing = Standing {
-    company: entry.sale.purchase.company,
+    company: entry.purchase.company,
     category: entry.category,
     quarter: entry.period.quarter,
     qualifies: entry.qualifies,
@@ -29,7 +29,7 @@ pub spec fn figure_of_entry(entry: Entry, figure: Figure) -> Int {
   }
 
   if entry.period.year != figure.year or not figure.part.has(standing) { return 0 }
-  figure.measure.of(entry.sale.purchase, entry.sale.returned.units)
+  figure.measure.of(entry.purchase, entry.purchase.amount.units - entry.kept.units)
 }
 
 pub spec fn figure_in_entries(entries: [Entry], figure: Figure) -> Int {
