@@ -21,6 +21,8 @@ pub const small_books = """
 
 pub const demo_books: [u8] = embed "../demo/books.json"
 const demo_statements: [u8] = embed "../demo/statements.txt"
+const first_run_books: [u8] = embed "../demo/small.json"
+const readme: [u8] = embed "../README.md"
 const golden_files = embed "tests/golden/"
 
 fn with_tool(scene: fn()) {
@@ -52,6 +54,13 @@ pub fn lines_with(from: Str, to: Str) -> List<Text> {
 
 test "the demo prints its statements" with scenarios {
   expect run_on(demo_books.utf8_lossy()) == CommandResult { stdout: demo_statements.utf8_lossy() }
+}
+
+test "README.md shows its first run's books and their whole report" with scenarios {
+  books = first_run_books.utf8_lossy()
+  run = run_on(books)
+  expect run.exit_code == 0 and run.stderr == ""
+  expect readme.contains("```json\n{books}```") and readme.contains("```text\n{run.stdout}```")
 }
 
 test "a report says when there's nothing to spare, or to settle" with scenarios {
