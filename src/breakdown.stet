@@ -5,7 +5,7 @@ import ./entry { Entry }
 import ./ids { CompanyId }
 import ./money { Amount, Money }
 import ./spec/entry_figures { figure_in_entries }
-import ./spec/figures { Figure, Measure, Part }
+import ./spec/figures { Figure, Part }
 import ./volume { volume_in }
 
 pub data CompanyVolume { company: CompanyId, volume: Amount, last_year_volume: Amount }
@@ -81,13 +81,17 @@ fn in_quarter(quarter: Quarter, entries: [Entry], advanced: Money) -> QuarterVol
   both_years = entries.filter(entry => entry.qualifies and entry.period.quarter == quarter)
   this_year = both_years.filter(entry => entry.period.year is :this_year)
 
-  // The proof is found without this step, but takes half a minute.
+  // The proof is found without these steps, but takes half a minute.
+  spec part = Part.quarter(quarter)
   prove every year: Year {
-    every measure: Measure {
-      figure_in_entries(both_years, Figure { year, measure })
-        == figure_in_entries(entries, Figure { year, part: :quarter(quarter), measure })
-    }
+    figure_in_entries(both_years, Figure { year })
+      == figure_in_entries(entries, Figure { year, part })
   }
+
+  prove this_year.sum(entry => entry.purchase.amount.units)
+    == figure_in_entries(entries, Figure { year: :this_year, part, measure: :bought })
+  prove this_year.sum(entry => entry.purchase.amount.units - entry.kept.units)
+    == figure_in_entries(entries, Figure { year: :this_year, part, measure: :returned })
 
   QuarterVolume {
     quarter,

@@ -70,27 +70,16 @@ fn steps_for(agreement: Agreement, advanced: Amount, replay: Replay) -> List<Ste
   by_return = replay.returns_from(agreement.first_day(), kept.entries)
   spec earlier = books_at(:reclassifications, replay.books, agreement)
   prove every figure: Figure {
+    after_all = Figure { ..figure, measure: :kept_after(replay.books.returns) }
+    after_early = Figure { ..figure, measure: :kept_after(earlier.returns) }
     if figure.measure is :kept {
-      figure_in_entries(kept.entries, Figure {
-        ..figure,
-        measure: :kept_after(replay.books.returns),
-      }) == figure.in_books(replay.books, agreement)
-        and figure_in_entries(kept.entries, Figure {
-          ..figure,
-          measure: :kept_after(earlier.returns),
-        }) == figure.in_books(earlier, agreement)
+      figure_in_entries(kept.entries, after_all) == figure.in_books(replay.books, agreement)
+        and figure_in_entries(kept.entries, after_early) == figure.in_books(earlier, agreement)
     }
   } by {
     if figure.measure is :kept {
       last_steps_differ_by_returns(replay.books, agreement, figure)
     }
-  }
-
-  prove every column: Column {
-    cents_moved(by_return, column, agreement.mix)
-      == kept.figures.cents_in(column) - reclassified.figures.cents_in(column)
-  } by {
-    cases column
   }
 
   [

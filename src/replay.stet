@@ -73,16 +73,6 @@ pub fn Replay.entries(self, agreement: Agreement, step: StepKind) -> List<Entry>
     sales_stand_in_for_books(@ledger.sales, measure, books, agreement, Figure { year, part })
   }
 
-  prove every figure: Figure {
-    if step is :returns {
-      figure_in_entries(entries, figure) == figure.in_books(@books, agreement)
-    }
-  } by {
-    if step is :returns {
-      sales_stand_in_for_books(@ledger.sales, figure.measure, @books, agreement, figure)
-    }
-  }
-
   if step.has_returns { entries } else { @before_returns(agreement.first_day(), entries) }
 }
 

@@ -26,6 +26,7 @@ pub proof fn figures_are_the_sums(figures: StepFigures, books: Books, agreement:
     figures.mix.get(at)?.units == part.in_books(books, agreement)
   }
 
+  // The columns are Figures, and the claims are about what the buyers kept.
   compared_purchases_qualify(books, agreement, :this_year)
   compared_purchases_qualify(books, agreement, :last_year)
   overall_parts_give_the_change(books, agreement)
@@ -59,8 +60,6 @@ pub proof fn flat_buying_is_no_rise(comparison: Comparison, books: Books, agreem
 
   claim every buyers: Buyers {
     if is_flat(books, members, buyers) { comparison.cents_risen() == 0 }
-  } by {
-    cases buyers
   }
 
   if is_flat(books, members, :on_last_day) {
