@@ -229,7 +229,7 @@ Ranges, such as a rate from 0 to 100 or tiers that rise, are checked at run time
 
 A million purchases under 2,000 agreements are settled in about 1.5 seconds and 400 MB, with either `group_basis`. Explaining them takes about twice as long, whatever months the agreements start in, or about five times as long if a customer has dozens of agreements or mixes.
 
-A purchase is read for every agreement that covers its product on any day of the year. So if each of twelve categories has an agreement, and every product passes through them all, settling takes about 3.5 seconds. With a hundred categories it takes 35.
+A purchase is read for every agreement that covers its product on any day of the year. So if each of twelve categories has an agreement, and every product passes through them all, settling takes about 4 seconds. With a hundred categories it takes about a minute.
 
 ## What's proved and what's tested
 
